@@ -1,0 +1,1 @@
+"""Turns a Python script into the plain data that python.stet declares."""

@@ -1,0 +1,76 @@
+"""Parses a script, and finds the bytes of the file that spell each name."""
+
+import ast
+import codecs
+import itertools
+import re
+import symtable
+import tokenize
+import unicodedata
+from typing import NamedTuple
+
+from stet import Pin, Place, Span
+
+NAME_BYTES = re.compile(rb"[\w\x80-\xff]+")
+
+
+class Mention(NamedTuple):
+    """Where a name is in the decoded text. Lines count from 1, and characters from 0."""
+
+    line: int
+    start: int
+    end: int
+
+
+class Source:
+    def __init__(self, raw):
+        self.raw = raw
+        raw_lines = raw.splitlines(keepends=True)
+        self.encoding, _ = tokenize.detect_encoding(iter(raw_lines).__next__)
+        mark_size = 0
+        if self.encoding == "utf-8-sig":
+            self.encoding, mark_size = "utf-8", len(codecs.BOM_UTF8)
+            raw_lines[0] = raw_lines[0][mark_size:]
+
+        self.line_offsets = list(itertools.accumulate(map(len, raw_lines), initial=mark_size))
+        self.lines = [self.decode(number, line) for number, line in enumerate(raw_lines, 1)]
+        self.text = "".join(line + "\n" for line in self.lines)
+
+        # Only the compiler refuses some mistakes, such as a `break` outside a loop.
+        compile(self.text, "script", "exec", dont_inherit=True)
+        self.tree = ast.parse(self.text)
+        self.table = symtable.symtable(self.text, "script", "exec")
+
+    def decode(self, number, raw_line):
+        try:
+            return raw_line.rstrip(b"\r\n").decode(self.encoding)
+        except UnicodeError:
+            message = f"this isn't valid {self.encoding}, so the script needs the right coding line"
+            raise SyntaxError(message, ("script", number, 0, "")) from None
+
+    def column(self, line, offset):
+        """Converts one of ast's columns, which count UTF-8 bytes, to a count of characters."""
+        text = self.lines[line - 1]
+        return offset if text.isascii() else len(text.encode()[:offset].decode())
+
+    def mention(self, node):
+        """Where a node starts, and where it ends if that's on the same line."""
+        start = self.column(node.lineno, node.col_offset)
+        is_one_line = node.end_lineno == node.lineno
+        return Mention(node.lineno, start, self.column(node.lineno, node.end_col_offset) if is_one_line else start)
+
+    def place(self, name, mention):
+        """The bytes at a mention, provided that they really spell the name."""
+        text = self.lines[mention.line - 1]
+        start = self.line_offsets[mention.line - 1] + len(text[: mention.start].encode(self.encoding))
+        written = text[mention.start : mention.end]
+        spelling = written.encode(self.encoding)
+        end = start + len(spelling)
+        if normalize(written) == name and self.raw[start:end] == spelling and NAME_BYTES.fullmatch(spelling):
+            return Place.movable(Span(start, end))
+        return Place.pinned(Pin.unlocated)
+
+
+def normalize(name):
+    """The name as Python reads it, where the micro sign is the same letter as the Greek mu."""
+    return unicodedata.normalize("NFKC", name)

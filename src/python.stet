@@ -1,0 +1,31 @@
+// What Python's ast and symtable say about a script. python.py answers the port, and the work is
+// done in analysis/. The script is only ever parsed, and never run.
+import ./flow { Flow }
+
+// Why a site, and so its whole life, has to keep its name.
+pub table Pin | reason: Str {
+  parameter   | "it's a parameter, which callers may name"
+  imported    | "it's imported"
+  defined     | "it's a def or a class"
+  unlocated   | "its place in the text couldn't be found"
+}
+
+// Where a name's bytes are in the file.
+pub data Span { start: Size, end: Size }
+
+pub type Place = movable(Span) | pinned(Pin)
+
+// Lines and columns count from 1.
+pub data Site { name: Text, line: Size, column: Size, place: Place }
+
+// The top level of a script, or one function. Its sites mention only its own variables.
+pub data Scope { title: Text, flow: Flow, sites: List<Site> } where sites.size == flow.site_count
+
+pub data Script { scopes: List<Scope> }
+
+// The script is one that Python refuses to compile.
+pub data NotPython { line: Size?, message: Text }
+
+pub port Python {
+  analyze(source: [u8]) readonly -> Script fails NotPython
+}

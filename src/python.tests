@@ -1,0 +1,79 @@
+import ./lives
+import ./splice { Edit }
+
+// The script with a number after each name that has several lives, apart from pinned lives.
+fn numbered_bytes(source: [u8]) -> List<u8> {
+  var edits = List<Edit>()
+  for scope in Python.analyze(source).scopes {
+    names = scope.sites.map(site => copy site.name)
+    for _, group in lives.find(scope.flow, names).group_by(life => copy names[life[0]]) {
+      for index, life in group {
+        if group.size == 1 or life.any(site => scope.sites[site].place is :pinned(_)) { continue }
+        for site in life {
+          :movable(span) = scope.sites[site].place else continue
+          edits.push(Edit { start: span.end, end: span.end, spelling: copy "{index + 1}".bytes })
+        }
+      }
+    }
+  }
+
+  splice.apply(source, edits.sorted_by(change => change.start))
+}
+
+// Takes a script with its lives numbered, and expects the same numbers to be found without them.
+// These scripts use no other digits but 0.
+fn expect_lives(expected: Str) {
+  source = expected.bytes.filter(byte => byte is not '1'..='9')
+  expect numbered_bytes(source).utf8_lossy() == expected
+}
+
+test "statements in a row" {
+  expect_lives("")
+  expect_lives("x1 = 0; f(x1, x=x1.x); x2 = 'x'; f(x2)  # x")
+  expect_lives("x1 = 0; x2 = x1 + 0; x2 += 0; f(x2)")
+  expect_lives("a1, *b1 = f(); a2, b2 = b1, a1; a3 = c[a3] = a2")
+  expect_lives("x1 = 0; del x1; x2: int = 0; x2.y += x2")
+}
+
+test "assignments that reach one read share a life" {
+  expect_lives("x1 = 0\nif a: x2 = x1\nelif b: x2 = 0\nelse: x2 = 0\nf(x2)")
+  expect_lives("x = 0\nif a: x = 0\nf(x)")
+  expect_lives("if a:\n for x1 in r: 0\n f(x1)\nelse:\n for x2 in r: 0\n f(x2)")
+}
+
+test "loops" {
+  expect_lives("x = 0\nwhile a: f(x); x = 0")
+  expect_lives("x1 = 0\nfor x2 in x1: f(x2)\nfor x3 in r: f(x3)")
+  expect_lives("x = 0\nfor x in r: 0\nf(x)")
+  expect_lives("x1 = 0\nwhile True:\n x2 = 0\n if a: break\nf(x2)")
+  expect_lives("x1 = 0\nwhile x1:\n x1 = 0\n if a: continue\n x2 = 0\n break")
+  expect_lives("for i in r:\n x1 = 0\n if a: break\n x2 = 0\nelse: x1 = 0\nf(x1)")
+}
+
+test "each function has its own variables" {
+  expect_lives("x = 0\ndef f(x):\n g(x)\n x2 = 0\n return x2\nf(x)")
+  expect_lives("class A:\n x = 0; x = 0\n async def top(self): x1 = 0; x2 = x1")
+  expect_lives("def f():\n x1 = 0\n if a: return x1\n if b: x2 = 0; raise x2\n return x1")
+  expect_lives("x1 = 0\ndef f(x=x1): 0\nx2 = 0\ng = lambda x=x2: x")
+}
+
+test "imports, defs and classes keep their names" {
+  expect_lives("import a.b, c as d\nf(a, d)\na2 = d2 = 0")
+  expect_lives("def f(): 0\nf()\nclass f: 0\nf3 = f")
+}
+
+test "names are found whatever the encoding and line endings" {
+  expect_lives("\u{feff}x1 = 'é'; f('é', x1)\r\nx2 = 0\r\u{c}f(x2)")
+  expect_lives("\u{b5}1 = 0; f(\u{3bc}1); \u{3bc}2 = 0")
+  expect numbered_bytes(concat(["# coding: latin-1\nx = '", [0xb0], "'; x = x"]))
+    == concat(["# coding: latin-1\nx1 = '", [0xb0], "'; x2 = x1"])
+}
+
+test "a script that Python would refuse is refused" {
+  expect Python.analyze("x = 0\nprint x") fails NotPython { line: some(2), .. }
+  expect Python.analyze("break") fails NotPython { line: some(1), .. }
+  expect Python.analyze(concat(["\n\n# ", [0xb0]])) fails NotPython { line: some(3), .. }
+  expect Python.analyze("# coding: nonsense") fails NotPython { .. }
+  expect Python.analyze("# coding: hex") fails NotPython { .. }
+  expect Python.analyze([0]) fails NotPython { .. }
+}
