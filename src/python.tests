@@ -77,3 +77,40 @@ test "a script that Python would refuse is refused" {
   expect Python.analyze("# coding: hex") fails NotPython { .. }
   expect Python.analyze([0]) fails NotPython { .. }
 }
+
+test "a handler sees every value that the block had" {
+  expect_lives("x = 0\ntry:\n x = 0\n x = 0\nexcept E: f(x)")
+  expect_lives("x1 = 0\ntry: x2 = f()\nexcept E: x2 = 0\nf(x2)")
+  expect_lives("x1 = 0\ntry: f()\nexcept x1: f(x1)\nelse: x2 = 0")
+  expect_lives("try:\n try: x = 0; x = 0\n except: x = 0\nexcept E: f(x)")
+  expect_lives("try: f()\nexcept* E: x = 0; x = 0\nexcept* F: f(x)")
+}
+
+test "the name after `as` is deleted when its handler ends" {
+  expect_lives("e1 = 0\ntry: f(e1)\nexcept (E # as e\n ) as \\\n e2: f(e2)\ne3 = 0")
+  expect_lives("try: f()\nexcept E as e1: e2 = 0; f(e2)\nf(e1)")
+}
+
+test "`finally` runs on every way out" {
+  expect_lives("x1 = 0\ntry: x2 = f(x1)\nfinally: g()\nf(x2)")
+  expect_lives("def f():\n x = 0\n try: x = 0; return\n finally: g(x)")
+  expect_lives("while True:\n try: x1 = 0; break\n finally: x2 = 0\nf(x2)")
+  expect_lives("x1 = 0\nwhile x1:\n try: x2 = 0; continue\n finally: x1 = 0")
+  expect_lives("while True:\n try: x = 0; x = 0\n finally: break\nf(x)")
+}
+
+test "a context manager may swallow an exception, unless it's a file" {
+  expect_lives("x = 0\nwith suppress(E): x = f()\nf(x)")
+  expect_lives("x1 = 0\nwith open(x1) as g: x2 = f(g)\nf(x2)")
+  expect_lives("from m import open\nx = 0\nwith open(x): x = f()\nf(x)")
+  expect_lives("x1 = 0\nwith f() as x2: 0\nf(x2)")
+}
+
+test "patterns assign their captures" {
+  expect_lives(
+    "x1 = 0\nmatch x1:\n case [*x2]: f(x2)\n case \{0: 0, **x3,}: f(x3)\n case A(x=0) as x4: x4"
+  )
+  expect_lives("x1 = 0\nmatch a:\n case [x2] | [0, (x2)]: 0")
+  expect_lives("x = 0\nmatch a:\n case [x] if b: 0\n case _: f(x)")
+  expect_lives("x1 = 0\nmatch a:\n case x1.y: x2 = 0\n case _: x2 = 0\nf(x2)")
+}

@@ -11,9 +11,11 @@ from stet import Action, Pin, Place, Site, Step
 
 
 @dataclass
-class Loop:
-    head: int
+class Jumps:
+    """The steps from which a `break` or a `continue` leaves a loop's body, or a block with a cleanup."""
+
     breaks: list = field(default_factory=list)
+    continues: list = field(default_factory=list)
 
 
 class FlowBuilder(ast.NodeVisitor):
@@ -26,7 +28,8 @@ class FlowBuilder(ast.NodeVisitor):
         self.site_numbers = {}
         self.steps = [Step(Action.passes, [])]
         self.ends = [0]  # The steps that can have run last. After a jump there are none.
-        self.blocks = []  # The enclosing statements that a jump has to deal with, innermost last.
+        self.jumps = [Jumps()]  # There's one for each enclosing loop or cleanup, innermost last.
+        self.catchers = []  # Each enclosing block that intercepts exceptions lists where they can come from.
 
     # Steps
 
@@ -34,9 +37,6 @@ class FlowBuilder(ast.NodeVisitor):
         self.steps.append(Step(action, list(self.ends)))
         self.ends = [len(self.steps) - 1]
         return self.ends[0]
-
-    def link_to(self, step):
-        self.steps[step].previous.extend(self.ends)
 
     def site(self, node, name, pin=None):
         """The number of the site where this node mentions the name, which is the same on each visit."""
@@ -53,7 +53,9 @@ class FlowBuilder(ast.NodeVisitor):
 
     def assign(self, node, name, pin=None):
         if name in self.variables:
-            self.add_step(Action.assigns(self.site(node, name, pin)))
+            step = self.add_step(Action.assigns(self.site(node, name, pin)))
+            for catcher in self.catchers:
+                catcher.append(step)
 
     def visit_all(self, nodes):
         for node in nodes:
@@ -141,27 +143,132 @@ class FlowBuilder(ast.NodeVisitor):
     visit_AsyncFor = visit_For
 
     def finish_loop(self, node, head, finished):
-        self.blocks.append(Loop(head))
+        self.jumps.append(Jumps())
         self.visit_all(node.body)
-        self.link_to(head)
-        breaks = self.blocks.pop().breaks
-        self.join(self.branch(finished, node.orelse), breaks)
+        jumps = self.jumps.pop()
+        self.steps[head].previous.extend(self.ends + jumps.continues)
+        self.join(self.branch(finished, node.orelse), jumps.breaks)
 
     # Jumps
 
     def visit_Break(self, node):
-        self.blocks[-1].breaks.extend(self.ends)
+        self.jumps[-1].breaks.extend(self.ends)
         self.ends = []
 
     def visit_Continue(self, node):
-        self.link_to(self.blocks[-1].head)
+        self.jumps[-1].continues.extend(self.ends)
         self.ends = []
 
     def visit_Return(self, node):
+        # A `finally` needs no link from here, since it already allows for an exception at any point.
         self.generic_visit(node)
         self.ends = []
 
     visit_Raise = visit_Return
+
+    # Exceptions
+
+    def begin_catching(self):
+        """An exception can come at any moment, so it can follow this point or any assignment after it."""
+        self.catchers.append(list(self.ends))
+
+    def run_with_cleanup(self, run, clean_up):
+        """Adds a copy of the cleanup for each way out, so that one way's values don't leak into another."""
+        self.jumps.append(Jumps())
+        self.begin_catching()
+        run()
+        finished, raised, jumps = self.ends, self.catchers.pop(), self.jumps.pop()
+
+        def clean_up_after(starts):
+            self.join(starts)
+            if starts:
+                clean_up()
+            return self.ends
+
+        self.join(raised)
+        clean_up()
+        self.jumps[-1].breaks.extend(clean_up_after(jumps.breaks))
+        self.jumps[-1].continues.extend(clean_up_after(jumps.continues))
+        clean_up_after(finished)
+
+    def visit_Try(self, node):
+        self.run_with_cleanup(lambda: self.run_with_handlers(node), lambda: self.visit_all(node.finalbody))
+
+    visit_TryStar = visit_Try
+
+    def run_with_handlers(self, node):
+        self.begin_catching()
+        self.visit_all(node.body)
+        unhandled = self.catchers.pop()
+        finished = [self.branch(self.ends, node.orelse)]
+        for handler in node.handlers:
+            self.join(unhandled)
+            unhandled = self.branch(self.ends, [handler.type])
+            self.begin_catching()
+            self.handle(handler)
+            finished.append(self.ends)
+            handled = self.catchers.pop()
+            if isinstance(node, ast.TryStar):  # The next `except*` can run however this one ends.
+                unhandled = handled
+        self.join(*finished)
+
+    def handle(self, handler):
+        # Python deletes the name after `as` when the handler ends, which counts as assigning it.
+        self.assign(handler, handler.name)
+        self.run_with_cleanup(lambda: self.visit_all(handler.body), lambda: self.assign(handler, handler.name))
+
+    def visit_With(self, node):
+        depth = len(self.catchers)
+        for item in node.items:
+            self.visit(item.context_expr)
+            is_plain_target = isinstance(item.optional_vars, ast.Name)  # Assigning one can't fail.
+            if is_plain_target:
+                self.visit(item.optional_vars)
+            if self.may_swallow_exceptions(item.context_expr):
+                self.begin_catching()
+            if not is_plain_target:
+                self.visit_all([item.optional_vars])
+        self.visit_all(node.body)
+        self.join(self.ends, *self.catchers[depth:])
+        del self.catchers[depth:]
+
+    visit_AsyncWith = visit_With
+
+    def may_swallow_exceptions(self, manager):
+        match manager:
+            case ast.Call(func=ast.Name(id="open")):
+                return "open" in self.source.bound_names
+        return True
+
+    # Patterns
+
+    def visit_Match(self, node):
+        self.visit(node.subject)
+        finished = []
+        for case in node.cases:
+            self.visit(case.pattern)
+            self.begin_catching()  # A pattern that fails may have assigned any of its names.
+            self.capture(case.pattern)
+            mismatched = self.catchers.pop()
+            matched, refused = self.test(case.guard) if case.guard else (self.ends, [])
+            finished.append(self.branch(matched, case.body))
+            always_matches = isinstance(case.pattern, ast.MatchAs) and case.pattern.pattern is None
+            self.join(refused, [] if always_matches else mismatched)
+        self.join(self.ends, *finished)
+
+    def capture(self, pattern):
+        captures = {}
+        for node in ast.walk(pattern):
+            match node:
+                case ast.MatchAs(name=name) | ast.MatchStar(name=name) | ast.MatchMapping(rest=name) if name:
+                    captures.setdefault(name, []).append(node)
+
+        # The alternatives of `a | b` have to capture the same names, so each reads the one before.
+        for name, (first, *others) in captures.items():
+            self.assign(first, name)
+            for node in others:
+                self.read(node, name)
+                self.assign(node, name)
 
 
 def parameters(arguments):

@@ -12,7 +12,7 @@ def describe_all(source):
     """The top level, and then each function. A class's variables are attributes, so it has no scope."""
     tables = {
         (table.get_name(), table.get_lineno()): table
-        for table in with_descendants(source.table)
+        for table in source.tables
         if table.get_type() == "function" and not is_comprehension(table)
     }
     functions = [node for node in ast.walk(source.tree) if isinstance(node, FUNCTIONS)]
@@ -36,12 +36,6 @@ def variables_of(table):
     if table.get_type() == "module":
         return set(table.get_identifiers())
     return {symbol.get_name() for symbol in table.get_symbols() if symbol.is_local()}
-
-
-def with_descendants(table):
-    yield table
-    for child in table.get_children():
-        yield from with_descendants(child)
 
 
 def is_comprehension(table):

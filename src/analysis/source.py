@@ -1,7 +1,9 @@
 """Parses a script, and finds the bytes of the file that spell each name."""
 
 import ast
+import bisect
 import codecs
+import io
 import itertools
 import re
 import symtable
@@ -40,6 +42,15 @@ class Source:
         compile(self.text, "script", "exec", dont_inherit=True)
         self.tree = ast.parse(self.text)
         self.table = symtable.symtable(self.text, "script", "exec")
+        self.tables = list(with_descendants(self.table))
+        tokens = tokenize.generate_tokens(io.StringIO(self.text).readline)
+        self.words = [Mention(*token.start, token.end[1]) for token in tokens if token.type == tokenize.NAME]
+        self.bound_names = {
+            symbol.get_name()
+            for table in self.tables
+            for symbol in table.get_symbols()
+            if symbol.is_assigned() or symbol.is_imported() or symbol.is_parameter()
+        }
 
     def decode(self, number, raw_line):
         try:
@@ -54,10 +65,18 @@ class Source:
         return offset if text.isascii() else len(text.encode()[:offset].decode())
 
     def mention(self, node):
-        """Where a node starts, and where it ends if that's on the same line."""
+        """Where the name is that a node reads or assigns. For other nodes, it's where they start."""
+        match node:
+            case ast.ExceptHandler():
+                return self.words[self.count_words_through(node.type) + 1]  # This skips `as`.
+            case ast.MatchAs() | ast.MatchStar() | ast.MatchMapping():
+                return self.words[self.count_words_through(node) - 1]
         start = self.column(node.lineno, node.col_offset)
-        is_one_line = node.end_lineno == node.lineno
-        return Mention(node.lineno, start, self.column(node.lineno, node.end_col_offset) if is_one_line else start)
+        end = self.column(node.lineno, node.end_col_offset) if isinstance(node, ast.Name) else start
+        return Mention(node.lineno, start, end)
+
+    def count_words_through(self, node):
+        return bisect.bisect_left(self.words, (node.end_lineno, self.column(node.end_lineno, node.end_col_offset)))
 
     def place(self, name, mention):
         """The bytes at a mention, provided that they really spell the name."""
@@ -69,6 +88,12 @@ class Source:
         if normalize(written) == name and self.raw[start:end] == spelling and NAME_BYTES.fullmatch(spelling):
             return Place.movable(Span(start, end))
         return Place.pinned(Pin.unlocated)
+
+
+def with_descendants(table):
+    yield table
+    for child in table.get_children():
+        yield from with_descendants(child)
 
 
 def normalize(name):
