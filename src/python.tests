@@ -114,3 +114,26 @@ test "patterns assign their captures" {
   expect_lives("x = 0\nmatch a:\n case [x] if b: 0\n case _: f(x)")
   expect_lives("x1 = 0\nmatch a:\n case x1.y: x2 = 0\n case _: x2 = 0\nf(x2)")
 }
+
+test "an assignment inside an expression may be skipped" {
+  expect_lives("x1 = 0; f(x2 := x1, x2)")
+  expect_lives("x1 = 0; \{0: (x2 := 0), x2: 0}")
+  expect_lives("x = 0; a and (x := 0); f(x)")
+  expect_lives("x = 0; (x := 0) if a else 0; f(x)")
+  expect_lives("x = 0; a < b < (x := 0); f(x)")
+  expect_lives("x = 0; assert (x := 0); f(x)")
+  expect_lives("x1 = 0; assert a, (x2 := 0); f(x1)")
+  expect_lives("x1 = 0\nif a and (x2 := 0): f(x2)")
+  expect_lives("x1 = 0\nif not (a or (x2 := 0)): f(x2)")
+  expect_lives("x = 0\nif a or (x := 0): f(x)")
+}
+
+test "a comprehension reads on the spot, and its targets are its own" {
+  expect_lives("x1 = 0; [x1 * k for k in r if x1]; x2 = 0; \{x2: x2 for k in r for j in x2}")
+  expect_lives("x1 = 0; x2 = \{x for x in x1 if x}; f(x for x in x2)")
+  expect_lives("x1 = 0; [[x for x in x1] + x1 for k in r]; x2 = 0")
+  expect_lives("def f():\n x = 0; [x := k for k in r]; return x")
+  expect_lives("x1 = 0; [x2 for k in r if (x2 := k)]")
+  expect_lives("x = 0; [(x, x := k) for k in r]")
+  expect_lives("[(x, x := j) for k in r if (x := k) for j in r]")
+}

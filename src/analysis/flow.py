@@ -89,6 +89,13 @@ class FlowBuilder(ast.NodeVisitor):
     def visit_Assign(self, node):
         self.visit_all([node.value, *node.targets])
 
+    def visit_NamedExpr(self, node):
+        self.visit_all([node.value, node.target])
+
+    def visit_Dict(self, node):
+        for entry in zip(node.keys, node.values):
+            self.visit_all(entry)
+
     def visit_AnnAssign(self, node):
         if node.value or not isinstance(node.target, ast.Name):
             self.visit_all([node.value, node.target])
@@ -120,14 +127,41 @@ class FlowBuilder(ast.NodeVisitor):
 
     def test(self, node):
         """Runs a condition, and returns where it ends if it's true, and where if it's false."""
-        if isinstance(node, ast.Constant) and node.value:
-            return self.ends, []
+        match node:
+            case ast.Constant(value=value) if value:
+                return self.ends, []
+            case ast.UnaryOp(op=ast.Not()):
+                return self.test(node.operand)[::-1]
+            case ast.BoolOp():
+                order = 1 if isinstance(node.op, ast.And) else -1
+                decided = []
+                for operand in node.values:
+                    self.ends, stopped = self.test(operand)[::order]
+                    decided += stopped
+                return (self.ends, decided)[::order]
         self.visit(node)
         return self.ends, self.ends
 
     def visit_If(self, node):
         if_true, if_false = self.test(node.test)
         self.join(self.branch(if_true, node.body), self.branch(if_false, node.orelse))
+
+    def visit_IfExp(self, node):
+        if_true, if_false = self.test(node.test)
+        self.join(self.branch(if_true, [node.body]), self.branch(if_false, [node.orelse]))
+
+    def visit_BoolOp(self, node):
+        self.join(*self.test(node))
+
+    def visit_Compare(self, node):
+        self.visit(node.left)
+        self.join(*[self.branch(self.ends, [operand]) for operand in node.comparators])
+
+    def visit_Assert(self, node):
+        skipped = self.ends  # `python -O` leaves assertions out.
+        if_true, if_false = self.test(node.test)
+        self.branch(if_false, [node.msg])
+        self.join(skipped, if_true)
 
     def visit_While(self, node):
         head = self.add_step()
@@ -148,6 +182,44 @@ class FlowBuilder(ast.NodeVisitor):
         jumps = self.jumps.pop()
         self.steps[head].previous.extend(self.ends + jumps.continues)
         self.join(self.branch(finished, node.orelse), jumps.breaks)
+
+    # Comprehensions
+
+    def visit_ListComp(self, node):
+        self.comprehend(node.generators, [node.elt])
+
+    visit_SetComp = visit_ListComp
+
+    def visit_DictComp(self, node):
+        self.comprehend(node.generators, [node.key, node.value])
+
+    def visit_GeneratorExp(self, node):
+        self.visit(node.generators[0].iter)  # The rest runs later, as a nested function does.
+
+    def comprehend(self, generators, results):
+        """A comprehension runs on the spot, like a loop whose targets hide the scope's own variables."""
+        self.visit(generators[0].iter)
+        hidden = self.variables & {
+            node.id
+            for generator in generators
+            for node in ast.walk(generator.target)
+            if isinstance(node, ast.Name) and isinstance(node.ctx, ast.Store)
+        }
+        self.variables -= hidden
+        heads = []
+        for generator in generators:
+            if heads:
+                self.visit(generator.iter)
+            heads.append(self.add_step())
+            self.visit(generator.target)
+            for condition in generator.ifs:
+                self.ends, skipped = self.test(condition)
+                self.steps[heads[-1]].previous.extend(skipped)
+        self.visit_all(results)
+        for head in reversed(heads):
+            self.steps[head].previous.extend(self.ends)
+            self.ends = [head]
+        self.variables |= hidden
 
     # Jumps
 
