@@ -7,6 +7,7 @@ pub table Pin | reason: Str {
   parameter   | "it's a parameter, which callers may name"
   imported    | "it's imported"
   defined     | "it's a def or a class"
+  printed     | "an f-string prints its name"
   unlocated   | "its place in the text couldn't be found"
 }
 

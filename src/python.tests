@@ -137,3 +137,17 @@ test "a comprehension reads on the spot, and its targets are its own" {
   expect_lives("x = 0; [(x, x := k) for k in r]")
   expect_lives("[(x, x := j) for k in r if (x := k) for j in r]")
 }
+
+test "names are found inside f-strings" {
+  expect_lives("x1 = 0; f'x \{x1} \{\{x}} \{x1!r:>\{x1}} \{x1.x} \{\"x\"}'; x2 = 0")
+  expect_lives("f1 = r1 = n1 = 0; f'é\\n \{f1!r}\{r1}\{n1}'; f2 = r2 = n2 = 0")
+  expect_lives(
+    "x1 = 0; (f'\{x1}' 'x' # x\n  f\"\"\"\r\n x \{x1}\n\{f'\{x1}' +\n x1}\"\"\"); x2 = 0"
+  )
+  expect_lives("x1 = 0; f'\{[x for x in x1]}'; x2 = 0")
+}
+
+test "a life keeps its name if an f-string prints it, or hides where it is" {
+  expect_lives("x = y = 0; f'\{x=} \{0 + y = :>0}'; x2 = y2 = 0")
+  expect_lives("SPACE = 0; f'\{SPACE}\\N\{SPACE}'; SPACE2 = 0")
+}

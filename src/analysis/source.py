@@ -11,6 +11,7 @@ import tokenize
 import unicodedata
 from typing import NamedTuple
 
+from analysis import fstrings
 from stet import Pin, Place, Span
 
 NAME_BYTES = re.compile(rb"[\w\x80-\xff]+")
@@ -22,6 +23,7 @@ class Mention(NamedTuple):
     line: int
     start: int
     end: int
+    pin: Pin | None = None
 
 
 class Source:
@@ -51,6 +53,29 @@ class Source:
             for symbol in table.get_symbols()
             if symbol.is_assigned() or symbol.is_imported() or symbol.is_parameter()
         }
+        self.fstring_mentions = {}
+        for node in ast.walk(self.tree):  # This meets an f-string before any that are nested in it.
+            if isinstance(node, ast.JoinedStr):
+                self.locate_in_fstring(node)
+
+    def locate_in_fstring(self, node):
+        names = fstrings.names_in(node)
+        if not names or names[0] in self.fstring_mentions:
+            return
+
+        first = self.column(node.lineno, node.col_offset)
+        lines = self.lines[node.lineno - 1 : node.end_lineno]
+        lines[-1] = lines[-1][: self.column(node.end_lineno, node.end_col_offset)]
+        lines[0] = lines[0][first:]
+        line_starts = list(itertools.accumulate((len(line) + 1 for line in lines), initial=0))
+
+        for name in names:
+            self.fstring_mentions[name] = Mention(node.lineno, first, first, Pin.unlocated)
+        for name, (start, end, is_printed) in fstrings.locate_names(node, "\n".join(lines), normalize).items():
+            row = bisect.bisect_right(line_starts, start) - 1
+            shift = first if row == 0 else -line_starts[row]
+            pin = Pin.printed if is_printed else None
+            self.fstring_mentions[name] = Mention(node.lineno + row, start + shift, end + shift, pin)
 
     def decode(self, number, raw_line):
         try:
@@ -67,6 +92,8 @@ class Source:
     def mention(self, node):
         """Where the name is that a node reads or assigns. For other nodes, it's where they start."""
         match node:
+            case ast.Name() if node in self.fstring_mentions:
+                return self.fstring_mentions[node]
             case ast.ExceptHandler():
                 return self.words[self.count_words_through(node.type) + 1]  # This skips `as`.
             case ast.MatchAs() | ast.MatchStar() | ast.MatchMapping():
@@ -80,6 +107,8 @@ class Source:
 
     def place(self, name, mention):
         """The bytes at a mention, provided that they really spell the name."""
+        if mention.pin:
+            return Place.pinned(mention.pin)
         text = self.lines[mention.line - 1]
         start = self.line_offsets[mention.line - 1] + len(text[: mention.start].encode(self.encoding))
         written = text[mention.start : mention.end]
