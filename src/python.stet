@@ -7,6 +7,8 @@ pub table Pin | reason: Str {
   parameter   | "it's a parameter, which callers may name"
   imported    | "it's imported"
   defined     | "it's a def or a class"
+  builtin     | "it may be Python's builtin of that name"
+  starred     | "it may come from an `import *`"
   printed     | "an f-string prints its name"
   unlocated   | "its place in the text couldn't be found"
 }
@@ -16,11 +18,22 @@ pub data Span { start: Size, end: Size }
 
 pub type Place = movable(Span) | pinned(Pin)
 
-// Lines and columns count from 1.
+// Lines and columns count from 1. A builtin is assigned at line 0.
 pub data Site { name: Text, line: Size, column: Size, place: Place }
 
+// Why a variable has to stay whole, under the name that it has.
+pub table Hold | reason: Str {
+  captured     | "a nested function or class uses it"
+}
+
 // The top level of a script, or one function. Its sites mention only its own variables.
-pub data Scope { title: Text, flow: Flow, sites: List<Site> } where sites.size == flow.site_count
+pub data Scope {
+  title: Text,
+  flow: Flow,
+  sites: List<Site>,
+  holds: Map<Text, Hold>,
+  used_names: Set<Text>,  // These mean something here already, so a new name would hide them.
+} where sites.size == flow.site_count
 
 pub data Script { scopes: List<Scope> }
 

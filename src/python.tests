@@ -1,12 +1,13 @@
 import ./lives
 import ./splice { Edit }
 
-// The script with a number after each name that has several lives, apart from pinned lives.
+// The script with a number after each name that has several lives, unless it has to be kept.
 fn numbered_bytes(source: [u8]) -> List<u8> {
   var edits = List<Edit>()
   for scope in Python.analyze(source).scopes {
     names = scope.sites.map(site => copy site.name)
-    for _, group in lives.find(scope.flow, names).group_by(life => copy names[life[0]]) {
+    for name, group in lives.find(scope.flow, names).group_by(life => copy names[life[0]]) {
+      if scope.holds.has(name) { continue }
       for index, life in group {
         if group.size == 1 or life.any(site => scope.sites[site].place is :pinned(_)) { continue }
         for site in life {
@@ -150,4 +151,51 @@ test "names are found inside f-strings" {
 test "a life keeps its name if an f-string prints it, or hides where it is" {
   expect_lives("x = y = 0; f'\{x=} \{0 + y = :>0}'; x2 = y2 = 0")
   expect_lives("SPACE = 0; f'\{SPACE}\\N\{SPACE}'; SPACE2 = 0")
+}
+
+// Ways for something nested to get at the x outside it.
+table Capture    | text: Str {
+  function       | "def g(): return x"
+  deep           | "def g(): return lambda: [x for k in r]"
+  lambda         | "g = lambda: x"
+  generator      | "g = (x for k in r)"
+  generator_sets | "g = (x := k for k in r)"
+  comprehension  | "g = [lambda: x for k in r]"
+  class_body     | "class A: z = x"
+  past_a_class   | "class A: x = 0; g = lambda self: x"
+}
+
+test "a variable that's captured stays whole" {
+  capture = each(Capture.all).text
+  expect_lives("x = y1 = 0; x = y2 = 0\n{capture}")
+  expect_lives("def f():\n x = y1 = 0; x = y2 = 0\n {capture}")
+}
+
+test "a variable that's shared by `global` or `nonlocal`, or with a class, stays whole" {
+  expect_lives("x = 0; x = 0\ndef f():\n global x\n x = 0; x = 0")
+  expect_lives("def f():\n x = 0; x = 0\n def g():\n  nonlocal x\n  x = 0; x = 0")
+  expect_lives("x = 0; x = 0\nclass A: x += 0")
+}
+
+test "a nested function's own variable isn't a capture" {
+  expect_lives("def f():\n x1 = x2 = 0\n def g(x): return lambda: x\n [lambda: x for x in r]")
+}
+
+test "a life that may be a builtin keeps its name" {
+  expect_lives("sum2 = sum(a); f(sum2)")
+  expect_lives("if a: max = 0\nf(max); max2 = 0")
+  expect_lives("max = 0; del max; max(a)")
+  expect_lives("try: f()\nexcept E as id: 0\nid(a)")
+}
+
+test "a life that may come from `import *` keeps its name" {
+  expect_lives("from math import *\nf(e); e2 = 0; f(e2)")
+  expect_lives("e = 0\nfrom math import *\nf(e); e2 = 0")
+}
+
+test "the names in use are those that a new name would hide" {
+  scopes = Python.analyze("a = 0\ndef f(b):\n c = [d for d in a]\n def g(e): return c + h").scopes
+  expect scopes[0].used_names == Set.of(["a", "f", "h"])
+  expect scopes[1].used_names.has_all(Set.of(["a", "b", "c", "d", "g", "h"]))
+  expect not scopes[1].used_names.has("e")
 }

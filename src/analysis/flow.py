@@ -24,6 +24,7 @@ class FlowBuilder(ast.NodeVisitor):
     def __init__(self, source, variables):
         self.source = source
         self.variables = variables
+        self.builtins = set()  # The variables that fall back on a builtin while they have no value.
         self.sites = []
         self.site_numbers = {}
         self.steps = [Step(Action.passes, [])]
@@ -47,9 +48,9 @@ class FlowBuilder(ast.NodeVisitor):
             self.sites.append(Site(name, mention.line, mention.start + 1, place))
         return self.site_numbers[node, name]
 
-    def read(self, node, name):
+    def read(self, node, name, pin=None):
         if name in self.variables:
-            self.add_step(Action.reads(self.site(node, name)))
+            self.add_step(Action.reads(self.site(node, name, pin)))
 
     def assign(self, node, name, pin=None):
         if name in self.variables:
@@ -79,10 +80,19 @@ class FlowBuilder(ast.NodeVisitor):
         for parameter in parameters(arguments):
             self.assign(parameter, parameter.arg, Pin.parameter)
 
+    def inherit(self, module, builtins):
+        self.builtins = self.variables & builtins
+        for name in sorted(self.builtins):
+            self.assign(module, name, Pin.builtin)
+
+    def deletion_pin(self, name):
+        """Deleting a variable uncovers the builtin of its name, which a new name wouldn't do."""
+        return Pin.builtin if name in self.builtins else None
+
     def visit_Name(self, node):
         # `del x` needs the value, and then replaces it with nothing.
         if not isinstance(node.ctx, ast.Store):
-            self.read(node, node.id)
+            self.read(node, node.id, self.deletion_pin(node.id) if isinstance(node.ctx, ast.Del) else None)
         if not isinstance(node.ctx, ast.Load):
             self.assign(node, node.id)
 
@@ -108,7 +118,15 @@ class FlowBuilder(ast.NodeVisitor):
             self.visit_all([node.target, node.value])
 
     def visit_alias(self, node):
-        self.assign(node, node.asname or node.name.partition(".")[0], Pin.imported)
+        if node.name != "*":
+            self.assign(node, node.asname or node.name.partition(".")[0], Pin.imported)
+            return
+
+        # The other module isn't read, so any variable may be replaced, or may be left alone.
+        skipped = self.ends
+        for name in sorted(self.variables):
+            self.assign(node, name, Pin.starred)
+        self.join(skipped, self.ends)
 
     def visit_FunctionDef(self, node):
         self.visit_all([*node.decorator_list, *node.args.defaults, *node.args.kw_defaults])
@@ -286,7 +304,7 @@ class FlowBuilder(ast.NodeVisitor):
 
     def handle(self, handler):
         # Python deletes the name after `as` when the handler ends, which counts as assigning it.
-        self.assign(handler, handler.name)
+        self.assign(handler, handler.name, self.deletion_pin(handler.name))
         self.run_with_cleanup(lambda: self.visit_all(handler.body), lambda: self.assign(handler, handler.name))
 
     def visit_With(self, node):

@@ -1,11 +1,15 @@
 """Finds a script's scopes, and asks symtable which variables belong to each."""
 
 import ast
+import builtins
 
 from analysis.flow import FlowBuilder
-from stet import Flow, Scope
+from stet import Flow, Hold, Scope
 
 FUNCTIONS = (ast.FunctionDef, ast.AsyncFunctionDef)
+
+# The site module adds some builtins, and this interpreter may have started without it.
+BUILTINS = set(dir(builtins)) | {"copyright", "credits", "exit", "help", "license", "quit"}
 
 
 def describe_all(source):
@@ -25,17 +29,61 @@ def describe_all(source):
 
 
 def describe(source, title, node, table):
-    builder = FlowBuilder(source, variables_of(table))
     if isinstance(node, FUNCTIONS):
+        builder = FlowBuilder(source, locals_of(table))
         builder.receive(node.args)
+        captured = captured_locals(table)
+    else:
+        builder = FlowBuilder(source, source.bound_names & set(table.get_identifiers()))
+        builder.inherit(node, BUILTINS)
+        captured = captured_globals(table)
     builder.visit_all(node.body)
-    return Scope(title, Flow(len(builder.sites), builder.steps), builder.sites)
+
+    holds = dict.fromkeys(sorted(captured), Hold.captured)
+    flow = Flow(len(builder.sites), builder.steps)
+    return Scope(title, flow, builder.sites, holds, used_names(table))
 
 
-def variables_of(table):
-    if table.get_type() == "module":
-        return set(table.get_identifiers())
+def locals_of(table):
     return {symbol.get_name() for symbol in table.get_symbols() if symbol.is_local()}
+
+
+def captured_locals(table):
+    """The names that functions and classes inside a function take from it, or from further out."""
+    names = set()
+    for child in table.get_children():
+        names |= captured_locals(child) - locals_of(child) if runs_on_the_spot(child) else free_names(child)
+    return names
+
+
+def free_names(table):
+    inner = set().union(*map(free_names, table.get_children()))
+    if table.get_type() != "class":  # A class's own variables are invisible to its methods.
+        inner -= locals_of(table)
+    return inner | {symbol.get_name() for symbol in table.get_symbols() if symbol.is_free()}
+
+
+def captured_globals(table):
+    children = table.get_children()
+    return set().union(*(captured_globals(child) if runs_on_the_spot(child) else global_names(child) for child in children))
+
+
+def global_names(table):
+    """The names that a scope, or one inside it, may look up at the top level."""
+    is_class = table.get_type() == "class"  # A class looks there for its own, until it assigns them.
+    own = {symbol.get_name() for symbol in table.get_symbols() if is_class or symbol.is_global()}
+    return own.union(*map(global_names, table.get_children()))
+
+
+def used_names(table):
+    names = set(table.get_identifiers())
+    for child in table.get_children():
+        names |= used_names(child) if runs_on_the_spot(child) else free_names(child) | global_names(child)
+    return names
+
+
+def runs_on_the_spot(table):
+    return is_comprehension(table) and table.get_name() != "genexpr"
 
 
 def is_comprehension(table):

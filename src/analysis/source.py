@@ -94,6 +94,8 @@ class Source:
         match node:
             case ast.Name() if node in self.fstring_mentions:
                 return self.fstring_mentions[node]
+            case ast.Module():
+                return Mention(0, 0, 0)
             case ast.ExceptHandler():
                 return self.words[self.count_words_through(node.type) + 1]  # This skips `as`.
             case ast.MatchAs() | ast.MatchStar() | ast.MatchMapping():
