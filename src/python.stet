@@ -24,6 +24,12 @@ pub data Site { name: Text, line: Size, column: Size, place: Place }
 // Why a variable has to stay whole, under the name that it has.
 pub table Hold | reason: Str {
   captured     | "a nested function or class uses it"
+  looked_up    | "the script looks variables up by name, as eval, locals() and globals() do"
+  quoted       | "it's mentioned in a string that a library may evaluate"
+  annotated    | "it's in a type annotation, or has one without a value"
+  exported     | "__all__ lists it"
+  special      | "names like it have a special meaning"
+  open_file    | "it may hold a file that's only closed by being reassigned"
 }
 
 // The top level of a script, or one function. Its sites mention only its own variables.

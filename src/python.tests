@@ -199,3 +199,34 @@ test "the names in use are those that a new name would hide" {
   expect scopes[1].used_names.has_all(Set.of(["a", "b", "c", "d", "g", "h"]))
   expect not scopes[1].used_names.has("e")
 }
+
+// Why x stays whole at the top level, if it does, when the script goes on like this.
+fn hold_on_x(rest: Str) -> Hold? { Python.analyze("x = 0\n{rest}").scopes[0].holds.get("x") }
+
+test "variables that are looked up by name stay whole" {
+  expect hold_on_x(each("'%(x)s' % locals()", "vars()", "eval(a)", "run = exec", "import __main__"))
+    == :looked_up
+  expect hold_on_x(each("def f(): globals()", "def f(): eval(a)", "sys.modules[__name__]"))
+    == :looked_up
+  expect_lives("x1 = x2 = 0\ndef f():\n x = 0; x = 0; locals()")
+  expect_lives("def f():\n x = 0; x = 0; g()\ndef g(): sys._getframe().f_back.f_locals")
+  expect_lives("eval2, v = eig(a); f(eval2, dir(a), vars(a)); eval3 = 0")
+}
+
+test "variables that strings and annotations name stay whole" {
+  expect hold_on_x("frame.query('a > @x')") == :quoted
+  expect hold_on_x("__all__ = ['x']") == :exported
+  expect hold_on_x(each("x: int", "y: x = 0", "def f(a: 'x'): 0", "def f() -> list[x]: 0"))
+    == :annotated
+  expect hold_on_x("print('x')") is none
+  expect_lives("_ = __x__ = 0; _ = __x__ = 0")
+}
+
+test "a file that's only closed by being reassigned stays whole" {
+  expect hold_on_x(each("x = open(a, 'w')", "x = p.open(mode='ab')", "x = writer(open(a, m))"))
+    == :open_file
+  expect hold_on_x("f = open(a, 'w'); g = f; x = writer(g)") == :open_file
+  expect hold_on_x("x = open(a, 'w'); x.close(); x = open(a, 'w')") == :open_file
+  expect hold_on_x(each("x = open(a)", "x = open(a, 'w'); x.close()", "with open(a, 'w') as x: 0"))
+    is none
+}

@@ -3,6 +3,7 @@
 import ast
 import builtins
 
+from analysis import holds
 from analysis.flow import FlowBuilder
 from stet import Flow, Hold, Scope
 
@@ -19,12 +20,15 @@ def describe_all(source):
         for table in source.tables
         if table.get_type() == "function" and not is_comprehension(table)
     }
-    functions = [node for node in ast.walk(source.tree) if isinstance(node, FUNCTIONS)]
+    functions = [node for node in source.nodes if isinstance(node, FUNCTIONS)]
     functions.sort(key=lambda node: node.lineno)
 
     scopes = [describe(source, "the top level", source.tree, source.table)]
     for node in functions:
         scopes.append(describe(source, f"{node.name}()", node, tables[node.name, node.lineno]))
+    if holds.reads_frames(source):
+        for scope in scopes:
+            scope.holds.update((site.name, Hold.looked_up) for site in scope.sites)
     return scopes
 
 
@@ -39,9 +43,9 @@ def describe(source, title, node, table):
         captured = captured_globals(table)
     builder.visit_all(node.body)
 
-    holds = dict.fromkeys(sorted(captured), Hold.captured)
+    held = holds.find(source, node, builder.variables) | dict.fromkeys(captured, Hold.captured)
     flow = Flow(len(builder.sites), builder.steps)
-    return Scope(title, flow, builder.sites, holds, used_names(table))
+    return Scope(title, flow, builder.sites, held, used_names(table) | held.keys())
 
 
 def locals_of(table):

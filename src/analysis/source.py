@@ -43,6 +43,7 @@ class Source:
         # Only the compiler refuses some mistakes, such as a `break` outside a loop.
         compile(self.text, "script", "exec", dont_inherit=True)
         self.tree = ast.parse(self.text)
+        self.nodes = list(ast.walk(self.tree))
         self.table = symtable.symtable(self.text, "script", "exec")
         self.tables = list(with_descendants(self.table))
         tokens = tokenize.generate_tokens(io.StringIO(self.text).readline)
@@ -54,7 +55,7 @@ class Source:
             if symbol.is_assigned() or symbol.is_imported() or symbol.is_parameter()
         }
         self.fstring_mentions = {}
-        for node in ast.walk(self.tree):  # This meets an f-string before any that are nested in it.
+        for node in self.nodes:  # This meets an f-string before any that are nested in it.
             if isinstance(node, ast.JoinedStr):
                 self.locate_in_fstring(node)
 

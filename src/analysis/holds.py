@@ -1,0 +1,152 @@
+"""Finds variables whose names, or whose reassignments, matter in ways that a flow doesn't show."""
+
+import ast
+import re
+from collections import Counter
+
+from stet import Hold
+
+# These libraries' calls read variables that a string mentions, as pandas does in `query("a > @x")`.
+STRING_RUNNERS = {"eval", "evaluate", "query", "repeat", "run", "timeit", "Timer"}
+
+
+def find(source, scope, variables):
+    """Maps each name that has to be left as it is in this scope to the reason."""
+    nodes = own_nodes(scope)
+    is_top_level = scope is source.tree
+    is_exposed = any(reads_locals(source, node) for node in nodes) or (
+        is_top_level and any(reads_globals(source, node) for node in source.nodes)
+    )
+    found = {
+        Hold.special: set(filter(is_special, variables)),
+        Hold.annotated: annotated_names(nodes),
+        Hold.quoted: quoted_names(source.nodes if is_top_level else nodes),
+        Hold.exported: exported_names(nodes) if is_top_level else (),
+        Hold.open_file: unclosed_files(nodes),
+        Hold.looked_up: variables if is_exposed else (),
+    }
+    return {name: hold for hold, names in found.items() for name in names}
+
+
+def reads_frames(source):
+    """Whether the script can look up any scope's variables, from wherever that scope has called."""
+    return any(isinstance(node, ast.Attribute) and node.attr == "f_locals" for node in source.nodes)
+
+
+def is_special(name):
+    """Whether it's the throwaway name, or one that Python may use itself, or change inside a class."""
+    return name == "_" or (name.startswith("_") and "__" in name)
+
+
+def own_nodes(scope):
+    """The nodes in a scope, apart from the bodies of the functions that it defines."""
+    nodes = list(scope.body)
+    for node in nodes:
+        skipped = set(node.body) if isinstance(node, (ast.FunctionDef, ast.AsyncFunctionDef)) else ()
+        nodes.extend(child for child in ast.iter_child_nodes(node) if child not in skipped)
+    return nodes
+
+
+def uses_builtin(source, node, names):
+    """Whether a node calls one of these, or mentions it when it isn't a variable, as `eval` often is."""
+    match node:
+        case ast.Call(func=ast.Name(id=name)) | ast.Attribute(value=ast.Name(id="builtins"), attr=name):
+            return name in names
+        case ast.Name(id=name):
+            return name in names and name not in source.bound_names
+    return False
+
+
+def reads_locals(source, node):
+    match node:
+        case ast.Call(func=ast.Name(id="vars" | "dir"), args=[]):
+            return True
+    return uses_builtin(source, node, {"eval", "exec", "locals"})
+
+
+def reads_globals(source, node):
+    match node:
+        case ast.Attribute(attr="f_globals" | "__globals__") | ast.Attribute(value=ast.Name(id="sys"), attr="modules"):
+            return True
+        case ast.alias(name="__main__") | ast.ImportFrom(module="__main__"):
+            return True
+    return uses_builtin(source, node, {"eval", "exec", "globals"})
+
+
+def names_in(node):
+    return {part.id for part in ast.walk(node) if isinstance(part, ast.Name)}
+
+
+def words_in_strings(node):
+    texts = [part.value for part in ast.walk(node) if isinstance(part, ast.Constant) and isinstance(part.value, str)]
+    return set(re.findall(r"\w+", " ".join(texts)))
+
+
+def annotated_names(nodes):
+    """An annotation may be evaluated at once, later or never. A bare `x: int` belongs to no one life."""
+    names = set()
+    for node in nodes:
+        if annotation := getattr(node, "annotation", None) or getattr(node, "returns", None):
+            names |= names_in(annotation) | words_in_strings(annotation)
+        match node:
+            case ast.AnnAssign(target=ast.Name(id=name), value=None):
+                names.add(name)
+    return names
+
+
+def quoted_names(nodes):
+    calls = [node for node in nodes if isinstance(node, ast.Call) and called_name(node) in STRING_RUNNERS]
+    return set().union(*map(words_in_strings, calls))
+
+
+def exported_names(nodes):
+    statements = [node for node in nodes if isinstance(node, (ast.Assign, ast.AugAssign, ast.AnnAssign, ast.Expr))]
+    return set().union(*(words_in_strings(node) for node in statements if "__all__" in names_in(node)))
+
+
+def unclosed_files(nodes):
+    """Variables that may hold a file that's written and never closed, or something that wraps one.
+
+    Reassigning such a variable is what flushes the file, and a split would put that off until the end.
+    """
+    unclosed = Counter()
+    holders = {}
+    for node in nodes:
+        match node:
+            case ast.Assign(targets=targets, value=value):
+                assigned = {target.id for target in targets if isinstance(target, ast.Name)} or names_in(targets[0])
+            case ast.AnnAssign(target=target, value=value) | ast.NamedExpr(target=target, value=value) if value:
+                assigned = names_in(target)
+            case ast.Call(func=ast.Attribute(value=ast.Name(id=name), attr="close")):
+                unclosed[name] -= 1
+                continue
+            case _:
+                continue
+        if any(map(opens_for_writing, ast.walk(value))):
+            unclosed.update(assigned)
+        for name in names_in(value):
+            holders.setdefault(name, set()).update(assigned)
+
+    found = [name for name, count in unclosed.items() if count > 0]
+    for name in found:
+        found.extend(holders.pop(name, ()))
+    return set(found)
+
+
+def opens_for_writing(node):
+    if not isinstance(node, ast.Call) or called_name(node) != "open":
+        return False
+    is_builtin = isinstance(node.func, ast.Name)  # Otherwise it may be `path.open("w")`.
+    modes = node.args[1:2] if is_builtin else node.args[:2]
+    modes += [keyword.value for keyword in node.keywords if keyword.arg == "mode"]
+    return any(
+        re.fullmatch(r"[rbt]*[wax+][bt+]*", str(mode.value)) if isinstance(mode, ast.Constant) else is_builtin
+        for mode in modes
+    )
+
+
+def called_name(call):
+    match call.func:
+        case ast.Name(id=name) | ast.Attribute(attr=name):
+            return name
+    return None
