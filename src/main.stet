@@ -1,3 +1,57 @@
-// splitvars separates the unrelated lives of the variables in a Python script.
+// splitvars suggest SCRIPT [--out LIST]
+//
+// Separates the unrelated lives of the variables in a Python script.
+import cli
+import io
+import system
+import ./name_list
+import ./python { Python, Script }
 
-fn main() {}
+// No file is ever replaced, changed or removed.
+claim never uses files except [files.read, io.save_new]
+
+// Gives each life of a reused variable in a Python script its own name.
+data Options {
+  out: cli.File?,  // write to a new file, and not to standard output
+  command: Command,
+}
+
+type Command =
+  | suggest(script: cli.File)  // list the lives, with a name for each
+
+Options is cli.Cli { out as "-o --out FILE", command as "COMMAND" }
+
+// The script or the list has a mistake in it.
+data Refused { message: Text }
+
+fn analyze(file: cli.File, source: [u8]) -> Script {
+  Python.analyze(source) catch e {
+    place = if e.line is some(line) { "{file.text()}:{line}" } else { copy file.text() }
+    fail Refused { message: "{place}: Python 3 can't compile this: {e.message}" }
+  }
+}
+
+fn suggest(script: cli.File) -> List<u8> {
+  source = io.read(script.path())
+  name_list.write(source, analyze(script, source)).into_bytes()
+}
+
+fn run(options: Options) {
+  output = match options.command {
+    :suggest(script) => suggest(script)
+  }
+
+  if options.out is some(file) { io.save_new(file.path(), output) } else { io.write_stdout(output) }
+}
+
+fn main() -> u8 {
+  options = cli.read<Options>("splitvars") catch e { return cli.report(e) }
+  run(options) catch e {
+    return match e {
+      Refused(refused) => io.report(1, "splitvars: {system.unquoted_line(refused.message)}")
+      io.Error(reason) => io.report(2, "splitvars: {reason}")
+    }
+  }
+
+  0
+}

@@ -1,17 +1,39 @@
 """The Python side of python.stet."""
 
+import keyword
 import warnings
 
-from analysis import scopes
-from analysis.source import Source
-from stet import NotPython, Script
+from analysis import holds, scopes
+from analysis.source import NAME_BYTES, Source, normalize
+from stet import BadName, NotPython, Script
 
 # Python's warnings about the script, such as for an odd escape in a string, aren't ours to print.
 warnings.simplefilter("ignore")
 
 
 def analyze(source: bytes) -> Script:
-    return Script(scopes.describe_all(parse(source)))
+    parsed = parse(source)
+    return Script(parsed.encoding, parsed.lines, scopes.describe_all(parsed))
+
+
+def spell(name: str, encoding: str) -> bytes:
+    if not name.isidentifier():
+        raise BadName.malformed()
+    if normalize(name) != name:
+        raise BadName.not_normal()
+    if keyword.iskeyword(name):
+        raise BadName.keyword()
+    if holds.is_special(name):
+        raise BadName.special()
+    if name in scopes.BUILTINS:
+        raise BadName.builtin()
+    try:
+        spelling = name.encode(encoding)
+    except UnicodeError:
+        raise BadName.not_encodable() from None
+    if not NAME_BYTES.fullmatch(spelling):
+        raise BadName.not_encodable()
+    return spelling
 
 
 def parse(source):

@@ -1,6 +1,7 @@
 // What Python's ast and symtable say about a script. python.py answers the port, and the work is
 // done in analysis/. The script is only ever parsed, and never run.
 import ./flow { Flow }
+import ./splice { Spelling }
 
 // Why a site, and so its whole life, has to keep its name.
 pub table Pin | reason: Str {
@@ -20,6 +21,10 @@ pub type Place = movable(Span) | pinned(Pin)
 
 // Lines and columns count from 1. A builtin is assigned at line 0.
 pub data Site { name: Text, line: Size, column: Size, place: Place }
+
+pub fn Site.pin(self) -> Pin? {
+  if @place is :pinned(pin) { pin } else { none }
+}
 
 // Why a variable has to stay whole, under the name that it has.
 pub table Hold | reason: Str {
@@ -41,11 +46,24 @@ pub data Scope {
   used_names: Set<Text>,  // These mean something here already, so a new name would hide them.
 } where sites.size == flow.site_count
 
-pub data Script { scopes: List<Scope> }
+pub fn Scope.names(self) -> List<Text> { @sites.map(site => copy site.name) }
+
+pub data Script { encoding: Text, lines: List<Text>, scopes: List<Scope> }
 
 // The script is one that Python refuses to compile.
 pub data NotPython { line: Size?, message: Text }
 
+// Why no variable can be given a name.
+pub table BadName | reason: Str {
+  malformed       | "isn't a Python name"
+  keyword         | "is a Python keyword"
+  builtin         | "would hide one of Python's builtins"
+  special         | "has a special meaning in Python"
+  not_normal      | "has a letter that Python would read as another"
+  not_encodable   | "can't be written in the script's encoding"
+}
+
 pub port Python {
   analyze(source: [u8]) readonly -> Script fails NotPython
+  spell(name: Str, encoding: Str) readonly -> Spelling fails BadName
 }

@@ -5,7 +5,7 @@ import ./splice { Edit }
 fn numbered_bytes(source: [u8]) -> List<u8> {
   var edits = List<Edit>()
   for scope in Python.analyze(source).scopes {
-    names = scope.sites.map(site => copy site.name)
+    names = scope.names()
     for name, group in lives.find(scope.flow, names).group_by(life => copy names[life[0]]) {
       if scope.holds.has(name) { continue }
       for index, life in group {
@@ -229,4 +229,15 @@ test "a file that's only closed by being reassigned stays whole" {
   expect hold_on_x("x = open(a, 'w'); x.close(); x = open(a, 'w')") == :open_file
   expect hold_on_x(each("x = open(a)", "x = open(a, 'w'); x.close()", "with open(a, 'w') as x: 0"))
     is none
+}
+
+test "a name is spelled in the script's encoding, if a variable can have it" {
+  expect Python.spell("höhe", "utf-8") == "höhe".bytes
+  expect Python.spell("höhe", "latin-1") == concat(["h", [0xf6], "he"])
+  expect Python.spell("σ", "latin-1") fails :not_encodable
+  expect Python.spell(each("", "2x", "a b", "a.b", "a\n"), "utf-8") fails :malformed
+  expect Python.spell(each("lambda", "None"), "utf-8") fails :keyword
+  expect Python.spell(each("max", "exit"), "utf-8") fails :builtin
+  expect Python.spell(each("_", "__all__", "__x", "_A__x"), "utf-8") fails :special
+  expect Python.spell("ｉｆ", "utf-8") fails :not_normal
 }

@@ -1,0 +1,83 @@
+// The list of names that the owner edits. Apart from comments, it has a line that identifies the
+// script, and then one such as `x@12:5 = span` for each life.
+import codec
+import printf
+import sha256
+import ./naming
+import ./python { Scope, Script }
+import ./reuse { Life }
+
+const introduction = """
+  # Each life of a reused variable has a line below. Edit the name after its "=".
+  # To leave a life as it is, delete its line. Lives of one variable may share a name.
+  """
+
+// A life is summed up in a few lines, however large it is.
+const assignments_shown = 3
+const numbers_shown = 10
+const excerpt_bytes = 90
+
+pub fn fingerprint(source: [u8]) -> Text { codec.hex(sha256.sha256(source)) }
+
+pub fn write(source: [u8], script: Script) -> Text {
+  var body = ""
+  for scope in script.scopes {
+    variables = reuse.variables(scope)
+    proposals = naming.propose(scope, variables, script.encoding)
+    for variable in variables {
+      body.add("\n## {variable.name} has {variable.lives.size} lives in {scope.title}\n")
+      if variable.hold is some(hold) {
+        body.add("# It stays whole, because {hold.reason}.\n")
+        continue
+      }
+
+      for life in variable.lives {
+        body.add("\n{summary(script, scope, life)}")
+        if life.pin is some(pin) {
+          body.add("# This life stays {variable.name}, because {pin.reason}.\n")
+        } else {
+          id = life.id(scope)
+          proposal = proposals.get(id) else panic("a life that may be renamed has a proposal")
+          body.add("{id} = {proposal.name}\n")
+        }
+      }
+    }
+  }
+
+  if body.is_empty() { body = "\n# No variable in this script can be split.\n" }
+  "{introduction}\nscript = {fingerprint(source)}\n{body}"
+}
+
+fn summary(script: Script, scope: Scope, life: Life) -> Text {
+  var text = ""
+  assigned = line_numbers(scope, life.assignments)
+  for number in assigned.first_items(assignments_shown) {
+    text.add("# {number} | {excerpt(script.lines[number - 1])}\n")
+  }
+
+  if assigned.size > assignments_shown {
+    text.add("# Also assigned on {describe_lines(assigned[assignments_shown..])}.\n")
+  }
+
+  reads = line_numbers(scope, life.reads)
+  text + if reads.is_empty() { "# Never read.\n" } else { "# Read on {describe_lines(reads)}.\n" }
+}
+
+fn line_numbers(scope: Scope, sites: [Size]) -> List<Size> {
+  var numbers = sites.map(site => scope.sites[site].line)
+  numbers.dedup()
+  numbers
+}
+
+fn describe_lines(numbers: [Size]) -> Text {
+  shown = numbers.first_items(numbers_shown).map(number => "{number}").join(", ")
+  if numbers.size == 1 { return "line {shown}" }
+  if numbers.size <= numbers_shown { return "lines {shown}" }
+  "lines {shown} and {numbers.size - numbers_shown} more"
+}
+
+fn excerpt(line: Str) -> Text {
+  code = line.trim()
+  shown = printf.replace_control_chars(code.first_bytes(excerpt_bytes).replace("\t", " "))
+  if code.size > excerpt_bytes { "{shown}..." } else { shown }
+}

@@ -1,0 +1,48 @@
+// Picks out the variables that have several lives.
+import ./lives
+import ./python { Hold, Pin, Scope, Site }
+
+// `assignments` and `reads` are sites, in the order of the text. The `x` of `x += 1` is in both.
+pub data Life { sites: List<Size>, assignments: List<Size>, reads: List<Size>, pin: Pin? }
+
+pub data Variable { name: Text, hold: Hold?, lives: List<Life> }
+
+// The variables with several lives, of which at least one isn't pinned, in order of appearance.
+pub fn variables(scope: Scope) -> List<Variable> {
+  var assigned = Set<Size>(), was_read = Set<Size>()
+  for step in scope.flow.steps {
+    match step.action {
+      :assigns(site) => assigned.add(site)
+      :reads(site) => was_read.add(site)
+      :passes => {}
+    }
+  }
+
+  var by_name = Map<Text, List<Life>>()
+  for group in lives.find(scope.flow, scope.names()) {
+    first = scope.sites[group[0]]
+    if group.size == 1 and is_implied(first) { continue }
+
+    sites = group.sorted_by(site => (scope.sites[site].line, scope.sites[site].column))
+    by_name.get_or_insert(first.name, []).push(Life {
+      assignments: sites.filter(site => assigned.has(site) and not is_implied(scope.sites[site])),
+      reads: sites.filter(site => was_read.has(site)),
+      pin: sites.filter_map(site => scope.sites[site].pin()).first(),
+      sites,
+    })
+  }
+
+  by_name.retain((_, found) => found.size > 1 and found.any(life => life.pin is none))
+  by_name.map((name, found) => Variable { name, hold: scope.holds.get(name), lives: found })
+}
+
+// Whether the site stands for a value that the script doesn't assign by name.
+fn is_implied(site: Site) -> Bool { site.pin() is some(:builtin | :starred) }
+
+pub fn Variable.may_rename(self, life: Life) -> Bool { @hold is none and life.pin is none }
+
+// What the list calls a life, such as x@12:5, which is where it first appears.
+pub fn Life.id(self, scope: Scope) -> Text {
+  first = scope.sites[@sites[0]]
+  "{first.name}@{first.line}:{first.column}"
+}
