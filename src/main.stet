@@ -1,4 +1,5 @@
 // splitvars suggest SCRIPT [--out LIST]
+// splitvars apply SCRIPT LIST [--out NEW_SCRIPT]
 //
 // Separates the unrelated lives of the variables in a Python script.
 import cli
@@ -6,6 +7,7 @@ import io
 import system
 import ./name_list
 import ./python { Python, Script }
+import ./split
 
 // No file is ever replaced, changed or removed.
 claim never uses files except [files.read, io.save_new]
@@ -17,17 +19,22 @@ data Options {
 }
 
 type Command =
-  | suggest(script: cli.File)  // list the lives, with a name for each
+  | suggest(script: cli.File)                // list the lives, with a name for each
+  | apply(script: cli.File, list: cli.File)  // write the script with the list's names
 
 Options is cli.Cli { out as "-o --out FILE", command as "COMMAND" }
 
 // The script or the list has a mistake in it.
 data Refused { message: Text }
 
+fn refusal(file: cli.File, line: Size?, problem: Str) -> Refused {
+  place = if line is some(number) { "{file.text()}:{number}" } else { copy file.text() }
+  Refused { message: "{place}: {problem}" }
+}
+
 fn analyze(file: cli.File, source: [u8]) -> Script {
   Python.analyze(source) catch e {
-    place = if e.line is some(line) { "{file.text()}:{line}" } else { copy file.text() }
-    fail Refused { message: "{place}: Python 3 can't compile this: {e.message}" }
+    fail refusal(file, e.line, "Python 3 can't compile this: {e.message}")
   }
 }
 
@@ -36,9 +43,19 @@ fn suggest(script: cli.File) -> List<u8> {
   name_list.write(source, analyze(script, source)).into_bytes()
 }
 
+fn apply(script: cli.File, list: cli.File) -> List<u8> {
+  source = io.read(script.path())
+  listed = io.read(list.path())
+  analyzed = analyze(script, source)
+  split.apply(source, analyzed, name_list.parse(listed, source)) catch e {
+    fail refusal(list, e.line, e.message)
+  }
+}
+
 fn run(options: Options) {
   output = match options.command {
     :suggest(script) => suggest(script)
+    :apply(script, list) => apply(script, list)
   }
 
   if options.out is some(file) { io.save_new(file.path(), output) } else { io.write_stdout(output) }

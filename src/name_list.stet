@@ -3,6 +3,7 @@
 import codec
 import printf
 import sha256
+import unicode
 import ./naming
 import ./python { Scope, Script }
 import ./reuse { Life }
@@ -17,7 +18,7 @@ const assignments_shown = 3
 const numbers_shown = 10
 const excerpt_bytes = 90
 
-pub fn fingerprint(source: [u8]) -> Text { codec.hex(sha256.sha256(source)) }
+fn fingerprint(source: [u8]) -> Text { codec.hex(sha256.sha256(source)) }
 
 pub fn write(source: [u8], script: Script) -> Text {
   var body = ""
@@ -80,4 +81,42 @@ fn excerpt(line: Str) -> Text {
   code = line.trim()
   shown = printf.replace_control_chars(code.first_bytes(excerpt_bytes).replace("\t", " "))
   if code.size > excerpt_bytes { "{shown}..." } else { shown }
+}
+
+// A name that the owner has given a life, and the line of the list that it's on.
+pub data Choice { name: Text, line: Size }
+
+pub data Mistake { line: Size?, message: Text }
+
+// Returns the choices by their lives' ids, provided that the list was made for this very script.
+pub fn parse(list: [u8], source: [u8]) -> Map<Text, Choice> {
+  text = list.utf8() else fail Mistake { line: none, message: "the list has to be saved as UTF-8" }
+  var entries = Map<Text, Choice>()
+  for index, written in text.trim_prefix("\u{feff}").lines() {
+    line = index + 1
+    content = unicode.trim(written.cut('#').0)
+    if content.is_empty() { continue }
+
+    (left, some(right)) = content.cut('=')
+      else fail Mistake { line, message: "expected a line such as x@12:5 = name" }
+
+    id = unicode.trim(left)
+    if entries.get(id) is some(earlier) {
+      fail Mistake { line, message: "{id} is on line {earlier.line} too" }
+    }
+
+    entries[id] = Choice { name: unicode.trim(right), line }
+  }
+
+  script = entries.swap_remove("script")
+    else fail Mistake { line: none, message: "the list has lost its \"script =\" line" }
+
+  if script.name != fingerprint(source) {
+    fail Mistake {
+      line: script.line,
+      message: "the list is for another script, or the script has changed since",
+    }
+  }
+
+  entries
 }
