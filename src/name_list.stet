@@ -39,7 +39,8 @@ pub fn write(source: [u8], script: Script) -> Text {
         } else {
           id = life.id(scope)
           proposal = proposals.get(id) else panic("a life that may be renamed has a proposal")
-          body.add("{id} = {proposal.name}\n")
+          remark = if proposal.basis is some(kind) { "  # from {kind.source}" } else { "" }
+          body.add("{id} = {proposal.name}{remark}\n")
         }
       }
     }

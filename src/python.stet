@@ -19,8 +19,17 @@ pub data Span { start: Size, end: Size }
 
 pub type Place = movable(Span) | pinned(Pin)
 
+// Where some words about a site were found, and how far to trust them.
+pub table ClueKind | weight: Int | source: Str {
+  definition       | 8           | "a comment"  // as in "x is the span"
+  comment_beside   | 6           | "a comment"
+  comment_above    | 3           | "a comment"
+}
+
+pub data Clue { kind: ClueKind, text: Text }
+
 // Lines and columns count from 1. A builtin is assigned at line 0.
-pub data Site { name: Text, line: Size, column: Size, place: Place }
+pub data Site { name: Text, line: Size, column: Size, place: Place, clues: List<Clue> }
 
 pub fn Site.pin(self) -> Pin? {
   if @place is :pinned(pin) { pin } else { none }

@@ -21,8 +21,9 @@ class Jumps:
 class FlowBuilder(ast.NodeVisitor):
     """Visits nodes in the order that Python runs them. By default, that's the order of their fields."""
 
-    def __init__(self, source, variables):
+    def __init__(self, source, clues, variables):
         self.source = source
+        self.clues = clues
         self.variables = variables
         self.builtins = set()  # The variables that fall back on a builtin while they have no value.
         self.sites = []
@@ -45,7 +46,7 @@ class FlowBuilder(ast.NodeVisitor):
             mention = self.source.mention(node)
             place = Place.pinned(pin) if pin else self.source.place(name, mention)
             self.site_numbers[node, name] = len(self.sites)
-            self.sites.append(Site(name, mention.line, mention.start + 1, place))
+            self.sites.append(Site(name, mention.line, mention.start + 1, place, self.clues.get(node, [])))
         return self.site_numbers[node, name]
 
     def read(self, node, name, pin=None):

@@ -3,7 +3,7 @@
 import ast
 import builtins
 
-from analysis import holds
+from analysis import clues, holds
 from analysis.flow import FlowBuilder
 from stet import Flow, Hold, Scope
 
@@ -23,22 +23,23 @@ def describe_all(source):
     functions = [node for node in source.nodes if isinstance(node, FUNCTIONS)]
     functions.sort(key=lambda node: node.lineno)
 
-    scopes = [describe(source, "the top level", source.tree, source.table)]
+    found = clues.find(source)
+    scopes = [describe(source, found, "the top level", source.tree, source.table)]
     for node in functions:
-        scopes.append(describe(source, f"{node.name}()", node, tables[node.name, node.lineno]))
+        scopes.append(describe(source, found, f"{node.name}()", node, tables[node.name, node.lineno]))
     if holds.reads_frames(source):
         for scope in scopes:
             scope.holds.update((site.name, Hold.looked_up) for site in scope.sites)
     return scopes
 
 
-def describe(source, title, node, table):
+def describe(source, found_clues, title, node, table):
     if isinstance(node, FUNCTIONS):
-        builder = FlowBuilder(source, locals_of(table))
+        builder = FlowBuilder(source, found_clues, locals_of(table))
         builder.receive(node.args)
         captured = captured_locals(table)
     else:
-        builder = FlowBuilder(source, source.bound_names & set(table.get_identifiers()))
+        builder = FlowBuilder(source, found_clues, source.bound_names & set(table.get_identifiers()))
         builder.inherit(node, BUILTINS)
         captured = captured_globals(table)
     builder.visit_all(node.body)

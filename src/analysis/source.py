@@ -46,8 +46,9 @@ class Source:
         self.nodes = list(ast.walk(self.tree))
         self.table = symtable.symtable(self.text, "script", "exec")
         self.tables = list(with_descendants(self.table))
-        tokens = tokenize.generate_tokens(io.StringIO(self.text).readline)
+        tokens = list(tokenize.generate_tokens(io.StringIO(self.text).readline))
         self.words = [Mention(*token.start, token.end[1]) for token in tokens if token.type == tokenize.NAME]
+        self.comments = {token.start[0]: token.string.lstrip("# \t") for token in tokens if token.type == tokenize.COMMENT}
         self.bound_names = {
             symbol.get_name()
             for table in self.tables

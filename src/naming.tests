@@ -1,0 +1,39 @@
+import ./reuse
+
+// The names that are proposed for a script's lives, in the order of its list.
+fn proposed(source: Str) -> Text {
+  script = Python.analyze(source)
+  var names = List<Text>()
+  for scope in script.scopes {
+    variables = reuse.variables(scope)
+    proposals = propose(scope, variables, script.encoding)
+    for variable in variables {
+      names.append(variable.lives.filter_map(life => proposals.get(life.id(scope))?.name))
+    }
+  }
+
+  names.join(" ")
+}
+
+test "a name comes from the comment beside an assignment, or else above it" {
+  expect proposed("# the beam\nx = 4  # span, m\n# Point load\n# ---\nx = (9 +\n 1)  # kN")
+    == "span point_load"
+  expect proposed("x = 4\ny = x  # moment\nx = 9\n# far away\n\nx = 1") == "x_1 x_2 x_3"
+  expect proposed("a, b = 1, 2  # width and height\na = b = 0  # totals") == "width a_1 height b_1"
+}
+
+test "a comment that defines the variable counts most" {
+  expect proposed("# b = width, h = depth\nb = 1  # from table\n# b is now the bolt count\nb = 2")
+    == "width bolt_count"
+}
+
+test "directives and old code aren't descriptions" {
+  comment = each("!/usr/bin/python", " TODO fix", " x = old(3)", " load = x * 2", " noqa")
+  expect proposed("#{comment}\nx = 1\nx = 2") == "x_1 x_2"
+}
+
+test "proposals are distinct, new and usable" {
+  expect proposed("# load\nx = 1\nx = 2  # load\n# span\nx = 3  # load") == "load_2 load span"
+  expect proposed("x = span  # span\nx = 2  # lambda\nx = 3  # sum") == "span_1 lambda_1 sum_1"
+  expect proposed("# coding: ascii\n_a_ = 1\n_a_ = 2") == "value_1 value_2"
+}
