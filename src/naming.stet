@@ -52,7 +52,8 @@ fn ideas(scope: Scope, life: Life) -> List<Idea> {
 
 fn name_from(clue: Clue) -> Text? {
   match clue.kind {
-    :definition | :comment_beside | :comment_above => phrases.names_in(clue.text).first()
+    :definition | :comment_beside | :comment_above | :prompt => phrases.names_in(clue.text).first()
+    :label => phrases.names_in(clue.text).last()
   }
 }
 

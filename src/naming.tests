@@ -37,3 +37,30 @@ test "proposals are distinct, new and usable" {
   expect proposed("x = span  # span\nx = 2  # lambda\nx = 3  # sum") == "span_1 lambda_1 sum_1"
   expect proposed("# coding: ascii\n_a_ = 1\n_a_ = 2") == "value_1 value_2"
 }
+
+test "a name comes from the label that's printed before it" {
+  printing = each(
+    `print("Load:", x, "kN")`,
+    `print("Beam 1, load (kN) =", round(x, 2))`,
+    `print(f"span = {y} m, load = {x:.1f}")`,
+    `print("%d%% of span, load is %5.1f" % (y, x))`,
+    `print("span {1}\nload {0:>4}".format(x, y))`,
+    `print("{{}} load {p}".format(p=x))`,
+    `out.write("\ud800 The load is " + str(x) + "\n")`,
+  )
+  expect proposed("x = 1\n{printing}\nx = 2") == "load x_1"
+}
+
+test "other printed text isn't a label" {
+  printing =
+    each(`print(y, "times", x)`, `print("area", x + y)`, `print(x, "load")`, `f("load", x)`)
+  expect proposed("x = 1\n{printing}\nx = 2") == "x_1 x_2"
+}
+
+test "a name comes from the prompt that asks for it" {
+  expect proposed("x = float(input('Enter the span (m): '))\nx = input()") == "span x_1"
+}
+
+test "clues that agree outweigh one that's stronger" {
+  expect proposed("# load\nx = 1  # see drawing\nprint('Load', x)\nx = 2") == "load x_1"
+}

@@ -23,6 +23,8 @@ pub type Place = movable(Span) | pinned(Pin)
 pub table ClueKind | weight: Int | source: Str {
   definition       | 8           | "a comment"  // as in "x is the span"
   comment_beside   | 6           | "a comment"
+  prompt           | 6           | "a prompt"
+  label            | 5           | "a printed label"
   comment_above    | 3           | "a comment"
 }
 

@@ -4,6 +4,7 @@ import ast
 import re
 from collections import defaultdict
 
+from analysis import labels
 from stet import Clue, ClueKind
 
 DIRECTIVE = re.compile(r"^(!|-\*-|(coding|type|pylint|pragma|fmt|noqa|todo|fixme|xxx)\b)", re.IGNORECASE)
@@ -13,7 +14,7 @@ CODE = re.compile(r"\w[(\[]|=[^(\[]*[-+*/\d]")
 def find(source):
     """Maps Name nodes to their clues."""
     clues = defaultdict(list)
-    for node, kind, text in from_comments(source):
+    for node, kind, text in [*from_comments(source), *labels.find(source)]:
         # A string may hold half of a surrogate pair, which isn't text to Stet.
         clues[node].append(Clue(kind, text.encode(errors="replace").decode()))
     return clues
