@@ -54,6 +54,7 @@ fn name_from(clue: Clue) -> Text? {
   match clue.kind {
     :definition | :comment_beside | :comment_above | :prompt => phrases.names_in(clue.text).first()
     :label => phrases.names_in(clue.text).last()
+    :parameter | :counter => if clue.text.char_count() > 1 { clue.text } else { none }
   }
 }
 

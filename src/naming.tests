@@ -64,3 +64,27 @@ test "a name comes from the prompt that asks for it" {
 test "clues that agree outweigh one that's stronger" {
   expect proposed("# load\nx = 1  # see drawing\nprint('Load', x)\nx = 2") == "load x_1"
 }
+
+test "a name comes from the parameter that it's passed to" {
+  definitions = """
+    def sag(w, /, span): 0
+    class Beam:
+        def __init__(self, span): 0
+        def cut(self, span): 0
+        @staticmethod
+        def of(span): 0
+    """
+  call = each("sag(0, x)", "Beam(x)", "beam.cut(x)", "Beam.of(x)", "library.plot(span=x)")
+  expect proposed("{definitions}\nx = 1\n{call}\nx = 2") == "span x_1"
+}
+
+test "a parameter that's unknown or only a letter suggests nothing" {
+  call = each("sag(x)", "sag(*a, x)", "sag(0, x + 1)", "other(x)", "twice(x)", "sag(**x)")
+  expect proposed("def sag(w, span): 0\ndef twice(aa): 0\ndef twice(bb): 0\nx = 1\n{call}\nx = 2")
+    == "x_1 x_2"
+}
+
+test "a loop counter with no other clue is an index" {
+  expect proposed("for i in range(3): 0\nfor i, y in enumerate(r): 0\nfor i in r: 0")
+    == "index index_2 i_1"
+}

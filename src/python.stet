@@ -25,7 +25,9 @@ pub table ClueKind | weight: Int | source: Str {
   comment_beside   | 6           | "a comment"
   prompt           | 6           | "a prompt"
   label            | 5           | "a printed label"
+  parameter        | 4           | "a parameter"
   comment_above    | 3           | "a comment"
+  counter          | 1           | "its use as a loop counter"
 }
 
 pub data Clue { kind: ClueKind, text: Text }

@@ -4,7 +4,7 @@ import ast
 import re
 from collections import defaultdict
 
-from analysis import labels
+from analysis import calls, labels
 from stet import Clue, ClueKind
 
 DIRECTIVE = re.compile(r"^(!|-\*-|(coding|type|pylint|pragma|fmt|noqa|todo|fixme|xxx)\b)", re.IGNORECASE)
@@ -14,10 +14,19 @@ CODE = re.compile(r"\w[(\[]|=[^(\[]*[-+*/\d]")
 def find(source):
     """Maps Name nodes to their clues."""
     clues = defaultdict(list)
-    for node, kind, text in [*from_comments(source), *labels.find(source)]:
+    for node, kind, text in [*from_comments(source), *labels.find(source), *calls.find(source), *counters(source)]:
         # A string may hold half of a surrogate pair, which isn't text to Stet.
         clues[node].append(Clue(kind, text.encode(errors="replace").decode()))
     return clues
+
+
+def counters(source):
+    for node in source.nodes:
+        match node:
+            case ast.For(target=ast.Name() as name, iter=ast.Call(func=ast.Name(id="range"))):
+                yield name, ClueKind.counter, "index"
+            case ast.For(target=ast.Tuple(elts=[ast.Name() as name, _]), iter=ast.Call(func=ast.Name(id="enumerate"))):
+                yield name, ClueKind.counter, "index"
 
 
 def from_comments(source):
