@@ -36,124 +36,139 @@ pub fn keeps_every_link(flow: Flow, before: [Text], after: [Text]) -> Bool {
     }
   }
 
-  evidence = gather_evidence(flow, before, after)
-  if not evidence.holds(flow, before, after) { return false }
+  index = Index.of(flow, before, after)
+  if not index.covers(flow, before, after) { return false }
+  if not index.groups.all(group => group.keeps_links(flow, before, after)) { return false }
 
   prove every route: [Size], end: Size {
     if leads_to(flow, route, end) and flow.steps[end].action is :reads(site) {
       seen(flow, after, after[site], route) == seen(flow, before, before[site], route)
     }
   } by {
-    read_sees_the_same(flow, before, after, evidence, route, end)
+    read_sees_the_same(flow, before, after, index, route, end)
   }
 
   true
 }
 
-// This is gathered by unproved code, and then tested by `holds`.
-data Evidence {
-  // The old names that aren't kept at every site.
-  changed: Set<Text>,
+// What has one new name: any one of its sites, and the steps that read it. If its old name is kept
+// everywhere then there's nothing to check, and `reads` is left empty.
+data Group { site: Size, reads: Set<Size> }
 
-  // One site for each new name, which stands for all that have it.
-  delegates: Map<Text, Size>,
-
-  // Pairs of a delegate and a step. Any assignment of the delegate's variable that reaches the step
-  // has to get the delegate's new name.
-  needs: Set<(Size, Size)>,
+// This is built by unproved code, and then tested by `covers`.
+data Index {
+  changed: Set<Text>,  // These are the old names that aren't kept at every site.
+  groups: List<Group>,
+  group_numbers: Map<Text, Size>,  // by new name
 }
 
-fn gather_evidence(flow: Flow, before: [Text], after: [Text]) -> Evidence {
-  var changed = Set<Text>(), delegates = Map<Text, Size>(), needs = Set<(Size, Size)>()
+fn Index.of(flow: Flow, before: [Text], after: [Text]) -> Index {
+  var changed = Set<Text>(), groups = List<Group>(), group_numbers = Map<Text, Size>()
   for site, name in after {
     if name != before[site] { changed.add(before[site]) }
-    delegates[name] = site
+    if group_numbers.has(name) { continue }
+    group_numbers[name] = groups.size
+    groups.push(Group { site, reads: Set() })
   }
 
-  for end, step in flow.steps {
-    :reads(site) = step.action else continue
-    if not changed.has(before[site]) { continue }
-
-    delegate = delegates.get(after[site]) else panic("every new name has a delegate")
-    var pending: List<Size> = [end]
-    while pending.pop() is some(at) {
-      if needs.has((delegate, at)) { continue }
-      needs.add((delegate, at))
-      for earlier in flow.steps[at].previous {
-        if flow.steps[earlier].action is :assigns(writer) and before[writer] == before[site] {
-          continue
-        }
-
-        pending.push(earlier)
-      }
+  for at, step in flow.steps {
+    if step.action is :reads(site) and changed.has(before[site]) {
+      number = group_numbers.get(after[site]) else panic("every new name has a group")
+      groups[number].reads.add(at)
     }
   }
 
-  Evidence { changed, delegates, needs }
+  Index { changed, groups, group_numbers }
 }
 
-fn Evidence.holds(self, flow: Flow, before: [Text], after: [Text]) -> Bool {
-  @covers_names(before, after)
+fn Index.covers(self, flow: Flow, before: [Text], after: [Text]) -> Bool {
+  every site in 0..after.size { @covers_site(before, after, site) }
     and every at in 0..flow.steps.size { @covers_read(before, after, flow.steps[at].action, at) }
-    and @needs.all(need => @meets_need(flow, before, after, need.0, need.1))
 }
 
-// Whether every change is listed, and no new name is shared by two of the old ones.
-fn Evidence.covers_names(self, before: [Text], after: [Text]) -> Bool {
-  every site in 0..after.size {
-    (after[site] == before[site] or @changed.has(before[site]))
-      and @delegates.get(after[site]) is some(delegate)
-      and delegate < after.size
-      and after[delegate] == after[site]
-      and before[delegate] == before[site]
-  }
+// Whether any change to the site is listed, and its new name comes from only one old name.
+fn Index.covers_site(self, before: [Text], after: [Text], site: Size) -> Bool {
+  (after[site] == before[site] or @changed.has(before[site]))
+    and @group_numbers.get(after[site]) is some(number)
+    and after[@groups[number].site] == after[site]
+    and before[@groups[number].site] == before[site]
 }
 
-// Whether a read of a changed variable has a need.
-fn Evidence.covers_read(self, before: [Text], after: [Text], action: Action, at: Size) -> Bool {
+fn Index.covers_read(self, before: [Text], after: [Text], action: Action, at: Size) -> Bool {
   :reads(site) = action else return true
   not @changed.has(before[site])
-    or (@delegates.get(after[site]) is some(delegate) and @needs.has((delegate, at)))
+    or (@group_numbers.get(after[site]) is some(number) and @groups[number].reads.has(at))
 }
 
-// Whether each step before `at` either assigns under the delegate's name or passes the need back.
-fn Evidence.meets_need(
-  self,
-  flow: Flow,
-  before: [Text],
-  after: [Text],
-  delegate: Size,
-  at: Size,
-) -> Bool {
-  flow.steps[at].previous.all(earlier => {
-    if flow.steps[earlier].action is :assigns(writer) and before[writer] == before[delegate] {
-      after[writer] == after[delegate]
-    } else {
-      @needs.has((delegate, earlier))
+// Whether every assignment that reaches the group's reads has the group's new name.
+fn Group.keeps_links(self, flow: Flow, before: [Text], after: [Text]) -> Bool {
+  region = @region(flow, before)
+  @reads.all(at => region.has(at)) and is_closed(flow, before, after, @site, region)
+}
+
+// The steps from which the group's reads can be reached, with no assignment on the way.
+fn Group.region(self, flow: Flow, before: [Text]) -> Set<Size> {
+  var region = copy @reads, pending = @reads.keys()
+  while pending.pop() is some(at) {
+    for earlier in flow.steps[at].previous {
+      is_assignment =
+        flow.steps[earlier].action is :assigns(writer) and before[writer] == before[@site]
+      if is_assignment or region.has(earlier) { continue }
+      region.add(earlier)
+      pending.push(earlier)
     }
-  })
+  }
+
+  region
+}
+
+// Whether the only ways into the region are assignments that get the site's new name.
+fn is_closed(flow: Flow, before: [Text], after: [Text], site: Size, region: Set<Size>) -> Bool {
+  region.all(at => flow.steps[at].previous.all(earlier => {
+    if flow.steps[earlier].action is :assigns(writer) and before[writer] == before[site] {
+      after[writer] == after[site]
+    } else {
+      region.has(earlier)
+    }
+  }))
 }
 
 proof fn read_sees_the_same(
   flow: Flow,
   before: [Text],
   after: [Text],
-  evidence: Evidence,
+  index: Index,
   route: [Size],
   end: Size,
 ) {
   require before.size == flow.site_count, after.size == flow.site_count
-  require evidence.holds(flow, before, after)
+  require index.covers(flow, before, after)
+  require index.groups.all(group => group.keeps_links(flow, before, after))
   claim if leads_to(flow, route, end) and flow.steps[end].action is :reads(site) {
     seen(flow, after, after[site], route) == seen(flow, before, before[site], route)
   }
 
   if leads_to(flow, route, end) and flow.steps[end].action is :reads(site) {
-    if not evidence.changed.has(before[site]) {
+    prove index.covers_site(before, after, site)
+    prove every other in 0..after.size {
+      if after[other] == after[site] { before[other] == before[site] }
+    } by {
+      prove index.covers_site(before, after, other)
+    }
+
+    if not index.changed.has(before[site]) {
+      prove every other in 0..after.size {
+        if before[other] == before[site] { after[other] == before[site] }
+      } by {
+        prove index.covers_site(before, after, other)
+      }
+
       unchanged_sees_the_same(flow, before, after, before[site], route)
-    } else if evidence.delegates.get(after[site]) is some(delegate) {
-      prove evidence.covers_read(before, after, flow.steps[end].action, end)
-      need_sees_the_same(flow, before, after, evidence, delegate, route, end)
+    } else if index.group_numbers.get(after[site]) is some(number) {
+      group = index.groups[number]
+      prove index.covers_read(before, after, flow.steps[end].action, end)
+      prove group.keeps_links(flow, before, after)
+      region_sees_the_same(flow, before, after, group.site, group.region(flow, before), route, end)
     }
   }
 }
@@ -174,24 +189,25 @@ proof fn unchanged_sees_the_same(
   }
 }
 
-// Follows a need backward along the route, until it meets an assignment or the route's start.
-proof fn need_sees_the_same(
+// Follows the route backward through the region, until it meets an assignment or the route's start.
+proof fn region_sees_the_same(
   flow: Flow,
   before: [Text],
   after: [Text],
-  evidence: Evidence,
-  delegate: Size,
+  site: Size,
+  region: Set<Size>,
   route: [Size],
   end: Size,
 ) {
-  require before.size == flow.site_count, after.size == flow.site_count, delegate < after.size
-  require evidence.holds(flow, before, after)
-  require leads_to(flow, route, end), evidence.needs.has((delegate, end))
-  claim seen(flow, after, after[delegate], route) == seen(flow, before, before[delegate], route)
+  require before.size == flow.site_count, after.size == flow.site_count, site < after.size
+  require every other in 0..after.size {
+    if after[other] == after[site] { before[other] == before[site] }
+  }
 
-  prove evidence.meets_need(flow, before, after, delegate, end)
+  require is_closed(flow, before, after, site, region), region.has(end), leads_to(flow, route, end)
+  claim seen(flow, after, after[site], route) == seen(flow, before, before[site], route)
 
-  if route.last() is some(last) and evidence.needs.has((delegate, last)) {
-    need_sees_the_same(flow, before, after, evidence, delegate, route[..route.size - 1], last)
+  if route.last() is some(last) and region.has(last) {
+    region_sees_the_same(flow, before, after, site, region, route[..route.size - 1], last)
   }
 }
