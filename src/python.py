@@ -1,6 +1,7 @@
 """The Python side of python.stet."""
 
 import keyword
+import threading
 import warnings
 
 from analysis import holds, scopes
@@ -10,10 +11,14 @@ from stet import BadName, NotPython, Script
 # Python's warnings about the script, such as for an odd escape in a string, aren't ours to print.
 warnings.simplefilter("ignore")
 
+# Parsing changes the recursion limit, which all threads share.
+one_at_a_time = threading.Lock()
+
 
 def analyze(source: bytes) -> Script:
-    parsed = parse(source)
-    return Script(parsed.encoding, parsed.lines, scopes.describe_all(parsed))
+    with one_at_a_time:
+        parsed = parse(source)
+        return Script(parsed.encoding, parsed.lines, scopes.describe_all(parsed))
 
 
 def spell(name: str, encoding: str) -> bytes:
@@ -41,5 +46,7 @@ def parse(source):
         return Source(source)
     except SyntaxError as error:
         raise NotPython(error.lineno or None, error.msg) from None
+    except (RecursionError, MemoryError):  # The parser reports its limit on nesting as the second.
+        raise NotPython(None, "it nests too deeply, or is too large") from None
     except (ValueError, LookupError) as error:
         raise NotPython(None, str(error)) from None

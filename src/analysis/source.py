@@ -7,6 +7,7 @@ import io
 import itertools
 import re
 import symtable
+import sys
 import tokenize
 import unicodedata
 from typing import NamedTuple
@@ -15,6 +16,11 @@ from analysis import fstrings
 from stet import Pin, Place, Span
 
 NAME_BYTES = re.compile(rb"[\w\x80-\xff]+")
+
+# Python's usual recursion limit, with room for our own calls, keeps its compiler from overflowing the
+# stack. That still allows a sum of some 3,000 terms, and our walks take several calls for each term.
+COMPILING_DEPTH = 1_100
+WALKING_DEPTH = 30_000
 
 
 class Mention(NamedTuple):
@@ -38,10 +44,13 @@ class Source:
 
         self.line_offsets = list(itertools.accumulate(map(len, raw_lines), initial=mark_size))
         self.lines = [self.decode(number, line) for number, line in enumerate(raw_lines, 1)]
+        self.known_offsets = {}
         self.text = "".join(line + "\n" for line in self.lines)
 
         # Only the compiler refuses some mistakes, such as a `break` outside a loop.
+        sys.setrecursionlimit(COMPILING_DEPTH)
         compile(self.text, "script", "exec", dont_inherit=True)
+        sys.setrecursionlimit(WALKING_DEPTH)
         self.tree = ast.parse(self.text)
         self.nodes = list(ast.walk(self.tree))
         self.table = symtable.symtable(self.text, "script", "exec")
@@ -88,8 +97,19 @@ class Source:
 
     def column(self, line, offset):
         """Converts one of ast's columns, which count UTF-8 bytes, to a count of characters."""
-        text = self.lines[line - 1]
-        return offset if text.isascii() else len(text.encode()[:offset].decode())
+        return bisect.bisect_left(self.byte_offsets(line, "utf-8"), offset)
+
+    def byte_offsets(self, line, encoding):
+        """Where each of a line's characters starts in an encoding, and then where the line ends."""
+        if (line, encoding) not in self.known_offsets:
+            text = self.lines[line - 1]
+            if len(text.encode(encoding)) == len(text):
+                offsets = range(len(text) + 1)
+            else:
+                sizes = map(len, map(codecs.getincrementalencoder(encoding)().encode, text))
+                offsets = list(itertools.accumulate(sizes, initial=0))
+            self.known_offsets[line, encoding] = offsets
+        return self.known_offsets[line, encoding]
 
     def mention(self, node):
         """Where the name is that a node reads or assigns. For other nodes, it's where they start."""
@@ -113,9 +133,8 @@ class Source:
         """The bytes at a mention, provided that they really spell the name."""
         if mention.pin:
             return Place.pinned(mention.pin)
-        text = self.lines[mention.line - 1]
-        start = self.line_offsets[mention.line - 1] + len(text[: mention.start].encode(self.encoding))
-        written = text[mention.start : mention.end]
+        start = self.line_offsets[mention.line - 1] + self.byte_offsets(mention.line, self.encoding)[mention.start]
+        written = self.lines[mention.line - 1][mention.start : mention.end]
         spelling = written.encode(self.encoding)
         end = start + len(spelling)
         if normalize(written) == name and self.raw[start:end] == spelling and NAME_BYTES.fullmatch(spelling):
