@@ -1,5 +1,6 @@
 """The Python side of python.stet."""
 
+import gc
 import keyword
 import threading
 import warnings
@@ -10,6 +11,9 @@ from stet import BadName, NotPython, Script
 
 # Python's warnings about the script, such as for an odd escape in a string, aren't ours to print.
 warnings.simplefilter("ignore")
+
+# The process is short-lived, and scanning a large tree for garbage took a quarter of its time.
+gc.disable()
 
 # Parsing changes the recursion limit, which all threads share.
 one_at_a_time = threading.Lock()

@@ -21,7 +21,7 @@ def find(source, scope, variables):
         Hold.special: set(filter(is_special, variables)),
         Hold.annotated: annotated_names(nodes),
         Hold.quoted: quoted_names(source.nodes if is_top_level else nodes),
-        Hold.exported: exported_names(nodes) if is_top_level else (),
+        Hold.exported: exported_names(nodes) if is_top_level and "__all__" in source.text else (),
         Hold.open_file: unclosed_files(nodes),
         Hold.looked_up: variables if is_exposed else (),
     }
