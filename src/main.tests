@@ -183,3 +183,16 @@ test "of two runs that write one file, only one succeeds" with scenarios {
     check_concurrent("apply s.py names --out new", "suggest s.py --out new")
   })
 }
+
+test "a variable stays whole if it's set to None only to free its value" with scenarios {
+  with_script("x = connect()\nx.send()\nx = None\ny = None\ny = 1\ny = None\ng(y)", () => {
+    expect suggested().starts_with("""
+      ## x has 2 lives in the top level
+      # It stays whole, because it's set to None, which may be meant to free or close its value.
+
+      ## y has 3 lives in the top level
+
+      # 4 | y = None
+      """)
+  })
+}

@@ -33,7 +33,14 @@ pub table ClueKind | weight: Int | source: Str {
 pub data Clue { kind: ClueKind, text: Text }
 
 // Lines and columns count from 1. A builtin is assigned at line 0.
-pub data Site { name: Text, line: Size, column: Size, place: Place, clues: List<Clue> }
+pub data Site {
+  name: Text,
+  line: Size,
+  column: Size,
+  place: Place,
+  is_set_to_none: Bool,
+  clues: List<Clue>,
+}
 
 pub fn Site.pin(self) -> Pin? {
   if @place is :pinned(pin) { pin } else { none }
@@ -48,6 +55,7 @@ pub table Hold | reason: Str {
   exported     | "__all__ lists it"
   special      | "names like it have a special meaning"
   open_file    | "it may hold a file that's only closed by being reassigned"
+  released     | "it's set to None, which may be meant to free or close its value"
 }
 
 // The top level of a script, or one function. Its sites mention only its own variables.

@@ -33,7 +33,16 @@ pub fn variables(scope: Scope) -> List<Variable> {
   }
 
   by_name.retain((_, found) => found.size > 1 and found.any(life => life.pin is none))
-  by_name.map((name, found) => Variable { name, hold: scope.holds.get(name), lives: found })
+  by_name.map((name, found) => Variable { name, hold: hold_on(scope, name, found), lives: found })
+}
+
+// An `x = None` that's never read is there to let go of the value before it, which it wouldn't do
+// under a name of its own.
+fn hold_on(scope: Scope, name: Str, found: [Life]) -> Hold? {
+  if scope.holds.get(name) is some(hold) { return hold }
+  is_released =
+    found[1..].any(life => life.reads.is_empty() and scope.sites[life.sites[0]].is_set_to_none)
+  if is_released { :released } else { none }
 }
 
 // Whether the site stands for a value that the script doesn't assign by name.

@@ -26,6 +26,7 @@ class FlowBuilder(ast.NodeVisitor):
         self.clues = clues
         self.variables = variables
         self.builtins = set()  # The variables that fall back on a builtin while they have no value.
+        self.set_to_none = set()
         self.sites = []
         self.site_numbers = {}
         self.steps = [Step(Action.passes, [])]
@@ -46,7 +47,8 @@ class FlowBuilder(ast.NodeVisitor):
             mention = self.source.mention(node)
             place = Place.pinned(pin) if pin else self.source.place(name, mention)
             self.site_numbers[node, name] = len(self.sites)
-            self.sites.append(Site(name, mention.line, mention.start + 1, place, self.clues.get(node, [])))
+            clues = self.clues.get(node, [])
+            self.sites.append(Site(name, mention.line, mention.start + 1, place, node in self.set_to_none, clues))
         return self.site_numbers[node, name]
 
     def read(self, node, name, pin=None):
@@ -98,6 +100,8 @@ class FlowBuilder(ast.NodeVisitor):
             self.assign(node, node.id)
 
     def visit_Assign(self, node):
+        if isinstance(node.value, ast.Constant) and node.value.value is None:
+            self.set_to_none.update(node.targets)
         self.visit_all([node.value, *node.targets])
 
     def visit_NamedExpr(self, node):
