@@ -41,6 +41,7 @@ test "proposals are distinct, new and usable" {
 test "a name comes from the label that's printed before it" {
   printing = each(
     `print("Load:", x, "kN")`,
+    `print(f"load {x / 1000:.1f} kN")`,
     `print("Beam 1, load (kN) =", round(x, 2))`,
     `print(f"span = {y} m, load = {x:.1f}")`,
     `print("%d%% of span, load is %5.1f" % (y, x))`,

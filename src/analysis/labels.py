@@ -71,7 +71,10 @@ def filled(template, pattern, arguments, keywords):
 
 
 def unconverted(node):
-    """The `x` of `str(round(x, 2))`."""
-    while isinstance(node, ast.Call) and isinstance(node.func, ast.Name) and node.func.id in CONVERSIONS and node.args:
-        node = node.args[0]
+    """The `x` of `str(round(x * 1000, 2))`, which only changes its unit and its form."""
+    match node:
+        case ast.Call(func=ast.Name(id=name), args=[inner, *_]) if name in CONVERSIONS:
+            return unconverted(inner)
+        case ast.BinOp(left=inner, op=ast.Mult() | ast.Div(), right=ast.Constant()):
+            return unconverted(inner)
     return node
