@@ -122,6 +122,7 @@ fn adopt_strays(flow: Flow, names: [Text], edit links: UnionFind) {
     if is_assigned[site] {
       nearest[name] = site
     } else if not has_assignment[site] and links.find(site) == site {
+      // A group's root has its mark, and a read with no link is a group by itself.
       _ = links.union(site, nearest.get_or_insert(name, site))
     }
   }

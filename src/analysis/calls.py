@@ -4,9 +4,8 @@ functions only a keyword shows a parameter's name."""
 import ast
 from collections import defaultdict
 
+from analysis.source import FUNCTIONS
 from stet import ClueKind
-
-FUNCTIONS = (ast.FunctionDef, ast.AsyncFunctionDef)
 
 
 def find(source):

@@ -4,6 +4,7 @@ import ast
 import re
 from collections import Counter
 
+from analysis.source import FUNCTIONS, called_name
 from stet import Hold
 
 # These libraries' calls read variables that a string mentions, as pandas does in `query("a > @x")`.
@@ -42,7 +43,7 @@ def own_nodes(scope):
     """The nodes in a scope, apart from the bodies of the functions that it defines."""
     nodes = list(scope.body)
     for node in nodes:
-        skipped = set(node.body) if isinstance(node, (ast.FunctionDef, ast.AsyncFunctionDef)) else ()
+        skipped = set(node.body) if isinstance(node, FUNCTIONS) else ()
         nodes.extend(child for child in ast.iter_child_nodes(node) if child not in skipped)
     return nodes
 
@@ -143,10 +144,3 @@ def opens_for_writing(node):
         re.fullmatch(r"[rbt]*[wax+][bt+]*", str(mode.value)) if isinstance(mode, ast.Constant) else is_builtin
         for mode in modes
     )
-
-
-def called_name(call):
-    match call.func:
-        case ast.Name(id=name) | ast.Attribute(attr=name):
-            return name
-    return None

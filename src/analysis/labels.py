@@ -3,7 +3,7 @@
 import ast
 import re
 
-from analysis.holds import called_name
+from analysis.source import called_name
 from stet import ClueKind
 
 PRINTERS = {"print", "write", "debug", "info", "warning", "error", "title"}

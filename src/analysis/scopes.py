@@ -5,9 +5,8 @@ import builtins
 
 from analysis import clues, holds
 from analysis.flow import FlowBuilder
+from analysis.source import FUNCTIONS
 from stet import Flow, Hold, Scope
-
-FUNCTIONS = (ast.FunctionDef, ast.AsyncFunctionDef)
 
 # The site module adds some builtins, and this interpreter may have started without it.
 BUILTINS = set(dir(builtins)) | {"copyright", "credits", "exit", "help", "license", "quit"}
@@ -69,8 +68,10 @@ def free_names(table):
 
 
 def captured_globals(table):
-    children = table.get_children()
-    return set().union(*(captured_globals(child) if runs_on_the_spot(child) else global_names(child) for child in children))
+    names = set()
+    for child in table.get_children():
+        names |= captured_globals(child) if runs_on_the_spot(child) else global_names(child)
+    return names
 
 
 def global_names(table):

@@ -15,6 +15,7 @@ from typing import NamedTuple
 from analysis import fstrings
 from stet import Pin, Place, Span
 
+FUNCTIONS = (ast.FunctionDef, ast.AsyncFunctionDef)
 NAME_BYTES = re.compile(rb"[\w\x80-\xff]+")
 
 # Python's usual recursion limit, with room for our own calls, keeps its compiler from overflowing the
@@ -57,7 +58,9 @@ class Source:
         self.tables = list(with_descendants(self.table))
         tokens = list(tokenize.generate_tokens(io.StringIO(self.text).readline))
         self.words = [Mention(*token.start, token.end[1]) for token in tokens if token.type == tokenize.NAME]
-        self.comments = {token.start[0]: token.string.lstrip("# \t") for token in tokens if token.type == tokenize.COMMENT}
+        self.comments = {
+            token.start[0]: token.string.lstrip("# \t") for token in tokens if token.type == tokenize.COMMENT
+        }
         self.bound_names = {
             symbol.get_name()
             for table in self.tables
@@ -151,3 +154,10 @@ def with_descendants(table):
 def normalize(name):
     """The name as Python reads it, where the micro sign is the same letter as the Greek mu."""
     return unicodedata.normalize("NFKC", name)
+
+
+def called_name(call):
+    match call.func:
+        case ast.Name(id=name) | ast.Attribute(attr=name):
+            return name
+    return None
