@@ -12,3 +12,30 @@
 4. Nothing except names changes in the text.
 5. Lives that have nothing to do with each other are offered distinct names, and the list works as it's proposed.
 6. My script, and a list that I've edited, are never overwritten.
+
+## Other rules
+Lives
+- The top level and each `def` are split. A class's attributes, and the variables of a lambda or a comprehension, aren't.
+- Any branch may be taken and any loop may run no times, except that `while True` and the like only end by a jump. So a read after a `for` joins the loop's assignments to those before it.
+- An exception may come anywhere in a `try`. A `with` may swallow one, unless it's a plain `with open(...)`.
+- `del x`, and the end of an `except ... as x`, count as assignments.
+- A read that no assignment reaches goes with the assignment before it, or else the first.
+- Only variables with several lives are listed.
+
+What keeps its name
+- A life keeps its name if it includes a parameter, an import, a `def`, a `class` or an f-string's `{x=}`, or may read a builtin or a name from `import *`. The variable's other lives can still be renamed.
+- A variable stays whole if it's shared by `global` or `nonlocal`. So does a top-level one whose name a class body uses at all.
+- All of a scope's variables stay whole if it uses `eval`, `exec`, `locals()`, `vars()` or `dir()`. The top level's do if any code uses `eval`, `exec`, `globals()`, `sys.modules` or `import __main__`, and everything does if any uses `f_locals`.
+- A variable stays whole if it's named in an annotation, in `__all__`, or in a string that's passed to a call such as `query` or `timeit`, or if it's annotated with no value. So do `_` and names such as `__x`.
+- A variable stays whole if it may hold a file that's opened for writing and never closed, or if it's later set to a None that's never read.
+
+Names
+- The order of trust is a comment that defines the variable ("x is the span"), a comment beside the assignment or an `input` prompt, a printed label, a parameter, a comment just above, and use as a loop counter. Clues that agree add up. Comments are taken to be in English.
+- If a life's best name is taken, it gets its next best, and then a numbered one such as `load_2`. With no clues it gets `x_1`.
+- Other modules aren't read, so their parameters only count when they're passed by keyword.
+- A new name is refused if it's a keyword or a builtin, is special as above, is already used in that scope, is also given to another variable there, or can't be written in the script's encoding.
+
+Files
+- A script has to compile in the Python that the program was built with, so one in Python 2 is refused. Its encoding and line endings are kept.
+- The list is UTF-8, and is refused if the script has changed by even a byte. One mistake is reported at a time, and nothing is written.
+- The new script is an ordinary new file, and doesn't get the old one's permissions.
