@@ -1,14 +1,9 @@
 # Notes
 
-## Open questions
-- Is `x = x * 1000` a new life? It's taken to be one, since no read sees both assignments. The owner can give both lives one name. `x *= 1000` has only one name in the text, so it never starts a life.
-- Is a comprehension a "nested function"? A list, set or dict comprehension isn't taken to be one, since it runs on the spot. A generator expression, a lambda and a class body are.
-- Does "stay whole" allow a captured variable one new name? It's taken to mean that the variable is left as it is.
-
 ## Rules that must always hold
 1. Assignments that can reach the same read keep one shared name.
 2. Every read sees the same assignments after the split as before, whatever names I put in the list.
-3. A variable that a nested function captures stays whole.
+3. A variable that a nested function captures stays whole, and keeps its name.
 4. Nothing except names changes in the text.
 5. Lives that have nothing to do with each other are offered distinct names, and the list works as it's proposed.
 6. My script, and a list that I've edited, are never overwritten.
@@ -16,6 +11,8 @@
 ## Other rules
 Lives
 - The top level and each `def` are split. A class's attributes, and the variables of a lambda or a comprehension, aren't.
+- `x = x * 1000` starts a life, since no read sees both assignments. `x *= 1000` has only one name in the text, so it never does.
+- A list, set or dict comprehension isn't a nested function, since it runs on the spot. A generator expression, a lambda and a class body are.
 - Any branch may be taken and any loop may run no times, except that `while True` and the like only end by a jump. So a read after a `for` joins the loop's assignments to those before it.
 - An exception may come anywhere in a `try`. A `with` may swallow one, unless it's a plain `with open(...)`.
 - `del x`, and the end of an `except ... as x`, count as assignments.
