@@ -196,3 +196,86 @@ test "a variable stays whole if it's set to None only to free its value" with sc
       """)
   })
 }
+
+fn held_for_a_file(name: Str) -> Text {
+  """
+    ## {name} has 2 lives in the top level
+    # It stays whole, because it may hold a file that's only closed by being reassigned.
+    """
+}
+
+test "a written file isn't closed by closing the variable's next file" with scenarios {
+  script = """
+    f = open("loads.txt", "w")
+    f.write("12 30")
+    f = open("loads.txt")
+    print(sum(map(int, f.read().split())))
+    f.close()
+    """
+  with_script(script, () => {
+    expect suggested() == held_for_a_file("f")
+    expect apply_entries("f@1:1 = written") == CommandResult {
+      exit_code: 1,
+      stderr: "splitvars: names:2: f@1:1 isn't a life that can be renamed\n",
+    }
+  })
+}
+
+test "a variable stays whole if a route misses its file's close" with scenarios {
+  in_a_branch = """
+    f = open("loads.txt", "w")
+    if f.write("12 30") == 0:
+        f.close()
+        raise SystemExit
+    f = open("loads.txt")
+    print(f.read())
+    """
+  after_a_loop = """
+    for n in ["a.txt", "b.txt"]:
+        f = open(n, "w")
+        f.write(n)
+        f = open(n)
+        print(f.read())
+    f.close()
+    """
+  with_script(each(in_a_branch, after_a_loop), () => { expect suggested() == held_for_a_file("f") })
+}
+
+test "a variable that wraps an open file stays whole too" with scenarios {
+  script = """
+    import csv
+    f = open("loads.csv", "w")
+    w = csv.writer(f)
+    w.writerow([12, 30])
+    w = 2.5
+    f = open("loads.csv")
+    print(f.read(), w)
+    f.close()
+    """
+  with_script(script, () => {
+    expect suggested() == "{held_for_a_file("f")}\n\n{held_for_a_file("w")}"
+  })
+}
+
+test "a variable whose file is closed on every route is split" with scenarios {
+  script = """
+    f = open("loads.txt", "w")
+    if f.write("12 30"):
+        f.close()
+    else:
+        f.close()
+    f = open("loads.txt")
+    print(f.read())
+    """
+  with_script(script, () => {
+    expect apply_entries("f@1:1 = written\nf@6:1 = loads").stdout == """
+      written = open("loads.txt", "w")
+      if written.write("12 30"):
+          written.close()
+      else:
+          written.close()
+      loads = open("loads.txt")
+      print(loads.read())
+      """
+  })
+}
