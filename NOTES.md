@@ -7,6 +7,8 @@
 4. Nothing except names changes in the text.
 5. Lives that have nothing to do with each other are offered distinct names, and the list works as it's proposed.
 6. My script, and a list that I've edited, are never overwritten.
+7. A split never delays the closing of a written file of a kind that README.md says is noticed.
+8. A variable whose files I close properly can still be split.
 
 ## Other rules
 Lives

@@ -1,0 +1,185 @@
+#!/usr/bin/env python3
+"""Splits random functions that write files, with the built program.
+
+Careless functions are run before and after, and must have the same files open at each look().
+Python's own freeing of values is the judge. Careful ones close all their files, and must be split.
+Takes the number of scripts, and the first seed.
+"""
+
+import contextlib
+import itertools
+import os
+import random
+import re
+import subprocess
+import sys
+from pathlib import Path
+
+# Each word in capitals is replaced by one of its choices. A BLOCK is a few of the STATEMENTs.
+CARELESS = {
+    "VAR": ["a", "b", "c"],
+    "OPEN": ["open('n', 'w')"],
+    "VALUE": [
+        *["OPEN", "VAR", "Thing()"] * 5,
+        *["open('n', 'r')", "Thing(VALUE)", "Thing(part=VALUE)", "VAR.write", "VAR.write()", "VAR.part"],
+        *["(VALUE, VALUE)", "[VALUE]", "{0: VALUE}", "VAR[0]", "[*VAR]", "list(VAR)", "enumerate(VAR)"],
+        *["(VALUE if coin() else VALUE)", "(VALUE or VALUE)", "(VALUE and VALUE)", "(VAR := VALUE)"],
+        *["[OPEN for k in some()]", "[Thing(a) for a in VAR]", "([VALUE] + [VALUE])"],
+    ],
+    "SIMPLE": [
+        *["VAR = OPEN", "VAR = VALUE", "VAR = VALUE", "VAR.close()", "VAR.close()"] * 4,
+        *["VAR = VAR = VALUE", "VAR, VAR = VALUE, VALUE", "VAR, *VAR = VALUE, VALUE, VALUE", "VAR, VAR = VAR"],
+        *["c = []; c.append(VALUE)", "c = []; c += [VALUE]", "c = {}; c[0] = VALUE"],
+        *["c = Thing(); c.part = VALUE", "VAR.part = Thing()", "VAR.part.close()", "VAR[0].close()"],
+        *["if VAR: VAR.close()", "if not VAR.closed: VAR.close()", "for VAR in VAR: VAR.close()"],
+        *["risk()", "risk()", "del VAR", "if coin(): return", "if coin(): break", "if coin(): continue"],
+    ],
+    "STATEMENT": [
+        *["SIMPLE"] * 20,
+        "if coin():BLOCK",
+        "if coin():BLOCK\nelse:BLOCK",
+        "for k in some():BLOCK",
+        "for VAR in [VALUE, VALUE]:BLOCK",
+        "while risk():BLOCK\nelse:BLOCK",
+        "try:BLOCK\nexcept Exception:BLOCK",
+        "try:BLOCK\nexcept Risk as VAR:BLOCK\nelse:BLOCK",
+        "try:BLOCK\nfinally:BLOCK",
+        "with VALUE as VAR:BLOCK",
+        "with closing(VALUE), VALUE:BLOCK",
+        "with suppress(Exception):BLOCK",
+        "match VALUE:\n case [VAR]: SIMPLE\n case VAR if coin(): SIMPLE",
+    ],
+}
+CAREFUL = {
+    "OPEN": CARELESS["OPEN"],
+    "USE": ["a.write()", "b = Thing(a)", "b = a", "b = [a]", "b = a.write(); b = a.name", "risk()"],
+    "CLOSE": ["a.close()", "c = a; c.close()"],
+    "SIMPLE": [
+        "a = OPEN; USE; CLOSE",
+        "a = OPEN\nif coin(): USE; CLOSE\nelse: CLOSE",
+        "a = OPEN\nif coin(): return\nCLOSE",
+        "a, c = OPEN, OPEN; USE; c.close(); CLOSE",
+        "c = [OPEN for k in some()]\nfor a in c: a.close()",
+        "try:\n with OPEN as a: USE\nexcept Risk: a = 0",
+        "try:\n a = OPEN\n try: USE\n finally: a.close()\nexcept Risk: a = 0",
+        "while True:\n with OPEN as a: USE; break",
+        "a = OPEN\nwith closing(a): USE",
+        "a = open('n', 'r'); USE",
+    ],
+    "STATEMENT": [*["SIMPLE"] * 4, "if coin():BLOCK\nelse:BLOCK", "for k in some():BLOCK"],
+}
+
+
+def expand(grammar, chance, template, depth):
+    def part(found):
+        if found[0] == "BLOCK":
+            statement = "\nSTATEMENT" if depth > 0 else "\nSIMPLE"
+            lines = "".join(statement + chance.choice(["", "\nlook()"]) for _ in range(chance.randint(1, 3)))
+            return expand(grammar, chance, lines, depth - 1).replace("\n", "\n ")
+        return expand(grammar, chance, chance.choice(grammar[found[0]]), depth)
+
+    return re.sub("[A-Z]{3,}", part, template)
+
+
+def functions(grammar, seed):
+    chance = random.Random(seed)
+    while True:
+        text = expand(grammar, chance, "def f():\n a, b, c = Thing(), Thing(), Thing()BLOCK", 2)
+        # Closes that never run change nothing, though they'd satisfy any count of opens and closes.
+        text += "\n a = 0; look(); b = 0; look(); c = 0; look()\n return"
+        text += "; a.close(); b.close(); c.close()" * text.count("'w'")
+        with contextlib.suppress(SyntaxError):
+            compile(text, "script", "exec")
+            yield text
+
+
+class Risk(Exception):
+    pass
+
+
+class Thing:
+    """Another module's object, which keeps what it's given and never closes it."""
+
+    closed = False
+
+    def __init__(self, part=None):
+        self.kept = self.part = part
+
+    def write(self):
+        return 1
+
+    def close(self):
+        pass
+
+    def __iter__(self):
+        return iter([self.kept] if self.kept else [])
+
+    def __enter__(self):
+        return self
+
+    def __exit__(self, *_):
+        self.close()
+
+
+def record_of(code, seed):
+    chance, numbers, written, record = random.Random(seed), itertools.count(), set(), []
+
+    class File(Thing):
+        def __init__(self, name, mode):
+            super().__init__()
+            self.number = next(numbers)
+            if mode == "w":
+                written.add(self.number)
+
+        def close(self):
+            self.closed = True
+            written.discard(self.number)
+
+        __del__ = close
+
+    def coin():
+        return chance.random() < 0.5
+
+    def risk():
+        if chance.random() < 0.3:
+            raise Risk()
+        return coin()
+
+    names = dict(open=File, Thing=Thing, Risk=Risk, coin=coin, risk=risk)
+    names.update(closing=contextlib.closing, suppress=contextlib.suppress)
+    names.update(some=lambda: range(chance.randrange(3)), look=lambda: record.append(set(written)))
+    exec(code, names)
+    with contextlib.suppress(Exception):
+        names["f"]()
+    return record
+
+
+def split(texts):
+    Path("script.py").write_text("\n\n".join(texts))
+    program = os.environ["PROGRAM"]
+    Path("names").write_bytes(subprocess.check_output([program, "suggest", "script.py"]))
+    return subprocess.check_output([program, "apply", "script.py", "names"], text=True).split("\n\n")
+
+
+def check_careless(seed):
+    texts = list(itertools.islice(functions(CARELESS, seed), 300))
+    changed = [pair for pair in zip(texts, split(texts), strict=True) if pair[0] != pair[1]]
+    assert len(changed) > len(texts) / 2, f"seed {seed}: only {len(changed)} functions were split"
+    for pair in changed:
+        before, after = (compile(text, "script", "exec") for text in pair)
+        for run in range(20):
+            assert record_of(before, run) == record_of(after, run), f"seed {seed}: a file closes late in\n{pair[1]}"
+
+
+def check_careful(seed):
+    for text in split(itertools.islice(functions(CAREFUL, seed), 50)):
+        assert not re.search(r"\b[abc] = 0; look", text), f"seed {seed}: a variable stays whole in\n{text}"
+
+
+def main(count=10, first_seed=0):
+    for seed in range(first_seed, first_seed + count):
+        check_careful(seed)
+        check_careless(seed)
+
+
+main(*map(int, sys.argv[1:]))
