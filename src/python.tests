@@ -231,6 +231,65 @@ test "a file that's only closed by being reassigned stays whole" {
     is none
 }
 
+// Whether x may hold an open file after these lines. The closes come too late to matter, but they
+// keep x from staying whole just because there are more opens than closes.
+fn is_left_open(lines: Str) -> Bool {
+  hold_on_x("{lines}\nx = 0\n{"x.close(); f.close(); g.close()\n".repeat(3)}") == :open_file
+}
+
+test "a file is written if its mode says so, or can't be known" {
+  expect is_left_open("x = open(a, {each("'a'", "'xb'", "'r+'", "'+w'", "mode=m")})")
+  expect is_left_open(each("x = p.open('w')", "x = gzip.open(a, 'wt')"))
+  expect not is_left_open(each("x = open(a)", "x = open(a, 'rb')", "x = Image.open(a)"))
+}
+
+test "a close only counts for the file that it's sure to close" {
+  expect is_left_open(
+    each(
+      "x = f = open(a, 'w'); f = open(b, 'w'); f.close()",
+      "x = open(a, 'w'); f = x if c else g; f.close()",
+      "x = open(a, 'w'); f = ZipFile(x); f.close()",
+      "f = open(a, 'w'); g = open(b, 'w'); x = [f, g]; f.close()",
+      "for a in r: x = open(a, 'w')\nx.close()",
+      "try: x = open(a, 'w'); x.write(b); x.close()\nexcept E: pass",
+    )
+  )
+  expect not is_left_open(
+    each(
+      "x = open(a, 'w'); f = x; f.close()",
+      "x = TextIOWrapper(open(a, 'wb')); x.close()",
+      "f = open(a, 'w'); g = open(b, 'w'); x = [f, g]; f.close(); g.close()",
+      "try: x = open(a, 'w'); x.write(b)\nfinally:\n if x is not None: x.close()",
+      "try:\n with open(a, 'w') as f: x = writer(f); h()\nexcept E: pass",
+    )
+  )
+}
+
+test "what's made from an open file holds it, unless it's only data" {
+  wrapper = each("x = f.write", "x = []; x.append(f)", "x.out = f", "x = lambda g=f: g")
+  expect is_left_open("f = open(a, 'w'); {wrapper}")
+  plain = each("x = f.write(b)", "x = f.name", "x = json.load(f)", "for x in csv.reader(f): 0")
+  expect not is_left_open("f = open(a, 'r+')\n{plain}")
+}
+
+test "whatever reaches an object holds the file that's put in it" {
+  expect is_left_open("g.out = open(a, 'w'); x = g.method")
+  sharing = each("g = x = []", "g = []; x = h(g)", "x = \{}; g = x.setdefault(k, [])")
+  expect is_left_open("{sharing}; g.append(open(a, 'w'))")
+  expect is_left_open("g = []; x = g and 0; g.append(g := open(a, 'w'))")
+  expect not is_left_open("x = g = []; g = []; g.append(open(x, 'w'))")
+}
+
+test "a variable stays whole if its old value would keep a later file open" {
+  expect is_left_open("x = g = []; x = 0; g.append(open(a, 'w')); g = 0")
+  expect not is_left_open("x = g = []; x = 0; f = open(a, 'w'); g.append(f); f.close()")
+}
+
+test "a file is still held when it's nested deeply, or among many" {
+  expect is_left_open("g = open(a, 'w')\nwhile c: g = (g, g, g, g, g, g, g)\nx = g[0][1][2][3]")
+  expect is_left_open("f = open(a, 'w'); x = ({"f, ".repeat(50)}open(b, 'w')); f.close()")
+}
+
 test "a name is spelled in the script's encoding, if a variable can have it" {
   expect Python.spell("höhe", "utf-8") == "höhe".bytes
   expect Python.spell("höhe", "latin-1") == concat(["h", [0xf6], "he"])

@@ -7,6 +7,7 @@ Takes the number of scripts, and the first seed.
 """
 
 import contextlib
+import gc
 import itertools
 import os
 import random
@@ -31,6 +32,8 @@ CARELESS = {
         *["VAR = VAR = VALUE", "VAR, VAR = VALUE, VALUE", "VAR, *VAR = VALUE, VALUE, VALUE", "VAR, VAR = VAR"],
         *["c = []; c.append(VALUE)", "c = []; c += [VALUE]", "c = {}; c[0] = VALUE"],
         *["c = Thing(); c.part = VALUE", "VAR.part = Thing()", "VAR.part.close()", "VAR[0].close()"],
+        *["VAR = c = []; c.append(VALUE)", "c = []; VAR = VALUE; c.append(OPEN)"],
+        *["b = [[]]; c = b[0]; c += [OPEN]", "b = c = Thing(); b = VALUE; c.part = OPEN"],
         *["if VAR: VAR.close()", "if not VAR.closed: VAR.close()", "for VAR in VAR: VAR.close()"],
         *["risk()", "risk()", "del VAR", "if coin(): return", "if coin(): break", "if coin(): continue"],
     ],
@@ -177,9 +180,11 @@ def check_careful(seed):
 
 
 def main(count=10, first_seed=0):
+    gc.disable()  # It would close a file that's in a cycle of references at a different point in each run.
     for seed in range(first_seed, first_seed + count):
         check_careful(seed)
         check_careless(seed)
+        gc.collect()
 
 
 main(*map(int, sys.argv[1:]))

@@ -267,6 +267,9 @@ class FlowBuilder(ast.NodeVisitor):
         """An exception can come at any moment, so it can follow this point or any assignment after it."""
         self.catchers.append(list(self.ends))
 
+    def may_raise(self):
+        """An exception can leave from here. That needs no link, since each assignment has one."""
+
     def run_with_cleanup(self, run, clean_up):
         """Adds a copy of the cleanup for each way out, so that one way's values don't leak into another."""
         self.jumps.append(Jumps())
@@ -282,6 +285,7 @@ class FlowBuilder(ast.NodeVisitor):
 
         self.join(raised)
         clean_up()
+        self.may_raise()
         self.jumps[-1].breaks.extend(clean_up_after(jumps.breaks))
         self.jumps[-1].continues.extend(clean_up_after(jumps.continues))
         clean_up_after(finished)

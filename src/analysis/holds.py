@@ -4,14 +4,15 @@ import ast
 import re
 from collections import Counter
 
-from analysis.source import FUNCTIONS, called_name
+from analysis.file_flow import opens_for_writing
+from analysis.source import FUNCTIONS, called_name, names_in
 from stet import Hold
 
 # These libraries' calls read variables that a string mentions, as pandas does in `query("a > @x")`.
 STRING_RUNNERS = {"eval", "evaluate", "query", "repeat", "run", "timeit", "Timer"}
 
 
-def find(source, scope, variables):
+def find(source, scope, variables, reassigned_while_open):
     """Maps each name that has to be left as it is in this scope to the reason."""
     nodes = own_nodes(scope)
     is_top_level = scope is source.tree
@@ -23,7 +24,7 @@ def find(source, scope, variables):
         Hold.annotated: annotated_names(nodes),
         Hold.quoted: quoted_names(source.nodes if is_top_level else nodes),
         Hold.exported: exported_names(nodes) if is_top_level and "__all__" in source.text else (),
-        Hold.open_file: unclosed_files(nodes),
+        Hold.open_file: (reassigned_while_open & variables) | unclosed_files(nodes),
         Hold.looked_up: variables if is_exposed else (),
     }
     return {name: hold for hold, names in found.items() for name in names}
@@ -74,10 +75,6 @@ def reads_globals(source, node):
     return uses_builtin(source, node, {"eval", "exec", "globals"})
 
 
-def names_in(node):
-    return {part.id for part in ast.walk(node) if isinstance(part, ast.Name)}
-
-
 def words_in_strings(node):
     texts = [part.value for part in ast.walk(node) if isinstance(part, ast.Constant) and isinstance(part.value, str)]
     return set(re.findall(r"\w+", " ".join(texts)))
@@ -106,9 +103,9 @@ def exported_names(nodes):
 
 
 def unclosed_files(nodes):
-    """Variables that may hold a file that's written and never closed, or something that wraps one.
+    """Variables that the text opens for writing more often than it closes, and those made from them.
 
-    Reassigning such a variable is what flushes the file, and a split would put that off until the end.
+    They stay whole even where no route reassigns them while the file is open.
     """
     unclosed = Counter()
     holders = {}
@@ -132,15 +129,3 @@ def unclosed_files(nodes):
     for name in found:
         found.extend(holders.pop(name, ()))
     return set(found)
-
-
-def opens_for_writing(node):
-    if not isinstance(node, ast.Call) or called_name(node) != "open":
-        return False
-    is_builtin = isinstance(node.func, ast.Name)  # Otherwise it may be `path.open("w")`.
-    modes = node.args[1:2] if is_builtin else node.args[:2]
-    modes += [keyword.value for keyword in node.keywords if keyword.arg == "mode"]
-    return any(
-        re.fullmatch(r"[rbt]*[wax+][bt+]*", str(mode.value)) if isinstance(mode, ast.Constant) else is_builtin
-        for mode in modes
-    )

@@ -4,6 +4,7 @@ import ast
 import builtins
 
 from analysis import clues, holds
+from analysis.file_flow import FileFlow, opens_for_writing
 from analysis.flow import FlowBuilder
 from analysis.source import FUNCTIONS
 from stet import Flow, Hold, Scope
@@ -43,7 +44,8 @@ def describe(source, found_clues, title, node, table):
         captured = captured_globals(table)
     builder.visit_all(node.body)
 
-    held = holds.find(source, node, builder.variables) | dict.fromkeys(captured, Hold.captured)
+    reassigned = FileFlow(source, node).follow({}) if any(map(opens_for_writing, ast.walk(node))) else set()
+    held = holds.find(source, node, builder.variables, reassigned) | dict.fromkeys(captured, Hold.captured)
     flow = Flow(len(builder.sites), builder.steps)
     return Scope(title, flow, builder.sites, held, used_names(table) | held.keys())
 

@@ -3,6 +3,7 @@
 import ast
 import bisect
 import codecs
+import functools
 import io
 import itertools
 import re
@@ -71,6 +72,10 @@ class Source:
         for node in self.nodes:  # This meets an f-string before any that are nested in it.
             if isinstance(node, ast.JoinedStr):
                 self.locate_in_fstring(node)
+
+    @functools.cached_property
+    def assigned_attributes(self):
+        return {node.attr for node in self.nodes if isinstance(node, ast.Attribute) and isinstance(node.ctx, ast.Store)}
 
     def locate_in_fstring(self, node):
         names = fstrings.names_in(node)
@@ -161,3 +166,7 @@ def called_name(call):
         case ast.Name(id=name) | ast.Attribute(attr=name):
             return name
     return None
+
+
+def names_in(node):
+    return {part.id for part in ast.walk(node) if isinstance(part, ast.Name)}

@@ -1,0 +1,412 @@
+"""Follows written files along every route through one scope.
+
+Reassigning the last variable that holds an open file is what flushes it, and a split would put that off.
+"""
+
+import ast
+import re
+
+from analysis import grips, routes, sharing
+from analysis.flow import FlowBuilder, parameters
+from analysis.grips import INPUT, ITEM
+from analysis.source import FUNCTIONS, called_name, names_in
+
+WRITING_MODE = re.compile(r"[rbt]*[wax+][bt+]*|[bt]?\+[bt]?[rwax][bt]?")
+
+# What other modules' calls do with a file, by their names. Any other call's result may wrap it.
+RETURN_DATA = {
+    *["close", "fileno", "flush", "read", "readline", "readlines", "seek", "tell", "truncate", "write", "writelines"],
+    *["dump", "load", "writeheader", "writerow", "writerows"],
+    *["bool", "float", "format", "int", "isinstance", "len", "print", "repr", "str"],
+}
+COLLECT_ITEMS = {"list", "set", "sorted", "tuple"}
+GET_ITEM = {"get", "pop", "setdefault"}
+ITERATE = {"DictReader", "enumerate", "reader", "zip"}
+PASS_ON_CLOSE = {"BufferedRandom", "BufferedWriter", "TextIOWrapper", "closing"}
+STORE = {"add", "append", "appendleft", "enter_context", "extend", "insert", "put", "setdefault", "update"}
+
+
+class FileFlow(FlowBuilder):
+    """A flow whose steps change a state of grips. Each expression leaves its value at the path `(node,)`."""
+
+    def __init__(self, source, scope):
+        super().__init__(source, {}, names_in(scope))
+        self.parameters = [each.arg for each in parameters(scope.args)] if isinstance(scope, FUNCTIONS) else []
+        self.effects = {}
+        self.sources = {}  # The path of the value that each target is given.
+        self.keepers = {}  # A value that outlasts its line is kept at the statement that uses it.
+        self.file_stores = {}  # The container at each step that was seen to store a file.
+        self.sharers = {}
+        self.reassigned = set()
+        self.catchers.append([])
+        self.cleanups = [0]  # The catchers that an exception can't skip.
+        self.visit_all(scope.body)
+
+    def follow(self, start):
+        """Returns the names that can be assigned again while they hold an open file."""
+
+        def run(step, state):
+            if step not in self.effects:
+                return state
+            effect, arguments = self.effects[step]
+            after = effect(state, *arguments)
+            if self.sharers and after is not state:
+                self.note_former_holders(after)
+            return after
+
+        while True:
+            routes.follow(self.steps, start, run, grips.merge)
+            if self.file_stores.keys() == self.sharers.keys():
+                return self.reassigned
+            self.sharers = sharing.find(self, self.file_stores)
+
+    def do(self, effect, *arguments):
+        self.effects[self.add_step()] = effect, arguments
+
+    def visit(self, node):
+        if isinstance(node, ast.stmt):
+            self.do(grips.drop_expressions)
+            if can_fail(node):
+                self.catch_here()
+        if isinstance(getattr(node, "ctx", None), (ast.Store, ast.Del)):
+            self.bind(node, self.sources.get(node))
+        else:
+            super().visit(node)
+        if node in self.keepers:
+            self.do(grips.forget, (self.keepers[node],))
+            self.do(grips.copy, (self.keepers[node],), (node,))
+
+    # Assignments
+
+    def variable(self, name):
+        return (name if name in self.variables else "." + name,)  # A comprehension's target is another variable.
+
+    def place(self, node):
+        """The path by which a variable reaches an expression's value, if any does."""
+        match node:
+            case ast.Name():
+                return self.variable(node.id)
+            case ast.Attribute():
+                return (*self.place(node.value), node.attr)
+            case ast.Subscript():
+                return (*self.place(node.value), ITEM)
+        return (node,)
+
+    def reassign(self, variable, source):
+        self.do(self.note_if_holding, variable[0])
+        self.do(grips.forget, variable)
+        if source:
+            self.do(grips.copy, variable, source)
+
+    def note_if_holding(self, state, name):
+        if state.get(name):
+            self.reassigned.add(name)
+        return state
+
+    def note_former_holders(self, state):
+        """A value can be given a file after its variable has moved on, and be all that's left to hold it."""
+        for root, held in state.items():
+            if isinstance(root, sharing.Former) and not all(grip.aliases for grip in held):
+                self.reassigned.add(root.name)
+
+    def store(self, container, keys, source):
+        self.do(self.give_to_sharers, len(self.steps), container, source)
+        self.do(grips.copy, (*self.place(container), *keys), source)
+
+    def give_to_sharers(self, state, step, container, source):
+        if state.get(source[0]):
+            self.file_stores[step] = container
+            for root in self.sharers.get(step, set()) - {self.place(container)[0]}:
+                state = grips.wrap(state, (root,), source)
+        return state
+
+    def assign(self, node, name, pin=None):
+        self.reassign((name,), self.sources.get(node))
+
+    def bind(self, target, source):
+        match target:
+            case ast.Name():
+                self.reassign(self.variable(target.id), source)
+            case ast.Tuple(elts=parts) | ast.List(elts=parts):
+                for key, part in zip(positions(parts), parts):
+                    self.bind(part, source and (*source, key))
+            case ast.Starred():
+                self.do(grips.copy, (target, ITEM), source)
+                self.bind(target.value, (target,))
+            case _:
+                self.generic_visit(target)
+                self.may_raise()
+                place = self.place(target)
+                if isinstance(target, ast.Attribute):
+                    self.do(grips.doubt, lambda path: target.attr in path[1:])
+                if grips.is_exact(place):
+                    self.do(grips.forget, place)
+                if source:
+                    self.store(target.value, place[-1:], source)
+
+    def visit_Assign(self, node):
+        self.sources.update(dict.fromkeys(node.targets, (node.value,)))
+        super().visit_Assign(node)
+
+    def visit_AnnAssign(self, node):
+        self.sources[node.target] = (node.value,)
+        if node.value:
+            super().visit_AnnAssign(node)
+
+    def visit_AugAssign(self, node):
+        super().visit(node.target)  # This reads it.
+        self.visit(node.value)
+        self.store(node.target, [ITEM], (node.value, ITEM))
+
+    def visit_NamedExpr(self, node):
+        self.visit(node.value)
+        self.bind(node.target, (node.value,))
+        self.may_raise()
+        self.move((node,), node.value)
+
+    def visit_For(self, node):
+        self.keepers[node.iter] = node
+        self.visit(node.iter)
+        head = self.add_step()
+        self.may_raise()
+        if closes_each_item(node):
+            self.do(grips.close, (*self.place(node.iter), ITEM))
+        self.do(grips.forget, (node,))
+        finished, self.ends = self.ends, [head]
+        self.bind(node.target, (node, ITEM))
+        self.finish_loop(node, head, finished)
+
+    visit_AsyncFor = visit_For
+
+    def visit_Match(self, node):
+        self.keepers[node.subject] = node
+        for case in node.cases:
+            self.sources.update(dict.fromkeys(ast.walk(case.pattern), (node, ITEM)))
+            self.sources[case.pattern] = (node,)
+        super().visit_Match(node)
+
+    # Values
+
+    def move(self, target, part, effect=grips.copy):
+        self.do(effect, target, (part,))
+        self.do(grips.forget, (part,))
+
+    def visit_Name(self, node):
+        self.do(grips.forget, (node,))
+        self.do(grips.copy, (node,), self.variable(node.id))
+
+    def visit_Attribute(self, node):
+        self.visit(node.value)
+        if node.attr in self.source.assigned_attributes or node.attr in grips.PLAIN_ATTRIBUTES:
+            self.do(grips.copy, (node,), (node.value, node.attr))
+        else:  # It may be a method, which holds its whole object.
+            self.do(grips.wrap, (node,), (node.value,))
+
+    def visit_Subscript(self, node):
+        self.generic_visit(node)
+        self.do(grips.copy, (node, ITEM) if isinstance(node.slice, ast.Slice) else (node,), (node.value, ITEM))
+
+    def visit_Starred(self, node):
+        self.visit(node.value)
+        self.do(grips.copy, (node,), (node.value, ITEM))
+
+    def visit_Await(self, node):
+        self.visit(node.value)
+        self.move((node,), node.value)
+
+    def visit_Tuple(self, node):
+        self.visit_all(node.elts)
+        for key, part in zip(positions(node.elts), node.elts):
+            self.move((node, key if isinstance(node, ast.Tuple) else ITEM), part)
+
+    visit_List = visit_Set = visit_Tuple
+
+    def visit_Dict(self, node):
+        super().visit_Dict(node)
+        for part in ast.iter_child_nodes(node):
+            self.move((node, ITEM), part)
+
+    def visit_BinOp(self, node):
+        for part in node.left, node.right:
+            self.visit(part)
+            if isinstance(node.op, (ast.Add, ast.Mult, ast.BitOr)):
+                self.do(grips.copy, (node, ITEM), (part, ITEM))
+
+    def visit_IfExp(self, node):
+        super().visit_IfExp(node)
+        self.move((node,), node.body)
+        self.move((node,), node.orelse)
+
+    def visit_BoolOp(self, node):
+        super().visit_BoolOp(node)
+        self.take_operand(node, node, grips.copy)
+
+    def take_operand(self, node, part, effect):
+        if not isinstance(part, ast.BoolOp):
+            self.move((node,), part, effect)
+            return
+        for operand in part.values:  # A file is true, so `f and x` is never f itself.
+            is_passed_over = isinstance(part.op, ast.And) and operand is not part.values[-1]
+            self.take_operand(node, operand, grips.wrap if is_passed_over else effect)
+
+    def visit_ListComp(self, node):
+        results = [node.key, node.value] if isinstance(node, ast.DictComp) else [node.elt]
+        self.sources.update((generator.target, (generator.iter, ITEM)) for generator in node.generators)
+        self.comprehend(node.generators, results)
+        for part in results:
+            self.move((node, ITEM), part)
+
+    visit_SetComp = visit_DictComp = visit_ListComp
+
+    def visit_GeneratorExp(self, node):
+        self.visit_ListComp(node)
+        self.move((node, INPUT), node.generators[0].iter, grips.wrap)
+        self.enclose((node, INPUT), names_in(node))
+
+    def visit_Lambda(self, node):
+        for default in filter(None, [*node.args.defaults, *node.args.kw_defaults]):
+            self.visit(default)
+            self.move((node,), default, grips.wrap)
+        self.enclose((node,), names_in(node) - {parameter.arg for parameter in parameters(node.args)})
+
+    def visit_FunctionDef(self, node):
+        self.visit_all(node.decorator_list)
+        self.visit_Lambda(node)
+        self.reassign((node.name,), (node,))
+        self.do(grips.forget, (node,))
+
+    visit_AsyncFunctionDef = visit_FunctionDef
+
+    def enclose(self, target, names):
+        for name in sorted(names):
+            self.do(grips.wrap, target, self.variable(name))
+
+    def visit_Call(self, node):
+        subject = node.func.value if isinstance(node.func, ast.Attribute) else node.func
+        arguments = [*node.args, *(keyword.value for keyword in node.keywords)]
+        self.visit_all([subject, *arguments])
+        self.call(node, subject, arguments)
+        self.may_raise()
+
+    def call(self, node, subject, arguments):
+        """The subject is what a method is called on, or else the function."""
+        name, is_method = called_name(node), subject is not node.func
+        if opens_for_writing(node):
+            self.do(grips.add, [grips.grip_at((node,), True)])
+        if is_method and name == "close":
+            self.do(grips.close, (subject,))
+        if is_method and name in STORE:
+            for part in arguments:
+                self.store(subject, [ITEM], (part,))
+
+        for part in [subject, *arguments] if name not in RETURN_DATA else []:
+            if name in PASS_ON_CLOSE and part in node.args[:1]:
+                self.do(grips.copy, (node,), (part,))
+            elif name in GET_ITEM and is_method and part is subject:
+                self.do(grips.copy, (node,), (part, ITEM))
+            elif name in COLLECT_ITEMS:
+                self.do(grips.copy, (node, ITEM), (part, ITEM))
+            elif name in ITERATE:
+                self.do(grips.wrap, (node, INPUT), (part,))
+                self.do(grips.wrap, (node, ITEM), (part, ITEM))
+            else:
+                self.do(grips.wrap, (node,), (part,))
+
+    # Conditions and exceptions
+
+    def test(self, node):
+        guard = file_guard(node)
+        if not guard and not isinstance(node, (ast.BoolOp, ast.UnaryOp)):
+            self.may_raise()
+        outcomes = list(super().test(node))
+        if guard:
+            file, outcome = guard
+            self.ends = outcomes[outcome]
+            self.do(grips.close, (file,))
+            outcomes[outcome] = self.ends
+        return outcomes
+
+    def catch_here(self):
+        for catcher in self.catchers[self.cleanups[-1] :]:
+            catcher.extend(self.ends)
+
+    def may_raise(self):
+        ends = self.ends
+        self.do(grips.drop_expressions)
+        self.catch_here()
+        self.ends = ends
+
+    def run_with_cleanup(self, run, clean_up):
+        def run_inside():
+            self.cleanups.append(len(self.catchers) - 1)
+            run()
+            self.cleanups.pop()
+
+        super().run_with_cleanup(run_inside, clean_up)
+
+    def visit_With(self, node, first=0):
+        if first == len(node.items):
+            self.visit_all(node.body)
+            return
+
+        def run():
+            self.visit_all([item.optional_vars])
+            self.visit_With(node, first + 1)
+
+        item = node.items[first]
+        self.keepers[item.context_expr] = item
+        self.sources[item.optional_vars] = (item,)
+        self.visit(item.context_expr)
+        self.catchers.append([])
+        self.run_with_cleanup(run, lambda: self.exit(item))
+        raised = self.catchers.pop()
+        self.join(self.ends, raised if self.may_swallow_exceptions(item.context_expr) else [])
+
+    visit_AsyncWith = visit_With
+
+    def exit(self, item):
+        self.do(grips.close, (item,))
+        self.do(grips.forget, (item,))
+        self.may_raise()
+
+
+def can_fail(statement):
+    """Whether it may raise before it has done anything. A close that fails has still closed its file."""
+    match statement:
+        case ast.Expr(value=ast.Call(func=ast.Attribute(attr="close"), args=[])):
+            return False
+    return not isinstance(statement, (ast.Try, ast.TryStar, ast.If, ast.Pass, ast.Break, ast.Continue))
+
+
+def file_guard(condition):
+    """For a test such as `if f:`, returns f, and which outcome shows that it isn't an open file: 0 for true."""
+    match condition:
+        case ast.Attribute(attr="closed"):
+            return condition.value, 0
+        case ast.Name() | ast.Attribute():
+            return condition, 1
+        case ast.Compare(ops=[ast.Is() | ast.IsNot() as operator], comparators=[ast.Constant(value=None)]):
+            return condition.left, int(isinstance(operator, ast.IsNot))
+    return None
+
+
+def closes_each_item(loop):
+    match loop.target, loop.body:
+        case ast.Name(id=name), [ast.Expr(value=ast.Call(func=ast.Attribute(value=ast.Name() as file, attr="close")))]:
+            return file.id == name and isinstance(loop.iter, ast.Name)
+    return False
+
+
+def positions(parts):
+    return [ITEM] * len(parts) if any(isinstance(part, ast.Starred) for part in parts) else range(len(parts))
+
+
+def opens_for_writing(node):
+    if not isinstance(node, ast.Call) or called_name(node) != "open":
+        return False
+    is_builtin = isinstance(node.func, ast.Name)  # Otherwise it may be `path.open("w")`.
+    modes = node.args[1:2] if is_builtin else node.args[:2]
+    modes += [keyword.value for keyword in node.keywords if keyword.arg == "mode"]
+    return any(
+        WRITING_MODE.fullmatch(str(mode.value)) if isinstance(mode, ast.Constant) else is_builtin for mode in modes
+    )

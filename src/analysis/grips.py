@@ -1,0 +1,150 @@
+"""What may hold a written file that's still open, at one point in a scope.
+
+A *path* is a tuple that names a value, as ("log", "out") names `log.out`. Its *root* is a variable's
+name, or the node of an expression. Its other keys are attributes, positions in a tuple, ITEM or INPUT.
+
+A *state* maps each root to its grips. It may have a grip that no run has, but must never lack one.
+Every alias's root is in the state too, so that work on any other root can be skipped. The functions
+here return a new state, and leave the one that they're given as it was.
+"""
+
+import ast
+from typing import NamedTuple
+
+ITEM = "[]"  # Any item of a collection.
+INPUT = "<"  # What an iterator reads from, which isn't among its items.
+PLAIN_ATTRIBUTES = {"closed", "encoding", "mode", "name"}  # These parts of a file don't keep it open.
+
+# Past these, grips become vaguer, so that following a loop comes to an end. None is ever dropped.
+LONGEST_PATH = 3
+MOST_GRIPS = 32
+
+
+class Grip(NamedTuple):
+    """On some route, a file is at or inside `holder`, and on that route each of `aliases` is that very file."""
+
+    holder: tuple
+    aliases: frozenset
+
+    @property
+    def is_direct(self):
+        return self.holder in self.aliases
+
+
+def grip_at(holder, is_direct, aliases=frozenset()):
+    aliases = frozenset(filter(is_exact, aliases))
+    if len(holder) > LONGEST_PATH:
+        return Grip(holder[:LONGEST_PATH], aliases)
+    return Grip(holder, aliases | {holder} if is_direct else aliases)
+
+
+def is_exact(path):
+    return ITEM not in path and len(path) <= LONGEST_PATH
+
+
+def is_within(path, outer):
+    return path[: len(outer)] == outer
+
+
+def add(state, grips):
+    by_root = {}
+    for grip in grips:
+        by_root.setdefault(grip.holder[0], set()).add(grip)
+    return merge(state, by_root)
+
+
+def merge(state, other):
+    """Allows the routes of both. It returns `state` itself if the other adds nothing."""
+    changed = {}
+    for root, grips in other.items():
+        known = state.get(root)
+        if known is not grips and (both := simplest({*grips, *(known or ())})) != known:
+            changed[root] = both
+    return state | changed if changed else state
+
+
+def simplest(grips):
+    def covers(wider, grip):
+        return wider is not grip and wider.aliases <= grip.aliases and is_within(grip.holder, wider.holder)
+
+    needed = {grip for grip in grips if not any(covers(wider, grip) for wider in grips)}
+    if len(needed) > MOST_GRIPS:
+        holders, aliases = zip(*needed)
+        return {Grip(holders[0][:1], frozenset.intersection(*aliases))}
+    return needed
+
+
+def with_aliases(state, aliases_of):
+    def updated(grips):
+        new = {Grip(grip.holder, aliases_of(grip)) for grip in grips}
+        return grips if new == grips else new
+
+    return {root: updated(grips) for root, grips in state.items()}
+
+
+def inside(state, path):
+    """Yields each grip that a value has, where in the value the file is, and whether that's the file itself."""
+    for grip in state.get(path[0], ()):
+        if not all(map(may_be_same, grip.holder, path)):
+            continue
+        if len(grip.holder) >= len(path):
+            yield grip, grip.holder[len(path) :], grip.is_direct
+        elif not grip.is_direct or not is_plain_part(path[len(grip.holder)]):
+            yield grip, (), False
+
+
+def may_be_same(*keys):
+    return keys[0] == keys[1] or (ITEM in keys and INPUT not in keys)
+
+
+def is_plain_part(key):
+    return key == ITEM or isinstance(key, int) or key in PLAIN_ATTRIBUTES  # A file's items are its lines.
+
+
+def copy(state, target, source):
+    """The target becomes the same value as the source."""
+    if not state.get(source[0]):
+        return state
+
+    def aliases_of(grip):
+        new = (target + alias[len(source) :] for alias in grip.aliases if is_within(alias, source))
+        return grip.aliases.union(filter(is_exact, new))
+
+    if is_exact(source):
+        state = with_aliases(state, aliases_of)
+    return add(state, [grip_at(target + rest, direct, grip.aliases) for grip, rest, direct in inside(state, source)])
+
+
+def wrap(state, target, source):
+    """The target may keep the source's files open, but closing it doesn't close them."""
+    return add(state, [grip_at(target, False, grip.aliases) for grip, _, _ in inside(state, source)])
+
+
+def close(state, path):
+    if path[0] not in state:
+        return state
+    state = {root: {grip for grip in grips if path not in grip.aliases} for root, grips in state.items()}
+    aliased = {alias[0] for grips in state.values() for grip in grips for alias in grip.aliases}
+    return {root: grips for root, grips in state.items() if grips or root in aliased}
+
+
+def forget(state, path):
+    """What was at the path is no longer there."""
+    root = path[0]
+    if root not in state:
+        return state
+    state = state | {root: {grip for grip in state[root] if not is_within(grip.holder, path)}}
+    if len(path) == 1:
+        del state[root]
+    return with_aliases(state, lambda grip: frozenset(a for a in grip.aliases if not is_within(a, path)))
+
+
+def drop_expressions(state):
+    for root in [root for root in state if isinstance(root, ast.expr)]:
+        state = forget(state, (root,))
+    return state
+
+
+def doubt(state, may_have_changed):
+    """Some paths may have been assigned under another name, so they're no longer sure to be others' files."""
+    return with_aliases(state, lambda g: frozenset(a for a in g.aliases if a == g.holder or not may_have_changed(a)))
