@@ -279,3 +279,28 @@ test "a variable whose file is closed on every route is split" with scenarios {
       """
   })
 }
+
+test "a file from the script's own function is like any other" with scenarios {
+  script = """
+    def report(name):
+        return open(name, "w")
+    f = report("loads.txt")
+    f.write("12 30")
+    f = open("loads.txt")
+    print(f.read())
+    """
+  with_script(script, () => {
+    expect suggested() == held_for_a_file("f")
+
+    write_file("s.py", script.replace("f = open", "f.close()\nf = open"))
+    expect apply_entries("f@3:1 = written\nf@6:1 = loads").stdout == """
+      def report(name):
+          return open(name, "w")
+      written = report("loads.txt")
+      written.write("12 30")
+      written.close()
+      loads = open("loads.txt")
+      print(loads.read())
+      """
+  })
+}
