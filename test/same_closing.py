@@ -16,12 +16,46 @@ import subprocess
 import sys
 from pathlib import Path
 
+# Every script begins with these.
+HELPERS = """\
+def report(): return open('n', 'w')
+def relay():
+ out = relay() if coin() else report()
+ return out
+quick = lambda: report()
+def pair():
+ out = report()
+ return out, Thing(out)
+def several():
+ for k in some(): yield report()
+def same(value): return value
+def boxed(*values): return values
+def writer(out):
+ def write(): return out.write()
+ return write
+def use(out): return out.write()
+def keep(box, value): box.append(value)
+def finish(out): out.close()
+def forgetful(out):
+ if coin(): out.close()
+@contextmanager
+def managed():
+ with report() as out: yield out
+class Log:
+ def __init__(self): self.part = report()
+ def restart(self): self.part = report()
+ def write(self): return self.part.write()
+ def close(self): self.part.close()
+ def __enter__(self): return self
+ def __exit__(self, *_): self.close()"""
+
 # Each word in capitals is replaced by one of its choices. A BLOCK is a few of the STATEMENTs.
 CARELESS = {
     "VAR": ["a", "b", "c"],
-    "OPEN": ["open('n', 'w')"],
+    "OPEN": ["open('n', 'w')"] * 3 + ["report()", "relay()", "quick()", "same(OPEN)"],
     "VALUE": [
-        *["OPEN", "VAR", "Thing()"] * 5,
+        *["OPEN", "VAR", "Thing()"] * 7,
+        *["pair()", "list(several())", "same(value=VALUE)", "boxed(VALUE)", "writer(VALUE)", "use(VAR)", "Log()"],
         *["open('n', 'r')", "Thing(VALUE)", "Thing(part=VALUE)", "VAR.write", "VAR.write()", "VAR.part"],
         *["(VALUE, VALUE)", "[VALUE]", "{0: VALUE}", "VAR[0]", "[*VAR]", "list(VAR)", "enumerate(VAR)"],
         *["(VALUE if coin() else VALUE)", "(VALUE or VALUE)", "(VALUE and VALUE)", "(VAR := VALUE)"],
@@ -35,6 +69,8 @@ CARELESS = {
         *["VAR = c = []; c.append(VALUE)", "c = []; VAR = VALUE; c.append(OPEN)"],
         *["b = [[]]; c = b[0]; c += [OPEN]", "b = c = Thing(); b = VALUE; c.part = OPEN"],
         *["if VAR: VAR.close()", "if not VAR.closed: VAR.close()", "for VAR in VAR: VAR.close()"],
+        *["finish(VAR)", "forgetful(VAR)", "c = []; keep(c, VALUE)", "VAR = Log(); VAR.restart()"],
+        *["def g(): return c\nVAR = g()", "def g():\n nonlocal c\n c = OPEN\ng()"],
         *["risk()", "risk()", "del VAR", "if coin(): return", "if coin(): break", "if coin(): continue"],
     ],
     "STATEMENT": [
@@ -55,8 +91,8 @@ CARELESS = {
 }
 CAREFUL = {
     "OPEN": CARELESS["OPEN"],
-    "USE": ["a.write()", "b = Thing(a)", "b = a", "b = [a]", "b = a.write(); b = a.name", "risk()"],
-    "CLOSE": ["a.close()", "c = a; c.close()"],
+    "USE": ["a.write()", "b = Thing(a)", "b = a", "b = [a]", "b = a.write(); b = a.name", "b = use(a); b = 1", "risk()"],
+    "CLOSE": ["a.close()", "c = a; c.close()", "finish(a)"],
     "SIMPLE": [
         "a = OPEN; USE; CLOSE",
         "a = OPEN\nif coin(): USE; CLOSE\nelse: CLOSE",
@@ -68,6 +104,10 @@ CAREFUL = {
         "while True:\n with OPEN as a: USE; break",
         "a = OPEN\nwith closing(a): USE",
         "a = open('n', 'r'); USE",
+        "a, b = pair(); CLOSE",
+        "with managed() as a: USE",
+        "a = Log(); USE; a.close()",
+        "with Log() as a: USE",
     ],
     "STATEMENT": [*["SIMPLE"] * 4, "if coin():BLOCK\nelse:BLOCK", "for k in some():BLOCK"],
 }
@@ -124,7 +164,7 @@ class Thing:
         self.close()
 
 
-def record_of(code, seed):
+def record_of(codes, seed):
     chance, numbers, written, record = random.Random(seed), itertools.count(), set(), []
 
     class File(Thing):
@@ -149,16 +189,17 @@ def record_of(code, seed):
         return coin()
 
     names = dict(open=File, Thing=Thing, Risk=Risk, coin=coin, risk=risk)
-    names.update(closing=contextlib.closing, suppress=contextlib.suppress)
+    names.update(closing=contextlib.closing, contextmanager=contextlib.contextmanager, suppress=contextlib.suppress)
     names.update(some=lambda: range(chance.randrange(3)), look=lambda: record.append(set(written)))
-    exec(code, names)
+    for code in codes:
+        exec(code, names)
     with contextlib.suppress(Exception):
         names["f"]()
     return record
 
 
 def split(texts):
-    Path("script.py").write_text("\n\n".join(texts))
+    Path("script.py").write_text("\n\n".join([HELPERS, *texts]))
     program = os.environ["PROGRAM"]
     Path("names").write_bytes(subprocess.check_output([program, "suggest", "script.py"]))
     return subprocess.check_output([program, "apply", "script.py", "names"], text=True).split("\n\n")
@@ -166,16 +207,18 @@ def split(texts):
 
 def check_careless(seed):
     texts = list(itertools.islice(functions(CARELESS, seed), 300))
-    changed = [pair for pair in zip(texts, split(texts), strict=True) if pair[0] != pair[1]]
+    helpers, *results = split(texts)
+    helpers = [compile(text, "script", "exec") for text in (HELPERS, helpers)]
+    changed = [pair for pair in zip(texts, results, strict=True) if pair[0] != pair[1]]
     assert len(changed) > len(texts) / 2, f"seed {seed}: only {len(changed)} functions were split"
     for pair in changed:
-        before, after = (compile(text, "script", "exec") for text in pair)
+        before, after = zip(helpers, (compile(text, "script", "exec") for text in pair))
         for run in range(20):
             assert record_of(before, run) == record_of(after, run), f"seed {seed}: a file closes late in\n{pair[1]}"
 
 
 def check_careful(seed):
-    for text in split(itertools.islice(functions(CAREFUL, seed), 50)):
+    for text in split(itertools.islice(functions(CAREFUL, seed), 50))[1:]:
         assert not re.search(r"\b[abc] = 0; look", text), f"seed {seed}: a variable stays whole in\n{text}"
 
 
