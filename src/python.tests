@@ -290,6 +290,65 @@ test "a file is still held when it's nested deeply, or among many" {
   expect is_left_open("f = open(a, 'w'); x = ({"f, ".repeat(50)}open(b, 'w')); f.close()")
 }
 
+const helpers = """
+  def report(): return relay()
+  def relay(): return report() if c else open(a, 'w')
+  def source(): return open(a)
+  def saved():
+   with open(a, 'w') as out: return run(stdout=out)
+  def pair(): return report(), 0
+  def same(value): return value
+  def count(out): return 0
+  def finish(out): out.close()
+  def maybe(out):
+   if c: out.close()
+  def later(out):
+   yield
+   out.close()
+  def rows():
+   with report() as out: yield 0
+  class Log:
+   def __init__(self): self.out = report(); self.size = 0
+   def end(self): self.out.close()
+  class Journal(Log): pass
+  """
+
+test "the script's own function opens a file only if it may return an open one" {
+  expect is_left_open("{helpers}\nx = {each("report()", "same(report())", "rows()", "Journal()")}")
+}
+
+test "what else the script's own functions return is plain" {
+  lines = each(
+    "x = source()",
+    "x = saved()",
+    "f, x = pair()",
+    "f = same(report()); x = same(0)",
+    "x = count(report())",
+    "for x in rows(): 0",
+    "x = Log().size",
+  )
+  expect not is_left_open("{helpers}\n{lines}")
+}
+
+test "the script's own function closes a file only if it's sure to" {
+  expect not is_left_open("{helpers}\n{each("x = report(); finish(x)", "x = Log(); x.end()")}")
+  expect not is_left_open("{helpers}\nwhile c: x = Log(); x.end()")
+  expect is_left_open("{helpers}\nx = Other(); x.out = report(); x.end()")
+  expect is_left_open("{helpers}\nx = report(); {each("maybe", "later", "unknown")}(x)")
+}
+
+test "a file is followed into parameters, shared variables and closures" {
+  expect_lives("def g(f):\n f.write(b)\n f = 0\ng(open(a, 'w'))")
+  expect_lives("def g(f):\n f.read()\n f2 = 0\ng(open(a))")
+  expect is_left_open(
+    each(
+      "def g():\n global f\n f = open(a, 'w')\ng(); x = writer(f)",
+      "def g(): return writer(f)\nf = open(a, 'w'); x = g()",
+      "def g():\n def h(): out.write(b)\n out = open(a, 'w')\n return h\nx = g()",
+    )
+  )
+}
+
 test "a name is spelled in the script's encoding, if a variable can have it" {
   expect Python.spell("höhe", "utf-8") == "höhe".bytes
   expect Python.spell("höhe", "latin-1") == concat(["h", [0xf6], "he"])

@@ -43,21 +43,22 @@ class FileFlow(FlowBuilder):
         self.visit_all(scope.body)
 
     def follow(self, start):
-        """Returns the names that can be assigned again while they hold an open file."""
+        """Sets `reassigned` to the names that can be assigned again while they hold an open file."""
 
         def run(step, state):
             if step not in self.effects:
                 return state
             effect, arguments = self.effects[step]
             after = effect(state, *arguments)
-            if self.sharers and after is not state:
-                self.note_former_holders(after)
+            if after is not state:
+                self.note_change(after)
             return after
 
+        self.reassigned = set()
         while True:
             routes.follow(self.steps, start, run, grips.merge)
             if self.file_stores.keys() == self.sharers.keys():
-                return self.reassigned
+                return
             self.sharers = sharing.find(self, self.file_stores)
 
     def do(self, effect, *arguments):
@@ -103,8 +104,8 @@ class FileFlow(FlowBuilder):
             self.reassigned.add(name)
         return state
 
-    def note_former_holders(self, state):
-        """A value can be given a file after its variable has moved on, and be all that's left to hold it."""
+    def note_change(self, state):
+        # A value can be given a file after its variable has moved on, and be all that's left to hold it.
         for root, held in state.items():
             if isinstance(root, sharing.Former) and not all(grip.aliases for grip in held):
                 self.reassigned.add(root.name)
@@ -310,7 +311,11 @@ class FileFlow(FlowBuilder):
                 self.do(grips.wrap, (node, INPUT), (part,))
                 self.do(grips.wrap, (node, ITEM), (part, ITEM))
             else:
-                self.do(grips.wrap, (node,), (part,))
+                self.do(grips.wrap, (node,), self.wrappable(node, part))
+
+    def wrappable(self, call, part):
+        """The path of as much of a subject or an argument as the call's result may wrap."""
+        return (part,)
 
     # Conditions and exceptions
 

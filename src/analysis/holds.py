@@ -5,7 +5,7 @@ import re
 from collections import Counter
 
 from analysis.file_flow import opens_for_writing
-from analysis.source import FUNCTIONS, called_name, names_in
+from analysis.source import called_name, names_in, own_nodes
 from stet import Hold
 
 # These libraries' calls read variables that a string mentions, as pandas does in `query("a > @x")`.
@@ -38,15 +38,6 @@ def reads_frames(source):
 def is_special(name):
     """Whether it's the throwaway name, or one that Python may use itself, or change inside a class."""
     return name == "_" or (name.startswith("_") and "__" in name)
-
-
-def own_nodes(scope):
-    """The nodes in a scope, apart from the bodies of the functions that it defines."""
-    nodes = list(scope.body)
-    for node in nodes:
-        skipped = set(node.body) if isinstance(node, FUNCTIONS) else ()
-        nodes.extend(child for child in ast.iter_child_nodes(node) if child not in skipped)
-    return nodes
 
 
 def uses_builtin(source, node, names):

@@ -3,8 +3,7 @@
 import ast
 import builtins
 
-from analysis import clues, holds
-from analysis.file_flow import FileFlow, opens_for_writing
+from analysis import clues, files, holds
 from analysis.flow import FlowBuilder
 from analysis.source import FUNCTIONS
 from stet import Flow, Hold, Scope
@@ -24,16 +23,18 @@ def describe_all(source):
     functions.sort(key=lambda node: node.lineno)
 
     found = clues.find(source)
-    scopes = [describe(source, found, "the top level", source.tree, source.table)]
+    local_names = ((node, locals_of(tables[node.name, node.lineno])) for node in functions)
+    reassigned = files.reassigned_while_open(source, local_names)
+    scopes = [describe(source, found, "the top level", source.tree, source.table, reassigned[source.tree])]
     for node in functions:
-        scopes.append(describe(source, found, f"{node.name}()", node, tables[node.name, node.lineno]))
+        scopes.append(describe(source, found, f"{node.name}()", node, tables[node.name, node.lineno], reassigned[node]))
     if holds.reads_frames(source):
         for scope in scopes:
             scope.holds.update((site.name, Hold.looked_up) for site in scope.sites)
     return scopes
 
 
-def describe(source, found_clues, title, node, table):
+def describe(source, found_clues, title, node, table, reassigned):
     if isinstance(node, FUNCTIONS):
         builder = FlowBuilder(source, found_clues, locals_of(table))
         builder.receive(node.args)
@@ -44,7 +45,6 @@ def describe(source, found_clues, title, node, table):
         captured = captured_globals(table)
     builder.visit_all(node.body)
 
-    reassigned = FileFlow(source, node).follow({}) if any(map(opens_for_writing, ast.walk(node))) else set()
     held = holds.find(source, node, builder.variables, reassigned) | dict.fromkeys(captured, Hold.captured)
     flow = Flow(len(builder.sites), builder.steps)
     return Scope(title, flow, builder.sites, held, used_names(table) | held.keys())

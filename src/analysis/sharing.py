@@ -13,6 +13,11 @@ class Former(NamedTuple):
     name: str
 
 
+def link(state, target, source):
+    """An effect that moves no file, but says that the target may reach the source."""
+    return state
+
+
 def find(flow, containers):
     """Given the expression that each of some steps stores into, returns the other roots that may reach it."""
     origins = origins_of(flow, containers.values())
@@ -25,7 +30,7 @@ def find(flow, containers):
             own = state.get(root, ())
             found[step].update(other for other in state if other != root and not state[other].isdisjoint(own))
         match flow.effects.get(step):
-            case grips.copy | grips.wrap, [[target, *_], [source, *_]]:
+            case effect, [[target, *_], [source, *_]] if effect in (grips.copy, grips.wrap, link):
                 made = {source} if source in origins and isinstance(source, ast.expr) else set()
                 if reached := made.union(state.get(source, ())):
                     return state | {target: reached.union(state.get(target, ()))}

@@ -168,5 +168,14 @@ def called_name(call):
     return None
 
 
+def own_nodes(scope):
+    """The nodes in a scope, apart from the bodies of the functions that it defines."""
+    nodes = list(scope.body)
+    for node in nodes:
+        skipped = set(node.body) if isinstance(node, FUNCTIONS) else ()
+        nodes.extend(child for child in ast.iter_child_nodes(node) if child not in skipped)
+    return nodes
+
+
 def names_in(node):
     return {part.id for part in ast.walk(node) if isinstance(part, ast.Name)}

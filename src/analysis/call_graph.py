@@ -1,0 +1,124 @@
+"""Finds which of the script's own functions each call may run, and which scopes share each variable."""
+
+import ast
+from collections import defaultdict
+
+from analysis.flow import parameters
+from analysis.source import FUNCTIONS, called_name, own_nodes
+
+
+class CallGraph:
+    def __init__(self, source, local_names):
+        self.top = source.tree
+        self.local_names = dict(local_names)
+        self.nodes = {}  # Each scope's own.
+        self.parents = {}
+        self.globals = defaultdict(set)
+        self.definitions = defaultdict(list)  # The functions and classes of each variable.
+        self.methods = defaultdict(list)  # An object's class isn't known, so these go by name alone.
+        self.known_changes = {}
+        self.add_scope(self.top, None)
+
+        self.outside_attributes = set()  # These are assigned on something other than `self`.
+        self.users, self.callers, self.callees = defaultdict(set), defaultdict(set), defaultdict(set)
+        for scope, nodes in self.nodes.items():
+            for node in nodes:
+                match node:
+                    case ast.Name():
+                        self.users[self.variable(scope, node.id)].add(scope)
+                    case ast.Attribute(ctx=ast.Store()) if getattr(node.value, "id", None) != "self":
+                        self.outside_attributes.add(node.attr)
+                for function, _ in self.targets(scope, node):
+                    self.callers[function].add(scope)
+                    self.callees[scope].add(function)
+
+    def add_scope(self, scope, parent):
+        self.parents[scope] = parent
+        nodes = self.nodes[scope] = own_nodes(scope)
+        self.globals[scope] = {name for node in nodes if isinstance(node, ast.Global) for name in node.names}
+        members = {member for node in nodes if isinstance(node, ast.ClassDef) for member in node.body}
+        for node in nodes:
+            is_member = node in members
+            match node:
+                case ast.Assign(targets=[ast.Name(id=name)], value=ast.Lambda(args=arguments, body=body)):
+                    node = ast.FunctionDef(name, arguments, [ast.Return(body)], [])
+                    self.local_names[node] = {parameter.arg for parameter in parameters(arguments)}
+            if isinstance(node, FUNCTIONS):
+                self.add_scope(node, scope)
+            if isinstance(node, FUNCTIONS) and is_member:
+                self.methods[node.name].append(node)
+            elif isinstance(node, (*FUNCTIONS, ast.ClassDef)):
+                self.definitions[self.variable(scope, node.name)].append(node)
+
+    def variable(self, scope, name):
+        """The scope that owns the name, as it's used in this one, and the name."""
+        while scope is not self.top and name not in self.local_names[scope]:
+            scope = self.top if name in self.globals[scope] else self.parents[scope]
+        return scope, name
+
+    def defined(self, scope, node):
+        return self.definitions.get(self.variable(scope, node.id), []) if isinstance(node, ast.Name) else []
+
+    def targets(self, scope, node):
+        """Yields each function that a call or the end of a `with` may run, and the node that's its `self`, if any."""
+        match node:
+            case ast.withitem():
+                yield from ((method, node) for method in self.methods.get("__exit__", ()))
+            case ast.Call(func=ast.Attribute(value=subject, attr=name)):
+                is_class = any(isinstance(each, ast.ClassDef) for each in self.defined(scope, subject))
+                for method in self.methods.get(name, ()):
+                    marks = decorators(method)
+                    is_bound = "classmethod" in marks or not (is_class or "staticmethod" in marks)
+                    yield method, subject if is_bound else None
+            case ast.Call():
+                found = list(self.defined(scope, node.func))
+                for definition in found:
+                    if isinstance(definition, FUNCTIONS):
+                        yield definition, None
+                        continue
+                    found += {each for base in definition.bases for each in self.defined(scope, base)} - set(found)
+                    methods = [member for member in definition.body if isinstance(member, FUNCTIONS)]
+                    yield from ((method, node) for method in methods if method.name == "__init__")
+
+    def changes(self, function):
+        """The attributes, and the other scopes' variables, that a call of the function may replace."""
+        if function not in self.known_changes:
+            changed = self.known_changes[function] = set()
+            reached, seen = [function], {function}
+            for scope in reached:
+                changed.update(self.own_changes(scope))
+                reached += self.callees[scope] - seen
+                seen |= self.callees[scope]
+        return self.known_changes[function]
+
+    def own_changes(self, function):
+        for node in self.nodes[function]:
+            match node:
+                case ast.Global() | ast.Nonlocal():
+                    yield from node.names
+                case ast.Attribute(value=ast.Name(id="self")) if function.name == "__init__":
+                    pass  # A new object has nothing to replace.
+                case ast.Attribute(ctx=ast.Store()):
+                    yield node.attr
+
+
+def decorators(function):
+    return {called_name(ast.Call(mark)) for mark in function.decorator_list}
+
+
+def passed(function, receiver, arguments, keywords):
+    """Yields a parameter's name, an argument that it may hold, and whether it's surely that very value."""
+    listed = function.args
+    names = [parameter.arg for parameter in listed.posonlyargs + listed.args]
+    for argument in [receiver, *arguments] if receiver else arguments:
+        if isinstance(argument, ast.Starred):
+            names = []
+        if names:
+            yield names.pop(0), argument, True
+        else:
+            yield from ((parameter.arg, argument, False) for parameter in parameters(listed))
+    for keyword in keywords:
+        if any(parameter.arg == keyword.arg for parameter in listed.args + listed.kwonlyargs):
+            yield keyword.arg, keyword.value, True
+        else:
+            yield from ((parameter.arg, keyword.value, False) for parameter in parameters(listed))

@@ -1,0 +1,252 @@
+"""Follows written files between scopes: through calls of the script's own functions, and shared variables.
+
+Only scopes that a file reaches are followed, and each is followed again whenever it has more to go on.
+"""
+
+import ast
+import heapq
+from collections import defaultdict
+from dataclasses import dataclass, field
+from typing import NamedTuple
+
+from analysis import grips, sharing
+from analysis.call_graph import CallGraph, decorators, passed
+from analysis.file_flow import FileFlow, opens_for_writing
+from analysis.grips import INPUT, ITEM, Grip
+from analysis.source import FUNCTIONS, names_in
+
+RESULT = "return"  # The root of a function's result, which no variable can be called.
+
+
+def reassigned_while_open(source, local_names):
+    """Maps each scope to the names that a split could leave holding an open file."""
+    found = defaultdict(set)
+    if any(map(opens_for_writing, source.nodes)):
+        search = Search(source, CallGraph(source, local_names))
+        search.run()
+        found.update((scope, flow.reassigned) for scope, flow in search.flows.items())
+    return found
+
+
+class Argument(NamedTuple):
+    """A file that some caller passes. It's a root too, so that aliases show which grips are of that file."""
+
+    holder: tuple
+    is_direct: bool
+
+
+@dataclass
+class Summary:
+    arguments: set = field(default_factory=set)
+    closed: set = field(default_factory=set)  # The arguments that are closed whenever it returns.
+    left: dict = field(default_factory=dict)  # A state, of the files that it puts in its result and parameters.
+
+
+class Search:
+    def __init__(self, source, graph):
+        self.source = source
+        self.graph = graph
+        self.flows = {}
+        self.summaries = defaultdict(Summary)
+        self.shared = defaultdict(set)  # For each variable: a scope that puts a file in it, where, and if directly.
+
+        # Small scopes go first, so that a long top level isn't followed again for each of its helpers.
+        self.scopes = sorted(graph.nodes, key=lambda scope: len(graph.nodes[scope]))
+        self.ranks = {scope: rank for rank, scope in enumerate(self.scopes)}
+        self.pending, self.order = set(), []
+
+    def revisit(self, scopes):
+        for scope in set(scopes) - self.pending:
+            self.pending.add(scope)
+            heapq.heappush(self.order, self.ranks[scope])
+
+    def run(self):
+        self.revisit(scope for scope, nodes in self.graph.nodes.items() if any(map(opens_for_writing, nodes)))
+        while self.order:
+            scope = self.scopes[heapq.heappop(self.order)]
+            self.pending.remove(scope)
+            if scope not in self.flows:
+                self.flows[scope] = LinkedFlow(self, scope)
+            self.flows[scope].update()
+
+
+class LinkedFlow(FileFlow):
+    def __init__(self, search, scope):
+        self.search, self.graph, self.scope = search, search.graph, scope
+        self.summary = search.summaries[scope]
+        nodes = self.graph.nodes[scope]
+        names = [node for node in nodes if isinstance(node, ast.Name)]
+        variables = {self.graph.variable(scope, node.id) for node in names}
+        self.shared = {variable[1]: variable for variable in variables if self.graph.users[variable] != {variable[0]}}
+        self.assigned = {node.id for node in names if not isinstance(node.ctx, ast.Load)}
+        self.closures = [node for node in nodes if isinstance(node, FUNCTIONS)]
+        self.runs_at_once = isinstance(scope, ast.FunctionDef) and not scope.decorator_list  # Unless it yields.
+        self.closed_at_returns = []
+        super().__init__(search.source, scope)
+        self.visit(ast.Return(None))
+        self.join(self.catchers.pop())
+        self.do(self.leave)
+
+    def update(self):
+        start = []
+        for argument in self.summary.arguments:
+            grip = grips.grip_at(argument.holder, argument.is_direct, [(argument,)])
+            start += [grip, Grip((argument,), grip.aliases)]
+        self.closed_at_returns, known = [], set(self.summary.arguments)
+        self.follow(grips.add({}, start))
+        if self.runs_at_once and self.closed_at_returns:
+            if closed := known.intersection(*self.closed_at_returns) - self.summary.closed:
+                self.summary.closed |= closed
+                self.search.revisit(self.graph.callers[self.scope])
+
+    # Results
+
+    def visit_Return(self, node):
+        self.do(grips.forget, (RESULT,))
+        if node.value:
+            for function in self.closures:  # It may have been defined before its file was opened.
+                self.enclose((function.name,), names_in(function) - self.graph.local_names[function])
+            self.visit(node.value)
+            self.move((RESULT,), node.value)
+        self.do(self.note_closed)
+        self.may_raise()  # Like an exception, it leaves by way of each cleanup.
+        self.ends = []
+
+    def visit_Yield(self, node):
+        self.runs_at_once = False
+        self.generic_visit(node)
+        if decorators(self.scope) & {"contextmanager", "asynccontextmanager"}:
+            self.move((RESULT,), node.value)  # A `with` gets this value, and then runs the rest.
+            self.may_raise()
+            return
+        ends = self.ends
+        self.do(grips.copy, (RESULT, ITEM), (node.value,) if isinstance(node, ast.Yield) else (node.value, ITEM))
+        self.do(self.suspend)
+        self.ends = ends
+
+    visit_YieldFrom = visit_Yield
+
+    def note_closed(self, state):
+        self.closed_at_returns.append({argument for argument in self.summary.arguments if not state.get(argument)})
+        return state
+
+    def suspend(self, state):
+        for root in state:
+            state = grips.wrap(state, (RESULT, INPUT), (root,))
+        return self.leave(state)
+
+    def leave(self, state):
+        left = list(state.get(RESULT, ()))
+        for name in self.parameters:
+            for grip in state.get(name, ()):
+                was_passed = any(isinstance(root, Argument) and root.holder == grip.holder for root, *_ in grip.aliases)
+                if not was_passed and (name not in self.assigned or len(grip.holder) > 1):
+                    left.append(grip)
+
+        roots = {RESULT, *self.summary.arguments, *self.parameters} - self.assigned
+        left = [Grip(holder, frozenset(alias for alias in aliases if alias[0] in roots)) for holder, aliases in left]
+        known, self.summary.left = self.summary.left, grips.add(self.summary.left, left)
+        if self.summary.left is not known:
+            self.search.revisit(self.graph.callers[self.scope])
+        return state
+
+    # Calls
+
+    def call(self, node, subject, arguments):
+        targets = list(self.graph.targets(self.scope, node))
+        has_bases = any(getattr(definition, "bases", None) for definition in self.graph.defined(self.scope, node.func))
+        if not targets or has_bases or subject is not node.func:  # Another module's code may run too, or instead.
+            super().call(node, subject, arguments)
+        if targets:
+            self.call_own(node, targets, node.args, node.keywords)
+
+    def wrappable(self, call, part):
+        # The script's own method says for itself which of its object's attributes it returns.
+        match call.func:
+            case ast.Attribute(value=subject, attr=name) if subject is part and name in self.graph.methods:
+                return part, name
+        return (part,)
+
+    def exit(self, item):
+        self.call_own(ast.expr(), self.graph.targets(self.scope, item), [], [])
+        super().exit(item)
+
+    def call_own(self, node, targets, arguments, keywords):
+        calls = [(function, list(passed(function, receiver, arguments, keywords))) for function, receiver in targets]
+
+        # What the call puts in each argument is gathered at a root of its own, and stored from there.
+        gains = {argument: ast.expr() for _, bound in calls for _, argument, _ in bound if argument is not node}
+        self.do(self.run_calls, node, calls, gains | {node: node})  # A new object is its own `self`.
+        for argument, gained in gains.items():
+            self.do(sharing.link, (node,), (argument,))
+            self.store(argument, [], (gained,))
+            self.do(grips.forget, (gained,))
+
+    def run_calls(self, state, node, calls, gains):
+        new, closed = [], []
+        for function, bound in calls:
+            summary = self.search.summaries[function]
+            given, roots = defaultdict(list), defaultdict(list, {RESULT: [(node, True)]})
+            for name, argument, is_sure in bound:
+                roots[name].append((gains[argument], is_sure))
+                for grip, rest, is_direct in grips.inside(state, (argument,)):
+                    given[Argument((name, *rest), is_direct) if is_sure else Argument((name,), False)].append(grip)
+            if not summary.arguments.issuperset(given):
+                summary.arguments.update(given)
+                self.search.revisit([function])
+            new += left_by(summary, given, roots)
+            closed.append({grip.holder for argument in summary.closed for grip in given[argument]})
+        if not state and not new:
+            return state
+
+        state = grips.merge(state, {alias[0]: set() for grip in new for alias in grip.aliases})
+        state = grips.add(state, new)
+        for path in set.intersection(*closed) if closed else ():
+            if self.surely_calls_own(node, path):
+                state = grips.close(state, path)
+        changed = set().union(*(self.graph.changes(function) for function, _ in calls))
+        return grips.doubt(state, lambda path: not changed.isdisjoint(path)) if changed else state
+
+    def surely_calls_own(self, node, path):
+        """Whether the file at this path was given to the script's own code, and not to a method of the same name."""
+        match node:
+            case ast.Call(func=ast.Name()):
+                return True
+            case ast.Call(func=ast.Attribute(value=subject)) if subject is not path[0]:
+                return False
+        return len(path) > 1 and path[1] in self.source.assigned_attributes - self.graph.outside_attributes
+
+    # Shared variables
+
+    def note_change(self, state):
+        super().note_change(state)
+        for name in state.keys() & self.shared.keys():
+            variable = self.shared[name]
+            held = {(self.scope, grip.holder, grip.is_direct) for grip in state[name]}
+            if not held <= self.search.shared[variable]:
+                self.search.shared[variable] |= held
+                self.search.revisit(self.graph.users[variable] - ({self.scope} & {variable[0]}))
+
+    def visit_Name(self, node):
+        super().visit_Name(node)
+        if node.id in self.shared and node.id in self.variables:
+            self.do(self.read_shared, node, self.shared[node.id])
+
+    def read_shared(self, state, node, variable):
+        """Other scopes may run at any time, so whatever they ever put in the variable may be there."""
+        for scope, holder, is_direct in self.search.shared[variable]:
+            if not scope is self.scope is variable[0]:
+                grip = grips.grip_at((node, *holder[1:]), is_direct, [holder] if is_direct else [])
+                state = grips.add({node.id: set()} | state, [grip])
+        return state
+
+
+def left_by(summary, given, roots):
+    """Yields a function's grips in its caller's terms. `roots` says what its result and parameters may be there."""
+    for grip in set().union(*summary.left.values()):
+        arguments = [root for root, *_ in grip.aliases if isinstance(root, Argument)]
+        aliases = {(root, *alias[1:]) for alias in grip.aliases for root, is_sure in roots[alias[0]] if is_sure}
+        for known in [each.aliases for each in given[arguments[0]]] if arguments else [set()]:
+            for root, is_sure in roots[grip.holder[0]]:
+                holder = (root, *grip.holder[1:]) if is_sure else (root,)
+                yield grips.grip_at(holder, is_sure and grip.is_direct, aliases | known)
