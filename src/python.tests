@@ -339,6 +339,7 @@ test "the script's own function closes a file only if it's sure to" {
 
 test "a file is followed into parameters, shared variables and closures" {
   expect_lives("def g(f):\n f.write(b)\n f = 0\ng(open(a, 'w'))")
+  expect_lives("class A:\n def write(self): x1 = self.a; x2 = 0\nopen(a, 'w').write(b)")
   expect_lives("def g(f):\n f.read()\n f2 = 0\ng(open(a))")
   expect is_left_open(
     each(

@@ -190,6 +190,8 @@ class LinkedFlow(FileFlow):
             for name, argument, is_sure in bound:
                 roots[name].append((gains[argument], is_sure))
                 for grip, rest, is_direct in grips.inside(state, (argument,)):
+                    if name == "self" and is_direct and not rest:
+                        continue  # A file's own methods aren't the script's.
                     given[Argument((name, *rest), is_direct) if is_sure else Argument((name,), False)].append(grip)
             if not summary.arguments.issuperset(given):
                 summary.arguments.update(given)
