@@ -364,6 +364,7 @@ test "a name is spelled in the script's encoding, if a variable can have it" {
 test "a script may nest as deeply as Python allows, and no deeper" {
   expect_lives("x1 = 0; f(x1{" + x1".repeat(2900)}); x2 = 0")
   expect_lives("x1 = 0\nif a: 0\n{"elif x1: 0\n".repeat(900)}x2 = 0")
+  expect not is_left_open("f = open(a, 'w'); x = f{" + f".repeat(2900)}")
   expect Python.analyze("x{"+x".repeat(200_000)}") fails NotPython { .. }
   expect Python.analyze("{"-".repeat(100_000)}x") fails NotPython { .. }
 }

@@ -3,6 +3,7 @@
 set -eu
 
 awk 'BEGIN {
+  print "f = open(\"log\", \"w\")"  # This has to be followed through every line.
   for (i = 0; i < 5000; i++) {
     print "x = " i "  # span length"
     print "v" i % 200 " = x * 2"
@@ -10,6 +11,7 @@ awk 'BEGIN {
     print "    x = x + v" (i < 200 ? 0 : i * 7 % 200)
     print "print(f\"load {x}\")"
   }
+  print "f.write(str(x)); f = open(\"log\"); print(f.read()); f.close()"
 }' > before.py
 
 "$PROGRAM" suggest before.py --out names

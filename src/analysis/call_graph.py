@@ -83,12 +83,15 @@ class CallGraph:
     def changes(self, function):
         """The attributes, and the other scopes' variables, that a call of the function may replace."""
         if function not in self.known_changes:
-            changed = self.known_changes[function] = set()
-            reached, seen = [function], {function}
+            changed, reached, seen = set(), [function], {function}
             for scope in reached:
+                if scope in self.known_changes:
+                    changed |= self.known_changes[scope]
+                    continue
                 changed.update(self.own_changes(scope))
                 reached += self.callees[scope] - seen
                 seen |= self.callees[scope]
+            self.known_changes[function] = changed
         return self.known_changes[function]
 
     def own_changes(self, function):

@@ -216,8 +216,8 @@ class FileFlow(FlowBuilder):
         self.move((node,), node.value)
 
     def visit_Tuple(self, node):
-        self.visit_all(node.elts)
         for key, part in zip(positions(node.elts), node.elts):
+            self.visit(part)
             self.move((node, key if isinstance(node, ast.Tuple) else ITEM), part)
 
     visit_List = visit_Set = visit_Tuple
@@ -232,6 +232,7 @@ class FileFlow(FlowBuilder):
             self.visit(part)
             if isinstance(node.op, (ast.Add, ast.Mult, ast.BitOr)):
                 self.do(grips.copy, (node, ITEM), (part, ITEM))
+            self.do(grips.forget, (part,))
 
     def visit_IfExp(self, node):
         super().visit_IfExp(node)
@@ -287,6 +288,8 @@ class FileFlow(FlowBuilder):
         arguments = [*node.args, *(keyword.value for keyword in node.keywords)]
         self.visit_all([subject, *arguments])
         self.call(node, subject, arguments)
+        for part in subject, *arguments:
+            self.do(grips.forget, (part,))
         self.may_raise()
 
     def call(self, node, subject, arguments):

@@ -74,12 +74,17 @@ def simplest(grips):
     return needed
 
 
-def with_aliases(state, aliases_of):
-    def updated(grips):
-        new = {Grip(grip.holder, aliases_of(grip)) for grip in grips}
-        return grips if new == grips else new
+def with_aliases(state, matters, aliases_of):
+    """Gives new aliases to each grip that has one that matters."""
+    found = set(filter(matters, all_aliases(state)))
+    if not found:
+        return state
+    roots = [root for root, grips in state.items() for grip in grips if not found.isdisjoint(grip.aliases)]
+    return state | {root: {Grip(grip.holder, aliases_of(grip, found)) for grip in state[root]} for root in roots}
 
-    return {root: updated(grips) for root, grips in state.items()}
+
+def all_aliases(state):
+    return set().union(*[grip.aliases for grips in state.values() for grip in grips])
 
 
 def inside(state, path):
@@ -106,12 +111,12 @@ def copy(state, target, source):
     if not state.get(source[0]):
         return state
 
-    def aliases_of(grip):
-        new = (target + alias[len(source) :] for alias in grip.aliases if is_within(alias, source))
+    def aliases_of(grip, found):
+        new = (target + alias[len(source) :] for alias in grip.aliases & found)
         return grip.aliases.union(filter(is_exact, new))
 
     if is_exact(source):
-        state = with_aliases(state, aliases_of)
+        state = with_aliases(state, lambda alias: is_within(alias, source), aliases_of)
     return add(state, [grip_at(target + rest, direct, grip.aliases) for grip, rest, direct in inside(state, source)])
 
 
@@ -124,7 +129,7 @@ def close(state, path):
     if path[0] not in state:
         return state
     state = {root: {grip for grip in grips if path not in grip.aliases} for root, grips in state.items()}
-    aliased = {alias[0] for grips in state.values() for grip in grips for alias in grip.aliases}
+    aliased = {alias[0] for alias in all_aliases(state)}
     return {root: grips for root, grips in state.items() if grips or root in aliased}
 
 
@@ -136,7 +141,7 @@ def forget(state, path):
     state = state | {root: {grip for grip in state[root] if not is_within(grip.holder, path)}}
     if len(path) == 1:
         del state[root]
-    return with_aliases(state, lambda grip: frozenset(a for a in grip.aliases if not is_within(a, path)))
+    return with_aliases(state, lambda alias: is_within(alias, path), lambda grip, found: grip.aliases - found)
 
 
 def drop_expressions(state):
@@ -147,4 +152,4 @@ def drop_expressions(state):
 
 def doubt(state, may_have_changed):
     """Some paths may have been assigned under another name, so they're no longer sure to be others' files."""
-    return with_aliases(state, lambda g: frozenset(a for a in g.aliases if a == g.holder or not may_have_changed(a)))
+    return with_aliases(state, may_have_changed, lambda grip, found: grip.aliases - (found - {grip.holder}))
