@@ -344,6 +344,7 @@ test "a file is followed into parameters, shared variables and closures" {
   expect is_left_open(
     each(
       "def g():\n global f\n f = open(a, 'w')\ng(); x = writer(f)",
+      "def g(out):\n def h(): return out\n return h()\nx = g(open(a, 'w'))",
       "def g(): return writer(f)\nf = open(a, 'w'); x = g()",
       "def g():\n def h(): out.write(b)\n out = open(a, 'w')\n return h\nx = g()",
     )

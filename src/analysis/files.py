@@ -75,10 +75,9 @@ class LinkedFlow(FileFlow):
         self.search, self.graph, self.scope = search, search.graph, scope
         self.summary = search.summaries[scope]
         nodes = self.graph.nodes[scope]
-        names = [node for node in nodes if isinstance(node, ast.Name)]
-        variables = {self.graph.variable(scope, node.id) for node in names}
-        self.shared = {variable[1]: variable for variable in variables if self.graph.users[variable] != {variable[0]}}
-        self.assigned = {node.id for node in names if not isinstance(node.ctx, ast.Load)}
+        variables = [self.graph.variable(scope, name) for name in names_in(scope)]
+        self.shared = {name: (owner, name) for owner, name in variables if not self.graph.users[owner, name] <= {owner}}
+        self.assigned = {node.id for node in nodes if isinstance(node, ast.Name) and not isinstance(node.ctx, ast.Load)}
         self.closures = [node for node in nodes if isinstance(node, FUNCTIONS)]
         self.runs_at_once = isinstance(scope, ast.FunctionDef) and not scope.decorator_list  # Unless it yields.
         self.closed_at_returns = []
