@@ -1,5 +1,8 @@
 # Notes
 
+## Open questions
+- May a variable be split if it's opened for writing in more places than it's closed, yet is closed on every route? An example is an `open` in each branch of an `if`, and one `f.close()` after it. The owner asked for what stays whole to go on doing so, and that's taken to outrank rule 8, so it stays whole.
+
 ## Rules that must always hold
 1. Assignments that can reach the same read keep one shared name.
 2. Every read sees the same assignments after the split as before, whatever names I put in the list.
@@ -26,7 +29,15 @@ What keeps its name
 - A variable stays whole if it's shared by `global` or `nonlocal`. So does a top-level one whose name a class body uses at all.
 - All of a scope's variables stay whole if it uses `eval`, `exec`, `locals()`, `vars()` or `dir()`. The top level's do if any code uses `eval`, `exec`, `globals()`, `sys.modules` or `import __main__`, and everything does if any uses `f_locals`.
 - A variable stays whole if it's named in an annotation, in `__all__`, or in a string that's passed to a call such as `query` or `timeit`, or if it's annotated with no value. So do `_` and names such as `__x`.
-- A variable stays whole if it may hold a file that's opened for writing and never closed, or if it's later set to a None that's never read.
+- A variable stays whole if it's later set to a None that's never read.
+
+Written files
+- The routes are those above, and `del f` counts as assigning `f`. But no exception is taken to come between an `open` and a `try` with a `finally` just after it, and a test such as `if f:` or `if not f.closed:` doesn't skip an open file's close.
+- A variable that's reassigned while its file is open stays whole even if the file is closed later under another name. So does one whose earlier list or object is later left as the only holder of an open file.
+- A variable that's made from one with more opens than closes stays whole with it.
+- Another module's result is taken to wrap any file that the call was given, unless it's known to be plain data, as from `write`, `read`, `load` or `len`.
+- Closing a wrapper doesn't close its file, except for `closing`, `TextIOWrapper`, `BufferedWriter`, `BufferedRandom` and the script's own classes whose method does. `for f in files: f.close()` closes a list of files.
+- The script's methods are told apart by name alone, so a call may open a file if any of that name does, and closes one only if all do.
 
 Names
 - The order of trust is a comment that defines the variable ("x is the span"), a comment beside the assignment or an `input` prompt, a printed label, a parameter, a comment just above, and use as a loop counter. Clues that agree add up. Comments are taken to be in English.

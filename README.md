@@ -37,7 +37,26 @@ Without `--out`, either command prints its result, and with it, the file has to 
 
 The list says why a variable stays whole or a life keeps its name, and NOTES.md has the rules. Two things are for you to check:
 - **Other code that uses this script's variables,** as by `from beam import x`, isn't seen.
-- **A value lives longer** once nothing overwrites it. That costs memory, and delays any cleanup that it does when it's freed. Files that are never closed, and `x = None`, are noticed and left alone.
+- **A value lives longer** once nothing overwrites it. That costs memory, and delays any cleanup that it does when it's freed. The written files below, and `x = None`, are noticed and left alone.
+
+## Written files
+If a script doesn't close a file, reassigning its variable is what saves the data. So a variable stays whole if, on any route, it can be assigned again while it may hold a written file that's still open, or something that wraps one.
+
+**These files are noticed:**
+- `open(name, mode)`, with a mode such as `"w"`, `"ab"`, `"x"` or `"r+"`, or one that's a variable or another expression.
+- Anything else that's called `open` and has such a mode spelled out, as in `path.open("w")` or `gzip.open(name, "wt")`.
+- Either of those when your script's own function may return it, and you call that function by its name. The same goes for its own methods, and for an object of its own class that keeps the file.
+
+They're followed through other variables, parameters, tuples, lists, dicts and attributes, and into the result of a call that's given one, such as `csv.writer(f)`.
+
+**These aren't, so close them yourself before you split:**
+- Whatever other modules open, even your own modules: `ZipFile(name, "w")`, `NamedTemporaryFile()`, `os.fdopen(fd, "w")`, `ExcelWriter(name)` or a database.
+- An `open` whose mode isn't as above: `path.open(mode)`, `open(*args)`, `open(name, **options)` or `tarfile.open(name, "w:gz")`.
+- A file from a function that isn't called by its name, as in `make = open`, `map(report, names)` or a property.
+- A file that another module's object takes later, as in `handler.setStream(f)`. The methods of lists, sets and dicts, such as `append`, are followed.
+- A file that's put in a list or an object that a call handed back, as in `pick(a, b).append(f)`. It isn't known that `a` or `b` now holds it.
+
+**To have a variable split,** close its files first on every route: by `f.close()`, by `with`, or by your own function that always does one of those. Any branch counts as a route, and so does an exception that's caught. If it isn't sure that a close reaches the file, as with an `ExitStack`, the variable stays whole. So does one that's opened for writing in more places than it's closed.
 
 ## What's proved
 - **Every read sees the same assignments as before,** so assignments that reach one read share a name. This is checked on every `apply`, and the check is proved: if it passes, then on every route through the script's flow graph, each read sees the assignment that it saw before. That it passes for good names is only tested.
@@ -47,5 +66,6 @@ The list says why a variable stays whole or a life keeps its name, and NOTES.md 
 
 ## What's only tested
 - All that Python does: building the flow graph, and finding the captures and each name's place in the text. Random scripts are run before and after a split, and have to read the same values.
+- Noticing written files. Random functions have to have the same files open before and after a split, and those that close their files have to be split.
 - Gathering the lives, which is compared with a slow model on random flow graphs, and turning the checked names into replacements.
 - The suggested names, and writing and reading the list.
