@@ -282,6 +282,7 @@ test "whatever reaches an object holds the file that's put in it" {
 
 test "a variable stays whole if its old value would keep a later file open" {
   expect is_left_open("x = g = []; x = 0; g.append(open(a, 'w')); g = 0")
+  expect is_left_open("x = g = A(); x = 0; g.out = open(a, 'w')\nmatch g:\n case _: g = 0")
   expect not is_left_open("x = g = []; x = 0; f = open(a, 'w'); g.append(f); f.close()")
 }
 

@@ -91,7 +91,10 @@ CARELESS = {
 }
 CAREFUL = {
     "OPEN": CARELESS["OPEN"],
-    "USE": ["a.write()", "b = Thing(a)", "b = a", "b = [a]", "b = a.write(); b = a.name", "b = use(a); b = 1", "risk()"],
+    "USE": [
+        *["a.write()", "b = Thing(a)", "b = a", "b = [a]"],
+        *["b = a.write(); b = a.name", "b = use(a); b = 1", "risk()"],
+    ],
     "CLOSE": ["a.close()", "c = a; c.close()", "finish(a)"],
     "SIMPLE": [
         "a = OPEN; USE; CLOSE",

@@ -107,7 +107,7 @@ class FileFlow(FlowBuilder):
     def note_change(self, state):
         # A value can be given a file after its variable has moved on, and be all that's left to hold it.
         for root, held in state.items():
-            if isinstance(root, sharing.Former) and not all(grip.aliases for grip in held):
+            if isinstance(root, sharing.Former) and not all(map(is_held_anyway, held)):
                 self.reassigned.add(root.name)
 
     def store(self, container, keys, source):
@@ -376,6 +376,11 @@ class FileFlow(FlowBuilder):
         self.do(grips.close, (item,))
         self.do(grips.forget, (item,))
         self.may_raise()
+
+
+def is_held_anyway(grip):
+    """Whether the script is sure to hold the file. A loop's or a match's root may linger after it has ended."""
+    return any(isinstance(alias[0], (str, ast.expr, ast.withitem)) for alias in grip.aliases)
 
 
 def can_fail(statement):
