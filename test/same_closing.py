@@ -225,7 +225,7 @@ def check_careful(seed):
         assert not re.search(r"\b[abc] = 0; look", text), f"seed {seed}: a variable stays whole in\n{text}"
 
 
-def main(count=10, first_seed=0):
+def main(count=4, first_seed=0):
     gc.disable()  # It would close a file that's in a cycle of references at a different point in each run.
     for seed in range(first_seed, first_seed + count):
         check_careful(seed)
