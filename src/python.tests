@@ -177,6 +177,12 @@ test "a variable that's shared by `global` or `nonlocal`, or with a class, stays
   expect_lives("x = 0; x = 0\nclass A: x += 0")
 }
 
+test "a function that's called top is like any other" {
+  expect_lives("def top():\n global x\n x = 0; g(); x = 0; g()\ndef g(): f(x)")
+  expect_lives("def f():\n x = 0; x = 0\n def top():\n  nonlocal x\n  x = 0; x = 0")
+  expect_lives("x1 = x2 = 0\ndef top(): x1 = x2 = 0")
+}
+
 test "a nested function's own variable isn't a capture" {
   expect_lives("def f():\n x1 = x2 = 0\n def g(x): return lambda: x\n [lambda: x for x in r]")
 }

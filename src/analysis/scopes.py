@@ -51,7 +51,13 @@ def describe(source, found_clues, title, node, table, reassigned):
 
 
 def locals_of(table):
-    return {symbol.get_name() for symbol in table.get_symbols() if symbol.is_local()}
+    # symtable takes a function that's called `top` for the top level, and says that all it assigns is
+    # both local and global.
+    return {
+        symbol.get_name()
+        for symbol in table.get_symbols()
+        if symbol.is_local() and not symbol.is_declared_global() and not symbol.is_nonlocal()
+    }
 
 
 def captured_locals(table):
@@ -78,8 +84,10 @@ def captured_globals(table):
 
 def global_names(table):
     """The names that a scope, or one inside it, may look up at the top level."""
-    is_class = table.get_type() == "class"  # A class looks there for its own, until it assigns them.
-    own = {symbol.get_name() for symbol in table.get_symbols() if is_class or symbol.is_global()}
+    if table.get_type() == "class":  # A class looks there for its own, until it assigns them.
+        own = set(table.get_identifiers())
+    else:
+        own = {symbol.get_name() for symbol in table.get_symbols() if symbol.is_global()} - locals_of(table)
     return own.union(*map(global_names, table.get_children()))
 
 
