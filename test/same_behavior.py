@@ -3,9 +3,11 @@
 
 Every assignment stores a new number, and every read is recorded, so the two records differ if any
 read sees another assignment. Python itself is the judge, and nothing here knows how lives are found.
+The scripts' comments and labels suggest the same few names, which the scripts may also use themselves.
 Takes the number of scripts, and the first seed.
 """
 
+import ast
 import itertools
 import os
 import random
@@ -14,8 +16,16 @@ import subprocess
 import sys
 import types
 import warnings
+from collections import Counter
 from pathlib import Path
+from typing import NamedTuple
 
+VARIABLES = ["a", "b", "max"]
+# Each of these is a good name until the script uses it. Some are what a clash would be numbered as.
+NAMES = ["load", "span", "depth", "index", "höhe", "load_2", "span_1", "a_1", "b_2"]
+WORDS = [*NAMES, "sum", "class", "see", "max"]
+
+# In a template, V is one of the VARIABLES, NAME one of the NAMES and WORD one of the WORDS.
 EXPRESSIONS = [
     "see(V)",
     "see(V)",
@@ -36,6 +46,32 @@ STATEMENTS = [
     *["V = new()", "see(V)"] * 6,
     *["EXPR", "V, V = new(), see(V)", "V = V = new()", "V += new()", "V: int = new()", "del V"],
     *["assert EXPR, EXPR", "if coin(): break", "if coin(): continue", "if coin(): return", "raise Risk"],
+]
+CLUES = [
+    "V = new()  # WORD",
+    "V, V = new(), new()  # WORD and WORD",
+    "# the WORD\nV = new()",
+    "V = new()  # V is the WORD",
+    "V = input('WORD? ')",
+    "print('WORD:', V)",
+    "print(f'WORD = {V}')",
+    "print(WORD=V)",
+    "for V in range(2): see(V)",
+]
+CLASHES = [
+    "see(NAME)",
+    "NAME = new(); see(NAME)",
+    "del NAME",
+    "from library import a as NAME",
+    "[see(V) for NAME in some()]",
+    "[(V := new()) for k in some() for NAME in some()]",
+    "[see(NAME) for k in some()]",
+    "later.append(lambda: see(NAME))",
+    "later.append((see(NAME) for k in some()).__next__)",
+    "class C: see(NAME); NAME = new()",
+    "def g():\n global NAME\n NAME = new()\nlater.append(g)",
+    "def g(): return lambda: see(NAME)\nlater.append(g())",
+    "see(query('@NAME'))",
 ]
 RARE_STATEMENTS = [
     "later.append(lambda: see(V))",
@@ -73,18 +109,20 @@ class Writer:
 
     def fill(self, template, depth):
         def part(found):
-            if found[0] == "V":
-                return self.random.choice(["a", "b", "max"])
+            if choices := {"V": VARIABLES, "NAME": NAMES, "WORD": WORDS}.get(found[0]):
+                return self.random.choice(choices)
             if found[0] == "EXPR":
                 return self.fill(self.random.choice(EXPRESSIONS if depth > 0 else EXPRESSIONS[:5]), depth - 1)
             lines = "\n".join(self.statement(depth - 1) for _ in range(self.random.randint(1, 3)))
             return ("\n" + lines).replace("\n", "\n " if found[0] == "BLOCK" else "\n  ")
 
-        return re.sub("V|EXPR|BLOCK|DEEPER", part, template)
+        return re.sub("V|NAME|WORD|EXPR|BLOCK|DEEPER", part, template)
 
     def statement(self, depth):
         roll = self.random.random()
         choices = RARE_STATEMENTS if roll < 0.02 else COMPOUNDS if depth > 0 and roll < 0.5 else STATEMENTS
+        if choices is STATEMENTS:
+            [choices] = self.random.choices([STATEMENTS, CLUES, CLASHES], [20, 7, 1])
         return self.fill(self.random.choice(choices), depth)
 
     def body(self, prefix, indent):
@@ -128,6 +166,10 @@ def record_of(code, seed):
         if coin():
             raise Risk() if coin() else ExceptionGroup("two", [Risk(), KeyError()])
 
+    def query(text):  # As in pandas, this reads one of its caller's variables.
+        caller = sys._getframe(1)
+        return (caller.f_globals | caller.f_locals).get(text[1:])
+
     class Manager:
         def __enter__(self):
             return some()
@@ -142,8 +184,10 @@ def record_of(code, seed):
             record.append(type(error).__name__)  # Its message may quote a variable's name.
 
     library = sys.modules["library"] = types.ModuleType("library")
-    vars(library).update({name: new() for name in ["a", "b", "max"] if coin()})
+    vars(library).update({name: new() for name in VARIABLES + NAMES if coin()})
     names = dict(new=new, coin=coin, see=see, some=some, risk=risk, Manager=Manager, Risk=Risk, later=later)
+    names.update(query=query, input=lambda _: new(), print=lambda *values, **named: see((values, named)))
+    names.update({name: new() for name in NAMES if coin()})  # So reading one needn't end the run.
     attempt(lambda: exec(code, names))
     for number in range(6):
         attempt(lambda: names[f"f{number}"](new()))
@@ -152,25 +196,96 @@ def record_of(code, seed):
     return record
 
 
-def split(script):
-    Path("script.py").write_text(script)
-    program = os.environ["PROGRAM"]
-    Path("names").write_bytes(subprocess.check_output([program, "suggest", "script.py"]))
-    return subprocess.check_output([program, "apply", "script.py", "names"], text=True)
+class Entry(NamedTuple):
+    scope: str
+    variable: str
+    line: int
+    column: int
+    name: str
+
+
+def run(*arguments):
+    return subprocess.run([os.environ["PROGRAM"], *arguments], capture_output=True, encoding="utf-8")
+
+
+def entries_in(listed):
+    for line in listed.splitlines():
+        if heading := re.fullmatch(r"## .* lives in (.*)", line):
+            scope = heading[1]
+        elif entry := re.match(r"(\w+)@(\d+):(\d+) = (\w+)", line):
+            yield Entry(scope, entry[1], int(entry[2]), int(entry[3]), entry[4])
+
+
+def apply(listed):
+    Path("names").write_text(listed, "utf-8")
+    return run("apply", "script.py", "names")
+
+
+def words_in(text):
+    """Maps the line and column of each word, even in a string or a comment, to that word."""
+    lines = enumerate(text.splitlines(), 1)
+    return {(number, word.start() + 1): word[0] for number, line in lines for word in re.finditer(r"\w+", line)}
+
+
+def all_but_variables(text):
+    """The text's layout, its comments, and its tree with no variable's name."""
+    tree = ast.parse(text)
+    for node in ast.walk(tree):
+        if isinstance(node, ast.Name):
+            node.id = ""
+        elif isinstance(node, (ast.ExceptHandler, ast.MatchAs, ast.MatchStar)) and node.name:
+            node.name = ""
+    return re.split(r"\w+", text), re.findall("#.*", text), ast.dump(tree)
+
+
+def check_text(before, after, entries):
+    assert all_but_variables(after) == all_but_variables(before), "more than names changed"
+    old_words = words_in(before)
+    new_words = dict(zip(old_words, words_in(after).values(), strict=True))
+    for entry in entries:
+        assert new_words[entry.line, entry.column] == entry.name, f"{entry} wasn't written"
+    changes = {(old, new) for old, new in zip(old_words.values(), new_words.values()) if old != new}
+    assert changes <= {(entry.variable, entry.name) for entry in entries}, "a name isn't from the list"
+
+
+def check_proposed(script, listed, entries):
+    """Returns the script with the names that were proposed."""
+    assert len({(entry.scope, entry.name) for entry in entries}) == len(entries), "two lives were offered one name"
+    result = apply(listed)
+    assert result.returncode == 0, f"the proposed list was refused: {result.stderr}"
+    check_text(script, result.stdout, entries)
+    return result.stdout
+
+
+def check_runs(before, *afters):
+    first, *others = [compile(text, "script", "exec") for text in (before, *afters)]
+    for seed in range(100):
+        expected = record_of(first, seed)
+        for code, text in zip(others, afters):
+            assert record_of(code, seed) == expected, f"run {seed} reads other values in\n{text}"
+
+
+def check(seed, tally):
+    script = Writer(seed).script()
+    Path("script.py").write_text(script, "utf-8")
+    result = run("suggest", "script.py")
+    assert result.returncode == 0, result.stderr
+    entries = list(entries_in(result.stdout))
+    check_runs(script, check_proposed(script, result.stdout, entries))
+    tally["lives"] += len(entries)
+    tally["names that could clash"] += sum(entry.name in NAMES for entry in entries)
 
 
 def main(count=60, first_seed=0):
     warnings.simplefilter("ignore")
-    new_names = 0
+    tally = Counter()
     for seed in range(first_seed, first_seed + count):
-        before = Writer(seed).script()
-        after = split(before)
-        assert re.sub(r"\b(a|b|max)_\d+\b", r"\1", after) == before, f"seed {seed}: more than names changed"
-        new_names += len(set(re.findall(r"\w+_\d+", after)))
-        codes = [compile(text, "script", "exec") for text in (before, after)]
-        for run in range(100):
-            assert record_of(codes[0], run) == record_of(codes[1], run), f"seed {seed}, run {run}:\n{after}"
-    assert new_names > 5 * count, f"only {new_names} lives were renamed"
+        try:
+            check(seed, tally)
+        except Exception as error:
+            error.add_note(f"The seed was {seed}.")
+            raise
+    assert min(tally.values()) > 5 * count, f"too little was tried: {tally}"
 
 
 main(*map(int, sys.argv[1:]))
