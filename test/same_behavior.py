@@ -4,11 +4,14 @@
 Every assignment stores a new number, and every read is recorded, so the two records differ if any
 read sees another assignment. Python itself is the judge, and nothing here knows how lives are found.
 The scripts' comments and labels suggest the same few names, which the scripts may also use themselves.
+Each script is split by the list that's proposed, and by one that has been edited at random.
 Takes the number of scripts, and the first seed.
 """
 
 import ast
+import builtins
 import itertools
+import keyword
 import os
 import random
 import re
@@ -203,6 +206,9 @@ class Entry(NamedTuple):
     column: int
     name: str
 
+    def __str__(self):
+        return f"{self.variable}@{self.line}:{self.column} = {self.name}"
+
 
 def run(*arguments):
     return subprocess.run([os.environ["PROGRAM"], *arguments], capture_output=True, encoding="utf-8")
@@ -257,6 +263,43 @@ def check_proposed(script, listed, entries):
     return result.stdout
 
 
+def edited(entries, chance):
+    """Leaves some lives out, keeps or rejoins others, and gives a few a name that may be refused."""
+    edits = []
+    for entry in chance.sample(entries, len(entries) * 4 // 5):
+        siblings = [other.name for other in entries if (other.scope, other.variable) == (entry.scope, entry.variable)]
+        names = [entry.name, entry.variable, chance.choice(siblings), f"größe_{entry.variable}"]
+        edits.append(entry._replace(name=chance.choice(names)))
+    for at in chance.sample(range(len(edits)), min(len(edits), 8)):
+        neighbors = [other.name for other in edits if other.scope == edits[at].scope]
+        names = chance.choice([WORDS, WORDS, VARIABLES, neighbors])
+        edits[at] = edits[at]._replace(name=chance.choice(names))
+    return edits
+
+
+def may_be_refused(entry, entries, script):
+    """Whether its name is Python's, is given to another variable, or is in the scope's code, as a label isn't."""
+    tree = ast.parse(script)
+    scope = next((node for node in tree.body if f"{getattr(node, 'name', '')}()" == entry.scope), tree)
+    code = re.sub(r"(print|input)\(f?'\w+|print\(\w+=", "", ast.unparse(scope))
+    rivals = [other.name for other in entries if other.scope == entry.scope and other.variable != entry.variable]
+    taken = {*keyword.kwlist, *dir(builtins), *rivals, *re.findall(r"\w+", code)}
+    return entry.name in taken - {entry.variable}
+
+
+def check_edited(script, listed, entries, tally):
+    """Drops each entry that's refused, and returns the script that the rest make."""
+    heading = re.search("(?m)^script = .*", listed)[0]
+    while (result := apply("\n".join([heading, *map(str, entries)]))).returncode != 0:
+        refusal = re.fullmatch(r'splitvars: names:(\d+): "(\w+)" .*\n', result.stderr)
+        assert refusal and result.returncode == 1 and not result.stdout, result.stderr
+        entry = entries.pop(int(refusal[1]) - 2)
+        assert entry.name == refusal[2] and may_be_refused(entry, entries, script), f"{entry} was refused"
+        tally["refusals"] += 1
+    check_text(script, result.stdout, entries)
+    return result.stdout
+
+
 def check_runs(before, *afters):
     first, *others = [compile(text, "script", "exec") for text in (before, *afters)]
     for seed in range(100):
@@ -271,7 +314,9 @@ def check(seed, tally):
     result = run("suggest", "script.py")
     assert result.returncode == 0, result.stderr
     entries = list(entries_in(result.stdout))
-    check_runs(script, check_proposed(script, result.stdout, entries))
+    as_proposed = check_proposed(script, result.stdout, entries)
+    as_edited = check_edited(script, result.stdout, edited(entries, random.Random(seed)), tally)
+    check_runs(script, as_proposed, as_edited)
     tally["lives"] += len(entries)
     tally["names that could clash"] += sum(entry.name in NAMES for entry in entries)
 
@@ -285,7 +330,8 @@ def main(count=60, first_seed=0):
         except Exception as error:
             error.add_note(f"The seed was {seed}.")
             raise
-    assert min(tally.values()) > 5 * count, f"too little was tried: {tally}"
+    for kind, least in {"lives": 5, "names that could clash": 5, "refusals": 1}.items():
+        assert tally[kind] > least * count, f"only {tally[kind]} {kind} were tried"
 
 
 main(*map(int, sys.argv[1:]))
