@@ -191,13 +191,14 @@ def record_of(codes, seed):
             raise Risk()
         return coin()
 
-    names = dict(open=File, Thing=Thing, Risk=Risk, coin=coin, risk=risk)
+    names = dict(__name__="__main__", open=File, Thing=Thing, Risk=Risk, coin=coin, risk=risk)
     names.update(closing=contextlib.closing, contextmanager=contextlib.contextmanager, suppress=contextlib.suppress)
     names.update(some=lambda: range(chance.randrange(3)), look=lambda: record.append(set(written)))
-    for code in codes:
+    helpers, code = codes
+    exec(helpers, names)
+    with contextlib.suppress(Exception, SystemExit):
         exec(code, names)
-    with contextlib.suppress(Exception):
-        names["f"]()
+        names["f"]()  # Code that works at the top level has exited by now.
     return record
 
 
@@ -208,29 +209,31 @@ def split(texts):
     return subprocess.check_output([program, "apply", "script.py", "names"], text=True).split("\n\n")
 
 
-def check_careless(seed):
-    texts = list(itertools.islice(functions(CARELESS, seed), 300))
+def check_careless(seed, texts):
+    """Returns how many of the texts were split."""
     helpers, *results = split(texts)
     helpers = [compile(text, "script", "exec") for text in (HELPERS, helpers)]
     changed = [pair for pair in zip(texts, results, strict=True) if pair[0] != pair[1]]
-    assert len(changed) > len(texts) / 2, f"seed {seed}: only {len(changed)} functions were split"
     for pair in changed:
         before, after = zip(helpers, (compile(text, "script", "exec") for text in pair))
         for run in range(20):
             assert record_of(before, run) == record_of(after, run), f"seed {seed}: a file closes late in\n{pair[1]}"
+    return len(changed)
 
 
-def check_careful(seed):
-    for text in split(itertools.islice(functions(CAREFUL, seed), 50))[1:]:
+def check_careful(seed, texts):
+    for text in split(texts)[1:]:
         assert not re.search(r"\b[abc] = 0; look", text), f"seed {seed}: a variable stays whole in\n{text}"
 
 
 def main(count=4, first_seed=0):
     gc.disable()  # It would close a file that's in a cycle of references at a different point in each run.
     for seed in range(first_seed, first_seed + count):
-        check_careful(seed)
-        check_careless(seed)
+        check_careful(seed, itertools.islice(functions(CAREFUL, seed), 50))
+        changed = check_careless(seed, list(itertools.islice(functions(CARELESS, seed), 300)))
+        assert changed > 300 / 2, f"seed {seed}: only {changed} functions were split"
         gc.collect()
 
 
-main(*map(int, sys.argv[1:]))
+if __name__ == "__main__":
+    main(*map(int, sys.argv[1:]))
