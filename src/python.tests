@@ -358,6 +358,17 @@ test "a file is followed into parameters, shared variables and closures" {
   )
 }
 
+test "a file is followed through a parameter's default" {
+  expect is_left_open(
+    each(
+      "def g(out=open(a, 'w')): return out\nx = g()",
+      "f = open(a, 'w')\ndef g(n, *, out=f): return writer(out)\ndef h(): return g(0)\nx = h()",
+      "g = lambda out=open(a, 'w'): out\nx = g()",
+    )
+  )
+  expect not is_left_open("f = open(a, 'w')\ndef g(n=0, out=f): out.write(n); return n\nx = g()")
+}
+
 test "a name is spelled in the script's encoding, if a variable can have it" {
   expect Python.spell("höhe", "utf-8") == "höhe".bytes
   expect Python.spell("höhe", "latin-1") == concat(["h", [0xf6], "he"])

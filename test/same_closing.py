@@ -70,7 +70,8 @@ CARELESS = {
         *["b = [[]]; c = b[0]; c += [OPEN]", "b = c = Thing(); b = VALUE; c.part = OPEN"],
         *["if VAR: VAR.close()", "if not VAR.closed: VAR.close()", "for VAR in VAR: VAR.close()"],
         *["finish(VAR)", "forgetful(VAR)", "c = []; keep(c, VALUE)", "VAR = Log(); VAR.restart()"],
-        *["def g(): return c\nVAR = g()", "def g():\n nonlocal c\n c = OPEN\ng()"],
+        *["def g(): return c\nVAR = g()", "def g(p=VALUE): return p\nVAR = g()"],
+        *["def g():\n nonlocal c\n c = OPEN\ng()"],
         *["risk()", "risk()", "del VAR", "if coin(): return", "if coin(): break", "if coin(): continue"],
     ],
     "STATEMENT": [

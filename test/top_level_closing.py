@@ -19,7 +19,6 @@ SHARING = [
     "def g(p):\n global c\n c = p\ng(VALUE)",
     "def g():\n global c\n c = Thing()\ng()",
     "def g():\n global c\n c = OPEN\ng(); VAR = c",
-    "def g(p=VALUE): return p\nVAR = g()",
     "def g(a):\n b = a\n return b\nVAR = g(VALUE)",
     "out = VALUE; VAR = out; out = 0",
     "VAR = lambda: c",

@@ -266,10 +266,13 @@ class FileFlow(FlowBuilder):
         self.enclose((node, INPUT), names_in(node))
 
     def visit_Lambda(self, node):
-        for default in filter(None, [*node.args.defaults, *node.args.kw_defaults]):
+        self.keep_defaults(node)
+        self.enclose((node, INPUT), names_in(node) - {parameter.arg for parameter in parameters(node.args)})
+
+    def keep_defaults(self, function):
+        for name, default in defaults(function).items():
             self.visit(default)
-            self.move((node,), default, grips.wrap)
-        self.enclose((node,), names_in(node) - {parameter.arg for parameter in parameters(node.args)})
+            self.move((function, name), default, grips.wrap)
 
     def visit_FunctionDef(self, node):
         self.visit_all(node.decorator_list)
@@ -408,6 +411,14 @@ def closes_each_item(loop):
         case ast.Name(id=name), [ast.Expr(value=ast.Call(func=ast.Attribute(value=ast.Name() as file, attr="close")))]:
             return file.id == name and isinstance(loop.iter, ast.Name)
     return False
+
+
+def defaults(function):
+    """Maps each parameter that has a default to it, in the order that Python works them out."""
+    listed = function.args
+    positional = listed.posonlyargs + listed.args
+    optional = positional[len(positional) - len(listed.defaults) :] + listed.kwonlyargs
+    return {each.arg: value for each, value in zip(optional, listed.defaults + listed.kw_defaults) if value}
 
 
 def positions(parts):

@@ -11,7 +11,7 @@ from typing import NamedTuple
 
 from analysis import grips, sharing
 from analysis.call_graph import CallGraph, decorators, passed
-from analysis.file_flow import FileFlow, opens_for_writing
+from analysis.file_flow import FileFlow, defaults, opens_for_writing
 from analysis.grips import INPUT, ITEM, Grip
 from analysis.source import FUNCTIONS, names_in
 
@@ -157,7 +157,15 @@ class LinkedFlow(FileFlow):
         if not targets or has_bases or subject is not node.func:  # Another module's code may run too, or instead.
             super().call(node, subject, arguments)
         if targets:
-            self.call_own(node, targets, node.args, node.keywords)
+            omitted = self.pass_defaults(subject, targets) if subject is node.func else []
+            self.call_own(node, targets, node.args, node.keywords + omitted)
+
+    def pass_defaults(self, subject, targets):
+        """Returns keyword arguments that stand for the defaults which the called value keeps."""
+        keywords = [ast.keyword(name, ast.expr()) for function, _ in targets for name in defaults(function)]
+        for keyword in keywords:
+            self.do(grips.wrap, (keyword.value,), (subject, keyword.arg))
+        return keywords
 
     def wrappable(self, call, part):
         # The script's own method says for itself which of its object's attributes it returns.
