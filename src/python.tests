@@ -369,6 +369,25 @@ test "a file is followed through a parameter's default" {
   expect not is_left_open("f = open(a, 'w')\ndef g(n=0, out=f): out.write(n); return n\nx = g()")
 }
 
+test "a file is followed through a class's body" {
+  expect is_left_open("class A: out = open(a, 'w')\nx = {each("A.out", "A().out", "A()")}")
+  expect is_left_open(
+    each(
+      "f = open(a, 'w')\nclass A:\n f = f\n def __init__(self): 0\nx = A().f",
+      "f = open(a, 'w')\nclass A:\n f = 0\n def f(self): 0\nx = f",
+      "class A:\n def get(self, out=open(a, 'w')): return out\nx = A().get()",
+      "g = []\nclass A: g.append(open(a, 'w'))\nx = g[0]",
+      "class A: global f; f = open(a, 'w')\nx = f",
+    )
+  )
+  expect not is_left_open(
+    each(
+      "class A:\n with open(a, 'w') as out: 0\nx = A.out",
+      "f = open(a, 'w')\nclass A:\n def log(self): f.write(b)\nx = A()",
+    )
+  )
+}
+
 test "a name is spelled in the script's encoding, if a variable can have it" {
   expect Python.spell("höhe", "utf-8") == "höhe".bytes
   expect Python.spell("höhe", "latin-1") == concat(["h", [0xf6], "he"])

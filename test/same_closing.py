@@ -71,7 +71,8 @@ CARELESS = {
         *["if VAR: VAR.close()", "if not VAR.closed: VAR.close()", "for VAR in VAR: VAR.close()"],
         *["finish(VAR)", "forgetful(VAR)", "c = []; keep(c, VALUE)", "VAR = Log(); VAR.restart()"],
         *["def g(): return c\nVAR = g()", "def g(p=VALUE): return p\nVAR = g()"],
-        *["def g():\n nonlocal c\n c = OPEN\ng()"],
+        *["def g():\n nonlocal c\n c = OPEN\ng()", "class K: part = VALUE\nVAR = K.part; K.part = 0"],
+        *["class K:\n part = VALUE\n def __init__(self): pass\nVAR = K().part; K.part = 0"],
         *["risk()", "risk()", "del VAR", "if coin(): return", "if coin(): break", "if coin(): continue"],
     ],
     "STATEMENT": [

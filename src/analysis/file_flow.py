@@ -9,7 +9,7 @@ import re
 from analysis import grips, routes, sharing
 from analysis.flow import FlowBuilder, parameters
 from analysis.grips import INPUT, ITEM
-from analysis.source import FUNCTIONS, called_name, names_in
+from analysis.source import FUNCTIONS, called_name, names_in, own_nodes
 
 WRITING_MODE = re.compile(r"[rbt]*[wax+][bt+]*|[bt]?\+[bt]?[rwax][bt]?")
 
@@ -38,6 +38,7 @@ class FileFlow(FlowBuilder):
         self.file_stores = {}  # The container at each step that was seen to store a file.
         self.sharers = {}
         self.reassigned = set()
+        self.class_variables = {}  # In a class's body, the path of each attribute that it assigns.
         self.catchers.append([])
         self.cleanups = [0]  # The catchers that an exception can't skip.
         self.visit_all(scope.body)
@@ -80,7 +81,9 @@ class FileFlow(FlowBuilder):
     # Assignments
 
     def variable(self, name):
-        return (name if name in self.variables else "." + name,)  # A comprehension's target is another variable.
+        if name not in self.variables:  # A comprehension's target is another variable.
+            return ("." + name,)
+        return self.class_variables.get(name, (name,))
 
     def place(self, node):
         """The path by which a variable reaches an expression's value, if any does."""
@@ -122,7 +125,7 @@ class FileFlow(FlowBuilder):
         return state
 
     def assign(self, node, name, pin=None):
-        self.reassign((name,), self.sources.get(node))
+        self.reassign(self.class_variables.get(name, (name,)), self.sources.get(node))
 
     def bind(self, target, source):
         match target:
@@ -276,11 +279,29 @@ class FileFlow(FlowBuilder):
 
     def visit_FunctionDef(self, node):
         self.visit_all(node.decorator_list)
-        self.visit_Lambda(node)
-        self.reassign((node.name,), (node,))
-        self.do(grips.forget, (node,))
+        if node.name in self.class_variables:  # What a method mentions is found when it's called.
+            self.keep_defaults(node)
+        else:
+            self.visit_Lambda(node)
+        self.define(node)
 
     visit_AsyncFunctionDef = visit_FunctionDef
+
+    def visit_ClassDef(self, node):
+        self.visit_all([*node.decorator_list, *node.bases, *node.keywords])
+        for base in node.bases:
+            self.move((node,), base, grips.wrap)
+        outer, self.class_variables = self.class_variables, {name: (node, name) for name in attributes(node)}
+        for name, path in self.class_variables.items():  # Until the body assigns a name, it reads the one outside.
+            self.do(grips.copy, path, (name,))
+        self.visit_all(node.body)
+        self.class_variables = outer
+        self.define(node)
+
+    def define(self, node):
+        self.sources[node] = (node,)
+        self.assign(node, node.name)
+        self.do(grips.forget, (node,))
 
     def enclose(self, target, names):
         for name in sorted(names):
@@ -411,6 +432,20 @@ def closes_each_item(loop):
         case ast.Name(id=name), [ast.Expr(value=ast.Call(func=ast.Attribute(value=ast.Name() as file, attr="close")))]:
             return file.id == name and isinstance(loop.iter, ast.Name)
     return False
+
+
+def attributes(definition):
+    """The names that a class's body assigns for the class."""
+    assigned, shared = set(), set()
+    for node in own_nodes(definition):
+        match node:
+            case ast.Global() | ast.Nonlocal():
+                shared.update(node.names)
+            case ast.Name(id=name, ctx=ast.Store()) | ast.alias(asname=str(name)) | ast.MatchMapping(rest=str(name)):
+                assigned.add(name)
+            case ast.AST(name=str(name)):  # This is a def, a class, an import, a handler or a pattern.
+                assigned.add(name.partition(".")[0])
+    return sorted(assigned - shared)
 
 
 def defaults(function):

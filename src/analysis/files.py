@@ -153,9 +153,12 @@ class LinkedFlow(FileFlow):
 
     def call(self, node, subject, arguments):
         targets = list(self.graph.targets(self.scope, node))
-        has_bases = any(getattr(definition, "bases", None) for definition in self.graph.defined(self.scope, node.func))
+        classes = [each for each in self.graph.defined(self.scope, node.func) if isinstance(each, ast.ClassDef)]
+        has_bases = any(definition.bases for definition in classes)
         if not targets or has_bases or subject is not node.func:  # Another module's code may run too, or instead.
             super().call(node, subject, arguments)
+        elif classes:  # An object reaches its class's attributes.
+            self.do(grips.wrap, (node,), (subject,))
         if targets:
             omitted = self.pass_defaults(subject, targets) if subject is node.func else []
             self.call_own(node, targets, node.args, node.keywords + omitted)
