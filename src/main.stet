@@ -47,7 +47,11 @@ fn apply(script: cli.File, list: cli.File) -> List<u8> {
   source = io.read(script.path())
   listed = io.read(list.path())
   analyzed = analyze(script, source)
-  split.apply(source, analyzed, name_list.parse(listed, source)) catch e {
+  {
+    choices = name_list.parse(listed, source)
+    spellings = python.spell_all(choices.map((_, choice) => copy choice.name), analyzed.encoding)
+    split.apply(source, analyzed, choices, spellings)
+  } catch e {
     fail refusal(list, e.line, e.message)
   }
 }

@@ -88,3 +88,27 @@ pub port Python {
   analyze(source: [u8]) readonly -> Script fails NotPython
   spell(name: Str, encoding: Str) readonly -> Spelling fails BadName
 }
+
+// What Python said of some names. Claims can't ask it themselves, so they read its answers here.
+pub type Spellings = Map<Text, Answer>
+pub type Answer = spelled(Spelling) | refused(BadName)
+
+pub fn spell_all(names: [Text], encoding: Str) -> Spellings {
+  claim every name in names { result.has(name) }
+  claim every name, answer in result {
+    if answer is :spelled(spelling) {
+      any Python.spell(asked, used) returned given {
+        asked == name and used == encoding and given == spelling
+      }
+    } else {
+      Python.spell(name: name, encoding: encoding) failed BadName
+    }
+  }
+
+  var answers = Spellings()
+  for name in names {
+    answers[name] = Answer.spelled(Python.spell(name, encoding)) catch e { :refused(e) }
+  }
+
+  answers
+}

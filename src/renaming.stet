@@ -24,17 +24,20 @@ pub spec fn seen(flow: Flow, names: [Text], name: Text, route: [Size]) -> Size? 
   seen(flow, names, name, route[..route.size - 1])
 }
 
-pub fn keeps_every_link(flow: Flow, before: [Text], after: [Text]) -> Bool {
-  require before.size == flow.site_count, after.size == flow.site_count
-
-  // On every route to every read, the read sees the same assignment as it did, or still sees none.
-  claim if result {
-    every route: [Size], end: Size {
+// Whether, on every route to every read, it sees the same assignment as it did, or still sees none.
+pub spec fn sees_the_same(flow: Flow, before: [Text], after: [Text]) -> Bool {
+  before.size == flow.site_count
+    and after.size == flow.site_count
+    and every route: [Size], end: Size {
       if leads_to(flow, route, end) and flow.steps[end].action is :reads(site) {
         seen(flow, after, after[site], route) == seen(flow, before, before[site], route)
       }
     }
-  }
+}
+
+pub fn keeps_every_link(flow: Flow, before: [Text], after: [Text]) -> Bool {
+  require before.size == flow.site_count, after.size == flow.site_count
+  claim if result { sees_the_same(flow, before, after) }
 
   index = Index.of(flow, before, after)
   if not index.covers(flow, before, after) { return false }

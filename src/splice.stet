@@ -32,14 +32,18 @@ spec fn edited_part(source: [u8], edits: [Edit]) -> [u8] {
   edited_part(source, earlier) + source[end_of(earlier)..last.start] + last.spelling
 }
 
+// The text with the edits made, and every byte outside them kept, in order.
+pub spec fn edited(source: [u8], edits: [Edit]) -> [u8] {
+  edited_part(source, edits) + source[min(end_of(edits), source.size)..]
+}
+
 // The spaces, line endings, quotes and operators of a text.
-spec fn punctuation(text: [u8]) -> [u8] { text.filter(byte => not is_name_byte(byte)) }
+pub spec fn punctuation(text: [u8]) -> [u8] { text.filter(byte => not is_name_byte(byte)) }
 
 pub fn apply(source: [u8], edits: [Edit]) -> List<u8> {
   require fit(source, edits)
 
-  // Every byte outside the edits is kept, in order.
-  claim result == edited_part(source, edits) + source[end_of(edits)..]
+  claim result == edited(source, edits)
 
   // No edit can change the layout, or add an operator or a line.
   claim punctuation(result) == punctuation(source)

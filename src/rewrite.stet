@@ -1,0 +1,131 @@
+// Checks a script's new names, and writes them into its bytes.
+//
+// `names` holds the new name at each site of a scope, or one such list for each scope of a script.
+import ./python { Scope, Script, Site, Spellings }
+import ./renaming
+import ./splice { Edit }
+
+// Whether `output` is the script with some safe names written in, and nothing else changed.
+pub spec fn is_safe_split(
+  source: [u8],
+  script: Script,
+  spellings: Spellings,
+  output: [u8],
+) -> Bool {
+  any names: List<List<Text>> { is_written(source, script, names, spellings, output) }
+}
+
+pub spec fn is_written(
+  source: [u8],
+  script: Script,
+  names: [List<Text>],
+  spellings: Spellings,
+  output: [u8],
+) -> Bool {
+  names.size == script.scopes.size
+    and every at, scope in script.scopes { are_safe(scope, names[at]) }
+    and splice.punctuation(output) == splice.punctuation(source)
+    and any edits: List<Edit> {
+      splice.fit(source, edits)
+        and output == splice.edited(source, edits)
+        and every at, scope in script.scopes { has_all_edits(scope, names[at], spellings, edits) }
+        and every change in edits {
+          any at, scope in script.scopes { is_edit_for(scope, names[at], spellings, change) }
+        }
+    }
+}
+
+// Whether every read sees the same assignments, and what's captured or pinned keeps its name.
+pub spec fn are_safe(scope: Scope, names: [Text]) -> Bool {
+  names.size == scope.sites.size
+    and renaming.sees_the_same(scope.flow, scope.sites.map(site => site.name), names)
+    and every index, site in scope.sites {
+      if scope.holds.has(site.name) or site.place is :pinned(_) { names[index] == site.name }
+    }
+}
+
+// Whether each site that has a new name has an edit.
+pub spec fn has_all_edits(
+  scope: Scope,
+  names: [Text],
+  spellings: Spellings,
+  edits: [Edit],
+) -> Bool {
+  names.size == scope.sites.size and every index, site in scope.sites {
+    names[index] == site.name
+      or any change in edits { renames(change, site, names[index], spellings) }
+  }
+}
+
+pub spec fn is_edit_for(scope: Scope, names: [Text], spellings: Spellings, change: Edit) -> Bool {
+  names.size == scope.sites.size
+    and any index, site in scope.sites { renames(change, site, names[index], spellings) }
+}
+
+// Whether the edit replaces just the site's bytes, with those of a new name.
+pub spec fn renames(change: Edit, site: Site, name: Str, spellings: Spellings) -> Bool {
+  name != site.name
+    and site.place is :movable(span)
+    and change.start == span.start
+    and change.end == span.end
+    and spellings.get(name) is some(:spelled(spelling))
+    and change.spelling == spelling
+}
+
+pub fn with_names(
+  source: [u8],
+  script: Script,
+  names: [List<Text>],
+  spellings: Spellings,
+) -> List<u8> {
+  require names.size == script.scopes.size
+  claim is_written(source, script, names, spellings, result)
+
+  var edits = List<Edit>()
+  for at, scope in script.scopes {
+    invariant every done in 0..at { are_safe(script.scopes[done], names[done]) }
+    invariant every done in 0..at {
+      has_all_edits(script.scopes[done], names[done], spellings, edits)
+    }
+
+    invariant every change in edits {
+      any done in 0..at {
+        is_edit_for(script.scopes[done], names[done], spellings, change)
+      }
+    }
+
+    edits.append(checked_edits(scope, names[at], spellings))
+  }
+
+  splice.apply(source, edits.sorted_by(change => change.start))
+}
+
+// The owner's mistakes have been refused by now, so only a bug can make one of these checks fail.
+fn checked_edits(scope: Scope, names: [Text], spellings: Spellings) -> List<Edit> {
+  require names.size == scope.sites.size
+  claim are_safe(scope, names)
+  claim has_all_edits(scope, names, spellings, result)
+  claim every change in result { is_edit_for(scope, names, spellings, change) }
+
+  if not renaming.keeps_every_link(scope.flow, scope.names(), names) {
+    panic("the new names would change what a read sees")
+  }
+
+  var edits = List<Edit>()
+  for index, site in scope.sites {
+    invariant every done in 0..index {
+      names[done] == scope.sites[done].name
+        or any change in edits { renames(change, scope.sites[done], names[done], spellings) }
+    }
+
+    invariant every change in edits { is_edit_for(scope, names, spellings, change) }
+
+    if names[index] == site.name { continue }
+    if scope.holds.has(site.name) { panic("a variable that has to stay whole was renamed") }
+    :movable(span) = site.place else panic("a pinned site was renamed")
+    some(:spelled(spelling)) = spellings.get(names[index]) else panic("a name has no spelling")
+    edits.push(Edit { start: span.start, end: span.end, spelling })
+  }
+
+  edits
+}
