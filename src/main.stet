@@ -7,10 +7,20 @@ import io
 import system
 import ./name_list
 import ./python { Python, Script }
+import ./rewrite
 import ./split
 
 // No file is ever replaced, changed or removed.
 claim never uses files except [files.read, io.save_new]
+
+// Nothing comes between a command's result and what's saved or printed.
+claim before io.save_new(_, bytes) { is_a_result(bytes) }
+claim before io.write_stdout(bytes) { is_a_result(bytes) }
+
+spec fn is_a_result(bytes: [u8]) -> Bool {
+  any suggest(_) returned list { list == bytes }
+    or any apply(_, _) returned script { script == bytes }
+}
 
 // Gives each life of a reused variable in a Python script its own name.
 data Options {
@@ -44,6 +54,18 @@ fn suggest(script: cli.File) -> List<u8> {
 }
 
 fn apply(script: cli.File, list: cli.File) -> List<u8> {
+  // The result is a safe split of the bytes that were read, going by what Python said of those
+  // bytes.
+  claim if succeeds {
+    any Python.analyze(source) returned analyzed {
+      any io.read(path, _) returned contents { path == script.path() and contents == source }
+        and any python.spell_all(_, encoding) returned spellings {
+          encoding == analyzed.encoding
+            and rewrite.is_safe_split(source, analyzed, spellings, result)
+        }
+    }
+  }
+
   source = io.read(script.path())
   listed = io.read(list.path())
   analyzed = analyze(script, source)
