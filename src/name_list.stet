@@ -24,7 +24,7 @@ pub fn write(source: [u8], script: Script) -> Text {
   var body = ""
   for scope in script.scopes {
     variables = reuse.variables(scope)
-    proposals = naming.propose(scope, variables, script.encoding)
+    proposals = naming.propose(scope, reuse.candidates(scope, variables), script.encoding)
     for variable in variables {
       body.add("\n## {variable.name} has {variable.lives.size} lives in {scope.title}\n")
       if variable.hold is some(hold) {

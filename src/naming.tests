@@ -6,7 +6,7 @@ fn proposed(source: Str) -> Text {
   var names = List<Text>()
   for scope in script.scopes {
     variables = reuse.variables(scope)
-    proposals = propose(scope, variables, script.encoding)
+    proposals = propose(scope, reuse.candidates(scope, variables), script.encoding)
     for variable in variables {
       names.append(variable.lives.filter_map(life => proposals.get(life.id(scope))?.name))
     }

@@ -48,7 +48,20 @@ fn hold_on(scope: Scope, name: Str, found: [Life]) -> Hold? {
 // Whether the site stands for a value that the script doesn't assign by name.
 fn is_implied(site: Site) -> Bool { site.pin() is some(:builtin | :starred) }
 
-pub fn Variable.may_rename(self, life: Life) -> Bool { @hold is none and life.pin is none }
+// A life that may be renamed.
+pub data Candidate { id: Text, old_name: Text, sites: List<Size> }
+
+pub fn candidates(scope: Scope, found: [Variable]) -> List<Candidate> {
+  var renamable = List<Candidate>()
+  for variable in found {
+    for life in variable.lives {
+      if variable.hold is not none or life.pin is not none { continue }
+      renamable.push(Candidate { id: life.id(scope), old_name: variable.name, sites: life.sites })
+    }
+  }
+
+  renamable
+}
 
 // What the list calls a life, such as x@12:5, which is where it first appears.
 pub fn Life.id(self, scope: Scope) -> Text {

@@ -29,27 +29,24 @@ pub fn apply(
 // Returns the new name at each site, and removes the choices that it has used.
 fn chosen_names(scope: Scope, edit choices: Map<Text, Choice>, spellings: Spellings) -> List<Text> {
   var names = scope.names(), owners = Map<Text, Text>()
-  for variable in reuse.variables(scope) {
-    for life in variable.lives {
-      if not variable.may_rename(life) { continue }
-      Choice { name, line } = choices.swap_remove(life.id(scope)) else continue
-      if name == variable.name { continue }
+  for candidate in reuse.candidates(scope, reuse.variables(scope)) {
+    Choice { name, line } = choices.swap_remove(candidate.id) else continue
+    if name == candidate.old_name { continue }
 
-      if spellings.get(name) is some(:refused(problem)) {
-        fail Mistake { line, message: "\"{name}\" {problem.reason}" }
-      }
-
-      if scope.used_names.has(name) {
-        fail Mistake { line, message: "\"{name}\" is already used in {scope.title}" }
-      }
-
-      owner = owners.get_or_insert(name, variable.name)
-      if owner != variable.name {
-        fail Mistake { line, message: "\"{name}\" is also given to a life of {owner}" }
-      }
-
-      for site in life.sites { names[site] = name }
+    if spellings.get(name) is some(:refused(problem)) {
+      fail Mistake { line, message: "\"{name}\" {problem.reason}" }
     }
+
+    if scope.used_names.has(name) {
+      fail Mistake { line, message: "\"{name}\" is already used in {scope.title}" }
+    }
+
+    owner = owners.get_or_insert(name, candidate.old_name)
+    if owner != candidate.old_name {
+      fail Mistake { line, message: "\"{name}\" is also given to a life of {owner}" }
+    }
+
+    for site in candidate.sites { names[site] = name }
   }
 
   names
