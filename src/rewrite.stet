@@ -37,11 +37,18 @@ pub spec fn is_written(
 
 // Whether every read sees the same assignments, and what's captured or pinned keeps its name.
 pub spec fn are_safe(scope: Scope, names: [Text]) -> Bool {
-  names.size == scope.sites.size
+  hides_nothing(scope, names)
     and renaming.sees_the_same(scope.flow, scope.sites.map(site => site.name), names)
     and every index, site in scope.sites {
       if scope.holds.has(site.name) or site.place is :pinned(_) { names[index] == site.name }
     }
+}
+
+// Whether no new name means anything in the scope already.
+pub spec fn hides_nothing(scope: Scope, names: [Text]) -> Bool {
+  names.size == scope.sites.size and every index, site in scope.sites {
+    names[index] == site.name or not scope.used_names.has(names[index])
+  }
 }
 
 // Whether each site that has a new name has an edit.
@@ -79,6 +86,7 @@ pub fn with_names(
   spellings: Spellings,
 ) -> List<u8> {
   require names.size == script.scopes.size
+  proved require every at, scope in script.scopes { hides_nothing(scope, names[at]) }
   claim is_written(source, script, names, spellings, result)
 
   var edits = List<Edit>()
@@ -103,6 +111,7 @@ pub fn with_names(
 // The owner's mistakes have been refused by now, so only a bug can make one of these checks fail.
 fn checked_edits(scope: Scope, names: [Text], spellings: Spellings) -> List<Edit> {
   require names.size == scope.sites.size
+  proved require hides_nothing(scope, names)
   claim are_safe(scope, names)
   claim has_all_edits(scope, names, spellings, result)
   claim every change in result { is_edit_for(scope, names, spellings, change) }
