@@ -13,6 +13,8 @@ pub spec fn leads_to(flow: Flow, route: [Size], end: Size) -> Bool {
 
 // The site whose assignment a read of `name` sees after `route` has run, if there is one.
 pub spec fn seen(flow: Flow, names: [Text], name: Text, route: [Size]) -> Size? {
+  claim if result is some(site) { site < names.size and names[site] == name }
+
   last = route.last() else return none
   if last < flow.steps.size
       and flow.steps[last].action is :assigns(site)
@@ -35,11 +37,51 @@ pub spec fn sees_the_same(flow: Flow, before: [Text], after: [Text]) -> Bool {
     }
 }
 
+// A list of steps that, unlike one in code, can always be made longer.
+pub spec data Route { steps: List<Size> }
+
+// Whether the assignment at `writer` can reach the read at `reader`.
+pub spec fn is_link(flow: Flow, names: [Text], writer: Size, reader: Size) -> Bool {
+  reader < names.size and any route: Route, end: Size {
+    leads_to(flow, route.steps, end)
+      and flow.steps[end].action is :reads(site)
+      and site == reader
+      and seen(flow, names, names[reader], route.steps) == writer
+  }
+}
+
+// Whether each read has the new name of the assignments that reach it, and no two variables share
+// one.
+pub spec fn only_splits(flow: Flow, before: [Text], after: [Text]) -> Bool {
+  before.size == after.size
+    and keeps_variables_apart(before, after)
+    and every writer in 0..after.size {
+      every reader in 0..after.size {
+        if is_link(flow, before, writer, reader) { after[writer] == after[reader] }
+      }
+    }
+}
+
+pub spec fn keeps_variables_apart(before: [Text], after: [Text]) -> Bool {
+  before.size == after.size and every one in 0..after.size {
+    every other in 0..after.size {
+      if after[one] == after[other] { before[one] == before[other] }
+    }
+  }
+}
+
 pub fn keeps_every_link(flow: Flow, before: [Text], after: [Text]) -> Bool {
   require before.size == flow.site_count, after.size == flow.site_count
   claim if result { sees_the_same(flow, before, after) }
+  claim if only_splits(flow, before, after) { result }
 
   index = Index.of(flow, before, after)
+  prove every group in index.groups {
+    if only_splits(flow, before, after) {
+      every at in group.reads { sees_only_its_name(flow, before, after, group.site, at) }
+    }
+  }
+
   if not index.covers(flow, before, after) { return false }
   if not index.groups.all(group => group.keeps_links(flow, before, after)) { return false }
 
@@ -58,7 +100,7 @@ pub fn keeps_every_link(flow: Flow, before: [Text], after: [Text]) -> Bool {
 // everywhere then there's nothing to check, and `reads` is left empty.
 data Group { site: Size, reads: Set<Size> }
 
-// This is built by unproved code, and then tested by `covers`.
+// This is tested by `covers`, so that a name is never let through because of how it was built.
 data Index {
   changed: Set<Text>,  // These are the old names that aren't kept at every site.
   groups: List<Group>,
@@ -66,8 +108,21 @@ data Index {
 }
 
 fn Index.of(flow: Flow, before: [Text], after: [Text]) -> Index {
+  require before.size == flow.site_count, after.size == flow.site_count
+  claim if keeps_variables_apart(before, after) { result.covers(flow, before, after) }
+  claim every group in result.groups { group.has_its_own_reads(flow, after) }
+
   var changed = Set<Text>(), groups = List<Group>(), group_numbers = Map<Text, Size>()
   for site, name in after {
+    invariant every group in groups { group.site < after.size and group.reads.is_empty() }
+    invariant every known, number in group_numbers {
+      number < groups.size and after[groups[number].site] == known
+    }
+
+    invariant every done in 0..site {
+      group_numbers.has(after[done]) and (after[done] == before[done] or changed.has(before[done]))
+    }
+
     if name != before[site] { changed.add(before[site]) }
     if group_numbers.has(name) { continue }
     group_numbers[name] = groups.size
@@ -75,6 +130,17 @@ fn Index.of(flow: Flow, before: [Text], after: [Text]) -> Index {
   }
 
   for at, step in flow.steps {
+    invariant every group in groups { group.has_its_own_reads(flow, after) }
+    invariant every known, number in group_numbers {
+      number < groups.size and after[groups[number].site] == known
+    }
+
+    invariant every done in 0..at {
+      if flow.steps[done].action is :reads(site) and changed.has(before[site]) {
+        group_numbers.get(after[site]) is some(number) and groups[number].reads.has(done)
+      }
+    }
+
     if step.action is :reads(site) and changed.has(before[site]) {
       number = group_numbers.get(after[site]) else panic("every new name has a group")
       groups[number].reads.add(at)
@@ -82,6 +148,15 @@ fn Index.of(flow: Flow, before: [Text], after: [Text]) -> Index {
   }
 
   Index { changed, groups, group_numbers }
+}
+
+spec fn Group.has_its_own_reads(self, flow: Flow, after: [Text]) -> Bool {
+  @site < after.size and every at in @reads {
+    at < flow.steps.size
+      and flow.steps[at].action is :reads(site)
+      and site < after.size
+      and after[site] == after[@site]
+  }
 }
 
 fn Index.covers(self, flow: Flow, before: [Text], after: [Text]) -> Bool {
@@ -105,15 +180,96 @@ fn Index.covers_read(self, before: [Text], after: [Text], action: Action, at: Si
 
 // Whether every assignment that reaches the group's reads has the group's new name.
 fn Group.keeps_links(self, flow: Flow, before: [Text], after: [Text]) -> Bool {
+  require before.size == flow.site_count, after.size == flow.site_count
+  proved require @has_its_own_reads(flow, after)
+  claim if result { @is_enclosed(flow, before, after) }
+  claim if every at in @reads { sees_only_its_name(flow, before, after, @site, at) } { result }
+
   region = @region(flow, before)
+  prove every at in region, earlier in flow.steps[at].previous {
+    if sees_only_its_name(flow, before, after, @site, at)
+        and flow.steps[earlier].action is :assigns(writer)
+        and before[writer] == before[@site] {
+      after[writer] == after[@site]
+    }
+  } by {
+    step_back(flow, before, after, @site, at, earlier)
+  }
+
   @reads.all(at => region.has(at)) and is_closed(flow, before, after, @site, region)
+}
+
+spec fn Group.is_enclosed(self, flow: Flow, before: [Text], after: [Text]) -> Bool {
+  any region: Set<Size> { @is_enclosed_by(region, flow, before, after) }
+}
+
+spec fn Group.is_enclosed_by(
+  self,
+  region: Set<Size>,
+  flow: Flow,
+  before: [Text],
+  after: [Text],
+) -> Bool {
+  before.size == flow.site_count
+    and after.size == flow.site_count
+    and @site < after.size
+    and every at in region { at < flow.steps.size }
+    and every at in @reads { region.has(at) }
+    and is_closed(flow, before, after, @site, region)
 }
 
 // The steps from which the group's reads can be reached, with no assignment on the way.
 fn Group.region(self, flow: Flow, before: [Text]) -> Set<Size> {
+  require before.size == flow.site_count
+  proved require @site < before.size, every at in @reads { at < flow.steps.size }
+  claim every at in @reads { result.has(at) }
+  claim every at in result { is_bounded_at(flow, before, @site, result, at) }
+  claim every after: List<Text> {
+    if every at in @reads { sees_only_its_name(flow, before, after, @site, at) } {
+      every at in result { sees_only_its_name(flow, before, after, @site, at) }
+    }
+  }
+
   var region = copy @reads, pending = @reads.keys()
   while pending.pop() is some(at) {
-    for earlier in flow.steps[at].previous {
+    invariant every known in @reads { region.has(known) }
+    invariant every waiting in pending { region.has(waiting) }
+    invariant every known in region {
+      pending.has(known) or is_bounded_at(flow, before, @site, region, known)
+    }
+
+    invariant every after: List<Text> {
+      if every known in @reads { sees_only_its_name(flow, before, after, @site, known) } {
+        every known in region { sees_only_its_name(flow, before, after, @site, known) }
+      }
+    }
+
+    for index, earlier in flow.steps[at].previous {
+      invariant region.has(at) and every known in @reads { region.has(known) }
+      invariant every waiting in pending { region.has(waiting) }
+      invariant every known in region {
+        known == at or pending.has(known) or is_bounded_at(flow, before, @site, region, known)
+      }
+
+      invariant every done in flow.steps[at].previous[..index] {
+        region.has(done) or assigns(flow, before, @site, done)
+      }
+
+      invariant every after: List<Text> {
+        if every known in @reads { sees_only_its_name(flow, before, after, @site, known) } {
+          every known in region { sees_only_its_name(flow, before, after, @site, known) }
+        }
+      }
+
+      prove every after: List<Text> {
+        if sees_only_its_name(flow, before, after, @site, at)
+            and not assigns(flow, before, @site, earlier) {
+          sees_only_its_name(flow, before, after, @site, earlier)
+        }
+      } by {
+        step_back(flow, before, after, @site, at, earlier)
+      }
+
       is_assignment =
         flow.steps[earlier].action is :assigns(writer) and before[writer] == before[@site]
       if is_assignment or region.has(earlier) { continue }
@@ -136,6 +292,61 @@ fn is_closed(flow: Flow, before: [Text], after: [Text], site: Size, region: Set<
   }))
 }
 
+// Whether the step assigns the site's variable.
+spec fn assigns(flow: Flow, names: [Text], site: Size, at: Size) -> Bool {
+  at < flow.steps.size
+    and flow.steps[at].action is :assigns(writer)
+    and writer < names.size
+    and site < names.size
+    and names[writer] == names[site]
+}
+
+spec fn is_bounded_at(flow: Flow, names: [Text], site: Size, region: Set<Size>, at: Size) -> Bool {
+  at < flow.steps.size and every earlier in flow.steps[at].previous {
+    region.has(earlier) or assigns(flow, names, site, earlier)
+  }
+}
+
+// Whether each assignment of the site's variable that reaches the step has the site's new name.
+spec fn sees_only_its_name(
+  flow: Flow,
+  before: [Text],
+  after: [Text],
+  site: Size,
+  at: Size,
+) -> Bool {
+  site < before.size and before.size == after.size and every route: Route {
+    if leads_to(flow, route.steps, at)
+        and seen(flow, before, before[site], route.steps) is some(writer) {
+      writer < after.size and after[writer] == after[site]
+    }
+  }
+}
+
+proof fn step_back(flow: Flow, before: [Text], after: [Text], site: Size, at: Size, earlier: Size) {
+  require before.size == flow.site_count, at < flow.steps.size, flow.steps[at].previous.has(earlier)
+  require sees_only_its_name(flow, before, after, site, at)
+  claim if flow.steps[earlier].action is :assigns(writer) and before[writer] == before[site] {
+    after[writer] == after[site]
+  } else {
+    sees_only_its_name(flow, before, after, site, earlier)
+  }
+
+  prove leads_to(flow, Route { steps: [earlier] }.steps, at)
+  prove every route: Route {
+    if leads_to(flow, route.steps, earlier)
+        and not assigns(flow, before, site, earlier)
+        and seen(flow, before, before[site], route.steps) is some(writer) {
+      after[writer] == after[site]
+    }
+  } by {
+    longer = Route { steps: route.steps + [earlier] }
+    prove leads_to(flow, longer.steps, at)
+    prove seen(flow, before, before[site], longer.steps)
+      == seen(flow, before, before[site], route.steps)
+  }
+}
+
 proof fn read_sees_the_same(
   flow: Flow,
   before: [Text],
@@ -146,7 +357,7 @@ proof fn read_sees_the_same(
 ) {
   require before.size == flow.site_count, after.size == flow.site_count
   require index.covers(flow, before, after)
-  require index.groups.all(group => group.keeps_links(flow, before, after))
+  require every group in index.groups { group.is_enclosed(flow, before, after) }
   claim if leads_to(flow, route, end) and flow.steps[end].action is :reads(site) {
     seen(flow, after, after[site], route) == seen(flow, before, before[site], route)
   }
@@ -170,8 +381,13 @@ proof fn read_sees_the_same(
     } else if index.group_numbers.get(after[site]) is some(number) {
       group = index.groups[number]
       prove index.covers_read(before, after, flow.steps[end].action, end)
-      prove group.keeps_links(flow, before, after)
-      region_sees_the_same(flow, before, after, group.site, group.region(flow, before), route, end)
+      prove every region: Set<Size> {
+        if region.has(end) and group.is_enclosed_by(region, flow, before, after) {
+          seen(flow, after, after[site], route) == seen(flow, before, before[site], route)
+        }
+      } by {
+        region_sees_the_same(flow, before, after, group.site, region, route, end)
+      }
     }
   }
 }
