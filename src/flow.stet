@@ -22,3 +22,53 @@ pub fn Action.site(self) -> Size? {
     :reads(site) | :assigns(site) => site
   }
 }
+
+// Whether the steps of `route` can run one after another, followed by the step `end`.
+pub spec fn leads_to(flow: Flow, route: [Size], end: Size) -> Bool {
+  if end >= flow.steps.size { return false }
+  last = route.last() else return true
+  flow.steps[end].previous.has(last) and leads_to(flow, route[..route.size - 1], last)
+}
+
+// The site whose assignment a read of `name` sees after `route` has run, if there is one.
+pub spec fn seen(flow: Flow, names: [Text], name: Text, route: [Size]) -> Size? {
+  claim if result is some(site) { site < names.size and names[site] == name }
+  claim if result is some(site) {
+    any step in flow.steps { step.action == :assigns(site) }
+  }
+
+  last = route.last() else return none
+  if last < flow.steps.size
+      and flow.steps[last].action is :assigns(site)
+      and site < names.size
+      and names[site] == name {
+    return site
+  }
+
+  seen(flow, names, name, route[..route.size - 1])
+}
+
+// A list of steps that, unlike one in code, can always be made longer.
+pub spec data Route { steps: List<Size> }
+
+// Whether the assignment at `writer` can reach the read at `reader`.
+pub spec fn is_link(flow: Flow, names: [Text], writer: Size, reader: Size) -> Bool {
+  claim if result {
+    writer < names.size and reader < names.size and names[writer] == names[reader]
+  }
+
+  reader < names.size and any route: Route, end: Size {
+    leads_to(flow, route.steps, end)
+      and flow.steps[end].action is :reads(site)
+      and site == reader
+      and seen(flow, names, names[reader], route.steps) == writer
+  }
+}
+
+// Whether the sites all have this name, and no link joins one of them to any other site.
+pub spec fn is_whole(flow: Flow, names: [Text], name: Str, sites: [Size]) -> Bool {
+  every site in sites { site < names.size and names[site] == name }
+    and every writer: Size, reader: Size {
+      if is_link(flow, names, writer, reader) { sites.has(writer) == sites.has(reader) }
+    }
+}

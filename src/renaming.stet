@@ -2,29 +2,7 @@
 // the lives were found, or on what the owner wrote in the list.
 //
 // `before` and `after` hold the name at each site.
-import ./flow { Action, Flow }
-
-// Whether the steps of `route` can run one after another, followed by the step `end`.
-pub spec fn leads_to(flow: Flow, route: [Size], end: Size) -> Bool {
-  if end >= flow.steps.size { return false }
-  last = route.last() else return true
-  flow.steps[end].previous.has(last) and leads_to(flow, route[..route.size - 1], last)
-}
-
-// The site whose assignment a read of `name` sees after `route` has run, if there is one.
-pub spec fn seen(flow: Flow, names: [Text], name: Text, route: [Size]) -> Size? {
-  claim if result is some(site) { site < names.size and names[site] == name }
-
-  last = route.last() else return none
-  if last < flow.steps.size
-      and flow.steps[last].action is :assigns(site)
-      and site < names.size
-      and names[site] == name {
-    return site
-  }
-
-  seen(flow, names, name, route[..route.size - 1])
-}
+import ./flow { Action, Flow, Route, is_link, leads_to, seen }
 
 // Whether, on every route to every read, it sees the same assignment as it did, or still sees none.
 pub spec fn sees_the_same(flow: Flow, before: [Text], after: [Text]) -> Bool {
@@ -35,19 +13,6 @@ pub spec fn sees_the_same(flow: Flow, before: [Text], after: [Text]) -> Bool {
         seen(flow, after, after[site], route) == seen(flow, before, before[site], route)
       }
     }
-}
-
-// A list of steps that, unlike one in code, can always be made longer.
-pub spec data Route { steps: List<Size> }
-
-// Whether the assignment at `writer` can reach the read at `reader`.
-pub spec fn is_link(flow: Flow, names: [Text], writer: Size, reader: Size) -> Bool {
-  reader < names.size and any route: Route, end: Size {
-    leads_to(flow, route.steps, end)
-      and flow.steps[end].action is :reads(site)
-      and site == reader
-      and seen(flow, names, names[reader], route.steps) == writer
-  }
 }
 
 // Whether each read has the new name of the assignments that reach it, and no two variables share
