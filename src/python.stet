@@ -65,9 +65,12 @@ pub data Scope {
   sites: List<Site>,
   holds: Map<Text, Hold>,
   used_names: Set<Text>,  // These mean something here already, so a new name would hide them.
-} where sites.size == flow.site_count
+} where sites.size == flow.site_count and sites.all(site => used_names.has(site.name))
 
 pub fn Scope.names(self) -> List<Text> { @sites.map(site => copy site.name) }
+
+// The same, for claims.
+pub spec fn Scope.old_names(self) -> [Text] { @sites.map(site => site.name) }
 
 pub data Script { encoding: Text, lines: List<Text>, scopes: List<Scope> }
 

@@ -1,4 +1,5 @@
 // Picks out the variables that have several lives.
+import ./flow { is_whole }
 import ./lives
 import ./python { Hold, Pin, Scope, Site }
 
@@ -7,8 +8,20 @@ pub data Life { sites: List<Size>, assignments: List<Size>, reads: List<Size>, p
 
 pub data Variable { name: Text, hold: Hold?, lives: List<Life> }
 
+spec fn Life.is_of(self, scope: Scope, name: Str) -> Bool {
+  is_whole(scope.flow, scope.old_names(), name, @sites)
+    and (@pin is not none or every site in @sites { scope.sites[site].place is :movable(_) })
+}
+
+pub spec fn Variable.is_of(self, scope: Scope) -> Bool {
+  (@hold is not none or not scope.holds.has(@name))
+    and every life in @lives { life.is_of(scope, @name) }
+}
+
 // The variables with several lives, of which at least one isn't pinned, in order of appearance.
 pub fn variables(scope: Scope) -> List<Variable> {
+  claim every variable in result { variable.is_of(scope) }
+
   var assigned = Set<Size>(), was_read = Set<Size>()
   for step in scope.flow.steps {
     match step.action {
@@ -20,16 +33,26 @@ pub fn variables(scope: Scope) -> List<Variable> {
 
   var by_name = Map<Text, List<Life>>()
   for group in lives.find(scope.flow, scope.names()) {
+    invariant every name, found in by_name {
+      every life in found { life.is_of(scope, name) }
+    }
+
     first = scope.sites[group[0]]
     if group.size == 1 and is_implied(first) { continue }
 
     sites = group.sorted_by(site => (scope.sites[site].line, scope.sites[site].column))
-    by_name.get_or_insert(first.name, []).push(Life {
+    prove every site: Size { sites.has(site) == group.has(site) }
+    prove is_whole(scope.flow, scope.old_names(), first.name, group)
+    prove is_whole(scope.flow, scope.old_names(), first.name, sites)
+    life = Life {
       assignments: sites.filter(site => assigned.has(site) and not is_implied(scope.sites[site])),
       reads: sites.filter(site => was_read.has(site)),
       pin: sites.filter_map(site => scope.sites[site].pin()).first(),
       sites,
-    })
+    }
+
+    prove life.is_of(scope, first.name)
+    by_name.get_or_insert(first.name, []).push(life)
   }
 
   by_name.retain((_, found) => found.size > 1 and found.any(life => life.pin is none))
@@ -51,10 +74,24 @@ fn is_implied(site: Site) -> Bool { site.pin() is some(:builtin | :starred) }
 // A life that may be renamed.
 pub data Candidate { id: Text, old_name: Text, sites: List<Size> }
 
+// Whether no link leaves its sites, and nothing keeps any of them from being renamed.
+pub spec fn Candidate.is_free(self, scope: Scope) -> Bool {
+  is_whole(scope.flow, scope.old_names(), @old_name, @sites)
+    and not scope.holds.has(@old_name)
+    and every site in @sites { scope.sites[site].place is :movable(_) }
+}
+
 pub fn candidates(scope: Scope, found: [Variable]) -> List<Candidate> {
+  proved require every variable in found { variable.is_of(scope) }
+  claim every candidate in result { candidate.is_free(scope) }
+
   var renamable = List<Candidate>()
   for variable in found {
+    invariant every candidate in renamable { candidate.is_free(scope) }
+
     for life in variable.lives {
+      invariant every candidate in renamable { candidate.is_free(scope) }
+
       if variable.hold is not none or life.pin is not none { continue }
       renamable.push(Candidate { id: life.id(scope), old_name: variable.name, sites: life.sites })
     }

@@ -38,7 +38,7 @@ pub spec fn is_written(
 // Whether every read sees the same assignments, and what's captured or pinned keeps its name.
 pub spec fn are_safe(scope: Scope, names: [Text]) -> Bool {
   hides_nothing(scope, names)
-    and renaming.sees_the_same(scope.flow, scope.sites.map(site => site.name), names)
+    and renaming.sees_the_same(scope.flow, scope.old_names(), names)
     and every index, site in scope.sites {
       if scope.holds.has(site.name) or site.place is :pinned(_) { names[index] == site.name }
     }
@@ -79,6 +79,18 @@ pub spec fn renames(change: Edit, site: Site, name: Str, spellings: Spellings) -
     and change.spelling == spelling
 }
 
+// Whether the names are sure to pass the checks below.
+pub spec fn are_ready(scope: Scope, names: [Text], spellings: Spellings) -> Bool {
+  hides_nothing(scope, names)
+    and renaming.only_splits(scope.flow, scope.old_names(), names)
+    and every index, site in scope.sites {
+      names[index] == site.name
+        or (not scope.holds.has(site.name)
+          and site.place is :movable(_)
+          and spellings.get(names[index]) is some(:spelled(_)))
+    }
+}
+
 pub fn with_names(
   source: [u8],
   script: Script,
@@ -86,7 +98,7 @@ pub fn with_names(
   spellings: Spellings,
 ) -> List<u8> {
   require names.size == script.scopes.size
-  proved require every at, scope in script.scopes { hides_nothing(scope, names[at]) }
+  proved require every at, scope in script.scopes { are_ready(scope, names[at], spellings) }
   claim is_written(source, script, names, spellings, result)
 
   var edits = List<Edit>()
@@ -108,16 +120,16 @@ pub fn with_names(
   splice.apply(source, edits.sorted_by(change => change.start))
 }
 
-// The owner's mistakes have been refused by now, so only a bug can make one of these checks fail.
+// The owner's mistakes have been refused by now, and it's proved that these checks pass.
 fn checked_edits(scope: Scope, names: [Text], spellings: Spellings) -> List<Edit> {
   require names.size == scope.sites.size
-  proved require hides_nothing(scope, names)
+  proved require are_ready(scope, names, spellings)
   claim are_safe(scope, names)
   claim has_all_edits(scope, names, spellings, result)
   claim every change in result { is_edit_for(scope, names, spellings, change) }
 
   if not renaming.keeps_every_link(scope.flow, scope.names(), names) {
-    panic("the new names would change what a read sees")
+    cannot_happen("the new names would change what a read sees")
   }
 
   var edits = List<Edit>()
@@ -130,11 +142,22 @@ fn checked_edits(scope: Scope, names: [Text], spellings: Spellings) -> List<Edit
     invariant every change in edits { is_edit_for(scope, names, spellings, change) }
 
     if names[index] == site.name { continue }
-    if scope.holds.has(site.name) { panic("a variable that has to stay whole was renamed") }
-    :movable(span) = site.place else panic("a pinned site was renamed")
-    some(:spelled(spelling)) = spellings.get(names[index]) else panic("a name has no spelling")
+    if scope.holds.has(site.name) {
+      cannot_happen("a variable that has to stay whole was renamed")
+    }
+
+    :movable(span) = site.place else cannot_happen("a pinned site was renamed")
+    some(:spelled(spelling)) =
+      spellings.get(names[index]) else cannot_happen("a name has no spelling")
     edits.push(Edit { start: span.start, end: span.end, spelling })
   }
 
   edits
+}
+
+// Each caller has to prove that its call is never reached.
+fn cannot_happen(what: Str) -> never {
+  proved require false
+
+  panic("{what}")
 }

@@ -9,6 +9,7 @@ import ./rewrite
 pub type Choices = Map<Text, Choice>
 
 pub fn apply(source: [u8], script: Script, choices: Choices, spellings: Spellings) -> List<u8> {
+  proved require are_answered(choices, spellings)
   claim if succeeds { rewrite.is_safe_split(source, script, spellings, result) }
 
   // The names that are written are those that were chosen.
@@ -34,6 +35,10 @@ pub fn apply(source: [u8], script: Script, choices: Choices, spellings: Spelling
   candidates = script.scopes.map(scope => reuse.candidates(scope, reuse.variables(scope)))
   names = chosen_names(script, candidates, choices, spellings)
   rewrite.with_names(source, script, names, spellings)
+}
+
+pub spec fn are_answered(choices: Choices, spellings: Spellings) -> Bool {
+  every _, choice in choices { spellings.has(choice.name) }
 }
 
 spec fn are_candidates(script: Script, candidates: [List<Candidate>]) -> Bool {
@@ -109,10 +114,15 @@ fn chosen_names(
   spellings: Spellings,
 ) -> List<List<Text>> {
   require candidates.size == script.scopes.size
+  proved require are_answered(choices, spellings)
+  proved require every at, scope in script.scopes {
+    every candidate in candidates[at] { candidate.is_free(scope) }
+  }
+
   claim if succeeds {
     result.size == script.scopes.size and every at, scope in script.scopes {
       follows(scope, candidates[at], choices, result[at])
-        and rewrite.hides_nothing(scope, result[at])
+        and rewrite.are_ready(scope, result[at], spellings)
     }
   }
 
@@ -125,7 +135,7 @@ fn chosen_names(
     invariant names.size == at
     invariant every done in 0..at {
       follows(script.scopes[done], candidates[done], choices, names[done])
-        and rewrite.hides_nothing(script.scopes[done], names[done])
+        and rewrite.are_ready(script.scopes[done], names[done], spellings)
     }
 
     invariant every done in 0..at {
@@ -150,8 +160,10 @@ fn names_in(
   choices: Choices,
   spellings: Spellings,
 ) -> List<Text> {
+  proved require are_answered(choices, spellings)
+  proved require every candidate in candidates { candidate.is_free(scope) }
   claim if succeeds {
-    follows(scope, candidates, choices, result) and rewrite.hides_nothing(scope, result)
+    follows(scope, candidates, choices, result) and rewrite.are_ready(scope, result, spellings)
   }
 
   claim every offered: Map<Text, Proposal> {
@@ -161,7 +173,11 @@ fn names_in(
   var names = scope.names(), owners = Map<Text, Text>()
   for at, candidate in candidates {
     invariant follows(scope, candidates[..at], choices, names)
-      and rewrite.hides_nothing(scope, names)
+      and rewrite.are_ready(scope, names, spellings)
+    invariant every site, name in names {
+      name == scope.sites[site].name or owners.get(name) == scope.sites[site].name
+    }
+
     invariant every name, owner in owners {
       any earlier in candidates {
         earlier.old_name == owner and new_name(earlier, choices) == name
