@@ -62,7 +62,6 @@ fn link_all(flow: Flow, names: [Text]) -> UnionFind {
   var linker = Linker.new(flow)
   found = variables(flow, names)
   for number, variable in found {
-    invariant linker.is_for(flow, names) and linker.has_no_marks_from(number)
     invariant every done in 0..number { has_links_of(linker.links, flow, names, found[done].name) }
 
     linker.link(flow, proof_only(names), number, variable)
@@ -122,21 +121,7 @@ fn Linker.new(flow: Flow) -> Linker {
 
   var following = List.filled(flow.steps.size, List<Size>())
   for index, step in flow.steps {
-    invariant following.size == flow.steps.size
-    invariant every done in 0..index {
-      every earlier in flow.steps[done].previous { following[earlier].has(done) }
-    }
-
-    for at, earlier in step.previous {
-      invariant following.size == flow.steps.size
-      invariant every done in 0..index {
-        every other in flow.steps[done].previous { following[other].has(done) }
-      }
-
-      invariant every other in step.previous[..at] { following[other].has(index) }
-
-      following[earlier].push(index)
-    }
+    for earlier in step.previous { following[earlier].push(index) }
   }
 
   Linker { following, marks: List.filled(flow.steps.size, Marks {}), links: UnionFind.new() }
@@ -152,7 +137,6 @@ fn Linker.link(edit self, flow: Flow, names: ProofOnly<[Text]>, number: Size, va
   if variable.assignments.is_empty() { return }
   if variable.assignments is [only] {
     for at, access in variable.reads {
-      invariant joins_only_namesakes(@links, names) and keeps_joins(@links, old @links)
       invariant every done in variable.reads[..at] { are_joined(@links, only.site, done.site) }
 
       join(edit @links, names, only.site, access.site)
@@ -162,12 +146,9 @@ fn Linker.link(edit self, flow: Flow, names: ProofOnly<[Text]>, number: Size, va
   }
 
   mark_ways_to_reads(edit @marks, flow, names, number, variable)
-  for at, assignment in variable.assignments {
-    invariant @is_for(flow, names) and keeps_joins(@links, old @links)
+  for assignment in variable.assignments {
     invariant has_ways_to_reads(@marks, flow, names, number, variable)
       and are_marked_below(@marks, number + 1)
-    invariant @is_settled(names, number, variable.name)
-    invariant every done in variable.assignments[..at] { @passes_on(number, done.step, done.site) }
 
     @spread(names, number, proof_only(variable.name), assignment)
   }
@@ -178,7 +159,6 @@ fn Linker.link(edit self, flow: Flow, names: ProofOnly<[Text]>, number: Size, va
       @has_come(number, access.step, writer)
     }
   } by {
-    prove @marks[access.step].leads_to_read == number
     value_arrives(self, flow, names, number, variable, route.steps, access.step)
   }
 
@@ -211,8 +191,6 @@ fn mark_ways_to_reads(
   claim every mark in marks { mark.is_reached != number }
 
   for at, assignment in variable.assignments {
-    invariant marks.size == flow.steps.size and are_marked_below(marks, number + 1)
-    invariant every mark in marks { mark.is_reached != number and mark.leads_to_read != number }
     invariant every done in variable.assignments[..at] { marks[done.step].assigns == number }
     invariant every step, mark in marks {
       if mark.assigns == number { is_assignment(flow, names, variable.name, step) }
@@ -267,8 +245,6 @@ fn Linker.spread(
 
   var pending: List<Size> = [assignment.step]
   while pending.pop() is some(step) {
-    invariant @has_spread_from(old self, number) and joins_only_namesakes(@links, names)
-    invariant @is_reached_well(names, number, name)
     invariant every waiting in pending { @carries(number, assignment, waiting) }
     invariant pending.has(assignment.step) or @passes_on(number, assignment.step, assignment.site)
     invariant every at, mark in @marks {
@@ -296,14 +272,8 @@ fn Linker.pass_on(
   claim @has_spread_from(old self, number) and @passes_on(number, step, site)
   claim @has_added(old self, pending, old pending, number, site)
 
-  for at, later in @following[step] {
+  for later in @following[step] {
     invariant @is_reached_well(names, number, name) and joins_only_namesakes(@links, names)
-    invariant @has_spread_from(old self, number)
-      and @has_added(old self, pending, old pending, number, site)
-    invariant every done in @following[step][..at] {
-      done < @marks.size
-        and if @marks[done].leads_to_read == number { @has_come(number, done, site) }
-    }
 
     edit marks = @marks[later]
     if marks.leads_to_read != number { continue }
@@ -344,14 +314,11 @@ fn adopt_strays(flow: Flow, names: [Text], edit links: UnionFind) {
 
   var nearest = Map<Text, Size>()
   for site, name in reverse names {
-    invariant every known, at in nearest { at < names.size and names[at] == known }
-
     if is_assigned[site] { nearest[name] = site }
   }
 
   for site, name in names {
     invariant every known, at in nearest { at < names.size and names[at] == known }
-    invariant joins_only_namesakes(links, names) and keeps_joins(links, old links)
 
     if is_assigned[site] {
       nearest[name] = site

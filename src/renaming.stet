@@ -43,11 +43,6 @@ pub fn keeps_every_link(flow: Flow, before: [Text], after: [Text]) -> Bool {
   claim if only_splits(flow, before, after) { result }
 
   index = Index.of(flow, before, after)
-  prove every group in index.groups {
-    if only_splits(flow, before, after) {
-      every at in group.reads { sees_only_its_name(flow, before, after, group.site, at) }
-    }
-  }
 
   if not index.covers(flow, before, after) { return false }
   if not index.groups.all(group => group.keeps_links(flow, before, after)) { return false }
@@ -81,7 +76,6 @@ fn Index.of(flow: Flow, before: [Text], after: [Text]) -> Index {
 
   var changed = Set<Text>(), groups = List<Group>(), group_numbers = Map<Text, Size>()
   for site, name in after {
-    invariant every group in groups { group.site < after.size and group.reads.is_empty() }
     invariant every known, number in group_numbers {
       number < groups.size and after[groups[number].site] == known
     }
@@ -97,11 +91,6 @@ fn Index.of(flow: Flow, before: [Text], after: [Text]) -> Index {
   }
 
   for at, step in flow.steps {
-    invariant every group in groups { group.has_its_own_reads(flow, after) }
-    invariant every known, number in group_numbers {
-      number < groups.size and after[groups[number].site] == known
-    }
-
     invariant every done in 0..at {
       if flow.steps[done].action is :reads(site) and changed.has(before[site]) {
         group_numbers.get(after[site]) is some(number) and groups[number].reads.has(done)
@@ -199,7 +188,6 @@ fn Group.region(self, flow: Flow, before: [Text]) -> Set<Size> {
 
   var region = copy @reads, pending = @reads.keys()
   while pending.pop() is some(at) {
-    invariant every known in @reads { region.has(known) }
     invariant every waiting in pending { region.has(waiting) }
     invariant every known in region {
       pending.has(known) or is_bounded_at(flow, before, @site, region, known)

@@ -87,11 +87,7 @@ pub fn candidates(scope: Scope, found: [Variable]) -> List<Candidate> {
 
   var renamable = List<Candidate>()
   for variable in found {
-    invariant every candidate in renamable { candidate.is_free(scope) }
-
     for life in variable.lives {
-      invariant every candidate in renamable { candidate.is_free(scope) }
-
       if variable.hold is not none or life.pin is not none { continue }
       renamable.push(Candidate { id: life.id(scope), old_name: variable.name, sites: life.sites })
     }

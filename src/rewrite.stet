@@ -139,8 +139,6 @@ fn checked_edits(scope: Scope, names: [Text], spellings: Spellings) -> List<Edit
         or any change in edits { renames(change, scope.sites[done], names[done], spellings) }
     }
 
-    invariant every change in edits { is_edit_for(scope, names, spellings, change) }
-
     if names[index] == site.name { continue }
     if scope.holds.has(site.name) {
       cannot_happen("a variable that has to stay whole was renamed")

@@ -142,8 +142,24 @@ fn chosen_names(
       every candidate in candidates[done] { ids.has(candidate.id) }
     }
 
+    // If the whole list is as proposed, so is this scope's part of it.
+    prove every proposals: List<Map<Text, Proposal>> {
+      if is_as_proposed(script, candidates, proposals, choices, spellings) {
+        is_as_offered(scope, candidates[at], proposals[at], choices, spellings)
+      }
+    }
+
     names.push(names_in(scope, candidates[at], choices, spellings))
     ids.extend(candidates[at].map(candidate => copy candidate.id))
+  }
+
+  // Only a candidate is ever offered a name, so no proposed choice is left over.
+  prove every proposals: List<Map<Text, Proposal>> {
+    if is_as_proposed(script, candidates, proposals, choices, spellings) {
+      every offered in proposals {
+        every id, _ in offered { ids.has(id) }
+      }
+    }
   }
 
   unused = choices.entry_list().filter(entry => not ids.has(entry.key))
@@ -212,12 +228,5 @@ fn rename(edit names: List<Text>, sites: [Size], name: Str) {
     names[site] == if sites.has(site) { name } else { (old names)[site] }
   }
 
-  for at, site in sites {
-    invariant names.size == (old names).size
-    invariant every other in 0..names.size {
-      names[other] == if sites[..at].has(other) { name } else { (old names)[other] }
-    }
-
-    names[site] = name
-  }
+  for site in sites { names[site] = name }
 }

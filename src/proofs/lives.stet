@@ -200,10 +200,9 @@ proof fn value_arrives(
     linker.has_come(number, end, writer)
   }
 
-  if leads_to(flow, route, end) and route.last() is some(last) {
-    prove linker.following[last].has(end)
-    if not is_assignment(flow, names, variable.name, last) {
-      value_arrives(linker, flow, names, number, variable, route[..route.size - 1], last)
-    }
+  if leads_to(flow, route, end)
+      and route.last() is some(last)
+      and not is_assignment(flow, names, variable.name, last) {
+    value_arrives(linker, flow, names, number, variable, route[..route.size - 1], last)
   }
 }
