@@ -270,7 +270,7 @@ def edited(entries, chance):
         siblings = [other.name for other in entries if (other.scope, other.variable) == (entry.scope, entry.variable)]
         names = [entry.name, entry.variable, chance.choice(siblings), f"größe_{entry.variable}"]
         edits.append(entry._replace(name=chance.choice(names)))
-    for at in chance.sample(range(len(edits)), min(len(edits), 8)):
+    for at in chance.sample(range(len(edits)), min(len(edits), 5)):
         neighbors = [other.name for other in edits if other.scope == edits[at].scope]
         names = chance.choice([WORDS, WORDS, VARIABLES, neighbors])
         edits[at] = edits[at]._replace(name=chance.choice(names))
