@@ -47,7 +47,7 @@ If a script doesn't close a file, reassigning its variable is what saves the dat
 - Anything else that's called `open` and has such a mode spelled out, as in `path.open("w")` or `gzip.open(name, "wt")`.
 - Either of those when your script's own function may return it, and you call that function by its name. The same goes for its own methods, and for an object of its own class that keeps the file.
 
-They're followed through other variables, parameters, tuples, lists, dicts and attributes, and into the result of a call that's given one, such as `csv.writer(f)`.
+They're followed through other variables, parameters and their defaults, tuples, lists, dicts, the attributes of objects and classes, and into the result of a call that's given one, such as `csv.writer(f)`.
 
 **These aren't, so close them yourself before you split:**
 - Whatever other modules open, even your own modules: `ZipFile(name, "w")`, `NamedTemporaryFile()`, `os.fdopen(fd, "w")`, `ExcelWriter(name)` or a database.
@@ -59,13 +59,22 @@ They're followed through other variables, parameters, tuples, lists, dicts and a
 **To have a variable split,** close its files first on every route: by `f.close()`, by `with`, or by your own function that always does one of those. Any branch counts as a route, and so does an exception that's caught. If it isn't sure that a close reaches the file, as with an `ExitStack`, the variable stays whole. So does one that's opened for writing in more places than it's closed.
 
 ## What's proved
-- **Every read sees the same assignments as before,** so assignments that reach one read share a name. This is checked on every `apply`, and the check is proved: if it passes, then on every route through the script's flow graph, each read sees the assignment that it saw before. That it passes for good names is only tested.
-- **A variable that was found to be captured keeps its name.** This is also checked on every `apply`.
-- **Replacing names keeps every other byte,** in order, and can't add or remove an ASCII space, line ending, quote or operator.
+Python reports each scope's flow graph, its captured variables, the names that it uses, and where each name is in the text. These hold for any such report, and any list. That the report is true of your script is only tested.
+- **Assignments that can reach the same read are in one life,** on every route through the flow graph.
+- **Every read sees the same assignments after `apply` as before.** No new name is one that its scope already uses, and a variable that was found to be captured, or to hold an open file, keeps its name.
+- **What's saved or printed is your script with just those names written in.** Each renamed place gets Python's spelling of the name that was read from the list for its life. Every other byte is kept, in order, and no ASCII space, line ending, quote or operator is added or removed.
+- **Each life that may be renamed is proposed a name of its own,** which is new to its scope, and which Python took as a variable's name.
+- **`apply` doesn't refuse the proposed names,** even if you delete some, and its check of the reads can't stop it. This supposes that the list reads back as it was written, that no two lives start at one place, and that Python takes a name that it took before.
 - **No file is replaced or removed.** The compiler checks that the only way the program writes a file is to create one.
 
+The proofs are about runs that finish. They don't rule out running out of memory, or a stop at a check like the one below.
+
+## What's checked on every run
+The places that Python gives have to be inside the file, not overlap, and hold only the bytes of names. Otherwise `apply` stops, and writes nothing.
+
 ## What's only tested
-- All that Python does: building the flow graph, and finding the captures and each name's place in the text. Random scripts are run before and after a split, and have to read the same values.
-- Noticing written files. Random functions have to have the same files open before and after a split, and those that close their files have to be split.
-- Gathering the lives, which is compared with a slow model on random flow graphs, and turning the checked names into replacements.
-- The suggested names, and writing and reading the list.
+- All that Python does: building the flow graph, finding the captures, the names in use and each name's place in the text, and saying which names are allowed. Random scripts, whose comments and labels suggest names that clash, are split by the proposed list and by an edited one. They have to read the same values as before.
+- Noticing written files, and a variable that's set to None. Random functions, and random scripts that work at the top level, have to have the same files open before and after a split. Those that close their files have to be split.
+- That unrelated lives are kept apart, and that none is left out of the list. The lives are compared with a slow model on random flow graphs.
+- That a name which you chose is only refused for a good reason.
+- Which names are suggested, and writing and reading the list.
