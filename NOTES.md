@@ -37,7 +37,7 @@ Written files
 - A variable that's made from one with more opens than closes stays whole with it.
 - Another module's result is taken to wrap any file that the call was given, unless it's known to be plain data, as from `write`, `read`, `load` or `len`.
 - Closing a wrapper doesn't close its file, except for `closing`, `TextIOWrapper`, `BufferedWriter`, `BufferedRandom` and the script's own classes whose method does. `for f in files: f.close()` closes a list of files.
-- An object is taken to hold any file that its class keeps, in an attribute or a method's default. Closing the file through the class, as in `Log.out.close()`, may not be counted.
+- An object is taken to hold any file that its class keeps, in an attribute or a method's default. A close through the class counts, as in `Log.out.close()`, but one through the object doesn't.
 - The script's methods are told apart by name alone, so a call may open a file if any of that name does, and closes one only if all do.
 
 Names

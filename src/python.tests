@@ -383,6 +383,9 @@ test "a file is followed through a class's body" {
   expect not is_left_open(
     each(
       "class A:\n with open(a, 'w') as out: 0\nx = A.out",
+      "class A: out = open(a, 'w')\nx = A.out; x.close()",
+      "class A: out = open(a, 'w')\nx = A(); A.out.close()",
+      "class A: out = open(a, 'w'); size = 0\nx = A.size",
       "f = open(a, 'w')\nclass A:\n def log(self): f.write(b)\nx = A()",
     )
   )

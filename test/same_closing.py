@@ -113,6 +113,7 @@ CAREFUL = {
         "with managed() as a: USE",
         "a = Log(); USE; a.close()",
         "with Log() as a: USE",
+        "class K: log = OPEN\na = K.log; USE; CLOSE",
     ],
     "STATEMENT": [*["SIMPLE"] * 4, "if coin():BLOCK\nelse:BLOCK", "for k in some():BLOCK"],
 }

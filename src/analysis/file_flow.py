@@ -4,6 +4,7 @@ Reassigning the last variable that holds an open file is what flushes it, and a 
 """
 
 import ast
+import functools
 import re
 
 from analysis import grips, routes, sharing
@@ -201,10 +202,13 @@ class FileFlow(FlowBuilder):
 
     def visit_Attribute(self, node):
         self.visit(node.value)
-        if node.attr in self.source.assigned_attributes or node.attr in grips.PLAIN_ATTRIBUTES:
+        if self.is_stored(node):
             self.do(grips.copy, (node,), (node.value, node.attr))
         else:  # It may be a method, which holds its whole object.
             self.do(grips.wrap, (node,), (node.value,))
+
+    def is_stored(self, attribute):
+        return attribute.attr in self.source.assigned_attributes or attribute.attr in grips.PLAIN_ATTRIBUTES
 
     def visit_Subscript(self, node):
         self.generic_visit(node)
@@ -434,6 +438,7 @@ def closes_each_item(loop):
     return False
 
 
+@functools.cache
 def attributes(definition):
     """The names that a class's body assigns for the class."""
     assigned, shared = set(), set()

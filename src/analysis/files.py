@@ -11,7 +11,7 @@ from typing import NamedTuple
 
 from analysis import grips, sharing
 from analysis.call_graph import CallGraph, decorators, passed
-from analysis.file_flow import FileFlow, defaults, opens_for_writing
+from analysis.file_flow import FileFlow, attributes, defaults, opens_for_writing
 from analysis.grips import INPUT, ITEM, Grip
 from analysis.source import FUNCTIONS, names_in
 
@@ -153,7 +153,7 @@ class LinkedFlow(FileFlow):
 
     def call(self, node, subject, arguments):
         targets = list(self.graph.targets(self.scope, node))
-        classes = [each for each in self.graph.defined(self.scope, node.func) if isinstance(each, ast.ClassDef)]
+        classes = self.classes(node.func)
         has_bases = any(definition.bases for definition in classes)
         if not targets or has_bases or subject is not node.func:  # Another module's code may run too, or instead.
             super().call(node, subject, arguments)
@@ -162,6 +162,13 @@ class LinkedFlow(FileFlow):
         if targets:
             omitted = self.pass_defaults(subject, targets) if subject is node.func else []
             self.call_own(node, targets, node.args, node.keywords + omitted)
+
+    def classes(self, node):
+        return [each for each in self.graph.defined(self.scope, node) if isinstance(each, ast.ClassDef)]
+
+    def is_stored(self, attribute):
+        is_in_class = any(attribute.attr in attributes(each) for each in self.classes(attribute.value))
+        return is_in_class or super().is_stored(attribute)
 
     def pass_defaults(self, subject, targets):
         """Returns keyword arguments that stand for the defaults which the called value keeps."""
