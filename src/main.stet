@@ -66,6 +66,18 @@ fn apply(script: cli.File, list: cli.File) -> List<u8> {
     }
   }
 
+  // It's the split that was made with the choices in the list that was read.
+  claim if succeeds {
+    any split.apply(_, _, _, _) returned output { output == result }
+  }
+
+  claim before split.apply(_, _, choices, _) {
+    any name_list.parse(listed, _) returned parsed {
+      identical(parsed, choices)
+        and any io.read(path, _) returned contents { path == list.path() and contents == listed }
+    }
+  }
+
   source = io.read(script.path())
   listed = io.read(list.path())
   analyzed = analyze(script, source)
