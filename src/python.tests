@@ -219,6 +219,12 @@ test "variables that are looked up by name stay whole" {
   expect_lives("eval2, v = eig(a); f(eval2, dir(a), vars(a)); eval3 = 0")
 }
 
+test "the parameter that super() reads stays whole" {
+  expect_lives("class A(B):\n def f(self, k):\n  self = copy(self); k2 = 0\n  super().scale(k2)")
+  expect_lives("class A(B):\n def f(cls, /):\n  g = super; cls = C; g().make()")
+  expect_lives("class A(B):\n def f(self):\n  self2 = copy(self); B.scale(self2)")
+}
+
 test "variables that strings and annotations name stay whole" {
   expect hold_on_x("frame.query('a > @x')") == :quoted
   expect hold_on_x("__all__ = ['x']") == :exported
