@@ -45,6 +45,7 @@ EXPRESSIONS = [
     "len({k: EXPR for k in some() if EXPR for j in some()})",
     "see(f'V {V!r:>3} {{V}}')",
 ]
+METHOD_STATEMENTS = ["see(super().__self__)", "see(super(Number, V).__self__)", "up = super; see(up().__self__)"]
 STATEMENTS = [
     *["V = new()", "see(V)"] * 6,
     *["EXPR", "V, V = new(), see(V)", "V = V = new()", "V += new()", "V: int = new()", "del V"],
@@ -128,11 +129,14 @@ class Writer:
             [choices] = self.random.choices([STATEMENTS, CLUES, CLASHES], [20, 7, 1])
         return self.fill(self.random.choice(choices), depth)
 
-    def body(self, prefix, indent):
+    def body(self, prefix, indent, extras=()):
         """Adds random statements to the prefix, leaving out any that Python refuses there."""
         text = prefix
         for _ in range(8):
-            longer = text + ("\n" + self.statement(3)).replace("\n", "\n" + indent)
+            statement = self.statement(3)
+            if extras and self.random.random() < 0.3:
+                statement += "\n" + self.fill(self.random.choice(extras), 0)
+            longer = text + ("\n" + statement).replace("\n", "\n" + indent)
             try:
                 compile(longer, "script", "exec")
                 text = longer
@@ -142,7 +146,8 @@ class Writer:
 
     def script(self):
         functions = [self.body(f"def f{number}(a):\n b = max = new()", " ") for number in range(6)]
-        return "\n".join([*functions, self.body("a = b = new()", "")]) + "\n"
+        method = self.body("class Number(int):\n def f6(a):\n  b = max = new()", "  ", METHOD_STATEMENTS)
+        return "\n".join([*functions, method, "f6 = Number.f6", self.body("a = b = new()", "")]) + "\n"
 
 
 class Risk(Exception):
@@ -153,7 +158,7 @@ def record_of(code, seed):
     chance, numbers, record, later = random.Random(seed), itertools.count(1), [], []
 
     def new():
-        return next(numbers)
+        return names.get("Number", int)(next(numbers))  # super() only takes an object of the script's class.
 
     def coin():
         return chance.random() < 0.5
@@ -186,13 +191,13 @@ def record_of(code, seed):
         except Exception as error:
             record.append(type(error).__name__)  # Its message may quote a variable's name.
 
+    names = dict(new=new, coin=coin, see=see, some=some, risk=risk, Manager=Manager, Risk=Risk, later=later)
     library = sys.modules["library"] = types.ModuleType("library")
     vars(library).update({name: new() for name in VARIABLES + NAMES if coin()})
-    names = dict(new=new, coin=coin, see=see, some=some, risk=risk, Manager=Manager, Risk=Risk, later=later)
     names.update(query=query, input=lambda _: new(), print=lambda *values, **named: see((values, named)))
     names.update({name: new() for name in NAMES if coin()})  # So reading one needn't end the run.
     attempt(lambda: exec(code, names))
-    for number in range(6):
+    for number in range(7):
         attempt(lambda: names[f"f{number}"](new()))
     for action in later:
         attempt(action)
@@ -280,7 +285,8 @@ def edited(entries, chance):
 def may_be_refused(entry, entries, script):
     """Whether its name is Python's, is given to another variable, or is in the scope's code, as a label isn't."""
     tree = ast.parse(script)
-    scope = next((node for node in tree.body if f"{getattr(node, 'name', '')}()" == entry.scope), tree)
+    functions = (node for node in ast.walk(tree) if re.fullmatch(r"f\d", getattr(node, "name", None) or ""))
+    scope = next((node for node in functions if f"{node.name}()" == entry.scope), tree)
     code = re.sub(r"(print|input)\(f?'\w+|print\(\w+=", "", ast.unparse(scope))
     rivals = [other.name for other in entries if other.scope == entry.scope and other.variable != entry.variable]
     taken = {*keyword.kwlist, *dir(builtins), *rivals, *re.findall(r"\w+", code)}
