@@ -29,6 +29,7 @@ What keeps its name
 - A variable stays whole if it's shared by `global` or `nonlocal`. So does a top-level one whose name a class body uses at all.
 - All of a scope's variables stay whole if it uses `eval`, `exec`, `locals()`, `vars()` or `dir()`. The top level's do if any code uses `eval`, `exec`, `globals()`, `sys.modules` or `import __main__`, and everything does if any uses `f_locals`.
 - A variable stays whole if it's named in an annotation, in `__all__`, or in a string that's passed to a call such as `query` or `timeit`, or if it's annotated with no value. So do `_` and names such as `__x`.
+- A method's first parameter stays whole if the method uses `super`, which reads it.
 - A variable stays whole if it's later set to a None that's never read.
 
 Written files

@@ -50,6 +50,7 @@ pub fn Site.pin(self) -> Pin? {
 pub table Hold | reason: Str {
   captured     | "a nested function or class uses it"
   looked_up    | "the script looks variables up by name, as eval, locals() and globals() do"
+  receiver     | "super() reads it"
   quoted       | "it's mentioned in a string that a library may evaluate"
   annotated    | "it's in a type annotation, or has one without a value"
   exported     | "__all__ lists it"

@@ -5,7 +5,8 @@ import re
 from collections import Counter
 
 from analysis.file_flow import opens_for_writing
-from analysis.source import called_name, names_in, own_nodes
+from analysis.flow import parameters
+from analysis.source import FUNCTIONS, called_name, names_in, own_nodes
 from stet import Hold
 
 # These libraries' calls read variables that a string mentions, as pandas does in `query("a > @x")`.
@@ -21,6 +22,7 @@ def find(source, scope, variables, reassigned_while_open):
     )
     found = {
         Hold.special: set(filter(is_special, variables)),
+        Hold.receiver: read_by_super(scope, nodes),
         Hold.annotated: annotated_names(nodes),
         Hold.quoted: quoted_names(source.nodes if is_top_level else nodes),
         Hold.exported: exported_names(nodes) if is_top_level and "__all__" in source.text else (),
@@ -38,6 +40,13 @@ def reads_frames(source):
 def is_special(name):
     """Whether it's the throwaway name, or one that Python may use itself, or change inside a class."""
     return name == "_" or (name.startswith("_") and "__" in name)
+
+
+def read_by_super(scope, nodes):
+    """`super()` works on whatever the first parameter holds by then, without naming it."""
+    if isinstance(scope, FUNCTIONS) and any(isinstance(node, ast.Name) and node.id == "super" for node in nodes):
+        return [parameter.arg for parameter in parameters(scope.args)[:1]]
+    return []
 
 
 def uses_builtin(source, node, names):
