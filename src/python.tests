@@ -234,6 +234,10 @@ test "variables that strings and annotations name stay whole" {
   expect_lives("_ = __x__ = 0; _ = __x__ = 0")
 }
 
+test "a string that's passed by way of a variable names variables too" {
+  expect_lives("def f(x):\n x = x * k\n wanted = 'load > @x'\n return frame.query(wanted)")
+}
+
 test "a file that's only closed by being reassigned stays whole" {
   expect hold_on_x(each("x = open(a, 'w')", "x = p.open(mode='ab')", "x = writer(open(a, m))"))
     == :open_file
