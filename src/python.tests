@@ -238,6 +238,45 @@ test "a string that's passed by way of a variable names variables too" {
   expect_lives("def f(x):\n x = x * k\n wanted = 'load > @x'\n return frame.query(wanted)")
 }
 
+// Ways for a string to get from OLD to NEW.
+table Relay  | text: Str {
+  assigned   | "NEW = OLD"
+  annotated  | "NEW: str = OLD"
+  unpacked   | "k, *NEW = 0, OLD; NEW = NEW[0]"
+  extended   | "NEW = ''; NEW += OLD"
+  in_passing | "print(NEW := OLD or 'a')"
+  formatted  | "NEW = f'(\{OLD})' if c else '(%s)' % OLD"
+  tidied     | "NEW = dedent(OLD).strip()"
+  looped     | "for NEW in [each for each in (OLD,)]: pass"
+  appended   | "NEW = []; NEW.append(OLD); NEW = ' & '.join(NEW)"
+  as_item    | "NEW_s = \{}; NEW_s[0] = OLD; NEW = NEW_s[0]"
+  as_key     | "NEW_s = \{}; NEW_s[OLD] = 0; [NEW] = NEW_s"
+  attribute  | "one.NEW_part = OLD; NEW = same.NEW_part"
+  entered    | "with nullcontext(OLD) as NEW: pass"
+  matched    | "match [OLD]:\n case [NEW]: pass"
+  returned   | "def NEW_f(): return OLD\nNEW = NEW_f()"
+  yielded    | "def NEW_f(): yield OLD\nNEW = next(NEW_f())"
+  passed     | "def NEW_f(k, NEW_p): global NEW; NEW = NEW_p\nNEW_f(0, OLD)"
+  by_default | "def NEW_f(NEW_p=OLD): global NEW; NEW = NEW_p\nNEW_f()"
+  to_method  | "class A:\n def NEW_f(self, NEW_p): global NEW; NEW = NEW_p\nA().NEW_f(OLD)"
+  to_class   | "class NEW_c:\n def __init__(self, NEW_p): global NEW; NEW = NEW_p\nNEW_c(OLD)"
+  to_lambda  | "NEW_f = lambda NEW_p: NEW.append(NEW_p)\nNEW = []; NEW_f(OLD); [NEW] = NEW"
+}
+
+fn Relay.between(self, from: Str, to: Str) -> Text { @text.replace("OLD", from).replace("NEW", to) }
+
+test "a variable stays whole if a string that names it reaches a query, however it travels" {
+  relays =
+    "{each(Relay.all).between("first", "second")}\n{each(Relay.all).between("second", "last")}"
+  expect hold_on_x("first = 'a > @x'\n{relays}\nframe.query(last)") == :quoted
+  expect hold_on_x("first = 'a > @y'; other = 'x'\n{relays}\nframe.query(last)") is none
+}
+
+test "a prompt, a column's name or another argument doesn't travel with a value" {
+  lines = each("n = int(input('x? '))", "n = frame['x']", "def g(title, n): 0\ng('x', 0)")
+  expect hold_on_x("{lines}\nrepeat(n, 2)") is none
+}
+
 test "a file that's only closed by being reassigned stays whole" {
   expect hold_on_x(each("x = open(a, 'w')", "x = p.open(mode='ab')", "x = writer(open(a, m))"))
     == :open_file
