@@ -1,12 +1,14 @@
 """Finds variables whose names, or whose reassignments, matter in ways that a flow doesn't show."""
 
 import ast
+import functools
 import re
 from collections import Counter
 
 from analysis.file_flow import opens_for_writing
 from analysis.flow import parameters
 from analysis.source import FUNCTIONS, called_name, names_in, own_nodes
+from analysis.strings import Strings
 from stet import Hold
 
 # These libraries' calls read variables that a string mentions, as pandas does in `query("a > @x")`.
@@ -24,7 +26,7 @@ def find(source, scope, variables, reassigned_while_open):
         Hold.special: set(filter(is_special, variables)),
         Hold.receiver: read_by_super(scope, nodes),
         Hold.annotated: annotated_names(nodes),
-        Hold.quoted: quoted_names(source.nodes if is_top_level else nodes),
+        Hold.quoted: quoted_names(source, source.nodes if is_top_level else nodes),
         Hold.exported: exported_names(nodes) if is_top_level and "__all__" in source.text else (),
         Hold.open_file: (reassigned_while_open & variables) | unclosed_files(nodes),
         Hold.looked_up: variables if is_exposed else (),
@@ -92,9 +94,14 @@ def annotated_names(nodes):
     return names
 
 
-def quoted_names(nodes):
+def quoted_names(source, nodes):
     calls = [node for node in nodes if isinstance(node, ast.Call) and called_name(node) in STRING_RUNNERS]
-    return set().union(*map(words_in_strings, calls))
+    arguments = [argument for call in calls for argument in [*call.args, *call.keywords]]
+    given = strings_of(source).reaching(arguments) if arguments else []
+    return set().union(*map(words_in_strings, calls + given))
+
+
+strings_of = functools.lru_cache(maxsize=1)(Strings)
 
 
 def exported_names(nodes):
