@@ -238,6 +238,10 @@ test "a string that's passed by way of a variable names variables too" {
   expect_lives("def f(x):\n x = x * k\n wanted = 'load > @x'\n return frame.query(wanted)")
 }
 
+test "a variable that sympy's var() assigns stays whole" {
+  expect_lives("x = 0; f(x); x = 0; var('x y'); f(x)")
+}
+
 // Ways for a string to get from OLD to NEW.
 table Relay  | text: Str {
   assigned   | "NEW = OLD"
