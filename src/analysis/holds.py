@@ -11,8 +11,9 @@ from analysis.source import FUNCTIONS, called_name, names_in, own_nodes
 from analysis.strings import Strings
 from stet import Hold
 
-# These libraries' calls read variables that a string mentions, as pandas does in `query("a > @x")`.
-STRING_RUNNERS = {"eval", "evaluate", "query", "repeat", "run", "timeit", "Timer"}
+# These libraries' calls use variables that a string mentions. pandas reads x in `query("a > @x")`, and
+# sympy assigns it in `var("x")`.
+STRING_RUNNERS = {"eval", "evaluate", "query", "repeat", "run", "timeit", "Timer", "var"}
 
 
 def find(source, scope, variables, reassigned_while_open):
