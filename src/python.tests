@@ -234,6 +234,10 @@ test "variables that strings and annotations name stay whole" {
   expect_lives("_ = __x__ = 0; _ = __x__ = 0")
 }
 
+test "an annotation inside a function can name a top-level variable" {
+  expect hold_on_x("def f():\n def g(a: 'x'): 0\n return get_type_hints(g)") == :annotated
+}
+
 test "a string that's passed by way of a variable names variables too" {
   expect_lives("def f(x):\n x = x * k\n wanted = 'load > @x'\n return frame.query(wanted)")
 }
