@@ -238,6 +238,15 @@ test "an annotation inside a function can name a top-level variable" {
   expect hold_on_x("def f():\n def g(a: 'x'): 0\n return get_type_hints(g)") == :annotated
 }
 
+test "a variable stays whole wherever an annotation names it" {
+  annotated =
+    each("def g(a: T): 0", "def g(*a: list[T]): 0", "async def g() -> T: 0", "class B: a: T")
+  around = each("", "def f():\n ", "class A:\n def f():\n  ", "def f():\n def h():\n  ")
+  script =
+    "from __future__ import annotations\nx = 0\n{around}{annotated.replace("T", each("x", "'x'"))}"
+  expect Python.analyze(script).scopes[0].holds.has("x")
+}
+
 test "a string that's passed by way of a variable names variables too" {
   expect_lives("def f(x):\n x = x * k\n wanted = 'load > @x'\n return frame.query(wanted)")
 }
