@@ -20,14 +20,15 @@ def find(source, scope, variables, reassigned_while_open):
     """Maps each name that has to be left as it is in this scope to the reason."""
     nodes = own_nodes(scope)
     is_top_level = scope is source.tree
+    in_reach = source.nodes if is_top_level else nodes  # A string anywhere may be evaluated at the top level.
     is_exposed = any(reads_locals(source, node) for node in nodes) or (
         is_top_level and any(reads_globals(source, node) for node in source.nodes)
     )
     found = {
         Hold.special: set(filter(is_special, variables)),
         Hold.receiver: read_by_super(scope, nodes),
-        Hold.annotated: annotated_names(nodes),
-        Hold.quoted: quoted_names(source, source.nodes if is_top_level else nodes),
+        Hold.annotated: annotated_names(in_reach) | declared_names(nodes),
+        Hold.quoted: quoted_names(source, in_reach),
         Hold.exported: exported_names(nodes) if is_top_level and "__all__" in source.text else (),
         Hold.open_file: (reassigned_while_open & variables) | unclosed_files(nodes),
         Hold.looked_up: variables if is_exposed else (),
@@ -84,15 +85,18 @@ def words_in_strings(node):
 
 
 def annotated_names(nodes):
-    """An annotation may be evaluated at once, later or never. A bare `x: int` belongs to no one life."""
+    """An annotation may be evaluated at once, later or never."""
     names = set()
     for node in nodes:
         if annotation := getattr(node, "annotation", None) or getattr(node, "returns", None):
             names |= names_in(annotation) | words_in_strings(annotation)
-        match node:
-            case ast.AnnAssign(target=ast.Name(id=name), value=None):
-                names.add(name)
     return names
+
+
+def declared_names(nodes):
+    """A bare `x: int` belongs to no one life."""
+    targets = [node.target for node in nodes if isinstance(node, ast.AnnAssign) and not node.value]
+    return {target.id for target in targets if isinstance(target, ast.Name)}
 
 
 def quoted_names(source, nodes):
