@@ -219,6 +219,10 @@ test "variables that are looked up by name stay whole" {
   expect_lives("eval2, v = eig(a); f(eval2, dir(a), vars(a)); eval3 = 0")
 }
 
+test "a lookup by name is noticed when it's imported from its module" {
+  expect hold_on_x("from sys import modules\ngetattr(modules[__name__], a)") == :looked_up
+}
+
 test "the parameter that super() reads stays whole" {
   expect_lives("class A(B):\n def f(self, k):\n  self = copy(self); k2 = 0\n  super().scale(k2)")
   expect_lives("class A(B):\n def f(cls, /):\n  g = super; cls = C; g().make()")
