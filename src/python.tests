@@ -223,6 +223,39 @@ test "a lookup by name is noticed when it's imported from its module" {
   expect hold_on_x("from sys import modules\ngetattr(modules[__name__], a)") == :looked_up
 }
 
+// Ways to import something from a module, and to name it afterwards.
+table Import | text: Str {
+  plain      | "import MODULE\nBEFOREMODULE.NAME"
+  module_as  | "import MODULE as m\nBEFOREm.NAME"
+  name       | "from MODULE import NAME\nBEFORENAME"
+  name_as    | "from MODULE import NAME as n\nBEFOREn"
+  star       | "from MODULE import *\nBEFORENAME"
+}
+
+// Imports a name such as sys.modules, and ends with its use, which comes after `before`.
+fn Import.of(self, dotted: Str, before: Str = "") -> Text {
+  (module, some(name)) = dotted.cut('.') else panic("the name has a module")
+  @text.replace("MODULE", module).replace("NAME", name).replace("BEFORE", before)
+}
+
+test "a lookup by name is noticed however it's imported" {
+  way = each(Import.all)
+  (dotted, rest) = each(
+    ("sys.modules", "[__name__]"),
+    ("builtins.globals", "()"),
+    ("builtins.locals", "()"),
+    ("builtins.vars", "()"),
+    ("builtins.exec", "(a)"),
+    ("builtins.__import__", "(__name__)"),
+    ("importlib.import_module", "('__main__')"),
+    ("inspect.getargvalues", "(a)"),
+  )
+  expect hold_on_x("{way.of(dotted)}{rest}") == :looked_up
+  expect hold_on_x("{way.of("builtins.eval", "eval, v = eig(a)\nmap(")}, a)") == :looked_up
+  expect hold_on_x("{way.of("cProfile.run")}('f(x)')") == :quoted
+  expect hold_on_x("{way.of("importlib.import_module")}('math'); {way.of("beam.modules")}") is none
+}
+
 test "the parameter that super() reads stays whole" {
   expect_lives("class A(B):\n def f(self, k):\n  self = copy(self); k2 = 0\n  super().scale(k2)")
   expect_lives("class A(B):\n def f(cls, /):\n  g = super; cls = C; g().make()")
