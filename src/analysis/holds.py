@@ -7,7 +7,7 @@ from collections import Counter
 
 from analysis.file_flow import opens_for_writing
 from analysis.flow import parameters
-from analysis.source import FUNCTIONS, called_name, names_in, own_nodes
+from analysis.source import FUNCTIONS, names_in, own_nodes
 from analysis.strings import Strings
 from stet import Hold
 
@@ -38,7 +38,10 @@ def find(source, scope, variables, reassigned_while_open):
 
 def reads_frames(source):
     """Whether the script can look up any scope's variables, from wherever that scope has called."""
-    return any(isinstance(node, ast.Attribute) and node.attr == "f_locals" for node in source.nodes)
+    return any(
+        (isinstance(node, ast.Attribute) and node.attr == "f_locals") or source.is_call_of(node, {"getargvalues"})
+        for node in source.nodes
+    )
 
 
 def is_special(name):
@@ -53,29 +56,38 @@ def read_by_super(scope, nodes):
     return []
 
 
+def may_be_builtin(meanings, names):
+    return any(meaning.removeprefix("builtins.") in names for meaning in meanings)
+
+
 def uses_builtin(source, node, names):
     """Whether a node calls one of these, or mentions it when it isn't a variable, as `eval` often is."""
     match node:
-        case ast.Call(func=ast.Name(id=name)) | ast.Attribute(value=ast.Name(id="builtins"), attr=name):
-            return name in names
-        case ast.Name(id=name):
-            return name in names and name not in source.bound_names
+        case ast.Call(func=ast.Name(id="map"), args=[function, *_]) | ast.Call(func=function):
+            return may_be_builtin(source.meanings(function), names)
+        case ast.Name() | ast.Attribute():
+            return may_be_builtin(source.meanings(node) - source.bound_names, names)
     return False
 
 
 def reads_locals(source, node):
     match node:
-        case ast.Call(func=ast.Name(id="vars" | "dir"), args=[]):
+        case ast.Call(args=[]) if uses_builtin(source, node, {"vars", "dir"}):
             return True
     return uses_builtin(source, node, {"eval", "exec", "locals"})
 
 
 def reads_globals(source, node):
     match node:
-        case ast.Attribute(attr="f_globals" | "__globals__") | ast.Attribute(value=ast.Name(id="sys"), attr="modules"):
+        case ast.Attribute(attr="f_globals" | "__globals__"):
+            return True
+        case ast.Name() | ast.Attribute() if "sys.modules" in source.meanings(node):
             return True
         case ast.alias(name="__main__") | ast.ImportFrom(module="__main__"):
             return True
+        case ast.Call(args=[ast.Name(id="__name__") | ast.Constant(value="__main__"), *_]):
+            if source.is_call_of(node, {"__import__", "import_module"}):
+                return True
     return uses_builtin(source, node, {"eval", "exec", "globals"})
 
 
@@ -100,7 +112,7 @@ def declared_names(nodes):
 
 
 def quoted_names(source, nodes):
-    calls = [node for node in nodes if isinstance(node, ast.Call) and called_name(node) in STRING_RUNNERS]
+    calls = [node for node in nodes if source.is_call_of(node, STRING_RUNNERS)]
     arguments = [argument for call in calls for argument in [*call.args, *call.keywords]]
     given = strings_of(source).reaching(arguments) if arguments else []
     return set().union(*map(words_in_strings, calls + given))

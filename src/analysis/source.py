@@ -11,6 +11,7 @@ import symtable
 import sys
 import tokenize
 import unicodedata
+from collections import defaultdict
 from typing import NamedTuple
 
 from analysis import fstrings
@@ -68,6 +69,7 @@ class Source:
             for symbol in table.get_symbols()
             if symbol.is_assigned() or symbol.is_imported() or symbol.is_parameter()
         }
+        self.imports = imports_in(self.nodes)
         self.fstring_mentions = {}
         for node in self.nodes:  # This meets an f-string before any that are nested in it.
             if isinstance(node, ast.JoinedStr):
@@ -76,6 +78,20 @@ class Source:
     @functools.cached_property
     def assigned_attributes(self):
         return {node.attr for node in self.nodes if isinstance(node, ast.Attribute) and isinstance(node.ctx, ast.Store)}
+
+    def meanings(self, node):
+        """The dotted names that an expression may stand for, going by all of the script's imports."""
+        match node:
+            case ast.Name(id=name):
+                starred = (f"{module}.{name}" for module in self.imports.get("*", ()))
+                return {name, *self.imports.get(name, ()), *starred}
+            case ast.Attribute(attr=name):
+                return {f"{outer}.{name}" for outer in self.meanings(node.value) or [""]}
+        return set()
+
+    def is_call_of(self, node, names):
+        """Whether it calls something whose own name is one of these, whatever it was imported as."""
+        return isinstance(node, ast.Call) and any(each.rpartition(".")[2] in names for each in self.meanings(node.func))
 
     def locate_in_fstring(self, node):
         names = fstrings.names_in(node)
@@ -148,6 +164,17 @@ class Source:
         if normalize(written) == name and self.raw[start:end] == spelling and NAME_BYTES.fullmatch(spelling):
             return Place.movable(Span(start, end))
         return Place.pinned(Pin.unlocated)
+
+
+def imports_in(nodes):
+    """Maps each name to what's imported under it, and `*` to the modules that are imported whole."""
+    imports = defaultdict(set)
+    for node in nodes:
+        if isinstance(node, (ast.Import, ast.ImportFrom)):
+            prefix = f"{node.module}." if isinstance(node, ast.ImportFrom) else ""
+            for alias in node.names:
+                imports[alias.asname or alias.name].add((prefix + alias.name).removesuffix(".*"))
+    return imports
 
 
 def with_descendants(table):
