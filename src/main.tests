@@ -197,6 +197,19 @@ test "a variable stays whole if it's set to None only to free its value" with sc
   })
 }
 
+fn held_for_a_none(name: Str) -> Text {
+  """
+    ## {name} has 2 lives in the top level
+    # It stays whole, because it's set to None, which may be meant to free or close its value.
+    """
+}
+
+test "variables that are set to None together stay whole" with scenarios {
+  with_script("ds = create()\nband = ds.band()\nband.write()\nband, ds = None, None", () => {
+    expect suggested() == "{held_for_a_none("ds")}\n\n{held_for_a_none("band")}"
+  })
+}
+
 fn held_for_a_file(name: Str) -> Text {
   """
     ## {name} has 2 lives in the top level
