@@ -210,6 +210,33 @@ test "variables that are set to None together stay whole" with scenarios {
   })
 }
 
+test "a None that may overwrite a value, and is never used, keeps its variable whole"
+    with scenarios {
+  release = each(
+    "x = None",
+    "k = x = None",
+    "x: object = None",
+    "(x := None)",
+    "k, x = 0, None",
+    "[k, (x, j)] = 0, [None, 0]",
+    "k, x = [None] * 2",
+    "x = None; del x",
+  )
+  script = each(
+    "x = connect()\n{release}",
+    "x = connect()\nif a: {release}",
+    "x = connect()\ntry: x.send()\nfinally: {release}",
+    "for name in names:\n {release}\n x = connect()\n x.send()",
+  )
+  with_script(script, () => { expect suggested() == held_for_a_none("x") })
+}
+
+test "a None that comes first, or goes to another variable, frees nothing" with scenarios {
+  with_script(each("x = None\nfor k in r: x = 1", "x = connect()\nk, x = None, 0"), () => {
+    expect suggested().contains("= x_2")
+  })
+}
+
 fn held_for_a_file(name: Str) -> Text {
   """
     ## {name} has 2 lives in the top level
