@@ -31,7 +31,7 @@ What keeps its name
 - A variable stays whole if it's named in an annotation or in `__all__`, or if it's annotated with no value. So do `_` and names such as `__x`.
 - A variable stays whole if it's named in one of the script's strings that may reach a call of `query`, `eval`, `evaluate`, `run`, `repeat`, `timeit`, `Timer` or `var`. Strings are followed through variables, collections and the script's own functions, which are told apart by name alone.
 - A method's first parameter stays whole if the method uses `super`, which reads it.
-- A variable stays whole if it's later set to a None that's never read.
+- A variable stays whole if it's set to a None that's never read, other than by `del`, unless that's its first assignment and isn't in a loop.
 
 Written files
 - The routes are those above, and `del f` counts as assigning `f`. But no exception is taken to come between an `open` and a `try` with a `finally` just after it, and a test such as `if f:` or `if not f.closed:` doesn't skip an open file's close.

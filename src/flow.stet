@@ -23,6 +23,23 @@ pub fn Action.site(self) -> Size? {
   }
 }
 
+// Whether an assignment can run, and later run again.
+pub fn Flow.can_repeat(self, site: Size) -> Bool {
+  var pending = List<Size>(), earlier = Set<Size>()
+  for step in @steps {
+    if step.action == :assigns(site) { pending.extend(step.previous) }
+  }
+
+  while pending.pop() is some(at) {
+    if @steps[at].action == :assigns(site) { return true }
+    if earlier.has(at) { continue }
+    earlier.add(at)
+    pending.extend(@steps[at].previous)
+  }
+
+  false
+}
+
 // Whether the steps of `route` can run one after another, followed by the step `end`.
 pub spec fn leads_to(flow: Flow, route: [Size], end: Size) -> Bool {
   if end >= flow.steps.size { return false }

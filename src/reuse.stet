@@ -59,13 +59,19 @@ pub fn variables(scope: Scope) -> List<Variable> {
   by_name.map((name, found) => Variable { name, hold: hold_on(scope, name, found), lives: found })
 }
 
-// An `x = None` that's never read is there to let go of the value before it, which it wouldn't do
-// under a name of its own.
+// An `x = None` that's never used is there to let go of the value before it, which it wouldn't do
+// under a name of its own. The first life only has a value before it if it's in a loop.
 fn hold_on(scope: Scope, name: Str, found: [Life]) -> Hold? {
   if scope.holds.get(name) is some(hold) { return hold }
-  is_released =
-    found[1..].any(life => life.reads.is_empty() and scope.sites[life.sites[0]].is_set_to_none)
+  is_released = found[1..].any(life => life.is_unused_none(scope))
+    or (found[0].is_unused_none(scope) and scope.flow.can_repeat(found[0].sites[0]))
   if is_released { :released } else { none }
+}
+
+// A `del x` is both a read and an assignment, and makes no use of the value.
+fn Life.is_unused_none(self, scope: Scope) -> Bool {
+  @sites.any(site => scope.sites[site].is_set_to_none)
+    and Set.of(@assignments).has_all(Set.of(@reads))
 }
 
 // Whether the site stands for a value that the script doesn't assign by name.

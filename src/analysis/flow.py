@@ -100,12 +100,15 @@ class FlowBuilder(ast.NodeVisitor):
             self.assign(node, node.id)
 
     def visit_Assign(self, node):
-        if isinstance(node.value, ast.Constant) and node.value.value is None:
-            self.set_to_none.update(node.targets)
-        self.visit_all([node.value, *node.targets])
+        self.assign_value(node.targets, node.value)
 
     def visit_NamedExpr(self, node):
-        self.visit_all([node.value, node.target])
+        self.assign_value([node.target], node.value)
+
+    def assign_value(self, targets, value):
+        for target in targets:
+            self.set_to_none.update(given_none(target, value))
+        self.visit_all([value, *targets])
 
     def visit_Dict(self, node):
         for entry in zip(node.keys, node.values):
@@ -113,7 +116,7 @@ class FlowBuilder(ast.NodeVisitor):
 
     def visit_AnnAssign(self, node):
         if node.value or not isinstance(node.target, ast.Name):
-            self.visit_all([node.value, node.target])
+            self.assign_value([node.target], node.value)
 
     def visit_AugAssign(self, node):
         if isinstance(node.target, ast.Name):
@@ -368,6 +371,18 @@ class FlowBuilder(ast.NodeVisitor):
             for node in others:
                 self.read(node, name)
                 self.assign(node, name)
+
+
+def given_none(target, value):
+    """The parts of a target that a value sets to None."""
+    match getattr(target, "elts", None), value:
+        case _, ast.Constant(value=None):
+            return [target]
+        case list(parts), ast.Tuple(elts=items) | ast.List(elts=items):
+            return [found for part, item in zip(parts, items) for found in given_none(part, item)]
+        case list(parts), ast.BinOp(left=ast.Tuple(elts=[item]) | ast.List(elts=[item]), op=ast.Mult()):
+            return [found for part in parts for found in given_none(part, item)]
+    return []
 
 
 def parameters(arguments):
