@@ -494,6 +494,38 @@ test "a file is followed through a class's body" {
   )
 }
 
+test "a file is followed through super()" {
+  base = "class A:\n def start(self): self.out = open(a, 'w')\n def keep(self, out): self.out = out"
+  expect is_left_open(
+    each(
+      "{base}\nclass B(A):\n def begin(self): super().start()\nx = B(); x.begin()",
+      "{base}\nclass B(A):\n def __init__(self): super(B, self).keep(open(a, 'w'))\nx = B()",
+      "{base}\nclass M:\n def begin(self): super().start()\nclass B(M, A): 0\nx = B(); x.begin()",
+    )
+  )
+  expect not is_left_open(
+    each(
+      "{helpers}\nclass B(Other):\n def __init__(self): super().__init__()\nx = B()",
+      "{helpers}\nclass B(Log):\n def end(self): super().end()\nx = B(); x.end()",
+    )
+  )
+}
+
+test "an object of the script's own class keeps its file, however it's made" {
+  opens = "(self): self.out = open(a, 'w')"
+  expect is_left_open(
+    each(
+      "@dataclass\nclass A:\n def __post_init__{opens}\nx = A(b)",
+      "@dataclass\nclass A:\n def __post_init__(self): 0\nx = A(open(a, 'w'))",
+      "class A:\n def __new__(cls): new = make(cls); new.out = open(a, 'w'); return new\nx = A()",
+      "class A:\n def __init__{opens}\n @classmethod\n def make(cls): return cls()\nx = A.make()",
+      "class B:\n class A:\n  def __init__{opens}\nx = B.A()",
+      "class A:\n if c:\n  def start{opens}\nx = A(); x.start()",
+    )
+  )
+  expect not is_left_open("@dataclass\nclass A:\n def __post_init__{opens}\nx = 'a'; g = A(x)")
+}
+
 test "a name is spelled in the script's encoding, if a variable can have it" {
   expect Python.spell("höhe", "utf-8") == "höhe".bytes
   expect Python.spell("höhe", "latin-1") == concat(["h", [0xf6], "he"])
