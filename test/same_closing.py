@@ -47,7 +47,34 @@ class Log:
  def write(self): return self.part.write()
  def close(self): self.part.close()
  def __enter__(self): return self
- def __exit__(self, *_): self.close()"""
+ def __exit__(self, *_): self.close()
+ @classmethod
+ def make(cls): return cls()
+class Box:
+ def __init__(self, part=0): self.part = part
+ def fill(self): self.part = report()
+ def unpack(self): return self.part
+ def write(self): return self.part.write()
+ def close(self): self.part.close()
+ class Lid:
+  def __init__(self): self.part = report()
+class Crate(Box):
+ def __init__(self): super().__init__(report())
+ def emptied(self): return super().unpack()
+ def close(self): super().close()
+class Bin(Box):
+ def __init__(self): super().__init__()
+ def begin(self): super(Bin, self).fill()
+ if True:
+  def reopen(self): self.part = report()
+@dataclass
+class Sheet:
+ def __post_init__(self): self.part = report()
+class Page:
+ def __new__(cls):
+  page = object.__new__(cls)
+  page.part = report()
+  return page"""
 
 # Each word in capitals is replaced by one of its choices. A BLOCK is a few of the STATEMENTs.
 CARELESS = {
@@ -56,6 +83,7 @@ CARELESS = {
     "VALUE": [
         *["OPEN", "VAR", "Thing()"] * 7,
         *["pair()", "list(several())", "same(value=VALUE)", "boxed(VALUE)", "writer(VALUE)", "use(VAR)", "Log()"],
+        *["Log.make()", "Box(VALUE)", "Box.Lid()", "Crate()", "Crate().emptied()", "Sheet()", "Page()"],
         *["open('n', 'r')", "Thing(VALUE)", "Thing(part=VALUE)", "VAR.write", "VAR.write()", "VAR.part"],
         *["(VALUE, VALUE)", "[VALUE]", "{0: VALUE}", "VAR[0]", "[*VAR]", "list(VAR)", "enumerate(VAR)"],
         *["(VALUE if coin() else VALUE)", "(VALUE or VALUE)", "(VALUE and VALUE)", "(VAR := VALUE)"],
@@ -70,6 +98,7 @@ CARELESS = {
         *["b = [[]]; c = b[0]; c += [OPEN]", "b = c = Thing(); b = VALUE; c.part = OPEN"],
         *["if VAR: VAR.close()", "if not VAR.closed: VAR.close()", "for VAR in VAR: VAR.close()"],
         *["finish(VAR)", "forgetful(VAR)", "c = []; keep(c, VALUE)", "VAR = Log(); VAR.restart()"],
+        *["c = Bin(); c.begin()", "c = Bin(); c.reopen()"],
         *["def g(): return c\nVAR = g()", "def g(p=VALUE): return p\nVAR = g()"],
         *["def g():\n nonlocal c\n c = OPEN\ng()", "class K: part = VALUE\nVAR = K.part; K.part = 0"],
         *["class K:\n part = VALUE\n def __init__(self): pass\nVAR = K().part; K.part = 0"],
@@ -113,6 +142,11 @@ CAREFUL = {
         "with managed() as a: USE",
         "a = Log(); USE; a.close()",
         "with Log() as a: USE",
+        "a = Log.make(); USE; a.close()",
+        "a = Crate(); USE; a.close()",
+        "a = Bin(); b = a; c = a",
+        "a = Bin(); a.begin(); USE; a.close()",
+        "a = Sheet(); a.part.close()",
         "class K: log = OPEN\na = K.log; USE; CLOSE",
     ],
     "STATEMENT": [*["SIMPLE"] * 4, "if coin():BLOCK\nelse:BLOCK", "for k in some():BLOCK"],
@@ -170,6 +204,12 @@ class Thing:
         self.close()
 
 
+def dataclass(made):
+    """This does as much as the real one has to here, which is too slow to call on every run."""
+    made.__init__ = made.__post_init__
+    return made
+
+
 def record_of(codes, seed):
     chance, numbers, written, record = random.Random(seed), itertools.count(), set(), []
 
@@ -194,7 +234,7 @@ def record_of(codes, seed):
             raise Risk()
         return coin()
 
-    names = dict(__name__="__main__", open=File, Thing=Thing, Risk=Risk, coin=coin, risk=risk)
+    names = dict(__name__="__main__", open=File, Thing=Thing, Risk=Risk, coin=coin, risk=risk, dataclass=dataclass)
     names.update(closing=contextlib.closing, contextmanager=contextlib.contextmanager, suppress=contextlib.suppress)
     names.update(some=lambda: range(chance.randrange(3)), look=lambda: record.append(set(written)))
     helpers, code = codes
