@@ -45,7 +45,7 @@ If a script doesn't close a file, reassigning its variable is what saves the dat
 **These files are noticed:**
 - `open(name, mode)`, with a mode such as `"w"`, `"ab"`, `"x"` or `"r+"`, or one that's a variable or another expression.
 - Anything else that's called `open` and has such a mode spelled out, as in `path.open("w")` or `gzip.open(name, "wt")`.
-- Either of those when your script's own function may return it, and you call that function by its name. The same goes for its own methods, and for an object of its own class that keeps the file.
+- Either of those when your script's own function may return it, and you call that function by its name. The same goes for its own methods, even through `super()`, and for an object of its own class that keeps the file.
 
 They're followed through other variables, parameters and their defaults, tuples, lists, dicts, the attributes of objects and classes, and into the result of a call that's given one, such as `csv.writer(f)`.
 

@@ -72,9 +72,9 @@ class Sheet:
  def __post_init__(self): self.part = report()
 class Page:
  def __new__(cls):
-  page = object.__new__(cls)
-  page.part = report()
-  return page"""
+  self = object.__new__(cls)
+  self.part = report()
+  return self"""
 
 # Each word in capitals is replaced by one of its choices. A BLOCK is a few of the STATEMENTs.
 CARELESS = {

@@ -1,10 +1,11 @@
 """Finds which of the script's own functions each call may run, and which scopes share each variable."""
 
 import ast
+import itertools
 from collections import defaultdict
 
 from analysis.flow import parameters
-from analysis.source import FUNCTIONS, called_name, own_nodes
+from analysis.source import FUNCTIONS, called_name, is_super, own_nodes
 
 
 class CallGraph:
@@ -16,8 +17,21 @@ class CallGraph:
         self.globals = defaultdict(set)
         self.definitions = defaultdict(list)  # The functions and classes of each variable.
         self.methods = defaultdict(list)  # An object's class isn't known, so these go by name alone.
+        self.inner_classes = defaultdict(list)  # So do the classes that are inside others.
+        self.owners = {}  # The class that each node is in the body of, if any.
+        self.class_scopes = {}
         self.known_changes = {}
         self.add_scope(self.top, None)
+
+        self.lineages = {each: self.lineage(each) for each in self.class_scopes}
+        self.heirs = defaultdict(list)  # Each class is among its own.
+        for heir, lineage in self.lineages.items():
+            for ancestor in lineage:
+                self.heirs[ancestor].append(heir)
+        for method in itertools.chain(*self.methods.values()):
+            if "classmethod" in decorators(method):
+                for first in parameters(method.args)[:1]:
+                    self.definitions[method, first.arg] += self.heirs[self.owners[method]]
 
         self.outside_attributes = set()  # These are assigned on something other than `self`.
         self.users, self.callers, self.callees = defaultdict(set), defaultdict(set), defaultdict(set)
@@ -28,7 +42,7 @@ class CallGraph:
                         self.users[self.variable(scope, node.id)].add(scope)
                     case ast.Attribute(ctx=ast.Store()) if getattr(node.value, "id", None) != "self":
                         self.outside_attributes.add(node.attr)
-                for function, _ in self.targets(scope, node):
+                for function, _ in [*self.targets(scope, node), *self.finishers(scope, node)]:
                     self.callers[function].add(scope)
                     self.callees[scope].add(function)
 
@@ -36,16 +50,21 @@ class CallGraph:
         self.parents[scope] = parent
         nodes = self.nodes[scope] = own_nodes(scope)
         self.globals[scope] = {name for node in nodes if isinstance(node, ast.Global) for name in node.names}
-        members = {member for node in nodes if isinstance(node, ast.ClassDef) for member in node.body}
-        for node in nodes:
-            is_member = node in members
+        for node in nodes:  # This meets a class before its members, and those of a class that's inside it.
+            owner = self.owners.get(node)
             match node:
                 case ast.Assign(targets=[ast.Name(id=name)], value=ast.Lambda(args=arguments, body=body)):
                     node = ast.FunctionDef(name, arguments, [ast.Return(body)], [])
                     self.local_names[node] = {parameter.arg for parameter in parameters(arguments)}
+                    self.owners[node] = owner
+                case ast.ClassDef():
+                    self.class_scopes[node] = scope
+                    self.owners.update(dict.fromkeys(own_nodes(node), node))
+                    if owner:
+                        self.inner_classes[node.name].append(node)
             if isinstance(node, FUNCTIONS):
                 self.add_scope(node, scope)
-            if isinstance(node, FUNCTIONS) and is_member:
+            if isinstance(node, FUNCTIONS) and owner:
                 self.methods[node.name].append(node)
             elif isinstance(node, (*FUNCTIONS, ast.ClassDef)):
                 self.definitions[self.variable(scope, node.name)].append(node)
@@ -59,6 +78,33 @@ class CallGraph:
     def defined(self, scope, node):
         return self.definitions.get(self.variable(scope, node.id), []) if isinstance(node, ast.Name) else []
 
+    def classes(self, scope, node):
+        """The script's own classes that an expression may name."""
+        found = self.inner_classes.get(node.attr, []) if isinstance(node, ast.Attribute) else self.defined(scope, node)
+        return [each for each in found if isinstance(each, ast.ClassDef)]
+
+    def lineage(self, definition):
+        """A class, and the script's own classes that it inherits from."""
+        found = [definition]
+        for heir in found:
+            found += {each for base in heir.bases for each in self.classes(self.class_scopes[heir], base)} - set(found)
+        return found
+
+    def methods_of(self, classes, name):
+        """The methods of this name that the classes have or inherit."""
+        lineage = {ancestor for each in classes for ancestor in self.lineages[each]}
+        return [method for method in self.methods.get(name, ()) if self.owners[method] in lineage] if lineage else []
+
+    def methods_called(self, scope, subject, name):
+        owner = self.owners.get(scope)
+        if not owner or not is_super(subject):
+            return self.methods.get(name, ())
+
+        # A class that inherits from this one and another may put the other next in line.
+        heirs = self.heirs[owner]
+        found = self.methods_of(heirs, name)
+        return [method for method in found if subject.args or self.owners[method] not in heirs]
+
     def targets(self, scope, node):
         """Yields each function that a call or the end of a `with` may run, and the node that's its `self`, if any."""
         match node:
@@ -66,19 +112,20 @@ class CallGraph:
                 yield from ((method, node) for method in self.methods.get("__exit__", ()))
             case ast.Call(func=ast.Attribute(value=subject, attr=name)):
                 is_class = any(isinstance(each, ast.ClassDef) for each in self.defined(scope, subject))
-                for method in self.methods.get(name, ()):
+                for method in self.methods_called(scope, subject, name):
                     marks = decorators(method)
                     is_bound = "classmethod" in marks or not (is_class or "staticmethod" in marks)
                     yield method, subject if is_bound else None
             case ast.Call():
-                found = list(self.defined(scope, node.func))
-                for definition in found:
-                    if isinstance(definition, FUNCTIONS):
-                        yield definition, None
-                        continue
-                    found += {each for base in definition.bases for each in self.defined(scope, base)} - set(found)
-                    methods = [member for member in definition.body if isinstance(member, FUNCTIONS)]
-                    yield from ((method, node) for method in methods if method.name == "__init__")
+                yield from ((each, None) for each in self.defined(scope, node.func) if isinstance(each, FUNCTIONS))
+        if isinstance(node, ast.Call):
+            for name in "__new__", "__init__":
+                yield from ((method, node) for method in self.methods_of(self.classes(scope, node.func), name))
+
+    def finishers(self, scope, node):
+        """The same for what a dataclass runs once it's made, which isn't given the call's arguments."""
+        classes = self.classes(scope, node.func) if isinstance(node, ast.Call) else []
+        return [(method, node) for method in self.methods_of(classes, "__post_init__")]
 
     def changes(self, function):
         """The attributes, and the other scopes' variables, that a call of the function may replace."""

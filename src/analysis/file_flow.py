@@ -10,7 +10,7 @@ import re
 from analysis import grips, routes, sharing
 from analysis.flow import FlowBuilder, parameters
 from analysis.grips import INPUT, ITEM
-from analysis.source import FUNCTIONS, called_name, names_in, own_nodes
+from analysis.source import FUNCTIONS, called_name, is_super, names_in, own_nodes
 
 WRITING_MODE = re.compile(r"[rbt]*[wax+][bt+]*|[bt]?\+[bt]?[rwax][bt]?")
 
@@ -31,8 +31,8 @@ class FileFlow(FlowBuilder):
     """A flow whose steps change a state of grips. Each expression leaves its value at the path `(node,)`."""
 
     def __init__(self, source, scope):
-        super().__init__(source, {}, names_in(scope))
         self.parameters = [each.arg for each in parameters(scope.args)] if isinstance(scope, FUNCTIONS) else []
+        super().__init__(source, {}, names_in(scope).union(self.parameters))
         self.effects = {}
         self.sources = {}  # The path of the value that each target is given.
         self.keepers = {}  # A value that outlasts its line is kept at the statement that uses it.
@@ -95,7 +95,13 @@ class FileFlow(FlowBuilder):
                 return (*self.place(node.value), node.attr)
             case ast.Subscript():
                 return (*self.place(node.value), ITEM)
-        return (node,)
+        return self.behind_super(node) or (node,)
+
+    def behind_super(self, node):
+        """For a call of `super`, the path of the object that it stands for."""
+        if is_super(node) and len(node.args) == 2:
+            return self.place(node.args[1])
+        return self.variable(self.parameters[0]) if is_super(node) and self.parameters else None
 
     def reassign(self, variable, source):
         self.do(self.note_if_holding, variable[0])
@@ -312,6 +318,11 @@ class FileFlow(FlowBuilder):
             self.do(grips.wrap, target, self.variable(name))
 
     def visit_Call(self, node):
+        if place := self.behind_super(node):
+            self.visit_all(node.args)
+            self.do(grips.forget, (node,))
+            self.do(grips.copy, (node,), place)
+            return
         subject = node.func.value if isinstance(node.func, ast.Attribute) else node.func
         arguments = [*node.args, *(keyword.value for keyword in node.keywords)]
         self.visit_all([subject, *arguments])

@@ -153,22 +153,21 @@ class LinkedFlow(FileFlow):
 
     def call(self, node, subject, arguments):
         targets = list(self.graph.targets(self.scope, node))
-        classes = self.classes(node.func)
-        has_bases = any(definition.bases for definition in classes)
-        if not targets or has_bases or subject is not node.func:  # Another module's code may run too, or instead.
+        classes = self.graph.classes(self.scope, node.func)
+        is_made_elsewhere = any(each.bases or not self.graph.methods_of([each], "__init__") for each in classes)
+        if not targets or is_made_elsewhere or subject is not node.func:  # Another module's code may run.
             super().call(node, subject, arguments)
         elif classes:  # An object reaches its class's attributes.
             self.do(grips.wrap, (node,), (subject,))
         if targets:
             omitted = self.pass_defaults(subject, targets) if subject is node.func else []
             self.call_own(node, targets, node.args, node.keywords + omitted)
-
-    def classes(self, node):
-        return [each for each in self.graph.defined(self.scope, node) if isinstance(each, ast.ClassDef)]
+        if finishers := self.graph.finishers(self.scope, node):
+            self.call_own(node, finishers, [], [])
 
     def is_stored(self, attribute):
-        is_in_class = any(attribute.attr in attributes(each) for each in self.classes(attribute.value))
-        return is_in_class or super().is_stored(attribute)
+        classes = self.graph.classes(self.scope, attribute.value)
+        return any(attribute.attr in attributes(each) for each in classes) or super().is_stored(attribute)
 
     def pass_defaults(self, subject, targets):
         """Returns keyword arguments that stand for the defaults which the called value keeps."""

@@ -195,6 +195,10 @@ def called_name(call):
     return None
 
 
+def is_super(node):
+    return isinstance(node, ast.Call) and isinstance(node.func, ast.Name) and node.func.id == "super"
+
+
 def own_nodes(scope):
     """The nodes in a scope, apart from the bodies of the functions that it defines."""
     nodes = list(scope.body)
