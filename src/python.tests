@@ -389,6 +389,12 @@ test "whatever reaches an object holds the file that's put in it" {
   expect not is_left_open("x = g = []; g = []; g.append(open(x, 'w'))")
 }
 
+test "an object that's made anew in a loop isn't the one from the last round" {
+  rest = "f = open(a, 'w'); g.append(f); x = h(g); f.close()"
+  expect not is_left_open("class A: 0\nfor a in r: g = {each("[]", "A()")}; {rest}")
+  expect is_left_open("k = []\nfor a in r: g = {each("k", "[k][0]", "registry()")}; {rest}")
+}
+
 test "a variable stays whole if its old value would keep a later file open" {
   expect is_left_open("x = g = []; x = 0; g.append(open(a, 'w')); g = 0")
   expect is_left_open("x = g = A(); x = 0; g.out = open(a, 'w')\nmatch g:\n case _: g = 0")
