@@ -99,6 +99,7 @@ CARELESS = {
         *["if VAR: VAR.close()", "if not VAR.closed: VAR.close()", "for VAR in VAR: VAR.close()"],
         *["finish(VAR)", "forgetful(VAR)", "c = []; keep(c, VALUE)", "VAR = Log(); VAR.restart()"],
         *["c = Bin(); c.begin()", "c = Bin(); c.reopen()"],
+        *["for k in some(): b = c; c = []; look(); b.append(OPEN); look(); a = c"],
         *["def g(): return c\nVAR = g()", "def g(p=VALUE): return p\nVAR = g()"],
         *["def g():\n nonlocal c\n c = OPEN\ng()", "class K: part = VALUE\nVAR = K.part; K.part = 0"],
         *["class K:\n part = VALUE\n def __init__(self): pass\nVAR = K().part; K.part = 0"],
@@ -147,6 +148,8 @@ CAREFUL = {
         "a = Bin(); b = a; c = a",
         "a = Bin(); a.begin(); USE; a.close()",
         "a = Sheet(); a.part.close()",
+        "c = []; a = OPEN; c.append(a); b = Thing(c); a.close()",
+        "c = {}; a = OPEN; c[0] = a; b = [c]; a.close()",
         "class K: log = OPEN\na = K.log; USE; CLOSE",
     ],
     "STATEMENT": [*["SIMPLE"] * 4, "if coin():BLOCK\nelse:BLOCK", "for k in some():BLOCK"],
