@@ -38,6 +38,7 @@ Written files
 - A variable that's reassigned while its file is open stays whole even if the file is closed later under another name. So does one whose earlier list or object is later left as the only holder of an open file.
 - A variable that's made from one with more opens than closes stays whole with it.
 - Another module's result is taken to wrap any file that the call was given, unless it's known to be plain data, as from `write`, `read`, `load` or `len`.
+- A call that isn't of the script's own class may give the same object each time, so a file that's put in it is taken to reach what was made from it in a loop's earlier rounds.
 - Closing a wrapper doesn't close its file, except for `closing`, `TextIOWrapper`, `BufferedWriter`, `BufferedRandom` and the script's own classes whose method does. `for f in files: f.close()` closes a list of files.
 - An object is taken to hold any file that its class keeps, in an attribute or a method's default. A close through the class counts, as in `Log.out.close()`, but one through the object doesn't.
 - The script's methods are told apart by name alone, so a call may open a file if any of that name does, and closes one only if all do. Through `super()`, only those that can be inherited count. A method's close doesn't count if the script also assigns that attribute on anything but `self`.

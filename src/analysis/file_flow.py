@@ -74,10 +74,15 @@ class FileFlow(FlowBuilder):
         if isinstance(getattr(node, "ctx", None), (ast.Store, ast.Del)):
             self.bind(node, self.sources.get(node))
         else:
+            if self.makes_new_object(node):
+                self.do(sharing.renew, node)
             super().visit(node)
         if node in self.keepers:
             self.do(grips.forget, (self.keepers[node],))
             self.do(grips.copy, (self.keepers[node],), (node,))
+
+    def makes_new_object(self, node):
+        return isinstance(node, (ast.List, ast.Set, ast.Dict, ast.ListComp, ast.SetComp, ast.DictComp))
 
     # Assignments
 

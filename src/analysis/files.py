@@ -165,6 +165,11 @@ class LinkedFlow(FileFlow):
         if finishers := self.graph.finishers(self.scope, node):
             self.call_own(node, finishers, [], [])
 
+    def makes_new_object(self, node):
+        if isinstance(node, ast.Call) and (classes := self.graph.classes(self.scope, node.func)):
+            return not self.graph.methods_of(classes, "__new__")  # That may hand back an old one.
+        return super().makes_new_object(node)
+
     def is_stored(self, attribute):
         classes = self.graph.classes(self.scope, attribute.value)
         return any(attribute.attr in attributes(each) for each in classes) or super().is_stored(attribute)

@@ -13,6 +13,17 @@ class Former(NamedTuple):
     name: str
 
 
+class Earlier(NamedTuple):
+    """The objects that an expression made before its latest."""
+
+    maker: ast.expr
+
+
+def renew(state, maker):
+    """An effect that moves no file, but says that an expression is about to make a new object."""
+    return state
+
+
 def link(state, target, source):
     """An effect that moves no file, but says that the target may reach the source."""
     return state
@@ -34,6 +45,9 @@ def find(flow, containers):
                 made = {source} if source in origins and isinstance(source, ast.expr) else set()
                 if reached := made.union(state.get(source, ())):
                     return state | {target: reached.union(state.get(target, ()))}
+            case effect, [maker] if effect is renew and maker in origins:
+                holders = [root for root, reached in state.items() if maker in reached]
+                return state | {root: state[root] - {maker} | {Earlier(maker)} for root in holders}
             case grips.forget, [[root]] if root in state:
                 rest = {other: reached for other, reached in state.items() if other != root}
                 return merge(rest, {Former(root): state[root]}) if isinstance(root, str) else rest
