@@ -389,6 +389,13 @@ test "whatever reaches an object holds the file that's put in it" {
   expect not is_left_open("x = g = []; g = []; g.append(open(x, 'w'))")
 }
 
+test "an object holds a file that's its key, or that setattr() gives it" {
+  storing = each("x[f] = 0", "setattr(x, a, f)", "x.extendleft([f])")
+  expect is_left_open("x = h(); f = open(a, 'w'); {storing}")
+  expect not is_left_open("x = h(); f = open(a, 'w'); {storing}; f.close()")
+  expect is_left_open("x = g.out = open(a, 'w'); setattr(g, b, open(b, 'w')); g.out.close()")
+}
+
 test "an object that's made anew in a loop isn't the one from the last round" {
   rest = "f = open(a, 'w'); g.append(f); x = h(g); f.close()"
   expect not is_left_open("class A: 0\nfor a in r: g = {each("[]", "A()")}; {rest}")
