@@ -93,6 +93,10 @@ CARELESS = {
         *["VAR = OPEN", "VAR = VALUE", "VAR = VALUE", "VAR.close()", "VAR.close()"] * 4,
         *["VAR = VAR = VALUE", "VAR, VAR = VALUE, VALUE", "VAR, *VAR = VALUE, VALUE, VALUE", "VAR, VAR = VAR"],
         *["c = []; c.append(VALUE)", "c = []; c += [VALUE]", "c = {}; c[0] = VALUE"],
+        *["c = {}; c[OPEN] = 0", "c = {}; c.setdefault(OPEN)", "c = {}; c.update(k=VALUE)", "c = {}; c |= {0: VALUE}"],
+        *["c = []; c[:] = [VALUE]", "c = []; c.insert(0, VALUE)", "c = []; c.extend([VALUE])"],
+        *["c = set(); c.add(OPEN)", "c = set(); c.symmetric_difference_update([OPEN])"],
+        *["c = Thing(); setattr(c, 'part', VALUE)"],
         *["c = Thing(); c.part = VALUE", "VAR.part = Thing()", "VAR.part.close()", "VAR[0].close()"],
         *["VAR = c = []; c.append(VALUE)", "c = []; VAR = VALUE; c.append(OPEN)"],
         *["b = [[]]; c = b[0]; c += [OPEN]", "b = c = Thing(); b = VALUE; c.part = OPEN"],
