@@ -24,7 +24,10 @@ COLLECT_ITEMS = {"list", "set", "sorted", "tuple"}
 GET_ITEM = {"get", "pop", "setdefault"}
 ITERATE = {"DictReader", "enumerate", "reader", "zip"}
 PASS_ON_CLOSE = {"BufferedRandom", "BufferedWriter", "TextIOWrapper", "closing"}
-STORE = {"add", "append", "appendleft", "enter_context", "extend", "insert", "put", "setdefault", "update"}
+STORE = {
+    *["add", "append", "extend", "insert", "setdefault", "symmetric_difference_update", "update"],
+    *["appendleft", "enter_context", "extendleft", "put"],
+}
 
 
 class FileFlow(FlowBuilder):
@@ -159,6 +162,8 @@ class FileFlow(FlowBuilder):
                     self.do(grips.forget, place)
                 if source:
                     self.store(target.value, place[-1:], source)
+                if isinstance(target, ast.Subscript):  # A dict holds its keys too.
+                    self.store(target.value, [ITEM], (target.slice,))
 
     def visit_Assign(self, node):
         self.sources.update(dict.fromkeys(node.targets, (node.value,)))
@@ -346,6 +351,9 @@ class FileFlow(FlowBuilder):
         if is_method and name in STORE:
             for part in arguments:
                 self.store(subject, [ITEM], (part,))
+        if name == "setattr" and len(arguments) == 3:  # Any attribute may be the one that's replaced.
+            self.do(grips.doubt, lambda path: len(path) > 1)
+            self.store(arguments[0], [ITEM], (arguments[2],))
 
         for part in [subject, *arguments] if name not in RETURN_DATA else []:
             if name in PASS_ON_CLOSE and part in node.args[:1]:
