@@ -352,6 +352,10 @@ test "a file is written if its mode says so, or can't be known" {
   expect not is_left_open(each("x = open(a)", "x = open(a, 'rb')", "x = Image.open(a)"))
 }
 
+test "a file may be written if its mode comes with other arguments" {
+  expect is_left_open(each("x = open(a, **options)", "x = open(*arguments)"))
+}
+
 test "a close only counts for the file that it's sure to close" {
   expect is_left_open(
     each(
