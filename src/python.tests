@@ -356,6 +356,20 @@ test "a file may be written if its mode comes with other arguments" {
   expect is_left_open(each("x = open(a, **options)", "x = open(*arguments)"))
 }
 
+test "a file is written unless its mode says not, whichever module's open() is used and however" {
+  module = each("builtins", "io", "codecs", "gzip", "bz2", "lzma", "tarfile", "wave")
+  opening = each(Import.all).of("{module}.open", "x = ")
+  written = each("a, 'w'", "a, 'w:gz'", "a, m", "a, m + 'b'", "a, mode=m", "*a", "a, *b", "a, **b")
+  expect is_left_open("{opening}({written})")
+}
+
+test "a file that's only read isn't written, whatever else is passed" {
+  opening = each(Import.all).of("gzip.open", "x = ")
+  expect not is_left_open("{opening}({each("a", "a, 'r:gz'", "a, 'r', *b", "a, mode='r', **b")})")
+  expect not is_left_open("x = {each("os.open(a, flags)", "Image.open(*a)", "p.open('r', size)")}")
+  expect is_left_open("x = p.open({each("mode=m", "'a' if c else 'r'", "m if c else 'w'")})")
+}
+
 test "a close only counts for the file that it's sure to close" {
   expect is_left_open(
     each(
