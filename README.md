@@ -43,15 +43,15 @@ The list says why a variable stays whole or a life keeps its name, and NOTES.md 
 If a script doesn't close a file, reassigning its variable is what saves the data. So a variable stays whole if, on any route, it can be assigned again while it may hold a written file that's still open, or something that wraps one.
 
 **These files are noticed:**
-- `open(name, mode)`, with a mode such as `"w"`, `"ab"`, `"x"` or `"r+"`, or one that's a variable or another expression.
-- Anything else that's called `open` and has such a mode spelled out, as in `path.open("w")` or `gzip.open(name, "wt")`.
+- `open(name, mode)`, with a mode such as `"w"`, `"ab"`, `"x"` or `"r+"`, or one that can't be told, as in `open(name, how)` or `open(name, **options)`. The same goes for the `open` of io, codecs, gzip, bz2, lzma, tarfile and wave.
+- Anything else that's called `open` and has such a mode spelled out or passed by name, as in `path.open("w")` or `path.open(mode=how)`.
 - Either of those when your script's own function may return it, and you call that function by its name. The same goes for its own methods, even through `super()`, and for an object of its own class that keeps the file.
 
 They're followed through other variables, parameters and their defaults, tuples, lists, dicts, the attributes of objects and classes, and into the result of a call that's given one, such as `csv.writer(f)`.
 
 **These aren't, so close them yourself before you split:**
 - Whatever other modules open, even your own modules: `ZipFile(name, "w")`, `NamedTemporaryFile()`, `os.fdopen(fd, "w")`, `ExcelWriter(name)` or a database.
-- An `open` whose mode isn't as above: `path.open(mode)`, `open(*args)`, `open(name, **options)` or `tarfile.open(name, "w:gz")`.
+- An `open` whose mode isn't as above, such as `path.open(how)`, which looks just like `Image.open(name)`.
 - A file from a function that isn't called by its name, as in `make = open`, `map(report, names)` or a property.
 - A file that another module's object takes later, as in `handler.setStream(f)`. The methods of lists, sets and dicts, such as `append`, are followed.
 - A file that's put in a list or an object that a call handed back, as in `pick(a, b).append(f)`. It isn't known that `a` or `b` now holds it.

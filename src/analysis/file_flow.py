@@ -12,7 +12,10 @@ from analysis.flow import FlowBuilder, parameters
 from analysis.grips import INPUT, ITEM
 from analysis.source import FUNCTIONS, called_name, is_super, names_in, own_nodes
 
-WRITING_MODE = re.compile(r"[rbt]*[wax+][bt+]*|[bt]?\+[bt]?[rwax][bt]?")
+WRITING_MODE = re.compile(r"[rbt]*[wax+][bt+]*|[bt]?\+[bt]?[rwax][bt]?|[wax][:|]\w*")
+
+# Like Python's own, these take a name and then a mode.
+LIKE_OPEN = {f"{module}.open" for module in ["builtins", "bz2", "codecs", "gzip", "io", "lzma", "tarfile", "wave"]}
 
 # What other modules' calls do with a file, by their names. Any other call's result may wrap it.
 RETURN_DATA = {
@@ -344,7 +347,7 @@ class FileFlow(FlowBuilder):
     def call(self, node, subject, arguments):
         """The subject is what a method is called on, or else the function."""
         name, is_method = called_name(node), subject is not node.func
-        if opens_for_writing(node):
+        if opens_for_writing(self.source, node):
             self.do(grips.add, [grips.grip_at((node,), True)])
         if is_method and name == "close":
             self.do(grips.close, (subject,))
@@ -489,12 +492,26 @@ def positions(parts):
     return [ITEM] * len(parts) if any(isinstance(part, ast.Starred) for part in parts) else range(len(parts))
 
 
-def opens_for_writing(node):
-    if not isinstance(node, ast.Call) or called_name(node) != "open":
+def has_opening(source, nodes):
+    return any(opens_for_writing(source, node) for node in nodes)
+
+
+def opens_for_writing(source, node):
+    if not source.is_call_of(node, {"open"}):
         return False
-    is_builtin = isinstance(node.func, ast.Name)  # Otherwise it may be `path.open("w")`.
-    modes = node.args[1:2] if is_builtin else node.args[:2]
-    modes += [keyword.value for keyword in node.keywords if keyword.arg == "mode"]
-    return any(
-        WRITING_MODE.fullmatch(str(mode.value)) if isinstance(mode, ast.Constant) else is_builtin for mode in modes
-    )
+    is_plain = isinstance(node.func, ast.Name)
+    if not is_plain and any(map(spells_writing, node.args[:2])):  # It may be `path.open("w")`.
+        return True
+
+    modes = [keyword.value for keyword in node.keywords if keyword.arg == "mode"]
+    if not modes and (is_plain or source.meanings(node.func) & LIKE_OPEN):
+        unpacked = [each for each in node.args if isinstance(each, ast.Starred)]
+        unpacked += [keyword for keyword in node.keywords if keyword.arg is None]
+        modes = node.args[1:2] or unpacked
+    return any(spells_writing(mode) or not isinstance(mode, ast.Constant) for mode in modes)
+
+
+def spells_writing(mode):
+    if isinstance(mode, ast.IfExp):
+        return spells_writing(mode.body) or spells_writing(mode.orelse)
+    return isinstance(mode, ast.Constant) and isinstance(mode.value, str) and WRITING_MODE.fullmatch(mode.value)

@@ -11,7 +11,7 @@ from typing import NamedTuple
 
 from analysis import grips, sharing
 from analysis.call_graph import CallGraph, decorators, passed
-from analysis.file_flow import FileFlow, attributes, defaults, opens_for_writing
+from analysis.file_flow import FileFlow, attributes, defaults, has_opening
 from analysis.grips import INPUT, ITEM, Grip
 from analysis.source import FUNCTIONS, names_in
 
@@ -21,7 +21,7 @@ RESULT = "return"  # The root of a function's result, which no variable can be c
 def reassigned_while_open(source, local_names):
     """Maps each scope to the names that a split could leave holding an open file."""
     found = defaultdict(set)
-    if any(map(opens_for_writing, source.nodes)):
+    if has_opening(source, source.nodes):
         search = Search(source, CallGraph(source, local_names))
         search.run()
         found.update((scope, flow.reassigned) for scope, flow in search.flows.items())
@@ -61,7 +61,7 @@ class Search:
             heapq.heappush(self.order, self.ranks[scope])
 
     def run(self):
-        self.revisit(scope for scope, nodes in self.graph.nodes.items() if any(map(opens_for_writing, nodes)))
+        self.revisit(scope for scope, nodes in self.graph.nodes.items() if has_opening(self.source, nodes))
         while self.order:
             scope = self.scopes[heapq.heappop(self.order)]
             self.pending.remove(scope)

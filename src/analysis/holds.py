@@ -5,7 +5,7 @@ import functools
 import re
 from collections import Counter
 
-from analysis.file_flow import opens_for_writing
+from analysis.file_flow import has_opening
 from analysis.flow import parameters
 from analysis.source import FUNCTIONS, names_in, own_nodes
 from analysis.strings import Strings
@@ -30,7 +30,7 @@ def find(source, scope, variables, reassigned_while_open):
         Hold.annotated: annotated_names(in_reach) | declared_names(nodes),
         Hold.quoted: quoted_names(source, in_reach),
         Hold.exported: exported_names(nodes) if is_top_level and "__all__" in source.text else (),
-        Hold.open_file: (reassigned_while_open & variables) | unclosed_files(nodes),
+        Hold.open_file: (reassigned_while_open & variables) | unclosed_files(source, nodes),
         Hold.looked_up: variables if is_exposed else (),
     }
     return {name: hold for hold, names in found.items() for name in names}
@@ -126,7 +126,7 @@ def exported_names(nodes):
     return set().union(*(words_in_strings(node) for node in statements if "__all__" in names_in(node)))
 
 
-def unclosed_files(nodes):
+def unclosed_files(source, nodes):
     """Variables that the text opens for writing more often than it closes, and those made from them.
 
     They stay whole even where no route reassigns them while the file is open.
@@ -144,7 +144,7 @@ def unclosed_files(nodes):
                 continue
             case _:
                 continue
-        if any(map(opens_for_writing, ast.walk(value))):
+        if has_opening(source, ast.walk(value)):
             unclosed.update(assigned)
         for name in names_in(value):
             holders.setdefault(name, set()).update(assigned)
