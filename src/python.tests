@@ -70,6 +70,8 @@ test "names are found whatever the encoding and line endings" {
     == concat(["# coding: latin-1\nx1 = '", [0xb0], "'; x2 = x1"])
 }
 
+test "a name needn't be a letter" { expect_lives("℘1 = 0\ntry: f()\nexcept E as ℘2: 0") }
+
 test "a script that Python would refuse is refused" {
   expect Python.analyze("x = 0\nprint x") fails NotPython { line: some(2), .. }
   expect Python.analyze("break") fails NotPython { line: some(1), .. }
