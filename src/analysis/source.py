@@ -59,7 +59,8 @@ class Source:
         self.table = symtable.symtable(self.text, "script", "exec")
         self.tables = list(with_descendants(self.table))
         tokens = list(tokenize.generate_tokens(io.StringIO(self.text).readline))
-        self.words = [Mention(*token.start, token.end[1]) for token in tokens if token.type == tokenize.NAME]
+        words = [token for token in tokens if token.type == tokenize.NAME or token.string.isidentifier()]
+        self.words = [Mention(*token.start, token.end[1]) for token in words]
         self.comments = {
             token.start[0]: token.string.lstrip("# \t") for token in tokens if token.type == tokenize.COMMENT
         }
