@@ -559,6 +559,22 @@ test "an object of the script's own class keeps its file, however it's made" {
   expect not is_left_open("@dataclass\nclass A:\n def __post_init__{opens}\nx = 'a'; g = A(x)")
 }
 
+test "an object keeps a file that it hands to another module's class as it's made" {
+  call = each("super().__init__(open(a, 'w'))", "Handler.__init__(self, stream=open(a, 'w'))")
+  expect is_left_open("class A(Handler):\n def __init__(self): {call}\nx = A()")
+}
+
+test "a class that's held in a variable may be any" {
+  expect is_left_open(
+    each(
+      "class A:\n def get(self): return open(a, 'w')\nBase = A\n"
+        + "class B(Base):\n def got(self): return super().get()\nx = B().got()",
+      "class A:\n def __init__(self, out): 0\n @classmethod\n"
+        + " def make(cls): cls = writer; return cls(open(a, 'w'))\nx = A.make()",
+    )
+  )
+}
+
 test "a name is spelled in the script's encoding, if a variable can have it" {
   expect Python.spell("höhe", "utf-8") == "höhe".bytes
   expect Python.spell("höhe", "latin-1") == concat(["h", [0xf6], "he"])
