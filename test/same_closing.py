@@ -67,6 +67,13 @@ class Bin(Box):
  def begin(self): super(Bin, self).fill()
  if True:
   def reopen(self): self.part = report()
+class Handler(Thing):
+ def __init__(self): super().__init__(report())
+class OldHandler(Thing):
+ def __init__(self): Thing.__init__(self, report())
+Base = Box
+class Tin(Base):
+ def __init__(self): super().fill()
 @dataclass
 class Sheet:
  def __post_init__(self): self.part = report()
@@ -84,6 +91,7 @@ CARELESS = {
         *["OPEN", "VAR", "Thing()"] * 7,
         *["pair()", "list(several())", "same(value=VALUE)", "boxed(VALUE)", "writer(VALUE)", "use(VAR)", "Log()"],
         *["Log.make()", "Box(VALUE)", "Box.Lid()", "Crate()", "Crate().emptied()", "Sheet()", "Page()"],
+        *["Handler()", "OldHandler()", "Tin()"],
         *["open('n', 'r')", "Thing(VALUE)", "Thing(part=VALUE)", "VAR.write", "VAR.write()", "VAR.part"],
         *["(VALUE, VALUE)", "[VALUE]", "{0: VALUE}", "VAR[0]", "[*VAR]", "list(VAR)", "enumerate(VAR)"],
         *["(VALUE if coin() else VALUE)", "(VALUE or VALUE)", "(VALUE and VALUE)", "(VAR := VALUE)"],
