@@ -30,8 +30,9 @@ class CallGraph:
                 self.heirs[ancestor].append(heir)
         for method in itertools.chain(*self.methods.values()):
             if "classmethod" in decorators(method):
-                for first in parameters(method.args)[:1]:
-                    self.definitions[method, first.arg] += self.heirs[self.owners[method]]
+                for name in {first.arg for first in parameters(method.args)[:1]} - assigned_names(self.nodes[method]):
+                    self.definitions[method, name] += self.heirs[self.owners[method]]
+        self.assigned = assigned_names(source.nodes)
 
         self.outside_attributes = set()  # These are assigned on something other than `self`.
         self.users, self.callers, self.callees = defaultdict(set), defaultdict(set), defaultdict(set)
@@ -90,14 +91,31 @@ class CallGraph:
             found += {each for base in heir.bases for each in self.classes(self.class_scopes[heir], base)} - set(found)
         return found
 
+    def has_hidden_base(self, definition):
+        """Whether it inherits from what a variable holds or a call returns, which may be any class."""
+        bases = [base for each in self.lineages[definition] for base in each.bases]
+        return any(
+            base.id in self.assigned if isinstance(base, ast.Name) else not isinstance(base, ast.Attribute)
+            for base in bases
+        )
+
     def methods_of(self, classes, name):
         """The methods of this name that the classes have or inherit."""
         lineage = {ancestor for each in classes for ancestor in self.lineages[each]}
         return [method for method in self.methods.get(name, ()) if self.owners[method] in lineage] if lineage else []
 
+    def is_from_elsewhere(self, scope, node):
+        """Whether it's a name, or a dotted one, that only an import or Python itself gives a value."""
+        if isinstance(node, ast.Attribute):
+            return self.is_from_elsewhere(scope, node.value)
+        is_global = isinstance(node, ast.Name) and self.variable(scope, node.id)[0] is self.top
+        return is_global and node.id not in self.assigned and not self.defined(scope, node)
+
     def methods_called(self, scope, subject, name):
+        if name == "__init__" and self.is_from_elsewhere(scope, subject):
+            return []
         owner = self.owners.get(scope)
-        if not owner or not is_super(subject):
+        if not owner or not is_super(subject) or any(map(self.has_hidden_base, self.heirs[owner])):
             return self.methods.get(name, ())
 
         # A class that inherits from this one and another may put the other next in line.
@@ -150,6 +168,10 @@ class CallGraph:
                     pass  # A new object has nothing to replace.
                 case ast.Attribute(ctx=ast.Store()):
                     yield node.attr
+
+
+def assigned_names(nodes):
+    return {node.id for node in nodes if isinstance(node, ast.Name) and not isinstance(node.ctx, ast.Load)}
 
 
 def decorators(function):

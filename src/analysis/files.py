@@ -10,10 +10,10 @@ from dataclasses import dataclass, field
 from typing import NamedTuple
 
 from analysis import grips, sharing
-from analysis.call_graph import CallGraph, decorators, passed
+from analysis.call_graph import CallGraph, assigned_names, decorators, passed
 from analysis.file_flow import FileFlow, attributes, defaults, has_opening
 from analysis.grips import INPUT, ITEM, Grip
-from analysis.source import FUNCTIONS, names_in
+from analysis.source import FUNCTIONS, called_name, is_super, names_in
 
 RESULT = "return"  # The root of a function's result, which no variable can be called.
 
@@ -77,7 +77,7 @@ class LinkedFlow(FileFlow):
         nodes = self.graph.nodes[scope]
         variables = [self.graph.variable(scope, name) for name in names_in(scope)]
         self.shared = {name: (owner, name) for owner, name in variables if not self.graph.users[owner, name] <= {owner}}
-        self.assigned = {node.id for node in nodes if isinstance(node, ast.Name) and not isinstance(node.ctx, ast.Load)}
+        self.assigned = assigned_names(nodes)
         self.closures = [node for node in nodes if isinstance(node, FUNCTIONS)]
         self.runs_at_once = isinstance(scope, ast.FunctionDef) and not scope.decorator_list  # Unless it yields.
         self.closed_at_returns = []
@@ -154,6 +154,8 @@ class LinkedFlow(FileFlow):
     def call(self, node, subject, arguments):
         targets = list(self.graph.targets(self.scope, node))
         classes = self.graph.classes(self.scope, node.func)
+        if called_name(node) == "__init__":
+            self.initialize(subject, arguments, targets)
         is_made_elsewhere = any(each.bases or not self.graph.methods_of([each], "__init__") for each in classes)
         if not targets or is_made_elsewhere or subject is not node.func:  # Another module's code may run.
             super().call(node, subject, arguments)
@@ -164,6 +166,13 @@ class LinkedFlow(FileFlow):
             self.call_own(node, targets, node.args, node.keywords + omitted)
         if finishers := self.graph.finishers(self.scope, node):
             self.call_own(node, finishers, [], [])
+
+    def initialize(self, subject, arguments, targets):
+        """Another module's base class may keep whatever its `__init__` is given."""
+        is_own = targets if is_super(subject) else self.graph.classes(self.scope, subject)
+        parts = [subject, *arguments] if is_super(subject) else arguments
+        for part in [] if is_own else parts[1:]:
+            self.store(parts[0], [ITEM], (part,))
 
     def makes_new_object(self, node):
         if isinstance(node, ast.Call) and (classes := self.graph.classes(self.scope, node.func)):
