@@ -1,7 +1,10 @@
 # Notes
 
 ## Open questions
-- May a variable be split if it's opened for writing in more places than it's closed, yet is closed on every route? An example is an `open` in each branch of an `if`, and one `f.close()` after it. The owner asked for what stays whole to go on doing so, and that's taken to outrank rule 8, so it stays whole.
+- May a variable be split if it's opened for writing in more places than it's closed, yet is closed on every route? An example is an `open` in each branch of an `if`, and one `f.close()` after it. Others are `f = open(name, "w")` followed by `with f:`, or by a function that closes it. The owner asked for what stays whole to go on doing so, and that's taken to outrank rule 8, so it stays whole.
+- Should well-known writers from other modules be noticed, such as `ZipFile(name, "w")`, `os.fdopen`, `NamedTemporaryFile` and `sqlite3.connect`? They aren't, as README.md says, so a split can leave a zip file unreadable or a database locked. Noticing them would keep more variables whole.
+- Should an `x = None` that's later read keep its variable whole too? It's taken for a starting value, as in `best = None`, and is split off. If it was also meant to free the value before it, that now happens later.
+- Should the list warn of what can't be seen, such as a query that's typed in, or `path.open(how)`? Only README.md does, and such a script is split like any other.
 
 ## Rules that must always hold
 1. Assignments that can reach the same read keep one shared name.
