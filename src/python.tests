@@ -308,6 +308,9 @@ table Relay  | text: Str {
   as_item    | "NEW_s = \{}; NEW_s[0] = OLD; NEW = NEW_s[0]"
   as_key     | "NEW_s = \{}; NEW_s[OLD] = 0; [NEW] = NEW_s"
   attribute  | "one.NEW_part = OLD; NEW = same.NEW_part"
+  in_class   | "class B: NEW_part = OLD\nNEW = B.NEW_part"
+  by_method  | "class B:\n def NEW_f(self): return OLD\nNEW = one.NEW_f()"
+  enclosed   | "def NEW_f():\n n = OLD\n def g(): return n\n return g\nNEW = NEW_f()()"
   entered    | "with nullcontext(OLD) as NEW: pass"
   matched    | "match [OLD]:\n case [NEW]: pass"
   returned   | "def NEW_f(): return OLD\nNEW = NEW_f()"
@@ -326,6 +329,10 @@ test "a variable stays whole if a string that names it reaches a query, however 
     "{each(Relay.all).between("first", "second")}\n{each(Relay.all).between("second", "last")}"
   expect hold_on_x("first = 'a > @x'\n{relays}\nframe.query(last)") == :quoted
   expect hold_on_x("first = 'a > @y'; other = 'x'\n{relays}\nframe.query(last)") is none
+}
+
+test "a string doesn't travel between two functions' variables of one name" {
+  expect hold_on_x("def f(): n = 'x'\ndef g(n): repeat(n, 2)") is none
 }
 
 test "a prompt, a column's name or another argument doesn't travel with a value" {
