@@ -32,7 +32,7 @@ What keeps its name
 - A variable stays whole if it's shared by `global` or `nonlocal`. So does a top-level one whose name a class body uses at all.
 - All of a scope's variables stay whole if it uses `eval`, `exec`, `locals()`, `vars()` or `dir()`. The top level's do if any code uses `eval`, `exec`, `globals()` or `sys.modules`, or imports the script itself as `__main__` or `__name__`. Everything does if any uses `f_locals` or `getargvalues`. These count under any name that they're imported as.
 - A variable stays whole if it's named in an annotation or in `__all__`, or if it's annotated with no value. So do `_` and names such as `__x`.
-- A variable stays whole if it's named in one of the script's strings that may reach a call of `query`, `eval`, `evaluate`, `run`, `repeat`, `timeit`, `Timer` or `var`. Strings are followed through variables, collections and the script's own functions, which are told apart by name alone.
+- A variable stays whole if it's named in one of the script's strings that may reach a call of `query`, `eval`, `evaluate`, `run`, `repeat`, `timeit`, `Timer` or `var`. Strings are followed through variables, collections, attributes and the script's own functions, in any order.
 - A method's first parameter stays whole if the method uses `super`, which reads it.
 - A variable stays whole if it's set to a None that's never read, other than by `del`, unless that's its first assignment and isn't in a loop.
 

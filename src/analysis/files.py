@@ -10,7 +10,7 @@ from dataclasses import dataclass, field
 from typing import NamedTuple
 
 from analysis import grips, sharing
-from analysis.call_graph import CallGraph, assigned_names, decorators, passed
+from analysis.call_graph import assigned_names, decorators, passed
 from analysis.file_flow import FileFlow, attributes, defaults, has_opening
 from analysis.grips import INPUT, ITEM, Grip
 from analysis.source import FUNCTIONS, called_name, is_super, names_in
@@ -18,11 +18,11 @@ from analysis.source import FUNCTIONS, called_name, is_super, names_in
 RESULT = "return"  # The root of a function's result, which no variable can be called.
 
 
-def reassigned_while_open(source, local_names):
+def reassigned_while_open(source, graph):
     """Maps each scope to the names that a split could leave holding an open file."""
     found = defaultdict(set)
     if has_opening(source, source.nodes):
-        search = Search(source, CallGraph(source, local_names))
+        search = Search(source, graph())
         search.run()
         found.update((scope, flow.reassigned) for scope, flow in search.flows.items())
     return found

@@ -1,14 +1,12 @@
 """Finds variables whose names, or whose reassignments, matter in ways that a flow doesn't show."""
 
 import ast
-import functools
 import re
 from collections import Counter
 
 from analysis.file_flow import has_opening
 from analysis.flow import parameters
 from analysis.source import FUNCTIONS, names_in, own_nodes
-from analysis.strings import Strings
 from stet import Hold
 
 # These libraries' calls use variables that a string mentions. pandas reads x in `query("a > @x")`, and
@@ -16,7 +14,7 @@ from stet import Hold
 STRING_RUNNERS = {"eval", "evaluate", "query", "repeat", "run", "timeit", "Timer", "var"}
 
 
-def find(source, scope, variables, reassigned_while_open):
+def find(source, scope, variables, reassigned_while_open, strings):
     """Maps each name that has to be left as it is in this scope to the reason."""
     nodes = own_nodes(scope)
     is_top_level = scope is source.tree
@@ -28,7 +26,7 @@ def find(source, scope, variables, reassigned_while_open):
         Hold.special: set(filter(is_special, variables)),
         Hold.receiver: read_by_super(scope, nodes),
         Hold.annotated: annotated_names(in_reach) | declared_names(nodes),
-        Hold.quoted: quoted_names(source, in_reach),
+        Hold.quoted: quoted_names(source, in_reach, strings),
         Hold.exported: exported_names(nodes) if is_top_level and "__all__" in source.text else (),
         Hold.open_file: (reassigned_while_open & variables) | unclosed_files(source, nodes),
         Hold.looked_up: variables if is_exposed else (),
@@ -111,14 +109,11 @@ def declared_names(nodes):
     return {target.id for target in targets if isinstance(target, ast.Name)}
 
 
-def quoted_names(source, nodes):
+def quoted_names(source, nodes, strings):
     calls = [node for node in nodes if source.is_call_of(node, STRING_RUNNERS)]
     arguments = [argument for call in calls for argument in [*call.args, *call.keywords]]
-    given = strings_of(source).reaching(arguments) if arguments else []
+    given = strings().reaching(arguments) if arguments else []
     return set().union(*map(words_in_strings, calls + given))
-
-
-strings_of = functools.lru_cache(maxsize=1)(Strings)
 
 
 def exported_names(nodes):

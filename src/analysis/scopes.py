@@ -2,10 +2,13 @@
 
 import ast
 import builtins
+import functools
 
 from analysis import clues, files, holds
+from analysis.call_graph import CallGraph
 from analysis.flow import FlowBuilder
 from analysis.source import FUNCTIONS
+from analysis.strings import Strings
 from stet import Flow, Hold, Scope
 
 # The site module adds some builtins, and this interpreter may have started without it.
@@ -24,17 +27,22 @@ def describe_all(source):
 
     found = clues.find(source)
     local_names = ((node, locals_of(tables[node.name, node.lineno])) for node in functions)
-    reassigned = files.reassigned_while_open(source, local_names)
-    scopes = [describe(source, found, "the top level", source.tree, source.table, reassigned[source.tree])]
-    for node in functions:
-        scopes.append(describe(source, found, f"{node.name}()", node, tables[node.name, node.lineno], reassigned[node]))
+
+    # Most scripts need neither of these, so each is built when it's first called for.
+    graph = functools.cache(lambda: CallGraph(source, local_names))
+    strings = functools.cache(lambda: Strings(graph()))
+
+    reassigned = files.reassigned_while_open(source, graph)
+    titled = [("the top level", source.tree, source.table)]
+    titled += [(f"{node.name}()", node, tables[node.name, node.lineno]) for node in functions]
+    scopes = [describe(source, found, title, node, table, reassigned[node], strings) for title, node, table in titled]
     if holds.reads_frames(source):
         for scope in scopes:
             scope.holds.update((site.name, Hold.looked_up) for site in scope.sites)
     return scopes
 
 
-def describe(source, found_clues, title, node, table, reassigned):
+def describe(source, found_clues, title, node, table, reassigned, strings):
     if isinstance(node, FUNCTIONS):
         builder = FlowBuilder(source, found_clues, locals_of(table))
         builder.receive(node.args)
@@ -45,7 +53,7 @@ def describe(source, found_clues, title, node, table, reassigned):
         captured = captured_globals(table)
     builder.visit_all(node.body)
 
-    held = holds.find(source, node, builder.variables, reassigned) | dict.fromkeys(captured, Hold.captured)
+    held = holds.find(source, node, builder.variables, reassigned, strings) | dict.fromkeys(captured, Hold.captured)
     flow = Flow(len(builder.sites), builder.steps)
     return Scope(title, flow, builder.sites, held, used_names(table) | held.keys())
 
