@@ -487,6 +487,12 @@ test "the script's own function closes a file only if it's sure to" {
   expect is_left_open("{helpers}\nx = report(); {each("maybe", "later", "unknown")}(x)")
 }
 
+test "a function that closes its file may have been replaced by one that doesn't" {
+  expect is_left_open(
+    "try: from m import done\nexcept E:\n def done(g): g.close()\nx = open(a, 'w'); done(x)"
+  )
+}
+
 test "a file is followed into parameters, shared variables and closures" {
   expect_lives("def g(f):\n f.write(b)\n f = 0\ng(open(a, 'w'))")
   expect_lives("class A:\n def write(self): x1 = self.a; x2 = 0\nopen(a, 'w').write(b)")
