@@ -493,6 +493,33 @@ test "a function that closes its file may have been replaced by one that doesn't
   )
 }
 
+test "a call is only sure to run a def if nothing else can have its name by then" {
+  other = each(
+    "h = k",
+    "k, h = r",
+    "from m import h",
+    "from m import k as h",
+    "class h: 0",
+    "for h in r: 0",
+    "with k as h: 0",
+    "match k:\n case [h]: 0",
+  )
+  own = each("def h(out): out.close()", "h = lambda out: out.close()")
+  use = each("x = open(a, 'w'); h(x)", "x = h(open(a, 'w'))")
+  expect is_left_open("{own}\n{other}\n{use}")
+  expect is_left_open("{own}\ndef g():\n global h\n {other.replace("\n", "\n ")}\ng(); {use}")
+  expect is_left_open("{own}\ndef g(): {use}; return x\n{other}\nx = g()")
+  expect not is_left_open(each("{other}\n{own}\n{use}", "{own}\n{use}\n{other}"))
+}
+
+test "a function may be replaced by a caller or a loop, but not by another scope's name" {
+  use = "x = open(a, 'w'); h(x)"
+  expect_lives("def g(h):\n if c:\n  def h(out): out.close()\n {use}; x = 0")
+  expect is_left_open("def h(out): out.close()\nfor k in r: {use}; h = k")
+  namesake = each("def g(h): h = 0", "class A: h = 0", "class A:\n def h(self): 0")
+  expect not is_left_open("def h(out): out.close()\n{namesake}\n{use}")
+}
+
 test "a file is followed into parameters, shared variables and closures" {
   expect_lives("def g(f):\n f.write(b)\n f = 0\ng(open(a, 'w'))")
   expect_lives("class A:\n def write(self): x1 = self.a; x2 = 0\nopen(a, 'w').write(b)")
