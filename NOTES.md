@@ -44,6 +44,7 @@ Written files
 - A call that isn't of the script's own class may give the same object each time, so a file that's put in it is taken to reach what was made from it in a loop's earlier rounds.
 - Closing a wrapper doesn't close its file, except for `closing`, `TextIOWrapper`, `BufferedWriter`, `BufferedRandom` and the script's own classes whose method does. `for f in files: f.close()` closes a list of files.
 - An object is taken to hold any file that its class keeps, in an attribute or a method's default. A close through the class counts, as in `Log.out.close()`, but one through the object doesn't.
+- A function's close doesn't count if its name may have been given another value by then, as by an import. Where the call or that assignment is in a different scope from the `def`, their order is ignored.
 - The script's methods are told apart by name alone, so a call may open a file if any of that name does, and closes one only if all do. Through `super()`, only those that can be inherited count, and another module's base class is taken to keep any file that its `__init__` is given. A method's close doesn't count if the script also assigns that attribute on anything but `self`.
 
 Names

@@ -4,8 +4,9 @@ import ast
 import itertools
 from collections import defaultdict
 
+from analysis import reaching
 from analysis.flow import parameters
-from analysis.source import FUNCTIONS, called_name, is_super, own_nodes
+from analysis.source import FUNCTIONS, bound_name, called_name, is_super, own_nodes
 
 
 class CallGraph:
@@ -16,6 +17,7 @@ class CallGraph:
         self.parents = {}
         self.globals = defaultdict(set)
         self.definitions = defaultdict(list)  # The functions and classes of each variable.
+        self.function_sites = set()  # Each def, and each target that names a lambda.
         self.methods = defaultdict(list)  # An object's class isn't known, so these go by name alone.
         self.inner_classes = defaultdict(list)  # So do the classes that are inside others.
         self.owners = {}  # The class that each node is in the body of, if any.
@@ -33,6 +35,7 @@ class CallGraph:
                 for name in {first.arg for first in parameters(method.args)[:1]} - assigned_names(self.nodes[method]):
                     self.definitions[method, name] += self.heirs[self.owners[method]]
         self.assigned = assigned_names(source.nodes)
+        self.unsure_reads = set(self.reads_of_replaced(source))
 
         self.outside_attributes = set()  # These are assigned on something other than `self`.
         self.users, self.callers, self.callees = defaultdict(set), defaultdict(set), defaultdict(set)
@@ -54,7 +57,10 @@ class CallGraph:
         for node in nodes:  # This meets a class before its members, and those of a class that's inside it.
             owner = self.owners.get(node)
             match node:
-                case ast.Assign(targets=[ast.Name(id=name)], value=ast.Lambda(args=arguments, body=body)):
+                case ast.FunctionDef() | ast.AsyncFunctionDef():
+                    self.function_sites.add(node)
+                case ast.Assign(targets=[ast.Name(id=name) as target], value=ast.Lambda(args=arguments, body=body)):
+                    self.function_sites.add(target)
                     node = ast.FunctionDef(name, arguments, [ast.Return(body)], [])
                     self.local_names[node] = {parameter.arg for parameter in parameters(arguments)}
                     self.owners[node] = owner
@@ -78,6 +84,30 @@ class CallGraph:
 
     def defined(self, scope, node):
         return self.definitions.get(self.variable(scope, node.id), []) if isinstance(node, ast.Name) else []
+
+    def replacers(self):
+        """For each variable that a function is defined under, the scopes that assign it in any other way."""
+        found = defaultdict(set)
+        for scope, nodes in self.nodes.items():
+            others = [node for node in nodes if node not in self.function_sites and not self.owners.get(node)]
+            names = set(filter(None, map(bound_name, others)))
+            names.update(() if scope is self.top else (parameter.arg for parameter in parameters(scope.args)))
+            for variable in (self.variable(scope, name) for name in names):
+                if any(isinstance(each, FUNCTIONS) for each in self.definitions.get(variable, ())):
+                    found[variable].add(scope)
+        return found
+
+    def reads_of_replaced(self, source):
+        """Yields each read of a function's name that may find something else."""
+        replacers = self.replacers()
+        for scope, nodes in self.nodes.items() if replacers else ():
+            names = [node for node in nodes if isinstance(node, ast.Name)]
+            reads = [node for node in names if self.variable(scope, node.id) in replacers]
+
+            # The order of things is only known if they all happen in the variable's own scope.
+            own = {node.id for node in reads if replacers.get((scope, node.id)) == {scope}}
+            found = reaching.reached(source, scope, own, lambda node: node not in self.function_sites) if own else {}
+            yield from (node for node in reads if found.get(node, True))
 
     def classes(self, scope, node):
         """The script's own classes that an expression may name."""

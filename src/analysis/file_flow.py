@@ -10,7 +10,7 @@ import re
 from analysis import grips, routes, sharing
 from analysis.flow import FlowBuilder, parameters
 from analysis.grips import INPUT, ITEM
-from analysis.source import FUNCTIONS, called_name, is_super, names_in, own_nodes
+from analysis.source import FUNCTIONS, bound_name, called_name, is_super, names_in, own_nodes
 
 WRITING_MODE = re.compile(r"[rbt]*[wax+][bt+]*|[bt]?\+[bt]?[rwax][bt]?|[wax][:|]\w*")
 
@@ -468,16 +468,9 @@ def closes_each_item(loop):
 @functools.cache
 def attributes(definition):
     """The names that a class's body assigns for the class."""
-    assigned, shared = set(), set()
-    for node in own_nodes(definition):
-        match node:
-            case ast.Global() | ast.Nonlocal():
-                shared.update(node.names)
-            case ast.Name(id=name, ctx=ast.Store()) | ast.alias(asname=str(name)) | ast.MatchMapping(rest=str(name)):
-                assigned.add(name)
-            case ast.AST(name=str(name)):  # This is a def, a class, an import, a handler or a pattern.
-                assigned.add(name.partition(".")[0])
-    return sorted(assigned - shared)
+    nodes = own_nodes(definition)
+    shared = {name for node in nodes if isinstance(node, (ast.Global, ast.Nonlocal)) for name in node.names}
+    return sorted(set(filter(None, map(bound_name, nodes))) - shared)
 
 
 def defaults(function):

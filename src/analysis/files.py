@@ -157,7 +157,8 @@ class LinkedFlow(FileFlow):
         if called_name(node) == "__init__":
             self.initialize(subject, arguments, targets)
         is_made_elsewhere = any(each.bases or not self.graph.methods_of([each], "__init__") for each in classes)
-        if not targets or is_made_elsewhere or subject is not node.func:  # Another module's code may run.
+        is_unsure = subject is not node.func or subject in self.graph.unsure_reads
+        if not targets or is_made_elsewhere or is_unsure:  # Another module's code may run.
             super().call(node, subject, arguments)
         elif classes:  # An object reaches its class's attributes.
             self.do(grips.wrap, (node,), (subject,))
@@ -240,10 +241,10 @@ class LinkedFlow(FileFlow):
         return grips.doubt(state, lambda path: not changed.isdisjoint(path)) if changed else state
 
     def surely_calls_own(self, node, path):
-        """Whether the file at this path was given to the script's own code, and not to a method of the same name."""
+        """Whether the file at this path was given to the script's own code, and not to something of the same name."""
         match node:
             case ast.Call(func=ast.Name()):
-                return True
+                return node.func not in self.graph.unsure_reads
             case ast.Call(func=ast.Attribute(value=subject)) if subject is not path[0]:
                 return False
         return len(path) > 1 and path[1] in self.source.assigned_attributes - self.graph.outside_attributes

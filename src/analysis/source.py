@@ -189,6 +189,16 @@ def normalize(name):
     return unicodedata.normalize("NFKC", name)
 
 
+def bound_name(node):
+    """The name that a node gives a value, if any. A parameter isn't counted."""
+    match node:
+        case ast.Name(id=name, ctx=ast.Store()) | ast.alias(asname=str(name)) | ast.MatchMapping(rest=str(name)):
+            return name
+        case ast.AST(name=str(name)):  # This is a def, a class, an import, a handler or a pattern.
+            return name.partition(".")[0]
+    return None
+
+
 def called_name(call):
     match call.func:
         case ast.Name(id=name) | ast.Attribute(attr=name):
