@@ -423,6 +423,16 @@ test "an object holds a file that's its key, or that setattr() gives it" {
   expect is_left_open("x = g.out = open(a, 'w'); setattr(g, b, open(b, 'w')); g.out.close()")
 }
 
+test "a file is followed through a set's operators, __setattr__() and any lambda that has a name" {
+  expect is_left_open(
+    each(
+      "x = \{open(a, 'w')} - finished",
+      "class A:\n def __init__(self, out): object.__setattr__(self, 'out', out)\nx = A(open(a, 'w'))",
+      "make: Callable = lambda: open(a, 'w')\nx = make()",
+    )
+  )
+}
+
 test "an object that's made anew in a loop isn't the one from the last round" {
   rest = "f = open(a, 'w'); g.append(f); x = h(g); f.close()"
   expect not is_left_open("class A: 0\nfor a in r: g = {each("[]", "A()")}; {rest}")
