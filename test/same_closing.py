@@ -23,6 +23,8 @@ def relay():
  out = relay() if coin() else report()
  return out
 quick = lambda: report()
+typed: object = lambda: report()
+first = second = lambda: report()
 def pair():
  out = report()
  return out, Thing(out)
@@ -86,7 +88,8 @@ class Page:
 # Each word in capitals is replaced by one of its choices. A BLOCK is a few of the STATEMENTs.
 CARELESS = {
     "VAR": ["a", "b", "c"],
-    "OPEN": ["open('n', 'w')"] * 3 + ["report()", "relay()", "quick()", "same(OPEN)"],
+    "OPEN": ["open('n', 'w')"] * 3 + ["report()", "relay()", "LAMBDA()", "same(OPEN)"],
+    "LAMBDA": ["quick", "typed", "first", "second"],
     "VALUE": [
         *["OPEN", "VAR", "Thing()"] * 7,
         *["pair()", "list(several())", "same(value=VALUE)", "boxed(VALUE)", "writer(VALUE)", "use(VAR)", "Log()"],
@@ -104,7 +107,9 @@ CARELESS = {
         *["c = {}; c[OPEN] = 0", "c = {}; c.setdefault(OPEN)", "c = {}; c.update(k=VALUE)", "c = {}; c |= {0: VALUE}"],
         *["c = []; c[:] = [VALUE]", "c = []; c.insert(0, VALUE)", "c = []; c.extend([VALUE])"],
         *["c = set(); c.add(OPEN)", "c = set(); c.symmetric_difference_update([OPEN])"],
-        *["c = Thing(); setattr(c, 'part', VALUE)"],
+        *["VAR = {OPEN} - {0}", "VAR = {OPEN} ^ set()", "VAR = set() | {OPEN}", "c = {OPEN}; VAR = c & c; c.clear()"],
+        *["c = Thing(); setattr(c, 'part', VALUE)", "c = Thing(); object.__setattr__(c, 'part', VALUE)"],
+        *["c = Thing(); c.__setattr__('part', VALUE)", "c = {}; c.__setitem__(0, VALUE)"],
         *["c = Thing(); c.part = VALUE", "VAR.part = Thing()", "VAR.part.close()", "VAR[0].close()"],
         *["VAR = c = []; c.append(VALUE)", "c = []; VAR = VALUE; c.append(OPEN)"],
         *["b = [[]]; c = b[0]; c += [OPEN]", "b = c = Thing(); b = VALUE; c.part = OPEN"],
@@ -135,6 +140,7 @@ CARELESS = {
 }
 CAREFUL = {
     "OPEN": CARELESS["OPEN"],
+    "LAMBDA": CARELESS["LAMBDA"],
     "USE": [
         *["a.write()", "b = Thing(a)", "b = a", "b = [a]"],
         *["b = a.write(); b = a.name", "b = use(a); b = 1", "risk()"],
