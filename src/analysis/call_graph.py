@@ -54,15 +54,20 @@ class CallGraph:
         self.parents[scope] = parent
         nodes = self.nodes[scope] = own_nodes(scope)
         self.globals[scope] = {name for node in nodes if isinstance(node, ast.Global) for name in node.names}
+        lambdas = {}  # The one that each target is given.
         for node in nodes:  # This meets a class before its members, and those of a class that's inside it.
             owner = self.owners.get(node)
             match node:
                 case ast.FunctionDef() | ast.AsyncFunctionDef():
                     self.function_sites.add(node)
-                case ast.Assign(targets=[ast.Name(id=name) as target], value=ast.Lambda(args=arguments, body=body)):
-                    self.function_sites.add(target)
-                    node = ast.FunctionDef(name, arguments, [ast.Return(body)], [])
-                    self.local_names[node] = {parameter.arg for parameter in parameters(arguments)}
+                case ast.Assign(value=ast.Lambda()):
+                    lambdas.update(dict.fromkeys(node.targets, node.value))
+                case ast.AnnAssign(value=ast.Lambda()) | ast.NamedExpr(value=ast.Lambda()):
+                    lambdas[node.target] = node.value
+                case ast.Name() if node in lambdas:
+                    self.function_sites.add(node)
+                    node = ast.FunctionDef(node.id, lambdas[node].args, [ast.Return(lambdas[node].body)], [])
+                    self.local_names[node] = {parameter.arg for parameter in parameters(node.args)}
                     self.owners[node] = owner
                 case ast.ClassDef():
                     self.class_scopes[node] = scope

@@ -29,7 +29,7 @@ ITERATE = {"DictReader", "enumerate", "reader", "zip"}
 PASS_ON_CLOSE = {"BufferedRandom", "BufferedWriter", "TextIOWrapper", "closing"}
 STORE = {
     *["add", "append", "extend", "insert", "setdefault", "symmetric_difference_update", "update"],
-    *["appendleft", "enter_context", "extendleft", "put"],
+    *["appendleft", "enter_context", "extendleft", "put", "__setitem__"],
 }
 
 
@@ -256,7 +256,7 @@ class FileFlow(FlowBuilder):
     def visit_BinOp(self, node):
         for part in node.left, node.right:
             self.visit(part)
-            if isinstance(node.op, (ast.Add, ast.Mult, ast.BitOr)):
+            if isinstance(node.op, (ast.Add, ast.Mult, ast.Sub, ast.BitAnd, ast.BitOr, ast.BitXor)):
                 self.do(grips.copy, (node, ITEM), (part, ITEM))
             self.do(grips.forget, (part,))
 
@@ -354,9 +354,10 @@ class FileFlow(FlowBuilder):
         if is_method and name in STORE:
             for part in arguments:
                 self.store(subject, [ITEM], (part,))
-        if name == "setattr" and len(arguments) == 3:  # Any attribute may be the one that's replaced.
-            self.do(grips.doubt, lambda path: len(path) > 1)
-            self.store(arguments[0], [ITEM], (arguments[2],))
+        match name, [subject, *arguments]:
+            case "setattr" | "__setattr__", [*_, owner, _, value]:
+                self.do(grips.doubt, lambda path: len(path) > 1)  # Any attribute may be the one that's replaced.
+                self.store(owner, [ITEM], (value,))
 
         for part in [subject, *arguments] if name not in RETURN_DATA else []:
             if name in PASS_ON_CLOSE and part in node.args[:1]:
