@@ -344,3 +344,79 @@ test "a file from the script's own function is like any other" with scenarios {
       """
   })
 }
+
+test "a variable is split though it's opened in more places than it's closed" with scenarios {
+  entered = """
+    ONE = open("a.txt", "w")
+    with ONE:
+        ONE.write("12")
+    TWO = 50  # frequency
+    print(TWO)
+    """
+  by_a_function = """
+    def done(g):
+        g.close()
+    ONE = open("a.txt", "w")
+    ONE.write("12")
+    done(ONE)
+    TWO = 50
+    print(TWO)
+    """
+  last = """
+    TWO = 50
+    print(TWO)
+    ONE = open("a.txt", "w")
+    ONE.write("12")
+    """
+  (script, out, frequency) = each((entered, 1, 4), (by_a_function, 3, 6), (last, 3, 1))
+  with_script(script.replace("ONE", "f").replace("TWO", "f"), () => {
+    expect apply_entries("f@{out}:1 = out\nf@{frequency}:1 = frequency").stdout
+      == script.replace("ONE", "out").replace("TWO", "frequency")
+  })
+}
+
+test "a file that's opened in each branch is split, and so is its wrapper" with scenarios {
+  script = """
+    import csv, sys
+    if len(sys.argv) > 1:
+        f = open("a.csv", "w")
+    else:
+        f = open("b.csv", "w")
+    w = csv.writer(f)
+    w.writerow([12])
+    f.close()
+    f = 50
+    w = 2.5
+    print(f, w)
+    """
+  with_script(script, () => {
+    expect apply_entries("f@3:5 = out\nf@9:1 = frequency\nw@6:1 = table\nw@10:1 = width").stdout
+      == """
+        import csv, sys
+        if len(sys.argv) > 1:
+            out = open("a.csv", "w")
+        else:
+            out = open("b.csv", "w")
+        table = csv.writer(out)
+        table.writerow([12])
+        out.close()
+        frequency = 50
+        width = 2.5
+        print(frequency, width)
+        """
+  })
+}
+
+test "a function that only sometimes closes a file keeps its variable whole" with scenarios {
+  script = """
+    def done(g, last):
+        if last:
+            g.close()
+    f = open("a.txt", "w")
+    f.write("12")
+    done(f, False)
+    f = 50
+    print(open("a.txt").read(), f)
+    """
+  with_script(script, () => { expect suggested() == held_for_a_file("f") })
+}
