@@ -349,10 +349,16 @@ test "a file that's only closed by being reassigned stays whole" {
     is none
 }
 
-// Whether x may hold an open file after these lines. The closes come too late to matter, but they
-// keep x from staying whole just because there are more opens than closes.
-fn is_left_open(lines: Str) -> Bool {
-  hold_on_x("{lines}\nx = 0\n{"x.close(); f.close(); g.close()\n".repeat(3)}") == :open_file
+// Whether x may hold an open file after these lines.
+fn is_left_open(lines: Str) -> Bool { hold_on_x("{lines}\nx = 0") == :open_file }
+
+test "it doesn't matter how many places open a file that's closed" {
+  branches = "elif c: f = open(a, 'w')\n".repeat(each(0, 1, 100))
+  closing = each("f.close()", "with f: 0", "finish(f)")
+  opening = "{helpers}\nif c: f = open(a, 'w')\n{branches}else: f = report()"
+  made = each("x = f", "x = writer(f)", "x = [f]")
+  expect not is_left_open("{opening}\n{made}\n{closing}")
+  expect is_left_open("{opening}\n{made}\nif c:\n {closing}")
 }
 
 test "a file is written if its mode says so, or can't be known" {

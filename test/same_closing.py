@@ -150,6 +150,10 @@ CAREFUL = {
         "a = OPEN; USE; CLOSE",
         "a = OPEN\nif coin(): USE; CLOSE\nelse: CLOSE",
         "a = OPEN\nif coin(): return\nCLOSE",
+        "if coin(): a = OPEN\nelif coin(): a = OPEN\nelse: a = OPEN\nUSE; CLOSE",
+        "try: risk(); a = OPEN\nexcept Risk: a = OPEN\nUSE; CLOSE",
+        "a = OPEN\nwith a: USE",
+        "if coin(): a = OPEN; USE; return",
         "a, c = OPEN, OPEN; USE; c.close(); CLOSE",
         "c = [OPEN for k in some()]\nfor a in c: a.close()",
         "try:\n with OPEN as a: USE\nexcept Risk: a = 0",
@@ -189,9 +193,7 @@ def functions(grammar, seed):
     chance = random.Random(seed)
     while True:
         text = expand(grammar, chance, "def f():\n a, b, c = Thing(), Thing(), Thing()BLOCK", 2)
-        # Closes that never run change nothing, though they'd satisfy any count of opens and closes.
-        text += "\n a = 0; look(); b = 0; look(); c = 0; look()\n return"
-        text += "; a.close(); b.close(); c.close()" * text.count("'w'")
+        text += "\n a = 0; look(); b = 0; look(); c = 0; look()"
         with contextlib.suppress(SyntaxError):
             compile(text, "script", "exec")
             yield text
