@@ -1,11 +1,5 @@
 # Notes
 
-## Open questions
-- May a variable be split if it's opened for writing in more places than it's closed, yet is closed on every route? An example is an `open` in each branch of an `if`, and one `f.close()` after it. Others are `f = open(name, "w")` followed by `with f:`, or by a function that closes it. The owner asked for what stays whole to go on doing so, and that's taken to outrank rule 8, so it stays whole.
-- Should well-known writers from other modules be noticed, such as `ZipFile(name, "w")`, `os.fdopen`, `NamedTemporaryFile` and `sqlite3.connect`? They aren't, as README.md says, so a split can leave a zip file unreadable or a database locked. Noticing them would keep more variables whole.
-- Should an `x = None` that's later read keep its variable whole too? It's taken for a starting value, as in `best = None`, and is split off. If it was also meant to free the value before it, that now happens later.
-- Should the list warn of what can't be seen, such as a query that's typed in, or `path.open(how)`? Only README.md does, and such a script is split like any other.
-
 ## Rules that must always hold
 1. Assignments that can reach the same read keep one shared name.
 2. Every read sees the same assignments after the split as before, whatever names I put in the list.
@@ -14,7 +8,7 @@
 5. Lives that have nothing to do with each other are offered distinct names, and the list works as it's proposed.
 6. My script, and a list that I've edited, are never overwritten.
 7. A split never delays the closing of a written file of a kind that README.md says is noticed.
-8. A variable whose files I close properly can still be split.
+8. A variable whose written files are closed first on every route can be split, however many places open them.
 
 ## Other rules
 Lives
@@ -34,12 +28,11 @@ What keeps its name
 - A variable stays whole if it's named in an annotation or in `__all__`, or if it's annotated with no value. So do `_` and names such as `__x`.
 - A variable stays whole if it's named in one of the script's strings that may reach a call of `query`, `eval`, `evaluate`, `run`, `repeat`, `timeit`, `Timer` or `var`. Strings are followed through variables, collections, attributes and the script's own functions, in any order.
 - A method's first parameter stays whole if the method uses `super`, which reads it.
-- A variable stays whole if it's set to a None that's never read, other than by `del`, unless that's its first assignment and isn't in a loop.
+- A variable stays whole if it's set to a None that's never read, other than by `del`, unless that's its first assignment and isn't in a loop. A None that's later read is a starting value, and is split off.
 
 Written files
 - The routes are those above, and `del f` counts as assigning `f`. But no exception is taken to come between an `open` and a `try` with a `finally` just after it, and a test such as `if f:` or `if not f.closed:` doesn't skip an open file's close.
 - A variable that's reassigned while its file is open stays whole even if the file is closed later under another name. So does one whose earlier list or object is later left as the only holder of an open file.
-- A variable that's made from one with more opens than closes stays whole with it.
 - Another module's result is taken to wrap any file that the call was given, unless it's known to be plain data, as from `write`, `read`, `load` or `len`.
 - A call that isn't of the script's own class may give the same object each time, so a file that's put in it is taken to reach what was made from it in a loop's earlier rounds.
 - Closing a wrapper doesn't close its file, except for `closing`, `TextIOWrapper`, `BufferedWriter`, `BufferedRandom` and the script's own classes whose method does. `for f in files: f.close()` closes a list of files.

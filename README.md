@@ -49,15 +49,15 @@ If a script doesn't close a file, reassigning its variable is what saves the dat
 
 They're followed through other variables, parameters and their defaults, tuples, lists, dicts, the attributes of objects and classes, and into the result of a call that's given one, such as `csv.writer(f)`.
 
-**These aren't, so close them yourself before you split:**
+**These aren't, and the list doesn't warn of them, so close them yourself before you split:**
 - Whatever other modules open, even your own modules: `ZipFile(name, "w")`, `NamedTemporaryFile()`, `os.fdopen(fd, "w")`, `ExcelWriter(name)` or a database.
 - An `open` whose mode isn't as above, such as `path.open(how)`, which looks just like `Image.open(name)`.
-- A file from a function that isn't called by its name, as in `make = open`, `map(report, names)`, a property, a `default_factory`, `__enter__` or `__call__`.
+- A file from a function that isn't called by its name, as in `make = open`, `map(report, names)`, a lambda that has no name, a property, a `default_factory`, `__enter__` or `__call__`.
 - A file that another module's object takes later, as in `handler.setStream(f)`. The methods of lists, sets and dicts, such as `append`, are followed.
 - A file that's put in a list or an object that a call handed back, as in `pick(a, b).append(f)`. It isn't known that `a` or `b` now holds it.
 - A file that a function left open when it raised an exception, if you keep that exception in a variable.
 
-**To have a variable split,** close its files first on every route: by `f.close()`, by `with`, or by your own function that always does one of those. Any branch counts as a route, and so does an exception that's caught. If it isn't sure that a close reaches the file, as with an `ExitStack`, the variable stays whole. So does an `f` that has more assignments such as `f = open(name, "w")` than it has calls of `f.close()`, even if its files are closed in another way.
+**To have a variable split,** close its files first on every route: by `f.close()`, by `with`, or by your own function that always does one of those. Any branch counts as a route, and so does an exception that's caught. If it isn't sure that a close reaches the file, as with an `ExitStack`, the variable stays whole. It doesn't matter how many places open the files, and one that nothing is assigned over needn't be closed.
 
 ## What's proved
 Python reports each scope's flow graph, its captured variables, the names that it uses, and where each name is in the text. These hold for any such report, and any list. That the report is true of your script is only tested.

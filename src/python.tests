@@ -341,10 +341,16 @@ test "a prompt, a column's name or another argument doesn't travel with a value"
 }
 
 test "a file that's only closed by being reassigned stays whole" {
-  expect hold_on_x(each("x = open(a, 'w')", "x = p.open(mode='ab')", "x = writer(open(a, m))"))
-    == :open_file
-  expect hold_on_x("f = open(a, 'w'); g = f; x = writer(g)") == :open_file
-  expect hold_on_x("x = open(a, 'w'); x.close(); x = open(a, 'w')") == :open_file
+  opening = each(
+    "x = open(a, 'w')",
+    "x = p.open(mode='ab')",
+    "x = writer(open(a, m))",
+    "f = open(a, 'w'); g = f; x = writer(g)",
+    "x = open(a, 'w'); x.close(); x = open(a, 'w')",
+  )
+  expect is_left_open(opening)
+  expect hold_on_x(opening) is none  // Nothing is assigned over the file.
+  expect hold_on_x("for a in r: {opening}") == :open_file
   expect hold_on_x(each("x = open(a)", "x = open(a, 'w'); x.close()", "with open(a, 'w') as x: 0"))
     is none
 }

@@ -2,9 +2,7 @@
 
 import ast
 import re
-from collections import Counter
 
-from analysis.file_flow import has_opening
 from analysis.flow import parameters
 from analysis.source import FUNCTIONS, names_in, own_nodes
 from stet import Hold
@@ -28,7 +26,7 @@ def find(source, scope, variables, reassigned_while_open, strings):
         Hold.annotated: annotated_names(in_reach) | declared_names(nodes),
         Hold.quoted: quoted_names(source, in_reach, strings),
         Hold.exported: exported_names(nodes) if is_top_level and "__all__" in source.text else (),
-        Hold.open_file: (reassigned_while_open & variables) | unclosed_files(source, nodes),
+        Hold.open_file: reassigned_while_open & variables,
         Hold.looked_up: variables if is_exposed else (),
     }
     return {name: hold for hold, names in found.items() for name in names}
@@ -119,32 +117,3 @@ def quoted_names(source, nodes, strings):
 def exported_names(nodes):
     statements = [node for node in nodes if isinstance(node, (ast.Assign, ast.AugAssign, ast.AnnAssign, ast.Expr))]
     return set().union(*(words_in_strings(node) for node in statements if "__all__" in names_in(node)))
-
-
-def unclosed_files(source, nodes):
-    """Variables that the text opens for writing more often than it closes, and those made from them.
-
-    They stay whole even where no route reassigns them while the file is open.
-    """
-    unclosed = Counter()
-    holders = {}
-    for node in nodes:
-        match node:
-            case ast.Assign(targets=targets, value=value):
-                assigned = {target.id for target in targets if isinstance(target, ast.Name)} or names_in(targets[0])
-            case ast.AnnAssign(target=target, value=value) | ast.NamedExpr(target=target, value=value) if value:
-                assigned = names_in(target)
-            case ast.Call(func=ast.Attribute(value=ast.Name(id=name), attr="close")):
-                unclosed[name] -= 1
-                continue
-            case _:
-                continue
-        if has_opening(source, ast.walk(value)):
-            unclosed.update(assigned)
-        for name in names_in(value):
-            holders.setdefault(name, set()).update(assigned)
-
-    found = [name for name, count in unclosed.items() if count > 0]
-    for name in found:
-        found.extend(holders.pop(name, ()))
-    return set(found)
