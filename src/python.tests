@@ -509,6 +509,16 @@ test "the script's own function closes a file only if it's sure to" {
   expect is_left_open("{helpers}\nx = report(); {each("maybe", "later", "unknown")}(x)")
 }
 
+test "a function's close counts after its return, for a shared variable, and in a function's result" {
+  expect not is_left_open(
+    each(
+      "def h(out):\n with out: return out.write(b)\nx = open(a, 'w'); h(x)",
+      "def h(): f.close()\nf = open(a, 'w'); x = writer(f); h()",
+      "{helpers}\ndef h(): out = report(); finish(out); return out\nx = h()",
+    )
+  )
+}
+
 test "a function that closes its file may have been replaced by one that doesn't" {
   expect is_left_open(
     "try: from m import done\nexcept E:\n def done(g): g.close()\nx = open(a, 'w'); done(x)"
