@@ -38,6 +38,18 @@ def writer(out):
 def use(out): return out.write()
 def keep(box, value): box.append(value)
 def finish(out): out.close()
+def sign(out):
+ with out: return out.write()
+def sign_all(out):
+ try:
+  for k in some():
+   if coin(): return out.write()
+ finally: out.close()
+def saved():
+ out = report()
+ finish(out)
+ return out
+def resaved(): return Thing(saved())
 def forgetful(out):
  if coin(): out.close()
 @contextmanager
@@ -100,6 +112,11 @@ CARELESS = {
         *["(VALUE if coin() else VALUE)", "(VALUE or VALUE)", "(VALUE and VALUE)", "(VAR := VALUE)"],
         *["[OPEN for k in some()]", "[Thing(a) for a in VAR]", "([VALUE] + [VALUE])"],
     ],
+    "STEP": ["p.close()", "p.close()", "finish(p)", "risk()", "return", "p = Thing()", "p = OPEN"],
+    "ENDING": [
+        *["STEP", "if coin(): STEP", "for k in some(): STEP", "with p: STEP", "with suppress(Risk): STEP; STEP"],
+        *["try: STEP; STEP\n finally: STEP", "try: STEP; STEP\n except Risk: STEP"],
+    ],
     "SIMPLE": [
         *["VAR = OPEN", "VAR = VALUE", "VAR = VALUE", "VAR.close()", "VAR.close()"] * 4,
         *["VAR = VAR = VALUE", "VAR, VAR = VALUE, VALUE", "VAR, *VAR = VALUE, VALUE, VALUE", "VAR, VAR = VAR"],
@@ -115,6 +132,8 @@ CARELESS = {
         *["b = [[]]; c = b[0]; c += [OPEN]", "b = c = Thing(); b = VALUE; c.part = OPEN"],
         *["if VAR: VAR.close()", "if not VAR.closed: VAR.close()", "for VAR in VAR: VAR.close()"],
         *["finish(VAR)", "forgetful(VAR)", "c = []; keep(c, VALUE)", "VAR = Log(); VAR.restart()"],
+        *["def h(p):\n ENDING\n ENDING\nVAR = p = OPEN; h(p); p = 0"] * 2,
+        *["def h():\n nonlocal p\n ENDING\n ENDING\nVAR = p = OPEN; h(); p = 0"] * 2,
         *["c = Bin(); c.begin()", "c = Bin(); c.reopen()"],
         *["for k in some(): b = c; c = []; look(); b.append(OPEN); look(); a = c"],
         *["def g(): return c\nVAR = g()", "def g(p=VALUE): return p\nVAR = g()"],
@@ -145,7 +164,7 @@ CAREFUL = {
         *["a.write()", "b = Thing(a)", "b = a", "b = [a]"],
         *["b = a.write(); b = a.name", "b = use(a); b = 1", "risk()"],
     ],
-    "CLOSE": ["a.close()", "c = a; c.close()", "finish(a)"],
+    "CLOSE": ["a.close()", "c = a; c.close()", "finish(a)", "sign(a)", "sign_all(a)"],
     "SIMPLE": [
         "a = OPEN; USE; CLOSE",
         "a = OPEN\nif coin(): USE; CLOSE\nelse: CLOSE",
@@ -154,6 +173,9 @@ CAREFUL = {
         "try: risk(); a = OPEN\nexcept Risk: a = OPEN\nUSE; CLOSE",
         "a = OPEN\nwith a: USE",
         "if coin(): a = OPEN; USE; return",
+        "a = saved(); c = resaved(); USE",
+        "def h(): p.close()\np = OPEN; a = Thing(p); USE; h()",
+        "def h(): sign(p)\ndef j(): h()\np = OPEN; a = p; USE; j()",
         "a, c = OPEN, OPEN; USE; c.close(); CLOSE",
         "c = [OPEN for k in some()]\nfor a in c: a.close()",
         "try:\n with OPEN as a: USE\nexcept Risk: a = 0",
