@@ -519,6 +519,17 @@ test "a function's close counts after its return, for a shared variable, and in 
   )
 }
 
+test "a function only closes the shared variable that it names, as it was at the call" {
+  expect is_left_open(
+    each(
+      "def h():\n global f\n f = g; f.close()\nx = f = open(a, 'w'); h()",
+      "def h():\n yield\n f.close()\nx = f = open(a, 'w'); h()",
+      "def h(): f.close()\ndef g(): f = open(a, 'w'); h(); return f\nf = open(b, 'w'); x = g()",
+      "class A:\n def h(self): f.close()\nx = f = open(a, 'w'); other.h()",
+    )
+  )
+}
+
 test "a function that closes its file may have been replaced by one that doesn't" {
   expect is_left_open(
     "try: from m import done\nexcept E:\n def done(g): g.close()\nx = open(a, 'w'); done(x)"

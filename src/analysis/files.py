@@ -35,10 +35,17 @@ class Argument(NamedTuple):
     is_direct: bool
 
 
+class Outer(NamedTuple):
+    """The file that another scope's variable has as a call begins. Like an Argument, it's a root too."""
+
+    owner: ast.AST
+    holder: tuple
+
+
 @dataclass
 class Summary:
     arguments: set = field(default_factory=set)
-    closed: set = field(default_factory=set)  # The arguments that are closed whenever it returns.
+    closed: set = field(default_factory=set)  # Each Argument and Outer that's closed whenever it returns.
     left: dict = field(default_factory=dict)  # A state, of the files that it puts in its result and parameters.
 
 
@@ -60,6 +67,14 @@ class Search:
             self.pending.add(scope)
             heapq.heappush(self.order, self.ranks[scope])
 
+    def reconsider_callers(self, function):
+        """It closes more than was known, so the files that its callers seemed to leave open may be closed."""
+        self.revisit(self.graph.callers[function])
+        for caller in self.graph.callers[function]:
+            if self.summaries[caller].left:
+                self.summaries[caller].left = {}
+                self.reconsider_callers(caller)
+
     def run(self):
         self.revisit(scope for scope, nodes in self.graph.nodes.items() if has_opening(self.source, nodes))
         while self.order:
@@ -80,9 +95,12 @@ class LinkedFlow(FileFlow):
         self.assigned = assigned_names(nodes)
         self.closures = [node for node in nodes if isinstance(node, FUNCTIONS)]
         self.runs_at_once = isinstance(scope, ast.FunctionDef) and not scope.decorator_list  # Unless it yields.
-        self.closed_at_returns = []
+        self.returns = []  # The steps from which a `return` leaves the innermost block with a cleanup.
+        self.open_at_returns = []
         super().__init__(search.source, scope)
         self.visit(ast.Return(None))
+        self.join(self.returns)
+        self.do(self.note_open)
         self.join(self.catchers.pop())
         self.do(self.leave)
 
@@ -91,12 +109,14 @@ class LinkedFlow(FileFlow):
         for argument in self.summary.arguments:
             grip = grips.grip_at(argument.holder, argument.is_direct, [(argument,)])
             start += [grip, Grip((argument,), grip.aliases)]
-        self.closed_at_returns, known = [], set(self.summary.arguments)
-        self.follow(grips.add({}, start))
-        if self.runs_at_once and self.closed_at_returns:
-            if closed := known.intersection(*self.closed_at_returns) - self.summary.closed:
+        outers = set(self.outer_files()) if self.runs_at_once else set()
+        start += [Grip((outer,), frozenset([outer.holder])) for outer in outers]
+        self.open_at_returns, known = [], self.summary.arguments | outers
+        self.follow(grips.add({outer.holder[0]: set() for outer in outers}, start))
+        if self.runs_at_once and self.open_at_returns:
+            if closed := known.difference(*self.open_at_returns) - self.summary.closed:
                 self.summary.closed |= closed
-                self.search.revisit(self.graph.callers[self.scope])
+                self.search.reconsider_callers(self.scope)
 
     # Results
 
@@ -107,9 +127,26 @@ class LinkedFlow(FileFlow):
                 self.enclose((function.name,), names_in(function) - self.graph.local_names[function])
             self.visit(node.value)
             self.move((RESULT,), node.value)
-        self.do(self.note_closed)
+        self.returns += self.ends
         self.may_raise()  # Like an exception, it leaves by way of each cleanup.
         self.ends = []
+
+    def run_with_cleanup(self, run, clean_up):
+        """Returns get a copy of the cleanup to themselves too, which shows what's closed if nothing is raised."""
+        outer, inner = self.returns, []
+
+        def run_inside():
+            self.returns = inner
+            run()
+            self.returns = outer
+
+        super().run_with_cleanup(run_inside, clean_up)
+        if inner:
+            finished = self.ends
+            self.join(inner)
+            clean_up()
+            self.returns += self.ends
+            self.ends = finished
 
     def visit_Yield(self, node):
         self.runs_at_once = False
@@ -125,8 +162,8 @@ class LinkedFlow(FileFlow):
 
     visit_YieldFrom = visit_Yield
 
-    def note_closed(self, state):
-        self.closed_at_returns.append({argument for argument in self.summary.arguments if not state.get(argument)})
+    def note_open(self, state):
+        self.open_at_returns.append({root for root in state if state[root]})
         return state
 
     def suspend(self, state):
@@ -229,6 +266,8 @@ class LinkedFlow(FileFlow):
                 self.search.revisit([function])
             new += left_by(summary, given, roots)
             closed.append({grip.holder for argument in summary.closed for grip in given[argument]})
+            if isinstance(node, ast.Call) and isinstance(node.func, ast.Name):
+                closed[-1].update(outer.holder for outer in self.outers_closed_by(function))
         if not state and not new:
             return state
 
@@ -250,6 +289,20 @@ class LinkedFlow(FileFlow):
         return len(path) > 1 and path[1] in self.source.assigned_attributes - self.graph.outside_attributes
 
     # Shared variables
+
+    def outer_files(self):
+        """Yields the files in other scopes' variables that a call of this function might close."""
+        for owner, name in self.shared.values():
+            for _, holder, is_direct in self.search.shared[owner, name] if owner is not self.scope else ():
+                if is_direct and grips.is_exact(holder):
+                    yield Outer(owner, holder)
+        for callee in self.graph.callees[self.scope]:
+            yield from (outer for outer in self.outers_closed_by(callee) if outer.owner is not self.scope)
+
+    def outers_closed_by(self, function):
+        """Leaves out a variable whose name means another one here."""
+        outers = [each for each in self.search.summaries[function].closed if isinstance(each, Outer)]
+        return [outer for outer in outers if self.graph.variable(self.scope, outer.holder[0])[0] is outer.owner]
 
     def note_change(self, state):
         super().note_change(state)

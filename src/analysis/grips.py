@@ -109,7 +109,7 @@ def is_plain_part(key):
 
 def copy(state, target, source):
     """The target becomes the same value as the source."""
-    if not state.get(source[0]):
+    if source[0] not in state:
         return state
 
     def aliases_of(grip, found):
