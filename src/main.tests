@@ -420,3 +420,12 @@ test "a function that only sometimes closes a file keeps its variable whole" wit
     """
   with_script(script, () => { expect suggested() == held_for_a_file("f") })
 }
+
+test "a script that keeps vars or dir in a variable isn't split" with scenarios {
+  with_script("v = {each("vars", "dir")}\nx = 1\nprint('x' in v())\nx = 2\nprint(x)", () => {
+    expect suggested() == """
+      ## x has 2 lives in the top level
+      # It stays whole, because the script looks variables up by name, as eval, locals() and globals() do.
+      """
+  })
+}
