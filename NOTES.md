@@ -25,6 +25,8 @@ What keeps its name
 - A life keeps its name if it includes a parameter, an import, a `def`, a `class` or an f-string's `{x=}`, or may read a builtin or a name from `import *`. The variable's other lives can still be renamed.
 - A variable stays whole if it's shared by `global` or `nonlocal`. So does a top-level one whose name a class body uses at all.
 - All of a scope's variables stay whole if it uses `eval`, `exec`, `locals()`, `vars()` or `dir()`. The top level's do if any code uses `eval`, `exec`, `globals()` or `sys.modules`, or imports the script itself as `__main__` or `__name__`. Everything does if any uses `f_locals` or `getargvalues`. These count under any name that they're imported as.
+- Any other use of the builtin `vars`, `dir`, `locals` or `eval` counts as its call, as in `v = vars`, except for a call of `vars` or `dir` with an argument. So does a call, in any scope, of a name that one was assigned straight to.
+- The script's own variable called `vars` or `dir` holds nothing back. Where a read may find either that or the builtin, it only counts if it's called with no argument, or is assigned to a name that is.
 - A variable stays whole if it's named in an annotation or in `__all__`, or if it's annotated with no value. So do `_` and names such as `__x`.
 - A variable stays whole if it's named in one of the script's strings that may reach a call of `query`, `eval`, `evaluate`, `run`, `repeat`, `timeit`, `Timer` or `var`. Strings are followed through variables, collections, attributes and the script's own functions, in any order.
 - A method's first parameter stays whole if the method uses `super`, which reads it.

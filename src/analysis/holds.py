@@ -12,13 +12,13 @@ from stet import Hold
 STRING_RUNNERS = {"eval", "evaluate", "query", "repeat", "run", "timeit", "Timer", "var"}
 
 
-def find(source, scope, variables, reassigned_while_open, strings):
+def find(source, scope, variables, reassigned_while_open, strings, lookups):
     """Maps each name that has to be left as it is in this scope to the reason."""
     nodes = own_nodes(scope)
     is_top_level = scope is source.tree
     in_reach = source.nodes if is_top_level else nodes  # A string anywhere may be evaluated at the top level.
-    is_exposed = any(reads_locals(source, node) for node in nodes) or (
-        is_top_level and any(reads_globals(source, node) for node in source.nodes)
+    is_exposed = any(lookups[node] != {"globals"} for node in nodes if node in lookups) or (
+        is_top_level and any(reads_globals(source, node, lookups) for node in source.nodes)
     )
     found = {
         Hold.special: set(filter(is_special, variables)),
@@ -52,28 +52,7 @@ def read_by_super(scope, nodes):
     return []
 
 
-def may_be_builtin(meanings, names):
-    return any(meaning.removeprefix("builtins.") in names for meaning in meanings)
-
-
-def uses_builtin(source, node, names):
-    """Whether a node calls one of these, or mentions it when it isn't a variable, as `eval` often is."""
-    match node:
-        case ast.Call(func=ast.Name(id="map"), args=[function, *_]) | ast.Call(func=function):
-            return may_be_builtin(source.meanings(function), names)
-        case ast.Name() | ast.Attribute():
-            return may_be_builtin(source.meanings(node) - source.bound_names, names)
-    return False
-
-
-def reads_locals(source, node):
-    match node:
-        case ast.Call(args=[]) if uses_builtin(source, node, {"vars", "dir"}):
-            return True
-    return uses_builtin(source, node, {"eval", "exec", "locals"})
-
-
-def reads_globals(source, node):
+def reads_globals(source, node, lookups):
     match node:
         case ast.Attribute(attr="f_globals" | "__globals__"):
             return True
@@ -84,7 +63,7 @@ def reads_globals(source, node):
         case ast.Call(args=[ast.Name(id="__name__") | ast.Constant(value="__main__"), *_]):
             if source.is_call_of(node, {"__import__", "import_module"}):
                 return True
-    return uses_builtin(source, node, {"eval", "exec", "globals"})
+    return not {"eval", "exec", "globals"}.isdisjoint(lookups.get(node, ()))
 
 
 def words_in_strings(node):

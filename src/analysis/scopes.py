@@ -7,6 +7,7 @@ import functools
 from analysis import clues, files, holds
 from analysis.call_graph import CallGraph
 from analysis.flow import FlowBuilder
+from analysis.lookups import Lookups
 from analysis.source import FUNCTIONS
 from analysis.strings import Strings
 from stet import Flow, Hold, Scope
@@ -26,7 +27,8 @@ def describe_all(source):
     functions.sort(key=lambda node: node.lineno)
 
     found = clues.find(source)
-    local_names = ((node, locals_of(tables[node.name, node.lineno])) for node in functions)
+    local_names = {node: locals_of(tables[node.name, node.lineno]) for node in functions}
+    lookups = Lookups(source, local_names).uses
 
     # Most scripts need neither of these, so each is built when it's first called for.
     graph = functools.cache(lambda: CallGraph(source, local_names))
@@ -35,14 +37,16 @@ def describe_all(source):
     reassigned = files.reassigned_while_open(source, graph)
     titled = [("the top level", source.tree, source.table)]
     titled += [(f"{node.name}()", node, tables[node.name, node.lineno]) for node in functions]
-    scopes = [describe(source, found, title, node, table, reassigned[node], strings) for title, node, table in titled]
+    scopes = [
+        describe(source, found, title, node, table, reassigned[node], strings, lookups) for title, node, table in titled
+    ]
     if holds.reads_frames(source):
         for scope in scopes:
             scope.holds.update((site.name, Hold.looked_up) for site in scope.sites)
     return scopes
 
 
-def describe(source, found_clues, title, node, table, reassigned, strings):
+def describe(source, found_clues, title, node, table, reassigned, strings, lookups):
     if isinstance(node, FUNCTIONS):
         builder = FlowBuilder(source, found_clues, locals_of(table))
         builder.receive(node.args)
@@ -53,7 +57,8 @@ def describe(source, found_clues, title, node, table, reassigned, strings):
         captured = captured_globals(table)
     builder.visit_all(node.body)
 
-    held = holds.find(source, node, builder.variables, reassigned, strings) | dict.fromkeys(captured, Hold.captured)
+    held = holds.find(source, node, builder.variables, reassigned, strings, lookups)
+    held |= dict.fromkeys(captured, Hold.captured)
     flow = Flow(len(builder.sites), builder.steps)
     return Scope(title, flow, builder.sites, held, used_names(table) | held.keys())
 
