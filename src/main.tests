@@ -429,3 +429,31 @@ test "a script that keeps vars or dir in a variable isn't split" with scenarios 
       """
   })
 }
+
+test "a life that may read what was put in builtins keeps its name" with scenarios {
+  script = """
+    import builtins
+    builtins.x = 5
+    print(x)
+    x = 1
+    print(x)
+    x = 2  # width
+    print(x)
+    """
+  with_script(script, () => {
+    expect suggested() == """
+      ## x has 3 lives in the top level
+
+      # Read on line 3.
+      # This life stays x, because it may be Python's builtin of that name.
+
+      # 4 | x = 1
+      # Read on line 5.
+      x@4:1 = x_1
+
+      # 6 | x = 2  # width
+      # Read on line 7.
+      x@6:1 = width  # from a comment
+      """
+  })
+}
