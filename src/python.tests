@@ -196,6 +196,34 @@ test "a life that may be a builtin keeps its name" {
   expect_lives("try: f()\nexcept E as id: 0\nid(a)")
 }
 
+test "any variable may be a builtin until it's assigned, if the script can add builtins" {
+  access = each(
+    "import builtins",
+    "import os, builtins as b",
+    "def g():\n import builtins",
+    "__builtins__.x = 0",
+    "def g(): __builtins__['x'] = 0",
+  )
+
+  // The builtin takes up a number even if nothing reads it, at the start and after each deletion.
+  lives = each(
+    "f(x); x2 = 0; f(x2); x3 = 0",
+    "x2 = 0; f(x2); x3 = 0",
+    "if a: x = 0\nf(x); x2 = 0",
+    "x += 0; x2 = 0",
+    "x2 = 0; x = 0; del x; f(x); x4 = 0",
+    "x2 = 0; del x2; x4 = 0",
+    "try: f()\nexcept E as x: 0\nf(x); x2 = 0",
+    "try: f()\nexcept E as x2: f(x2)\nx4 = 0",
+    "def h(): f(x1); x1 = 0; x2 = 0",
+  )
+  expect_lives("{access}\n{lives}")
+}
+
+test "importing from builtins adds none" {
+  expect_lives("from builtins import {each("range", "range as builtins")}\nf(x1); x1 = 0; x2 = 0")
+}
+
 test "a life that may come from `import *` keeps its name" {
   expect_lives("from math import *\nf(e); e2 = 0; f(e2)")
   expect_lives("e = 0\nfrom math import *\nf(e); e2 = 0")

@@ -89,6 +89,11 @@ RARE_STATEMENTS = [
     "from library import *",
     "from library import V",
 ]
+BEGINNINGS = [
+    *["a = b = new()"] * 2,
+    "import builtins as extra\nextra.a, extra.b = new(), new()",
+    "__builtins__.update(a=new(), b=new())\na = new()",
+]
 COMPOUNDS = [
     "if EXPR:BLOCK",
     "if EXPR:BLOCK\nelif EXPR:BLOCK\nelse:BLOCK",
@@ -147,7 +152,8 @@ class Writer:
     def script(self):
         functions = [self.body(f"def f{number}(a):\n b = max = new()", " ") for number in range(6)]
         method = self.body("class Number(int):\n def f6(a):\n  b = max = new()", "  ", METHOD_STATEMENTS)
-        return "\n".join([*functions, method, "f6 = Number.f6", self.body("a = b = new()", "")]) + "\n"
+        top_level = self.body(self.random.choice(BEGINNINGS), "")
+        return "\n".join([*functions, method, "f6 = Number.f6", top_level]) + "\n"
 
 
 class Risk(Exception):
@@ -201,6 +207,8 @@ def record_of(code, seed):
         attempt(lambda: names[f"f{number}"](new()))
     for action in later:
         attempt(action)
+    for name in "a", "b":
+        vars(builtins).pop(name, None)
     return record
 
 
