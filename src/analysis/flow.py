@@ -5,6 +5,7 @@ never leave out one that can.
 """
 
 import ast
+from collections import defaultdict
 from dataclasses import dataclass, field
 
 from stet import Action, Pin, Place, Site, Step
@@ -26,6 +27,8 @@ class FlowBuilder(ast.NodeVisitor):
         self.clues = clues
         self.variables = variables
         self.builtins = set()  # The variables that fall back on a builtin while they have no value.
+        self.added_builtins = set()  # Those that only do if the script has added a builtin of that name.
+        self.uncovered = defaultdict(ast.Module)  # What stands for such a builtin after each deletion.
         self.set_to_none = set()
         self.sites = []
         self.site_numbers = {}
@@ -85,19 +88,30 @@ class FlowBuilder(ast.NodeVisitor):
 
     def inherit(self, module, builtins):
         self.builtins = self.variables & builtins
-        for name in sorted(self.builtins):
+        self.added_builtins = self.variables - builtins if self.source.may_add_builtins() else set()
+        for name in sorted(self.builtins | self.added_builtins):
             self.assign(module, name, Pin.builtin)
 
     def deletion_pin(self, name):
         """Deleting a variable uncovers the builtin of its name, which a new name wouldn't do."""
         return Pin.builtin if name in self.builtins else None
 
+    def delete(self, node, name):
+        """A read that sees the deletion may find an added builtin, and then both have to keep their name."""
+        self.assign(node, name)
+        if name in self.added_builtins:
+            deleted = self.ends
+            self.assign(self.uncovered[node], name, Pin.builtin)
+            self.join(deleted, self.ends)
+
     def visit_Name(self, node):
         # `del x` needs the value, and then replaces it with nothing.
         if not isinstance(node.ctx, ast.Store):
             self.read(node, node.id, self.deletion_pin(node.id) if isinstance(node.ctx, ast.Del) else None)
-        if not isinstance(node.ctx, ast.Load):
+        if isinstance(node.ctx, ast.Store):
             self.assign(node, node.id)
+        elif isinstance(node.ctx, ast.Del):
+            self.delete(node, node.id)
 
     def visit_Assign(self, node):
         self.assign_value(node.targets, node.value)
@@ -317,7 +331,7 @@ class FlowBuilder(ast.NodeVisitor):
     def handle(self, handler):
         # Python deletes the name after `as` when the handler ends, which counts as assigning it.
         self.assign(handler, handler.name, self.deletion_pin(handler.name))
-        self.run_with_cleanup(lambda: self.visit_all(handler.body), lambda: self.assign(handler, handler.name))
+        self.run_with_cleanup(lambda: self.visit_all(handler.body), lambda: self.delete(handler, handler.name))
 
     def visit_With(self, node):
         depth = len(self.catchers)

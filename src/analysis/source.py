@@ -80,6 +80,15 @@ class Source:
     def assigned_attributes(self):
         return {node.attr for node in self.nodes if isinstance(node, ast.Attribute) and isinstance(node.ctx, ast.Store)}
 
+    def may_add_builtins(self):
+        for node in self.nodes:
+            match node:
+                case ast.Import() if any(alias.name == "builtins" for alias in node.names):
+                    return True
+                case ast.Name(id="__builtins__") | ast.Attribute(attr="__builtins__"):
+                    return True
+        return False
+
     def meanings(self, node):
         """The dotted names that an expression may stand for, going by all of the script's imports."""
         match node:
