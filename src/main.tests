@@ -457,3 +457,27 @@ test "a life that may read what was put in builtins keeps its name" with scenari
       """
   })
 }
+
+test "a named tuple's class keeps its name, so that it can be pickled" with scenarios {
+  script = """
+    import pickle
+    from collections import namedtuple
+    P = namedtuple("P", "x y")
+    print(pickle.loads(pickle.dumps(P(1, 2))))
+    P = 12000  # point load
+    print(P)
+    """
+  with_script(script, () => {
+    expect suggested() == """
+      ## P has 2 lives in the top level
+
+      # 3 | P = namedtuple("P", "x y")
+      # Read on line 4.
+      # This life stays P, because it's a def or a class.
+
+      # 5 | P = 12000  # point load
+      # Read on line 6.
+      P@5:1 = point_load  # from a comment
+      """
+  })
+}
