@@ -63,6 +63,35 @@ test "imports, defs and classes keep their names" {
   expect_lives("def f(): 0\nf()\nclass f: 0\nf3 = f")
 }
 
+test "a named tuple is a class if it's assigned straight to the name that it's made with" {
+  (imports, some(maker)) =
+    each(Import.all).of("collections.namedtuple").cut('\n') else panic("an import has two lines")
+  made = "{maker}({each("'P', a", "typename='P', field_names=a")})"
+  assigned = each(
+    "P = {made}",
+    "Q2 = P = {made}",
+    "P: type = {made}",
+    "f(P := {made})",
+    "Q2, P = 0, {made}",
+    "if a: P = {made}\nelse: P = 0",
+  )
+  start = if assigned.contains("Q") { "Q1 = 0\n" } else { "" }
+  expect_lives("{imports}\n{start}{assigned}\nf(P); P2 = 0")
+  expect_lives("{imports}\ndef g(): P = {made}; P2 = 0")
+}
+
+test "anything else that's made by namedtuple() can be renamed" {
+  made = each(
+    "namedtuple('Point', 'P')",
+    "namedtuple(name, 'P')",
+    "namedtuple('P', a)(0)",
+    "[namedtuple('P', a)]",
+    "other.namedtuple('P', a)",
+    "namedtuple()",
+  )
+  expect_lives("P1 = {made}; P2 = 0")
+}
+
 test "names are found whatever the encoding and line endings" {
   expect_lives("\u{feff}x1 = 'é'; f('é', x1)\r\nx2 = 0\r\u{c}f(x2)")
   expect_lives("\u{b5}1 = 0; f(\u{3bc}1); \u{3bc}2 = 0")
