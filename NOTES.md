@@ -23,6 +23,7 @@ Lives
 
 What keeps its name
 - A life keeps its name if it includes a parameter, an import, a `def`, a `class` or an f-string's `{x=}`, or may read a builtin or a name from `import *`. The variable's other lives can still be renamed.
+- `P = namedtuple("P", ...)` counts as a `class`, however `collections.namedtuple` is imported, if its first argument or `typename` spells the variable's name.
 - In a script that has `import builtins`, under any name, or uses `__builtins__`, any top-level read that may find no value, as before any assignment or after a `del`, may read a builtin. `from builtins import range` changes nothing.
 - A variable stays whole if it's shared by `global` or `nonlocal`. So does a top-level one whose name a class body uses at all.
 - All of a scope's variables stay whole if it uses `eval`, `exec`, `locals()`, `vars()` or `dir()`. The top level's do if any code uses `eval`, `exec`, `globals()` or `sys.modules`, or imports the script itself as `__main__` or `__name__`. Everything does if any uses `f_locals` or `getargvalues`. These count under any name that they're imported as.

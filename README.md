@@ -36,7 +36,7 @@ for index in range(3):
 Without `--out`, either command prints its result, and with it, the file has to be new. The exit code is 1 for a mistake in the script or the list, and 2 for a wrong option or a file that can't be read or written. A script of 25,000 lines takes a few seconds, or up to a minute if thousands of its functions use one open file.
 
 The list says why a variable stays whole or a life keeps its name, and NOTES.md has the rules. Two things are for you to check:
-- **Other code that uses this script's variables,** as by `from beam import x`, isn't seen. Nor is a library that looks them up by name, as doctest or a statsmodels formula does, apart from the calls that NOTES.md lists, such as `query`. A query that's typed in or read from a file isn't seen either.
+- **Other code that uses this script's variables,** as by `from beam import x`, isn't seen. Nor is a library that looks them up by name, as doctest or a statsmodels formula does, apart from the calls that NOTES.md lists, such as `query`. A query that's typed in or read from a file isn't seen either. A class from `P = namedtuple("P", ...)` keeps its name so that it can be pickled, but pickle's other lookups by name aren't seen, as for `P = Enum("P", ...)` or `NamedTuple("P", ...)`.
 - **A value lives longer** once nothing overwrites it. That costs memory, and delays any cleanup that it does when it's freed. A database connection, for one, keeps its lock. The written files below are noticed and left alone, and so is an `x = None` if nothing reads that None.
 
 ## Written files

@@ -64,19 +64,21 @@ test "imports, defs and classes keep their names" {
 }
 
 test "a named tuple is a class if it's assigned straight to the name that it's made with" {
+  way = each(Import.all)
   (imports, some(maker)) =
-    each(Import.all).of("collections.namedtuple").cut('\n') else panic("an import has two lines")
+    way.of("collections.namedtuple").cut('\n') else panic("an import has two lines")
   made = "{maker}({each("'P', a", "typename='P', field_names=a")})"
   assigned = each(
-    "P = {made}",
-    "Q2 = P = {made}",
-    "P: type = {made}",
-    "f(P := {made})",
-    "Q2, P = 0, {made}",
-    "if a: P = {made}\nelse: P = 0",
+    "P = {made}; Q = 0",
+    "Q = P = {made}",
+    "P: type = {made}; Q = 0",
+    "Q = f(P := {made})",
+    "Q, P = 0, {made}",
+    "if a: P = Q = {made}\nelse: P = Q = 0",
   )
-  start = if assigned.contains("Q") { "Q1 = 0\n" } else { "" }
-  expect_lives("{imports}\n{start}{assigned}\nf(P); P2 = 0")
+  first = if way == :star { 2 } else { 1 }  // What an `import *` may assign takes up a number.
+  rest = "f(P, Q{first}); P{first + 1} = Q{first + 1} = 0"
+  expect_lives("{imports}\n{assigned.replace("Q", "Q{first}")}\n{rest}")
   expect_lives("{imports}\ndef g(): P = {made}; P2 = 0")
 }
 

@@ -10,6 +10,8 @@ from dataclasses import dataclass, field
 
 from stet import Action, Pin, Place, Site, Step
 
+NAMEDTUPLE = {"collections.namedtuple", "namedtuple"}
+
 
 @dataclass
 class Jumps:
@@ -29,7 +31,7 @@ class FlowBuilder(ast.NodeVisitor):
         self.builtins = set()  # The variables that fall back on a builtin while they have no value.
         self.added_builtins = set()  # Those that only do if the script has added a builtin of that name.
         self.uncovered = defaultdict(ast.Module)  # What stands for such a builtin after each deletion.
-        self.set_to_none = set()
+        self.values = {}  # The expression that's assigned straight to each target.
         self.sites = []
         self.site_numbers = {}
         self.steps = [Step(Action.passes, [])]
@@ -51,7 +53,7 @@ class FlowBuilder(ast.NodeVisitor):
             place = Place.pinned(pin) if pin else self.source.place(name, mention)
             self.site_numbers[node, name] = len(self.sites)
             clues = self.clues.get(node, [])
-            self.sites.append(Site(name, mention.line, mention.start + 1, place, node in self.set_to_none, clues))
+            self.sites.append(Site(name, mention.line, mention.start + 1, place, is_none(self.values.get(node)), clues))
         return self.site_numbers[node, name]
 
     def read(self, node, name, pin=None):
@@ -109,9 +111,16 @@ class FlowBuilder(ast.NodeVisitor):
         if not isinstance(node.ctx, ast.Store):
             self.read(node, node.id, self.deletion_pin(node.id) if isinstance(node.ctx, ast.Del) else None)
         if isinstance(node.ctx, ast.Store):
-            self.assign(node, node.id)
+            self.assign(node, node.id, Pin.defined if self.makes_class(self.values.get(node), node.id) else None)
         elif isinstance(node.ctx, ast.Del):
             self.delete(node, node.id)
+
+    def makes_class(self, value, name):
+        """Whether it makes a named tuple's class of this name, by which pickle will look it up."""
+        if not isinstance(value, ast.Call) or not self.source.meanings(value.func) & NAMEDTUPLE:
+            return False
+        first = value.args[:1] or [keyword.value for keyword in value.keywords if keyword.arg == "typename"]
+        return any(isinstance(argument, ast.Constant) and argument.value == name for argument in first)
 
     def visit_Assign(self, node):
         self.assign_value(node.targets, node.value)
@@ -121,7 +130,7 @@ class FlowBuilder(ast.NodeVisitor):
 
     def assign_value(self, targets, value):
         for target in targets:
-            self.set_to_none.update(given_none(target, value))
+            self.values.update(given_values(target, value))
         self.visit_all([value, *targets])
 
     def visit_Dict(self, node):
@@ -387,16 +396,18 @@ class FlowBuilder(ast.NodeVisitor):
                 self.assign(node, name)
 
 
-def given_none(target, value):
-    """The parts of a target that a value sets to None."""
+def given_values(target, value):
+    """Pairs the parts of a target with the parts of a value that they're given."""
     match getattr(target, "elts", None), value:
-        case _, ast.Constant(value=None):
-            return [target]
         case list(parts), ast.Tuple(elts=items) | ast.List(elts=items):
-            return [found for part, item in zip(parts, items) for found in given_none(part, item)]
+            return [found for part, item in zip(parts, items) for found in given_values(part, item)]
         case list(parts), ast.BinOp(left=ast.Tuple(elts=[item]) | ast.List(elts=[item]), op=ast.Mult()):
-            return [found for part in parts for found in given_none(part, item)]
-    return []
+            return [found for part in parts for found in given_values(part, item)]
+    return [(target, value)]
+
+
+def is_none(value):
+    return isinstance(value, ast.Constant) and value.value is None
 
 
 def parameters(arguments):
