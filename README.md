@@ -36,7 +36,7 @@ for index in range(3):
 Without `--out`, either command prints its result, and with it, the file has to be new. The exit code is 1 for a mistake in the script or the list, and 2 for a wrong option or a file that can't be read or written. A script of 25,000 lines takes a few seconds, or up to a minute if thousands of its functions use one open file.
 
 The list says why a variable stays whole or a life keeps its name, and NOTES.md has the rules. Two things are for you to check:
-- **Other code that uses this script's variables,** as by `from beam import x`, isn't seen. Nor is a library that looks them up by name, as doctest or a statsmodels formula does, apart from the calls that NOTES.md lists, such as `query`. A query that's typed in or read from a file isn't seen either. A class from `P = namedtuple("P", ...)` keeps its name so that it can be pickled, but pickle's other lookups by name aren't seen, as for `P = Enum("P", ...)` or `NamedTuple("P", ...)`.
+- **Other code that uses this script's variables,** as by `from beam import x`, isn't seen. Nor is a library that looks them up by name, as doctest or a statsmodels formula does, apart from the calls that NOTES.md lists, such as `query`. A query that's typed in or read from a file isn't seen either, nor is a `vars` or a `locals` that one scope passes to another to call. A class from `P = namedtuple("P", ...)` keeps its name so that it can be pickled, but pickle's other lookups by name aren't seen, as for `P = Enum("P", ...)` or `NamedTuple("P", ...)`.
 - **A value lives longer** once nothing overwrites it. That costs memory, and delays any cleanup that it does when it's freed. A database connection, for one, keeps its lock. The written files below are noticed and left alone, and so is an `x = None` if nothing reads that None.
 
 ## Written files
@@ -57,7 +57,7 @@ They're followed through other variables, parameters and their defaults, tuples,
 - A file that's put in a list or an object that a call handed back, as in `pick(a, b).append(f)`. It isn't known that `a` or `b` now holds it.
 - A file that a function left open when it raised an exception, if you keep that exception in a variable.
 
-**To have a variable split,** close its files first on every route: by `f.close()`, by `with`, or by your own function that always does one of those. Any branch counts as a route, and so does an exception that's caught. If it isn't sure that a close reaches the file, as with an `ExitStack`, the variable stays whole. It doesn't matter how many places open the files, and one that nothing is assigned over needn't be closed.
+**To have a variable split,** close its files first on every route: by `f.close()`, by `with`, or by your own function that always does one of those. Any branch counts as a route, and so does an exception that's caught. One is allowed for between an `open` and its `with f:` if both are in a `try`, and between the two files of `with f, g:`, so there write `with open(...) as f`. If it isn't sure that a close reaches the file, as with an `ExitStack`, the variable stays whole. It doesn't matter how many places open the files, and one that nothing is assigned over needn't be closed.
 
 ## What's proved
 Python reports each scope's flow graph, its captured variables, the names that it uses, and where each name is in the text. These hold for any such report, and any list. That the report is true of your script is only tested.
@@ -78,5 +78,5 @@ The places that Python gives have to be inside the file, not overlap, and hold o
 - Noticing written files, and a variable that's set to None. Random functions, and random scripts that work at the top level, have to have the same files open before and after a split. Those that close their files have to be split.
 - That unrelated lives are kept apart, and that none is left out of the list. The lives are compared with a slow model on random flow graphs.
 - That a name which you chose is only refused for a good reason.
-- Noticing the reads that aren't written as a name, as by `eval`, `super()` or a query's string.
+- Noticing the reads that aren't written as a name, as by `eval`, `vars`, `super()`, a query's string or pickle, and those that may find a builtin.
 - Which names are suggested, writing and reading the list, and refusing one whose script has changed.
