@@ -1,14 +1,18 @@
 # Notes
 
+## Open questions
+- Should a clue that only repeats a whole variable's name count? `print("dx =", dx)` has `--all` propose `dx_1`, since those are the rules for a life. Proposing `dx` may suit you better.
+
 ## Rules that must always hold
 1. Assignments that can reach the same read keep one shared name.
-2. Every read sees the same assignments after the split as before, whatever names I put in the list.
-3. A variable that a nested function captures stays whole, and keeps its name.
+2. Every read, in any scope, sees the same assignments as before, whatever names I put in the list.
+3. A variable that a nested function captures is never split.
 4. Nothing except names changes in the text.
-5. Lives that have nothing to do with each other are offered distinct names, and the list works as it's proposed.
+5. Lives that have nothing to do with each other are offered distinct names, and the list works as it's proposed, with or without `--all`, even if I delete some of its names.
 6. My script, and a list that I've edited, are never overwritten.
 7. A split never delays the closing of a written file of a kind that README.md says is noticed.
 8. A variable whose written files are closed first on every route can be split, however many places open them.
+9. A variable that's renamed as a whole gets its one new name at every place that means it, and nowhere else.
 
 ## Other rules
 Lives
@@ -19,7 +23,7 @@ Lives
 - An exception may come anywhere in a `try`. A `with` may swallow one, unless it's a plain `with open(...)`.
 - `del x`, and the end of an `except ... as x`, count as assignments.
 - A read that no assignment reaches goes with the assignment before it, or else the first.
-- Only variables with several lives are listed.
+- Without `--all`, only variables with several lives are listed.
 
 What keeps its name
 - A life keeps its name if it includes a parameter, an import, a `def`, a `class` or an f-string's `{x=}`, or may read a builtin or a name from `import *`. The variable's other lives can still be renamed.
@@ -33,6 +37,16 @@ What keeps its name
 - A variable stays whole if it's named in one of the script's strings that may reach a call of `query`, `eval`, `evaluate`, `run`, `repeat`, `timeit`, `Timer` or `var`. Strings are followed through variables, collections, attributes and the script's own functions, in any order.
 - A method's first parameter stays whole if the method uses `super`, which reads it.
 - A variable stays whole if it's set to a None that's never read, other than by `del`, unless that's its first assignment and isn't in a loop. A None that's later read is a starting value, and is split off.
+
+Whole variables
+- `--all` adds an entry for each variable that's offered no life, in the order of their first assignments in the text, unless it includes a parameter, an import, a `def` or a `class`. One that's only assigned through `global` is the top level's, and a name that nothing assigns has no entry.
+- Being captured or shared, holding an open file and being set to None only prevent a split. Every other reason above keeps the whole variable's name too.
+- So does such a reason in a nested function that mentions the variable, or encloses a mention. A function that calls `locals()` keeps even the names of the top-level variables that it uses.
+- A top-level variable keeps its name if any class body assigns that name, even by a `def`, an import or through `global`.
+- A nested read may find a builtin, or a name from `import *`, if a read could anywhere from the definition of the outermost function or class around it onward. If there may be a builtin of its name, a nested `del` keeps the name too.
+- A name is only proposed for a variable of one or two characters that has a clue and one life. Lives are counted in its own scope, so an assignment through `global` or `nonlocal` adds none.
+- Lives get their names first. Then whole variables do, best evidence first, and in the list's order if that's equal.
+- A new name is refused as a life's is. It's also refused if it's used, or given to another variable or life, in nested code that mentions the variable or encloses a mention.
 
 Written files
 - The routes are those above, and `del f` counts as assigning `f`. But no exception is taken to come between an `open` and a `try` with a `finally` just after it, and a test such as `if f:` or `if not f.closed:` doesn't skip an open file's close.
