@@ -43,7 +43,7 @@ fn refusal(file: cli.File, line: Size?, problem: Str) -> Refused {
 }
 
 fn analyze(file: cli.File, source: [u8]) -> Script {
-  Python.analyze(source) catch e {
+  Python.analyze(source, false) catch e {
     fail refusal(file, e.line, "Python 3 can't compile this: {e.message}")
   }
 }
@@ -57,7 +57,7 @@ fn apply(script: cli.File, list: cli.File) -> List<u8> {
   // The result is a safe split of the bytes that were read, going by what Python said of those
   // bytes.
   claim if succeeds {
-    any Python.analyze(source) returned analyzed {
+    any Python.analyze(source, _) returned analyzed {
       any io.read(path, _) returned contents { path == script.path() and contents == source }
         and any python.spell_all(_, encoding) returned spellings {
           encoding == analyzed.encoding

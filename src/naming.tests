@@ -2,7 +2,7 @@ import ./reuse
 
 // The names that are proposed for a script's lives, in the order of its list.
 fn proposed(source: Str) -> Text {
-  script = Python.analyze(source)
+  script = Python.analyze(source, false)
   var names = List<Text>()
   for scope in script.scopes {
     variables = reuse.variables(scope)

@@ -19,10 +19,10 @@ gc.disable()
 one_at_a_time = threading.Lock()
 
 
-def analyze(source: bytes) -> Script:
+def analyze(source: bytes, with_wholes: bool) -> Script:
     with one_at_a_time:
         parsed = parse(source)
-        return Script(parsed.encoding, parsed.lines, scopes.describe_all(parsed))
+        return Script(parsed.encoding, parsed.lines, scopes.describe_all(parsed, with_wholes))
 
 
 def spell(name: str, encoding: str) -> bytes:

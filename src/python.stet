@@ -32,6 +32,11 @@ pub table ClueKind | weight: Int | source: Str {
 
 pub data Clue { kind: ClueKind, text: Text }
 
+// What's known of a site that its scope's flow leaves out, since it's in nested code or an
+// annotation, or in a `global` or `nonlocal` statement. `scopes` are the ones that enclose the site
+// inside its variable's own.
+pub data Nesting { scopes: List<Size>, is_read: Bool, is_assigned: Bool }
+
 // Lines and columns count from 1. A builtin is assigned at line 0.
 pub data Site {
   name: Text,
@@ -40,6 +45,7 @@ pub data Site {
   place: Place,
   is_set_to_none: Bool,
   clues: List<Clue>,
+  nesting: Nesting?,
 }
 
 pub fn Site.pin(self) -> Pin? {
@@ -59,13 +65,18 @@ pub table Hold | reason: Str {
   released     | "it's set to None, which may be meant to free or close its value"
 }
 
-// The top level of a script, or one function. Its sites mention only its own variables.
+// The top level of a script, or one function. Its sites mention only its own variables. A lambda,
+// a generator expression or a class that encloses a site is a scope too, with only names in use.
 pub data Scope {
   title: Text,
   flow: Flow,
   sites: List<Site>,
   holds: Map<Text, Hold>,
   used_names: Set<Text>,  // These mean something here already, so a new name would hide them.
+
+  // The variables that include no parameter, import, def or class, if they were asked for. Every
+  // place that means one of them is among the sites.
+  wholes: Set<Text>,
 } where sites.size == flow.site_count and sites.all(site => used_names.has(site.name))
 
 pub fn Scope.names(self) -> List<Text> { @sites.map(site => copy site.name) }
@@ -89,7 +100,7 @@ pub table BadName | reason: Str {
 }
 
 pub port Python {
-  analyze(source: [u8]) readonly -> Script fails NotPython
+  analyze(source: [u8], with_wholes: Bool) readonly -> Script fails NotPython
   spell(name: Str, encoding: Str) readonly -> Spelling fails BadName
 }
 

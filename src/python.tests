@@ -4,7 +4,7 @@ import ./splice { Edit }
 // The script with a number after each name that has several lives, unless it has to be kept.
 fn numbered_bytes(source: [u8]) -> List<u8> {
   var edits = List<Edit>()
-  for scope in Python.analyze(source).scopes {
+  for scope in Python.analyze(source, false).scopes {
     names = scope.names()
     for name, group in lives.find(scope.flow, names).group_by(life => copy names[life[0]]) {
       if scope.holds.has(name) { continue }
@@ -104,12 +104,12 @@ test "names are found whatever the encoding and line endings" {
 test "a name needn't be a letter" { expect_lives("℘1 = 0\ntry: f()\nexcept E as ℘2: 0") }
 
 test "a script that Python would refuse is refused" {
-  expect Python.analyze("x = 0\nprint x") fails NotPython { line: some(2), .. }
-  expect Python.analyze("break") fails NotPython { line: some(1), .. }
-  expect Python.analyze(concat(["\n\n# ", [0xb0]])) fails NotPython { line: some(3), .. }
-  expect Python.analyze("# coding: nonsense") fails NotPython { .. }
-  expect Python.analyze("# coding: hex") fails NotPython { .. }
-  expect Python.analyze([0]) fails NotPython { .. }
+  expect Python.analyze("x = 0\nprint x", false) fails NotPython { line: some(2), .. }
+  expect Python.analyze("break", false) fails NotPython { line: some(1), .. }
+  expect Python.analyze(concat(["\n\n# ", [0xb0]]), false) fails NotPython { line: some(3), .. }
+  expect Python.analyze("# coding: nonsense", false) fails NotPython { .. }
+  expect Python.analyze("# coding: hex", false) fails NotPython { .. }
+  expect Python.analyze([0], false) fails NotPython { .. }
 }
 
 test "a handler sees every value that the block had" {
@@ -261,14 +261,17 @@ test "a life that may come from `import *` keeps its name" {
 }
 
 test "the names in use are those that a new name would hide" {
-  scopes = Python.analyze("a = 0\ndef f(b):\n c = [d for d in a]\n def g(e): return c + h").scopes
+  scopes =
+    Python.analyze("a = 0\ndef f(b):\n c = [d for d in a]\n def g(e): return c + h", false).scopes
   expect scopes[0].used_names == Set.of(["a", "f", "h"])
   expect scopes[1].used_names.has_all(Set.of(["a", "b", "c", "d", "g", "h"]))
   expect not scopes[1].used_names.has("e")
 }
 
 // Why x stays whole at the top level, if it does, when the script goes on like this.
-fn hold_on_x(rest: Str) -> Hold? { Python.analyze("x = 0\n{rest}").scopes[0].holds.get("x") }
+fn hold_on_x(rest: Str) -> Hold? {
+  Python.analyze("x = 0\n{rest}", false).scopes[0].holds.get("x")
+}
 
 test "variables that are looked up by name stay whole" {
   expect hold_on_x(each("'%(x)s' % locals()", "vars()", "eval(a)", "run = exec", "import __main__"))
@@ -351,7 +354,7 @@ fn Namesake.of(self, name: Str, use: Str) -> Text {
 test "a script's own variable called vars or dir holds nothing back" {
   own = each(Namesake.all).of(each("vars", "dir"), each("f(NAME)", "NAME()"))
   script = "{each("", "from builtins import *\n")}x = 0\n{own}"
-  expect Python.analyze(script).scopes.all(scope => not scope.holds.has("x"))
+  expect Python.analyze(script, false).scopes.all(scope => not scope.holds.has("x"))
 }
 
 test "a builtin is still noticed where the script's variable of that name isn't in the way" {
@@ -395,7 +398,7 @@ test "a variable stays whole wherever an annotation names it" {
   around = each("", "def f():\n ", "class A:\n def f():\n  ", "def f():\n def h():\n  ")
   script =
     "from __future__ import annotations\nx = 0\n{around}{annotated.replace("T", each("x", "'x'"))}"
-  expect Python.analyze(script).scopes[0].holds.has("x")
+  expect Python.analyze(script, false).scopes[0].holds.has("x")
 }
 
 test "a string that's passed by way of a variable names variables too" {
@@ -785,6 +788,97 @@ test "a script may nest as deeply as Python allows, and no deeper" {
   expect_lives("x1 = 0; f(x1{" + x1".repeat(2900)}); x2 = 0")
   expect_lives("x1 = 0\nif a: 0\n{"elif x1: 0\n".repeat(900)}x2 = 0")
   expect not is_left_open("f = open(a, 'w'); x = f{" + f".repeat(2900)}")
-  expect Python.analyze("x{"+x".repeat(200_000)}") fails NotPython { .. }
-  expect Python.analyze("{"-".repeat(100_000)}x") fails NotPython { .. }
+  expect Python.analyze("x{"+x".repeat(200_000)}", false) fails NotPython { .. }
+  expect Python.analyze("{"-".repeat(100_000)}x", false) fails NotPython { .. }
+}
+
+// Takes a script with X for each place that means the x of the last scope that has a whole one, and
+// expects just those places to be found when they're all spelled x.
+fn expect_whole(expected: Str) {
+  source = expected.replace("X", "x")
+  scope = Python.analyze(source, true).scopes.last_where(scope => scope.wholes.has("x"))
+    else panic("no scope has a whole x")
+
+  var edits = List<Edit>()
+  for site in scope.sites {
+    if site.name == "x" and site.place is :movable(span) {
+      edits.push(Edit { start: span.start, end: span.end, spelling: copy "X".bytes })
+    }
+  }
+
+  expect splice.apply(source, edits.sorted_by(change => change.start)).utf8_lossy() == expected
+}
+
+// The same, for code that follows an assignment at the top level, and then one in a function.
+fn expect_nested(code: Str) {
+  expect_whole("X = 0\n{code.replace("SHARED", "global")}")
+  expect_whole(
+    "x = 0\ndef f():\n X = 0\n {code.replace("SHARED", "nonlocal").replace("\n", "\n ")}"
+  )
+}
+
+test "a whole variable is found in nested code" {
+  expect_nested(
+    each(
+      "@d(X)\nasync def g(p=X): return X, lambda: [X for k in X if X]",
+      "(X for k in X for j in X if (X := j))",
+      "class A(X, k=X):\n z = X\n def m(self): f'x \{X!r:>\{X}}'",
+      "def g():\n SHARED X, \\\n  X; X += 0; del X",
+      "def g():\n try: 0\n finally:\n  SHARED X\n  h = lambda: X",
+      "def g():\n SHARED X\n try: 'é'; [X := k for k in r]\n except E as X: lambda: X",
+      "def g():\n SHARED X\n match a:\n  case [X] | \{**X}: 0",
+      "class A:\n SHARED X\n X = 0",
+      "def g():\n def h(p: X) -> X: k: X",
+    )
+  )
+}
+
+test "what's only spelled like a whole variable is left out" {
+  expect_nested(
+    each(
+      "def g(x=X): return x, lambda: x",
+      "def g(): import x; x",
+      "def g(): x: int; x",
+      "lambda *x: x; lambda: (x := 0, x); lambda: ([x := k for k in r], x)",
+      "lambda: [lambda: x for x in X]; (x for k in X for x in k); \{x: x for x in X}",
+      "def g(): h(a.x, 'x', x=X)  # x",
+      "class A:\n x = x\n y = [X for k in x]\n def m(self): X",
+    )
+  )
+}
+
+test "`global` passes over a function's variable, except from a class to its methods" {
+  expect_whole("X = 0\ndef f(x):\n def g():\n  global X\n  return lambda: X")
+  expect_whole("def f():\n X = 0\n class A:\n  global x\n  y = x\n  def m(self): X")
+  expect_whole("X = 0\ndef f(x):\n class A: x: int; y = X")
+  expect_whole("global X\nX = 0")
+  expect_whole("def f():\n global µ·x, X\n X = 0\ndef g(): X")
+}
+
+test "a variable that includes a parameter, an import, a def or a class is no whole" {
+  use = each(
+    "import x.y",
+    "from m import y as x",
+    "def x(): 0",
+    "class x: 0",
+    "x = namedtuple('x')",
+  )
+  script = each(
+    "x = 0\n{use}",
+    "x = 0\ndef f():\n global x\n {use}",
+    "def f(x): x = 0",
+    "f(x); lambda: (x := 0); [x for x in r]\nclass A: x = 0",
+  )
+  expect Python.analyze(script, true).scopes.all(scope => not scope.wholes.has("x"))
+}
+
+test "a nested site has the scopes around it, and the names that they use" {
+  source = "x = 0\ndef f(a):\n class A: b = lambda c: [(x for d in r) for e in r]\n lambda z: z"
+  scopes = Python.analyze(source, true).scopes
+  nesting = scopes[0].sites.last()?.nesting else panic("the last site is nested")
+  expect nesting.is_read and not nesting.is_assigned
+  expect nesting.scopes.map(at => copy scopes[at].title)
+    == ["the generator expression on line 3", "the lambda on line 3", "class A", "f()"]
+  expect nesting.scopes[..3].map(at => scopes[at].used_names.keys().sorted().join(" "))
+    == ["d x", "c e r", "b"]
 }

@@ -53,7 +53,8 @@ class FlowBuilder(ast.NodeVisitor):
             place = Place.pinned(pin) if pin else self.source.place(name, mention)
             self.site_numbers[node, name] = len(self.sites)
             clues = self.clues.get(node, [])
-            self.sites.append(Site(name, mention.line, mention.start + 1, place, is_none(self.values.get(node)), clues))
+            is_set_to_none = is_none(self.values.get(node))
+            self.sites.append(Site(name, mention.line, mention.start + 1, place, is_set_to_none, clues, None))
         return self.site_numbers[node, name]
 
     def read(self, node, name, pin=None):

@@ -4,7 +4,7 @@ import ast
 import builtins
 import functools
 
-from analysis import clues, files, holds
+from analysis import clues, files, holds, wholes
 from analysis.call_graph import CallGraph
 from analysis.flow import FlowBuilder
 from analysis.lookups import Lookups
@@ -16,7 +16,7 @@ from stet import Flow, Hold, Scope
 BUILTINS = set(dir(builtins)) | {"copyright", "credits", "exit", "help", "license", "quit"}
 
 
-def describe_all(source):
+def describe_all(source, with_wholes):
     """The top level, and then each function. A class's variables are attributes, so it has no scope."""
     tables = {
         (table.get_name(), table.get_lineno()): table
@@ -43,6 +43,8 @@ def describe_all(source):
     if holds.reads_frames(source):
         for scope in scopes:
             scope.holds.update((site.name, Hold.looked_up) for site in scope.sites)
+    if with_wholes:
+        return wholes.add_to({node: scope for (_, node, _), scope in zip(titled, scopes)}, source, found)
     return scopes
 
 
@@ -60,7 +62,7 @@ def describe(source, found_clues, title, node, table, reassigned, strings, looku
     held = holds.find(source, node, builder.variables, reassigned, strings, lookups)
     held |= dict.fromkeys(captured, Hold.captured)
     flow = Flow(len(builder.sites), builder.steps)
-    return Scope(title, flow, builder.sites, held, used_names(table) | held.keys())
+    return Scope(title, flow, builder.sites, held, used_names(table) | held.keys(), set())
 
 
 def locals_of(table):
