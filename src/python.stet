@@ -52,7 +52,8 @@ pub fn Site.pin(self) -> Pin? {
   if @place is :pinned(pin) { pin } else { none }
 }
 
-// Why a variable has to stay whole, under the name that it has.
+// Why a variable can't be split. All but `captured`, `open_file` and `released` also keep it from
+// being renamed as a whole.
 pub table Hold | reason: Str {
   captured     | "a nested function or class uses it"
   looked_up    | "the script looks variables up by name, as eval, locals() and globals() do"
@@ -63,6 +64,7 @@ pub table Hold | reason: Str {
   special      | "names like it have a special meaning"
   open_file    | "it may hold a file that's only closed by being reassigned"
   released     | "it's set to None, which may be meant to free or close its value"
+  in_a_class   | "a class body assigns that name"
 }
 
 // The top level of a script, or one function. Its sites mention only its own variables. A lambda,
@@ -77,6 +79,7 @@ pub data Scope {
   // The variables that include no parameter, import, def or class, if they were asked for. Every
   // place that means one of them is among the sites.
   wholes: Set<Text>,
+  whole_holds: Map<Text, Hold>,  // Why some of those keep their names even so.
 } where sites.size == flow.site_count and sites.all(site => used_names.has(site.name))
 
 pub fn Scope.names(self) -> List<Text> { @sites.map(site => copy site.name) }

@@ -44,7 +44,8 @@ def describe_all(source, with_wholes):
         for scope in scopes:
             scope.holds.update((site.name, Hold.looked_up) for site in scope.sites)
     if with_wholes:
-        return wholes.add_to({node: scope for (_, node, _), scope in zip(titled, scopes)}, source, found)
+        by_node = {node: scope for (_, node, _), scope in zip(titled, scopes)}
+        return wholes.add_to(by_node, source, found, strings, lookups, BUILTINS)
     return scopes
 
 
@@ -62,7 +63,7 @@ def describe(source, found_clues, title, node, table, reassigned, strings, looku
     held = holds.find(source, node, builder.variables, reassigned, strings, lookups)
     held |= dict.fromkeys(captured, Hold.captured)
     flow = Flow(len(builder.sites), builder.steps)
-    return Scope(title, flow, builder.sites, held, used_names(table) | held.keys(), set())
+    return Scope(title, flow, builder.sites, held, used_names(table) | held.keys(), set(), {})
 
 
 def locals_of(table):
