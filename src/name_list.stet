@@ -5,6 +5,7 @@ import printf
 import sha256
 import unicode
 import ./naming
+import ./offers
 import ./python { Scope, Script }
 import ./reuse { Life }
 
@@ -21,11 +22,11 @@ const excerpt_bytes = 90
 fn fingerprint(source: [u8]) -> Text { codec.hex(sha256.sha256(source)) }
 
 pub fn write(source: [u8], script: Script) -> Text {
+  offered = offers.find(script)
+  proposals = naming.propose(script, offered.candidates)
   var body = ""
-  for scope in script.scopes {
-    variables = reuse.variables(scope)
-    proposals = naming.propose(scope, reuse.candidates(scope, variables), script.encoding)
-    for variable in variables {
+  for at, scope in script.scopes {
+    for variable in offered.variables[at] {
       body.add("\n## {variable.name} has {variable.lives.size} lives in {scope.title}\n")
       if variable.hold is some(hold) {
         body.add("# It stays whole, because {hold.reason}.\n")

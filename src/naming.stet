@@ -1,73 +1,92 @@
-// Proposes a distinct name for each life in a scope.
+// Proposes a distinct name for each candidate.
+import ./offers { Candidate }
 import ./phrases
-import ./python { Clue, ClueKind, Python, Scope }
-import ./reuse { Candidate }
+import ./python { Clue, ClueKind, Python, Scope, Script }
 
-// `basis` is the kind of clue that the name came from, if there was one.
-pub data Proposal { name: Text, basis: ClueKind? }
+// `basis` is the kind of clue that the name came from, if there was one. `reach` is its
+// candidate's.
+pub data Proposal { name: Text, basis: ClueKind?, reach: List<Size> }
 
-// Whether each candidate, and nothing else, is offered a name that's its own and is new to the
-// scope.
+// Whether each candidate, and nothing else, is offered a name that's its own and is new in all the
+// scopes that it reaches.
 pub spec fn are_distinct_and_new(
-  scope: Scope,
+  script: Script,
   candidates: [Candidate],
   proposals: Map<Text, Proposal>,
 ) -> Bool {
   every candidate in candidates { proposals.has(candidate.id) }
-    and every id, _ in proposals {
-      any candidate in candidates { candidate.id == id }
-    }
-    and every _, proposal in proposals { not scope.used_names.has(proposal.name) }
     and every id, proposal in proposals {
-      every other_id, other in proposals { other_id == id or other.name != proposal.name }
+      any candidate in candidates { candidate.id == id and candidate.reach == proposal.reach }
     }
+    and every _, proposal in proposals { proposal.is_new(script) }
+    and are_distinct(proposals)
+}
+
+spec fn Proposal.is_new(self, script: Script) -> Bool {
+  every at in @reach {
+    at < script.scopes.size and not script.scopes[at].used_names.has(@name)
+  }
+}
+
+spec fn are_distinct(proposals: Map<Text, Proposal>) -> Bool {
+  every id, proposal in proposals {
+    every other_id, other in proposals {
+      other_id == id
+        or other.name != proposal.name
+        or every at in proposal.reach { not other.reach.has(at) }
+    }
+  }
 }
 
 spec fn was_spelled(name: Str, encoding: Str) -> Bool {
   any Python.spell(asked, used) returned _ { asked == name and used == encoding }
 }
 
-// Returns the proposals by their lives' ids.
-pub fn propose(scope: Scope, candidates: [Candidate], encoding: Str) -> Map<Text, Proposal> {
-  claim are_distinct_and_new(scope, candidates, result)
-  claim every _, proposal in result { was_spelled(proposal.name, encoding) }
+// Returns the proposals by their candidates' ids.
+pub fn propose(script: Script, candidates: [Candidate]) -> Map<Text, Proposal> {
+  proved require every candidate in candidates { candidate.is_of(script) }
+  claim are_distinct_and_new(script, candidates, result)
+  claim every _, proposal in result { was_spelled(proposal.name, script.encoding) }
 
   var requests = candidates.map(candidate => Request {
     id: candidate.id,
     old_name: candidate.old_name,
-    ideas: ideas(scope, candidate.sites),
+    reach: candidate.reach,
+    ideas: ideas(script.scopes[candidate.scope], candidate.sites),
   })
 
   // When lives want the same name, it goes to the one with the best evidence.
   requests.sort_by(request => -(request.ideas.first()?.weight() else 0))
 
-  var namer = Namer { taken: scope.used_names, encoding }, proposals = Map<Text, Proposal>()
+  var namer = Namer.new(script), proposals = Map<Text, Proposal>()
   for at, request in requests {
-    invariant namer.encoding == encoding
-    invariant every name in scope.used_names { namer.taken.has(name) }
+    invariant namer.encoding == script.encoding
+    invariant every number, scope in script.scopes {
+      every name in scope.used_names { namer.has_taken(number, name) }
+    }
+
     invariant every done in 0..at { proposals.has(requests[done].id) }
-    invariant every id, _ in proposals {
-      any candidate in candidates { candidate.id == id }
+    invariant every id, proposal in proposals {
+      any candidate in candidates { candidate.id == id and candidate.reach == proposal.reach }
     }
 
     invariant every _, proposal in proposals {
-      namer.taken.has(proposal.name) and not scope.used_names.has(proposal.name)
+      proposal.is_new(script)
+        and every number in proposal.reach { namer.has_taken(number, proposal.name) }
     }
 
-    invariant every _, proposal in proposals { was_spelled(proposal.name, encoding) }
-    invariant every id, proposal in proposals {
-      every other_id, other in proposals { other_id == id or other.name != proposal.name }
-    }
+    invariant every _, proposal in proposals { was_spelled(proposal.name, script.encoding) }
+    invariant are_distinct(proposals)
 
     proposal = namer.choose(request)
-    namer.taken.add(proposal.name)
+    namer.reserve(proposal)
     proposals[request.id] = proposal
   }
 
   proposals
 }
 
-data Request { id: Text, old_name: Text, ideas: List<Idea> }
+data Request { id: Text, old_name: Text, reach: List<Size>, ideas: List<Idea> }
 
 // A name, and each kind of clue that suggests it.
 data Idea { name: Text, kinds: List<ClueKind> }
@@ -97,7 +116,36 @@ fn name_from(clue: Clue) -> Text? {
   }
 }
 
-type Namer { taken: Set<Text>, encoding: Text, last_numbers: Map<Text, Int> = Map() }
+// `taken` and `last_numbers` have an item for each scope.
+type Namer { taken: List<Set<Text>>, encoding: Text, last_numbers: List<Map<Text, Int>> }
+
+fn Namer.new(script: Script) -> Namer {
+  Namer {
+    taken: script.scopes.map(scope => copy scope.used_names),
+    encoding: script.encoding,
+    last_numbers: List.filled(script.scopes.size, Map<Text, Int>()),
+  }
+}
+
+spec fn Namer.has_taken(self, scope: Size, name: Str) -> Bool {
+  scope < @taken.size and @taken[scope].has(name)
+}
+
+spec fn Namer.is_free(self, reach: [Size], name: Str) -> Bool {
+  every at in reach { not @has_taken(at, name) }
+}
+
+fn Namer.is_taken(self, reach: [Size], name: Str) -> Bool { reach.any(at => @taken[at].has(name)) }
+
+fn Namer.reserve(edit self, proposal: Proposal) {
+  claim @encoding == old @encoding
+  claim every at in proposal.reach { @has_taken(at, proposal.name) }
+  claim every at, names in old @taken {
+    every name in names { @has_taken(at, name) }
+  }
+
+  for at in proposal.reach { @taken[at].add(proposal.name) }
+}
 
 fn Namer.can_spell(self, name: Str) -> Bool {
   _ = Python.spell(name, @encoding) catch _ { return false }
@@ -106,33 +154,40 @@ fn Namer.can_spell(self, name: Str) -> Bool {
 
 // Picks the best idea that's free. Failing that, it adds a number to an idea or to the old name.
 fn Namer.choose(edit self, request: Request) -> Proposal {
-  claim not @taken.has(result.name) and was_spelled(result.name, @encoding)
+  claim @is_free(request.reach, result.name) and was_spelled(result.name, @encoding)
+  claim result.reach == request.reach
   claim identical(@taken, old @taken) and @encoding == old @encoding
 
+  reach = request.reach
   for idea in request.ideas {
-    if @taken.has(idea.name) or not @can_spell(idea.name) { continue }
-    _ = @last_numbers.get_or_insert(idea.name, 1)
-    return Proposal { name: idea.name, basis: idea.basis() }
+    if @is_taken(reach, idea.name) or not @can_spell(idea.name) { continue }
+    for at in reach { _ = @last_numbers[at].get_or_insert(idea.name, 1) }
+    return Proposal { name: idea.name, basis: idea.basis(), reach }
   }
 
   for idea in request.ideas {
-    if @numbered(idea.name) is some(name) { return Proposal { name, basis: idea.basis() } }
+    if @numbered(reach, idea.name) is some(name) {
+      return Proposal { name, basis: idea.basis(), reach }
+    }
   }
 
-  name = @numbered(request.old_name) else @numbered("value") else panic("value_1 is a good name")
-  Proposal { name, basis: none }
+  name = @numbered(reach, request.old_name)
+    else @numbered(reach, "value")
+    else panic("value_1 is a good name")
+
+  Proposal { name, basis: none, reach }
 }
 
 // Finds the next free name of the form stem_1, unless such names can't be used.
-fn Namer.numbered(edit self, stem: Str) -> Text? {
-  claim if result is some(name) { not @taken.has(name) and was_spelled(name, @encoding) }
+fn Namer.numbered(edit self, reach: [Size], stem: Str) -> Text? {
+  claim if result is some(name) { @is_free(reach, name) and was_spelled(name, @encoding) }
   claim identical(@taken, old @taken) and @encoding == old @encoding
 
-  var number = (@last_numbers.get(stem) else 0) + 1
-  while @taken.has("{stem}_{number}") { number += 1 }
+  var number = (reach.filter_map(at => @last_numbers[at].get(stem)).max() else 0) + 1
+  while @is_taken(reach, "{stem}_{number}") { number += 1 }
 
   name = "{stem}_{number}"
   if not @can_spell(name) { return none }
-  @last_numbers[stem] = number
+  for at in reach { @last_numbers[at][stem] = number }
   name
 }

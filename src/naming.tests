@@ -1,18 +1,9 @@
-import ./reuse
-
 // The names that are proposed for a script's lives, in the order of its list.
 fn proposed(source: Str) -> Text {
   script = Python.analyze(source, false)
-  var names = List<Text>()
-  for scope in script.scopes {
-    variables = reuse.variables(scope)
-    proposals = propose(scope, reuse.candidates(scope, variables), script.encoding)
-    for variable in variables {
-      names.append(variable.lives.filter_map(life => proposals.get(life.id(scope))?.name))
-    }
-  }
-
-  names.join(" ")
+  candidates = offers.find(script).candidates
+  proposals = propose(script, candidates)
+  candidates.filter_map(candidate => proposals.get(candidate.id)?.name).join(" ")
 }
 
 test "a name comes from the comment beside an assignment, or else above it" {

@@ -52,6 +52,10 @@ pub fn Site.pin(self) -> Pin? {
   if @place is :pinned(pin) { pin } else { none }
 }
 
+pub fn Site.nested_scopes(self) -> [Size] {
+  if @nesting is some(nesting) { nesting.scopes } else { [] }
+}
+
 // Why a variable can't be split. All but `captured`, `open_file` and `released` also keep it from
 // being renamed as a whole.
 pub table Hold | reason: Str {
@@ -88,6 +92,9 @@ pub fn Scope.names(self) -> List<Text> { @sites.map(site => copy site.name) }
 pub spec fn Scope.old_names(self) -> [Text] { @sites.map(site => site.name) }
 
 pub data Script { encoding: Text, lines: List<Text>, scopes: List<Scope> }
+  where scopes.all(
+    scope => scope.sites.all(site => site.nested_scopes().all(at => at < scopes.size))
+  )
 
 // The script is one that Python refuses to compile.
 pub data NotPython { line: Size?, message: Text }

@@ -77,31 +77,6 @@ fn Life.is_unused_none(self, scope: Scope) -> Bool {
 // Whether the site stands for a value that the script doesn't assign by name.
 fn is_implied(site: Site) -> Bool { site.pin() is some(:builtin | :starred) }
 
-// A life that may be renamed.
-pub data Candidate { id: Text, old_name: Text, sites: List<Size> }
-
-// Whether no link leaves its sites, and nothing keeps any of them from being renamed.
-pub spec fn Candidate.is_free(self, scope: Scope) -> Bool {
-  is_whole(scope.flow, scope.old_names(), @old_name, @sites)
-    and not scope.holds.has(@old_name)
-    and every site in @sites { scope.sites[site].place is :movable(_) }
-}
-
-pub fn candidates(scope: Scope, found: [Variable]) -> List<Candidate> {
-  proved require every variable in found { variable.is_of(scope) }
-  claim every candidate in result { candidate.is_free(scope) }
-
-  var renamable = List<Candidate>()
-  for variable in found {
-    for life in variable.lives {
-      if variable.hold is not none or life.pin is not none { continue }
-      renamable.push(Candidate { id: life.id(scope), old_name: variable.name, sites: life.sites })
-    }
-  }
-
-  renamable
-}
-
 // What the list calls a life, such as x@12:5, which is where it first appears.
 pub fn Life.id(self, scope: Scope) -> Text {
   first = scope.sites[@sites[0]]

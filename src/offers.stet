@@ -1,0 +1,61 @@
+// Gathers all that a script's list may rename.
+import ./flow { is_whole }
+import ./python { Scope, Script }
+import ./reuse { Variable }
+
+// Some sites of one scope that may be given a new name. `reach` has that scope, and each nested one
+// that encloses a site, since the name mustn't mean anything else in any of them.
+pub data Candidate { id: Text, old_name: Text, scope: Size, sites: List<Size>, reach: List<Size> }
+
+pub fn Candidate.is_same_variable(self, other: Candidate) -> Bool {
+  @scope == other.scope and @old_name == other.old_name
+}
+
+pub spec fn Candidate.is_of(self, script: Script) -> Bool {
+  @reach.has(@scope)
+    and every at in @reach { at < script.scopes.size }
+    and are_free(script.scopes[@scope], @old_name, @sites)
+    and every site in @sites {
+      every at in script.scopes[@scope].sites[site].nested_scopes() { @reach.has(at) }
+    }
+}
+
+// Whether no link leaves the sites, and nothing keeps any of them from being renamed.
+pub spec fn are_free(scope: Scope, name: Str, sites: [Size]) -> Bool {
+  is_whole(scope.flow, scope.old_names(), name, sites)
+    and not scope.holds.has(name)
+    and every site in sites { scope.sites[site].place is :movable(_) }
+}
+
+// `variables` has those of each scope that have several lives.
+pub data Offers { variables: List<List<Variable>>, candidates: List<Candidate> }
+
+pub fn find(script: Script) -> Offers {
+  claim every candidate in result.candidates { candidate.is_of(script) }
+
+  variables = script.scopes.map(scope => reuse.variables(scope))
+  var candidates = List<Candidate>()
+  for at, scope in script.scopes {
+    for variable in variables[at] {
+      for life in variable.lives {
+        if variable.hold is not none or life.pin is not none { continue }
+        candidates.push(candidate_for(script, at, life.id(scope), variable.name, life.sites))
+      }
+    }
+  }
+
+  Offers { variables, candidates }
+}
+
+fn candidate_for(script: Script, scope: Size, id: Str, old_name: Str, sites: [Size]) -> Candidate {
+  require scope < script.scopes.size
+  proved require are_free(script.scopes[scope], old_name, sites)
+  claim result.is_of(script)
+
+  var reach = Set.of([scope])
+  for site in sites {
+    reach.extend(script.scopes[scope].sites[site].nested_scopes())
+  }
+
+  Candidate { id, old_name, scope, sites, reach: reach.keys() }
+}
