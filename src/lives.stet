@@ -8,7 +8,7 @@ part proofs/lives
 pub type Life = List<Size>
 
 // Puts every site in one life, given the name at each site. The lives are in order of their first
-// sites.
+// sites. A site that has no step is alone in its own.
 pub fn find(flow: Flow, names: [Text]) -> List<Life> {
   require names.size == flow.site_count
 
@@ -305,7 +305,9 @@ fn adopt_strays(flow: Flow, names: [Text], edit links: UnionFind) {
 
   roots = links.labels(names.size)
   var is_assigned = List.filled(names.size, false), has_assignment = List.filled(names.size, false)
+  var is_read = List.filled(names.size, false)
   for step in flow.steps {
+    if step.action is :reads(site) { is_read[site] = true }
     if step.action is :assigns(site) {
       is_assigned[site] = true
       has_assignment[roots[site]] = true
@@ -322,7 +324,7 @@ fn adopt_strays(flow: Flow, names: [Text], edit links: UnionFind) {
 
     if is_assigned[site] {
       nearest[name] = site
-    } else if not has_assignment[roots[site]] {
+    } else if is_read[site] and not has_assignment[roots[site]] {
       join(edit links, proof_only(names), site, nearest.get_or_insert(name, site))
     }
   }

@@ -15,6 +15,11 @@ test "a read that nothing reaches joins an assignment" {
   expect lives_of("x x") == [[0, 1]]
 }
 
+test "a site that has no step joins nothing" {
+  given = straight("x= x")
+  expect find(Flow { ..given.flow, site_count: 4 }, ["x", "x", "x", "x"]) == [[0, 1], [2], [3]]
+}
+
 test "the lives are the connected groups of links" (sketches: List<Sketch>) {
   given = sample(sketches)
   found = find(given.flow, given.names)

@@ -1,4 +1,4 @@
-// splitvars suggest SCRIPT [--out LIST]
+// splitvars suggest SCRIPT [--all] [--out LIST]
 // splitvars apply SCRIPT LIST [--out NEW_SCRIPT]
 //
 // Separates the unrelated lives of the variables in a Python script.
@@ -18,7 +18,7 @@ claim before io.save_new(_, bytes) { is_a_result(bytes) }
 claim before io.write_stdout(bytes) { is_a_result(bytes) }
 
 spec fn is_a_result(bytes: [u8]) -> Bool {
-  any suggest(_) returned list { list == bytes }
+  any suggest(_, _) returned list { list == bytes }
     or any apply(_, _) returned script { script == bytes }
 }
 
@@ -29,10 +29,15 @@ data Options {
 }
 
 type Command =
-  | suggest(script: cli.File)                // list the lives, with a name for each
+  | suggest(script: cli.File, Suggest)       // list the lives, with a name for each
   | apply(script: cli.File, list: cli.File)  // write the script with the list's names
 
+data Suggest {
+  with_wholes: Bool,  // also list the variables that aren't split, to rename each as a whole
+}
+
 Options is cli.Cli { out as "-o --out FILE", command as "COMMAND" }
+Suggest is cli.Cli { with_wholes as "--all" }
 
 // The script or the list has a mistake in it.
 data Refused { message: Text }
@@ -42,15 +47,15 @@ fn refusal(file: cli.File, line: Size?, problem: Str) -> Refused {
   Refused { message: "{place}: {problem}" }
 }
 
-fn analyze(file: cli.File, source: [u8]) -> Script {
-  Python.analyze(source, false) catch e {
+fn analyze(file: cli.File, source: [u8], with_wholes: Bool) -> Script {
+  Python.analyze(source, with_wholes) catch e {
     fail refusal(file, e.line, "Python 3 can't compile this: {e.message}")
   }
 }
 
-fn suggest(script: cli.File) -> List<u8> {
+fn suggest(script: cli.File, with_wholes: Bool) -> List<u8> {
   source = io.read(script.path())
-  name_list.write(source, analyze(script, source)).into_bytes()
+  name_list.write(source, analyze(script, source, with_wholes)).into_bytes()
 }
 
 fn apply(script: cli.File, list: cli.File) -> List<u8> {
@@ -80,7 +85,7 @@ fn apply(script: cli.File, list: cli.File) -> List<u8> {
 
   source = io.read(script.path())
   listed = io.read(list.path())
-  analyzed = analyze(script, source)
+  analyzed = analyze(script, source, false)
   {
     choices = name_list.parse(listed, source)
     spellings = python.spell_all(choices.map((_, choice) => copy choice.name), analyzed.encoding)
@@ -92,7 +97,7 @@ fn apply(script: cli.File, list: cli.File) -> List<u8> {
 
 fn run(options: Options) {
   output = match options.command {
-    :suggest(script) => suggest(script)
+    :suggest(script, chosen) => suggest(script, chosen.with_wholes)
     :apply(script, list) => apply(script, list)
   }
 

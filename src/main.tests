@@ -481,3 +481,90 @@ test "a named tuple's class keeps its name, so that it can be pickled" with scen
       """
   })
 }
+
+// What --all adds to the list for s.py.
+fn whole_entries() -> Text {
+  result = run_command("suggest s.py --all")
+  expect result.exit_code == 0 and result.stderr == ""
+  added = result.stdout.strip_prefix(run_command("suggest s.py").stdout)
+    else panic("--all changed the start of the list")
+
+  added.trim_prefix("\n").trim_suffix("\n")
+}
+
+test "--all lists each variable that's offered no life, by its first assignment" with scenarios {
+  script = """
+    import math
+    def start(p):
+        global count
+        size = p = count = 0
+        def grow():
+            nonlocal size
+            size += 1
+    x = 1; x = 2
+    print(count, other)
+    for k in r: k = lambda: k
+    """
+  with_script(script, () => {
+    expect whole_entries() == """
+      ## All of size in start()
+      # 4 | size = p = count = 0
+      # 7 | size += 1
+      # Read on line 7.
+      all size@4:5 = size
+
+      ## All of count in the top level
+      # 4 | size = p = count = 0
+      # Read on line 9.
+      all count@4:16 = count
+
+      ## All of k in the top level
+      # 10 | for k in r: k = lambda: k
+      # Read on line 10.
+      all k@10:5 = k
+      """
+  })
+}
+
+test "--all adds nothing if there's nothing to add, and is only for suggest" with scenarios {
+  with_script(each("", "x = 1; x = 2", "def f(n): return lambda: n"), () => {
+    expect whole_entries() == ""
+    expect run_command("apply s.py s.py --all").exit_code == 2
+  })
+}
+
+fn keeps_name(name: Str, reason: Str) -> Text {
+  "## All of {name} in the top level\n# It keeps its name, because {reason}."
+}
+
+test "a whole variable that keeps its name has only a reason" with scenarios {
+  script = """
+    t = 800  # torque
+    n = 3  # bolts
+    class Joint:
+        n = n + 1
+    def show():
+        print(f"\{t=}", Joint.n)
+    show()
+    """
+  with_script(script, () => {
+    expect suggested() == "# No variable in this script can be split."
+    expect whole_entries() == """
+      {keeps_name("t", "an f-string prints its name")}
+
+      {keeps_name("n", "a class body assigns that name")}
+      """
+  })
+}
+
+test "a whole variable keeps its name if any of its lives has to" with scenarios {
+  (script, name, reason) = each(
+    ("x = 1; f'\{x=}'; x = 2; lambda: x", "x", "an f-string prints its name"),
+    ("x = 1; f'\{x=}'; x = 2; f'\{x=}'", "x", "an f-string prints its name"),
+    ("from m import *\nif a: x = 1\ng(x)", "x", "it may come from an `import *`"),
+    ("g(id)\ndef f():\n global id\n id = 1", "id", "it may be Python's builtin of that name"),
+    ("try: g()\nexcept E as id: 0", "id", "it may be Python's builtin of that name"),
+    ("for _ in r: 0", "_", "names like it have a special meaning"),
+  )
+  with_script(script, () => { expect whole_entries() == keeps_name(name, reason) })
+}

@@ -1,5 +1,6 @@
 // The list of names that the owner edits. Apart from comments, it has a line that identifies the
-// script, and then one such as `x@12:5 = span` for each life.
+// script, and then one such as `x@12:5 = span` for each life, and such as
+// `all x@12:5 = span` for each whole variable.
 import codec
 import printf
 import sha256
@@ -8,6 +9,7 @@ import ./naming
 import ./offers
 import ./python { Scope, Script }
 import ./reuse { Life }
+import ./wholes { Whole }
 
 const introduction = """
   # Each life of a reused variable has a line below. Edit the name after its "=".
@@ -48,7 +50,18 @@ pub fn write(source: [u8], script: Script) -> Text {
   }
 
   if body.is_empty() { body = "\n# No variable in this script can be split.\n" }
+  for whole in offered.wholes { body.add("\n{whole_entry(script, whole)}") }
   "{introduction}\nscript = {fingerprint(source)}\n{body}"
+}
+
+fn whole_entry(script: Script, whole: Whole) -> Text {
+  scope = script.scopes[whole.scope]
+  heading = "## All of {whole.name} in {scope.title}\n"
+  if whole.reason_to_keep_name() is some(reason) {
+    return "{heading}# It keeps its name, because {reason}.\n"
+  }
+
+  "{heading}{summary(script, scope, whole.places)}{whole.id()} = {whole.name}\n"
 }
 
 fn summary(script: Script, scope: Scope, life: Life) -> Text {

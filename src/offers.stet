@@ -2,6 +2,7 @@
 import ./flow { is_whole }
 import ./python { Scope, Script }
 import ./reuse { Variable }
+import ./wholes { Whole }
 
 // Some sites of one scope that may be given a new name. `reach` has that scope, and each nested one
 // that encloses a site, since the name mustn't mean anything else in any of them.
@@ -27,24 +28,34 @@ pub spec fn are_free(scope: Scope, name: Str, sites: [Size]) -> Bool {
     and every site in sites { scope.sites[site].place is :movable(_) }
 }
 
-// `variables` has those of each scope that have several lives.
-pub data Offers { variables: List<List<Variable>>, candidates: List<Candidate> }
+// `variables` has those of each scope that have several lives. `wholes` has those that are offered
+// no life, in the order of the text.
+pub data Offers {
+  variables: List<List<Variable>>,
+  wholes: List<Whole>,
+  candidates: List<Candidate>,
+}
 
 pub fn find(script: Script) -> Offers {
   claim every candidate in result.candidates { candidate.is_of(script) }
 
   variables = script.scopes.map(scope => reuse.variables(scope))
-  var candidates = List<Candidate>()
+  var candidates = List<Candidate>(), unsplit = List<Whole>()
   for at, scope in script.scopes {
+    var split = Set<Text>()
     for variable in variables[at] {
       for life in variable.lives {
         if variable.hold is not none or life.pin is not none { continue }
         candidates.push(candidate_for(script, at, life.id(scope), variable.name, life.sites))
+        split.add(variable.name)
       }
     }
+
+    unsplit.append(wholes.find(at, scope, split))
   }
 
-  Offers { variables, candidates }
+  unsplit.sort_by(whole => (whole.line, whole.column))
+  Offers { variables, wholes: unsplit, candidates }
 }
 
 fn candidate_for(script: Script, scope: Size, id: Str, old_name: Str, sites: [Size]) -> Candidate {

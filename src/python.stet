@@ -52,6 +52,9 @@ pub fn Site.pin(self) -> Pin? {
   if @place is :pinned(pin) { pin } else { none }
 }
 
+// Whether the text has the name there, as it doesn't for a builtin or an `import *`.
+pub fn Site.is_written(self) -> Bool { @nesting is not none or (@line > 0 and @pin() != :starred) }
+
 pub fn Site.nested_scopes(self) -> [Size] {
   if @nesting is some(nesting) { nesting.scopes } else { [] }
 }

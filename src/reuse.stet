@@ -8,7 +8,7 @@ pub data Life { sites: List<Size>, assignments: List<Size>, reads: List<Size>, p
 
 pub data Variable { name: Text, hold: Hold?, lives: List<Life> }
 
-spec fn Life.is_of(self, scope: Scope, name: Str) -> Bool {
+pub spec fn Life.is_of(self, scope: Scope, name: Str) -> Bool {
   is_whole(scope.flow, scope.old_names(), name, @sites)
     and (@pin is not none or every site in @sites { scope.sites[site].place is :movable(_) })
 }
@@ -22,6 +22,33 @@ pub spec fn Variable.is_of(self, scope: Scope) -> Bool {
 pub fn variables(scope: Scope) -> List<Variable> {
   claim every variable in result { variable.is_of(scope) }
 
+  accesses = Accesses.of(scope)
+  var by_name = Map<Text, List<Life>>()
+  for group in lives.find(scope.flow, scope.names()) {
+    invariant every name, found in by_name {
+      every life in found { life.is_of(scope, name) }
+    }
+
+    if not is_a_life(scope, group) { continue }
+    name = scope.sites[group[0]].name
+    by_name.get_or_insert(name, []).push(Life.of(scope, accesses, group))
+  }
+
+  by_name.retain((_, found) => found.size > 1 and found.any(life => life.pin is none))
+  by_name.map((name, found) => Variable { name, hold: hold_on(scope, name, found), lives: found })
+}
+
+// Whether a group of linked sites is more than a value that nothing reads, or a site that's left
+// out of the flow.
+pub fn is_a_life(scope: Scope, group: [Size]) -> Bool {
+  [only] = group else return true
+  not is_implied(scope.sites[only]) and scope.sites[only].nesting is none
+}
+
+// The sites of a scope that assign their variables, and those that read them.
+pub data Accesses { assigned: Set<Size>, was_read: Set<Size> }
+
+pub fn Accesses.of(scope: Scope) -> Accesses {
   var assigned = Set<Size>(), was_read = Set<Size>()
   for step in scope.flow.steps {
     match step.action {
@@ -31,32 +58,30 @@ pub fn variables(scope: Scope) -> List<Variable> {
     }
   }
 
-  var by_name = Map<Text, List<Life>>()
-  for group in lives.find(scope.flow, scope.names()) {
-    invariant every name, found in by_name {
-      every life in found { life.is_of(scope, name) }
-    }
-
-    first = scope.sites[group[0]]
-    if group.size == 1 and is_implied(first) { continue }
-
-    sites = group.sorted_by(site => (scope.sites[site].line, scope.sites[site].column))
-    prove every site: Size { sites.has(site) == group.has(site) }
-    prove is_whole(scope.flow, scope.old_names(), first.name, group)
-    prove is_whole(scope.flow, scope.old_names(), first.name, sites)
-    life = Life {
-      assignments: sites.filter(site => assigned.has(site) and not is_implied(scope.sites[site])),
-      reads: sites.filter(site => was_read.has(site)),
-      pin: sites.filter_map(site => scope.sites[site].pin()).first(),
-      sites,
-    }
-
-    prove life.is_of(scope, first.name)
-    by_name.get_or_insert(first.name, []).push(life)
+  for number, site in scope.sites {
+    nesting = site.nesting else continue
+    if nesting.is_assigned { assigned.add(number) }
+    if nesting.is_read { was_read.add(number) }
   }
 
-  by_name.retain((_, found) => found.size > 1 and found.any(life => life.pin is none))
-  by_name.map((name, found) => Variable { name, hold: hold_on(scope, name, found), lives: found })
+  Accesses { assigned, was_read }
+}
+
+pub fn Life.of(scope: Scope, accesses: Accesses, group: [Size]) -> Life {
+  claim every site: Size { result.sites.has(site) == group.has(site) }
+  claim every name: Text {
+    if is_whole(scope.flow, scope.old_names(), name, group) { result.is_of(scope, name) }
+  }
+
+  sites = group.sorted_by(site => (scope.sites[site].line, scope.sites[site].column))
+  Life {
+    assignments: sites.filter(
+      site => accesses.assigned.has(site) and not is_implied(scope.sites[site])
+    ),
+    reads: sites.filter(site => accesses.was_read.has(site)),
+    pin: sites.filter_map(site => scope.sites[site].pin()).first(),
+    sites,
+  }
 }
 
 // An `x = None` that's never used is there to let go of the value before it, which it wouldn't do

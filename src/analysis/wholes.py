@@ -33,9 +33,10 @@ def add_to(scopes, source, clues, strings, lookups, builtins):
             for use in uses:
                 mention = source.mention(use.node)
                 at = name, mention.line, mention.start + 1
-                if at not in in_flow:
+                nested = use.block.nested_in(owner)
+                if nested or at not in in_flow:
                     place = Place.pinned(pins[name]) if name in pins else source.place(name, mention)
-                    nesting = Nesting(list(map(number_of, use.block.nested_in(owner))), use.is_read, use.is_assigned)
+                    nesting = Nesting(list(map(number_of, nested)), use.is_read, use.is_assigned)
                     scope.sites.append(Site(*at, place, False, clues.get(use.node, []), nesting))
 
         flow = Flow(len(scope.sites), scope.flow.steps)
