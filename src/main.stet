@@ -85,7 +85,7 @@ fn apply(script: cli.File, list: cli.File) -> List<u8> {
 
   source = io.read(script.path())
   listed = io.read(list.path())
-  analyzed = analyze(script, source, false)
+  analyzed = analyze(script, source, listed.split('\n').any(line => name_list.is_for_a_whole(line)))
   {
     choices = name_list.parse(listed, source)
     spellings = python.spell_all(choices.map((_, choice) => copy choice.name), analyzed.encoding)

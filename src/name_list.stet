@@ -25,7 +25,8 @@ fn fingerprint(source: [u8]) -> Text { codec.hex(sha256.sha256(source)) }
 
 pub fn write(source: [u8], script: Script) -> Text {
   offered = offers.find(script)
-  proposals = naming.propose(script, offered.candidates)
+  proposals =
+    naming.propose(script, offered.candidates.filter(candidate => candidate.kind == :life))
   var body = ""
   for at, scope in script.scopes {
     for variable in offered.variables[at] {
@@ -98,12 +99,15 @@ fn excerpt(line: Str) -> Text {
   if code.size > excerpt_bytes { "{shown}..." } else { shown }
 }
 
-// A name that the owner has given a life, and the line of the list that it's on.
+// A name that the owner has given, and the line of the list that it's on.
 pub data Choice { name: Text, line: Size }
 
 pub data Mistake { line: Size?, message: Text }
 
-// Returns the choices by their lives' ids, provided that the list was made for this very script.
+// Whether a line of the list, or its id, is for a whole variable.
+pub fn is_for_a_whole(line: [u8]) -> Bool { line.cut('#').0.cut('=').0.contains("all ") }
+
+// Returns the choices by their ids, provided that the list was made for this very script.
 pub fn parse(list: [u8], source: [u8]) -> Map<Text, Choice> {
   text = list.utf8() else fail Mistake { line: none, message: "the list has to be saved as UTF-8" }
   var entries = Map<Text, Choice>()

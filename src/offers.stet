@@ -4,9 +4,18 @@ import ./python { Scope, Script }
 import ./reuse { Variable }
 import ./wholes { Whole }
 
+pub type Kind = life | whole
+
 // Some sites of one scope that may be given a new name. `reach` has that scope, and each nested one
 // that encloses a site, since the name mustn't mean anything else in any of them.
-pub data Candidate { id: Text, old_name: Text, scope: Size, sites: List<Size>, reach: List<Size> }
+pub data Candidate {
+  id: Text,
+  kind: Kind,
+  old_name: Text,
+  scope: Size,
+  sites: List<Size>,
+  reach: List<Size>,
+}
 
 pub fn Candidate.is_same_variable(self, other: Candidate) -> Bool {
   @scope == other.scope and @old_name == other.old_name
@@ -24,7 +33,8 @@ pub spec fn Candidate.is_of(self, script: Script) -> Bool {
 // Whether no link leaves the sites, and nothing keeps any of them from being renamed.
 pub spec fn are_free(scope: Scope, name: Str, sites: [Size]) -> Bool {
   is_whole(scope.flow, scope.old_names(), name, sites)
-    and not scope.holds.has(name)
+    and (not scope.holds.has(name)
+      or (scope.may_rename_whole(name) and wholes.are_all(scope, name, sites)))
     and every site in sites { scope.sites[site].place is :movable(_) }
 }
 
@@ -46,7 +56,7 @@ pub fn find(script: Script) -> Offers {
     for variable in variables[at] {
       for life in variable.lives {
         if variable.hold is not none or life.pin is not none { continue }
-        candidates.push(candidate_for(script, at, life.id(scope), variable.name, life.sites))
+        candidates.push(candidate_for(script, at, life.id(scope), :life, variable.name, life.sites))
         split.add(variable.name)
       }
     }
@@ -55,10 +65,24 @@ pub fn find(script: Script) -> Offers {
   }
 
   unsplit.sort_by(whole => (whole.line, whole.column))
+  for whole in unsplit {
+    if whole.reason_to_keep_name() is not none { continue }
+    candidates.push(
+      candidate_for(script, whole.scope, whole.id(), :whole, whole.name, whole.places.sites)
+    )
+  }
+
   Offers { variables, wholes: unsplit, candidates }
 }
 
-fn candidate_for(script: Script, scope: Size, id: Str, old_name: Str, sites: [Size]) -> Candidate {
+fn candidate_for(
+  script: Script,
+  scope: Size,
+  id: Str,
+  kind: Kind,
+  old_name: Str,
+  sites: [Size],
+) -> Candidate {
   require scope < script.scopes.size
   proved require are_free(script.scopes[scope], old_name, sites)
   claim result.is_of(script)
@@ -68,5 +92,5 @@ fn candidate_for(script: Script, scope: Size, id: Str, old_name: Str, sites: [Si
     reach.extend(script.scopes[scope].sites[site].nested_scopes())
   }
 
-  Candidate { id, old_name, scope, sites, reach: reach.keys() }
+  Candidate { id, kind, old_name, scope, sites, reach: reach.keys() }
 }

@@ -89,6 +89,10 @@ pub data Scope {
   whole_holds: Map<Text, Hold>,  // Why some of those keep their names even so.
 } where sites.size == flow.site_count and sites.all(site => used_names.has(site.name))
 
+pub fn Scope.may_rename_whole(self, name: Str) -> Bool {
+  @wholes.has(name) and not @whole_holds.has(name)
+}
+
 pub fn Scope.names(self) -> List<Text> { @sites.map(site => copy site.name) }
 
 // The same, for claims.

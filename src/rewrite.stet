@@ -24,6 +24,7 @@ pub spec fn is_written(
 ) -> Bool {
   names.size == script.scopes.size
     and every at, scope in script.scopes { are_safe(scope, names[at]) }
+    and are_safe_in_nested_code(script, names)
     and splice.punctuation(output) == splice.punctuation(source)
     and any edits: List<Edit> {
       splice.fit(source, edits)
@@ -35,13 +36,45 @@ pub spec fn is_written(
     }
 }
 
-// Whether every read sees the same assignments, and what's captured or pinned keeps its name.
+// Whether every read sees the same assignments, and what's pinned keeps its name. What's held, as
+// by a capture, is never split, and only gets a new name if it may as a whole.
 pub spec fn are_safe(scope: Scope, names: [Text]) -> Bool {
   hides_nothing(scope, names)
     and renaming.sees_the_same(scope.flow, scope.old_names(), names)
+    and splits_nothing_held(scope, names)
     and every index, site in scope.sites {
-      if scope.holds.has(site.name) or site.place is :pinned(_) { names[index] == site.name }
+      if must_keep_name(scope, site) { names[index] == site.name }
     }
+}
+
+spec fn must_keep_name(scope: Scope, site: Site) -> Bool {
+  site.place is :pinned(_) or (scope.holds.has(site.name) and not scope.may_rename_whole(site.name))
+}
+
+spec fn splits_nothing_held(scope: Scope, names: [Text]) -> Bool {
+  names.size == scope.sites.size and every one, site in scope.sites {
+    every other, namesake in scope.sites {
+      if scope.holds.has(site.name)
+          and namesake.name == site.name
+          and site.is_written()
+          and namesake.is_written() {
+        names[one] == names[other]
+      }
+    }
+  }
+}
+
+// Whether each nested site's new name still leads out to its variable, since no scope on the way
+// used that name, or has now given it to a variable of its own.
+pub spec fn are_safe_in_nested_code(script: Script, names: [List<Text>]) -> Bool {
+  names.size == script.scopes.size and every at, scope in script.scopes {
+    names[at].size == scope.sites.size and every index, site in scope.sites {
+      names[at][index] == site.name or every inner in site.nested_scopes() {
+        not script.scopes[inner].used_names.has(names[at][index])
+          and (inner == at or not names[inner].has(names[at][index]))
+      }
+    }
+  }
 }
 
 // Whether no new name means anything in the scope already.
@@ -83,11 +116,10 @@ pub spec fn renames(change: Edit, site: Site, name: Str, spellings: Spellings) -
 pub spec fn are_ready(scope: Scope, names: [Text], spellings: Spellings) -> Bool {
   hides_nothing(scope, names)
     and renaming.only_splits(scope.flow, scope.old_names(), names)
+    and splits_nothing_held(scope, names)
     and every index, site in scope.sites {
       names[index] == site.name
-        or (not scope.holds.has(site.name)
-          and site.place is :movable(_)
-          and spellings.get(names[index]) is some(:spelled(_)))
+        or (not must_keep_name(scope, site) and spellings.get(names[index]) is some(:spelled(_)))
     }
 }
 
@@ -99,6 +131,7 @@ pub fn with_names(
 ) -> List<u8> {
   require names.size == script.scopes.size
   proved require every at, scope in script.scopes { are_ready(scope, names[at], spellings) }
+  proved require are_safe_in_nested_code(script, names)
   claim is_written(source, script, names, spellings, result)
 
   var edits = List<Edit>()
@@ -140,8 +173,8 @@ fn checked_edits(scope: Scope, names: [Text], spellings: Spellings) -> List<Edit
     }
 
     if names[index] == site.name { continue }
-    if scope.holds.has(site.name) {
-      cannot_happen("a variable that has to stay whole was renamed")
+    if scope.holds.has(site.name) and not scope.may_rename_whole(site.name) {
+      cannot_happen("a variable that has to keep its name was renamed")
     }
 
     :movable(span) = site.place else cannot_happen("a pinned site was renamed")

@@ -140,7 +140,8 @@ fn check_names(script: Script, candidates: [Candidate], choices: Choices, spelli
 
       owner = candidates[owners.get_or_insert((at, name), number)]
       if not owner.is_same_variable(candidate) {
-        fail Mistake { line, message: "\"{name}\" is also given to a life of {owner.old_name}" }
+        share = if owner.kind == :whole { "all" } else { "a life" }
+        fail Mistake { line, message: "\"{name}\" is also given to {share} of {owner.old_name}" }
       }
     }
   }
@@ -154,7 +155,11 @@ fn check_ids(candidates: [Candidate], choices: Choices) {
   ids = Set.of(candidates.map(candidate => copy candidate.id))
   unused = choices.entry_list().filter(entry => not ids.has(entry.key))
   if unused.min_by(entry => entry.value.line) is some(first) {
-    fail Mistake { line: first.value.line, message: "{first.key} isn't a life that can be renamed" }
+    kind = if name_list.is_for_a_whole(first.key) { "whole variable" } else { "life" }
+    fail Mistake {
+      line: first.value.line,
+      message: "{first.key} isn't a {kind} that can be renamed",
+    }
   }
 }
 

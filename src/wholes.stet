@@ -20,6 +20,13 @@ pub fn Whole.id(self) -> Text { "all {@name}@{@line}:{@column}" }
 
 pub fn Whole.reason_to_keep_name(self) -> Str? { @hold?.reason else @places.pin?.reason }
 
+// Whether the sites include every place where the text has the variable's name.
+pub spec fn are_all(scope: Scope, name: Str, sites: [Size]) -> Bool {
+  every number, site in scope.sites {
+    if site.name == name and site.is_written() { sites.has(number) }
+  }
+}
+
 data Gathered { sites: List<Size> = [], life_count: Size = 0 }
 
 // Finds those of the scope numbered `at`, apart from the ones that are `left_out`.
