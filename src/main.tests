@@ -685,3 +685,103 @@ test "a name in code that has nothing to do with the variable is no obstacle" wi
       == nesting.replace("L", "w").replace("y = 1", "w = 1")
   })
 }
+
+test "the list from --all works as it's proposed" with scenarios {
+  script = """
+    import math
+    def sag(p):
+        return p * L**3 / (48 * E * I)
+    E = 200e9  # Young's modulus, Pa
+    L = 4.2  # span, m
+    I = 2.25e-4
+    x = 12000  # point load
+    print(sag(x))
+    L = 1.5  # shaft length
+    x = 0.05  # diameter
+    volume = math.pi * x**2 / 4 * L  # swept space
+    print(volume)
+    """
+  with_script(script, () => {
+    expect whole_entries() == """
+      ## All of E in the top level
+      # 4 | E = 200e9  # Young's modulus, Pa
+      # Read on line 3.
+      all E@4:1 = youngs_modulus  # from a comment
+
+      ## All of L in the top level
+      # 5 | L = 4.2  # span, m
+      # 9 | L = 1.5  # shaft length
+      # Read on lines 3, 11.
+      all L@5:1 = L
+
+      ## All of I in the top level
+      # 6 | I = 2.25e-4
+      # Read on line 3.
+      all I@6:1 = I
+
+      ## All of volume in the top level
+      # 11 | volume = math.pi * x**2 / 4 * L  # swept space
+      # Read on line 12.
+      all volume@11:1 = volume
+      """
+
+    expect run_command("suggest s.py --all --out names") == CommandResult {}
+    expect run_command("apply s.py names").stdout
+      == script
+        .replace("E ", "youngs_modulus ")
+        .replace("x = 12000", "point_load = 12000")
+        .replace("sag(x)", "sag(point_load)")
+        .replace("x = ", "diameter = ")
+        .replace("x**2", "diameter**2")
+  })
+}
+
+test "a whole variable takes its next best name if a nested life has its best" with scenarios {
+  script = """
+    L = 4.2  # span
+    def report():
+        b = 0.1  # breadth
+        x = 2.0  # span
+        print(x * b)
+        x = 9.0  # load
+        print(x)
+        print("Beam length:", L)
+    report()
+    """
+  with_script(script, () => {
+    expect suggested().contains("\nx@4:5 = span  # from a comment\n")
+    expect whole_entries() == """
+      ## All of L in the top level
+      # 1 | L = 4.2  # span
+      # Read on line 8.
+      all L@1:1 = beam_length  # from a printed label
+
+      ## All of b in report()
+      # 3 | b = 0.1  # breadth
+      # Read on line 5.
+      all b@3:5 = breadth  # from a comment
+      """
+  })
+}
+
+test "a variable that a function may read from `import *` keeps its name" with scenarios {
+  script = """
+    from math import *
+    b = 0.1  # breadth
+    def show():
+        print(b, e)
+    show()
+    e = 0.02  # eccentricity
+    show()
+    """
+  with_script(script, () => {
+    expect whole_entries() == """
+      ## All of b in the top level
+      # 2 | b = 0.1  # breadth
+      # Read on line 4.
+      all b@2:1 = breadth  # from a comment
+
+      {keeps_name("e", "it may come from an `import *`")}
+      """
+  })
+}

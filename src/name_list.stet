@@ -5,7 +5,7 @@ import codec
 import printf
 import sha256
 import unicode
-import ./naming
+import ./naming { Proposal }
 import ./offers
 import ./python { Scope, Script }
 import ./reuse { Life }
@@ -25,8 +25,7 @@ fn fingerprint(source: [u8]) -> Text { codec.hex(sha256.sha256(source)) }
 
 pub fn write(source: [u8], script: Script) -> Text {
   offered = offers.find(script)
-  proposals =
-    naming.propose(script, offered.candidates.filter(candidate => candidate.kind == :life))
+  proposals = naming.propose(script, offered.candidates)
   var body = ""
   for at, scope in script.scopes {
     for variable in offered.variables[at] {
@@ -43,26 +42,35 @@ pub fn write(source: [u8], script: Script) -> Text {
         } else {
           id = life.id(scope)
           proposal = proposals.get(id) else panic("a life that may be renamed has a proposal")
-          remark = if proposal.basis is some(kind) { "  # from {kind.source}" } else { "" }
-          body.add("{id} = {proposal.name}{remark}\n")
+          body.add("{id} = {with_remark(proposal)}\n")
         }
       }
     }
   }
 
   if body.is_empty() { body = "\n# No variable in this script can be split.\n" }
-  for whole in offered.wholes { body.add("\n{whole_entry(script, whole)}") }
+  for whole in offered.wholes { body.add("\n{whole_entry(script, whole, proposals)}") }
   "{introduction}\nscript = {fingerprint(source)}\n{body}"
 }
 
-fn whole_entry(script: Script, whole: Whole) -> Text {
+fn with_remark(proposal: Proposal) -> Text {
+  if proposal.basis is some(kind) { "{proposal.name}  # from {kind.source}" } else { proposal.name }
+}
+
+fn whole_entry(script: Script, whole: Whole, proposals: Map<Text, Proposal>) -> Text {
   scope = script.scopes[whole.scope]
   heading = "## All of {whole.name} in {scope.title}\n"
   if whole.reason_to_keep_name() is some(reason) {
     return "{heading}# It keeps its name, because {reason}.\n"
   }
 
-  "{heading}{summary(script, scope, whole.places)}{whole.id()} = {whole.name}\n"
+  name = if proposals.get(whole.id()) is some(proposal) {
+    with_remark(proposal)
+  } else {
+    whole.name
+  }
+
+  "{heading}{summary(script, scope, whole.places)}{whole.id()} = {name}\n"
 }
 
 fn summary(script: Script, scope: Scope, life: Life) -> Text {

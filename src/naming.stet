@@ -3,18 +3,21 @@ import ./offers { Candidate }
 import ./phrases
 import ./python { Clue, ClueKind, Python, Scope, Script }
 
+// A whole variable with a longer name is taken to have a good one.
+const short_name_chars = 2
+
 // `basis` is the kind of clue that the name came from, if there was one. `reach` is its
 // candidate's.
 pub data Proposal { name: Text, basis: ClueKind?, reach: List<Size> }
 
-// Whether each candidate, and nothing else, is offered a name that's its own and is new in all the
-// scopes that it reaches.
+// Whether every life is offered a name, and each name is for a candidate, and is its own and is new
+// in all the scopes that it reaches.
 pub spec fn are_distinct_and_new(
   script: Script,
   candidates: [Candidate],
   proposals: Map<Text, Proposal>,
 ) -> Bool {
-  every candidate in candidates { proposals.has(candidate.id) }
+  every candidate in candidates { candidate.kind is not :life or proposals.has(candidate.id) }
     and every id, proposal in proposals {
       any candidate in candidates { candidate.id == id and candidate.reach == proposal.reach }
     }
@@ -42,7 +45,7 @@ spec fn was_spelled(name: Str, encoding: Str) -> Bool {
   any Python.spell(asked, used) returned _ { asked == name and used == encoding }
 }
 
-// Returns the proposals by their candidates' ids.
+// Returns the proposals by their candidates' ids. A whole variable may have none.
 pub fn propose(script: Script, candidates: [Candidate]) -> Map<Text, Proposal> {
   proved require every candidate in candidates { candidate.is_of(script) }
   claim are_distinct_and_new(script, candidates, result)
@@ -50,13 +53,18 @@ pub fn propose(script: Script, candidates: [Candidate]) -> Map<Text, Proposal> {
 
   var requests = candidates.map(candidate => Request {
     id: candidate.id,
+    is_life: candidate.kind is :life,
     old_name: candidate.old_name,
     reach: candidate.reach,
-    ideas: ideas(script.scopes[candidate.scope], candidate.sites),
+    ideas: if needs_a_name(candidate) {
+      ideas(script.scopes[candidate.scope], candidate.sites)
+    } else {
+      []
+    },
   })
 
-  // When lives want the same name, it goes to the one with the best evidence.
-  requests.sort_by(request => -(request.ideas.first()?.weight() else 0))
+  // When several want the same name, it goes to a life, and to the one with the best evidence.
+  requests.sort_by(request => (not request.is_life, -(request.ideas.first()?.weight() else 0)))
 
   var namer = Namer.new(script), proposals = Map<Text, Proposal>()
   for at, request in requests {
@@ -65,7 +73,10 @@ pub fn propose(script: Script, candidates: [Candidate]) -> Map<Text, Proposal> {
       every name in scope.used_names { namer.has_taken(number, name) }
     }
 
-    invariant every done in 0..at { proposals.has(requests[done].id) }
+    invariant every done in 0..at {
+      not requests[done].is_life or proposals.has(requests[done].id)
+    }
+
     invariant every id, proposal in proposals {
       any candidate in candidates { candidate.id == id and candidate.reach == proposal.reach }
     }
@@ -78,7 +89,7 @@ pub fn propose(script: Script, candidates: [Candidate]) -> Map<Text, Proposal> {
     invariant every _, proposal in proposals { was_spelled(proposal.name, script.encoding) }
     invariant are_distinct(proposals)
 
-    proposal = namer.choose(request)
+    proposal = namer.choose(request) else continue
     namer.reserve(proposal)
     proposals[request.id] = proposal
   }
@@ -86,7 +97,15 @@ pub fn propose(script: Script, candidates: [Candidate]) -> Map<Text, Proposal> {
   proposals
 }
 
-data Request { id: Text, old_name: Text, reach: List<Size>, ideas: List<Idea> }
+// No one name would suit a whole variable that has several lives.
+fn needs_a_name(candidate: Candidate) -> Bool {
+  match candidate.kind {
+    :life => true
+    :whole(life_count) => life_count <= 1 and candidate.old_name.char_count() <= short_name_chars
+  }
+}
+
+data Request { id: Text, is_life: Bool, old_name: Text, reach: List<Size>, ideas: List<Idea> }
 
 // A name, and each kind of clue that suggests it.
 data Idea { name: Text, kinds: List<ClueKind> }
@@ -152,10 +171,16 @@ fn Namer.can_spell(self, name: Str) -> Bool {
   true
 }
 
-// Picks the best idea that's free. Failing that, it adds a number to an idea or to the old name.
-fn Namer.choose(edit self, request: Request) -> Proposal {
-  claim @is_free(request.reach, result.name) and was_spelled(result.name, @encoding)
-  claim result.reach == request.reach
+// Picks the best idea that's free. Failing that, it adds a number to an idea or to a life's old
+// name.
+fn Namer.choose(edit self, request: Request) -> Proposal? {
+  claim result is not none or not request.is_life
+  claim if result is some(chosen) {
+    chosen.reach == request.reach
+      and @is_free(request.reach, chosen.name)
+      and was_spelled(chosen.name, @encoding)
+  }
+
   claim identical(@taken, old @taken) and @encoding == old @encoding
 
   reach = request.reach
@@ -171,6 +196,7 @@ fn Namer.choose(edit self, request: Request) -> Proposal {
     }
   }
 
+  if not request.is_life { return none }
   name = @numbered(reach, request.old_name)
     else @numbered(reach, "value")
     else panic("value_1 is a good name")

@@ -1,9 +1,10 @@
-// The names that are proposed for a script's lives, in the order of its list.
-fn proposed(source: Str) -> Text {
-  script = Python.analyze(source, false)
+// The names that are proposed for a script's lives, and then for any whole variables, in the order
+// of its list.
+fn proposed(source: Str, with_wholes: Bool = false) -> Text {
+  script = Python.analyze(source, with_wholes)
   candidates = offers.find(script).candidates
   proposals = propose(script, candidates)
-  candidates.filter_map(candidate => proposals.get(candidate.id)?.name).join(" ")
+  candidates.map(candidate => proposals.get(candidate.id)?.name else candidate.old_name).join(" ")
 }
 
 test "a name comes from the comment beside an assignment, or else above it" {
@@ -79,4 +80,30 @@ test "a parameter that's unknown or only a letter suggests nothing" {
 test "a loop counter with no other clue is an index" {
   expect proposed("for i in range(3): 0\nfor i, y in enumerate(r): 0\nfor i in r: 0")
     == "index index_2 i_1"
+}
+
+test "a whole variable is only proposed a name if it's short and has one life and a clue" {
+  expect proposed("σ = 1  # stress\nΔx = 1  # gap\nabc = 1  # span\nk = 1", true)
+    == "stress gap abc k"
+  expect proposed("x = 1  # span\nx = 2  # load\nlambda: x", true) == "x"
+  expect proposed("# coding: ascii\nx = 1\nprint('\\xe9t\\xe9', x)", true) == "x"
+}
+
+test "a whole variable's clue may be in nested code" {
+  nested = each("print('Span:', x)", "g(span=x)", "global x\n x = 2  # span")
+  expect proposed("x = 1\ndef f():\n {nested}", true) == "span"
+  expect proposed("def f():\n global x\n x = 2  # span", true) == "span"
+  expect proposed("x = 1\ndef f(x): print('Span:', x)", true) == "x"
+}
+
+test "lives get their names first, and then the whole variables with the best evidence" {
+  expect proposed("k = 1  # k is the span\n# span\nx = 1\nx = 2", true) == "span x_1 span_2"
+  expect proposed("# span\na = 1\ndef f():\n b = a  # span", true) == "span_2 span"
+  expect proposed("def f():\n b = a  # span\na = 1  # span", true) == "span span_2"
+}
+
+test "a whole variable's name is only new to the code that uses it" {
+  expect proposed("x = 1  # span\ndef f(span): lambda: x", true) == "span_1"
+  expect proposed("x = 1  # span\nlambda span, span_1: x", true) == "span_2"
+  expect proposed("x = 1  # span\ndef f(span): 0\ndef g():\n y = 1  # span", true) == "span span"
 }

@@ -4,7 +4,7 @@ import ./python { Scope, Script }
 import ./reuse { Variable }
 import ./wholes { Whole }
 
-pub type Kind = life | whole
+pub type Kind = life | whole(life_count: Size)
 
 // Some sites of one scope that may be given a new name. `reach` has that scope, and each nested one
 // that encloses a site, since the name mustn't mean anything else in any of them.
@@ -67,8 +67,9 @@ pub fn find(script: Script) -> Offers {
   unsplit.sort_by(whole => (whole.line, whole.column))
   for whole in unsplit {
     if whole.reason_to_keep_name() is not none { continue }
+    kind = Kind.whole(whole.life_count)
     candidates.push(
-      candidate_for(script, whole.scope, whole.id(), :whole, whole.name, whole.places.sites)
+      candidate_for(script, whole.scope, whole.id(), kind, whole.name, whole.places.sites)
     )
   }
 

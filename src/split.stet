@@ -72,8 +72,9 @@ spec fn new_name(candidate: Candidate, choices: Choices) -> Text? {
   }
 }
 
-// Whether every choice is one of the proposals, which are as `naming.propose` claims. This supposes
-// that an id tells the variables apart, and that Python takes a name that it took before.
+// Whether every choice is its candidate's proposal, or its old name if it has none. The proposals
+// are as `naming.propose` claims. This supposes that an id tells the variables apart, and that
+// Python takes a name that it took before.
 spec fn is_as_proposed(
   script: Script,
   candidates: [Candidate],
@@ -88,9 +89,11 @@ spec fn is_as_proposed(
       }
     }
     and every id, choice in choices {
-      proposals.get(id) is some(proposal)
-        and choice.name == proposal.name
-        and spellings.get(choice.name) is some(:spelled(_))
+      if proposals.get(id) is some(proposal) {
+        choice.name == proposal.name and spellings.get(choice.name) is some(:spelled(_))
+      } else {
+        any candidate in candidates { candidate.id == id and candidate.old_name == choice.name }
+      }
     }
 }
 
@@ -140,7 +143,7 @@ fn check_names(script: Script, candidates: [Candidate], choices: Choices, spelli
 
       owner = candidates[owners.get_or_insert((at, name), number)]
       if not owner.is_same_variable(candidate) {
-        share = if owner.kind == :whole { "all" } else { "a life" }
+        share = if owner.kind is :life { "a life" } else { "all" }
         fail Mistake { line, message: "\"{name}\" is also given to {share} of {owner.old_name}" }
       }
     }
