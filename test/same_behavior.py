@@ -254,6 +254,8 @@ def all_but_variables(text):
             node.id = ""
         elif isinstance(node, (ast.ExceptHandler, ast.MatchAs, ast.MatchStar)) and node.name:
             node.name = ""
+        elif isinstance(node, (ast.Global, ast.Nonlocal)):
+            node.names = []
     return re.split(r"\w+", text), re.findall("#.*", text), ast.dump(tree)
 
 
@@ -348,4 +350,5 @@ def main(count=60, first_seed=0):
         assert tally[kind] > least * count, f"only {tally[kind]} {kind} were tried"
 
 
-main(*map(int, sys.argv[1:]))
+if __name__ == "__main__":
+    main(*map(int, sys.argv[1:]))
