@@ -20,6 +20,7 @@ pub fn apply(source: [u8], script: Script, choices: Choices, spellings: Spelling
           and every at, scope in script.scopes {
             follows(at, scope, candidates, choices, names[at])
           }
+          and renames_wholes(script, candidates, choices, names)
       }
     }
   }
@@ -61,6 +62,27 @@ spec fn follows(
           or not candidate.sites.has(site)
           or new_name(candidate, choices) is none
       })
+  }
+}
+
+// Whether each whole variable's new name is at every place where the text has that variable, and at
+// no other variable's in its scope.
+spec fn renames_wholes(
+  script: Script,
+  candidates: [Candidate],
+  choices: Choices,
+  names: [List<Text>],
+) -> Bool {
+  every whole in candidates {
+    if whole.kind is :whole(_) and new_name(whole, choices) is some(name) {
+      whole.scope < script.scopes.size
+        and whole.scope < names.size
+        and names[whole.scope].size == script.scopes[whole.scope].sites.size
+        and every index, site in script.scopes[whole.scope].sites {
+          not site.is_written()
+            or (names[whole.scope][index] == name) == (site.name == whole.old_name)
+        }
+    }
   }
 }
 
@@ -126,26 +148,99 @@ fn check_names(script: Script, candidates: [Candidate], choices: Choices, spelli
     if is_as_proposed(script, candidates, proposals, choices, spellings) { succeeds }
   }
 
-  var owners = Map<(Size, Text), Size>()  // The first candidate to get each name in each scope.
+  var owners = Owners()
   for number, candidate in candidates {
-    Choice { name, line } = choices.get(candidate.id) else continue
-    if name == candidate.old_name { continue }
-
-    if spellings.get(name) is some(:refused(problem)) {
-      fail Mistake { line, message: "\"{name}\" {problem.reason}" }
+    invariant are_true(owners, candidates, choices)
+    invariant every done in 0..number {
+      if new_name(candidates[done], choices) is some(name) {
+        spellings.get(name) is some(:spelled(_)) and every at in candidates[done].reach {
+          owns(script, candidates, owners, done, at, name)
+        }
+      }
     }
 
-    for at in candidate.reach {
-      scope = script.scopes[at]
-      if scope.used_names.has(name) {
-        fail Mistake { line, message: "\"{name}\" is already used in {scope.title}" }
-      }
+    choice = choices.get(candidate.id) else continue
+    if choice.name == candidate.old_name { continue }
 
-      owner = candidates[owners.get_or_insert((at, name), number)]
-      if not owner.is_same_variable(candidate) {
-        share = if owner.kind is :life { "a life" } else { "all" }
-        fail Mistake { line, message: "\"{name}\" is also given to {share} of {owner.old_name}" }
-      }
+    if spellings.get(choice.name) is some(:refused(problem)) {
+      fail Mistake { line: choice.line, message: "\"{choice.name}\" {problem.reason}" }
+    }
+
+    reserve(edit owners, script, candidates, proof_only(choices), number, choice)
+  }
+}
+
+// The number of the first candidate to get each name in each scope.
+type Owners = Map<(Size, Text), Size>
+
+spec fn are_true(owners: Owners, candidates: [Candidate], choices: Choices) -> Bool {
+  every key, number in owners {
+    number < candidates.size
+      and candidates[number].reach.has(key.0)
+      and new_name(candidates[number], choices) == key.1
+  }
+}
+
+// Whether a name is new to the scope numbered `at`, and was first given there to this candidate's
+// variable.
+spec fn owns(
+  script: Script,
+  candidates: [Candidate],
+  owners: Owners,
+  number: Size,
+  at: Size,
+  name: Text,
+) -> Bool {
+  at < script.scopes.size
+    and not script.scopes[at].used_names.has(name)
+    and owners.get((at, name)) is some(first)
+    and first < candidates.size
+    and number < candidates.size
+    and candidates[first].is_same_variable(candidates[number])
+}
+
+// Gives a candidate its new name in each scope that it reaches, unless the name is taken there.
+fn reserve(
+  edit owners: Owners,
+  script: Script,
+  candidates: [Candidate],
+  choices: ProofOnly<Choices>,
+  number: Size,
+  choice: Choice,
+) {
+  require number < candidates.size
+  proved require are_true(owners, candidates, choices)
+  proved require new_name(candidates[number], choices) == choice.name
+  claim are_true(owners, candidates, choices)
+  claim every key, first in old owners { owners.get(key) == first }
+  claim if succeeds {
+    every at in candidates[number].reach {
+      owns(script, candidates, owners, number, at, choice.name)
+    }
+  }
+
+  claim every proposals: Map<Text, Proposal>, spellings: Spellings {
+    if is_as_proposed(script, candidates, proposals, choices, spellings) { succeeds }
+  }
+
+  Choice { name, line } = choice
+  candidate = candidates[number]
+  for index, at in candidate.reach {
+    invariant are_true(owners, candidates, choices)
+    invariant every key, first in old owners { owners.get(key) == first }
+    invariant every done in candidate.reach[..index] {
+      owns(script, candidates, owners, number, done, name)
+    }
+
+    scope = script.scopes[at]
+    if scope.used_names.has(name) {
+      fail Mistake { line, message: "\"{name}\" is already used in {scope.title}" }
+    }
+
+    owner = candidates[owners.get_or_insert((at, name), number)]
+    if not owner.is_same_variable(candidate) {
+      share = if owner.kind is :life { "a life" } else { "all" }
+      fail Mistake { line, message: "\"{name}\" is also given to {share} of {owner.old_name}" }
     }
   }
 }
@@ -180,8 +275,18 @@ fn chosen_names(
       and rewrite.are_ready(scope, result[at], spellings)
   }
 
+  claim rewrite.are_safe_in_nested_code(script, result)
+  claim if offers.have_no_rivals(candidates) { renames_wholes(script, candidates, choices, result) }
+
   var names = script.scopes.map(scope => scope.names())
-  for candidate in candidates {
+  for number, candidate in candidates {
+    invariant names.size == script.scopes.size
+    invariant every at, scope in script.scopes {
+      follows(at, scope, candidates[..number], choices, names[at])
+    }
+
+    invariant every at, scope in script.scopes { rewrite.are_ready(scope, names[at], spellings) }
+
     choice = choices.get(candidate.id) else continue
     if choice.name == candidate.old_name { continue }
     rename(edit names[candidate.scope], candidate.sites, choice.name)
