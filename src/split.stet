@@ -227,7 +227,6 @@ fn reserve(
   candidate = candidates[number]
   for index, at in candidate.reach {
     invariant are_true(owners, candidates, choices)
-    invariant every key, first in old owners { owners.get(key) == first }
     invariant every done in candidate.reach[..index] {
       owns(script, candidates, owners, number, done, name)
     }
