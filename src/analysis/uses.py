@@ -120,7 +120,8 @@ class Finder(FlowBuilder):
     def visit_GeneratorExp(self, node):
         first = node.generators[0]
         self.visit(first.iter)
-        self.enter(node, [first.target, *first.ifs, *(part for part in ast.iter_child_nodes(node) if part is not first)])
+        rest = [part for part in ast.iter_child_nodes(node) if part is not first]
+        self.enter(node, [first.target, *first.ifs, *rest])
 
     visit_ListComp = visit_SetComp = visit_DictComp = visit_GeneratorExp
 

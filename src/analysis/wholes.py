@@ -65,8 +65,8 @@ def find_holds(finder, variables, source, strings, lookups):
     owners = defaultdict(dict)  # For each def and the top level: whose variable each name is that it has or uses.
     for owner, uses_by_name in variables.items():
         for name, uses in uses_by_name.items():
-            nested = {block for use in uses for block in use.block.nested_in(owner) if isinstance(block.node, FUNCTIONS)}
-            for block in [owner, *nested]:
+            nested = {block for use in uses for block in use.block.nested_in(owner)}
+            for block in [owner, *(block for block in nested if isinstance(block.node, FUNCTIONS))]:
                 owners[block].setdefault(name, []).append(owner)
 
     held = defaultdict(dict)
