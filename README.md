@@ -7,7 +7,7 @@ Build it with `stet build`, which needs Python 3.11 and a C compiler. That write
 
 ```python
 x = 4.2  # span length (m)
-s = x / 2
+s = x / 2  # half span
 x = 12000
 print("Point load:", x, "N")
 for x in range(3):
@@ -26,16 +26,27 @@ Change any name after an `=`, or delete a line to leave that life as it is. Then
 
 ```python
 span_length = 4.2  # span length (m)
-s = span_length / 2
+s = span_length / 2  # half span
 point_load = 12000
 print("Point load:", point_load, "N")
 for index in range(3):
     print(index * s)
 ```
 
+`s` has only one life, so it isn't in that list. `tmp/main suggest beam.py --all` writes the same list, and then an entry for each variable that's offered no life:
+
+```text
+## All of s in the top level
+# 2 | s = x / 2  # half span
+# Read on line 6.
+all s@2:1 = half_span  # from a comment
+```
+
+`apply` needs no option for it. An `all` line renames every place that means that variable, even in nested functions, classes, f-strings and `global` statements. So it works for a variable that can't be split because it's captured, holds an open file or is set to None. A name is only proposed if the variable has one life and one or two characters, and otherwise the line has its own name, for you to change. Parameters, imports, functions and classes aren't offered.
+
 Without `--out`, either command prints its result, and with it, the file has to be new. The exit code is 1 for a mistake in the script or the list, and 2 for a wrong option or a file that can't be read or written. A script of 25,000 lines takes a few seconds, or up to a minute if thousands of its functions use one open file.
 
-The list says why a variable stays whole or a life keeps its name, and NOTES.md has the rules. Two things are for you to check:
+The list says why a variable stays whole, or why it or a life keeps its name, and NOTES.md has the rules. Two things are for you to check:
 - **Other code that uses this script's variables,** as by `from beam import x`, isn't seen. Nor is a library that looks them up by name, as doctest or a statsmodels formula does, apart from the calls that NOTES.md lists, such as `query`. A query that's typed in or read from a file isn't seen either, nor is a `vars` or a `locals` that one scope passes to another to call. A class from `P = namedtuple("P", ...)` keeps its name so that it can be pickled, but pickle's other lookups by name aren't seen, as for `P = Enum("P", ...)` or `NamedTuple("P", ...)`.
 - **A value lives longer** once nothing overwrites it. That costs memory, and delays any cleanup that it does when it's freed. A database connection, for one, keeps its lock. The written files below are noticed and left alone, and so is an `x = None` if nothing reads that None.
 
@@ -60,12 +71,15 @@ They're followed through other variables, parameters and their defaults, tuples,
 **To have a variable split,** close its files first on every route: by `f.close()`, by `with`, or by your own function that always does one of those. Any branch counts as a route, and so does an exception that's caught. One is allowed for between an `open` and its `with f:` if both are in a `try`, and between the two files of `with f, g:`, so there write `with open(...) as f`. If it isn't sure that a close reaches the file, as with an `ExitStack`, the variable stays whole. It doesn't matter how many places open the files, and one that nothing is assigned over needn't be closed.
 
 ## What's proved
-Python reports each scope's flow graph, its captured variables, the names that it uses, and where each name is in the text. These hold for any such report, and any list. That the report is true of your script is only tested.
+Python reports each scope's flow graph, its captured variables, the names that it uses, and where each name is in the text. For whole variables, it also reports their places in nested code, and the scopes around each. These hold for any such report, and any list. That the report is true of your script is only tested.
 - **Assignments that can reach the same read are in one life,** on every route through the flow graph.
-- **Every read sees the same assignments after `apply` as before.** No new name is one that its scope already uses, and a variable that was found to be captured, or to hold an open file, keeps its name.
-- **What's saved or printed is your script with just those names written in.** Each renamed place gets Python's spelling of the name that was read from the list for its life. Every other byte is kept, in order, and no ASCII space, line ending, quote or operator is added or removed.
-- **Each life that may be renamed is proposed a name of its own,** which is new to its scope, and which Python took as a variable's name.
-- **`apply` doesn't refuse the proposed names,** even if you delete some, and its check of the reads can't stop it. This supposes that the list reads back as it was written, that no two lives start at one place, and that Python takes a name that it took before.
+- **Every read in a variable's own scope sees the same assignments after `apply` as before.** No new name is one that its scope already uses.
+- **A variable that was found to be captured, or to hold an open file, is never split.** All of its places have one name afterwards, and that's only a new one if Python found that it may be renamed as a whole.
+- **An `all` line's name is written at every place of its variable,** and at no other variable's in its scope. Every other place has the name from its own line of the list, or else its old one.
+- **Nested code can't hide a new name.** No scope between a renamed place and its variable's own used that name before, or gives it to a variable now. Nested reads aren't in the flow graph, so it's this and the two rules above that keep them seeing the same assignments.
+- **What's saved or printed is your script with just those names written in.** Each renamed place gets Python's spelling of the name that was read from the list for its life or its whole variable. Every other byte is kept, in order, and no ASCII space, line ending, quote or operator is added or removed.
+- **Each life that may be renamed is proposed a name of its own,** which is new to its scope, and which Python took as a variable's name. Any name that's proposed for a whole variable is like that too, both in its scope and in the nested ones around its places.
+- **`apply` doesn't refuse the proposed names,** with or without `--all`, even if you delete some, and its check of the reads can't stop it. This supposes that the list reads back as it was written, that no two entries start at one place, that Python gives both commands the same report, and that it takes a name that it took before.
 - **No file is replaced or removed.** The compiler checks that the only way the program writes a file is to create one.
 
 The proofs are about runs that finish. They don't rule out running out of memory, or a stop at a check like the one below.
@@ -75,6 +89,8 @@ The places that Python gives have to be inside the file, not overlap, and hold o
 
 ## What's only tested
 - All that Python does: building the flow graph, finding the captures, the names in use and each name's place in the text, and saying which names are allowed. Random scripts, whose comments and labels suggest names that clash, are split by the proposed list and by an edited one. They have to read the same values as before.
+- Finding the places that mean a whole variable, and why one has to keep its name. Random scripts with deep nesting are renamed by the list from `--all`, by part of it and by an edited one. Python's bytecode has to give each name to the same variable as before, and they have to read the same values.
+- That `--all` starts with the plain list and leaves no variable out, and that the rest still applies if you delete every `all` line, when Python isn't asked about whole variables.
 - Noticing written files, and a variable that's set to None. Random functions, and random scripts that work at the top level, have to have the same files open before and after a split. Those that close their files have to be split.
 - That unrelated lives are kept apart, and that none is left out of the list. The lives are compared with a slow model on random flow graphs.
 - That a name which you chose is only refused for a good reason.
