@@ -1,7 +1,7 @@
 # Notes
 
 ## Open questions
-- Should a clue that only repeats a whole variable's name count? `print("dx =", dx)` has `--all` propose `dx_1`, since those are the rules for a life. Proposing `dx` may suit you better.
+- Should `--replace` ever overwrite a list? The ticket says that an existing FILE is replaced, but rule 6 comes first. So it refuses the script and any list, even one that this run doesn't use, since there's no telling whether that was edited.
 
 ## Rules that must always hold
 1. Assignments that can reach the same read keep one shared name.
@@ -13,6 +13,8 @@
 7. A split never delays the closing of a written file of a kind that README.md says is noticed.
 8. A variable whose written files are closed first on every route can be split, however many places open them.
 9. A variable that's renamed as a whole gets its one new name at every place that means it, and nowhere else.
+10. A run that fails or is interrupted leaves the earlier result whole, and never half written.
+11. The file holds the same bytes whether it was created or replaced.
 
 ## Other rules
 Lives
@@ -45,6 +47,7 @@ Whole variables
 - A top-level variable keeps its name if any class body assigns that name, even by a `def`, an import or through `global`.
 - A nested read may find a builtin, or a name from `import *`, if a read could anywhere from the definition of the outermost function or class around it onward. If there may be a builtin of its name, a nested `del` keeps the name too.
 - A name is only proposed for a variable of one or two characters that has a clue and one life. Lives are counted in its own scope, so an assignment through `global` or `nonlocal` adds none.
+- A clue whose name is just the variable's own, in upper or lower case, doesn't count, even if it has other words, as in `"Grid step: dx ="`. With no other clue, the line has its own name and no remark. For a life, such a clue does count.
 - Lives get their names first. Then whole variables do, best evidence first, and in the list's order if that's equal.
 - A new name is refused as a life's is. It's also refused if it's used, or given to another variable or life, in nested code that mentions the variable or encloses a mention.
 
@@ -69,4 +72,6 @@ Names
 Files
 - A script has to compile in the Python that the program was built with, so one in Python 2 is refused. Its encoding and line endings are kept.
 - The list is UTF-8, and is refused if the script has changed by even a byte. One mistake is reported at a time, and nothing is written.
-- The new script is an ordinary new file, and doesn't get the old one's permissions.
+- The new script is an ordinary new file, and doesn't get the old one's permissions. A file that's replaced keeps its own, and a read-only one is refused. If it's a symbolic link, the file that it leads to is replaced.
+- `--replace` exits with 2 if FILE is this run's script or list, by any path or link, or is another list, or can't be read to find out. A file is taken for a list if it has a line that starts like `x@12:5 =`, or a `script =` line with its 64 digits, before any triple quotes. Any other script can't be told from an earlier result, and is replaced.
+- A mistake in the script or the list is reported before any trouble with FILE.
