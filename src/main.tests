@@ -785,3 +785,32 @@ test "a variable that a function may read from `import *` keeps its name" with s
       """
   })
 }
+
+test "a whole variable whose clues only repeat its name keeps it, with no remark" with scenarios {
+  script = """
+    dx = 0.1
+    print("dx =", dx)
+    Lx = 3
+    print("Lx =", Lx)
+    nu = 0.3  # nu
+    print("Poisson ratio:", nu)
+    """
+  with_script(script, () => {
+    expect whole_entries() == """
+      ## All of dx in the top level
+      # 1 | dx = 0.1
+      # Read on line 2.
+      all dx@1:1 = dx
+
+      ## All of Lx in the top level
+      # 3 | Lx = 3
+      # Read on line 4.
+      all Lx@3:1 = Lx
+
+      ## All of nu in the top level
+      # 5 | nu = 0.3  # nu
+      # Read on line 6.
+      all nu@5:1 = poisson_ratio  # from a printed label
+      """
+  })
+}

@@ -1,4 +1,5 @@
 // Proposes a distinct name for each candidate.
+import unicode
 import ./offers { Candidate }
 import ./phrases
 import ./python { Clue, ClueKind, Python, Scope, Script }
@@ -57,7 +58,7 @@ pub fn propose(script: Script, candidates: [Candidate]) -> Map<Text, Proposal> {
     old_name: candidate.old_name,
     reach: candidate.reach,
     ideas: if needs_a_name(candidate) {
-      ideas(script.scopes[candidate.scope], candidate.sites)
+      ideas(script.scopes[candidate.scope], candidate)
     } else {
       []
     },
@@ -114,12 +115,17 @@ fn Idea.weight(self) -> Int { @kinds.sum(kind => kind.weight) }
 
 fn Idea.basis(self) -> ClueKind? { @kinds.max_by(kind => kind.weight) }
 
-// What a life's clues suggest, best first.
-fn ideas(scope: Scope, sites: [Size]) -> List<Idea> {
+// What a candidate's clues suggest, best first. A whole variable can keep its own name, so a clue
+// that only repeats it doesn't count.
+fn ideas(scope: Scope, candidate: Candidate) -> List<Idea> {
   var kinds = Map<Text, List<ClueKind>>()
-  for site in sites {
+  for site in candidate.sites {
     for clue in scope.sites[site].clues {
       name = name_from(clue) else continue
+      if candidate.kind is :whole(_) and unicode.equals_no_case(name, candidate.old_name) {
+        continue
+      }
+
       _ = kinds.get_or_insert(name, []).push_unique(clue.kind)
     }
   }

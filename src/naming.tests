@@ -107,3 +107,29 @@ test "a whole variable's name is only new to the code that uses it" {
   expect proposed("x = 1  # span\nlambda span, span_1: x", true) == "span_2"
   expect proposed("x = 1  # span\ndef f(span): 0\ndef g():\n y = 1  # span", true) == "span span"
 }
+
+test "a clue that only repeats a whole variable's name doesn't count" {
+  name = each("dx", "Lx", "DX", "Δx", "x1")
+  said = each(name, unicode.lower(name), unicode.upper(name))
+  clued = each(
+    "{name} = 1  # {said}",
+    "# {said}\n{name} = 1",
+    "{name} = 1  # {name} is the {said}",
+    "{name} = input('Enter {said}: ')",
+    "{name} = 1\nprint('{said} =', {name})",
+    "{name} = 1\nprint('Grid step: {said} =', {name})",
+    "{name} = 1\nlambda: g({said}={name})",
+  )
+  expect proposed(clued, true) == name
+  expect proposed("{clued}\ng(gap={name})", true) == "gap"
+}
+
+test "a repeated name isn't evidence when two whole variables want one name" {
+  expect proposed("dx = 1  # dx\ng(gap=dx)\ndy = 1\nprint('Gap', dy)", true) == "gap_2 gap"
+}
+
+test "a clue counts if it says more than the name, or is for a life" {
+  expect proposed("dx = 1  # dx max\ndy = 1  # dz", true) == "dx_max dz"
+  expect proposed("dx = 1  # dx\ng(gap=dx)\ndx = 2  # DX", each(false, true)) == "gap dx_1"
+  expect proposed("Lx = 1  # Lx\nLx = 2", each(false, true)) == "lx Lx_1"
+}
