@@ -44,7 +44,15 @@ all s@2:1 = half_span  # from a comment
 
 `apply` needs no option for it. An `all` line renames every place that means that variable, even in nested functions, classes, f-strings and `global` statements. So it works for a variable that can't be split because it's captured, holds an open file or is set to None. A name is only proposed if the variable has one life and one or two characters, and otherwise the line has its own name, for you to change. Parameters, imports, functions and classes aren't offered.
 
-Without `--out`, either command prints its result, and with it, the file has to be new. The exit code is 1 for a mistake in the script or the list, and 2 for a wrong option or a file that can't be read or written. A script of 25,000 lines takes a few seconds, or up to a minute if thousands of its functions use one open file.
+Without `--out`, either command prints its result, and with it, the file has to be new. To go round again after editing the list, add `--replace`:
+
+```sh
+tmp/main apply beam.py beam.names --out new_beam.py --replace
+```
+
+That creates new_beam.py or replaces all of it, even what you've touched up by hand. If the run fails or is interrupted, the file is never left half written. It refuses to replace the script or the list.
+
+The exit code is 1 for a mistake in the script or the list, and 2 for a wrong option or a file that can't be read or written. A script of 25,000 lines takes a few seconds, or up to a minute if thousands of its functions use one open file.
 
 The list says why a variable stays whole, or why it or a life keeps its name, and NOTES.md has the rules. Two things are for you to check:
 - **Other code that uses this script's variables,** as by `from beam import x`, isn't seen. Nor is a library that looks them up by name, as doctest or a statsmodels formula does, apart from the calls that NOTES.md lists, such as `query`. A query that's typed in or read from a file isn't seen either, nor is a `vars` or a `locals` that one scope passes to another to call. A class from `P = namedtuple("P", ...)` keeps its name so that it can be pickled, but pickle's other lookups by name aren't seen, as for `P = Enum("P", ...)` or `NamedTuple("P", ...)`.
@@ -80,7 +88,7 @@ Python reports each scope's flow graph, its captured variables, the names that i
 - **What's saved or printed is your script with just those names written in.** Each renamed place gets Python's spelling of the name that was read from the list for its life or its whole variable. Every other byte is kept, in order, and no ASCII space, line ending, quote or operator is added or removed.
 - **Each life that may be renamed is proposed a name of its own,** which is new to its scope, and which Python took as a variable's name. Any name that's proposed for a whole variable is like that too, both in its scope and in the nested ones around its places.
 - **`apply` doesn't refuse the proposed names,** with or without `--all`, even if you delete some, and its check of the reads can't stop it. This supposes that the list reads back as it was written, that no two entries start at one place, that Python gives both commands the same report, and that it takes a name that it took before.
-- **No file is replaced or removed.** The compiler checks that the only way the program writes a file is to create one.
+- **No file is removed, or written in place.** The compiler checks that the program only writes by Stet's calls that save a whole file at once.
 
 The proofs are about runs that finish. They don't rule out running out of memory, or a stop at a check like the one below.
 

@@ -1,5 +1,5 @@
 // splitvars suggest SCRIPT [--all] [--out LIST]
-// splitvars apply SCRIPT LIST [--out NEW_SCRIPT]
+// splitvars apply SCRIPT LIST [--out NEW_SCRIPT [--replace]]
 //
 // Separates the unrelated lives of the variables in a Python script.
 import cli
@@ -10,11 +10,12 @@ import ./python { Python, Script }
 import ./rewrite
 import ./split
 
-// No file is ever replaced, changed or removed.
-claim never uses files except [files.read, io.save_new]
+// A file is only ever written all at once, and none is removed.
+claim never uses files except [files.read, io.save_new, io.save]
 
 // Nothing comes between a command's result and what's saved or printed.
 claim before io.save_new(_, bytes) { is_a_result(bytes) }
+claim before io.save(_, bytes) { is_a_result(bytes) }
 claim before io.write_stdout(bytes) { is_a_result(bytes) }
 
 spec fn is_a_result(bytes: [u8]) -> Bool {
@@ -26,21 +27,33 @@ spec fn is_a_result(bytes: [u8]) -> Bool {
 data Options {
   out: cli.File?,  // write to a new file, and not to standard output
   command: Command,
-}
+} where out is not none or not command.may_replace(), "--replace needs --out FILE"
 
 type Command =
-  | suggest(script: cli.File, Suggest)       // list the lives, with a name for each
-  | apply(script: cli.File, list: cli.File)  // write the script with the list's names
+  // list the lives, with a name for each
+  | suggest(script: cli.File, Suggest)
+  // write the script with the list's names, over an earlier result with --replace
+  | apply(script: cli.File, list: cli.File, Apply)
+
+fn Command.may_replace(self) -> Bool { self is :apply(_, _, chosen) and chosen.replace }
 
 data Suggest {
   with_wholes: Bool,  // also list the variables that aren't split, to rename each as a whole
 }
 
+data Apply {
+  replace: Bool,  // let --out replace an earlier result
+}
+
 Options is cli.Cli { out as "-o --out FILE", command as "COMMAND" }
 Suggest is cli.Cli { with_wholes as "--all" }
+Apply is cli.Cli
 
 // The script or the list has a mistake in it.
 data Refused { message: Text }
+
+// --out names a file that mustn't be replaced.
+data Protected { message: LogLine }
 
 fn refusal(file: cli.File, line: Size?, problem: Str) -> Refused {
   place = if line is some(number) { "{file.text()}:{number}" } else { copy file.text() }
@@ -95,13 +108,24 @@ fn apply(script: cli.File, list: cli.File) -> List<u8> {
   }
 }
 
+fn check_replaceable(out: Path, script: Path, list: Path) {
+  if io.is_same_file(out, script) { fail Protected { message: "--out is the script" } }
+  if io.is_same_file(out, list) { fail Protected { message: "--out is the list" } }
+}
+
 fn run(options: Options) {
   output = match options.command {
     :suggest(script, chosen) => suggest(script, chosen.with_wholes)
-    :apply(script, list) => apply(script, list)
+    :apply(script, list, _) => apply(script, list)
   }
 
-  if options.out is some(file) { io.save_new(file.path(), output) } else { io.write_stdout(output) }
+  file = options.out else return io.write_stdout(output)
+  if options.command is :apply(script, list, chosen) and chosen.replace {
+    check_replaceable(file.path(), script.path(), list.path())
+    io.save(file.path(), output)
+  } else {
+    io.save_new(file.path(), output)
+  }
 }
 
 fn main() -> u8 {
@@ -109,6 +133,7 @@ fn main() -> u8 {
   run(options) catch e {
     return match e {
       Refused(refused) => io.report(1, "splitvars: {system.unquoted_line(refused.message)}")
+      Protected(file) => io.report(2, "splitvars: {file.message}, which is never replaced")
       io.Error(reason) => io.report(2, "splitvars: {reason}")
     }
   }
