@@ -108,9 +108,15 @@ fn apply(script: cli.File, list: cli.File) -> List<u8> {
   }
 }
 
+// The owner's script and lists can't be made again.
 fn check_replaceable(out: Path, script: Path, list: Path) {
   if io.is_same_file(out, script) { fail Protected { message: "--out is the script" } }
   if io.is_same_file(out, list) { fail Protected { message: "--out is the list" } }
+
+  // Reading anything but a plain file might wait forever.
+  if io.stat(out)?.kind == :file and name_list.is_a_list(io.read(out)) {
+    fail Protected { message: "--out is a list of names" }
+  }
 }
 
 fn run(options: Options) {

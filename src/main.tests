@@ -956,3 +956,43 @@ test "of two runs that replace one file, one's result is left whole" with scenar
     check_concurrent(replace_new, "apply s.py first.names --out new.py --replace")
   })
 }
+
+test "--replace never replaces another list, even one with mistakes" with scenarios {
+  edited = beam_list("reach", "weight")
+  with_lists(() => {
+    write_file("other.py", `x = """a"""; x = 2; y = 3`)
+    list: List<u8> = each(
+      concat([edited]),
+      concat([run_command("suggest other.py --all").stdout]),
+      concat(["\u{feff}{edited.lines()[0]}\r\n"]),
+      concat(["ask Ann\n", edited.replace("=", "").replace("script", "script=")]),
+      concat(["# it has lost its script line\n  x@1:1 = h", [0xf6], "he"]),
+      concat(["# 1 | Δ_2 = '''\nall Δ_2@1:1=reach"]),
+    )
+    write_file("old", list)
+    expect run_command("apply s.py second.names --out old --replace") == CommandResult {
+      exit_code: 2,
+      stderr: "splitvars: --out is a list of names, which is never replaced\n",
+    }
+
+    expect read_file_bytes("old") == list
+  })
+}
+
+test "a result that only resembles a list, or quotes one, is replaced" with scenarios {
+  list = beam_list("span", "load")
+  touch = each(
+    "script = 12",
+    "script = '{list.lines()[0].trim_prefix("script = ")}'",
+    "y = m@2\nv[m@1:2] = 0",
+    "print('x@1:1 = span')",
+    "# {list.replace("\n", "\n# ")}",
+    "'''Made from\n{list}\n'''",
+    "names = \"\"\"\n{list}\n\"\"\"",
+  )
+  with_lists(() => {
+    write_file("new.py", "{touch}\n{touched_up}")
+    expect run_command(replace_new) == CommandResult {}
+    expect read_file("new.py") == second_result
+  })
+}

@@ -21,6 +21,8 @@ const assignments_shown = 3
 const numbers_shown = 10
 const excerpt_bytes = 90
 
+const fingerprint_bytes = 32
+
 fn fingerprint(source: [u8]) -> Text { codec.hex(sha256.sha256(source)) }
 
 pub fn write(source: [u8], script: Script) -> Text {
@@ -114,6 +116,32 @@ pub data Mistake { line: Size?, message: Text }
 
 // Whether a line of the list, or its id, is for a whole variable.
 pub fn is_for_a_whole(line: [u8]) -> Bool { line.cut('#').0.cut('=').0.contains("all ") }
+
+// Whether a file is some script's list, even one with mistakes in it. Python code can only have a
+// list's lines in a comment or between triple quotes.
+pub fn is_a_list(file: [u8]) -> Bool {
+  for line in file.utf8_lossy().trim_prefix("\u{feff}").lines() {
+    content = line.cut('#').0
+    if is_an_entry(content) { return true }
+    if content.contains(`"""`) or content.contains("'''") { return false }
+  }
+
+  false
+}
+
+fn is_an_entry(content: Str) -> Bool {
+  (left, some(right)) = content.cut('=') else return false
+  id = unicode.trim(left)
+  if id == "script" {
+    return codec.from_hex(unicode.trim(right))?.size == fingerprint_bytes
+  }
+
+  (name, some(place)) = id.trim_prefix("all ").cut('@') else return false
+  (line, some(column)) = place.cut(':') else return false
+  name.bytes.all(byte => byte.is_letter() or byte.is_digit() or byte == '_' or byte >= 0x80)
+    and line.to_u64() is not none
+    and column.to_u64() is not none
+}
 
 // Returns the choices by their ids, provided that the list was made for this very script.
 pub fn parse(list: [u8], source: [u8]) -> Map<Text, Choice> {
