@@ -72,6 +72,6 @@ Names
 Files
 - A script has to compile in the Python that the program was built with, so one in Python 2 is refused. Its encoding and line endings are kept.
 - The list is UTF-8, and is refused if the script has changed by even a byte. One mistake is reported at a time, and nothing is written.
-- The new script is an ordinary new file, and doesn't get the old one's permissions. A file that's replaced keeps its own, and a read-only one is refused. If it's a symbolic link, the file that it leads to is replaced.
+- The new script is an ordinary new file, and doesn't get the old one's permissions. A file that's replaced keeps its own, and one that you may not write is refused. If it's a symbolic link, the file that it leads to is replaced.
 - `--replace` exits with 2 if FILE is this run's script or list, by any path or link, or is another list, or can't be read to find out. A file is taken for a list if it has a line that starts like `x@12:5 =`, or a `script =` line with its 64 digits, before any triple quotes. Any other script can't be told from an earlier result, and is replaced.
 - A mistake in the script or the list is reported before any trouble with FILE.

@@ -17,6 +17,10 @@ awk 'BEGIN {
 "$PROGRAM" suggest before.py --out names
 "$PROGRAM" apply before.py names --out after.py
 
+cp before.py again.py
+"$PROGRAM" apply before.py names --out again.py --replace
+cmp after.py again.py
+
 grep -qx '## x has 5000 lives in the top level' names
 
 # One life takes the name "load" from its label, and the rest are numbered.
