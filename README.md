@@ -42,7 +42,7 @@ for index in range(3):
 all s@2:1 = half_span  # from a comment
 ```
 
-`apply` needs no option for it. An `all` line renames every place that means that variable, even in nested functions, classes, f-strings and `global` statements. So it works for a variable that can't be split because it's captured, holds an open file or is set to None. A name is only proposed if the variable has one life and one or two characters, and otherwise the line has its own name, for you to change. Parameters, imports, functions and classes aren't offered.
+`apply` needs no option for it. An `all` line renames every place that means that variable, even in nested functions, classes, f-strings and `global` statements. So it works for a variable that can't be split because it's captured, holds an open file or is set to None. A name is only proposed if the variable has one life, one or two characters and a clue that doesn't just repeat its name, and otherwise the line has its own name, for you to change. Parameters, imports, functions and classes aren't offered.
 
 Without `--out`, either command prints its result, and with it, the file has to be new. To go round again after editing the list, add `--replace`:
 
@@ -89,6 +89,7 @@ Python reports each scope's flow graph, its captured variables, the names that i
 - **Each life that may be renamed is proposed a name of its own,** which is new to its scope, and which Python took as a variable's name. Any name that's proposed for a whole variable is like that too, both in its scope and in the nested ones around its places.
 - **`apply` doesn't refuse the proposed names,** with or without `--all`, even if you delete some, and its check of the reads can't stop it. This supposes that the list reads back as it was written, that no two entries start at one place, that Python gives both commands the same report, and that it takes a name that it took before.
 - **No file is removed, or written in place.** The compiler checks that the program only writes by Stet's calls that save a whole file at once.
+- **Only the FILE of `apply --out FILE --replace` is ever replaced,** and only once the system has said that it's neither the script nor the list that you gave. It gets the whole result, as a new file does. Another program could still move a file there between that check and the save.
 
 The proofs are about runs that finish. They don't rule out running out of memory, or a stop at a check like the one below.
 
@@ -103,4 +104,5 @@ The places that Python gives have to be inside the file, not overlap, and hold o
 - That unrelated lives are kept apart, and that none is left out of the list. The lives are compared with a slow model on random flow graphs.
 - That a name which you chose is only refused for a good reason.
 - Noticing the reads that aren't written as a name, as by `eval`, `vars`, `super()`, a query's string or pickle, and those that may find a builtin.
+- That `--replace` does replace the file, and knows another list when it sees one. A simulated kill, power cut or disk failure at each step has to leave the earlier result or the new one, whole.
 - Which names are suggested, writing and reading the list, and refusing one whose script has changed.

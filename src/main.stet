@@ -13,6 +13,19 @@ import ./split
 // A file is only ever written all at once, and none is removed.
 claim never uses files except [files.read, io.save_new, io.save]
 
+// Only the file of `apply --out FILE --replace` is replaced, and never if it's the script or the
+// list.
+claim before io.save(path, _) {
+  any cli.read<Options>(_, _, _, _, _) returned options {
+    options.command is :apply(script, list, chosen)
+      and chosen.replace
+      and options.out is some(file)
+      and path == file.path()
+      and io.is_same_file(path, script.path()) returned false
+      and io.is_same_file(path, list.path()) returned false
+  }
+}
+
 // Nothing comes between a command's result and what's saved or printed.
 claim before io.save_new(_, bytes) { is_a_result(bytes) }
 claim before io.save(_, bytes) { is_a_result(bytes) }
