@@ -74,4 +74,5 @@ Files
 - The list is UTF-8, and is refused if the script has changed by even a byte. One mistake is reported at a time, and nothing is written.
 - The new script is an ordinary new file, and doesn't get the old one's permissions. A file that's replaced keeps its own, and one that you may not write is refused. If it's a symbolic link, the file that it leads to is replaced.
 - `--replace` exits with 2 if FILE is this run's script or list, by any path or link, or is another list, or can't be read to find out. A file is taken for a list if it has a line that starts like `x@12:5 =`, or a `script =` line with its 64 digits, before any triple quotes. Any other script can't be told from an earlier result, and is replaced.
+- The new result takes the earlier one's place in one last step. A run that's killed after that, or whose disk then fails, leaves the new one, whole. One that's killed before it may leave a hidden file beside FILE, which the next run removes.
 - A mistake in the script or the list is reported before any trouble with FILE.
