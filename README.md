@@ -79,17 +79,27 @@ They're followed through other variables, parameters and their defaults, tuples,
 **To have a variable split,** close its files first on every route: by `f.close()`, by `with`, or by your own function that always does one of those. Any branch counts as a route, and so does an exception that's caught. One is allowed for between an `open` and its `with f:` if both are in a `try`, and between the two files of `with f, g:`, so there write `with open(...) as f`. If it isn't sure that a close reaches the file, as with an `ExitStack`, the variable stays whole. It doesn't matter how many places open the files, and one that nothing is assigned over needn't be closed.
 
 ## What's proved
-Python reports each scope's flow graph, its captured variables, the names that it uses, and where each name is in the text. For whole variables, it also reports their places in nested code, and the scopes around each. These hold for any such report, and any list. That the report is true of your script is only tested.
-- **Assignments that can reach the same read are in one life,** on every route through the flow graph.
-- **Every read in a variable's own scope sees the same assignments after `apply` as before.** No new name is one that its scope already uses.
-- **A variable that was found to be captured, or to hold an open file, is never split.** All of its places have one name afterwards, and that's only a new one if Python found that it may be renamed as a whole.
-- **An `all` line's name is written at every place of its variable,** and at no other variable's in its scope. Every other place has the name from its own line of the list, or else its old one.
-- **Nested code can't hide a new name.** No scope between a renamed place and its variable's own used that name before, or gives it to a variable now. Nested reads aren't in the flow graph, so it's this and the two rules above that keep them seeing the same assignments.
-- **What's saved or printed is your script with just those names written in.** Each renamed place gets Python's spelling of the name that was read from the list for its life or its whole variable. Every other byte is kept, in order, and no ASCII space, line ending, quote or operator is added or removed.
-- **Each life that may be renamed is proposed a name of its own,** which is new to its scope, and which Python took as a variable's name. Any name that's proposed for a whole variable is like that too, both in its scope and in the nested ones around its places.
-- **`apply` doesn't refuse the proposed names,** with or without `--all`, even if you delete some, and its check of the reads can't stop it. This supposes that the list reads back as it was written, that no two entries start at one place, that Python gives both commands the same report, and that it takes a name that it took before.
-- **No file is removed, or written in place.** The compiler checks that the program only writes by Stet's calls that save a whole file at once.
-- **Only the FILE of `apply --out FILE --replace` is ever replaced,** and only once the system has said that it's neither the script nor the list that you gave. It gets the whole result, as a new file does. Another program could still move a file there between that check and the save.
+splitvars first has Python make a *report* on your script: the order in which its reads and assignments can run, which variables are captured, which names are in use, and where each name is in the text. The rules below are proved for any report and any list, with two gaps that are only tested:
+- That the report is true of your script. REVIEWS.md has scripts for which it isn't.
+- Writing and reading the list, and matching each of its lines to the right life or variable.
+
+A *scope* is a function, or the script's top level.
+
+**The new script**
+- **Assignments that can reach the same read are in one life,** on every route.
+- **Every read in a variable's own scope sees the same assignments as before.** No new name is one that the scope already uses.
+- **A variable is never split if the report says that it's captured, or is reassigned while it holds an open file.** It keeps one name throughout, which is only a new one if the report allows renaming it as a whole.
+- **You get the names that you chose.** An `all` line's name is written at every place of its variable, and is given to no other variable in that scope. Every other place gets the name on its life's line, or else keeps its old one.
+- **Nested code can't hide a new name.** If a variable is renamed inside a nested function or class, that code didn't use the new name before, and gives it to no variable of its own. The same goes for any function or class in between. That such reads then see the same assignments is only tested.
+- **Only names change.** What `apply` saves or prints is your script with the new names written in. Every other byte is kept, in order, and no ASCII space, line ending, quote or operator is added or removed.
+
+**The proposed names**
+- **Each life that's offered for renaming is proposed a name of its own,** which Python accepts and which is new to its scope. If a whole variable is proposed a new name, that's also new to the nested code that uses the variable.
+- **`apply` doesn't refuse the proposed names,** with or without `--all`, even if you delete some. This supposes that Python gives both commands the same answers.
+
+**Your files**
+- **No file is removed, or written in place.** The program only writes by saving a whole file at once.
+- **Only the FILE of `apply --out FILE --replace` is ever replaced,** and it gets the whole result, as a new file does. First the system has to say that FILE is neither the script nor the list that you gave to this run. Another program could still move a file there just after that check. **Any other script can be replaced,** even your original, if you pipe it in or are splitting an earlier result.
 
 The proofs are about runs that finish. They don't rule out running out of memory, or a stop at a check like the one below.
 
@@ -97,11 +107,11 @@ The proofs are about runs that finish. They don't rule out running out of memory
 The places that Python gives have to be inside the file, not overlap, and hold only the bytes of names. Otherwise `apply` stops, and writes nothing.
 
 ## What's only tested
-- All that Python does: building the flow graph, finding the captures, the names in use and each name's place in the text, and saying which names are allowed. Random scripts, whose comments and labels suggest names that clash, are split by the proposed list and by an edited one. They have to read the same values as before.
+- All that Python does: working out the order of reads and assignments, finding the captures, the names in use and each name's place in the text, and saying which names are allowed. Random scripts, whose comments and labels suggest names that clash, are split by the proposed list and by an edited one. They have to read the same values as before.
 - Finding the places that mean a whole variable, and why one has to keep its name. Random scripts with deep nesting are renamed by the list from `--all`, by part of it and by an edited one. Python's bytecode has to give each name to the same variable as before, and they have to read the same values.
 - That `--all` starts with the plain list and leaves no variable out, and that the rest still applies if you delete every `all` line, when Python isn't asked about whole variables.
 - Noticing written files, and a variable that's set to None. Random functions, and random scripts that work at the top level, have to have the same files open before and after a split. Those that close their files have to be split.
-- That unrelated lives are kept apart, and that none is left out of the list. The lives are compared with a slow model on random flow graphs.
+- That unrelated lives are kept apart, and that none is left out of the list. The lives are compared with a slow model on random reports.
 - That a name which you chose is only refused for a good reason.
 - Noticing the reads that aren't written as a name, as by `eval`, `vars`, `super()`, a query's string or pickle, and those that may find a builtin.
 - That `--replace` does replace the file, and knows another list when it sees one. A simulated kill, power cut or disk failure at each step has to leave the earlier result or the new one, whole.
