@@ -979,6 +979,24 @@ test "--replace never replaces another list, even one with mistakes" with scenar
   })
 }
 
+test "--replace never replaces a list that's saved as UTF-16, or with bare CRs" with scenarios {
+  edited = "# Checked by hand.\n{beam_list("length", "weight")}\n"
+  list: List<u8> = each(
+    concat([edited.replace("\n", "\r")]),
+    concat([[0xff, 0xfe], edited.bytes.flat_map(byte => concat([[byte, 0]]))]),
+    concat([[0xfe, 0xff], edited.bytes.flat_map(byte => concat([[0, byte]]))]),
+  )
+  with_lists(() => {
+    write_file("old", list)
+    expect run_command("apply s.py second.names --out old --replace") == CommandResult {
+      exit_code: 2,
+      stderr: "splitvars: --out is a list of names, which is never replaced\n",
+    }
+
+    expect read_file_bytes("old") == list
+  })
+}
+
 test "a result that only resembles a list, or quotes one, is replaced" with scenarios {
   list = beam_list("span", "load")
   touch = each(
