@@ -997,6 +997,46 @@ test "--replace never replaces a list that's saved as UTF-16, or with bare CRs" 
   })
 }
 
+type Encoding = utf8 | utf16_little | utf16_big
+
+// What an editor writes for some text. UTF-16 always has its byte order mark.
+fn saved(text: Str, encoding: Encoding, line_ending: Str, is_marked: Bool) -> List<u8> {
+  lines = text.replace("\n", line_ending)
+  if encoding == :utf8 {
+    return concat([if is_marked { "\u{feff}" } else { "" }, lines])
+  }
+
+  var units = List<u16>(), bytes = List<u8>()
+  units.extend_utf16("\u{feff}{lines}")
+  for unit in units {
+    if encoding == :utf16_big { bytes.put_be16(unit) } else { bytes.put_le16(unit) }
+  }
+
+  bytes
+}
+
+test "a list is known whatever its remarks say, and however it's saved" (
+  remarks: List<Text>,
+  is_marked: Bool,
+) {
+  comments = remarks.map(remark => "# {remark.replace("\n", " ").replace("\r", " ")}\n").join("")
+  entries = each(beam_list("span", "load"), beam_list("", "").lines()[0], "all Δ@1:1 = höhe")
+  encoding = each(Encoding.all)
+  line_ending = each("\n", "\r\n", "\r")
+  list = saved("{comments}{entries}\n{comments}", encoding, line_ending, is_marked)
+  expect name_list.is_a_list(list)
+  expect name_list.is_a_list(concat([list, [0xd8]]))  // It may end in half a character.
+
+  script = "{comments}# {entries.replace("\n", "\n# ")}\n'''\n{entries}\n'''\n{beam}"
+  expect not name_list.is_a_list(saved(script, encoding, line_ending, is_marked))
+}
+
+test "a list that apply accepts is known, even with a CR in a remark" {
+  list = "# note\r{each("", "'''", `"""`)}\n{beam_list("span", "load")}"
+  expect name_list.parse(list, beam).size == 2
+  expect name_list.is_a_list(list)
+}
+
 test "a result that only resembles a list, or quotes one, is replaced" with scenarios {
   list = beam_list("span", "load")
   touch = each(
