@@ -1,7 +1,7 @@
 # Notes
 
 ## Open questions
-- Should `--replace` ever overwrite a list? The ticket says that an existing FILE is replaced, but rule 6 comes first. So it refuses the script and any list, even one that this run doesn't use, since there's no telling whether that was edited.
+None.
 
 ## Rules that must always hold
 1. Assignments that can reach the same read keep one shared name.
@@ -9,7 +9,7 @@
 3. A variable that a nested function captures is never split.
 4. Nothing except names changes in the text.
 5. Lives that have nothing to do with each other are offered distinct names, and the list works as it's proposed, with or without `--all`, even if I delete some of its names.
-6. My script, and a list that I've edited, are never overwritten.
+6. My script is never overwritten, and nor is any list, whether or not I've edited it.
 7. A split never delays the closing of a written file of a kind that README.md says is noticed.
 8. A variable whose written files are closed first on every route can be split, however many places open them.
 9. A variable that's renamed as a whole gets its one new name at every place that means it, and nowhere else.
@@ -73,6 +73,6 @@ Files
 - A script has to compile in the Python that the program was built with, so one in Python 2 is refused. Its encoding and line endings are kept.
 - The list is UTF-8, and is refused if the script has changed by even a byte. One mistake is reported at a time, and nothing is written.
 - The new script is an ordinary new file, and doesn't get the old one's permissions. A file that's replaced keeps its own, and one that you may not write is refused. If it's a symbolic link, the file that it leads to is replaced.
-- `--replace` exits with 2 if FILE is this run's script or list, by any path or link, or is another list, or can't be read to find out. A file is taken for a list if it has a line that starts like `x@12:5 =`, or a `script =` line with its 64 digits, before any triple quotes. Any other script can't be told from an earlier result, and is replaced.
+- `--replace` exits with 2 if FILE is this run's script or list, by any path or link, or is another list, or can't be read to find out. A file is taken for a list if it has a line that starts like `x@12:5 =`, or a `script =` line with its 64 digits, before any triple quotes. Its lines may end in LF, CR LF or CR, and it's read as UTF-16 if it starts with that byte order mark, in either order. Zero bytes are ignored. Any other script can't be told from an earlier result, and is replaced.
 - The new result takes the earlier one's place in one last step. A run that's killed after that, or whose disk then fails, leaves the new one, whole. One that's killed before it may leave a hidden file beside FILE, which the next run removes.
 - A mistake in the script or the list is reported before any trouble with FILE.

@@ -1031,6 +1031,19 @@ test "a list is known whatever its remarks say, and however it's saved" (
   expect not name_list.is_a_list(saved(script, encoding, line_ending, is_marked))
 }
 
+test "a list is known in UTF-32, and in UTF-16 that has lost its mark" {
+  list = beam_list("span", "load")
+  expect name_list.is_a_list(saved(list, each(:utf16_little, :utf16_big), "\r\n", true)[2..])
+
+  var little = List<u8>(), big = List<u8>()
+  for character in "\u{feff}{list}".chars {
+    little.put_le32(u32(Int(character)))
+    big.put_be32(u32(Int(character)))
+  }
+
+  expect name_list.is_a_list(little) and name_list.is_a_list(big)
+}
+
 test "a list that apply accepts is known, even with a CR in a remark" {
   list = "# note\r{each("", "'''", `"""`)}\n{beam_list("span", "load")}"
   expect name_list.parse(list, beam).size == 2

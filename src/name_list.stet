@@ -117,10 +117,27 @@ pub data Mistake { line: Size?, message: Text }
 // Whether a line of the list, or its id, is for a whole variable.
 pub fn is_for_a_whole(line: [u8]) -> Bool { line.cut('#').0.cut('=').0.contains("all ") }
 
-// Whether a file is some script's list, even one with mistakes in it. Python code can only have a
-// list's lines in a comment or between triple quotes.
+// Whether a file is some script's list, even one with mistakes in it.
 pub fn is_a_list(file: [u8]) -> Bool {
-  for line in file.utf8_lossy().trim_prefix("\u{feff}").lines() {
+  // No script has a zero byte, but a list does in UTF-32, or in UTF-16 that has lost its mark.
+  text = decode(file).replace("\u{0}", "")
+
+  // A bare CR ends a line for some editors, but not for `parse`.
+  has_an_entry(text) or has_an_entry(text.replace("\r", "\n"))
+}
+
+// Reads UTF-16 if the file has its byte order mark, and otherwise UTF-8.
+fn decode(file: [u8]) -> Text {
+  match file.be16(0) {
+    some(0xfeff) => Text.from_utf16(file.chunks(2).filter_map(pair => pair.be16(0)))
+    some(0xfffe) => Text.from_utf16(file.chunks(2).filter_map(pair => pair.le16(0)))
+    else => file.utf8_lossy()
+  }
+}
+
+// Python code can only have a list's lines in a comment or between triple quotes.
+fn has_an_entry(text: Str) -> Bool {
+  for line in text.trim_prefix("\u{feff}").lines() {
     content = line.cut('#').0
     if is_an_entry(content) { return true }
     if content.contains(`"""`) or content.contains("'''") { return false }
