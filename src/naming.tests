@@ -133,3 +133,8 @@ test "a clue counts if it says more than the name, or is for a life" {
   expect proposed("dx = 1  # dx\ng(gap=dx)\ndx = 2  # DX", each(false, true)) == "gap dx_1"
   expect proposed("Lx = 1  # Lx\nLx = 2", each(false, true)) == "lx Lx_1"
 }
+
+test "a time step isn't proposed as a time" {
+  script = "dt = 2  # time step\nh = 0.01  # step size\nL = 4.2  # Step 2: span length"
+  expect proposed(script, true) == "time_step step_size span_length"
+}
