@@ -138,3 +138,17 @@ test "a time step isn't proposed as a time" {
   script = "dt = 2  # time step\nh = 0.01  # step size\nL = 4.2  # Step 2: span length"
   expect proposed(script, true) == "time_step step_size span_length"
 }
+
+test "a step is kept in every kind of clue" {
+  (said, name) = each(("time step", "time_step"), ("step size", "step_size"))
+  clued = each(
+    "h = 1  # {said}",
+    "# Step 2: the {said}\nh = 1",
+    "h = 1  # h is the {said}",
+    "h = input('Enter {said}: ')",
+    "h = 1\nprint('Step 2: {said} =', h)",
+    "h = 1\ng({name}=h)",
+  )
+  expect proposed(clued, true) == name
+  expect proposed("{clued}\nh = 2") == "{name} h_1"
+}

@@ -11,6 +11,32 @@ test "units, numbers and letters suggest nothing" {
   expect names_in(each("", "=====", "kN/m", "in mm", "3rd x", "the", "(length", ") of")) == []
 }
 
+test "step is part of a name after another of its words, or just before size" {
+  (before, begun) = each(
+    ("", false),
+    ("now the first", false),
+    ("2 x mm (load)", false),
+    ("load:", false),
+    ("load at", false),
+    ("load", true),
+    ("the load (kN)", true),
+    ("number of", true),
+    ("largest safe load", true),
+  )
+  (after, is_size) = each(
+    ("", false),
+    ("2", false),
+    ("length", false),
+    ("2 size", false),
+    (": size", false),
+    ("size", true),
+    ("Size in mm", true),
+  )
+  names = names_in("{before} {each("step", "Step", "STEP")} {after}")
+  has_ended = before == "load at"
+  expect names.any(name => name.contains("step")) == (not has_ended and (begun or is_size))
+}
+
 test "any text gives only words joined by underscores" (text: Text) {
   for name in names_in(text) {
     expect not name[0].is_digit()
