@@ -65,6 +65,7 @@ Written files
 
 Names
 - The order of trust is a comment that defines the variable ("x is the span"), a comment beside the assignment or an `input` prompt, a printed label, a parameter, a comment just above, and use as a loop counter. Clues that agree add up. Comments are taken to be in English.
+- "Step" is only kept if it follows another word of the name, or comes just before "size". So "time step" gives `time_step`, and "Step 2: span length" gives `span_length`. A parameter's name is taken as it is.
 - If a life's best name is taken, it gets its next best, and then a numbered one such as `load_2`. With no clues it gets `x_1`.
 - Other modules aren't read, so their parameters only count when they're passed by keyword.
 - A new name is refused if it's a keyword or a builtin, is special as above, is already used in that scope, is also given to another variable there, or can't be written in the script's encoding.

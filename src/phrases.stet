@@ -7,7 +7,7 @@ const max_words = 4
 const fillers: Set<Text> = word_set("""
   a an the this that these its our my each every all now next then here just again also first let
   we i use get set find compute calculate calc enter input please give type read print loop over
-  step note what is are was be of
+  note what is are was be
   """)
 
 // Once a name has begun, one of these ends it, as in "load at midspan".
@@ -45,9 +45,14 @@ fn clauses(text: Str) -> List<List<Text>> {
 
 fn name_from(clause: [Text]) -> Text? {
   var words = List<Text>()
-  for word in clause {
+  for at, word in clause {
     if words.size == max_words or (not words.is_empty() and connectives.has(word)) { break }
-    is_filler = fillers.has(word) and (word != "of" or words.is_empty())
+    is_filler = match word {
+      "of" => words.is_empty()
+      "step" => words.is_empty() and clause.get(at + 1) != "size"  // as in "Step 2"
+      else => fillers.has(word)
+    }
+
     if is_filler or units.has(word) or word.char_count() == 1 or word[0].is_digit() { continue }
     words.push(word)
   }
