@@ -558,6 +558,18 @@ test "a whole variable that keeps its name has only a reason" with scenarios {
   })
 }
 
+test "an annotated variable keeps its name if the script uses __annotations__" with scenarios {
+  reason = "it's annotated, and the script mentions __annotations__"
+  with_script("x: int = 1\nprint(__annotations__)\n", () => {
+    refused = apply_entries("all x@1:1 = span")
+    expect refused.exit_code == 1 and refused.stdout == "" and refused.stderr.contains("renamed")
+    expect whole_entries() == keeps_name("x", reason)
+
+    write_file("s.py", "x: int = 1\nprint(__annotations__)\nx = 2\n")
+    expect suggested() == "## x has 2 lives in the top level\n# It stays whole, because {reason}."
+  })
+}
+
 test "a whole variable keeps its name if any of its lives has to" with scenarios {
   (script, name, reason) = each(
     ("x = 1; f'\{x=}'; x = 2; lambda: x", "x", "an f-string prints its name"),
