@@ -913,6 +913,32 @@ test "the other holds keep a whole variable's name, even where it's captured or 
   expect whole_hold("class A:\n def f(self): __x = 0; lambda: __x", "__x") == :special
 }
 
+test "any mention of __annotations__ holds each annotated top-level variable, and no other" {
+  annotating = each(
+    "x: int = 0",
+    "if c:\n for k in r: x: int = 0",
+    "try: 0\nfinally: x: int = 0",
+    "match c:\n case _: x: int = 0",
+  )
+  others = "v = w = y = 0; y.z: int = 0\nclass A: v: int = 0\ndef f():\n w: int = 0\n{annotating}"
+  mention = each(
+    "print(__annotations__)",
+    "def g(): return __annotations__",
+    "f'\{__annotations__}'",
+    "getmodule(f).__annotations__",
+    "getattr(m, '__annotations__')",
+    "from s import __annotations__ as kinds",
+  )
+  scopes = Python.analyze("{others}\n{mention}", true).scopes
+  expect scopes[0].holds.has("x") and scopes[0].whole_holds.has("x")
+  expect ["w", "y"].all(
+    name => not scopes[0].holds.has(name) and not scopes[0].whole_holds.has(name)
+  )
+  expect scopes[0].whole_holds.get("v") == :in_a_class
+  expect scopes[1].holds.is_empty() and scopes[1].whole_holds.is_empty()
+  expect whole_hold("{others}\n# __annotations__\nprint(annotations)") is none
+}
+
 test "a hold counts in nested code that uses the variable, or encloses a use" {
   (code, hold) =
     each(("locals()", Hold.looked_up), ("a.query('@x')", Hold.quoted), ("y: 'x'", Hold.annotated))

@@ -88,11 +88,13 @@ RARE_STATEMENTS = [
     "see(eval('V'))",
     "from library import *",
     "from library import V",
+    "V: int = new(); see(list(__annotations__))",
 ]
 BEGINNINGS = [
     *["a = b = new()"] * 2,
     "import builtins as extra\nextra.a, extra.b = new(), new()",
     "__builtins__.update(a=new(), b=new())\na = new()",
+    "a = b = new()\nlater.append(lambda: see(list(__annotations__)))",
 ]
 COMPOUNDS = [
     "if EXPR:BLOCK",
