@@ -36,6 +36,7 @@ What keeps its name
 - Any other use of the builtin `vars`, `dir`, `locals` or `eval` counts as its call, as in `v = vars`, except for a call of `vars` or `dir` with an argument. So does a call, in any scope, of a name that one was assigned straight to.
 - The script's own variable called `vars` or `dir` holds nothing back. Where a read may find either that or the builtin, it only counts if it's called with no argument, or is assigned to a name that is.
 - A variable stays whole if it's named in an annotation or in `__all__`, or if it's annotated with no value. So do `_` and names such as `__x`.
+- Each annotated top-level variable stays whole if the script mentions `__annotations__` anywhere, even as an attribute or in a string. A comment doesn't count.
 - A variable stays whole if it's named in one of the script's strings that may reach a call of `query`, `eval`, `evaluate`, `run`, `repeat`, `timeit`, `Timer` or `var`. Strings are followed through variables, collections, attributes and the script's own functions, in any order.
 - A method's first parameter stays whole if the method uses `super`, which reads it.
 - A variable stays whole if it's set to a None that's never read, other than by `del`, unless that's its first assignment and isn't in a loop. A None that's later read is a starting value, and is split off.

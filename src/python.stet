@@ -67,6 +67,7 @@ pub table Hold | reason: Str {
   receiver     | "super() reads it"
   quoted       | "it's mentioned in a string that a library may evaluate"
   annotated    | "it's in a type annotation, or has one without a value"
+  recorded     | "it's annotated, and the script mentions __annotations__"
   exported     | "__all__ lists it"
   special      | "names like it have a special meaning"
   open_file    | "it may hold a file that's only closed by being reassigned"

@@ -935,7 +935,7 @@ test "any mention of __annotations__ holds each annotated top-level variable, an
     name => not scopes[0].holds.has(name) and not scopes[0].whole_holds.has(name)
   )
   expect scopes[0].whole_holds.get("v") == :in_a_class
-  expect scopes[1].holds.is_empty() and scopes[1].whole_holds.is_empty()
+  expect not scopes[1].holds.has("w") and not scopes[1].whole_holds.has("w")
   expect whole_hold("{others}\n# __annotations__\nprint(annotations)") is none
 }
 

@@ -21,6 +21,7 @@ def find(source, scope, variables, reassigned_while_open, strings, lookups):
         is_top_level and any(reads_globals(source, node, lookups) for node in source.nodes)
     )
     found = {
+        Hold.recorded: recorded_names(source) if is_top_level else (),
         Hold.special: set(filter(is_special, variables)),
         Hold.receiver: read_by_super(scope, nodes),
         Hold.annotated: annotated_names(in_reach) | declared_names(nodes),
@@ -84,6 +85,19 @@ def declared_names(nodes):
     """A bare `x: int` belongs to no one life."""
     targets = [node.target for node in nodes if isinstance(node, ast.AnnAssign) and not node.value]
     return {target.id for target in targets if isinstance(target, ast.Name)}
+
+
+def recorded_names(source):
+    """Python keeps the name of each annotated top-level variable in `__annotations__`."""
+    names = {symbol.get_name() for symbol in source.table.get_symbols() if symbol.is_annotated()}
+    return names if names and any(map(mentions_annotations, source.nodes)) else ()
+
+
+def mentions_annotations(node):
+    match node:
+        case ast.Name(id=text) | ast.Attribute(attr=text) | ast.alias(name=text) | ast.Constant(value=str(text)):
+            return "__annotations__" in text
+    return False
 
 
 def quoted_names(source, nodes, strings):
