@@ -431,6 +431,46 @@ test "a script that keeps vars or dir in a variable isn't split" with scenarios 
   })
 }
 
+test "a variable stays whole if a range for sympy's var() stands for it" with scenarios {
+  script = """
+    from sympy import var
+    b = 300
+    x3 = 1
+    x4 = 20
+    print(b + x3 + x4)
+    b = 450
+    x3 = 2
+    x4 = 25
+    var("a:c x1:4")
+    print(a * b * x3 * x4)
+    """
+  with_script(script, () => {
+    expect suggested() == """
+      ## b has 2 lives in the top level
+      # It stays whole, because it's mentioned in a string that a library may evaluate.
+
+      ## x3 has 2 lives in the top level
+      # It stays whole, because it's mentioned in a string that a library may evaluate.
+
+      ## x4 has 2 lives in the top level
+
+      # 4 | x4 = 20
+      # Read on line 5.
+      x4@4:1 = x4_1
+
+      # 8 | x4 = 25
+      # Read on line 10.
+      x4@8:1 = x4_2
+      """
+  })
+}
+
+test "a variable stays whole if a string spells it with the micro sign" with scenarios {
+  with_script("\u{b5} = 0.3\nprint(\u{b5})\n\u{b5} = 0.5\nrun('print(\u{b5} * 2)')", () => {
+    expect suggested().ends_with("it's mentioned in a string that a library may evaluate.")
+  })
+}
+
 test "a life that may read what was put in builtins keeps its name" with scenarios {
   script = """
     import builtins
