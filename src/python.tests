@@ -409,6 +409,78 @@ test "a variable that sympy's var() assigns stays whole" {
   expect_lives("x = 0; f(x); x = 0; var('x y'); f(x)")
 }
 
+// The parts of a name for var(), and what sympy's manual says that each stands for.
+table Piece | text: Str | meanings: Str {
+  letter    | "x"       | "x"
+  suffix    | "_y"      | "_y"
+  from_zero | "(:3)"    | "0 1 2"
+  numbers   | "(8:12)"  | "8 9 10 11"
+  from_a    | "(:c)"    | "a b c"
+  letters   | "(y:B)"   | "y z A B"
+}
+
+// Which of some names are held at the top level, once each is assigned and var() is given this.
+fn held_by_var(argument: Str, names: [Text]) -> List<Text> {
+  holds = Python.analyze("{names.join(" = ")} = 0\nvar({argument})", false).scopes[0].holds
+  names.filter(name => holds.get(name) == :quoted)
+}
+
+test "each name that a range stands for is mentioned, and no other" {
+  pieces = [each(Piece.all), each(Piece.all), each(Piece.all)]
+  var meant: List<Text> = ["v"]
+  for piece in pieces {
+    meant = meant.flat_map(start => piece.meanings.words().map(end => "{start}{end}"))
+  }
+
+  written = "v{pieces.map(piece => copy piece.text).join("")}"
+  near = meant.flat_map(
+    name => ["3", "7", "12", "08", "d", "C"].map(end => "{name[..name.size - 1]}{end}")
+  )
+  others = near.filter(name => not meant.has(name) and not written.starts_with(name))
+  expect held_by_var("'p, {written} q'", meant + others) == meant
+}
+
+test "a range needs no brackets, and may be of any size" {
+  (argument, inside, outside) = each(
+    ("'a:c'", "a b c", "d ab"),
+    ("':c'", "a b c", "d"),
+    ("'x1:4'", "x1 x2 x3", "x0 x4 x01"),
+    ("'x:4'", "x0 x3", "x4"),
+    ("'x:2(1:3)'", "x01 x02 x11 x12", "x00 x03 x21 x0"),
+    ("'x:c:2'", "xa0 xc1", "xd0 xa2"),
+    ("'x10:12,y:1\\nz:1'", "x10 x11 y0 z0", "x12 x1 y1"),
+    ("['p', 'x:2']", "x0 x1", "x2"),
+    ("'x4:1 c:a'", "x4 c a", "x1 x2 b"),
+    ("'x:1000000000000'", "x0 x999999999999", "x1000000000000"),
+    ("'x:9999(:9999)(:9999)y'", "x000y x999899989998y", "x999999999999y x000"),
+    ("f'x1:\{n}'", "x1 x2 x1000000", "x0"),
+    ("'x:%d y:' % n + str(n)", "x0 x70 y0 y70", "z0"),
+  )
+  names = "{inside} {outside}".words().map(name => copy name)
+  expect held_by_var(argument, names).join(" ") == inside
+}
+
+test "only var() reads a range, and then its names are in use" {
+  expect hold_on_x("w = 'w:z'\nvar(w)") == :quoted
+  expect hold_on_x("w = 'w:z'\n{each("run", "frame.query", "print")}(w)") is none
+  scopes = Python.analyze("def f(): var('x_1:3')", false).scopes
+  expect scopes.all(scope => scope.used_names.has("x_2") and not scope.used_names.has("x_3"))
+}
+
+test "a string mentions a variable however Python lets it be spelled" {
+  (written, name) = each(
+    ("\u{b5}", "\u{3bc}"),
+    ("ｘ", "x"),
+    ("ﬁ", "fi"),
+    ("e\u{301}", "é"),
+    ("a·b", "a·b"),
+    ("℘", "℘"),
+    ("x\u{304}", "x\u{304}"),
+  )
+  use = each("run('f(NAME*2)')", "y: 'list[NAME]' = 0", "var('NAME')").replace("NAME", written)
+  expect Python.analyze("{written} = 0\n{use}", false).scopes[0].holds.has(name)
+}
+
 // Ways for a string to get from OLD to NEW.
 table Relay  | text: Str {
   assigned   | "NEW = OLD"
