@@ -447,7 +447,7 @@ test "a range needs no brackets, and may be of any size" {
     ("'x1:4'", "x1 x2 x3", "x0 x4 x01"),
     ("'x:4'", "x0 x3", "x4"),
     ("'x:2(1:3)'", "x01 x02 x11 x12", "x00 x03 x21 x0"),
-    ("'x:c:2'", "xa0 xc1", "xd0 xa2"),
+    ("'x(:c):2'", "xa0 xc1", "xd0 xa2"),
     ("'x10:12,y:1\\nz:1'", "x10 x11 y0 z0", "x12 x1 y1"),
     ("['p', 'x:2']", "x0 x1", "x2"),
     ("'x4:1 c:a'", "x4 c a", "x1 x2 b"),

@@ -3,8 +3,9 @@
 import ast
 import re
 
+from analysis import ranges
 from analysis.flow import parameters
-from analysis.source import FUNCTIONS, names_in, own_nodes
+from analysis.source import FUNCTIONS, names_in, normalize, own_nodes
 from stet import Hold
 
 # These libraries' calls use variables that a string mentions. pandas reads x in `query("a > @x")`, and
@@ -25,7 +26,7 @@ def find(source, scope, variables, reassigned_while_open, strings, lookups):
         Hold.special: set(filter(is_special, variables)),
         Hold.receiver: read_by_super(scope, nodes),
         Hold.annotated: annotated_names(in_reach) | declared_names(nodes),
-        Hold.quoted: quoted_names(source, in_reach, strings),
+        Hold.quoted: quoted_names(source, in_reach, strings, variables),
         Hold.exported: exported_names(nodes) if is_top_level and "__all__" in source.text else (),
         Hold.open_file: reassigned_while_open & variables,
         Hold.looked_up: variables if is_exposed else (),
@@ -67,9 +68,15 @@ def reads_globals(source, node, lookups):
     return not {"eval", "exec", "globals"}.isdisjoint(lookups.get(node, ()))
 
 
+def strings_in(node):
+    return [part.value for part in ast.walk(node) if isinstance(part, ast.Constant) and isinstance(part.value, str)]
+
+
 def words_in_strings(node):
-    texts = [part.value for part in ast.walk(node) if isinstance(part, ast.Constant) and isinstance(part.value, str)]
-    return set(re.findall(r"\w+", " ".join(texts)))
+    """A name may have characters that aren't letters, and Python reads some letters as others."""
+    text = " ".join(strings_in(node))
+    words = {*re.findall(r"\w+", text), *re.findall(r"[\w\x80-\ud7ff\ue000-\U0010ffff]+", text)}
+    return words.union(map(normalize, words))
 
 
 def annotated_names(nodes):
@@ -100,11 +107,17 @@ def mentions_annotations(node):
     return False
 
 
-def quoted_names(source, nodes, strings):
+def quoted_names(source, nodes, strings, variables):
     calls = [node for node in nodes if source.is_call_of(node, STRING_RUNNERS)]
+    declared = with_given([call for call in calls if source.is_call_of(call, {"var"})], strings)
+    names = ranges.names_in({text for node in declared for text in strings_in(node)}, variables)
+    return set(filter(str.isidentifier, names)).union(*map(words_in_strings, with_given(calls, strings)))
+
+
+def with_given(calls, strings):
+    """The calls, and the strings that may reach them."""
     arguments = [argument for call in calls for argument in [*call.args, *call.keywords]]
-    given = strings().reaching(arguments) if arguments else []
-    return set().union(*map(words_in_strings, calls + given))
+    return calls + (strings().reaching(arguments) if arguments else [])
 
 
 def exported_names(nodes):
