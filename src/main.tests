@@ -422,6 +422,37 @@ test "a function that only sometimes closes a file keeps its variable whole" wit
   with_script(script, () => { expect suggested() == held_for_a_file("f") })
 }
 
+const saving_x = """
+  x = 12000
+  with open("loads.txt", "w") as f: f.write(str(x))
+  """
+
+fn managed(body: Str) -> Text {
+  """
+    from contextlib import contextmanager
+    @contextmanager
+    def report(name):
+        {body}
+    with report("loads.txt") as x:
+        x.write("99999")
+    {saving_x}
+    """
+}
+
+test "the script's own `with` only closes a file if its function does" with scenarios {
+  with_script(managed(`yield open(name, "w")`), () => {
+    expect suggested() == held_for_a_file("x")
+
+    write_file("s.py", managed("with open(name, \"w\") as g:\n        yield g"))
+    expect apply_entries("x@6:29 = sheet\nx@8:1 = load").stdout.ends_with("""
+      with report("loads.txt") as sheet:
+          sheet.write("99999")
+      load = 12000
+      with open("loads.txt", "w") as f: f.write(str(load))
+      """)
+  })
+}
+
 test "a script that keeps vars or dir in a variable isn't split" with scenarios {
   with_script("v = {each("vars", "dir")}\nx = 1\nprint('x' in v())\nx = 2\nprint(x)", () => {
     expect suggested() == """
