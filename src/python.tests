@@ -706,6 +706,29 @@ test "a function's close counts after its return, for a shared variable, and in 
   )
 }
 
+test "a context manager closes what it yields only if it does so on every route" {
+  (body, closes) = each(
+    ("yield f", false),
+    ("yield f\n f.close()", false),
+    ("try: yield f\n except: f.close(); raise", false),
+    ("try: yield f\n finally:\n  if c: f.close()", false),
+    ("try: yield f\n finally: return", false),
+    ("with open(b, 'w') as g: yield f", false),
+    ("with f:\n  yield open(b, 'w')", false),
+    ("with f: yield f", true),
+    ("with closing(f): yield f", true),
+    ("try: yield f\n finally: f.close()", true),
+  )
+  mark = each(Import.all).of("contextlib.contextmanager", "@")
+  use = each(
+    "with m(open(a, 'w')) as x: 0",
+    "k = m(open(a, 'w'))\nwith k as x: 0",
+    "def h(): return m(open(a, 'w'))\nwith h() as x: 0",
+    "@contextmanager\ndef h():\n with m(open(a, 'w')) as g: yield g\nwith h() as x: 0",
+  )
+  expect is_left_open("{mark}\ndef m(f):\n {body}\n{use}") == not closes
+}
+
 test "a function only closes the shared variable that it names, as it was at the call" {
   expect is_left_open(
     each(

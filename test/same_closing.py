@@ -117,8 +117,15 @@ CARELESS = {
         *["STEP", "if coin(): STEP", "for k in some(): STEP", "with p: STEP", "with suppress(Risk): STEP; STEP"],
         *["try: STEP; STEP\n finally: STEP", "try: STEP; STEP\n except Risk: STEP"],
     ],
+    "YIELD": ["yield p", "yield p", "yield OPEN", "yield Thing(p)", "yield p, 0"],
+    "MANAGING": [
+        *["YIELD", "YIELD; STEP", "with p: YIELD", "with suppress(Risk): YIELD; STEP", "with managed() as p: YIELD"],
+        *["try: YIELD\n finally: STEP", "try: YIELD\n except Risk: STEP", "try: YIELD; STEP\n finally: forgetful(p)"],
+    ],
+    "MANAGER": ["with m(OPEN)", "with m(VALUE)", "k = m(OPEN)\nwith k", "with same(m(OPEN))"],
     "SIMPLE": [
         *["VAR = OPEN", "VAR = VALUE", "VAR = VALUE", "VAR.close()", "VAR.close()"] * 4,
+        *["@contextmanager\ndef m(p):\n MANAGING\nMANAGER as VAR: look(); risk()"] * 3,
         *["VAR = VAR = VALUE", "VAR, VAR = VALUE, VALUE", "VAR, *VAR = VALUE, VALUE, VALUE", "VAR, VAR = VAR"],
         *["c = []; c.append(VALUE)", "c = []; c += [VALUE]", "c = {}; c[0] = VALUE"],
         *["c = {}; c[OPEN] = 0", "c = {}; c.setdefault(OPEN)", "c = {}; c.update(k=VALUE)", "c = {}; c |= {0: VALUE}"],
@@ -185,6 +192,9 @@ CAREFUL = {
         "a = open('n', 'r'); USE",
         "a, b = pair(); CLOSE",
         "with managed() as a: USE",
+        "@contextmanager\ndef m(p):\n try: yield p\n finally: finish(p)\nwith m(OPEN) as a: USE",
+        "@contextmanager\ndef m():\n with managed() as p: yield p\nwith m() as a: USE",
+        "@contextmanager\ndef m(): yield OPEN\nwith m() as a: USE; CLOSE",
         "a = Log(); USE; a.close()",
         "with Log() as a: USE",
         "a = Log.make(); USE; a.close()",
