@@ -62,6 +62,7 @@ Written files
 - If one value holds more than 32 open files under separate names, they're no longer told apart, and closing them one by one doesn't count for it.
 - An object is taken to hold any file that its class keeps, in an attribute or a method's default. A close through the class counts, as in `Log.out.close()`, but one through the object doesn't.
 - A function can close a file that's in its parameter or in a shared variable. That doesn't count if it's decorated, `async`, a generator or only closes by recursion, and a method only closes what its own object holds.
+- A `with` on the script's own `@contextmanager` closes the file that it yields only if the function does so even after an exception, by a `with` or a `finally`. If it has no `try` or `with`, it isn't taken to swallow an exception that skips a close.
 - A function's close doesn't count if its name may have been given another value by then, as by an import. Where the call or that assignment is in a different scope from the `def`, their order is ignored.
 - The script's methods are told apart by name alone, so a call may open a file if any of that name does, and closes one only if all do. Through `super()`, only those that can be inherited count, and another module's base class is taken to keep any file that its `__init__` is given. A method's close doesn't count if the script also assigns that attribute on anything but `self`.
 

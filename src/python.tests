@@ -718,15 +718,23 @@ test "a context manager closes what it yields only if it does so on every route"
     ("with f: yield f", true),
     ("with closing(f): yield f", true),
     ("try: yield f\n finally: f.close()", true),
+    ("try: yield f\n finally: f.write(b); f.close()", true),
   )
   mark = each(Import.all).of("contextlib.contextmanager", "@")
   use = each(
-    "with m(open(a, 'w')) as x: 0",
-    "k = m(open(a, 'w'))\nwith k as x: 0",
-    "def h(): return m(open(a, 'w'))\nwith h() as x: 0",
-    "@contextmanager\ndef h():\n with m(open(a, 'w')) as g: yield g\nwith h() as x: 0",
+    "with own(open(a, 'w')) as x: 0",
+    "k = own(open(a, 'w'))\nwith k as x: 0",
+    "def h(): return own(open(a, 'w'))\nwith h() as x: 0",
+    "@contextmanager\ndef h():\n with own(open(a, 'w')) as g: yield g\nwith h() as x: 0",
   )
-  expect is_left_open("{mark}\ndef m(f):\n {body}\n{use}") == not closes
+  expect is_left_open("{mark}\ndef own(f):\n {body}\n{use}") == not closes
+}
+
+test "a context manager's cleanup may fail before its close, if that's caught" {
+  own = "@contextmanager\ndef own(f):\n try: yield f\n finally:"
+  use = "try:\n with own(open(a, 'w')) as x: 0\nexcept E: pass"
+  expect is_left_open("{own} f.write(b); f.close()\n{use}")
+  expect not is_left_open("{own} f.close()\n{use}")
 }
 
 test "a function only closes the shared variable that it names, as it was at the call" {

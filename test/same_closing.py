@@ -192,9 +192,9 @@ CAREFUL = {
         "a = open('n', 'r'); USE",
         "a, b = pair(); CLOSE",
         "with managed() as a: USE",
-        "@contextmanager\ndef m(p):\n try: yield p\n finally: finish(p)\nwith m(OPEN) as a: USE",
-        "@contextmanager\ndef m():\n with managed() as p: yield p\nwith m() as a: USE",
-        "@contextmanager\ndef m(): yield OPEN\nwith m() as a: USE; CLOSE",
+        "@contextmanager\ndef shut(p):\n try: yield p\n finally: finish(p)\nwith shut(OPEN) as a: USE",
+        "@contextmanager\ndef nest():\n with managed() as p: yield p\nwith nest() as a: USE",
+        "@contextmanager\ndef bare(): yield OPEN\nwith bare() as a: USE; CLOSE",
         "a = Log(); USE; a.close()",
         "with Log() as a: USE",
         "a = Log.make(); USE; a.close()",

@@ -9,7 +9,7 @@ import re
 
 from analysis import grips, routes, sharing
 from analysis.flow import FlowBuilder, parameters
-from analysis.grips import INPUT, ITEM
+from analysis.grips import ENTERED, INPUT, ITEM
 from analysis.source import FUNCTIONS, bound_name, called_name, is_super, names_in, own_nodes
 
 WRITING_MODE = re.compile(r"[rbt]*[wax+][bt+]*|[bt]?\+[bt]?[rwax][bt]?|[wax][:|]\w*")
@@ -414,12 +414,14 @@ class FileFlow(FlowBuilder):
             return
 
         def run():
+            entered = self.sources[item.optional_vars] = (ast.expr(),)
+            self.do(grips.copy, entered, (item,))
+            self.do(grips.copy, entered, (item, ENTERED))
             self.visit_all([item.optional_vars])
             self.visit_With(node, first + 1)
 
         item = node.items[first]
         self.keepers[item.context_expr] = item
-        self.sources[item.optional_vars] = (item,)
         self.visit(item.context_expr)
         self.catchers.append([])
         self.run_with_cleanup(run, lambda: self.exit(item))

@@ -10,12 +10,14 @@ from dataclasses import dataclass, field
 from typing import NamedTuple
 
 from analysis import grips, sharing
-from analysis.call_graph import assigned_names, decorators, passed
+from analysis.call_graph import assigned_names, passed
 from analysis.file_flow import FileFlow, attributes, defaults, has_opening
-from analysis.grips import INPUT, ITEM, Grip
+from analysis.grips import ENTERED, INPUT, ITEM, Grip
 from analysis.source import FUNCTIONS, called_name, is_super, names_in
 
 RESULT = "return"  # The root of a function's result, which no variable can be called.
+MANAGERS = {"contextmanager", "asynccontextmanager"}
+CATCHING = (ast.Try, ast.TryStar, ast.With, ast.AsyncWith)
 
 
 def reassigned_while_open(source, graph):
@@ -47,6 +49,7 @@ class Summary:
     arguments: set = field(default_factory=set)
     closed: set = field(default_factory=set)  # Each Argument and Outer that's closed whenever it returns.
     left: dict = field(default_factory=dict)  # A state, of the files that it puts in its result and parameters.
+    raised: dict = field(default_factory=dict)  # The same, for when it raises an exception.
 
 
 class Search:
@@ -71,8 +74,9 @@ class Search:
         """It closes more than was known, so the files that its callers seemed to leave open may be closed."""
         self.revisit(self.graph.callers[function])
         for caller in self.graph.callers[function]:
-            if self.summaries[caller].left:
-                self.summaries[caller].left = {}
+            summary = self.summaries[caller]
+            if summary.left or summary.raised:
+                summary.left, summary.raised = {}, {}
                 self.reconsider_callers(caller)
 
     def run(self):
@@ -95,14 +99,16 @@ class LinkedFlow(FileFlow):
         self.assigned = assigned_names(nodes)
         self.closures = [node for node in nodes if isinstance(node, FUNCTIONS)]
         self.runs_at_once = isinstance(scope, ast.FunctionDef) and not scope.decorator_list  # Unless it yields.
+        self.is_manager = is_manager(search.source, scope)
         self.returns = []  # The steps from which a `return` leaves the innermost block with a cleanup.
         self.open_at_returns = []
         super().__init__(search.source, scope)
         self.visit(ast.Return(None))
         self.join(self.returns)
         self.do(self.note_open)
-        self.join(self.catchers.pop())
         self.do(self.leave)
+        self.join(self.catchers.pop())
+        self.do(self.leave, True)
 
     def update(self):
         start = []
@@ -121,7 +127,8 @@ class LinkedFlow(FileFlow):
     # Results
 
     def visit_Return(self, node):
-        self.do(grips.forget, (RESULT,))
+        if not self.is_manager:
+            self.do(grips.forget, (RESULT,))
         if node.value:
             for function in self.closures:  # It may have been defined before its file was opened.
                 self.enclose((function.name,), names_in(function) - self.graph.local_names[function])
@@ -151,8 +158,9 @@ class LinkedFlow(FileFlow):
     def visit_Yield(self, node):
         self.runs_at_once = False
         self.generic_visit(node)
-        if decorators(self.scope) & {"contextmanager", "asynccontextmanager"}:
-            self.move((RESULT,), node.value)  # A `with` gets this value, and then runs the rest.
+        if self.is_manager:  # A `with` gets this value, and then runs the rest, which may close it.
+            self.move((RESULT, ENTERED), node.value)
+            self.returns += self.ends  # If the `with` is cut short, only the cleanups run.
             self.may_raise()
             return
         ends = self.ends
@@ -171,8 +179,8 @@ class LinkedFlow(FileFlow):
             state = grips.wrap(state, (RESULT, INPUT), (root,))
         return self.leave(state)
 
-    def leave(self, state):
-        left = list(state.get(RESULT, ()))
+    def leave(self, state, is_raising=False):
+        left = list(state.get(RESULT, ())) if self.is_manager or not is_raising else []
         for name in self.parameters:
             for grip in state.get(name, ()):
                 was_passed = any(isinstance(root, Argument) and root.holder == grip.holder for root, *_ in grip.aliases)
@@ -181,8 +189,10 @@ class LinkedFlow(FileFlow):
 
         roots = {RESULT, *self.summary.arguments, *self.parameters} - self.assigned
         left = [Grip(holder, frozenset(alias for alias in aliases if alias[0] in roots)) for holder, aliases in left]
-        known, self.summary.left = self.summary.left, grips.add(self.summary.left, left)
-        if self.summary.left is not known:
+        kind = "raised" if is_raising else "left"
+        known = getattr(self.summary, kind)
+        setattr(self.summary, kind, grips.add(known, left))
+        if getattr(self.summary, kind) is not known:
             self.search.revisit(self.graph.callers[self.scope])
         return state
 
@@ -235,6 +245,14 @@ class LinkedFlow(FileFlow):
                 return part, name
         return (part,)
 
+    def may_swallow_exceptions(self, manager):
+        """The script's own function can only do so by a `try` or a `with` of its own."""
+        is_sure = isinstance(manager, ast.Call) and manager.func not in self.graph.unsure_reads
+        own = self.graph.defined(self.scope, manager.func) if is_sure else []
+        if own and all(is_manager(self.source, each) and len(each.decorator_list) == 1 for each in own):
+            return any(isinstance(node, CATCHING) for each in own for node in self.graph.nodes[each])
+        return super().may_swallow_exceptions(manager)
+
     def exit(self, item):
         self.call_own(ast.expr(), self.graph.targets(self.scope, item), [], [])
         super().exit(item)
@@ -244,13 +262,14 @@ class LinkedFlow(FileFlow):
 
         # What the call puts in each argument is gathered at a root of its own, and stored from there.
         gains = {argument: ast.expr() for _, bound in calls for _, argument, _ in bound if argument is not node}
-        self.do(self.run_calls, node, calls, gains | {node: node})  # A new object is its own `self`.
+        is_caught = len(self.catchers) > 1
+        self.do(self.run_calls, node, calls, gains | {node: node}, is_caught)  # A new object is its own `self`.
         for argument, gained in gains.items():
             self.do(sharing.link, (node,), (argument,))
             self.store(argument, [], (gained,))
             self.do(grips.forget, (gained,))
 
-    def run_calls(self, state, node, calls, gains):
+    def run_calls(self, state, node, calls, gains, is_caught):
         new, closed = [], []
         for function, bound in calls:
             summary = self.search.summaries[function]
@@ -264,7 +283,10 @@ class LinkedFlow(FileFlow):
             if not summary.arguments.issuperset(given):
                 summary.arguments.update(given)
                 self.search.revisit([function])
-            new += left_by(summary, given, roots)
+
+            # A context manager's cleanup may fail before its close, which only matters if the script goes on.
+            raised = [held for root, held in summary.raised.items() if is_caught or root != RESULT]
+            new += left_by(set().union(*summary.left.values(), *raised), given, roots)
             closed.append({grip.holder for argument in summary.closed for grip in given[argument]})
             if isinstance(node, ast.Call) and isinstance(node.func, ast.Name):
                 closed[-1].update(outer.holder for outer in self.outers_closed_by(function))
@@ -327,9 +349,14 @@ class LinkedFlow(FileFlow):
         return state
 
 
-def left_by(summary, given, roots):
+def is_manager(source, scope):
+    marks = scope.decorator_list if isinstance(scope, FUNCTIONS) else ()
+    return any(source.is_call_of(ast.Call(mark), MANAGERS) for mark in marks)
+
+
+def left_by(left, given, roots):
     """Yields a function's grips in its caller's terms. `roots` says what its result and parameters may be there."""
-    for grip in set().union(*summary.left.values()):
+    for grip in left:
         arguments = [root for root, *_ in grip.aliases if isinstance(root, Argument)]
         aliases = {(root, *alias[1:]) for alias in grip.aliases for root, is_sure in roots[alias[0]] if is_sure}
         for known in [each.aliases for each in given[arguments[0]]] if arguments else [set()]:

@@ -1,8 +1,8 @@
 """What may hold a written file that's still open, at one point in a scope.
 
 A *path* is a tuple that names a value, as ("log", "out") names `log.out`. Its *root* is a variable's
-name, or the node of an expression. Its other keys are attributes, positions in a tuple, ITEM, INPUT
-or a function's parameters, for their defaults.
+name, or the node of an expression. Its other keys are attributes, positions in a tuple, the constants
+below, or a function's parameters, for their defaults.
 
 A *state* maps each root to its grips. It may have a grip that no run has, but must never lack one.
 Every alias's root is in the state too, so that work on any other root can be skipped. The functions
@@ -14,6 +14,7 @@ from typing import NamedTuple
 
 ITEM = "[]"  # Any item of a collection.
 INPUT = "<"  # What an iterator or a function reads from, which isn't among its items or attributes.
+ENTERED = "with"  # What the script's own context manager yields. The end of a `with` doesn't close that.
 PLAIN_ATTRIBUTES = {"closed", "encoding", "mode", "name"}  # These parts of a file don't keep it open.
 
 # Past these, grips become vaguer, so that following a loop comes to an end. None is ever dropped.
