@@ -453,6 +453,21 @@ test "the script's own `with` only closes a file if its function does" with scen
   })
 }
 
+test "a numbered loop stores a file in its list's object" with scenarios {
+  script = """
+    class Beam: pass
+    x = [Beam()]
+    for i, c in enumerate(x):
+        c.log = open("loads.txt", "w")
+        c.log.write("99999")
+    c = Beam()
+    {saving_x}
+    """
+  with_script(script, () => {
+    expect suggested() == "{held_for_a_file("x")}\n\n{held_for_a_file("c")}"
+  })
+}
+
 test "a script that keeps vars or dir in a variable isn't split" with scenarios {
   with_script("v = {each("vars", "dir")}\nx = 1\nprint('x' in v())\nx = 2\nprint(x)", () => {
     expect suggested() == """
