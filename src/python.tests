@@ -615,6 +615,46 @@ test "whatever reaches an object holds the file that's put in it" {
   expect not is_left_open("x = g = []; g = []; g.append(open(x, 'w'))")
 }
 
+// Loops that give c each item of x, and may give k something else.
+table Loop | text: Str {
+  plain    | "for c in x"
+  numbered | "for k, c in enumerate(x, 1)"
+  zipped   | "for k, c in zip(r(), x, strict=True)"
+  sorted   | "for c in sorted(x, key=h)"
+  reversed | "for c in reversed(x)"
+  values   | "for c in x.values()"
+  items    | "for k, c in x.items()"
+  nested   | "for k, (j, c) in enumerate(sorted(x.items()))"
+}
+
+// Which of x, y, c and k may hold an open file after a loop with this body, when x holds y.
+fn holders_after(way: Loop, making: Str, body: Str) -> Text {
+  x = if way.text.contains("x.") { "\{h(): y}" } else { "[y]" }
+  script = "y = {making}; x = {x}\n{way.text}: {body}\nx = y = c = k = 0"
+  holds = Python.analyze(script, false).scopes[0].holds
+  ["x", "y", "c", "k"].filter(name => holds.get(name) == :open_file).join(" ")
+}
+
+test "any loop over a collection's items counts as a plain one does" {
+  way = each(Loop.all)
+  expect holders_after(way, "A()", "c.log = open(a, 'w')") == "x y c"
+  expect holders_after(way, "A()", "c.log = open(a, 'w'); c.log.close()") == ""
+  expect holders_after(way, "open(a, 'w')", "c.write(b)") == "x y c"
+  expect holders_after(way, "open(a, 'w')", "c.close()") == "y"
+}
+
+test "a loop doesn't close the items that it may never get to" {
+  expect is_left_open(
+    each(
+      "x = [open(a, 'w'), open(b, 'w')]\nfor k, c in zip(r, x): c.close()",
+      "x = [open(a, 'w')]\nfor c, k in zip(r, x, strict=True): c.close()",
+      "x = \{open(a, 'w'): open(b, 'w')}\nfor c in x.values(): c.close()",
+      "x = \{open(a, 'w'): open(b, 'w')}\nfor c, k in x.items(): c.close()",
+      "x = [open(a, 'w')]\nsorted = first\nfor c in sorted(x): c.close()",
+    )
+  )
+}
+
 test "an object holds a file that's its key, or that setattr() gives it" {
   storing = each("x[f] = 0", "setattr(x, a, f)", "x.extendleft([f])")
   expect is_left_open("x = h(); f = open(a, 'w'); {storing}")

@@ -307,14 +307,14 @@ def split(texts):
     return subprocess.check_output([program, "apply", "script.py", "names"], text=True).split("\n\n")
 
 
-def check_careless(seed, texts):
+def check_careless(seed, texts, runs=20):
     """Returns how many of the texts were split."""
     helpers, *results = split(texts)
     helpers = [compile(text, "script", "exec") for text in (HELPERS, helpers)]
     changed = [pair for pair in zip(texts, results, strict=True) if pair[0] != pair[1]]
     for pair in changed:
         before, after = zip(helpers, (compile(text, "script", "exec") for text in pair))
-        for run in range(20):
+        for run in range(runs):
             assert record_of(before, run) == record_of(after, run), f"seed {seed}: a file closes late in\n{pair[1]}"
     return len(changed)
 

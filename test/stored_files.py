@@ -1,0 +1,150 @@
+#!/usr/bin/env python3
+"""Hides an object in a few holders, reaches it again, and stores a file in it. Then every variable is reused.
+
+As in same_closing.py, the same files must be open before and after a split by the built program. A
+bystander, which never holds the file, must be split, and so must everything if the file is closed.
+Takes the number of scripts, and the first seed.
+"""
+
+import gc
+import itertools
+import random
+import re
+import sys
+from pathlib import Path
+
+from same_closing import HELPERS, check_careless, record_of
+
+# Each row has ways to put THING in a BOX, and then ways to get it out. The REST of the case goes on from there.
+# Any other word in capitals is a new name, and one that starts with BY is a bystander's.
+HOLDERS = [
+    (
+        [
+            *["BOX = [THING]", "BOX = (THING,)", "BOX = []; BOX.append(THING)", "BOX = []; BOX.extend([THING])"],
+            *["BOX = VAR = []; VAR.append(THING)", "BOX = []; BOX += [THING]", "BOX = [0][1:] + [THING]"],
+            *["BOX = [k for k in [THING]]", "BOX = list({THING})", "BOX = [THING].copy()", "*BOX, = [THING]"],
+        ],
+        [
+            *["for THING in BOX:REST", "for BY, THING in enumerate(BOX):REST", "for THING in sorted(BOX):REST"],
+            *["for BY, THING in zip([Thing()], BOX):REST", "for THING, BY in zip(BOX, range(9)):REST"],
+            *["for THING in reversed(BOX):REST", "for BY, (BYE, THING) in enumerate(zip('a', BOX), 1):REST"],
+            *["VAR = enumerate(BOX)\nfor BY, THING in VAR:REST", "for VAR in enumerate(BOX):\n THING = VAR[1]REST"],
+            *["for THING in [k for i, k in enumerate(BOX)]:REST", "for THING, in zip(*[BOX]):REST"],
+            *["for THING in filter(None, BOX):REST", "THING = next(iter(BOX))", "THING = max(BOX)"],
+            *["THING = BOX[0]", "[THING] = BOX", "match BOX:\n case [THING]: pass"],
+        ],
+    ),
+    (
+        [
+            *["BOX = {'a': THING}", "BOX = {}; BOX['a'] = THING", "BOX = dict(a=THING)", "BOX = {**{'a': THING}}"],
+            *["BOX = {}; BOX.update({'a': THING})", "BOX = {}; BOX.setdefault('a', THING)"],
+            *["BOX = {k: THING for k in 'a'}", "BOX = {} | {'a': THING}"],
+        ],
+        [
+            *["for THING in BOX.values():REST", "for VAR, THING in BOX.items():REST", "THING = BOX['a']"],
+            *["for BY, THING in enumerate(BOX.values()):REST", "for VAR, THING in sorted(BOX.items()):REST"],
+            *["THING = BOX.get('a')", "THING = {}.get('a', BOX['a'])"],
+        ],
+    ),
+    (["BOX = {str(0): THING}", "BOX = {}; BOX[str(0)] = THING"], ["for BY, THING in BOX.items():REST"]),
+    (
+        [
+            *["BOX = {THING: 0}", "BOX = {}; BOX[THING] = 0", "BOX = dict.fromkeys([THING])", "BOX = {**{THING: 0}}"],
+            *["BOX = {}; BOX |= {THING: 0}", "BOX = {} | {THING: 0}", "BOX = {}; BOX.update({THING: 0})"],
+            *["BOX = {}; BOX.setdefault(THING)", "BOX = {k: 0 for k in [THING]}"],
+        ],
+        ["for THING in BOX:REST", "for THING, VAR in BOX.items():REST", "for THING in BOX.keys():REST"],
+    ),
+    (
+        [
+            *["BOX = Thing(); BOX.part = THING", "BOX = VAR = Thing(); VAR.part = THING", "BOX = Thing(THING)"],
+            "BOX = Thing(); setattr(BOX, 'part', THING)",
+        ],
+        ["THING = BOX.part", "THING = getattr(BOX, 'part')", "with BOX as VAR: THING = VAR.part"],
+    ),
+    (["BOX = THING", "BOX = THING or 0"], ["THING = BOX", "THING = BOX if BOX else 0", "with BOX as THING:REST"]),
+]
+
+# Each has a way to store a file in the THING, and then a way to close it.
+STORES = [
+    ("THING.log = open('n', 'w'); THING.log.write()", "THING.log.close()"),
+    ("THING.log = report()", "finish(THING.log)"),
+    ("VAR = report(); setattr(THING, 'log', VAR)", "VAR.close()"),
+    ("THING.logs = []; VAR = report(); THING.logs.append(VAR)", "VAR.close()"),
+]
+
+
+class Case:
+    def __init__(self, chance, numbers, closes):
+        self.chance, self.numbers, self.closes = chance, numbers, closes
+
+    def new(self, word="VAR"):
+        return f"{word.lower()}_{next(self.numbers)}"
+
+    def fill(self, template, **names):
+        """Returns the text, and the names by their words."""
+
+        def name(found):
+            if found[0] != "REST" and found[0] not in names:
+                names[found[0]] = self.new(found[0])
+            return names.get(found[0], found[0])
+
+        return re.sub("REST|BYE?|(THING|BOX|VAR)", name, template), names
+
+    def hide(self):
+        thing = self.new()
+        lines, variables, ways_out = [f"{thing} = Thing()"], [thing], []
+        for _ in range(self.chance.randint(1, 3)):
+            [(ways_in, ways)] = self.chance.choices(HOLDERS, [len(ways) for _, ways in HOLDERS])
+            line, names = self.fill(self.chance.choice(ways_in), THING=thing)
+            lines.append(line)
+            variables += names.values()
+            ways_out.append(self.chance.choice(ways))
+            thing = names["BOX"]
+        return "\n".join([*lines, self.reach(thing, ways_out, variables), self.reuse(variables)])
+
+    def reach(self, box, ways_out, variables):
+        """Code that gets the object out of the box, and stores a file in it. It adds to the scope's variables."""
+        if not ways_out:
+            storing, closing = self.chance.choice(STORES)
+            text, names = self.fill(f"{storing}; {closing}" if self.closes else storing, THING=box)
+            variables += names.values()
+            return text
+        text, names = self.fill(ways_out[-1], BOX=box)
+        variables += names.values()
+        rest = self.reach(names["THING"], ways_out[:-1], variables)
+        return text.replace("REST", indented(rest)) if "REST" in text else f"{text}\n{rest}"
+
+    def reuse(self, variables):
+        variables = sorted(set(variables))
+        return "\n".join(f"{name} = 0; look()" for name in self.chance.sample(variables, len(variables)))
+
+    def text(self):
+        name = self.new()
+        return self.chance.choice([self.hide(), f"def {name}():{indented(self.hide())}\n{name}()"])
+
+
+def indented(text):
+    return f"\n{text}".replace("\n", "\n ")
+
+
+def check(seed, closes):
+    chance, numbers = random.Random(seed), itertools.count()
+    helpers = compile(HELPERS, "script", "exec")
+    texts = [Case(chance, numbers, closes).text() for _ in range(150)]
+    texts = [text for text in texts if record_of((helpers, text), 0)]  # A list can't be a key, for one.
+    assert len(texts) > 150 / 2, f"seed {seed}: only {len(texts)} cases run"
+    check_careless(seed, texts, runs=1)
+    for name in re.findall(r"## (\w+) has .*\n# It stays whole, because it may hold a file", Path("names").read_text()):
+        cases = [text for text in texts if re.search(rf"\b{name}\b", text)] if name[-1].isdigit() else []
+        assert not cases or not (closes or name.startswith("by")), f"seed {seed}: {name} stays whole in\n{cases[0]}"
+
+
+def main(count=6, first_seed=0):
+    gc.disable()
+    for seed in range(first_seed, first_seed + count):
+        check(seed, closes=seed % 3 == 2)
+        gc.collect()
+
+
+main(*map(int, sys.argv[1:]))
