@@ -7,9 +7,10 @@ import ast
 import functools
 import re
 
-from analysis import grips, routes, sharing
+from analysis import grips, routes, sharing, ties
 from analysis.flow import FlowBuilder, parameters
 from analysis.grips import ENTERED, INPUT, ITEM
+from analysis.sharing import Move
 from analysis.source import FUNCTIONS, bound_name, called_name, is_super, names_in, own_nodes
 
 WRITING_MODE = re.compile(r"[rbt]*[wax+][bt+]*|[bt]?\+[bt]?[rwax][bt]?|[wax][:|]\w*")
@@ -42,7 +43,7 @@ class FileFlow(FlowBuilder):
         self.effects = {}
         self.sources = {}  # The path of the value that each target is given.
         self.keepers = {}  # A value that outlasts its line is kept at the statement that uses it.
-        self.file_stores = {}  # The container at each step that was seen to store a file.
+        self.file_stores = set()  # Each step that was seen to store a file, with its container's path.
         self.sharers = {}
         self.reassigned = set()
         self.class_variables = {}  # In a class's body, the path of each attribute that it assigns.
@@ -65,7 +66,7 @@ class FileFlow(FlowBuilder):
         self.reassigned = set()
         while True:
             routes.follow(self.steps, start, run, grips.merge)
-            if self.file_stores.keys() == self.sharers.keys():
+            if self.file_stores == self.sharers.keys():
                 return
             self.sharers = sharing.find(self, self.file_stores)
 
@@ -132,14 +133,20 @@ class FileFlow(FlowBuilder):
                 self.reassigned.add(root.name)
 
     def store(self, container, keys, source):
-        self.do(self.give_to_sharers, len(self.steps), container, source)
-        self.do(grips.copy, (*self.place(container), *keys), source)
+        place = self.place(container)
+        self.do(self.give_to_sharers, len(self.steps), (container,), place, keys, source)
+        self.do(sharing.link, Move((container, *keys), source, is_store=bool(keys)))
+        self.do(grips.copy, (*place, *keys), source)
 
-    def give_to_sharers(self, state, step, container, source):
+    def give_to_sharers(self, state, step, container, place, keys, source):
+        """Gives a file to whatever has the container, other than at its own place."""
         if state.get(source[0]):
-            self.file_stores[step] = container
-            for root in self.sharers.get(step, set()) - {self.place(container)[0]}:
-                state = grips.wrap(state, (root,), source)
+            self.file_stores.add((step, container))
+            for path in self.sharers.get((step, container), set()) - {container, place}:
+                if ties.is_vague(path):
+                    state = grips.wrap(state, path[:-1], source)
+                else:
+                    state = grips.may_copy(state, (*path, *keys), source)
         return state
 
     def assign(self, node, name, pin=None):

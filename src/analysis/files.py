@@ -9,7 +9,7 @@ from collections import defaultdict
 from dataclasses import dataclass, field
 from typing import NamedTuple
 
-from analysis import grips, sharing
+from analysis import grips, sharing, ties
 from analysis.call_graph import assigned_names, passed
 from analysis.file_flow import FileFlow, attributes, defaults, has_opening
 from analysis.grips import ENTERED, INPUT, ITEM, Grip
@@ -210,8 +210,7 @@ class LinkedFlow(FileFlow):
         elif classes:  # An object reaches its class's attributes.
             self.do(grips.wrap, (node,), (subject,))
         if targets:
-            omitted = self.pass_defaults(subject, targets) if subject is node.func else []
-            self.call_own(node, targets, node.args, node.keywords + omitted)
+            self.call_own(node, targets, node.args, node.keywords, subject if subject is node.func else None)
         if finishers := self.graph.finishers(self.scope, node):
             self.call_own(node, finishers, [], [])
 
@@ -231,9 +230,9 @@ class LinkedFlow(FileFlow):
         classes = self.graph.classes(self.scope, attribute.value)
         return any(attribute.attr in attributes(each) for each in classes) or super().is_stored(attribute)
 
-    def pass_defaults(self, subject, targets):
+    def pass_defaults(self, subject, function):
         """Returns keyword arguments that stand for the defaults which the called value keeps."""
-        keywords = [ast.keyword(name, ast.expr()) for function, _ in targets for name in defaults(function)]
+        keywords = [ast.keyword(name, ast.expr()) for name in defaults(function)] if subject else []
         for keyword in keywords:
             self.do(grips.wrap, (keyword.value,), (subject, keyword.arg))
         return keywords
@@ -257,15 +256,18 @@ class LinkedFlow(FileFlow):
         self.call_own(ast.expr(), self.graph.targets(self.scope, item), [], [])
         super().exit(item)
 
-    def call_own(self, node, targets, arguments, keywords):
-        calls = [(function, list(passed(function, receiver, arguments, keywords))) for function, receiver in targets]
+    def call_own(self, node, targets, arguments, keywords, called=None):
+        calls = [
+            (function, list(passed(function, receiver, arguments, keywords + self.pass_defaults(called, function))))
+            for function, receiver in targets
+        ]
 
         # What the call puts in each argument is gathered at a root of its own, and stored from there.
         gains = {argument: ast.expr() for _, bound in calls for _, argument, _ in bound if argument is not node}
         is_caught = len(self.catchers) > 1
         self.do(self.run_calls, node, calls, gains | {node: node}, is_caught)  # A new object is its own `self`.
         for argument, gained in gains.items():
-            self.do(sharing.link, (node,), (argument,))
+            self.do(sharing.link, sharing.Move((node, ties.WRAPPED), (argument,)))
             self.store(argument, [], (gained,))
             self.do(grips.forget, (gained,))
 

@@ -119,6 +119,11 @@ def copy(state, target, source):
 
     if is_exact(source):
         state = with_aliases(state, lambda alias: is_within(alias, source), aliases_of)
+    return may_copy(state, target, source)
+
+
+def may_copy(state, target, source):
+    """The target may become the source's value. Closing it there only counts for the target."""
     return add(state, [grip_at(target + rest, direct, grip.aliases) for grip, rest, direct in inside(state, source)])
 
 
