@@ -62,8 +62,11 @@ HOLDERS = [
         ],
         ["THING = BOX.part", "THING = getattr(BOX, 'part')", "with BOX as VAR: THING = VAR.part"],
     ),
-    (["BOX = THING", "BOX = THING or 0"], ["THING = BOX", "THING = BOX if BOX else 0", "with BOX as THING:REST"]),
+    (["BOX = THING", "BOX = THING or 0"], ["THING = BOX", "THING = BOX if BOX else 0", "with BOX as THING: pass"]),
 ]
+
+# There's no telling where these put what they're given, so a bystander may seem to be the object.
+OPAQUE = re.compile(r"Thing\(\w|dict\b|\b(copy|extend|filter|get|iter|keys|setdefault|update)\(")
 
 # Each has a way to store a file in the THING, and then a way to close it.
 STORES = [
@@ -128,6 +131,11 @@ def indented(text):
     return f"\n{text}".replace("\n", "\n ")
 
 
+def is_clear(text):
+    """Whether the object's place can be told. It isn't followed exactly through more than two holders."""
+    return not OPAQUE.search(text) and len(set(re.findall(r"box_\d+", text))) <= 2
+
+
 def check(seed, closes):
     chance, numbers = random.Random(seed), itertools.count()
     helpers = compile(HELPERS, "script", "exec")
@@ -136,8 +144,9 @@ def check(seed, closes):
     assert len(texts) > 150 / 2, f"seed {seed}: only {len(texts)} cases run"
     check_careless(seed, texts, runs=1)
     for name in re.findall(r"## (\w+) has .*\n# It stays whole, because it may hold a file", Path("names").read_text()):
-        cases = [text for text in texts if re.search(rf"\b{name}\b", text)] if name[-1].isdigit() else []
-        assert not cases or not (closes or name.startswith("by")), f"seed {seed}: {name} stays whole in\n{cases[0]}"
+        for text in texts if name[-1].isdigit() else ():  # The others are the helpers'.
+            must_split = closes or (name.startswith("by") and is_clear(text))
+            assert not (must_split and re.search(rf"\b{name}\b", text)), f"seed {seed}: {name} stays whole in\n{text}"
 
 
 def main(count=6, first_seed=0):

@@ -9,9 +9,10 @@ import re
 
 from analysis import grips, routes, sharing, ties
 from analysis.flow import FlowBuilder, parameters
-from analysis.grips import ENTERED, INPUT, ITEM
+from analysis.grips import ENTERED, INPUT, ITEM, KEY, VALUE
 from analysis.sharing import Move
 from analysis.source import FUNCTIONS, bound_name, called_name, is_super, names_in, own_nodes
+from analysis.ties import DEEP
 
 WRITING_MODE = re.compile(r"[rbt]*[wax+][bt+]*|[bt]?\+[bt]?[rwax][bt]?|[wax][:|]\w*")
 
@@ -26,12 +27,14 @@ RETURN_DATA = {
 }
 COLLECT_ITEMS = {"list", "set", "sorted", "tuple"}
 GET_ITEM = {"get", "pop", "setdefault"}
-ITERATE = {"DictReader", "enumerate", "reader", "zip"}
+ITERATE = {"DictReader", "reader"}
 PASS_ON_CLOSE = {"BufferedRandom", "BufferedWriter", "TextIOWrapper", "closing"}
-STORE = {
-    *["add", "append", "extend", "insert", "setdefault", "symmetric_difference_update", "update"],
-    *["appendleft", "enter_context", "extendleft", "put", "__setitem__"],
-}
+STORE_ITEMS = {"extend", "extendleft", "symmetric_difference_update", "update"}
+STORE_KEY = {"setdefault", "__setitem__"}
+STORE = {"add", "append", "appendleft", "enter_context", "insert", "put", *STORE_ITEMS, *STORE_KEY}
+
+# These may return an item of their subject or first argument, or any argument from this position on.
+PICK = {"choice": 1, "get": 1, "getattr": 2, "max": 0, "min": 0, "next": 1, "pop": 1, "popleft": 0, "setdefault": 1}
 
 
 class FileFlow(FlowBuilder):
@@ -173,7 +176,7 @@ class FileFlow(FlowBuilder):
                 if source:
                     self.store(target.value, place[-1:], source)
                 if isinstance(target, ast.Subscript):  # A dict holds its keys too.
-                    self.store(target.value, [ITEM], (target.slice,))
+                    self.store(target.value, [KEY], (target.slice,))
 
     def visit_Assign(self, node):
         self.sources.update(dict.fromkeys(node.targets, (node.value,)))
@@ -187,7 +190,8 @@ class FileFlow(FlowBuilder):
     def visit_AugAssign(self, node):
         super().visit(node.target)  # This reads it.
         self.visit(node.value)
-        self.store(node.target, [ITEM], (node.value, ITEM))
+        for key in item_keys(node.op):
+            self.store(node.target, [key], (node.value, key))
 
     def visit_NamedExpr(self, node):
         self.visit(node.value)
@@ -200,14 +204,41 @@ class FileFlow(FlowBuilder):
         self.visit(node.iter)
         head = self.add_step()
         self.may_raise()
-        if closes_each_item(node):
-            self.do(grips.close, (*self.place(node.iter), ITEM))
+        if closed := self.closed_by_loop(node):
+            collection, keys = closed
+            for key in keys:
+                self.do(grips.close, (*self.place(collection), key))
         self.do(grips.forget, (node,))
         finished, self.ends = self.ends, [head]
         self.bind(node.target, (node, ITEM))
         self.finish_loop(node, head, finished)
 
     visit_AsyncFor = visit_For
+
+    def closed_by_loop(self, loop):
+        """If all that a loop does is close each item of a variable, returns that and the keys of those items."""
+        match loop.body:
+            case [ast.Expr(value=ast.Call(func=ast.Attribute(value=ast.Name(id=name), attr="close")))]:
+                return self.all_given_to(name, loop.target, loop.iter)
+        return None
+
+    def all_given_to(self, name, target, items):
+        parts = [] if ITEM in positions(getattr(target, "elts", [])) else getattr(target, "elts", [])
+        match items, parts or target:
+            case ast.Name(), ast.Name(id=given) if given == name:
+                return items, [ITEM, KEY, VALUE]
+            case (ast.Call(func=ast.Attribute(value=ast.Name(), attr="values")), ast.Name(id=given)) | (
+                ast.Call(func=ast.Attribute(value=ast.Name(), attr="items")), [_, ast.Name(id=given)]
+            ) if given == name:
+                return items.func.value, [ITEM, VALUE]
+            case ast.Call(func=ast.Name(id=function), args=[first, *_]), _ if function not in self.source.bound_names:
+                if function in ("list", "reversed", "sorted", "tuple"):
+                    return self.all_given_to(name, target, first)
+                if function == "enumerate" and parts:
+                    return self.all_given_to(name, parts[-1], first)
+                if function == "zip" and is_strict(items) and ITEM not in positions(items.args):
+                    return next(filter(None, map(functools.partial(self.all_given_to, name), parts, items.args)), None)
+        return None
 
     def visit_Match(self, node):
         self.keepers[node.subject] = node
@@ -257,14 +288,20 @@ class FileFlow(FlowBuilder):
 
     def visit_Dict(self, node):
         super().visit_Dict(node)
-        for part in ast.iter_child_nodes(node):
-            self.move((node, ITEM), part)
+        for key, value in zip(node.keys, node.values):
+            if key:
+                self.move((node, KEY), key)
+                self.move((node, ITEM), value)
+            else:
+                self.do(grips.copy, (node, KEY), (value, KEY))
+                self.do(grips.copy, (node, ITEM), (value, ITEM))
 
     def visit_BinOp(self, node):
         for part in node.left, node.right:
             self.visit(part)
             if isinstance(node.op, (ast.Add, ast.Mult, ast.Sub, ast.BitAnd, ast.BitOr, ast.BitXor)):
-                self.do(grips.copy, (node, ITEM), (part, ITEM))
+                for key in item_keys(node.op):
+                    self.do(grips.copy, (node, key), (part, key))
             self.do(grips.forget, (part,))
 
     def visit_IfExp(self, node):
@@ -285,11 +322,11 @@ class FileFlow(FlowBuilder):
             self.take_operand(node, operand, grips.wrap if is_passed_over else effect)
 
     def visit_ListComp(self, node):
-        results = [node.key, node.value] if isinstance(node, ast.DictComp) else [node.elt]
+        results = {KEY: node.key, ITEM: node.value} if isinstance(node, ast.DictComp) else {ITEM: node.elt}
         self.sources.update((generator.target, (generator.iter, ITEM)) for generator in node.generators)
-        self.comprehend(node.generators, results)
-        for part in results:
-            self.move((node, ITEM), part)
+        self.comprehend(node.generators, results.values())
+        for key, part in results.items():
+            self.move((node, key), part)
 
     visit_SetComp = visit_DictComp = visit_ListComp
 
@@ -360,14 +397,26 @@ class FileFlow(FlowBuilder):
             self.do(grips.close, (subject,))
         if is_method and name in STORE:
             for part in arguments:
-                self.store(subject, [ITEM], (part,))
+                self.store(subject, [KEY if name in STORE_KEY and part is arguments[0] else ITEM], (part,))
+                for key in [ITEM, KEY] if name in STORE_ITEMS else []:
+                    self.store(subject, [key], (part, key))
         match name, [subject, *arguments]:
             case "setattr" | "__setattr__", [*_, owner, _, value]:
                 self.do(grips.doubt, lambda path: len(path) > 1)  # Any attribute may be the one that's replaced.
                 self.store(owner, [ITEM], (value,))
 
+        if name in PICK:
+            picked = [(subject if name in GET_ITEM or not node.args else node.args[0], ITEM)]
+            picked += [(part,) for part in node.args[PICK[name] :]]
+            self.do(sharing.link, *(Move((node,), path) for path in picked))
+
+        items = items_given_by(node)
+        for keys, path in items:
+            self.do(grips.copy, (node, ITEM, *keys), path)
         for part in [subject, *arguments] if name not in RETURN_DATA else []:
-            if name in PASS_ON_CLOSE and part in node.args[:1]:
+            if items:
+                self.do(grips.wrap, (node, INPUT), self.wrappable(node, part))
+            elif name in PASS_ON_CLOSE and part in node.args[:1]:
                 self.do(grips.copy, (node,), (part,))
             elif name in GET_ITEM and is_method and part is subject:
                 self.do(grips.copy, (node,), (part, ITEM))
@@ -378,6 +427,12 @@ class FileFlow(FlowBuilder):
                 self.do(grips.wrap, (node, ITEM), (part, ITEM))
             else:
                 self.do(grips.wrap, (node,), self.wrappable(node, part))
+                if part is not node.func and name not in PICK and self.is_foreign(node):
+                    self.do(sharing.link, Move((node, DEEP), (part, DEEP)))  # It may have any part of what it's given.
+
+    def is_foreign(self, call):
+        """Whether it runs none of the script's own functions."""
+        return True
 
     def wrappable(self, call, part):
         """The path of as much of a subject or an argument as the call's result may wrap."""
@@ -468,11 +523,31 @@ def file_guard(condition):
     return None
 
 
-def closes_each_item(loop):
-    match loop.target, loop.body:
-        case ast.Name(id=name), [ast.Expr(value=ast.Call(func=ast.Attribute(value=ast.Name() as file, attr="close")))]:
-            return file.id == name and isinstance(loop.iter, ast.Name)
-    return False
+def items_given_by(call):
+    """For a call that's made to be looped over, pairs the keys of each part of an item with what that part may be."""
+    arguments = call.args or [keyword.value for keyword in call.keywords if keyword.arg == "iterable"]
+    match called_name(call), call.func, arguments:
+        case "enumerate", _, [first, *_]:
+            return [((1,), (first, ITEM))]
+        case "zip", _, _:
+            return [((key,), (part, ITEM)) for key, part in zip(positions(arguments), arguments)]
+        case "reversed", _, [only]:
+            return [((), (only, ITEM))]
+        case "values", ast.Attribute(value=subject), []:
+            return [((), (subject, VALUE))]
+        case "items", ast.Attribute(value=subject), []:
+            return [((0,), (subject, KEY)), ((1,), (subject, VALUE))]
+    return []
+
+
+def is_strict(call):
+    """Any other `zip` may stop before the end of a list."""
+    return any(each.arg == "strict" and getattr(each.value, "value", None) is True for each in call.keywords)
+
+
+def item_keys(operator):
+    """The keys of the items that an operator may take from a collection."""
+    return [ITEM, KEY] if isinstance(operator, ast.BitOr) else [ITEM]
 
 
 @functools.cache

@@ -221,6 +221,9 @@ class LinkedFlow(FileFlow):
         for part in [] if is_own else parts[1:]:
             self.store(parts[0], [ITEM], (part,))
 
+    def is_foreign(self, call):
+        return not any(self.graph.targets(self.scope, call))
+
     def makes_new_object(self, node):
         if isinstance(node, ast.Call) and (classes := self.graph.classes(self.scope, node.func)):
             return not self.graph.methods_of(classes, "__new__")  # That may hand back an old one.

@@ -13,12 +13,13 @@ import ast
 from typing import NamedTuple
 
 ITEM = "[]"  # Any item of a collection.
+KEY, VALUE = "{", "}"  # Just a dict's keys, and just its values. Both are among its items.
 INPUT = "<"  # What an iterator or a function reads from, which isn't among its items or attributes.
 ENTERED = "with"  # What the script's own context manager yields. The end of a `with` doesn't close that.
 PLAIN_ATTRIBUTES = {"closed", "encoding", "mode", "name"}  # These parts of a file don't keep it open.
 
 # Past these, grips become vaguer, so that following a loop comes to an end. None is ever dropped.
-LONGEST_PATH = 3
+LONGEST_PATH = 4
 MOST_GRIPS = 32
 
 
@@ -41,7 +42,7 @@ def grip_at(holder, is_direct, aliases=frozenset()):
 
 
 def is_exact(path):
-    return ITEM not in path and len(path) <= LONGEST_PATH
+    return ITEM not in path and KEY not in path and VALUE not in path and len(path) <= LONGEST_PATH
 
 
 def is_within(path, outer):
@@ -100,12 +101,13 @@ def inside(state, path):
             yield grip, (), False
 
 
-def may_be_same(*keys):
-    return keys[0] == keys[1] or (ITEM in keys and INPUT not in keys)
+def may_be_same(kept, asked):
+    """Whether what's kept at one key may be found at another."""
+    return kept == asked or (ITEM in (kept, asked) and INPUT not in (kept, asked) and asked != KEY)
 
 
 def is_plain_part(key):
-    return key == ITEM or isinstance(key, int) or key in PLAIN_ATTRIBUTES  # A file's items are its lines.
+    return key in (ITEM, KEY, VALUE) or isinstance(key, int) or key in PLAIN_ATTRIBUTES  # A file's items are its lines.
 
 
 def copy(state, target, source):
