@@ -468,6 +468,39 @@ test "a numbered loop stores a file in its list's object" with scenarios {
   })
 }
 
+test "a function stores a file in its parameter, and then reuses the name" with scenarios {
+  script = """
+    class Beam:
+        span = 4.2
+    def start(b):
+        b.log = open("loads.txt", "w")
+        b = b.span
+    x = Beam()
+    start(x)
+    x.log.write("99999")
+    {saving_x}
+    """
+  with_script(script, () => {
+    in_start = held_for_a_file("b").replace("the top level", "start()")
+    expect suggested() == "{held_for_a_file("x")}\n\n{in_start}"
+  })
+}
+
+test "a function stores a file in an object that it reaches some other way" with scenarios {
+  storing = `open("loads.txt", "w")`
+  script = each(
+    "def start(beams):\n for b in beams: b.log = {storing}\nx = Beam()\nstart([x])",
+    "def start(): current.log = {storing}\nx = current = Beam()\nstart()",
+    "class Job:\n def __init__(self, beam): self.beam = beam\n"
+      + " def start(self): self.beam.log = {storing}\nx = Beam()\nJob(x).start()",
+    "class Report:\n def __init__(self):\n  def start(): self.log = {storing}\n  start()\n"
+      + "x = Report()",
+  )
+  with_script("class Beam: pass\n{script}\nx.log.write('99999')\n{saving_x}", () => {
+    expect suggested() == held_for_a_file("x")
+  })
+}
+
 test "a script that keeps vars or dir in a variable isn't split" with scenarios {
   with_script("v = {each("vars", "dir")}\nx = 1\nprint('x' in v())\nx = 2\nprint(x)", () => {
     expect suggested() == """
