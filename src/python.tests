@@ -835,6 +835,54 @@ test "a file is followed into parameters, shared variables and closures" {
   )
 }
 
+// Ways for a function to reach the object in x, and WORK on it as b. It never reaches y's.
+table Reach | text: Str {
+  passed    | "def g(b, k): WORK\nx = A(); y = A(); g(x, y)"
+  reused    | "def g(b, k): WORK; b = b.span\nx = A(); y = A(); g(x, y)"
+  listed    | "def g(r, k):\n for i, b in enumerate(r): WORK\nx = A(); y = A(); g([x], [y])"
+  in_a_job  | "class J:\n def __init__(self, p, q): self.p = p; self.q = q\n def g(self): b = self.p; WORK\nx = A(); y = A(); J(x, y).g()"
+  shared    | "def g(): WORK\nx = b = A(); y = b.span; b.span = 0; g()"
+  selected  | "def h(p):\n global b\n b = p\ndef g(): WORK\nx = A(); y = A(); h(x); g()"
+  made      | "r = []\ndef h(): p = A(); r.append(p); return p\ndef g():\n for b in r: WORK\nx = h(); y = A(); g()"
+  enclosed  | "def g(b, k):\n def h(): WORK\n h()\nx = A(); y = A(); g(x, y)"
+  default   | "x = A(); y = A()\ndef g(b=x, k=y): WORK\npass; g()"
+}
+
+test "a function's file is held by the object that it's put in, until it's closed" {
+  opening = "b.log = open(a, 'w'); b.log.write(c)"
+  (work, after, is_open) = each(
+    (opening, "", true),
+    (opening, "x.log.close()", false),
+    ("{opening}; b.log.close()", "", false),
+    ("b.log = open(a)", "", false),
+  )
+  script = "class A: 0\n{each(Reach.all).text.replace("WORK", work)}\n{after}\nx = y = 0"
+  holds = Python.analyze(script, false).scopes[0].holds
+  expect (holds.get("x") == :open_file) == is_open
+  expect not holds.has("y")
+}
+
+test "a function leaves its file open if it raises first, and that's caught" {
+  work = "b.log = open(a, 'w'); b.log.write(c); b.log.close()"
+  (rest, some(call)) =
+    each(Reach.all).text.replace("WORK", work).cut_last(';') else panic("the call comes last")
+
+  expect is_left_open("class A: 0\n{rest}\ntry: {call}\nexcept E: pass")
+}
+
+test "a file that's put in a shared object can be closed through its variable" {
+  start = "def g(): b.log = open(a, 'w')\ndef h(): b.log.close()\nx = b = A(); g()"
+  expect not is_left_open("{start}; {each("b.log.close()", "h()")}")
+  expect is_left_open("{start}; b = A(); {each("b.log.close()", "h()")}")
+}
+
+test "objects of one class don't share the files that each keeps for itself" {
+  own = "class A:\n def __init__(self, n): self.n = n; self.logs = []\n"
+    + " def g(self): self.logs.append(open(a, 'w'))"
+
+  expect not is_left_open("{own}\n{each("x = A(0); y = A(0)", "x = h(); y = A(x)")}; y.g()")
+}
+
 test "a file is followed through a parameter's default" {
   expect is_left_open(
     each(

@@ -1,6 +1,7 @@
 #!/usr/bin/env python3
 """Hides an object in a few holders, reaches it again, and stores a file in it. Then every variable is reused.
 
+Any part of the way there may be in one of the script's functions, which gets it from any kind of place.
 As in same_closing.py, the same files must be open before and after a split by the built program. A
 bystander, which never holds the file, must be split, and so must everything if the file is closed.
 Takes the number of scripts, and the first seed.
@@ -65,8 +66,42 @@ HOLDERS = [
     (["BOX = THING", "BOX = THING or 0"], ["THING = BOX", "THING = BOX if BOX else 0", "with BOX as THING: pass"]),
 ]
 
+# Each row has what's defined at the top level, and then the code that gets a function from a BOX to the same THING.
+PLAIN = "def FUN(THING):BODY"
+JOB = "class JOB:\n def __init__(self, part, other): self.part = part; self.other = other\n"
+SLOT = "SLOT = 0\ndef PUT(part):\n global SLOT\n SLOT = part\n"
+LISTED = "SLOT = []\ndef FUN():\n THING = SLOT[0]BODY\n"
+CALLS = [
+    *[(PLAIN, "FUN(BOX)"), (PLAIN, "FUN(*[BOX])"), (PLAIN, "FUN(**{'THING': BOX})"), (PLAIN, "[FUN(k) for k in [BOX]]")],
+    (PLAIN + "\n THING = THING.__eq__", "FUN(BOX)"),
+    (PLAIN + "\n raise Risk", "try: FUN(BOX)\nexcept Risk: pass"),
+    ("def FUN(other, THING):BODY", "BY = Thing(); FUN(BY, THING=BOX)"),
+    ("def FUN(*parts):\n THING = parts[0]BODY", "FUN(BOX)"),
+    ("def FUN(part):\n THING = part; part = Thing()BODY", "FUN(BOX)"),
+    ("def FUN(part):\n THING = part; del partBODY", "FUN(BOX)"),
+    ("def FUN(THING, again):\n if again: return FUN([THING][0], 0)BODY", "FUN(BOX, 1)"),
+    ("def FUN(part):\n THING = same(part)BODY", "FUN(BOX)"),
+    ("def GET(part): yield part\ndef FUN(part):\n [THING] = GET(part)BODY", "FUN(BOX)"),
+    ("def FUN(part):\n def GET(): return part\n THING = GET()BODY", "FUN(BOX)"),
+    ("def FUN(part):\n def GET():\n  THING = partMETHOD\n GET()", "FUN(BOX)"),
+    ("def PUT(box, part): box.part = part\ndef FUN(box):\n THING = box.partBODY", "VAR = Thing(); PUT(VAR, BOX); FUN(VAR)"),
+    (JOB + " def FUN(self):\n  THING = self.partMETHOD", "BY = Thing(); JOB(BOX, BY).FUN()"),
+    (JOB + " def FUN(self):\n  THING = self.partMETHOD", "VAR = JOB(BOX, 0); VAR.FUN()"),
+    (JOB + " @property\n def GET(self): return self.part\n def FUN(self):\n  THING = self.GETMETHOD", "JOB(BOX, 0).FUN()"),
+    ("class JOB:\n def __init__(self, THING):METHOD", "JOB(BOX)"),
+    ("class JOB(Thing):\n def FUN(self):\n  THING = self.partMETHOD", "JOB(BOX).FUN()"),
+    ("class JOB:\n def FUN(self):\n  THING = self.SLOTMETHOD", "VAR = JOB(); JOB.SLOT = BOX; VAR.FUN(); JOB.SLOT = 0"),
+    (SLOT + "def FUN():\n THING = SLOTBODY", "PUT(BOX); FUN(); PUT(0)"),
+    (SLOT + "def GET(): return SLOT\ndef FUN():\n THING = GET()BODY", "PUT(BOX); FUN(); PUT(0)"),
+    (LISTED, "SLOT.append(BOX); FUN(); SLOT.clear()"),
+    (LISTED + "def PUT(part): SLOT.append(part)\ndef GET(): FUN(); SLOT.clear()", "PUT(BOX); GET()"),
+    ("", "def FUN():\n THING = BOXBODY\nFUN()"),
+    ("", "def FUN(THING=BOX):BODY\nFUN(); FUN = 0"),
+    ("", "class JOB:\n def FUN(self, THING=BOX):METHOD\nJOB().FUN(); del JOB.FUN"),
+]
+
 # There's no telling where these put what they're given, so a bystander may seem to be the object.
-OPAQUE = re.compile(r"Thing\(\w|dict\b|\b(copy|extend|filter|get|iter|keys|setdefault|update)\(")
+OPAQUE = re.compile(r"Thing\(\w|\(Thing|\(\*|dict\b|\b(copy|extend|filter|get|iter|keys|setdefault|update)\(")
 
 # Each has a way to store a file in the THING, and then a way to close it.
 STORES = [
@@ -80,6 +115,7 @@ STORES = [
 class Case:
     def __init__(self, chance, numbers, closes):
         self.chance, self.numbers, self.closes = chance, numbers, closes
+        self.definitions = []
 
     def new(self, word="VAR"):
         return f"{word.lower()}_{next(self.numbers)}"
@@ -88,16 +124,16 @@ class Case:
         """Returns the text, and the names by their words."""
 
         def name(found):
-            if found[0] != "REST" and found[0] not in names:
+            if found[0] not in names:
                 names[found[0]] = self.new(found[0])
-            return names.get(found[0], found[0])
+            return names[found[0]]
 
-        return re.sub("REST|BYE?|(THING|BOX|VAR)", name, template), names
+        return re.sub("BYE?|THING|BOX|VAR|FUN|GET|JOB|PUT|SLOT", name, template), names
 
     def hide(self):
         thing = self.new()
         lines, variables, ways_out = [f"{thing} = Thing()"], [thing], []
-        for _ in range(self.chance.randint(1, 3)):
+        for _ in range(self.chance.randint(0, 3)):
             [(ways_in, ways)] = self.chance.choices(HOLDERS, [len(ways) for _, ways in HOLDERS])
             line, names = self.fill(self.chance.choice(ways_in), THING=thing)
             lines.append(line)
@@ -108,6 +144,8 @@ class Case:
 
     def reach(self, box, ways_out, variables):
         """Code that gets the object out of the box, and stores a file in it. It adds to the scope's variables."""
+        if self.chance.random() < 0.35:
+            return self.call(box, ways_out, variables)
         if not ways_out:
             storing, closing = self.chance.choice(STORES)
             text, names = self.fill(f"{storing}; {closing}" if self.closes else storing, THING=box)
@@ -118,13 +156,26 @@ class Case:
         rest = self.reach(names["THING"], ways_out[:-1], variables)
         return text.replace("REST", indented(rest)) if "REST" in text else f"{text}\n{rest}"
 
+    def call(self, box, ways_out, variables):
+        """The same, in a function."""
+        row = self.chance.choice([row for row in CALLS if not (self.closes and "raise" in row[0])])
+        text, names = self.fill("\f".join(row), BOX=box)
+        variables += [names[word] for word in ("VAR", "BY") if word in names]
+        own = []
+        body = self.reach(names["THING"], ways_out, own)
+        body += "\n" + self.reuse([name for name in own if name != names["THING"] or self.chance.random() < 0.5])
+        body = indented(body.strip())
+        definition, call = text.replace("BODY", body).replace("METHOD", body.replace("\n", "\n ")).split("\f")
+        self.definitions += definition.splitlines()
+        return call
+
     def reuse(self, variables):
         variables = sorted(set(variables))
         return "\n".join(f"{name} = 0; look()" for name in self.chance.sample(variables, len(variables)))
 
     def text(self):
-        name = self.new()
-        return self.chance.choice([self.hide(), f"def {name}():{indented(self.hide())}\n{name}()"])
+        name, code = self.new(), self.hide()
+        return "\n".join([*self.definitions, self.chance.choice([code, f"def {name}():{indented(code)}\n{name}()"])])
 
 
 def indented(text):
