@@ -58,10 +58,13 @@ Written files
 - A variable that's reassigned while its file is open stays whole even if the file is closed later under another name. So does one whose earlier list or object is later left as the only holder of an open file.
 - Another module's result is taken to wrap any file that the call was given, unless it's known to be plain data, as from `write`, `read`, `load` or `len`.
 - A call that isn't of the script's own class may give the same object each time, so a file that's put in it is taken to reach what was made from it in a loop's earlier rounds.
-- A file that's put in a part of what another module made, as in `job.beam.log = f` after `job = lib.Job(x, y)`, is taken to reach anything that the call was given.
+- A file that's put in a part of another module's object, or of a dataclass's, is taken to reach anything that the object was made from, as both `x` and `y` after `job = Job(x, y)` and `job.beam.log = f`. Another module's call makes such an object if its name has a capital first letter, or is `dict`, `copy`, `filter`, `iter`, `chain` or the like.
+- A list's or a dict's items aren't told apart, so a file that's put in one is taken to reach them all. Nor are the parts of an object that's nested more than a few deep. The result of the script's own function is taken to hold any file that's later put in an argument.
+- What another scope puts in a shared variable may be there at any read of it, even if that scope closes it. An object stays among those that a shared variable may hold when a function gives the variable another.
 - Closing a wrapper doesn't close its file, except for `closing`, `TextIOWrapper`, `BufferedWriter`, `BufferedRandom` and the script's own classes whose method does. `for f in files: f.close()` closes a list of files, but not for their other variables, or for a caller that passed the list. So does that loop over `enumerate`, `sorted`, `reversed`, `.values()` or `.items()`. A `zip` may stop early, so it only counts with `strict=True`. Other loops may run no times.
 - If one value holds more than 32 open files under separate names, they're no longer told apart, and closing them one by one doesn't count for it.
 - An object is taken to hold any file that its class keeps, in an attribute or a method's default. A close through the class counts, as in `Log.out.close()`, but one through the object doesn't.
+- A file that a function opens and closes is only left open where the function's exception may be caught, unless the function is decorated, `async` or a generator.
 - A function can close a file that's in its parameter or in a shared variable. That doesn't count if it's decorated, `async`, a generator or only closes by recursion, and a method only closes what its own object holds.
 - A `with` on the script's own `@contextmanager` closes the file that it yields only if the function does so even after an exception, by a `with` or a `finally`. If it has no `try` or `with`, it isn't taken to swallow an exception that skips a close.
 - A function's close doesn't count if its name may have been given another value by then, as by an import. Where the call or that assignment is in a different scope from the `def`, their order is ignored.

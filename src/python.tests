@@ -876,6 +876,12 @@ test "a file that's put in a shared object can be closed through its variable" {
   expect is_left_open("{start}; b = A(); {each("b.log.close()", "h()")}")
 }
 
+test "a shared list is left with no file if a function closes each one that it stores" {
+  start = "def g():\n for b in r: b.log = open(a, 'w'); WORK\nr = [A()]; g(); x = r[0]"
+  expect is_left_open(start.replace("WORK", "b.log.write(c)"))
+  expect not is_left_open(start.replace("WORK", "b.log.close()"))
+}
+
 test "objects of one class don't share the files that each keeps for itself" {
   own = "class A:\n def __init__(self, n): self.n = n; self.logs = []\n"
     + " def g(self): self.logs.append(open(a, 'w'))"

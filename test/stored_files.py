@@ -72,7 +72,8 @@ JOB = "class JOB:\n def __init__(self, part, other): self.part = part; self.othe
 SLOT = "SLOT = 0\ndef PUT(part):\n global SLOT\n SLOT = part\n"
 LISTED = "SLOT = []\ndef FUN():\n THING = SLOT[0]BODY\n"
 CALLS = [
-    *[(PLAIN, "FUN(BOX)"), (PLAIN, "FUN(*[BOX])"), (PLAIN, "FUN(**{'THING': BOX})"), (PLAIN, "[FUN(k) for k in [BOX]]")],
+    *[(PLAIN, call) for call in ["FUN(BOX)", "FUN(*[BOX])", "FUN(**{'THING': BOX})", "[FUN(k) for k in [BOX]]"]],
+    (PLAIN + "\n import os as THING", "FUN(BOX)"),
     (PLAIN + "\n THING = THING.__eq__", "FUN(BOX)"),
     (PLAIN + "\n raise Risk", "try: FUN(BOX)\nexcept Risk: pass"),
     ("def FUN(other, THING):BODY", "BY = Thing(); FUN(BY, THING=BOX)"),
@@ -84,10 +85,10 @@ CALLS = [
     ("def GET(part): yield part\ndef FUN(part):\n [THING] = GET(part)BODY", "FUN(BOX)"),
     ("def FUN(part):\n def GET(): return part\n THING = GET()BODY", "FUN(BOX)"),
     ("def FUN(part):\n def GET():\n  THING = partMETHOD\n GET()", "FUN(BOX)"),
-    ("def PUT(box, part): box.part = part\ndef FUN(box):\n THING = box.partBODY", "VAR = Thing(); PUT(VAR, BOX); FUN(VAR)"),
+    ("def PUT(p, q): p.part = q\ndef FUN(p):\n THING = p.partBODY", "VAR = Thing(); PUT(VAR, BOX); FUN(VAR)"),
     (JOB + " def FUN(self):\n  THING = self.partMETHOD", "BY = Thing(); JOB(BOX, BY).FUN()"),
     (JOB + " def FUN(self):\n  THING = self.partMETHOD", "VAR = JOB(BOX, 0); VAR.FUN()"),
-    (JOB + " @property\n def GET(self): return self.part\n def FUN(self):\n  THING = self.GETMETHOD", "JOB(BOX, 0).FUN()"),
+    (JOB + " @property\n def GET(p): return p.part\n def FUN(self):\n  THING = self.GETMETHOD", "JOB(BOX, 0).FUN()"),
     ("class JOB:\n def __init__(self, THING):METHOD", "JOB(BOX)"),
     ("class JOB(Thing):\n def FUN(self):\n  THING = self.partMETHOD", "JOB(BOX).FUN()"),
     ("class JOB:\n def FUN(self):\n  THING = self.SLOTMETHOD", "VAR = JOB(); JOB.SLOT = BOX; VAR.FUN(); JOB.SLOT = 0"),
@@ -100,14 +101,20 @@ CALLS = [
     ("", "class JOB:\n def FUN(self, THING=BOX):METHOD\nJOB().FUN(); del JOB.FUN"),
 ]
 
-# There's no telling where these put what they're given, so a bystander may seem to be the object.
-OPAQUE = re.compile(r"Thing\(\w|\(Thing|\(\*|dict\b|\b(copy|extend|filter|get|iter|keys|setdefault|update)\(")
+# These are taken to wrap all that they're given, so a bystander may seem to hold the object.
+OPAQUE = re.compile(
+    r"yield|self\.(get|slot)|Thing\(\w|\(Thing|\(\*|dict\b"
+    r"|\b(copy|extend|filter|get|getattr|iter|keys|max|same|setdefault|update)\("
+)
+
+# A caught exception may skip a close, and any read of a shared variable may find a file that it ever held.
+OUTLASTS_CLOSE = re.compile(r"raise|SLOT|def (FUN|GET)\(\)|THING=BOX\):")
 
 # Each has a way to store a file in the THING, and then a way to close it.
 STORES = [
     ("THING.log = open('n', 'w'); THING.log.write()", "THING.log.close()"),
-    ("THING.log = report()", "finish(THING.log)"),
-    ("VAR = report(); setattr(THING, 'log', VAR)", "VAR.close()"),
+    ("THING.log = report()", "THING.log.close()"),
+    ("VAR = report(); setattr(THING, 'log', VAR)", "finish(VAR)"),
     ("THING.logs = []; VAR = report(); THING.logs.append(VAR)", "VAR.close()"),
 ]
 
@@ -158,7 +165,7 @@ class Case:
 
     def call(self, box, ways_out, variables):
         """The same, in a function."""
-        row = self.chance.choice([row for row in CALLS if not (self.closes and "raise" in row[0])])
+        row = self.chance.choice([row for row in CALLS if not (self.closes and OUTLASTS_CLOSE.search("".join(row)))])
         text, names = self.fill("\f".join(row), BOX=box)
         variables += [names[word] for word in ("VAR", "BY") if word in names]
         own = []
@@ -190,9 +197,9 @@ def is_clear(text):
 def check(seed, closes):
     chance, numbers = random.Random(seed), itertools.count()
     helpers = compile(HELPERS, "script", "exec")
-    texts = [Case(chance, numbers, closes).text() for _ in range(150)]
+    texts = [Case(chance, numbers, closes).text() for _ in range(50)]
     texts = [text for text in texts if record_of((helpers, text), 0)]  # A list can't be a key, for one.
-    assert len(texts) > 150 / 2, f"seed {seed}: only {len(texts)} cases run"
+    assert len(texts) > 50 / 2, f"seed {seed}: only {len(texts)} cases run"
     check_careless(seed, texts, runs=1)
     for name in re.findall(r"## (\w+) has .*\n# It stays whole, because it may hold a file", Path("names").read_text()):
         for text in texts if name[-1].isdigit() else ():  # The others are the helpers'.
@@ -200,7 +207,7 @@ def check(seed, closes):
             assert not (must_split and re.search(rf"\b{name}\b", text)), f"seed {seed}: {name} stays whole in\n{text}"
 
 
-def main(count=6, first_seed=0):
+def main(count=15, first_seed=0):
     gc.disable()
     for seed in range(first_seed, first_seed + count):
         check(seed, closes=seed % 3 == 2)

@@ -1,10 +1,12 @@
 """Finds which of the script's own functions each call may run, and which scopes share each variable."""
 
 import ast
+import functools
 import itertools
 from collections import defaultdict
 
 from analysis import reaching
+from analysis.file_flow import defaults
 from analysis.flow import parameters
 from analysis.source import FUNCTIONS, bound_name, called_name, is_super, own_nodes
 
@@ -22,7 +24,8 @@ class CallGraph:
         self.inner_classes = defaultdict(list)  # So do the classes that are inside others.
         self.owners = {}  # The class that each node is in the body of, if any.
         self.class_scopes = {}
-        self.known_changes = {}
+        self.properties = defaultdict(list)
+        self.known_changes, self.known_users = {}, {}
         self.add_scope(self.top, None)
 
         self.lineages = {each: self.lineage(each) for each in self.class_scopes}
@@ -31,6 +34,8 @@ class CallGraph:
             for ancestor in lineage:
                 self.heirs[ancestor].append(heir)
         for method in itertools.chain(*self.methods.values()):
+            if decorators(method) & {"property", "cached_property"}:
+                self.properties[method.name].append(method)
             if "classmethod" in decorators(method):
                 for name in {first.arg for first in parameters(method.args)[:1]} - assigned_names(self.nodes[method]):
                     self.definitions[method, name] += self.heirs[self.owners[method]]
@@ -38,12 +43,18 @@ class CallGraph:
         self.unsure_reads = set(self.reads_of_replaced(source))
 
         self.outside_attributes = set()  # These are assigned on something other than `self`.
+        self.attribute_readers = defaultdict(set)
+        self.keepers = defaultdict(dict)  # For each attribute, the variables of the classes that keep an object in it.
         self.users, self.callers, self.callees = defaultdict(set), defaultdict(set), defaultdict(set)
         for scope, nodes in self.nodes.items():
             for node in nodes:
+                for each, name in self.kept_by_classes(scope, node):
+                    self.keepers[name][self.variable(self.class_scopes[each], each.name)] = None
                 match node:
                     case ast.Name():
                         self.users[self.variable(scope, node.id)].add(scope)
+                    case ast.Attribute(ctx=ast.Load()):
+                        self.attribute_readers[node.attr].add(scope)
                     case ast.Attribute(ctx=ast.Store()) if getattr(node.value, "id", None) != "self":
                         self.outside_attributes.add(node.attr)
                 for function, _ in [*self.targets(scope, node), *self.finishers(scope, node)]:
@@ -80,6 +91,16 @@ class CallGraph:
                 self.methods[node.name].append(node)
             elif isinstance(node, (*FUNCTIONS, ast.ClassDef)):
                 self.definitions[self.variable(scope, node.name)].append(node)
+
+    def kept_by_classes(self, scope, node):
+        """Each class that a node gives an attribute other than a constant, with that attribute's name."""
+        match node:
+            case ast.Attribute(ctx=ast.Store()):
+                return [(each, node.attr) for each in self.classes(scope, node.value)]
+            case ast.Assign() | ast.AnnAssign() if self.owners.get(node) and node.value:
+                names = () if isinstance(node.value, ast.Constant) else assigned_names(ast.walk(node))
+                return [(self.owners[node], name) for name in names]
+        return []
 
     def variable(self, scope, name):
         """The scope that owns the name, as it's used in this one, and the name."""
@@ -179,6 +200,30 @@ class CallGraph:
         """The same for what a dataclass runs once it's made, which isn't given the call's arguments."""
         classes = self.classes(scope, node.func) if isinstance(node, ast.Call) else []
         return [(method, node) for method in self.methods_of(classes, "__post_init__")]
+
+    @functools.cached_property
+    def unnamed_users(self):
+        """The scopes that reach a class's variable through one of its objects, or have a default as their variable."""
+        found = defaultdict(set)
+        for name, variables in self.keepers.items():
+            for variable in variables:
+                found[variable] |= self.attribute_readers[name]
+        for function in self.nodes.keys() - {self.top}:
+            for default in defaults(function).values():
+                found[self.parents[function], default].add(function)
+        return found
+
+    def indirect_users(self, variable):
+        """The scopes that may use another's variable, even through a call or a property."""
+        if variable not in self.known_users:
+            found = self.known_users[variable] = (self.users[variable] | self.unnamed_users[variable]) - {variable[0]}
+            reached = list(found)
+            for scope in reached:
+                is_property = scope in self.properties.get(getattr(scope, "name", None), ())
+                new = self.callers[scope].union(self.attribute_readers[scope.name] if is_property else ()) - found
+                found |= new
+                reached += new
+        return self.known_users[variable]
 
     def changes(self, function):
         """The attributes, and the other scopes' variables, that a call of the function may replace."""

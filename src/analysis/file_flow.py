@@ -9,10 +9,10 @@ import re
 
 from analysis import grips, routes, sharing, ties
 from analysis.flow import FlowBuilder, parameters
-from analysis.grips import ENTERED, INPUT, ITEM, KEY, VALUE
+from analysis.grips import ANY, ENTERED, INPUT, ITEM, KEY, VALUE
 from analysis.sharing import Move
 from analysis.source import FUNCTIONS, bound_name, called_name, is_super, names_in, own_nodes
-from analysis.ties import DEEP
+from analysis.ties import DEEP, WRAPPED
 
 WRITING_MODE = re.compile(r"[rbt]*[wax+][bt+]*|[bt]?\+[bt]?[rwax][bt]?|[wax][:|]\w*")
 
@@ -29,11 +29,15 @@ COLLECT_ITEMS = {"list", "set", "sorted", "tuple"}
 GET_ITEM = {"get", "pop", "setdefault"}
 ITERATE = {"DictReader", "reader"}
 PASS_ON_CLOSE = {"BufferedRandom", "BufferedWriter", "TextIOWrapper", "closing"}
+REGROUP = {  # These hand back the parts of what they're given, in some other arrangement.
+    *["chain", "combinations", "copy", "defaultdict", "deque", "dict", "filter", "fromkeys", "frozenset", "groupby"],
+    *["islice", "iter", "keys", "pairwise", "popitem", "product", "sample", "vars", "zip_longest"],
+}
 STORE_ITEMS = {"extend", "extendleft", "symmetric_difference_update", "update"}
 STORE_KEY = {"setdefault", "__setitem__"}
 STORE = {"add", "append", "appendleft", "enter_context", "insert", "put", *STORE_ITEMS, *STORE_KEY}
 
-# These may return an item of their subject or first argument, or any argument from this position on.
+# These may return an item of their subject or first argument, or if they have several, any from this position on.
 PICK = {"choice": 1, "get": 1, "getattr": 2, "max": 0, "min": 0, "next": 1, "pop": 1, "popleft": 0, "setdefault": 1}
 
 
@@ -41,6 +45,7 @@ class FileFlow(FlowBuilder):
     """A flow whose steps change a state of grips. Each expression leaves its value at the path `(node,)`."""
 
     def __init__(self, source, scope):
+        self.scope = scope
         self.parameters = [each.arg for each in parameters(scope.args)] if isinstance(scope, FUNCTIONS) else []
         super().__init__(source, {}, names_in(scope).union(self.parameters))
         self.effects = {}
@@ -49,6 +54,7 @@ class FileFlow(FlowBuilder):
         self.file_stores = set()  # Each step that was seen to store a file, with its container's path.
         self.sharers = {}
         self.reassigned = set()
+        self.written = set()  # The roots that are assigned or stored into.
         self.class_variables = {}  # In a class's body, the path of each attribute that it assigns.
         self.catchers.append([])
         self.cleanups = [0]  # The catchers that an exception can't skip.
@@ -71,7 +77,7 @@ class FileFlow(FlowBuilder):
             routes.follow(self.steps, start, run, grips.merge)
             if self.file_stores == self.sharers.keys():
                 return
-            self.sharers = sharing.find(self, self.file_stores)
+            self.sharers |= sharing.find(self, self.file_stores - self.sharers.keys())
 
     def do(self, effect, *arguments):
         self.effects[self.add_step()] = effect, arguments
@@ -119,6 +125,7 @@ class FileFlow(FlowBuilder):
         return self.variable(self.parameters[0]) if is_super(node) and self.parameters else None
 
     def reassign(self, variable, source):
+        self.written.add(variable[0])
         self.do(self.note_if_holding, variable[0])
         self.do(grips.forget, variable)
         if source:
@@ -136,21 +143,22 @@ class FileFlow(FlowBuilder):
                 self.reassigned.add(root.name)
 
     def store(self, container, keys, source):
+        if isinstance(container, ast.Attribute) and container.attr == "__dict__":
+            container, keys = container.value, [ANY]
         place = self.place(container)
+        self.written.add(place[0])
         self.do(self.give_to_sharers, len(self.steps), (container,), place, keys, source)
-        self.do(sharing.link, Move((container, *keys), source, is_store=bool(keys)))
+        self.do(sharing.link, Move((container, *keys), source, is_store=True))
         self.do(grips.copy, (*place, *keys), source)
 
     def give_to_sharers(self, state, step, container, place, keys, source):
         """Gives a file to whatever has the container, other than at its own place."""
-        if state.get(source[0]):
-            self.file_stores.add((step, container))
-            for path in self.sharers.get((step, container), set()) - {container, place}:
-                if ties.is_vague(path):
-                    state = grips.wrap(state, path[:-1], source)
-                else:
-                    state = grips.may_copy(state, (*path, *keys), source)
-        return state
+        if not any(grips.inside(state, source)):
+            return state
+        self.file_stores.add((step, container))
+        paths = self.sharers.get((step, container), set()) - {container, place}
+        blurring = {(*place[:size], key) for size in range(1, len(place) + 1) for key in (DEEP, WRAPPED)}
+        return give(state, paths - blurring, keys, source)
 
     def assign(self, node, name, pin=None):
         self.reassign(self.class_variables.get(name, (name,)), self.sources.get(node))
@@ -263,6 +271,7 @@ class FileFlow(FlowBuilder):
             self.do(grips.copy, (node,), (node.value, node.attr))
         else:  # It may be a method, which holds its whole object.
             self.do(grips.wrap, (node,), (node.value,))
+            self.do(sharing.link, Move((node,), (node.value, node.attr)))
 
     def is_stored(self, attribute):
         return attribute.attr in self.source.assigned_attributes or attribute.attr in grips.PLAIN_ATTRIBUTES
@@ -342,6 +351,7 @@ class FileFlow(FlowBuilder):
     def keep_defaults(self, function):
         for name, default in defaults(function).items():
             self.visit(default)
+            self.do(sharing.link, Move(((self.scope, default),), (default,)))  # It's kept as if in a variable.
             self.move((function, name), default, grips.wrap)
 
     def visit_FunctionDef(self, node):
@@ -403,11 +413,12 @@ class FileFlow(FlowBuilder):
         match name, [subject, *arguments]:
             case "setattr" | "__setattr__", [*_, owner, _, value]:
                 self.do(grips.doubt, lambda path: len(path) > 1)  # Any attribute may be the one that's replaced.
-                self.store(owner, [ITEM], (value,))
+                self.store(owner, [ANY], (value,))
 
         if name in PICK:
-            picked = [(subject if name in GET_ITEM or not node.args else node.args[0], ITEM)]
-            picked += [(part,) for part in node.args[PICK[name] :]]
+            whole = subject if name in GET_ITEM or not node.args else node.args[0]
+            picked = [(whole, ANY if name == "getattr" else ITEM)]
+            picked += [(part,) for part in node.args[PICK[name] :] if len(node.args) > 1]
             self.do(sharing.link, *(Move((node,), path) for path in picked))
 
         items = items_given_by(node)
@@ -427,12 +438,13 @@ class FileFlow(FlowBuilder):
                 self.do(grips.wrap, (node, ITEM), (part, ITEM))
             else:
                 self.do(grips.wrap, (node,), self.wrappable(node, part))
-                if part is not node.func and name not in PICK and self.is_foreign(node):
-                    self.do(sharing.link, Move((node, DEEP), (part, DEEP)))  # It may have any part of what it's given.
+                if part is not node.func and self.may_hold_parts(node):
+                    self.do(sharing.link, Move((node, DEEP), (part, DEEP)))
 
-    def is_foreign(self, call):
-        """Whether it runs none of the script's own functions."""
-        return True
+    def may_hold_parts(self, call):
+        """Whether any part of what it's given may be found in its result, as for another module's class."""
+        name = called_name(call) or ""
+        return name in REGROUP or name[:1].isupper()
 
     def wrappable(self, call, part):
         """The path of as much of a subject or an argument as the call's result may wrap."""
@@ -498,6 +510,16 @@ class FileFlow(FlowBuilder):
         self.may_raise()
 
 
+def give(state, paths, keys, source):
+    """The object at each path may get the source at these keys. Closing it there only counts for that path."""
+    new = set()
+    for grip, rest, is_direct in grips.inside(state, source):
+        for path in paths:
+            holder, is_exact = (path[:-1], False) if ties.is_vague(path) else ((*path, *keys, *rest), is_direct)
+            new.add(grips.grip_at(holder, is_exact, grip.aliases))
+    return grips.add(state, new)
+
+
 def is_held_anyway(grip):
     """Whether the script is sure to hold the file. A loop's or a match's root may linger after it has ended."""
     return any(isinstance(alias[0], (str, ast.expr, ast.withitem)) for alias in grip.aliases)
@@ -558,6 +580,7 @@ def attributes(definition):
     return sorted(set(filter(None, map(bound_name, nodes))) - shared)
 
 
+@functools.cache
 def defaults(function):
     """Maps each parameter that has a default to it, in the order that Python works them out."""
     listed = function.args

@@ -1,23 +1,30 @@
 """Follows written files between scopes: through calls of the script's own functions, and shared variables.
 
-Only scopes that a file reaches are followed, and each is followed again whenever it has more to go on.
+Only scopes that a file reaches are followed, and each is followed again whenever it has more to go on. If one
+stores a file in an object, the functions that it calls are also asked where they leave objects.
 """
 
 import ast
 import heapq
-from collections import defaultdict
+import itertools
+from collections import Counter, OrderedDict, defaultdict
 from dataclasses import dataclass, field
 from typing import NamedTuple
 
-from analysis import grips, sharing, ties
+from analysis import grips, sharing
 from analysis.call_graph import assigned_names, passed
-from analysis.file_flow import FileFlow, attributes, defaults, has_opening
-from analysis.grips import ENTERED, INPUT, ITEM, Grip
-from analysis.source import FUNCTIONS, called_name, is_super, names_in
+from analysis.file_flow import FileFlow, attributes, defaults, give, has_opening
+from analysis.grips import ANY, ENTERED, INPUT, ITEM, RESULT, Grip
+from analysis.sharing import Made, Move, Reached
+from analysis.source import FUNCTIONS, bound_name, called_name, is_super, names_in
+from analysis.ties import DEEP, WRAPPED
 
-RESULT = "return"  # The root of a function's result, which no variable can be called.
 MANAGERS = {"contextmanager", "asynccontextmanager"}
 CATCHING = (ast.Try, ast.TryStar, ast.With, ast.AsyncWith)
+
+# Past these, what's known of a function becomes vaguer, so that recursion soon adds no more.
+MOST_REACHED = 4  # This counts the objects in one variable that it gives files.
+LINK_LIMITS = [(4, 16), (2, 24), (1, 64), (0, 0)]  # Each has the keys that a path may keep, and the most links.
 
 
 def reassigned_while_open(source, graph):
@@ -44,11 +51,21 @@ class Outer(NamedTuple):
     holder: tuple
 
 
+class Call(NamedTuple):
+    """A call of the script's own functions. Each of its `targets` comes with what `passed` yields for it."""
+
+    node: ast.expr
+    targets: list
+    places: dict  # Each argument's.
+    step: int  # The sharers of what it stores into are found here.
+    is_caught: bool
+
+
 @dataclass
 class Summary:
     arguments: set = field(default_factory=set)
     closed: set = field(default_factory=set)  # Each Argument and Outer that's closed whenever it returns.
-    left: dict = field(default_factory=dict)  # A state, of the files that it puts in its result and parameters.
+    left: dict = field(default_factory=dict)  # A state, of the files that it puts in its result and others' objects.
     raised: dict = field(default_factory=dict)  # The same, for when it raises an exception.
 
 
@@ -58,6 +75,7 @@ class Search:
         self.graph = graph
         self.flows = {}
         self.summaries = defaultdict(Summary)
+        self.links = {}  # Each function's moves, as `sharing.links_left` gives them.
         self.shared = defaultdict(set)  # For each variable: a scope that puts a file in it, where, and if directly.
 
         # Small scopes go first, so that a long top level isn't followed again for each of its helpers.
@@ -84,31 +102,64 @@ class Search:
         while self.order:
             scope = self.scopes[heapq.heappop(self.order)]
             self.pending.remove(scope)
-            if scope not in self.flows:
-                self.flows[scope] = LinkedFlow(self, scope)
-            self.flows[scope].update()
+            self.flow(scope).update()
+
+    def flow(self, scope):
+        if scope not in self.flows:
+            self.flows[scope] = LinkedFlow(self, scope)
+        return self.flows[scope]
+
+    def links_of(self, function):
+        """Finds those of all that it calls too, until recursion adds no more."""
+        if function in self.links:
+            return self.links[function]
+        self.links[function], order, callers = set(), [function], defaultdict(list)
+        for caller in order:
+            for callee in self.flow(caller).callees:
+                callers[callee].append(caller)
+                if callee not in self.links:
+                    self.links[callee] = set()
+                    order.append(callee)
+
+        pending, levels = OrderedDict.fromkeys(reversed(order)), Counter()
+        while pending:
+            scope, _ = pending.popitem(last=False)
+            links = self.links[scope] | sharing.links_left(self.flow(scope))
+            for most_keys, most_links in LINK_LIMITS[levels[scope] :]:
+                links = sharing.shortened(links, most_keys)
+                if len(links) <= most_links or not most_keys:
+                    break
+                levels[scope] += 1
+            if links != self.links[scope]:
+                self.links[scope] = links
+                pending.update(dict.fromkeys(callers[scope]))
+        return self.links[function]
 
 
 class LinkedFlow(FileFlow):
     def __init__(self, search, scope):
-        self.search, self.graph, self.scope = search, search.graph, scope
+        self.search, self.graph = search, search.graph
         self.summary = search.summaries[scope]
         nodes = self.graph.nodes[scope]
         variables = [self.graph.variable(scope, name) for name in names_in(scope)]
         self.shared = {name: (owner, name) for owner, name in variables if not self.graph.users[owner, name] <= {owner}}
-        self.assigned = assigned_names(nodes)
+        self.assigned = assigned_names(nodes).union(filter(None, map(bound_name, nodes)))
         self.closures = [node for node in nodes if isinstance(node, FUNCTIONS)]
         self.runs_at_once = isinstance(scope, ast.FunctionDef) and not scope.decorator_list  # Unless it yields.
         self.is_manager = is_manager(search.source, scope)
         self.returns = []  # The steps from which a `return` leaves the innermost block with a cleanup.
         self.open_at_returns = []
+        self.callees = defaultdict(list)  # The steps at which each of these functions may leave objects somewhere.
+        self.call_parts = defaultdict(list)  # The same steps, by the call's node and by each argument's.
         super().__init__(search.source, scope)
         self.visit(ast.Return(None))
         self.join(self.returns)
         self.do(self.note_open)
         self.do(self.leave)
-        self.join(self.catchers.pop())
-        self.do(self.leave, True)
+        self.raising_step = len(self.steps)
+        if scope is not self.graph.top:
+            self.join(self.catchers.pop())
+            self.do(self.leave, True)
 
     def update(self):
         start = []
@@ -181,22 +232,37 @@ class LinkedFlow(FileFlow):
 
     def leave(self, state, is_raising=False):
         left = list(state.get(RESULT, ())) if self.is_manager or not is_raising else []
-        for name in self.parameters:
+        for name in set(self.parameters) - self.assigned:
             for grip in state.get(name, ()):
-                was_passed = any(isinstance(root, Argument) and root.holder == grip.holder for root, *_ in grip.aliases)
-                if not was_passed and (name not in self.assigned or len(grip.holder) > 1):
+                if not any(isinstance(root, Argument) and root.holder == grip.holder for root, *_ in grip.aliases):
                     left.append(grip)
 
         roots = {RESULT, *self.summary.arguments, *self.parameters} - self.assigned
-        left = [Grip(holder, frozenset(alias for alias in aliases if alias[0] in roots)) for holder, aliases in left]
-        kind = "raised" if is_raising else "left"
-        known = getattr(self.summary, kind)
-        setattr(self.summary, kind, grips.add(known, left))
-        if getattr(self.summary, kind) is not known:
+        left = [grips.known_by(grip, roots.__contains__) for grip in left]
+        known = self.summary.raised if is_raising else self.summary.left
+        both = grips.add(known, [*left, *self.reached_grips(state, known, roots)])
+        if both is not known:
+            setattr(self.summary, "raised" if is_raising else "left", both)
             self.search.revisit(self.graph.callers[self.scope])
         return state
 
+    def reached_grips(self, state, known, roots):
+        """Yields the grips of the objects that came from outside, with the aliases that a caller can use."""
+        counts = Counter(root.variable for root in {*state, *known} if isinstance(root, Reached))
+        for root, held in state.items():
+            for grip in held if isinstance(root, Reached) else ():
+                if counts[root.variable] > MOST_REACHED:
+                    grip = Grip((Reached(root.variable, (DEEP,)),), grip.aliases - {grip.holder})
+                yield grips.known_by(grip, lambda other: other in roots or other == root or self.is_outer_name(other))
+
     # Calls
+
+    def visit_Attribute(self, node):
+        super().visit_Attribute(node)
+        if keepers := self.graph.keepers.get(node.attr):
+            self.do(sharing.link, *(Move((node,), (self.root_of(variable), node.attr)) for variable in keepers))
+        if getters := self.graph.properties.get(node.attr):
+            self.link_calls(node, [(getter, list(passed(getter, node.value, [], []))) for getter in getters])
 
     def call(self, node, subject, arguments):
         targets = list(self.graph.targets(self.scope, node))
@@ -219,10 +285,11 @@ class LinkedFlow(FileFlow):
         is_own = targets if is_super(subject) else self.graph.classes(self.scope, subject)
         parts = [subject, *arguments] if is_super(subject) else arguments
         for part in [] if is_own else parts[1:]:
-            self.store(parts[0], [ITEM], (part,))
+            self.store(parts[0], [ANY], (part,))
 
-    def is_foreign(self, call):
-        return not any(self.graph.targets(self.scope, call))
+    def may_hold_parts(self, call):
+        is_class = self.graph.classes(self.scope, call.func) or super().may_hold_parts(call)
+        return is_class and not any(self.graph.targets(self.scope, call))
 
     def makes_new_object(self, node):
         if isinstance(node, ast.Call) and (classes := self.graph.classes(self.scope, node.func)):
@@ -264,47 +331,138 @@ class LinkedFlow(FileFlow):
             (function, list(passed(function, receiver, arguments, keywords + self.pass_defaults(called, function))))
             for function, receiver in targets
         ]
+        if not calls:
+            return
+        self.link_calls(node, calls)
+        places = {argument: self.place(argument) for _, bound in calls for _, argument, _ in bound}
+        self.do(sharing.link, *(Move((node, WRAPPED), (argument,)) for argument in places if argument is not node))
+        step = self.add_step()
+        self.written.update(place[0] for place in places.values())
+        call = Call(node, calls, places, step, is_caught=len(self.catchers) > 1)
+        if call.is_caught or self.scope is not self.graph.top:
+            self.do(self.run_failing_call, call)
+            self.may_raise()
+            self.ends = [step]
+        self.do(self.run_call, call)
 
-        # What the call puts in each argument is gathered at a root of its own, and stored from there.
-        gains = {argument: ast.expr() for _, bound in calls for _, argument, _ in bound if argument is not node}
-        is_caught = len(self.catchers) > 1
-        self.do(self.run_calls, node, calls, gains | {node: node}, is_caught)  # A new object is its own `self`.
-        for argument, gained in gains.items():
-            self.do(sharing.link, sharing.Move((node, ties.WRAPPED), (argument,)))
-            self.store(argument, [], (gained,))
-            self.do(grips.forget, (gained,))
+    def link_calls(self, node, calls):
+        def moves(is_result):
+            for function, bound in calls:
+                for link in self.search.links_of(function):
+                    if (link.target[0] == RESULT) == is_result:
+                        targets, sources = (self.paths_here(node, function, bound, path) for path in link[:2])
+                        for target, source in itertools.product(targets, sources):
+                            yield Move(target, source, is_store=not is_result and len(target) > 1)
 
-    def run_calls(self, state, node, calls, gains, is_caught):
-        new, closed = [], []
-        for function, bound in calls:
-            summary = self.search.summaries[function]
-            given, roots = defaultdict(list), defaultdict(list, {RESULT: [(node, True)]})
-            for name, argument, is_sure in bound:
-                roots[name].append((gains[argument], is_sure))
-                for grip, rest, is_direct in grips.inside(state, (argument,)):
-                    if name == "self" and is_direct and not rest:
-                        continue  # A file's own methods aren't the script's.
-                    given[Argument((name, *rest), is_direct) if is_sure else Argument((name,), False)].append(grip)
-            if not summary.arguments.issuperset(given):
-                summary.arguments.update(given)
-                self.search.revisit([function])
+        steps = len(self.steps), len(self.steps) + 1
+        self.do(sharing.link_later, lambda: moves(is_result=False))
+        self.do(sharing.link_later, lambda: moves(is_result=True))
+        for function, _ in calls:
+            self.callees[function] += steps
+        for part in {node, *(argument for _, bound in calls for _, argument, _ in bound)}:
+            self.call_parts[part] += steps
 
+    def steps_linking(self, root):
+        """Those of `link_calls` whose moves may start or end at a root."""
+        if not isinstance(root, str) and type(root) is not tuple:
+            return self.call_parts.get(root, ())
+        users = self.graph.indirect_users(self.graph.variable(self.scope, root) if isinstance(root, str) else root)
+        return sorted(step for function in self.callees.keys() & users for step in self.callees[function])
+
+    def paths_here(self, node, function, bound, path):
+        """What one of a function's paths may be in this call of it."""
+        root, *keys = path
+        if root == RESULT or isinstance(root, Made):
+            return [(node if root == RESULT else Made(node, root.variable), *keys)]
+        if root[0] is not function:
+            return [(self.root_of(root), *keys)]
+        found = [(each, *keys) if is_sure else (each, DEEP) for name, each, is_sure in bound if name == root[1]]
+        default = defaults(function).get(root[1])
+        has_object = default and not isinstance(default, ast.Constant)
+        return found + [((self.graph.parents[function], default), *keys)] if has_object else found
+
+    def run_failing_call(self, state, call):
+        summaries = [self.search.summaries[function] for function, _ in call.targets]
+        leaves_more = any(grips.merge(each.left, each.raised) is not each.left for each in summaries if each.raised)
+        after = self.run_call(state, call, is_raising=True) if leaves_more else {}
+        if call.is_caught:
+            return after
+
+        # The scope ends here, so all that matters is what it leaves in its callers' objects.
+        kept = {root: held for root, held in after.items() if isinstance(root, Reached) or root in self.parameters}
+        return dict.fromkeys(after, set()) | kept
+
+    def left_by(self, function, call, is_raising):
+        """The grips that a function leaves, in its own terms."""
+        summary = self.search.summaries[function]
+        left = set().union(*summary.left.values())
+        for root, held in summary.raised.items():
             # A context manager's cleanup may fail before its close, which only matters if the script goes on.
-            raised = [held for root, held in summary.raised.items() if is_caught or root != RESULT]
-            new += left_by(set().union(*summary.left.values(), *raised), given, roots)
+            if call.is_caught if root == RESULT else is_raising or not self.search.flows[function].runs_at_once:
+                left |= held
+        return left
+
+    def run_call(self, state, call, is_raising=False):
+        # What's put at each place, and in each container, is gathered at a root of its own, and stored from there.
+        gains, stores = defaultdict(ast.expr, {(call.node,): call.node}), defaultdict(ast.expr)
+        new, closed = [], []
+        for function, bound in call.targets:
+            summary, given = self.search.summaries[function], self.give_arguments(state, function, bound)
+            if left := self.left_by(function, call, is_raising):
+                new += translated(left, given, self.roots_here(call, function, bound, left, gains, stores))
             closed.append({grip.holder for argument in summary.closed for grip in given[argument]})
-            if isinstance(node, ast.Call) and isinstance(node.func, ast.Name):
+            if isinstance(call.node, ast.Call) and isinstance(call.node.func, ast.Name):
                 closed[-1].update(outer.holder for outer in self.outers_closed_by(function))
         if not state and not new:
             return state
 
         state = grips.merge(state, {alias[0]: set() for grip in new for alias in grip.aliases})
         state = grips.add(state, new)
-        for path in set.intersection(*closed) if closed else ():
-            if self.surely_calls_own(node, path):
+        for path in set.intersection(*closed):
+            if self.surely_calls_own(call.node, path):
                 state = grips.close(state, path)
-        changed = set().union(*(self.graph.changes(function) for function, _ in calls))
-        return grips.doubt(state, lambda path: not changed.isdisjoint(path)) if changed else state
+        gathered = {*gains.values(), *stores.values()} - {call.node}
+        if changed := set().union(*(self.graph.changes(function) for function, _ in call.targets)):
+            state = grips.doubt(state, lambda path: path[0] not in gathered and not changed.isdisjoint(path))
+
+        for (container, place, is_gained), root in stores.items():
+            state = self.give_to_sharers(state, call.step, container, place, [], (root,))
+            state = state if is_gained else give(state, [place], [], (root,))
+        for place, root in gains.items():
+            if root in gathered and root in state:
+                state = grips.copy({place[0]: set()} | state, place, (root,))
+        for root in gathered:
+            state = grips.forget(state, (root,))
+        return state
+
+    def give_arguments(self, state, function, bound):
+        """Maps each Argument that the function is given to the grips that it stands for."""
+        summary, given = self.search.summaries[function], defaultdict(list)
+        for name, argument, is_sure in bound:
+            for grip, rest, is_direct in grips.inside(state, (argument,)):
+                if name == "self" and is_direct and not rest:
+                    continue  # A file's own methods aren't the script's.
+                given[Argument((name, *rest), is_direct) if is_sure else Argument((name,), False)].append(grip)
+        if not summary.arguments.issuperset(given):
+            summary.arguments.update(given)
+            self.search.revisit([function])
+        return given
+
+    def roots_here(self, call, function, bound, left, gains, stores):
+        """Maps the roots in a function's grips to those that gather for them, and whether each is surely the same."""
+        flow, roots = self.search.flows[function], defaultdict(list, {RESULT: [(call.node, True)]})
+        for name, argument, is_sure in bound:
+            roots[name].append((gains[call.places[argument]], is_sure))
+        for root in {path[0] for grip in left for path in [grip.holder, *grip.aliases]}:
+            if isinstance(root, Reached):
+                owner, name = root.variable
+                is_gained = owner is function and name not in flow.assigned  # The parameter has these files too.
+                for first, *keys in self.paths_here(call.node, function, bound, (root.variable, *root.keys)):
+                    place = (*call.places.get(first, (first,)), *keys)
+                    roots[root].append((stores[(first, *keys), place, is_gained], True))
+            elif flow.is_outer_name(root) and self.shared.get(root) == flow.shared[root]:
+                roots[root].append((gains[root,], True))
+        return roots
 
     def surely_calls_own(self, node, path):
         """Whether the file at this path was given to the script's own code, and not to something of the same name."""
@@ -316,6 +474,23 @@ class LinkedFlow(FileFlow):
         return len(path) > 1 and path[1] in self.source.assigned_attributes - self.graph.outside_attributes
 
     # Shared variables
+
+    def root_of(self, variable):
+        """A variable that has no name here is its own root."""
+        owner, name = variable
+        is_named = name in self.variables if owner is self.scope else self.shared.get(name) == variable
+        return name if is_named else variable
+
+    def is_outer_name(self, root):
+        return root in self.shared and self.shared[root][0] is not self.scope
+
+    def outer_variable(self, root):
+        """The variable of a root that may have an object from outside as the call begins, if it's one."""
+        if root in self.parameters:
+            return self.scope, root
+        if self.is_outer_name(root):
+            return None if self.graph.is_from_elsewhere(self.scope, ast.Name(root)) else self.shared[root]
+        return root if type(root) is tuple and root[0] is not self.scope else None
 
     def outer_files(self):
         """Yields the files in other scopes' variables that a call of this function might close."""
@@ -334,6 +509,8 @@ class LinkedFlow(FileFlow):
     def note_change(self, state):
         super().note_change(state)
         for name in state.keys() & self.shared.keys():
+            if self.is_outer_name(name) and name not in self.written:
+                continue  # It only shares an object with what got the file, so its owner hears from `leave`.
             variable = self.shared[name]
             held = {(self.scope, grip.holder, grip.is_direct) for grip in state[name]}
             if not held <= self.search.shared[variable]:
@@ -359,7 +536,7 @@ def is_manager(source, scope):
     return any(source.is_call_of(ast.Call(mark), MANAGERS) for mark in marks)
 
 
-def left_by(left, given, roots):
+def translated(left, given, roots):
     """Yields a function's grips in its caller's terms. `roots` says what its result and parameters may be there."""
     for grip in left:
         arguments = [root for root, *_ in grip.aliases if isinstance(root, Argument)]

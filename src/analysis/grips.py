@@ -12,10 +12,14 @@ here return a new state, and leave the one that they're given as it was.
 import ast
 from typing import NamedTuple
 
+RESULT = "return"  # The root of a function's result, which no variable can be called.
+
 ITEM = "[]"  # Any item of a collection.
 KEY, VALUE = "{", "}"  # Just a dict's keys, and just its values. Both are among its items.
+ANY = "."  # Any attribute, or any item.
 INPUT = "<"  # What an iterator or a function reads from, which isn't among its items or attributes.
 ENTERED = "with"  # What the script's own context manager yields. The end of a `with` doesn't close that.
+INEXACT = {ITEM, KEY, VALUE, ANY}
 PLAIN_ATTRIBUTES = {"closed", "encoding", "mode", "name"}  # These parts of a file don't keep it open.
 
 # Past these, grips become vaguer, so that following a loop comes to an end. None is ever dropped.
@@ -41,8 +45,13 @@ def grip_at(holder, is_direct, aliases=frozenset()):
     return Grip(holder, aliases | {holder} if is_direct else aliases)
 
 
+def known_by(grip, is_kept):
+    """The grip with only the aliases whose roots are kept."""
+    return Grip(grip.holder, frozenset(alias for alias in grip.aliases if is_kept(alias[0])))
+
+
 def is_exact(path):
-    return ITEM not in path and KEY not in path and VALUE not in path and len(path) <= LONGEST_PATH
+    return len(path) <= LONGEST_PATH and INEXACT.isdisjoint(path)
 
 
 def is_within(path, outer):
@@ -61,7 +70,7 @@ def merge(state, other):
     changed = {}
     for root, grips in other.items():
         known = state.get(root)
-        if known is not grips and (both := simplest({*grips, *(known or ())})) != known:
+        if known is not grips and known != grips and (both := simplest({*grips, *(known or ())})) != known:
             changed[root] = both
     return state | changed if changed else state
 
@@ -103,11 +112,12 @@ def inside(state, path):
 
 def may_be_same(kept, asked):
     """Whether what's kept at one key may be found at another."""
-    return kept == asked or (ITEM in (kept, asked) and INPUT not in (kept, asked) and asked != KEY)
+    both = kept, asked
+    return kept == asked or ((ITEM in both or ANY in both) and INPUT not in both and asked not in (KEY, ENTERED))
 
 
 def is_plain_part(key):
-    return key in (ITEM, KEY, VALUE) or isinstance(key, int) or key in PLAIN_ATTRIBUTES  # A file's items are its lines.
+    return key in INEXACT or isinstance(key, int) or key in PLAIN_ATTRIBUTES  # A file's items are its lines.
 
 
 def copy(state, target, source):
@@ -121,11 +131,6 @@ def copy(state, target, source):
 
     if is_exact(source):
         state = with_aliases(state, lambda alias: is_within(alias, source), aliases_of)
-    return may_copy(state, target, source)
-
-
-def may_copy(state, target, source):
-    """The target may become the source's value. Closing it there only counts for the target."""
     return add(state, [grip_at(target + rest, direct, grip.aliases) for grip, rest, direct in inside(state, source)])
 
 

@@ -1,19 +1,26 @@
 """Finds what else gets a file that's put in a list or an object, as `b` does in `b = a; a.append(f)`.
 
-Paths are as in grips.py, but may be vague. Here a state maps each root to its value's ties.
+Paths are as in grips.py, but may be vague.
 """
 
 import ast
+import functools
+import itertools
+import operator
 from collections import Counter, defaultdict
 from typing import NamedTuple
 
 from analysis import grips, routes, ties
-from analysis.ties import DEEP, ITSELF, WRAPPED
+from analysis.grips import RESULT
+from analysis.ties import DEEP, WRAPPED
 
 # The values of these are made elsewhere, or can't be given a file.
 NOT_MAKERS = (ast.Name, ast.Attribute, ast.Constant, ast.JoinedStr, ast.withitem, ast.For, ast.AsyncFor, ast.Match)
 
-MOST_PATHS = 32  # Past this many from one root, all of its parts are taken to matter.
+# Past these, what's known of a root becomes vague, which saves time.
+MOST_PATHS = 32  # This counts its parts that matter.
+MOST_POSITIONS = 8  # This counts where it has one container.
+MOST_REACHED_KEYS = 2
 
 
 class Former(NamedTuple):
@@ -28,6 +35,26 @@ class Earlier(NamedTuple):
     maker: ast.expr
 
 
+class Entry(NamedTuple):
+    """A root for what a parameter or another scope's variable had as the call began. It's that object's maker too."""
+
+    variable: tuple
+
+
+class Reached(NamedTuple):
+    """A root for the files that are put in the object at some keys of an Entry. The caller knows who else has it."""
+
+    variable: tuple
+    keys: tuple
+
+
+class Made(NamedTuple):
+    """The maker of the new objects that the script's own function leaves in a variable, or else in several places."""
+
+    call: ast.expr | None
+    variable: tuple | None
+
+
 class Move(NamedTuple):
     """The target may become the source's value. A store changes an object that others may hold too."""
 
@@ -37,7 +64,7 @@ class Move(NamedTuple):
 
     @property
     def container(self):
-        return self.target if self.target[-1] == DEEP else self.target[: -2 if self.target[-1] == WRAPPED else -1]
+        return self.target if self.target[-1] == DEEP else self.target[:-1]
 
 
 def renew(state, maker):
@@ -50,127 +77,240 @@ def link(state, *moves):
     return state
 
 
+def link_later(state, find_moves):
+    """The same, for moves that aren't known until other scopes have been followed."""
+    return state
+
+
 def find(flow, stores):
     """Takes pairs of a step and the path that it stores a file into. Maps each to the paths that may have that."""
     containers = defaultdict(list)
     for step, container in stores:
         containers[step].append(container)
-    tracker = Tracker(flow, [container for _, container in stores])
-    found = {store: set() for store in stores}
+    tracker, found = Tracker(flow, with_wrappers=True), {store: set() for store in stores}
 
-    def run(step, state):
+    def watch(step, state, _):
         for container in containers.get(step, ()):
-            found[step, container].update(tracker.sharers(state, container))
-        return tracker.run(step, state)
+            found[step, container].update(map(holder_at, tracker.sharers(state, container)))
 
-    routes.follow(flow.steps, tracker.start(), run, merge)
+    tracker.follow([container for _, container in stores], watch)
     return found
 
 
-class Tracker:
-    """Follows the objects that some paths may lead to, and those that may hold them."""
+def holder_at(path):
+    root, keys = path[0], ties.cut(path[1:], MOST_REACHED_KEYS)
+    if not isinstance(root, Entry):
+        return path
+    reached = Reached(root.variable, keys[:-1] if WRAPPED in keys else keys)
+    return (reached, WRAPPED) if ties.is_vague(keys) else (reached,)
 
-    def __init__(self, flow, paths):
-        self.flow = flow
-        self.moves = {}
+
+def links_left(flow):
+    """Returns a move for each object that a function may leave in its result, an argument or an outer variable.
+
+    Their paths start at RESULT, at a variable as the call began, or at something Made. To save time, what
+    only wraps an object is left out, and the caller takes the result to wrap each argument.
+    """
+
+    def name_outside(root):
+        if isinstance(root, Entry):
+            return root.variable
+        return root if root == RESULT else root not in flow.parameters and flow.outer_variable(root)
+
+    tracker, left = Tracker(flow, with_wrappers=False), {}
+
+    def watch(step, state, moved):
+        for root, new in moved.items():
+            if name := name_outside(root):
+                left[name] = ties.union(left.get(name), new)
+
+    tracker.find_later_moves(list(tracker.later))
+    all_moves = itertools.chain(*tracker.moves.values())
+    leaving = [move for move in all_moves if move.is_store or name_outside(move.target[0])]
+    tracker.follow([(move.source[0], *ties.joined(move.source[1:], (DEEP,))) for move in leaving], watch)
+
+    moves, made = set(), defaultdict(set)
+    for name, known in left.items():
+        for (where, keys), makers in known.items():
+            for maker in tracker.makers_in(makers):
+                if isinstance(maker, Entry):
+                    moves.add(Move((name, *where), (maker.variable, *keys)))
+                else:
+                    made[maker].add(((name, *where), keys))
+    for found in made.values():
+        [first, *others] = {place for place, _ in found}
+        if others:
+            moves.update(Move(place, (Made(None, None), *ties.cut(keys, 0))) for place, keys in found)
+        elif len(first) == 1 and first[0] != RESULT:  # At any other place, it's known as a part of what holds it.
+            moves.add(Move(first, (Made(None, first[0]),)))
+    return moves
+
+
+def shortened(moves, most_keys):
+    return {Move(*((path[0], *ties.cut(path[1:], most_keys)) for path in move[:2])) for move in moves}
+
+
+class Tracker:
+    """Follows objects through one scope. To save time, it leaves out those that can't matter."""
+
+    def __init__(self, flow, with_wrappers):
+        self.flow, self.with_wrappers = flow, with_wrappers
+        self.bits = {}  # Each maker's.
+        self.origins = Counter()  # The roots whose objects are followed, and by how many paths they matter.
+        self.moves, self.later = {}, {}  # Both are by step.
+        self.into, self.out_of = defaultdict(list), defaultdict(list)
         for step, (effect, arguments) in flow.effects.items():
             if effect is grips.copy:
-                self.moves[step] = [Move(*arguments)]
+                self.add_moves(step, [Move(*arguments)])
             elif effect is grips.wrap:
-                self.moves[step] = [Move((*arguments[0], WRAPPED), arguments[1])]
+                self.add_moves(step, [Move((*arguments[0], WRAPPED), arguments[1])])
             elif effect is link:
-                self.moves[step] = arguments
-        self.origins = origins_of([move for moves in self.moves.values() for move in moves], paths)
+                self.add_moves(step, arguments)
+            elif effect is link_later:
+                [self.later[step]] = arguments
 
-    def start(self):
-        return {name: {name: ITSELF} for name in self.flow.parameters if name in self.origins}
+    def add_moves(self, step, moves):
+        self.moves[step] = [move for move in moves if self.with_wrappers or WRAPPED not in move.target]
+        for move in self.moves[step]:
+            self.into[move.target[0]].append(move)
+            self.out_of[move.source[0]].append(move)
+
+    def find_later_moves(self, steps):
+        for step in steps:
+            if step in self.later:
+                self.add_moves(step, set(self.later.pop(step)()))
+
+    def find_origins(self, paths):
+        """Finds the roots whose values the paths may lead to or into, and the same for what those are stored in."""
+        seen, holders, pending = set(), set(), list(paths)
+        while pending:
+            path = pending.pop()
+            root, keys = path[0], path[1:] if self.origins[path[0]] < MOST_PATHS else (DEEP,)
+            if (root, keys) in seen:
+                continue
+            seen.add((root, keys))
+            self.origins[root] += 1
+
+            reached = [root]
+            for holder in reached:
+                if holder not in holders:
+                    holders.add(holder)
+                    self.find_later_moves(self.flow.steps_linking(holder) if self.later else ())
+                    reached += [move.target[0] for move in self.out_of[holder]]
+                    pending += [move.container for move in self.out_of[holder] if move.is_store]
+
+            for target, source, _ in self.into[root]:
+                if WRAPPED not in target and (rest := ties.way(target[1:], keys)) is not None:
+                    pending.append((source[0], *ties.joined(source[1:], rest)))
+            for target, source, _ in self.out_of[root] if keys else ():  # A part may be stored under another name.
+                if not ties.is_vague(target) and (rest := ties.way(source[1:], keys)):
+                    pending.append((target[0], *ties.joined(target[1:], rest)))
+
+    def follow(self, paths, watch):
+        """Follows the objects that the paths may lead to. `watch` is given each step, its state and its `moved`."""
+
+        def run(step, state):
+            moved = self.moved(state, step) if step in self.moves else {}
+            watch(step, state, moved)
+            return state.add(moved) if moved else self.run(step, state)
+
+        self.find_origins(paths)
+        start = {}
+        for root in self.origins:
+            if variable := self.flow.outer_variable(root):
+                start[root] = start[Entry(variable)] = ties.to(self.bit(Entry(variable)))
+        if self.origins:
+            routes.follow(self.flow.steps[: self.flow.raising_step], State(start, {}), run, State.merge)
+
+    def bit(self, maker):
+        return self.bits.get(maker) or self.bits.setdefault(maker, 1 << len(self.bits))
+
+    def makers_in(self, bits):
+        return [maker for maker, digit in zip(self.bits, reversed(f"{bits:b}")) if digit == "1"]
 
     def ties_at(self, state, path):
         root = path[0]
-        found = state.get(root, {})
-        if root in self.origins and isinstance(root, ast.AST) and not isinstance(root, NOT_MAKERS):
-            found = ties.union(found, {root: ITSELF})
+        found = state.get(root)
+        if root in self.origins and isinstance(root, (ast.AST, Made)) and not isinstance(root, NOT_MAKERS):
+            found = ties.union(found, ties.to(self.bit(root)))
         return found and ties.part(found, path[1:])
 
     def sharers(self, state, container):
         """Yields each path that may lead to the same object as this one."""
         wanted = ties.objects(self.ties_at(state, container))
-        for root, known in state.items() if wanted else ():
-            if not known.keys().isdisjoint(wanted.keys()):
-                yield from ((root, *keys) for keys in ties.positions(known, wanted))
+        for root, known in state.holders(functools.reduce(operator.or_, (makers for _, makers in wanted), 0)):
+            found = set(ties.positions(known, wanted))
+            if len(found) > MOST_POSITIONS:
+                found = {ties.joined((DEEP,), keys) for keys in found} | found & {()}
+            yield from ((root, *keys) for keys in found)
 
     def run(self, step, state):
-        if step in self.moves:
-            return self.make_moves(state, self.moves[step])
         match self.flow.effects.get(step):
-            case effect, [maker] if effect is renew and maker in self.origins:
-                return state | {root: aged(known, maker) for root, known in state.items() if maker in known}
-            case grips.forget, [[root]] if root in state:
-                rest = dict(state)
-                known = rest.pop(root)
-                return merge(rest, {Former(root): known}) if isinstance(root, str) else rest
-            case grips.forget, [[root, *keys]] if root in state:
-                return state | {root: ties.without(state[root], tuple(keys))}
+            case effect, [maker] if effect is renew and maker in self.bits:
+                latest, earlier = self.bit(maker), self.bit(Earlier(maker))
+                aged = {root: ties.renamed(known, latest, earlier) for root, known in state.holders(latest)}
+                return state.replace(aged)
+            case grips.forget, [[root, *keys]] if known := state.get(root):
+                rest = state.replace({root: ties.without(known, tuple(keys))})
+                return rest.add({Former(root): known}) if isinstance(root, str) and not keys else rest
             case grips.drop_expressions, _:
-                return {root: known for root, known in state.items() if not isinstance(root, ast.expr)}
+                return State(state.lasting, {})
         return state
 
-    def make_moves(self, state, moves):
+    def moved(self, state, step):
+        """The ties that a step's moves add to each root."""
+        new, stored, ties_at = {}, {}, functools.cache(functools.partial(self.ties_at, state))
+
+        def add(found, name, keys, more):
+            found[name] = ties.union(found.get(name), ties.under(keys, more))
+
+        for move in self.moves[step]:
+            if moved := ties_at(move.source):
+                add(new, move.target[0], move.target[1:], moved)
+                if move.is_store:
+                    add(stored, move.container, move.target[len(move.container) :] or (DEEP,), moved)
+        for container, more in stored.items():
+            for path in self.sharers(state, container):
+                if not ties.is_vague(path):
+                    add(new, path[0], path[1:], more)
+                elif self.with_wrappers:
+                    add(new, path[0], (*path[1:-1], WRAPPED), more)
+        return new
+
+
+class State(NamedTuple):
+    """Each root's ties. Those of expressions change at most steps, so they're kept apart from the many others."""
+
+    lasting: dict
+    passing: dict
+
+    def get(self, root):
+        return self[isinstance(root, ast.expr)].get(root, {})
+
+    def holders(self, makers):
+        """Each root that's tied to one of the makers, with its ties."""
+        roots = itertools.chain(self.lasting.items(), self.passing.items()) if makers else ()
+        return {root: known for root, known in roots for others in known.values() if makers & others}.items()
+
+    def replace(self, changed):
+        halves = list(self)
+        for root, known in changed.items():
+            at = isinstance(root, ast.expr)
+            if halves[at] is self[at]:
+                halves[at] = self[at].copy()
+            halves[at][root] = known
+            if not known:
+                del halves[at][root]
+        return State(*halves) if changed else self
+
+    def add(self, new):
+        """It returns the state itself if nothing is new."""
+        unions = ((root, ties.union(self.get(root), more)) for root, more in new.items() if more)
+        return self.replace({root: both for root, both in unions if both is not self.get(root)})
+
+    def merge(self, other):
         new = {}
-        for move in moves:
-            if not (moved := self.ties_at(state, move.source)):
-                continue
-            self.add(new, move.target[0], move.target[1:], moved)
-            if move.is_store:
-                keys = move.target[len(move.container) :] or (DEEP,)
-                for root, *position in self.sharers(state, move.container):
-                    self.add(new, root, ties.joined(tuple(position), keys), moved)
-        return merge(state, new)
-
-    def add(self, state, root, keys, moved):
-        state[root] = ties.union(state.get(root, {}), ties.under(keys, moved))
-
-
-def aged(known, maker):
-    rest = dict(known)
-    return ties.union(rest, {Earlier(maker): rest.pop(maker)})
-
-
-def merge(state, other):
-    changed = {}
-    for root, new in other.items():
-        known = state.get(root)
-        if known is not new and (both := ties.union(known, new)) is not known:
-            changed[root] = both
-    return state | changed if changed else state
-
-
-def origins_of(moves, paths):
-    """The roots whose values the paths may lead to or into, and the same for any object that those are stored in."""
-    into, out_of = defaultdict(list), defaultdict(list)
-    for move in moves:
-        into[move.target[0]].append(move)
-        out_of[move.source[0]].append(move)
-
-    counts, seen, holders, pending = Counter(), set(), set(), list(paths)
-    while pending:
-        path = pending.pop()
-        root, keys = path[0], path[1:] if counts[path[0]] < MOST_PATHS else (DEEP,)
-        if (root, keys) in seen:
-            continue
-        seen.add((root, keys))
-        counts[root] += 1
-        for target, source, _ in into[root]:
-            if WRAPPED not in target and (rest := ties.way(target[1:], keys)) is not None:
-                pending.append((source[0], *ties.joined(source[1:], rest)))
-        for target, source, _ in out_of[root] if keys else ():  # A part may be stored under another name.
-            if not ties.is_vague(target) and (rest := ties.way(source[1:], keys)):
-                pending.append((target[0], *ties.joined(target[1:], rest)))
-
-        reached = [root]
-        for holder in reached:
-            if holder not in holders:
-                holders.add(holder)
-                reached += [move.target[0] for move in out_of[holder]]
-                pending += [move.container for move in out_of[holder] if move.is_store]
-    return counts.keys()
+        for mine, theirs in zip(self, other):
+            if mine is not theirs:
+                new |= {root: known for root, known in theirs.items() if mine.get(root) is not known}
+        return self.add(new)

@@ -1,28 +1,35 @@
 """Which objects a value may be or hold, and where in it they are.
 
 An object is named by its *maker*, such as the call that returned it, and the keys that lead to it from
-what that made. A value's *ties* map each maker to some pairs: the keys that lead from the value to an
-object, and the object's own keys. The functions here leave the ties that they're given as they were.
+what that made. A value's *ties* map a pair to a set of makers. The pair has the keys that lead from the
+value to an object, and the object's own keys. The set has a bit for each maker, since real sets would take
+quadratic time. The functions here leave their arguments as they were.
 """
 
+import functools
+
 from analysis import grips
-from analysis.grips import LONGEST_PATH
+from analysis.grips import ITEM, LONGEST_PATH
 
 # Keys may end with one of these, and are then vague.
 DEEP = "*"  # Any more keys. If they say where in a value an object is, there's at least one.
 WRAPPED = "~"  # The value keeps the object alive, but no keys lead to it.
 
-ITSELF = frozenset([((), ())])
+# Past these, a value's pairs become as vague as can be, so that following a loop soon comes to an end.
+MOST_PAIRS = 64
+MOST_VAGUE_PAIRS = 12
 
-# Past this many pairs, a value is tied to all of a maker's objects everywhere, so that a loop comes to an end.
-MOST_PAIRS = 32
-EVERYWHERE = frozenset([((), (DEEP,)), ((DEEP,), (DEEP,))])
+
+def to(maker):
+    """The ties of what a maker makes."""
+    return {((), ()): maker}
 
 
 def is_vague(keys):
     return DEEP in keys or WRAPPED in keys
 
 
+@functools.cache
 def joined(keys, more):
     """Vague keys go no further, and too many become vague."""
     both = keys + more
@@ -32,64 +39,96 @@ def joined(keys, more):
     return both
 
 
+def cut(keys, most):
+    """At most so many of the keys, and a vague one for any others."""
+    return keys if len(keys) <= most else (*keys[:most], WRAPPED if WRAPPED in keys else DEEP)
+
+
+def blurred(where):
+    """The vaguest pair, which stands for any object of its makers that's at such keys."""
+    return joined((DEEP,), where) if where else (), (DEEP,)
+
+
+def gathered(entries):
+    ties = {}
+    for pair, makers in entries:
+        ties[pair] = ties.get(pair, 0) | makers
+    return ties
+
+
 def union(ties, other):
     """It returns `ties` itself if the other adds nothing."""
     if not ties or ties is other:
-        return other or ties
-    if other.items() <= ties.items():
-        return ties
+        return simplest(other) if not ties else ties
     changed = {}
-    for maker, pairs in other.items():
-        known = ties.get(maker, frozenset())
-        if known is not pairs and (both := simplest(known | pairs)) != known:
-            changed[maker] = both
-    return ties | changed if changed else ties
+    for pair, makers in other.items():
+        known = ties.get(pair, 0)
+        if (new := makers & ~known) and adds(ties, pair, new):
+            changed[pair] = known | makers
+    return simplest(ties | changed) if changed else ties
 
 
-def simplest(pairs):
-    return EVERYWHERE if len(pairs) > MOST_PAIRS or pairs >= EVERYWHERE else pairs
+def simplest(ties):
+    if len(ties) <= MOST_VAGUE_PAIRS:
+        return ties
+    vague = {pair for pair in ties if is_vague(pair[0] + pair[1])}
+    if len(vague) > MOST_VAGUE_PAIRS:
+        ties = gathered((blurred(pair[0]) if pair in vague else pair, makers) for pair, makers in ties.items())
+        ties = {pair: makers for pair, makers in ties.items() if pair == blurred(pair[0]) or adds(ties, pair, makers)}
+    return gathered((blurred(where), makers) for (where, _), makers in ties.items()) if len(ties) > MOST_PAIRS else ties
+
+
+def adds(ties, pair, makers):
+    """Whether the pair says more of some of these makers than the vaguest one does."""
+    return makers & ~ties.get(blurred(pair[0]), 0)
 
 
 def under(keys, ties):
     """The ties of a value that has this one at these keys."""
-    if not keys:
-        return ties
-    return {maker: frozenset((joined(keys, where), own) for where, own in pairs) for maker, pairs in ties.items()}
+    return gathered(((joined(keys, where), own), makers) for (where, own), makers in ties.items()) if keys else ties
+
+
+def without(ties, keys):
+    """The ties of a value whose part at these keys has been replaced."""
+    return {pair: makers for pair, makers in ties.items() if not grips.is_within(pair[0], keys)}
+
+
+def renamed(ties, old, new):
+    return {pair: makers & ~old | new if makers & old else makers for pair, makers in ties.items()}
 
 
 def part(ties, keys):
     """The ties of what a value has at these keys."""
     for key in keys:
-        found = ((maker, frozenset(pairs_at(key, pairs))) for maker, pairs in ties.items())
-        ties = {maker: simplest(pairs) for maker, pairs in found if pairs}
+        ties = gathered((found, makers) for pair, makers in ties.items() for found in pairs_at(key, *pair))
     return ties
 
 
-def without(ties, keys):
-    """The ties of a value whose part at these keys has been replaced."""
-    kept = {maker: [pair for pair in pairs if not grips.is_within(pair[0], keys)] for maker, pairs in ties.items()}
-    return {maker: frozenset(pairs) for maker, pairs in kept.items() if pairs}
+def pairs_at(key, where, own):
+    if where == (WRAPPED,) or (key == DEEP and WRAPPED in where):
+        yield (WRAPPED,), own
+    elif not where:
+        yield (), joined(own, (key,))
+    elif DEEP in (key, where[0]):
+        yield (), joined(own, (DEEP,)) if key == DEEP else own
+        yield (DEEP,), own
+    elif may_be_same(where[0], key):
+        yield where[1:], own
 
 
-def pairs_at(key, pairs):
-    for where, own in pairs:
-        if where == (WRAPPED,) or (key == DEEP and WRAPPED in where):
-            yield (WRAPPED,), own
-        elif not where:
-            yield (), joined(own, (key,))
-        elif DEEP in (key, where[0]):
-            yield (), joined(own, (DEEP,)) if key == DEEP else own
-            yield (DEEP,), own
-        elif grips.may_be_same(where[0], key):
-            yield where[1:], own
+def may_be_same(kept, asked):
+    """Unlike a file, an object that's an item is never taken for an attribute."""
+    other = kept if asked == ITEM else asked if kept == ITEM else None
+    return grips.may_be_same(kept, asked) and not (isinstance(other, str) and other.isidentifier())
 
 
+@functools.cache
 def way(outer, inner):
     """Given two lots of keys from one value, returns those that lead from the first to the second, if any may."""
     for one, other in zip(outer, inner):
         if DEEP in (one, other):
             return (DEEP,)
-        if not grips.may_be_same(one, other) and not grips.may_be_same(other, one):
+        if one != other and not may_be_same(one, other) and not may_be_same(other, one):
             return None
     if len(outer) <= len(inner):
         return inner[len(outer) :]
@@ -97,13 +136,13 @@ def way(outer, inner):
 
 
 def objects(ties):
-    """Maps each maker to the keys of its objects that the value itself may be."""
-    found = {maker: [own for where, own in pairs if not where] for maker, pairs in ties.items()}
-    return {maker: keys for maker, keys in found.items() if keys}
+    """Pairs the keys and the makers of the objects that the value itself may be."""
+    return [(own, makers) for (where, own), makers in ties.items() if not where]
 
 
 def positions(ties, wanted):
     """Yields the keys at which a value may have one of the wanted objects."""
-    for maker in ties.keys() & wanted.keys():
-        for where, own in ties[maker]:
-            yield from (joined(where, rest) for keys in wanted[maker] if (rest := way(own, keys)) is not None)
+    for (where, own), makers in ties.items():
+        for keys, others in wanted:
+            if makers & others and (rest := way(own, keys)) is not None:
+                yield joined(where, rest)
