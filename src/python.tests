@@ -882,6 +882,14 @@ test "a shared list is left with no file if a function closes each one that it s
   expect not is_left_open(start.replace("WORK", "b.log.close()"))
 }
 
+test "an object is still reached when a function leaves too many to tell apart" {
+  others = List.filled_by(each(20, 40, 100), at => "j.p{at} = [(k,)]").join("; ")
+  expect is_left_open(
+    "def h(j, b, k): {others}; j.r = [(b,)]\ndef g(j):\n for b, in j.r: b.log = open(a, 'w')\n"
+      + "x = A(); j = A(); h(j, x, A()); g(j)"
+  )
+}
+
 test "objects of one class don't share the files that each keeps for itself" {
   own = "class A:\n def __init__(self, n): self.n = n; self.logs = []\n"
     + " def g(self): self.logs.append(open(a, 'w'))"

@@ -113,18 +113,18 @@ class Search:
         """Finds those of all that it calls too, until recursion adds no more."""
         if function in self.links:
             return self.links[function]
-        self.links[function], order, callers = set(), [function], defaultdict(list)
+        self.links[function], order, callers = [], [function], defaultdict(list)
         for caller in order:
             for callee in self.flow(caller).callees:
                 callers[callee].append(caller)
                 if callee not in self.links:
-                    self.links[callee] = set()
+                    self.links[callee] = []
                     order.append(callee)
 
         pending, levels = OrderedDict.fromkeys(reversed(order)), Counter()
         while pending:
             scope, _ = pending.popitem(last=False)
-            links = self.links[scope] | sharing.links_left(self.flow(scope))
+            links = self.links[scope] + sharing.links_left(self.flow(scope))
             for most_keys, most_links in LINK_LIMITS[levels[scope] :]:
                 links = sharing.shortened(links, most_keys)
                 if len(links) <= most_links or not most_keys:

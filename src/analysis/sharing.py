@@ -62,10 +62,6 @@ class Move(NamedTuple):
     source: tuple
     is_store: bool = False
 
-    @property
-    def container(self):
-        return self.target if self.target[-1] == DEEP else self.target[:-1]
-
 
 def renew(state, maker):
     """An effect that moves no file, but says that an expression is about to make a new object."""
@@ -85,6 +81,7 @@ def link_later(state, find_moves):
 def find(flow, stores):
     """Takes pairs of a step and the path that it stores a file into. Maps each to the paths that may have that."""
     containers = defaultdict(list)
+    stores = sorted(stores, key=lambda store: (store[0], str(store[1][1:])))
     for step, container in stores:
         containers[step].append(container)
     tracker, found = Tracker(flow, with_wrappers=True), {store: set() for store in stores}
@@ -129,25 +126,30 @@ def links_left(flow):
     leaving = [move for move in all_moves if move.is_store or name_outside(move.target[0])]
     tracker.follow([(move.source[0], *ties.joined(move.source[1:], (DEEP,))) for move in leaving], watch)
 
-    moves, made = set(), defaultdict(set)
+    moves, made = [], defaultdict(list)
     for name, known in left.items():
         for (where, keys), makers in known.items():
             for maker in tracker.makers_in(makers):
                 if isinstance(maker, Entry):
-                    moves.add(Move((name, *where), (maker.variable, *keys)))
+                    moves.append(Move((name, *where), (maker.variable, *keys)))
                 else:
-                    made[maker].add(((name, *where), keys))
+                    made[maker].append(((name, *where), keys))
     for found in made.values():
         [first, *others] = {place for place, _ in found}
         if others:
-            moves.update(Move(place, (Made(None, None), *ties.cut(keys, 0))) for place, keys in found)
+            moves += [Move(place, (Made(None, None), *ties.cut(keys, 0))) for place, keys in found]
         elif len(first) == 1 and first[0] != RESULT:  # At any other place, it's known as a part of what holds it.
-            moves.add(Move(first, (Made(None, first[0]),)))
+            moves.append(Move(first, (Made(None, first[0]),)))
     return moves
 
 
 def shortened(moves, most_keys):
-    return {Move(*((path[0], *ties.cut(path[1:], most_keys)) for path in move[:2])) for move in moves}
+    return unique(Move(*((path[0], *ties.cut(path[1:], most_keys)) for path in move[:2])) for move in moves)
+
+
+def unique(items):
+    """A set's order would differ between runs, and so might the point at which ties become vague."""
+    return list(dict.fromkeys(items))
 
 
 class Tracker:
@@ -178,7 +180,7 @@ class Tracker:
     def find_later_moves(self, steps):
         for step in steps:
             if step in self.later:
-                self.add_moves(step, set(self.later.pop(step)()))
+                self.add_moves(step, unique(self.later.pop(step)()))
 
     def find_origins(self, paths):
         """Finds the roots whose values the paths may lead to or into, and the same for what those are stored in."""
@@ -197,7 +199,7 @@ class Tracker:
                     holders.add(holder)
                     self.find_later_moves(self.flow.steps_linking(holder) if self.later else ())
                     reached += [move.target[0] for move in self.out_of[holder]]
-                    pending += [move.container for move in self.out_of[holder] if move.is_store]
+                    pending += [move.target[:-1] for move in self.out_of[holder] if move.is_store]
 
             for target, source, _ in self.into[root]:
                 if WRAPPED not in target and (rest := ties.way(target[1:], keys)) is not None:
@@ -239,9 +241,9 @@ class Tracker:
         """Yields each path that may lead to the same object as this one."""
         wanted = ties.objects(self.ties_at(state, container))
         for root, known in state.holders(functools.reduce(operator.or_, (makers for _, makers in wanted), 0)):
-            found = set(ties.positions(known, wanted))
+            found = unique(ties.positions(known, wanted))
             if len(found) > MOST_POSITIONS:
-                found = {ties.joined((DEEP,), keys) for keys in found} | found & {()}
+                found = unique(keys and ties.joined((DEEP,), keys) for keys in found)
             yield from ((root, *keys) for keys in found)
 
     def run(self, step, state):
@@ -268,12 +270,14 @@ class Tracker:
             if moved := ties_at(move.source):
                 add(new, move.target[0], move.target[1:], moved)
                 if move.is_store:
-                    add(stored, move.container, move.target[len(move.container) :] or (DEEP,), moved)
+                    add(stored, move.target[:-1], move.target[-1:], moved)
+                if move.is_store and move.target[-1] == DEEP:  # Any part of the container may have it too.
+                    add(stored, move.target, (DEEP,), moved)
         for container, more in stored.items():
             for path in self.sharers(state, container):
-                if not ties.is_vague(path):
+                if not ties.is_vague(path) or (isinstance(path[0], Entry) and WRAPPED not in path):
                     add(new, path[0], path[1:], more)
-                elif self.with_wrappers:
+                elif self.with_wrappers:  # Letting all of these lead to it would soon tie everything together.
                     add(new, path[0], (*path[1:-1], WRAPPED), more)
         return new
 

@@ -15,6 +15,8 @@ from analysis.grips import ITEM, LONGEST_PATH
 DEEP = "*"  # Any more keys. If they say where in a value an object is, there's at least one.
 WRAPPED = "~"  # The value keeps the object alive, but no keys lead to it.
 
+ITSELF = (), ()
+
 # Past these, a value's pairs become as vague as can be, so that following a loop soon comes to an end.
 MOST_PAIRS = 64
 MOST_VAGUE_PAIRS = 12
@@ -22,7 +24,7 @@ MOST_VAGUE_PAIRS = 12
 
 def to(maker):
     """The ties of what a maker makes."""
-    return {((), ()): maker}
+    return {ITSELF: maker}
 
 
 def is_vague(keys):
@@ -75,7 +77,9 @@ def simplest(ties):
     if len(vague) > MOST_VAGUE_PAIRS:
         ties = gathered((blurred(pair[0]) if pair in vague else pair, makers) for pair, makers in ties.items())
         ties = {pair: makers for pair, makers in ties.items() if pair == blurred(pair[0]) or adds(ties, pair, makers)}
-    return gathered((blurred(where), makers) for (where, _), makers in ties.items()) if len(ties) > MOST_PAIRS else ties
+    if len(ties) > MOST_PAIRS:
+        return gathered((pair if pair == ITSELF else blurred(pair[0]), makers) for pair, makers in ties.items())
+    return ties
 
 
 def adds(ties, pair, makers):
