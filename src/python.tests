@@ -518,6 +518,11 @@ test "a variable stays whole if a string that names it reaches a query, however 
   expect hold_on_x("first = 'a > @y'; other = 'x'\n{relays}\nframe.query(last)") is none
 }
 
+test "a string is followed into a list that a function fills" {
+  script = "def add(names): names.append('x')\nnames = ['a']\nadd(names)\nvar(names)"
+  expect hold_on_x(script) == :quoted
+}
+
 test "a string doesn't travel between two functions' variables of one name" {
   expect hold_on_x("def f(): n = 'x'\ndef g(n): repeat(n, 2)") is none
 }
@@ -653,6 +658,18 @@ test "a loop doesn't close the items that it may never get to" {
       "x = [open(a, 'w')]\nsorted = first\nfor c in sorted(x): c.close()",
     )
   )
+}
+
+test "a method holds its object's file, even if another class has an attribute of its name" {
+  classes = """
+    class Report:
+     def __init__(self): self.f = open(a, 'w')
+     def log(self, text): self.f.write(text)
+    class Solver:
+     def __init__(self, log): self.log = log
+    """
+  expect is_left_open("{classes}\nx = {each("Report().log", "Solver(Report().log)")}")
+  expect not is_left_open("{classes}\nx = Solver(open(a, 'w')).log; x.close()")
 }
 
 test "an object holds a file that's its key, or that setattr() gives it" {
