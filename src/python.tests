@@ -482,31 +482,39 @@ test "a string mentions a variable however Python lets it be spelled" {
 }
 
 // Ways for a string to get from OLD to NEW.
-table Relay  | text: Str {
-  assigned   | "NEW = OLD"
-  annotated  | "NEW: str = OLD"
-  unpacked   | "k, *NEW = 0, OLD; NEW = NEW[0]"
-  extended   | "NEW = ''; NEW += OLD"
-  in_passing | "print(NEW := OLD or 'a')"
-  formatted  | "NEW = f'(\{OLD})' if c else '(%s)' % OLD"
-  tidied     | "NEW = dedent(OLD).strip()"
-  looped     | "for NEW in [each for each in (OLD,)]: pass"
-  appended   | "NEW = []; NEW.append(OLD); NEW = ' & '.join(NEW)"
-  as_item    | "NEW_s = \{}; NEW_s[0] = OLD; NEW = NEW_s[0]"
-  as_key     | "NEW_s = \{}; NEW_s[OLD] = 0; [NEW] = NEW_s"
-  attribute  | "one.NEW_part = OLD; NEW = same.NEW_part"
-  in_class   | "class B: NEW_part = OLD\nNEW = B.NEW_part"
-  by_method  | "class B:\n def NEW_f(self): return OLD\nNEW = one.NEW_f()"
-  enclosed   | "def NEW_f():\n n = OLD\n def g(): return n\n return g\nNEW = NEW_f()()"
-  entered    | "with nullcontext(OLD) as NEW: pass"
-  matched    | "match [OLD]:\n case [NEW]: pass"
-  returned   | "def NEW_f(): return OLD\nNEW = NEW_f()"
-  yielded    | "def NEW_f(): yield OLD\nNEW = next(NEW_f())"
-  passed     | "def NEW_f(k, NEW_p): global NEW; NEW = NEW_p\nNEW_f(0, OLD)"
-  by_default | "def NEW_f(NEW_p=OLD): global NEW; NEW = NEW_p\nNEW_f()"
-  to_method  | "class A:\n def NEW_f(self, NEW_p): global NEW; NEW = NEW_p\nA().NEW_f(OLD)"
-  to_class   | "class NEW_c:\n def __init__(self, NEW_p): global NEW; NEW = NEW_p\nNEW_c(OLD)"
-  to_lambda  | "NEW_f = lambda NEW_p: NEW.append(NEW_p)\nNEW = []; NEW_f(OLD); [NEW] = NEW"
+table Relay   | text: Str {
+  assigned    | "NEW = OLD"
+  annotated   | "NEW: str = OLD"
+  unpacked    | "k, *NEW = 0, OLD; NEW = NEW[0]"
+  extended    | "NEW = ''; NEW += OLD"
+  in_passing  | "print(NEW := OLD or 'a')"
+  formatted   | "NEW = f'(\{OLD})' if c else '(%s)' % OLD"
+  tidied      | "NEW = dedent(OLD).strip()"
+  looped      | "for NEW in [each for each in (OLD,)]: pass"
+  appended    | "NEW = []; NEW.append(OLD); NEW = ' & '.join(NEW)"
+  as_item     | "NEW_s = \{}; NEW_s[0] = OLD; NEW = NEW_s[0]"
+  as_key      | "NEW_s = \{}; NEW_s[OLD] = 0; [NEW] = NEW_s"
+  attribute   | "one.NEW_part = OLD; NEW = same.NEW_part"
+  in_class    | "class B: NEW_part = OLD\nNEW = B.NEW_part"
+  by_method   | "class B:\n def NEW_f(self): return OLD\nNEW = one.NEW_f()"
+  enclosed    | "def NEW_f():\n n = OLD\n def g(): return n\n return g\nNEW = NEW_f()()"
+  entered     | "with nullcontext(OLD) as NEW: pass"
+  matched     | "match [OLD]:\n case [NEW]: pass"
+  returned    | "def NEW_f(): return OLD\nNEW = NEW_f()"
+  yielded     | "def NEW_f(): yield OLD\nNEW = next(NEW_f())"
+  passed      | "def NEW_f(k, NEW_p): global NEW; NEW = NEW_p\nNEW_f(0, OLD)"
+  by_default  | "def NEW_f(NEW_p=OLD): global NEW; NEW = NEW_p\nNEW_f()"
+  to_method   | "class A:\n def NEW_f(self, NEW_p): global NEW; NEW = NEW_p\nA().NEW_f(OLD)"
+  to_class    | "class NEW_c:\n def __init__(self, NEW_p): global NEW; NEW = NEW_p\nNEW_c(OLD)"
+  to_lambda   | "NEW_f = lambda NEW_p: NEW.append(NEW_p)\nNEW = []; NEW_f(OLD); [NEW] = NEW"
+  by_alias    | "NEW = []; NEW_s = NEW; NEW_s.append(OLD)"
+  as_twin     | "NEW = NEW_s = []; NEW_s += [OLD]"
+  filled      | "def NEW_f(NEW_p): NEW_p.append(OLD)\nNEW = []; NEW_f(NEW)"
+  in_a_loop   | "NEW = [\{}]\nfor i, NEW_s in enumerate(NEW): NEW_s['q'] = OLD"
+  grouped     | "NEW = \{}; NEW.setdefault(0, []).append(OLD)"
+  handed_out  | "def NEW_f(): return NEW\nNEW = []; NEW_f().append(OLD)"
+  mapped      | "def NEW_f(NEW_p): global NEW; NEW = NEW_p\nlist(map(NEW_f, [OLD]))"
+  called_back | "def NEW_f(NEW_p): global NEW; NEW = NEW_p\ndef NEW_g(go): go(OLD)\nNEW_g(NEW_f)"
 }
 
 fn Relay.between(self, from: Str, to: Str) -> Text { @text.replace("OLD", from).replace("NEW", to) }

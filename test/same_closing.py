@@ -85,6 +85,8 @@ class Handler(Thing):
  def __init__(self): super().__init__(report())
 class OldHandler(Thing):
  def __init__(self): Thing.__init__(self, report())
+class Namesake:
+ def __init__(self, other): self.write = self.unpack = self.close = other
 Base = Box
 class Tin(Base):
  def __init__(self): super().fill()
@@ -106,7 +108,7 @@ CARELESS = {
         *["OPEN", "VAR", "Thing()"] * 7,
         *["pair()", "list(several())", "same(value=VALUE)", "boxed(VALUE)", "writer(VALUE)", "use(VAR)", "Log()"],
         *["Log.make()", "Box(VALUE)", "Box.Lid()", "Crate()", "Crate().emptied()", "Sheet()", "Page()"],
-        *["Handler()", "OldHandler()", "Tin()"],
+        *["Handler()", "OldHandler()", "Tin()", "Log().write", "Crate().unpack", "Namesake(VALUE)"],
         *["open('n', 'r')", "Thing(VALUE)", "Thing(part=VALUE)", "VAR.write", "VAR.write()", "VAR.part"],
         *["(VALUE, VALUE)", "[VALUE]", "{0: VALUE}", "VAR[0]", "[*VAR]", "list(VAR)", "enumerate(VAR)"],
         *["(VALUE if coin() else VALUE)", "(VALUE or VALUE)", "(VALUE and VALUE)", "(VAR := VALUE)"],
