@@ -259,6 +259,9 @@ class LinkedFlow(FileFlow):
 
     def visit_Attribute(self, node):
         super().visit_Attribute(node)
+        is_method = node.attr in self.graph.methods and node.attr not in self.graph.properties
+        if is_method and self.is_stored(node) and not self.graph.classes(self.scope, node.value):
+            self.do(grips.wrap, (node,), (node.value,))  # Another class's attribute may only share its name.
         if keepers := self.graph.keepers.get(node.attr):
             self.do(sharing.link, *(Move((node,), (self.root_of(variable), node.attr)) for variable in keepers))
         if getters := self.graph.properties.get(node.attr):
