@@ -38,6 +38,7 @@ What keeps its name
 - A variable stays whole if it's named in an annotation or in `__all__`, or if it's annotated with no value. So do `_` and names such as `__x`.
 - Each annotated top-level variable stays whole if the script mentions `__annotations__` anywhere, even as an attribute or in a string. A comment doesn't count.
 - A variable stays whole if it's named in one of the script's strings that may reach a call of `query`, `eval`, `evaluate`, `run`, `repeat`, `timeit`, `Timer` or `var`. Strings are followed through variables, collections, attributes and the script's own functions, in any order.
+- A string is also followed into a collection that's filled under another name, and into a function that's passed to a call or kept in a variable. Such a function is taken to get any argument of any call through a variable.
 - A string that may reach `var` also names all that its ranges stand for, as sympy reads them. One whose end is filled in, as in `f"x1:{n}"`, stands for every number from its start. Only a range's first 10,000 names are refused as new names.
 - A method's first parameter stays whole if the method uses `super`, which reads it.
 - A variable stays whole if it's set to a None that's never read, other than by `del`, unless that's its first assignment and isn't in a loop. A None that's later read is a starting value, and is split off.

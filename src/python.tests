@@ -531,6 +531,11 @@ test "a string is followed into a list that a function fills" {
   expect hold_on_x(script) == :quoted
 }
 
+test "a string doesn't travel to the other items of its list" {
+  beside = each("log = [n]", "log = []; log.append(n)", "log = \{}; log[0] = n", "log = h(n)")
+  expect hold_on_x("n = g()\n{beside}\nlog.append('x')\nrun(n)") is none
+}
+
 test "a string doesn't travel between two functions' variables of one name" {
   expect hold_on_x("def f(): n = 'x'\ndef g(n): repeat(n, 2)") is none
 }

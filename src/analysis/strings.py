@@ -6,14 +6,28 @@ string that can't get there. A *holder* is a variable, as its scope and name, or
 
 import ast
 from collections import defaultdict
+from typing import NamedTuple
 
 from analysis.call_graph import passed
-from analysis.file_flow import STORE, defaults
-from analysis.source import called_name
+from analysis.file_flow import PICK, STORE, defaults
+from analysis.flow import parameters
+from analysis.source import FUNCTIONS, called_name
 
 # The results of these don't hold their arguments' text.
 DROP_TEXT = {"bool", "float", "input", "int", "len", "open"}
 RESULTS = (ast.Return, ast.Yield, ast.YieldFrom)
+
+# These hand back the very items that they're given.
+KEEP_ITEMS = {"enumerate", "items", "iter", "list", "reversed", "sorted", "tuple", "values", "zip", *PICK}
+COLLECTIONS = (ast.List, ast.Set, ast.Dict, ast.Tuple, ast.ListComp, ast.SetComp, ast.DictComp)
+
+CALLBACKS = "()"  # A holder for the arguments of every call of a function that's kept in a variable.
+
+
+class Filled(NamedTuple):
+    """A holder for what's put in a collection that an expression or another holder may have, under any name."""
+
+    item: object
 
 
 class Strings:
@@ -21,11 +35,29 @@ class Strings:
         self.graph = graph
         self.scopes = {node: scope for scope, nodes in graph.nodes.items() for node in nodes}
         self.values = defaultdict(list)  # The expressions that each holder is given.
+        self.called = {node.func for node in self.scopes if isinstance(node, ast.Call)}
+        self.stored, self.taken_apart = set(), set()  # Expressions that become items, and those that give theirs.
         for node, scope in self.scopes.items():
             self.note_values(scope, node)
         for function in graph.nodes.keys() - {graph.top}:
             for name, default in defaults(function).items():
                 self.values[function, name].append(default)
+
+        self.spread_fillings()
+
+    def spread_fillings(self):
+        """What's put in a collection only reaches its items if it may have been taken out of it."""
+        reached = [(holder.item, False) for holder in self.values if isinstance(holder, Filled)]
+        seen = set(reached)
+        for item, is_part in reached:
+            is_part = is_part or item in self.taken_apart or isinstance(item, (ast.Subscript, ast.Starred))
+            is_part = is_part or (isinstance(item, ast.Call) and called_name(item) in KEEP_ITEMS)
+            for other in self.shared_with(item) if is_part or not isinstance(item, COLLECTIONS) else ():
+                if is_part or other not in self.stored:
+                    self.values[Filled(other)].append(Filled(item))
+                    if (other, is_part) not in seen:
+                        seen.add((other, is_part))
+                        reached.append((other, is_part))
 
     def note_values(self, scope, node):
         match node:
@@ -33,8 +65,13 @@ class Strings:
                 self.give(node.targets, [node.value])
             case ast.AnnAssign() | ast.AugAssign() | ast.NamedExpr():
                 self.give([node.target], [node.value])
+                if isinstance(node, ast.AugAssign) and isinstance(node.value, COLLECTIONS):
+                    self.fill(node.target, [node.value])
+            case ast.Name(ctx=ast.Load()) if node not in self.called:
+                self.give_to_parameters(scope, node, [CALLBACKS])
             case ast.For() | ast.AsyncFor() | ast.comprehension():
                 self.give([node.target], [node.iter])
+                self.taken_apart.add(node.iter)
             case ast.withitem():
                 self.give([node.optional_vars], [node.context_expr])
             case ast.Match():
@@ -52,12 +89,32 @@ class Strings:
     def note_arguments(self, scope, call):
         if isinstance(call.func, ast.Attribute) and call.func.attr in STORE:
             self.give([call.func.value], [*call.args, *call.keywords])
+            self.fill(call.func.value, [*call.args, *call.keywords])
+        arguments = [*call.args, *(keyword.value for keyword in call.keywords)]
+        for argument in arguments:  # It may be a function that's called with the others, as by `map`.
+            self.give_to_parameters(scope, argument, arguments)
+        is_named = self.graph.defined(scope, call.func) or isinstance(call.func, ast.Attribute)
+        if not is_named and not self.graph.is_from_elsewhere(scope, call.func):
+            self.values[CALLBACKS] += arguments
         for function, receiver in self.graph.targets(scope, call):
             for name, argument, _ in passed(function, receiver, call.args, call.keywords):
                 self.values[function, name].append(argument)
 
+    def give_to_parameters(self, scope, node, values):
+        for function in self.graph.defined(scope, node):
+            for parameter in parameters(function.args) if isinstance(function, FUNCTIONS) else ():
+                self.values[function, parameter.arg] += [value for value in values if value is not node]
+
+    def fill(self, collection, values):
+        self.values[Filled(collection)] += values
+        self.stored.update(values)
+
     def give(self, targets, values):
         for target in targets:
+            if isinstance(target, ast.Subscript):
+                self.fill(target.value, list(filter(None, values)))
+            elif isinstance(target, (ast.Tuple, ast.List, ast.pattern)):
+                self.taken_apart.update(values)
             for holder in self.holders(target):
                 self.values[holder] += filter(None, values)
 
@@ -80,7 +137,8 @@ class Strings:
         reached = list(expressions)
         seen = set(reached)
         for item in reached:
-            new = [part for part in self.made_from(item) if part not in seen]
+            parts = [*self.made_from(item), *self.values.get(Filled(item), ())]
+            new = [part for part in parts if part not in seen]
             seen.update(new)
             reached += new
         return [item for item in reached if isinstance(item, ast.Constant) and isinstance(item.value, str)]
@@ -99,3 +157,17 @@ class Strings:
             case ast.Call() if called_name(item) in DROP_TEXT:
                 return [item.func]
         return ast.iter_child_nodes(item)
+
+    def shared_with(self, item):
+        """What an item may be the same collection as, or be inside, or have inside it."""
+        match item:
+            case ast.Attribute():
+                return [item.attr]
+            case ast.Call(func=ast.Attribute(value=subject)) if called_name(item) in KEEP_ITEMS:
+                return [subject, *item.args[1:]]
+            case ast.Call():
+                return item.args if called_name(item) in KEEP_ITEMS else [item.func]
+            case ast.BinOp() | ast.Compare() | ast.JoinedStr():
+                return []
+        parts = self.made_from(item)
+        return [part for part in parts if not isinstance(part, (ast.Constant, ast.expr_context, ast.boolop))]
