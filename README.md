@@ -50,7 +50,7 @@ Without `--out`, either command prints its result, and with it, the file has to 
 tmp/main apply beam.py beam.names --out new_beam.py --replace
 ```
 
-That creates new_beam.py or replaces all of it, even what you've touched up by hand. If the run fails or is interrupted, the file is never left half written. It refuses to replace the script, the list or any other list of names.
+That creates new_beam.py or replaces all of it, even what you've touched up by hand. If the run fails or is interrupted, the file is never left half written. It refuses to replace the script, the list or any other list of names, even one that your editor saved as UTF-16 or with other line endings.
 
 The exit code is 1 for a mistake in the script or the list, and 2 for a wrong option or a file that can't be read or written. A script of 25,000 lines takes a few seconds, or up to a minute if thousands of its functions use one open file.
 
@@ -68,15 +68,17 @@ If a script doesn't close a file, reassigning its variable is what saves the dat
 
 They're followed through other variables, parameters and their defaults, tuples, lists, dicts, the attributes of objects and classes, and into the result of a call that's given one, such as `csv.writer(f)`.
 
+A file that's stored in an object is held by each variable that has the object. That goes for one that your own function stores, if you call the function by its name, whether it gets to the object through an argument, a shared variable, a default or another of your functions. A loop over `enumerate`, `zip`, `sorted`, `reversed`, `.values()` or `.items()` counts as a plain one does.
+
 **These aren't, and the list doesn't warn of them, so close them yourself before you split:**
 - Whatever other modules open, even your own modules: `ZipFile(name, "w")`, `NamedTemporaryFile()`, `os.fdopen(fd, "w")`, `ExcelWriter(name)` or a database.
 - An `open` whose mode isn't as above, such as `path.open(how)`, which looks just like `Image.open(name)`.
 - A file from a function that isn't called by its name, as in `make = open`, `map(report, names)`, a lambda that has no name, a property, a `default_factory`, `__enter__` or `__call__`.
 - A file that another module's object takes later, as in `handler.setStream(f)`. The methods of lists, sets and dicts, such as `append`, are followed.
-- A file that's put in a list or an object that a call handed back, as in `pick(a, b).append(f)`. It isn't known that `a` or `b` now holds it.
+- A file that's put in a list or an object that another module's function handed back, as in `lib.pick(a, b).append(f)`. It isn't known that `a` or `b` now holds it. The same goes for your own `__iter__` or `__getitem__`, and for an object that another module stores, as `heapq.heappush` does. Python's own ways to pick an item, such as `get`, `next` and `max`, are followed.
 - A file that a function left open when it raised an exception, if you keep that exception in a variable.
 
-**To have a variable split,** close its files first on every route: by `f.close()`, by `with`, or by your own function that always does one of those. Any branch counts as a route, and so does an exception that's caught. One is allowed for between an `open` and its `with f:` if both are in a `try`, and between the two files of `with f, g:`, so there write `with open(...) as f`. If it isn't sure that a close reaches the file, as with an `ExitStack`, the variable stays whole. It doesn't matter how many places open the files, and one that nothing is assigned over needn't be closed.
+**To have a variable split,** close its files first on every route: by `f.close()`, by `with`, or by your own function that always does one of those. A `with` on your own `@contextmanager` only counts if that function closes the file by its own `with` or `finally`. Any branch counts as a route, and so does an exception that's caught. One is allowed for between an `open` and its `with f:` if both are in a `try`, and between the two files of `with f, g:`, so there write `with open(...) as f`. If it isn't sure that a close reaches the file, as with an `ExitStack`, the variable stays whole. It doesn't matter how many places open the files, and one that nothing is assigned over needn't be closed.
 
 ## What's proved
 splitvars first has Python make a *report* on your script: the order in which its reads and assignments can run, which variables are captured, which names are in use, and where each name is in the text. The rules below are proved for any report and any list, with two gaps that are only tested:
@@ -110,9 +112,9 @@ The places that Python gives have to be inside the file, not overlap, and hold o
 - All that Python does: working out the order of reads and assignments, finding the captures, the names in use and each name's place in the text, and saying which names are allowed. Random scripts, whose comments and labels suggest names that clash, are split by the proposed list and by an edited one. They have to read the same values as before.
 - Finding the places that mean a whole variable, and why one has to keep its name. Random scripts with deep nesting are renamed by the list from `--all`, by part of it and by an edited one. Python's bytecode has to give each name to the same variable as before, and they have to read the same values.
 - That `--all` starts with the plain list and leaves no variable out, and that the rest still applies if you delete every `all` line, when Python isn't asked about whole variables.
-- Noticing written files, and a variable that's set to None. Random functions, and random scripts that work at the top level, have to have the same files open before and after a split. Those that close their files have to be split.
+- Noticing written files, and a variable that's set to None. Random functions, random scripts that work at the top level, and random ways for a function to reach an object, have to have the same files open before and after a split. Those that close their files have to be split.
 - That unrelated lives are kept apart, and that none is left out of the list. The lives are compared with a slow model on random reports.
 - That a name which you chose is only refused for a good reason.
-- Noticing the reads that aren't written as a name, as by `eval`, `vars`, `super()`, a query's string or pickle, and those that may find a builtin.
+- Noticing the reads that aren't written as a name, as by `eval`, `vars`, `super()`, `__annotations__`, a query's string, a range for `var` or pickle, and those that may find a builtin.
 - That `--replace` does replace the file, and knows another list when it sees one. A simulated kill, power cut or disk failure at each step has to leave the earlier result or the new one, whole.
 - Which names are suggested, writing and reading the list, and refusing one whose script has changed.
