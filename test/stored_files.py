@@ -94,6 +94,7 @@ CALLS = [
     ("class JOB:\n def FUN(self):\n  THING = self.SLOTMETHOD", "VAR = JOB(); JOB.SLOT = BOX; VAR.FUN(); JOB.SLOT = 0"),
     (SLOT + "def FUN():\n THING = SLOTBODY", "PUT(BOX); FUN(); PUT(0)"),
     (SLOT + "def GET(): return SLOT\ndef FUN():\n THING = GET()BODY", "PUT(BOX); FUN(); PUT(0)"),
+    ("import os as SLOT\ndef FUN():\n THING = SLOT.partBODY", "SLOT.part = BOX; FUN(); SLOT.part = 0"),
     (LISTED, "SLOT.append(BOX); FUN(); SLOT.clear()"),
     (LISTED + "def PUT(part): SLOT.append(part)\ndef GET(): FUN(); SLOT.clear()", "PUT(BOX); GET()"),
     ("", "def FUN():\n THING = BOXBODY\nFUN()"),
@@ -101,9 +102,9 @@ CALLS = [
     ("", "class JOB:\n def FUN(self, THING=BOX):METHOD\nJOB().FUN(); del JOB.FUN"),
 ]
 
-# These are taken to wrap all that they're given, so a bystander may seem to hold the object.
+# These are taken to wrap all that they ever had, so a bystander may seem to hold the object.
 OPAQUE = re.compile(
-    r"yield|self\.(get|slot)|Thing\(\w|\(Thing|\(\*|dict\b"
+    r"yield|self\.get|slot|Thing\(\w|\(Thing|\(\*|dict\b"
     r"|\b(copy|extend|filter|get|getattr|iter|keys|max|same|setdefault|update)\("
 )
 
@@ -115,6 +116,7 @@ STORES = [
     ("THING.log = open('n', 'w'); THING.log.write()", "THING.log.close()"),
     ("THING.log = report()", "THING.log.close()"),
     ("VAR = report(); setattr(THING, 'log', VAR)", "finish(VAR)"),
+    ("VAR = report(); vars(THING)['log'] = VAR", "VAR.close()"),
     ("THING.logs = []; VAR = report(); THING.logs.append(VAR)", "VAR.close()"),
 ]
 

@@ -43,6 +43,7 @@ class CallGraph:
         self.unsure_reads = set(self.reads_of_replaced(source))
 
         self.outside_attributes = set()  # These are assigned on something other than `self`.
+        self.changed_names = set()  # The names that those are assigned on.
         self.attribute_readers = defaultdict(set)
         self.keepers = defaultdict(dict)  # For each attribute, the variables of the classes that keep an object in it.
         self.users, self.callers, self.callees = defaultdict(set), defaultdict(set), defaultdict(set)
@@ -57,6 +58,7 @@ class CallGraph:
                         self.attribute_readers[node.attr].add(scope)
                     case ast.Attribute(ctx=ast.Store()) if getattr(node.value, "id", None) != "self":
                         self.outside_attributes.add(node.attr)
+                        self.changed_names.add(getattr(node.value, "id", None))
                 for function, _ in [*self.targets(scope, node), *self.finishers(scope, node)]:
                     self.callers[function].add(scope)
                     self.callees[scope].add(function)

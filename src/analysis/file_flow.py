@@ -421,6 +421,9 @@ class FileFlow(FlowBuilder):
             picked += [(part,) for part in node.args[PICK[name] :] if len(node.args) > 1]
             self.do(sharing.link, *(Move((node,), path) for path in picked))
 
+        if name == "vars":  # What's put in its result is put in the object.
+            self.do(sharing.link, *(Move((node,), (part,)) for part in node.args))
+
         items = items_given_by(node)
         for keys, path in items:
             self.do(grips.copy, (node, ITEM, *keys), path)

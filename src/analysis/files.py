@@ -492,7 +492,8 @@ class LinkedFlow(FileFlow):
         if root in self.parameters:
             return self.scope, root
         if self.is_outer_name(root):
-            return None if self.graph.is_from_elsewhere(self.scope, ast.Name(root)) else self.shared[root]
+            is_imported = self.graph.is_from_elsewhere(self.scope, ast.Name(root))
+            return None if is_imported and root not in self.graph.changed_names else self.shared[root]
         return root if type(root) is tuple and root[0] is not self.scope else None
 
     def outer_files(self):
