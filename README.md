@@ -52,7 +52,7 @@ tmp/main apply beam.py beam.names --out new_beam.py --replace
 
 That creates new_beam.py or replaces all of it, even what you've touched up by hand. If the run fails or is interrupted, the file is never left half written. It refuses to replace the script, the list or any other list of names, even one that your editor saved as UTF-16 or with other line endings.
 
-The exit code is 1 for a mistake in the script or the list, and 2 for a wrong option or a file that can't be read or written. A script of 25,000 lines takes a few seconds, or up to a minute if thousands of its functions use one open file.
+The exit code is 1 for a mistake in the script or the list, and 2 for a wrong option or a file that can't be read or written. A script of 25,000 lines takes a few seconds, or up to a minute if thousands of its functions use one open file. One that stores written files in objects takes longer, and a few thousand lines can take over a minute if their classes all call each other.
 
 The list says why a variable stays whole, or why it or a life keeps its name, and NOTES.md has the rules. Two things are for you to check:
 - **Other code that uses this script's variables,** as by `from beam import x`, isn't seen. Nor is a library that looks them up by name, as doctest or a statsmodels formula does, apart from the calls that NOTES.md lists, such as `query`. A query that's typed in or read from a file isn't seen either, nor is a `vars` or a `locals` that one scope passes to another to call. A class from `P = namedtuple("P", ...)` keeps its name so that it can be pickled, but pickle's other lookups by name aren't seen, as for `P = Enum("P", ...)` or `NamedTuple("P", ...)`.
