@@ -1198,3 +1198,212 @@ test "a result that only resembles a list, or quotes one, is replaced" with scen
     expect read_file("new.py") == second_result
   })
 }
+
+test "the list says which kind of clue each name came from" with scenarios {
+  script = """
+    def stress(force, area):
+        return force / area
+    x = float(input("Enter the span (m): "))
+    print(x)
+    x = 12000
+    print(stress(x, 2))
+    # Bolt count
+    x = 4
+    x += 2
+    for x in range(3):
+        print(x)
+    x = 0
+    """
+  with_script(script, () => {
+    expect suggested() == """
+      ## x has 5 lives in the top level
+
+      # 3 | x = float(input("Enter the span (m): "))
+      # Read on line 4.
+      x@3:1 = span  # from a prompt
+
+      # 5 | x = 12000
+      # Read on line 6.
+      x@5:1 = force  # from a parameter
+
+      # 8 | x = 4
+      # 9 | x += 2
+      # Read on line 9.
+      x@8:1 = bolt_count  # from a comment
+
+      # 10 | for x in range(3):
+      # Read on line 11.
+      x@10:5 = index  # from its use as a loop counter
+
+      # 12 | x = 0
+      # Never read.
+      x@12:1 = x_1
+      """
+  })
+}
+
+test "a list has its instructions, its script's fingerprint, and a name for each life"
+    with scenarios {
+  script = """
+    def read(t):
+        t = t.strip()  # clean text
+        v = 0  # load
+        try:
+            v = float(t)
+        except ValueError:
+            print(v)
+        v = v * 1000  # load
+        return v
+
+    """
+  list = """
+    # Each life of a reused variable has a line below. Edit the name after its "=".
+    # To leave a life as it is, delete its line. Lives of one variable may share a name.
+    script = 49c9a393f0357ab4692d34ddc9c006b8789b9908c4eacf32e9a0dc2ac60abd56
+
+    ## t has 2 lives in read()
+
+    # 1 | def read(t):
+    # Read on line 2.
+    # This life stays t, because it's a parameter, which callers may name.
+
+    # 2 | t = t.strip()  # clean text
+    # Read on line 5.
+    t@2:5 = clean_text  # from a comment
+
+    ## v has 2 lives in read()
+
+    # 3 | v = 0  # load
+    # 5 | v = float(t)
+    # Read on lines 7, 8.
+    v@3:5 = load  # from a comment
+
+    # 8 | v = v * 1000  # load
+    # Read on line 9.
+    v@8:5 = load_2  # from a comment
+
+    """
+  with_script(script, () => {
+    expect run_command("suggest s.py") == CommandResult { stdout: list }
+  })
+}
+
+test "a variable may stay whole for one reason, and keep its name for another" with scenarios {
+  script = """
+    a = 1
+    a = 2
+    show = lambda: a
+    b = open("b.txt", "w")
+    b = 3
+    c = 4
+    c = None
+    print(frame.query("load > @a + @b"), show())
+    """
+  quoted = "it's mentioned in a string that a library may evaluate"
+  with_script(script, () => {
+    expect suggested() == """
+      ## a has 2 lives in the top level
+      # It stays whole, because a nested function or class uses it.
+
+      {held_for_a_file("b")}
+
+      {held_for_a_none("c")}
+      """
+    expect whole_entries() == """
+      {keeps_name("a", quoted)}
+
+      ## All of show in the top level
+      # 3 | show = lambda: a
+      # Read on line 8.
+      all show@3:1 = show
+
+      {keeps_name("b", quoted)}
+
+      ## All of c in the top level
+      # 6 | c = 4
+      # 7 | c = None
+      # Never read.
+      all c@6:1 = c
+      """
+  })
+}
+
+test "a loop over a zip only closes a list of files if it's strict" with scenarios {
+  script = """
+    x = [open("a.txt", "w"), open("b.txt", "w")]
+    for n, f in zip("a", x):
+        f.close()
+    x = 1
+    y = [open("c.txt", "w")]
+    for m, g in zip("c", y, strict=True):
+        g.close()
+    y = 2  # width
+    """
+  with_script(script, () => {
+    expect suggested() == """
+      {held_for_a_file("x")}
+
+      ## y has 2 lives in the top level
+
+      # 5 | y = [open("c.txt", "w")]
+      # Read on line 6.
+      y@5:1 = y_1
+
+      # 8 | y = 2  # width
+      # Never read.
+      y@8:1 = width  # from a comment
+      """
+  })
+}
+
+test "a variable stays whole if a function adds a string that names it to the queries"
+    with scenarios {
+  script = """
+    def add(tests):
+        tests.append("load > @x")
+    x = 1
+    print(x)
+    x = 2
+    wanted = []
+    add(wanted)
+    print(frame.query(wanted[0]))
+    """
+  with_script(script, () => {
+    expect suggested() == """
+      ## x has 2 lives in the top level
+      # It stays whole, because it's mentioned in a string that a library may evaluate.
+      """
+  })
+}
+
+test "a comment, a string or a keyword that spells the variable is kept" with scenarios {
+  lines = [
+    `X = 4.2  # x in m`,
+    `print(f"x = {X:.1f}", "x")`,
+    `X = X * 1000`,
+    `print(dict(x=X))`,
+    `x = 7`,
+    `print(x)`,
+  ]
+  script = lines.join("\r\n")
+  with_script(script.replace("X", "x"), () => {
+    expect apply_entries("x@3:1=länge # mm\nx@1:1 = länge\n")
+      == CommandResult { stdout: script.replace("X", "länge") }
+  })
+}
+
+test "a list is refused if the script has only gained a blank line" with scenarios {
+  with_script("x = 4.2\nprint(x)\nx = 9\nprint(x)\n\n", () => {
+    write_file(
+      "names",
+      """
+        script = 69551d925de2b6120e0604059c932de86ba08b7ccbdfc9551a73bfcbbec06f96
+        x@1:1 = span
+        """,
+    )
+    expect run_command("apply s.py names") == CommandResult {
+      exit_code: 1,
+      stderr: "splitvars: names:1: the list is for another script, or the script has changed since\n",
+    }
+  })
+}
