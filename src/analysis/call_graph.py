@@ -6,9 +6,7 @@ import itertools
 from collections import defaultdict
 
 from analysis import reaching
-from analysis.file_flow import defaults
-from analysis.flow import parameters
-from analysis.source import FUNCTIONS, bound_name, called_name, is_super, own_nodes
+from analysis.source import FUNCTIONS, bound_name, called_name, defaults, is_super, own_nodes, parameters
 
 
 class CallGraph:

@@ -7,38 +7,17 @@ import ast
 import functools
 import re
 
-from analysis import grips, routes, sharing, ties
-from analysis.flow import FlowBuilder, parameters
+from analysis import grips, library, routes, sharing, ties
+from analysis.flow import FlowBuilder
 from analysis.grips import ANY, ENTERED, INPUT, ITEM, KEY, VALUE
 from analysis.sharing import Move
-from analysis.source import FUNCTIONS, bound_name, called_name, is_super, names_in, own_nodes
+from analysis.source import FUNCTIONS, attributes, called_name, defaults, is_super, names_in, parameters
 from analysis.ties import DEEP, WRAPPED
 
 WRITING_MODE = re.compile(r"[rbt]*[wax+][bt+]*|[bt]?\+[bt]?[rwax][bt]?|[wax][:|]\w*")
 
 # Like Python's own, these take a name and then a mode.
 LIKE_OPEN = {f"{module}.open" for module in ["builtins", "bz2", "codecs", "gzip", "io", "lzma", "tarfile", "wave"]}
-
-# What other modules' calls do with a file, by their names. Any other call's result may wrap it.
-RETURN_DATA = {
-    *["close", "fileno", "flush", "read", "readline", "readlines", "seek", "tell", "truncate", "write", "writelines"],
-    *["dump", "load", "writeheader", "writerow", "writerows"],
-    *["bool", "float", "format", "int", "isinstance", "len", "print", "repr", "str"],
-}
-COLLECT_ITEMS = {"list", "set", "sorted", "tuple"}
-GET_ITEM = {"get", "pop", "setdefault"}
-ITERATE = {"DictReader", "reader"}
-PASS_ON_CLOSE = {"BufferedRandom", "BufferedWriter", "TextIOWrapper", "closing"}
-REGROUP = {  # These hand back the parts of what they're given, in some other arrangement.
-    *["chain", "combinations", "copy", "defaultdict", "deque", "dict", "filter", "fromkeys", "frozenset", "groupby"],
-    *["islice", "iter", "keys", "pairwise", "popitem", "product", "sample", "vars", "zip_longest"],
-}
-STORE_ITEMS = {"extend", "extendleft", "symmetric_difference_update", "update"}
-STORE_KEY = {"setdefault", "__setitem__"}
-STORE = {"add", "append", "appendleft", "enter_context", "insert", "put", *STORE_ITEMS, *STORE_KEY}
-
-# These may return an item of their subject or first argument, or if they have several, any from this position on.
-PICK = {"choice": 1, "get": 1, "getattr": 2, "max": 0, "min": 0, "next": 1, "pop": 1, "popleft": 0, "setdefault": 1}
 
 
 class FileFlow(FlowBuilder):
@@ -405,20 +384,20 @@ class FileFlow(FlowBuilder):
             self.do(grips.add, [grips.grip_at((node,), True)])
         if is_method and name == "close":
             self.do(grips.close, (subject,))
-        if is_method and name in STORE:
+        if is_method and name in library.STORE:
             for part in arguments:
-                self.store(subject, [KEY if name in STORE_KEY and part is arguments[0] else ITEM], (part,))
-                for key in [ITEM, KEY] if name in STORE_ITEMS else []:
+                self.store(subject, [KEY if name in library.STORE_KEY and part is arguments[0] else ITEM], (part,))
+                for key in [ITEM, KEY] if name in library.STORE_ITEMS else []:
                     self.store(subject, [key], (part, key))
         match name, [subject, *arguments]:
             case "setattr" | "__setattr__", [*_, owner, _, value]:
                 self.do(grips.doubt, lambda path: len(path) > 1)  # Any attribute may be the one that's replaced.
                 self.store(owner, [ANY], (value,))
 
-        if name in PICK:
-            whole = subject if name in GET_ITEM or not node.args else node.args[0]
+        if name in library.PICK:
+            whole = subject if name in library.GET_ITEM or not node.args else node.args[0]
             picked = [(whole, ANY if name == "getattr" else ITEM)]
-            picked += [(part,) for part in node.args[PICK[name] :] if len(node.args) > 1]
+            picked += [(part,) for part in node.args[library.PICK[name] :] if len(node.args) > 1]
             self.do(sharing.link, *(Move((node,), path) for path in picked))
 
         if name == "vars":  # What's put in its result is put in the object.
@@ -427,16 +406,16 @@ class FileFlow(FlowBuilder):
         items = items_given_by(node)
         for keys, path in items:
             self.do(grips.copy, (node, ITEM, *keys), path)
-        for part in [subject, *arguments] if name not in RETURN_DATA else []:
+        for part in [subject, *arguments] if name not in library.RETURN_DATA else []:
             if items:
                 self.do(grips.wrap, (node, INPUT), self.wrappable(node, part))
-            elif name in PASS_ON_CLOSE and part in node.args[:1]:
+            elif name in library.PASS_ON_CLOSE and part in node.args[:1]:
                 self.do(grips.copy, (node,), (part,))
-            elif name in GET_ITEM and is_method and part is subject:
+            elif name in library.GET_ITEM and is_method and part is subject:
                 self.do(grips.copy, (node,), (part, ITEM))
-            elif name in COLLECT_ITEMS:
+            elif name in library.COLLECT_ITEMS:
                 self.do(grips.copy, (node, ITEM), (part, ITEM))
-            elif name in ITERATE:
+            elif name in library.ITERATE:
                 self.do(grips.wrap, (node, INPUT), (part,))
                 self.do(grips.wrap, (node, ITEM), (part, ITEM))
             else:
@@ -447,7 +426,7 @@ class FileFlow(FlowBuilder):
     def may_hold_parts(self, call):
         """Whether any part of what it's given may be found in its result, as for another module's class."""
         name = called_name(call) or ""
-        return name in REGROUP or name[:1].isupper()
+        return name in library.REGROUP or name[:1].isupper()
 
     def wrappable(self, call, part):
         """The path of as much of a subject or an argument as the call's result may wrap."""
@@ -573,23 +552,6 @@ def is_strict(call):
 def item_keys(operator):
     """The keys of the items that an operator may take from a collection."""
     return [ITEM, KEY] if isinstance(operator, ast.BitOr) else [ITEM]
-
-
-@functools.cache
-def attributes(definition):
-    """The names that a class's body assigns for the class."""
-    nodes = own_nodes(definition)
-    shared = {name for node in nodes if isinstance(node, (ast.Global, ast.Nonlocal)) for name in node.names}
-    return sorted(set(filter(None, map(bound_name, nodes))) - shared)
-
-
-@functools.cache
-def defaults(function):
-    """Maps each parameter that has a default to it, in the order that Python works them out."""
-    listed = function.args
-    positional = listed.posonlyargs + listed.args
-    optional = positional[len(positional) - len(listed.defaults) :] + listed.kwonlyargs
-    return {each.arg: value for each, value in zip(optional, listed.defaults + listed.kw_defaults) if value}
 
 
 def positions(parts):

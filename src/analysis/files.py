@@ -13,10 +13,10 @@ from typing import NamedTuple
 
 from analysis import grips, sharing
 from analysis.call_graph import assigned_names, passed
-from analysis.file_flow import FileFlow, attributes, defaults, give, has_opening
+from analysis.file_flow import FileFlow, give, has_opening
 from analysis.grips import ANY, ENTERED, INPUT, ITEM, RESULT, Grip
 from analysis.sharing import Made, Move, Reached
-from analysis.source import FUNCTIONS, bound_name, called_name, is_super, names_in
+from analysis.source import FUNCTIONS, attributes, bound_name, called_name, defaults, is_super, names_in
 from analysis.ties import DEEP, WRAPPED
 
 MANAGERS = {"contextmanager", "asynccontextmanager"}

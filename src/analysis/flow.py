@@ -8,6 +8,7 @@ import ast
 from collections import defaultdict
 from dataclasses import dataclass, field
 
+from analysis.source import parameters
 from stet import Action, Pin, Place, Site, Step
 
 NAMEDTUPLE = {"collections.namedtuple", "namedtuple"}
@@ -409,8 +410,3 @@ def given_values(target, value):
 
 def is_none(value):
     return isinstance(value, ast.Constant) and value.value is None
-
-
-def parameters(arguments):
-    listed = [*arguments.posonlyargs, *arguments.args, arguments.vararg, *arguments.kwonlyargs, arguments.kwarg]
-    return [parameter for parameter in listed if parameter]

@@ -4,8 +4,7 @@ import ast
 import re
 
 from analysis import ranges
-from analysis.flow import parameters
-from analysis.source import FUNCTIONS, names_in, normalize, own_nodes
+from analysis.source import FUNCTIONS, names_in, normalize, own_nodes, parameters
 from stet import Hold
 
 # These libraries' calls use variables that a string mentions. pandas reads x in `query("a > @x")`, and

@@ -4,9 +4,7 @@ import ast
 from collections import defaultdict
 
 from analysis import reaching
-from analysis.file_flow import attributes, defaults
-from analysis.flow import parameters
-from analysis.source import FUNCTIONS, bound_name, own_nodes
+from analysis.source import FUNCTIONS, attributes, bound_name, defaults, own_nodes, parameters
 
 IF_GIVEN_NOTHING = {"dir", "vars"}  # Given an argument, these look in that instead.
 BUILTINS = {"eval", "exec", "globals", "locals", *IF_GIVEN_NOTHING}

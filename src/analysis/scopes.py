@@ -1,6 +1,5 @@
 """Finds a script's scopes, and asks symtable which variables belong to each."""
 
-import ast
 import builtins
 import functools
 

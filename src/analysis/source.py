@@ -230,3 +230,25 @@ def own_nodes(scope):
 
 def names_in(node):
     return {part.id for part in ast.walk(node) if isinstance(part, ast.Name)}
+
+
+def parameters(arguments):
+    listed = [*arguments.posonlyargs, *arguments.args, arguments.vararg, *arguments.kwonlyargs, arguments.kwarg]
+    return [parameter for parameter in listed if parameter]
+
+
+@functools.cache
+def defaults(function):
+    """Maps each parameter that has a default to it, in the order that Python works them out."""
+    listed = function.args
+    positional = listed.posonlyargs + listed.args
+    optional = positional[len(positional) - len(listed.defaults) :] + listed.kwonlyargs
+    return {each.arg: value for each, value in zip(optional, listed.defaults + listed.kw_defaults) if value}
+
+
+@functools.cache
+def attributes(definition):
+    """The names that a class's body assigns for the class."""
+    nodes = own_nodes(definition)
+    shared = {name for node in nodes if isinstance(node, (ast.Global, ast.Nonlocal)) for name in node.names}
+    return sorted(set(filter(None, map(bound_name, nodes))) - shared)

@@ -9,9 +9,8 @@ from collections import defaultdict
 from typing import NamedTuple
 
 from analysis.call_graph import passed
-from analysis.file_flow import PICK, STORE, defaults
-from analysis.flow import parameters
-from analysis.source import FUNCTIONS, called_name
+from analysis.library import PICK, STORE
+from analysis.source import FUNCTIONS, called_name, defaults, parameters
 
 # The results of these don't hold their arguments' text.
 DROP_TEXT = {"bool", "float", "input", "int", "len", "open"}

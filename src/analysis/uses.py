@@ -6,8 +6,8 @@ symtable can't say which of its tables is which lambda's, so this follows Python
 import ast
 from dataclasses import dataclass, field
 
-from analysis.flow import FlowBuilder, parameters
-from analysis.source import NAME_BYTES
+from analysis.flow import FlowBuilder
+from analysis.source import NAME_BYTES, parameters
 from stet import Pin
 
 ON_THE_SPOT = (ast.ListComp, ast.SetComp, ast.DictComp)
