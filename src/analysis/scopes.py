@@ -3,8 +3,9 @@
 import builtins
 import functools
 
-from analysis import clues, files, holds, wholes
+from analysis import clues, holds, wholes
 from analysis.call_graph import CallGraph
+from analysis.files.search import reassigned_while_open
 from analysis.flow import FlowBuilder
 from analysis.lookups import Lookups
 from analysis.source import FUNCTIONS
@@ -33,7 +34,7 @@ def describe_all(source, with_wholes):
     graph = functools.cache(lambda: CallGraph(source, local_names))
     strings = functools.cache(lambda: Strings(graph()))
 
-    reassigned = files.reassigned_while_open(source, graph)
+    reassigned = reassigned_while_open(source, graph)
     titled = [("the top level", source.tree, source.table)]
     titled += [(f"{node.name}()", node, tables[node.name, node.lineno]) for node in functions]
     scopes = [

@@ -5,19 +5,14 @@ Reassigning the last variable that holds an open file is what flushes it, and a 
 
 import ast
 import functools
-import re
 
-from analysis import grips, library, routes, sharing, ties
+from analysis import library, routes
+from analysis.files import grips, sharing
+from analysis.files.opening import opens_for_writing
+from analysis.files.paths import ANY, DEEP, ENTERED, INPUT, ITEM, KEY, VALUE, WRAPPED, Former, is_exact, is_vague
+from analysis.files.sharing import Move
 from analysis.flow import FlowBuilder
-from analysis.grips import ANY, ENTERED, INPUT, ITEM, KEY, VALUE
-from analysis.sharing import Move
 from analysis.source import FUNCTIONS, attributes, called_name, defaults, is_super, names_in, parameters
-from analysis.ties import DEEP, WRAPPED
-
-WRITING_MODE = re.compile(r"[rbt]*[wax+][bt+]*|[bt]?\+[bt]?[rwax][bt]?|[wax][:|]\w*")
-
-# Like Python's own, these take a name and then a mode.
-LIKE_OPEN = {f"{module}.open" for module in ["builtins", "bz2", "codecs", "gzip", "io", "lzma", "tarfile", "wave"]}
 
 
 class FileFlow(FlowBuilder):
@@ -118,7 +113,7 @@ class FileFlow(FlowBuilder):
     def note_change(self, state):
         # A value can be given a file after its variable has moved on, and be all that's left to hold it.
         for root, held in state.items():
-            if isinstance(root, sharing.Former) and not all(map(is_held_anyway, held)):
+            if isinstance(root, Former) and not all(map(is_held_anyway, held)):
                 self.reassigned.add(root.name)
 
     def store(self, container, keys, source):
@@ -158,7 +153,7 @@ class FileFlow(FlowBuilder):
                 place = self.place(target)
                 if isinstance(target, ast.Attribute):
                     self.do(grips.doubt, lambda path: target.attr in path[1:])
-                if grips.is_exact(place):
+                if is_exact(place):
                     self.do(grips.forget, place)
                 if source:
                     self.store(target.value, place[-1:], source)
@@ -497,8 +492,8 @@ def give(state, paths, keys, source):
     new = set()
     for grip, rest, is_direct in grips.inside(state, source):
         for path in paths:
-            holder, is_exact = (path[:-1], False) if ties.is_vague(path) else ((*path, *keys, *rest), is_direct)
-            new.add(grips.grip_at(holder, is_exact, grip.aliases))
+            holder, is_itself = (path[:-1], False) if is_vague(path) else ((*path, *keys, *rest), is_direct)
+            new.add(grips.grip_at(holder, is_itself, grip.aliases))
     return grips.add(state, new)
 
 
@@ -556,28 +551,3 @@ def item_keys(operator):
 
 def positions(parts):
     return [ITEM] * len(parts) if any(isinstance(part, ast.Starred) for part in parts) else range(len(parts))
-
-
-def has_opening(source, nodes):
-    return any(opens_for_writing(source, node) for node in nodes)
-
-
-def opens_for_writing(source, node):
-    if not source.is_call_of(node, {"open"}):
-        return False
-    is_plain = isinstance(node.func, ast.Name)
-    if not is_plain and any(map(spells_writing, node.args[:2])):  # It may be `path.open("w")`.
-        return True
-
-    modes = [keyword.value for keyword in node.keywords if keyword.arg == "mode"]
-    if not modes and (is_plain or source.meanings(node.func) & LIKE_OPEN):
-        unpacked = [each for each in node.args if isinstance(each, ast.Starred)]
-        unpacked += [keyword for keyword in node.keywords if keyword.arg is None]
-        modes = node.args[1:2] or unpacked
-    return any(spells_writing(mode) or not isinstance(mode, ast.Constant) for mode in modes)
-
-
-def spells_writing(mode):
-    if isinstance(mode, ast.IfExp):
-        return spells_writing(mode.body) or spells_writing(mode.orelse)
-    return isinstance(mode, ast.Constant) and isinstance(mode.value, str) and WRITING_MODE.fullmatch(mode.value)

@@ -8,12 +8,7 @@ quadratic time. The functions here leave their arguments as they were.
 
 import functools
 
-from analysis import grips
-from analysis.grips import ITEM, LONGEST_PATH
-
-# Keys may end with one of these, and are then vague.
-DEEP = "*"  # Any more keys. If they say where in a value an object is, there's at least one.
-WRAPPED = "~"  # The value keeps the object alive, but no keys lead to it.
+from analysis.files.paths import DEEP, LONGEST_PATH, WRAPPED, is_vague, is_within, may_find_object
 
 ITSELF = (), ()
 
@@ -25,10 +20,6 @@ MOST_VAGUE_PAIRS = 12
 def to(maker):
     """The ties of what a maker makes."""
     return {ITSELF: maker}
-
-
-def is_vague(keys):
-    return DEEP in keys or WRAPPED in keys
 
 
 @functools.cache
@@ -94,7 +85,7 @@ def under(keys, ties):
 
 def without(ties, keys):
     """The ties of a value whose part at these keys has been replaced."""
-    return {pair: makers for pair, makers in ties.items() if not grips.is_within(pair[0], keys)}
+    return {pair: makers for pair, makers in ties.items() if not is_within(pair[0], keys)}
 
 
 def renamed(ties, old, new):
@@ -116,14 +107,8 @@ def pairs_at(key, where, own):
     elif DEEP in (key, where[0]):
         yield (), joined(own, (DEEP,)) if key == DEEP else own
         yield (DEEP,), own
-    elif may_be_same(where[0], key):
+    elif may_find_object(where[0], key):
         yield where[1:], own
-
-
-def may_be_same(kept, asked):
-    """Unlike a file, an object that's an item is never taken for an attribute."""
-    other = kept if asked == ITEM else asked if kept == ITEM else None
-    return grips.may_be_same(kept, asked) and not (isinstance(other, str) and other.isidentifier())
 
 
 @functools.cache
@@ -132,7 +117,7 @@ def way(outer, inner):
     for one, other in zip(outer, inner):
         if DEEP in (one, other):
             return (DEEP,)
-        if one != other and not may_be_same(one, other) and not may_be_same(other, one):
+        if one != other and not may_find_object(one, other) and not may_find_object(other, one):
             return None
     if len(outer) <= len(inner):
         return inner[len(outer) :]

@@ -1,7 +1,4 @@
-"""Finds what else gets a file that's put in a list or an object, as `b` does in `b = a; a.append(f)`.
-
-Paths are as in grips.py, but may be vague.
-"""
+"""Finds what else gets a file that's put in a list or an object, as `b` does in `b = a; a.append(f)`."""
 
 import ast
 import functools
@@ -10,9 +7,9 @@ import operator
 from collections import Counter, defaultdict
 from typing import NamedTuple
 
-from analysis import grips, routes, ties
-from analysis.grips import RESULT
-from analysis.ties import DEEP, WRAPPED
+from analysis import routes
+from analysis.files import grips, ties
+from analysis.files.paths import DEEP, RESULT, WRAPPED, Entry, Former, Made, Reached, is_vague
 
 # The values of these are made elsewhere, or can't be given a file.
 NOT_MAKERS = (ast.Name, ast.Attribute, ast.Constant, ast.JoinedStr, ast.withitem, ast.For, ast.AsyncFor, ast.Match)
@@ -23,36 +20,10 @@ MOST_POSITIONS = 8  # This counts where it has one container.
 MOST_REACHED_KEYS = 2
 
 
-class Former(NamedTuple):
-    """A root for the values that a variable had before, which a split would keep under other names."""
-
-    name: str
-
-
 class Earlier(NamedTuple):
     """The maker of the objects that an expression made before its latest."""
 
     maker: ast.expr
-
-
-class Entry(NamedTuple):
-    """A root for what a parameter or another scope's variable had as the call began. It's that object's maker too."""
-
-    variable: tuple
-
-
-class Reached(NamedTuple):
-    """A root for the files that are put in the object at some keys of an Entry. The caller knows who else has it."""
-
-    variable: tuple
-    keys: tuple
-
-
-class Made(NamedTuple):
-    """The maker of the new objects that the script's own function leaves in a variable, or else in several places."""
-
-    call: ast.expr | None
-    variable: tuple | None
 
 
 class Move(NamedTuple):
@@ -99,7 +70,7 @@ def holder_at(path):
     if not isinstance(root, Entry):
         return path
     reached = Reached(root.variable, keys[:-1] if WRAPPED in keys else keys)
-    return (reached, WRAPPED) if ties.is_vague(keys) else (reached,)
+    return (reached, WRAPPED) if is_vague(keys) else (reached,)
 
 
 def links_left(flow):
@@ -205,7 +176,7 @@ class Tracker:
                 if WRAPPED not in target and (rest := ties.way(target[1:], keys)) is not None:
                     pending.append((source[0], *ties.joined(source[1:], rest)))
             for target, source, _ in self.out_of[root] if keys else ():  # A part may be stored under another name.
-                if not ties.is_vague(target) and (rest := ties.way(source[1:], keys)):
+                if not is_vague(target) and (rest := ties.way(source[1:], keys)):
                     pending.append((target[0], *ties.joined(target[1:], rest)))
 
     def follow(self, paths, watch):
@@ -275,7 +246,7 @@ class Tracker:
                     add(stored, move.target, (DEEP,), moved)
         for container, more in stored.items():
             for path in self.sharers(state, container):
-                if not ties.is_vague(path) or (isinstance(path[0], Entry) and WRAPPED not in path):
+                if not is_vague(path) or (isinstance(path[0], Entry) and WRAPPED not in path):
                     add(new, path[0], path[1:], more)
                 elif self.with_wrappers:  # Letting all of these lead to it would soon tie everything together.
                     add(new, path[0], (*path[1:-1], WRAPPED), more)

@@ -11,13 +11,15 @@ from collections import Counter, OrderedDict, defaultdict
 from dataclasses import dataclass, field
 from typing import NamedTuple
 
-from analysis import grips, sharing
 from analysis.call_graph import assigned_names, passed
-from analysis.file_flow import FileFlow, give, has_opening
-from analysis.grips import ANY, ENTERED, INPUT, ITEM, RESULT, Grip
-from analysis.sharing import Made, Move, Reached
+from analysis.files import grips, sharing
+from analysis.files.file_flow import FileFlow, give
+from analysis.files.grips import Grip
+from analysis.files.opening import has_opening
+from analysis.files.paths import ANY, DEEP, ENTERED, INPUT, ITEM, RESULT, WRAPPED, is_exact
+from analysis.files.paths import Argument, Made, Outer, Reached
+from analysis.files.sharing import Move
 from analysis.source import FUNCTIONS, attributes, bound_name, called_name, defaults, is_super, names_in
-from analysis.ties import DEEP, WRAPPED
 
 MANAGERS = {"contextmanager", "asynccontextmanager"}
 CATCHING = (ast.Try, ast.TryStar, ast.With, ast.AsyncWith)
@@ -35,20 +37,6 @@ def reassigned_while_open(source, graph):
         search.run()
         found.update((scope, flow.reassigned) for scope, flow in search.flows.items())
     return found
-
-
-class Argument(NamedTuple):
-    """A file that some caller passes. It's a root too, so that aliases show which grips are of that file."""
-
-    holder: tuple
-    is_direct: bool
-
-
-class Outer(NamedTuple):
-    """The file that another scope's variable has as a call begins. Like an Argument, it's a root too."""
-
-    owner: ast.AST
-    holder: tuple
 
 
 class Call(NamedTuple):
@@ -500,7 +488,7 @@ class LinkedFlow(FileFlow):
         """Yields the files in other scopes' variables that a call of this function might close."""
         for owner, name in self.shared.values():
             for _, holder, is_direct in self.search.shared[owner, name] if owner is not self.scope else ():
-                if is_direct and grips.is_exact(holder):
+                if is_direct and is_exact(holder):
                     yield Outer(owner, holder)
         for callee in self.graph.callees[self.scope]:
             yield from (outer for outer in self.outers_closed_by(callee) if outer.owner is not self.scope)

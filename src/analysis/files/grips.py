@@ -1,9 +1,5 @@
 """What may hold a written file that's still open, at one point in a scope.
 
-A *path* is a tuple that names a value, as ("log", "out") names `log.out`. Its *root* is a variable's
-name, or the node of an expression. Its other keys are attributes, positions in a tuple, the constants
-below, or a function's parameters, for their defaults.
-
 A *state* maps each root to its grips. It may have a grip that no run has, but must never lack one.
 Every alias's root is in the state too, so that work on any other root can be skipped. The functions
 here return a new state, and leave the one that they're given as it was.
@@ -12,18 +8,11 @@ here return a new state, and leave the one that they're given as it was.
 import ast
 from typing import NamedTuple
 
-RESULT = "return"  # The root of a function's result, which no variable can be called.
+from analysis.files.paths import INEXACT, LONGEST_PATH, is_exact, is_within, may_find_file
 
-ITEM = "[]"  # Any item of a collection.
-KEY, VALUE = "{", "}"  # Just a dict's keys, and just its values. Both are among its items.
-ANY = "."  # Any attribute, or any item.
-INPUT = "<"  # What an iterator or a function reads from, which isn't among its items or attributes.
-ENTERED = "with"  # What the script's own context manager yields. The end of a `with` doesn't close that.
-INEXACT = {ITEM, KEY, VALUE, ANY}
 PLAIN_ATTRIBUTES = {"closed", "encoding", "mode", "name"}  # These parts of a file don't keep it open.
 
-# Past these, grips become vaguer, so that following a loop comes to an end. None is ever dropped.
-LONGEST_PATH = 4
+# Past this, a root's grips become one vague grip, so that following a loop comes to an end. None is ever dropped.
 MOST_GRIPS = 32
 
 
@@ -48,14 +37,6 @@ def grip_at(holder, is_direct, aliases=frozenset()):
 def known_by(grip, is_kept):
     """The grip with only the aliases whose roots are kept."""
     return Grip(grip.holder, frozenset(alias for alias in grip.aliases if is_kept(alias[0])))
-
-
-def is_exact(path):
-    return len(path) <= LONGEST_PATH and INEXACT.isdisjoint(path)
-
-
-def is_within(path, outer):
-    return path[: len(outer)] == outer
 
 
 def add(state, grips):
@@ -102,18 +83,12 @@ def all_aliases(state):
 def inside(state, path):
     """Yields each grip that a value has, where in the value the file is, and whether that's the file itself."""
     for grip in state.get(path[0], ()):
-        if not all(map(may_be_same, grip.holder, path)):
+        if not all(map(may_find_file, grip.holder, path)):
             continue
         if len(grip.holder) >= len(path):
             yield grip, grip.holder[len(path) :], grip.is_direct
         elif not grip.is_direct or not is_plain_part(path[len(grip.holder)]):
             yield grip, (), False
-
-
-def may_be_same(kept, asked):
-    """Whether what's kept at one key may be found at another."""
-    both = kept, asked
-    return kept == asked or ((ITEM in both or ANY in both) and INPUT not in both and asked not in (KEY, ENTERED))
 
 
 def is_plain_part(key):
