@@ -12,16 +12,15 @@ from analysis.files.opening import opens_for_writing
 from analysis.files.paths import ANY, DEEP, ENTERED, INPUT, ITEM, KEY, VALUE, WRAPPED, Former, is_exact, is_vague
 from analysis.files.sharing import Move
 from analysis.flow import FlowBuilder
-from analysis.source import FUNCTIONS, attributes, called_name, defaults, is_super, names_in, parameters
+from analysis.source import attributes, called_name, defaults, is_super, names_in, parameters
 
 
 class FileFlow(FlowBuilder):
     """A flow whose steps change a state of grips. Each expression leaves its value at the path `(node,)`."""
 
-    def __init__(self, source, scope):
-        self.scope = scope
-        self.parameters = [each.arg for each in parameters(scope.args)] if isinstance(scope, FUNCTIONS) else []
-        super().__init__(source, {}, names_in(scope).union(self.parameters))
+    def __init__(self, source, namespace):
+        self.namespace, self.scope = namespace, namespace.scope
+        super().__init__(source, {}, set(namespace.names))
         self.effects = {}
         self.sources = {}  # The path of the value that each target is given.
         self.keepers = {}  # A value that outlasts its line is kept at the statement that uses it.
@@ -32,7 +31,7 @@ class FileFlow(FlowBuilder):
         self.class_variables = {}  # In a class's body, the path of each attribute that it assigns.
         self.catchers.append([])
         self.cleanups = [0]  # The catchers that an exception can't skip.
-        self.visit_all(scope.body)
+        self.visit_all(self.scope.body)
 
     def follow(self, start):
         """Sets `reassigned` to the names that can be assigned again while they hold an open file."""
@@ -96,7 +95,8 @@ class FileFlow(FlowBuilder):
         """For a call of `super`, the path of the object that it stands for."""
         if is_super(node) and len(node.args) == 2:
             return self.place(node.args[1])
-        return self.variable(self.parameters[0]) if is_super(node) and self.parameters else None
+        own = self.namespace.parameters
+        return self.variable(own[0]) if is_super(node) and own else None
 
     def reassign(self, variable, source):
         self.written.add(variable[0])

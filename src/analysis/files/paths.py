@@ -93,3 +93,8 @@ class Outer(NamedTuple):
 
     owner: ast.AST
     holder: tuple
+
+
+def is_variable(root):
+    """Whether it's the pair for a variable. The roots above are tuples too, but of their own types."""
+    return type(root) is tuple

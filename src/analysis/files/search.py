@@ -11,15 +11,16 @@ from collections import Counter, OrderedDict, defaultdict
 from dataclasses import dataclass, field
 from typing import NamedTuple
 
-from analysis.call_graph import assigned_names, passed
+from analysis.call_graph import passed
 from analysis.files import grips, sharing
 from analysis.files.file_flow import FileFlow, give
 from analysis.files.grips import Grip
+from analysis.files.namespace import Namespace
 from analysis.files.opening import has_opening
-from analysis.files.paths import ANY, DEEP, ENTERED, INPUT, ITEM, RESULT, WRAPPED, is_exact
+from analysis.files.paths import ANY, DEEP, ENTERED, INPUT, ITEM, RESULT, WRAPPED, is_exact, is_variable
 from analysis.files.paths import Argument, Made, Outer, Reached
 from analysis.files.sharing import Move
-from analysis.source import FUNCTIONS, attributes, bound_name, called_name, defaults, is_super, names_in
+from analysis.source import FUNCTIONS, attributes, called_name, defaults, is_super, names_in
 
 MANAGERS = {"contextmanager", "asynccontextmanager"}
 CATCHING = (ast.Try, ast.TryStar, ast.With, ast.AsyncWith)
@@ -129,9 +130,6 @@ class LinkedFlow(FileFlow):
         self.search, self.graph = search, search.graph
         self.summary = search.summaries[scope]
         nodes = self.graph.nodes[scope]
-        variables = [self.graph.variable(scope, name) for name in names_in(scope)]
-        self.shared = {name: (owner, name) for owner, name in variables if not self.graph.users[owner, name] <= {owner}}
-        self.assigned = assigned_names(nodes).union(filter(None, map(bound_name, nodes)))
         self.closures = [node for node in nodes if isinstance(node, FUNCTIONS)]
         self.runs_at_once = isinstance(scope, ast.FunctionDef) and not scope.decorator_list  # Unless it yields.
         self.is_manager = is_manager(search.source, scope)
@@ -139,7 +137,7 @@ class LinkedFlow(FileFlow):
         self.open_at_returns = []
         self.callees = defaultdict(list)  # The steps at which each of these functions may leave objects somewhere.
         self.call_parts = defaultdict(list)  # The same steps, by the call's node and by each argument's.
-        super().__init__(search.source, scope)
+        super().__init__(search.source, Namespace(self.graph, scope))
         self.visit(ast.Return(None))
         self.join(self.returns)
         self.do(self.note_open)
@@ -220,12 +218,12 @@ class LinkedFlow(FileFlow):
 
     def leave(self, state, is_raising=False):
         left = list(state.get(RESULT, ())) if self.is_manager or not is_raising else []
-        for name in set(self.parameters) - self.assigned:
+        for name in set(self.namespace.parameters) - self.namespace.assigned:
             for grip in state.get(name, ()):
                 if not any(isinstance(root, Argument) and root.holder == grip.holder for root, *_ in grip.aliases):
                     left.append(grip)
 
-        roots = {RESULT, *self.summary.arguments, *self.parameters} - self.assigned
+        roots = {RESULT, *self.summary.arguments, *self.namespace.parameters} - self.namespace.assigned
         left = [grips.known_by(grip, roots.__contains__) for grip in left]
         known = self.summary.raised if is_raising else self.summary.left
         both = grips.add(known, [*left, *self.reached_grips(state, known, roots)])
@@ -236,12 +234,16 @@ class LinkedFlow(FileFlow):
 
     def reached_grips(self, state, known, roots):
         """Yields the grips of the objects that came from outside, with the aliases that a caller can use."""
+
+        def is_known_outside(root):
+            return root in roots or self.namespace.is_outer_name(root)
+
         counts = Counter(root.variable for root in {*state, *known} if isinstance(root, Reached))
         for root, held in state.items():
             for grip in held if isinstance(root, Reached) else ():
                 if counts[root.variable] > MOST_REACHED:
                     grip = Grip((Reached(root.variable, (DEEP,)),), grip.aliases - {grip.holder})
-                yield grips.known_by(grip, lambda other: other in roots or other == root or self.is_outer_name(other))
+                yield grips.known_by(grip, lambda other: other == root or is_known_outside(other))
 
     # Calls
 
@@ -254,6 +256,11 @@ class LinkedFlow(FileFlow):
             self.do(sharing.link, *(Move((node,), (self.root_of(variable), node.attr)) for variable in keepers))
         if getters := self.graph.properties.get(node.attr):
             self.link_calls(node, [(getter, list(passed(getter, node.value, [], []))) for getter in getters])
+
+    def root_of(self, variable):
+        owner, name = variable
+        is_hidden = owner is self.scope and name not in self.variables  # A comprehension's target has its name.
+        return variable if is_hidden else self.namespace.root_of(variable)
 
     def call(self, node, subject, arguments):
         targets = list(self.graph.targets(self.scope, node))
@@ -355,7 +362,7 @@ class LinkedFlow(FileFlow):
 
     def steps_linking(self, root):
         """Those of `link_calls` whose moves may start or end at a root."""
-        if not isinstance(root, str) and type(root) is not tuple:
+        if not isinstance(root, str) and not is_variable(root):
             return self.call_parts.get(root, ())
         users = self.graph.indirect_users(self.graph.variable(self.scope, root) if isinstance(root, str) else root)
         return sorted(step for function in self.callees.keys() & users for step in self.callees[function])
@@ -366,7 +373,7 @@ class LinkedFlow(FileFlow):
         if root == RESULT or isinstance(root, Made):
             return [(node if root == RESULT else Made(node, root.variable), *keys)]
         if root[0] is not function:
-            return [(self.root_of(root), *keys)]
+            return [(self.namespace.root_of(root), *keys)]
         found = [(each, *keys) if is_sure else (each, DEEP) for name, each, is_sure in bound if name == root[1]]
         default = defaults(function).get(root[1])
         has_object = default and not isinstance(default, ast.Constant)
@@ -380,7 +387,8 @@ class LinkedFlow(FileFlow):
             return after
 
         # The scope ends here, so all that matters is what it leaves in its callers' objects.
-        kept = {root: held for root, held in after.items() if isinstance(root, Reached) or root in self.parameters}
+        parameters = self.namespace.parameters
+        kept = {root: held for root, held in after.items() if isinstance(root, Reached) or root in parameters}
         return dict.fromkeys(after, set()) | kept
 
     def left_by(self, function, call, is_raising):
@@ -441,17 +449,18 @@ class LinkedFlow(FileFlow):
 
     def roots_here(self, call, function, bound, left, gains, stores):
         """Maps the roots in a function's grips to those that gather for them, and whether each is surely the same."""
-        flow, roots = self.search.flows[function], defaultdict(list, {RESULT: [(call.node, True)]})
+        inner = self.search.flows[function].namespace
+        roots = defaultdict(list, {RESULT: [(call.node, True)]})
         for name, argument, is_sure in bound:
             roots[name].append((gains[call.places[argument]], is_sure))
         for root in {path[0] for grip in left for path in [grip.holder, *grip.aliases]}:
             if isinstance(root, Reached):
                 owner, name = root.variable
-                is_gained = owner is function and name not in flow.assigned  # The parameter has these files too.
+                is_gained = owner is function and name not in inner.assigned  # The parameter has these files too.
                 for first, *keys in self.paths_here(call.node, function, bound, (root.variable, *root.keys)):
                     place = (*call.places.get(first, (first,)), *keys)
                     roots[root].append((stores[(first, *keys), place, is_gained], True))
-            elif flow.is_outer_name(root) and self.shared.get(root) == flow.shared[root]:
+            elif inner.is_outer_name(root) and self.namespace.shared.get(root) == inner.shared[root]:
                 roots[root].append((gains[root,], True))
         return roots
 
@@ -466,27 +475,9 @@ class LinkedFlow(FileFlow):
 
     # Shared variables
 
-    def root_of(self, variable):
-        """A variable that has no name here is its own root."""
-        owner, name = variable
-        is_named = name in self.variables if owner is self.scope else self.shared.get(name) == variable
-        return name if is_named else variable
-
-    def is_outer_name(self, root):
-        return root in self.shared and self.shared[root][0] is not self.scope
-
-    def outer_variable(self, root):
-        """The variable of a root that may have an object from outside as the call begins, if it's one."""
-        if root in self.parameters:
-            return self.scope, root
-        if self.is_outer_name(root):
-            is_imported = self.graph.is_from_elsewhere(self.scope, ast.Name(root))
-            return None if is_imported and root not in self.graph.changed_names else self.shared[root]
-        return root if type(root) is tuple and root[0] is not self.scope else None
-
     def outer_files(self):
         """Yields the files in other scopes' variables that a call of this function might close."""
-        for owner, name in self.shared.values():
+        for owner, name in self.namespace.shared.values():
             for _, holder, is_direct in self.search.shared[owner, name] if owner is not self.scope else ():
                 if is_direct and is_exact(holder):
                     yield Outer(owner, holder)
@@ -500,10 +491,10 @@ class LinkedFlow(FileFlow):
 
     def note_change(self, state):
         super().note_change(state)
-        for name in state.keys() & self.shared.keys():
-            if self.is_outer_name(name) and name not in self.written:
+        for name in state.keys() & self.namespace.shared.keys():
+            if self.namespace.is_outer_name(name) and name not in self.written:
                 continue  # It only shares an object with what got the file, so its owner hears from `leave`.
-            variable = self.shared[name]
+            variable = self.namespace.shared[name]
             held = {(self.scope, grip.holder, grip.is_direct) for grip in state[name]}
             if not held <= self.search.shared[variable]:
                 self.search.shared[variable] |= held
@@ -511,8 +502,8 @@ class LinkedFlow(FileFlow):
 
     def visit_Name(self, node):
         super().visit_Name(node)
-        if node.id in self.shared and node.id in self.variables:
-            self.do(self.read_shared, node, self.shared[node.id])
+        if node.id in self.namespace.shared and node.id in self.variables:
+            self.do(self.read_shared, node, self.namespace.shared[node.id])
 
     def read_shared(self, state, node, variable):
         """Other scopes may run at any time, so whatever they ever put in the variable may be there."""

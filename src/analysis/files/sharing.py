@@ -83,7 +83,7 @@ def links_left(flow):
     def name_outside(root):
         if isinstance(root, Entry):
             return root.variable
-        return root if root == RESULT else root not in flow.parameters and flow.outer_variable(root)
+        return root if root == RESULT else root not in flow.namespace.parameters and flow.namespace.outer_variable(root)
 
     tracker, left = Tracker(flow, with_wrappers=False), {}
 
@@ -190,7 +190,7 @@ class Tracker:
         self.find_origins(paths)
         start = {}
         for root in self.origins:
-            if variable := self.flow.outer_variable(root):
+            if variable := self.flow.namespace.outer_variable(root):
                 start[root] = start[Entry(variable)] = ties.to(self.bit(Entry(variable)))
         if self.origins:
             routes.follow(self.flow.steps[: self.flow.raising_step], State(start, {}), run, State.merge)
