@@ -5,28 +5,28 @@ stores a file in an object, the functions that it calls are also asked where the
 """
 
 import ast
+import functools
 import heapq
 import itertools
 from collections import Counter, OrderedDict, defaultdict
-from dataclasses import dataclass, field
 from typing import NamedTuple
 
 from analysis.call_graph import passed
 from analysis.files import grips, sharing
 from analysis.files.file_flow import FileFlow, give
-from analysis.files.grips import Grip
 from analysis.files.namespace import Namespace
 from analysis.files.opening import has_opening
-from analysis.files.paths import ANY, DEEP, ENTERED, INPUT, ITEM, RESULT, WRAPPED, is_exact, is_variable
-from analysis.files.paths import Argument, Made, Outer, Reached
+from analysis.files.paths import ANY, DEEP, ENTERED, ITEM, RESULT, WRAPPED, is_variable
+from analysis.files.paths import Argument, Made, Reached
+from analysis.files.shared_files import SharedFiles
 from analysis.files.sharing import Move
+from analysis.files.summaries import Summarizer, Summary
 from analysis.source import FUNCTIONS, attributes, called_name, defaults, is_super, names_in
 
 MANAGERS = {"contextmanager", "asynccontextmanager"}
 CATCHING = (ast.Try, ast.TryStar, ast.With, ast.AsyncWith)
 
 # Past these, what's known of a function becomes vaguer, so that recursion soon adds no more.
-MOST_REACHED = 4  # This counts the objects in one variable that it gives files.
 LINK_LIMITS = [(4, 16), (2, 24), (1, 64), (0, 0)]  # Each has the keys that a path may keep, and the most links.
 
 
@@ -50,14 +50,6 @@ class Call(NamedTuple):
     is_caught: bool
 
 
-@dataclass
-class Summary:
-    arguments: set = field(default_factory=set)
-    closed: set = field(default_factory=set)  # Each Argument and Outer that's closed whenever it returns.
-    left: dict = field(default_factory=dict)  # A state, of the files that it puts in its result and others' objects.
-    raised: dict = field(default_factory=dict)  # The same, for when it raises an exception.
-
-
 class Search:
     def __init__(self, source, graph):
         self.source = source
@@ -65,7 +57,7 @@ class Search:
         self.flows = {}
         self.summaries = defaultdict(Summary)
         self.links = {}  # Each function's moves, as `sharing.links_left` gives them.
-        self.shared = defaultdict(set)  # For each variable: a scope that puts a file in it, where, and if directly.
+        self.shared_files = SharedFiles(graph, self.revisit)
 
         # Small scopes go first, so that a long top level isn't followed again for each of its helpers.
         self.scopes = sorted(graph.nodes, key=lambda scope: len(graph.nodes[scope]))
@@ -128,38 +120,27 @@ class Search:
 class LinkedFlow(FileFlow):
     def __init__(self, search, scope):
         self.search, self.graph = search, search.graph
-        self.summary = search.summaries[scope]
         nodes = self.graph.nodes[scope]
         self.closures = [node for node in nodes if isinstance(node, FUNCTIONS)]
         self.runs_at_once = isinstance(scope, ast.FunctionDef) and not scope.decorator_list  # Unless it yields.
         self.is_manager = is_manager(search.source, scope)
         self.returns = []  # The steps from which a `return` leaves the innermost block with a cleanup.
-        self.open_at_returns = []
         self.callees = defaultdict(list)  # The steps at which each of these functions may leave objects somewhere.
         self.call_parts = defaultdict(list)  # The same steps, by the call's node and by each argument's.
-        super().__init__(search.source, Namespace(self.graph, scope))
+        self.namespace, self.scope = Namespace(self.graph, scope), scope
+        self.summarizer = Summarizer(search, self)
+        super().__init__(search.source, self.namespace)
         self.visit(ast.Return(None))
         self.join(self.returns)
-        self.do(self.note_open)
-        self.do(self.leave)
+        self.do(self.summarizer.note_return)
         self.raising_step = len(self.steps)
         if scope is not self.graph.top:
             self.join(self.catchers.pop())
-            self.do(self.leave, True)
+            self.do(self.summarizer.note_raise)
 
     def update(self):
-        start = []
-        for argument in self.summary.arguments:
-            grip = grips.grip_at(argument.holder, argument.is_direct, [(argument,)])
-            start += [grip, Grip((argument,), grip.aliases)]
-        outers = set(self.outer_files()) if self.runs_at_once else set()
-        start += [Grip((outer,), frozenset([outer.holder])) for outer in outers]
-        self.open_at_returns, known = [], self.summary.arguments | outers
-        self.follow(grips.add({outer.holder[0]: set() for outer in outers}, start))
-        if self.runs_at_once and self.open_at_returns:
-            if closed := known.difference(*self.open_at_returns) - self.summary.closed:
-                self.summary.closed |= closed
-                self.search.reconsider_callers(self.scope)
+        self.follow(self.summarizer.begin())
+        self.summarizer.finish()
 
     # Results
 
@@ -202,48 +183,10 @@ class LinkedFlow(FileFlow):
             return
         ends = self.ends
         self.do(grips.copy, (RESULT, ITEM), (node.value,) if isinstance(node, ast.Yield) else (node.value, ITEM))
-        self.do(self.suspend)
+        self.do(self.summarizer.note_yield)
         self.ends = ends
 
     visit_YieldFrom = visit_Yield
-
-    def note_open(self, state):
-        self.open_at_returns.append({root for root in state if state[root]})
-        return state
-
-    def suspend(self, state):
-        for root in state:
-            state = grips.wrap(state, (RESULT, INPUT), (root,))
-        return self.leave(state)
-
-    def leave(self, state, is_raising=False):
-        left = list(state.get(RESULT, ())) if self.is_manager or not is_raising else []
-        for name in set(self.namespace.parameters) - self.namespace.assigned:
-            for grip in state.get(name, ()):
-                if not any(isinstance(root, Argument) and root.holder == grip.holder for root, *_ in grip.aliases):
-                    left.append(grip)
-
-        roots = {RESULT, *self.summary.arguments, *self.namespace.parameters} - self.namespace.assigned
-        left = [grips.known_by(grip, roots.__contains__) for grip in left]
-        known = self.summary.raised if is_raising else self.summary.left
-        both = grips.add(known, [*left, *self.reached_grips(state, known, roots)])
-        if both is not known:
-            setattr(self.summary, "raised" if is_raising else "left", both)
-            self.search.revisit(self.graph.callers[self.scope])
-        return state
-
-    def reached_grips(self, state, known, roots):
-        """Yields the grips of the objects that came from outside, with the aliases that a caller can use."""
-
-        def is_known_outside(root):
-            return root in roots or self.namespace.is_outer_name(root)
-
-        counts = Counter(root.variable for root in {*state, *known} if isinstance(root, Reached))
-        for root, held in state.items():
-            for grip in held if isinstance(root, Reached) else ():
-                if counts[root.variable] > MOST_REACHED:
-                    grip = Grip((Reached(root.variable, (DEEP,)),), grip.aliases - {grip.holder})
-                yield grips.known_by(grip, lambda other: other == root or is_known_outside(other))
 
     # Calls
 
@@ -411,7 +354,7 @@ class LinkedFlow(FileFlow):
                 new += translated(left, given, self.roots_here(call, function, bound, left, gains, stores))
             closed.append({grip.holder for argument in summary.closed for grip in given[argument]})
             if isinstance(call.node, ast.Call) and isinstance(call.node.func, ast.Name):
-                closed[-1].update(outer.holder for outer in self.outers_closed_by(function))
+                closed[-1].update(outer.holder for outer in summary.outers_closed(self.namespace))
         if not state and not new:
             return state
 
@@ -475,43 +418,14 @@ class LinkedFlow(FileFlow):
 
     # Shared variables
 
-    def outer_files(self):
-        """Yields the files in other scopes' variables that a call of this function might close."""
-        for owner, name in self.namespace.shared.values():
-            for _, holder, is_direct in self.search.shared[owner, name] if owner is not self.scope else ():
-                if is_direct and is_exact(holder):
-                    yield Outer(owner, holder)
-        for callee in self.graph.callees[self.scope]:
-            yield from (outer for outer in self.outers_closed_by(callee) if outer.owner is not self.scope)
-
-    def outers_closed_by(self, function):
-        """Leaves out a variable whose name means another one here."""
-        outers = [each for each in self.search.summaries[function].closed if isinstance(each, Outer)]
-        return [outer for outer in outers if self.graph.variable(self.scope, outer.holder[0])[0] is outer.owner]
-
     def note_change(self, state):
         super().note_change(state)
-        for name in state.keys() & self.namespace.shared.keys():
-            if self.namespace.is_outer_name(name) and name not in self.written:
-                continue  # It only shares an object with what got the file, so its owner hears from `leave`.
-            variable = self.namespace.shared[name]
-            held = {(self.scope, grip.holder, grip.is_direct) for grip in state[name]}
-            if not held <= self.search.shared[variable]:
-                self.search.shared[variable] |= held
-                self.search.revisit(self.graph.users[variable] - ({self.scope} & {variable[0]}))
+        self.search.shared_files.note(self, state)
 
     def visit_Name(self, node):
         super().visit_Name(node)
         if node.id in self.namespace.shared and node.id in self.variables:
-            self.do(self.read_shared, node, self.namespace.shared[node.id])
-
-    def read_shared(self, state, node, variable):
-        """Other scopes may run at any time, so whatever they ever put in the variable may be there."""
-        for scope, holder, is_direct in self.search.shared[variable]:
-            if not scope is self.scope is variable[0]:
-                grip = grips.grip_at((node, *holder[1:]), is_direct, [holder] if is_direct else [])
-                state = grips.add({node.id: set()} | state, [grip])
-        return state
+            self.do(functools.partial(self.search.shared_files.read, self.namespace), node)
 
 
 def is_manager(source, scope):
