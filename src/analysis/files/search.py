@@ -9,15 +9,15 @@ import functools
 import heapq
 import itertools
 from collections import Counter, OrderedDict, defaultdict
-from typing import NamedTuple
 
 from analysis.call_graph import passed
 from analysis.files import grips, sharing
-from analysis.files.file_flow import FileFlow, give
+from analysis.files.caller import Caller
+from analysis.files.file_flow import FileFlow
 from analysis.files.namespace import Namespace
 from analysis.files.opening import has_opening
-from analysis.files.paths import ANY, DEEP, ENTERED, ITEM, RESULT, WRAPPED, is_variable
-from analysis.files.paths import Argument, Made, Reached
+from analysis.files.own_calls import Call, Callee
+from analysis.files.paths import ANY, ENTERED, ITEM, RESULT, WRAPPED, is_variable
 from analysis.files.shared_files import SharedFiles
 from analysis.files.sharing import Move
 from analysis.files.summaries import Summarizer, Summary
@@ -38,16 +38,6 @@ def reassigned_while_open(source, graph):
         search.run()
         found.update((scope, flow.reassigned) for scope, flow in search.flows.items())
     return found
-
-
-class Call(NamedTuple):
-    """A call of the script's own functions. Each of its `targets` comes with what `passed` yields for it."""
-
-    node: ast.expr
-    targets: list
-    places: dict  # Each argument's.
-    step: int  # The sharers of what it stores into are found here.
-    is_caught: bool
 
 
 class Search:
@@ -129,6 +119,7 @@ class LinkedFlow(FileFlow):
         self.call_parts = defaultdict(list)  # The same steps, by the call's node and by each argument's.
         self.namespace, self.scope = Namespace(self.graph, scope), scope
         self.summarizer = Summarizer(search, self)
+        self.caller = Caller(search, self.namespace, self)
         super().__init__(search.source, self.namespace)
         self.visit(ast.Return(None))
         self.join(self.returns)
@@ -198,7 +189,7 @@ class LinkedFlow(FileFlow):
         if keepers := self.graph.keepers.get(node.attr):
             self.do(sharing.link, *(Move((node,), (self.root_of(variable), node.attr)) for variable in keepers))
         if getters := self.graph.properties.get(node.attr):
-            self.link_calls(node, [(getter, list(passed(getter, node.value, [], []))) for getter in getters])
+            self.link_calls(node, [Callee(getter, list(passed(getter, node.value, [], []))) for getter in getters])
 
     def root_of(self, variable):
         owner, name = variable
@@ -268,40 +259,41 @@ class LinkedFlow(FileFlow):
         super().exit(item)
 
     def call_own(self, node, targets, arguments, keywords, called=None):
-        calls = [
-            (function, list(passed(function, receiver, arguments, keywords + self.pass_defaults(called, function))))
-            for function, receiver in targets
+        callees = [
+            Callee(each, list(passed(each, receiver, arguments, keywords + self.pass_defaults(called, each))))
+            for each, receiver in targets
         ]
-        if not calls:
+        if not callees:
             return
-        self.link_calls(node, calls)
-        places = {argument: self.place(argument) for _, bound in calls for _, argument, _ in bound}
-        self.do(sharing.link, *(Move((node, WRAPPED), (argument,)) for argument in places if argument is not node))
+        call = self.link_calls(node, callees)
+        self.do(sharing.link, *(Move((node, WRAPPED), (argument,)) for argument in call.places if argument is not node))
         step = self.add_step()
-        self.written.update(place[0] for place in places.values())
-        call = Call(node, calls, places, step, is_caught=len(self.catchers) > 1)
+        self.written.update(place[0] for place in call.places.values())
         if call.is_caught or self.scope is not self.graph.top:
-            self.do(self.run_failing_call, call)
+            self.do(self.caller.run_failing, call, step)
             self.may_raise()
             self.ends = [step]
-        self.do(self.run_call, call)
+        self.do(self.caller.run, call, step)
 
-    def link_calls(self, node, calls):
+    def link_calls(self, node, callees):
         def moves(is_result):
-            for function, bound in calls:
-                for link in self.search.links_of(function):
+            for callee in callees:
+                for link in self.search.links_of(callee.function):
                     if (link.target[0] == RESULT) == is_result:
-                        targets, sources = (self.paths_here(node, function, bound, path) for path in link[:2])
+                        targets, sources = (call.paths_here(callee, path) for path in link[:2])
                         for target, source in itertools.product(targets, sources):
                             yield Move(target, source, is_store=not is_result and len(target) > 1)
 
+        places = {argument: self.place(argument) for callee in callees for _, argument, _ in callee.bound}
+        call = Call(self.namespace, node, callees, places, is_caught=len(self.catchers) > 1)
         steps = len(self.steps), len(self.steps) + 1
         self.do(sharing.link_later, lambda: moves(is_result=False))
         self.do(sharing.link_later, lambda: moves(is_result=True))
-        for function, _ in calls:
-            self.callees[function] += steps
-        for part in {node, *(argument for _, bound in calls for _, argument, _ in bound)}:
+        for callee in callees:
+            self.callees[callee.function] += steps
+        for part in {node, *places}:
             self.call_parts[part] += steps
+        return call
 
     def steps_linking(self, root):
         """Those of `link_calls` whose moves may start or end at a root."""
@@ -309,112 +301,6 @@ class LinkedFlow(FileFlow):
             return self.call_parts.get(root, ())
         users = self.graph.indirect_users(self.graph.variable(self.scope, root) if isinstance(root, str) else root)
         return sorted(step for function in self.callees.keys() & users for step in self.callees[function])
-
-    def paths_here(self, node, function, bound, path):
-        """What one of a function's paths may be in this call of it."""
-        root, *keys = path
-        if root == RESULT or isinstance(root, Made):
-            return [(node if root == RESULT else Made(node, root.variable), *keys)]
-        if root[0] is not function:
-            return [(self.namespace.root_of(root), *keys)]
-        found = [(each, *keys) if is_sure else (each, DEEP) for name, each, is_sure in bound if name == root[1]]
-        default = defaults(function).get(root[1])
-        has_object = default and not isinstance(default, ast.Constant)
-        return found + [((self.graph.parents[function], default), *keys)] if has_object else found
-
-    def run_failing_call(self, state, call):
-        summaries = [self.search.summaries[function] for function, _ in call.targets]
-        leaves_more = any(grips.merge(each.left, each.raised) is not each.left for each in summaries if each.raised)
-        after = self.run_call(state, call, is_raising=True) if leaves_more else {}
-        if call.is_caught:
-            return after
-
-        # The scope ends here, so all that matters is what it leaves in its callers' objects.
-        parameters = self.namespace.parameters
-        kept = {root: held for root, held in after.items() if isinstance(root, Reached) or root in parameters}
-        return dict.fromkeys(after, set()) | kept
-
-    def left_by(self, function, call, is_raising):
-        """The grips that a function leaves, in its own terms."""
-        summary = self.search.summaries[function]
-        left = set().union(*summary.left.values())
-        for root, held in summary.raised.items():
-            # A context manager's cleanup may fail before its close, which only matters if the script goes on.
-            if call.is_caught if root == RESULT else is_raising or not self.search.flows[function].runs_at_once:
-                left |= held
-        return left
-
-    def run_call(self, state, call, is_raising=False):
-        # What's put at each place, and in each container, is gathered at a root of its own, and stored from there.
-        gains, stores = defaultdict(ast.expr, {(call.node,): call.node}), defaultdict(ast.expr)
-        new, closed = [], []
-        for function, bound in call.targets:
-            summary, given = self.search.summaries[function], self.give_arguments(state, function, bound)
-            if left := self.left_by(function, call, is_raising):
-                new += translated(left, given, self.roots_here(call, function, bound, left, gains, stores))
-            closed.append({grip.holder for argument in summary.closed for grip in given[argument]})
-            if isinstance(call.node, ast.Call) and isinstance(call.node.func, ast.Name):
-                closed[-1].update(outer.holder for outer in summary.outers_closed(self.namespace))
-        if not state and not new:
-            return state
-
-        state = grips.merge(state, {alias[0]: set() for grip in new for alias in grip.aliases})
-        state = grips.add(state, new)
-        for path in set.intersection(*closed):
-            if self.surely_calls_own(call.node, path):
-                state = grips.close(state, path)
-        gathered = {*gains.values(), *stores.values()} - {call.node}
-        if changed := set().union(*(self.graph.changes(function) for function, _ in call.targets)):
-            state = grips.doubt(state, lambda path: path[0] not in gathered and not changed.isdisjoint(path))
-
-        for (container, place, is_gained), root in stores.items():
-            state = self.give_to_sharers(state, call.step, container, place, [], (root,))
-            state = state if is_gained else give(state, [place], [], (root,))
-        for place, root in gains.items():
-            if root in gathered and root in state:
-                state = grips.copy({place[0]: set()} | state, place, (root,))
-        for root in gathered:
-            state = grips.forget(state, (root,))
-        return state
-
-    def give_arguments(self, state, function, bound):
-        """Maps each Argument that the function is given to the grips that it stands for."""
-        summary, given = self.search.summaries[function], defaultdict(list)
-        for name, argument, is_sure in bound:
-            for grip, rest, is_direct in grips.inside(state, (argument,)):
-                if name == "self" and is_direct and not rest:
-                    continue  # A file's own methods aren't the script's.
-                given[Argument((name, *rest), is_direct) if is_sure else Argument((name,), False)].append(grip)
-        if not summary.arguments.issuperset(given):
-            summary.arguments.update(given)
-            self.search.revisit([function])
-        return given
-
-    def roots_here(self, call, function, bound, left, gains, stores):
-        """Maps the roots in a function's grips to those that gather for them, and whether each is surely the same."""
-        inner = self.search.flows[function].namespace
-        roots = defaultdict(list, {RESULT: [(call.node, True)]})
-        for name, argument, is_sure in bound:
-            roots[name].append((gains[call.places[argument]], is_sure))
-        for root in {path[0] for grip in left for path in [grip.holder, *grip.aliases]}:
-            if isinstance(root, Reached):
-                owner, name = root.variable
-                is_gained = owner is function and name not in inner.assigned  # The parameter has these files too.
-                for first, *keys in self.paths_here(call.node, function, bound, (root.variable, *root.keys)):
-                    place = (*call.places.get(first, (first,)), *keys)
-                    roots[root].append((stores[(first, *keys), place, is_gained], True))
-            elif inner.is_outer_name(root) and self.namespace.shared.get(root) == inner.shared[root]:
-                roots[root].append((gains[root,], True))
-        return roots
-
-    def surely_calls_own(self, node, path):
-        """Whether the file at this path was given to the script's own code, and not to something of the same name."""
-        match node:
-            case ast.Call(func=ast.Name()):
-                return node.func not in self.graph.unsure_reads
-            case ast.Call(func=ast.Attribute(value=subject)) if subject is not path[0]:
-                return False
-        return len(path) > 1 and path[1] in self.source.assigned_attributes - self.graph.outside_attributes
 
     # Shared variables
 
@@ -431,14 +317,3 @@ class LinkedFlow(FileFlow):
 def is_manager(source, scope):
     marks = scope.decorator_list if isinstance(scope, FUNCTIONS) else ()
     return any(source.is_call_of(ast.Call(mark), MANAGERS) for mark in marks)
-
-
-def translated(left, given, roots):
-    """Yields a function's grips in its caller's terms. `roots` says what its result and parameters may be there."""
-    for grip in left:
-        arguments = [root for root, *_ in grip.aliases if isinstance(root, Argument)]
-        aliases = {(root, *alias[1:]) for alias in grip.aliases for root, is_sure in roots[alias[0]] if is_sure}
-        for known in [each.aliases for each in given[arguments[0]]] if arguments else [set()]:
-            for root, is_sure in roots[grip.holder[0]]:
-                holder = (root, *grip.holder[1:]) if is_sure else (root,)
-                yield grips.grip_at(holder, is_sure and grip.is_direct, aliases | known)
