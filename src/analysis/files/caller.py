@@ -4,7 +4,6 @@ import ast
 from collections import defaultdict
 
 from analysis.files import grips
-from analysis.files.file_flow import give
 from analysis.files.paths import RESULT, Argument, Reached
 
 
@@ -136,8 +135,8 @@ class Arrivals:
     def deliver(self, state, sharers, step):
         waiting = self.waiting_roots()
         for (container, place, is_in_parameter), root in self.for_containers.items():
-            state = sharers.give_to_sharers(state, step, container, place, [], (root,))
-            state = state if is_in_parameter else give(state, [place], [], (root,))
+            state = sharers.store(state, step, container, place, [], (root,))
+            state = state if is_in_parameter else grips.give(state, [place], [], (root,))
         for place, root in self.for_places.items():
             if root in waiting and root in state:
                 state = grips.copy({place[0]: set()} | state, place, (root,))

@@ -6,11 +6,12 @@ Reassigning the last variable that holds an open file is what flushes it, and a 
 import ast
 import functools
 
-from analysis import library, routes
-from analysis.files import grips, sharing
+from analysis import library
+from analysis.files.effects import Close, Copy, DropExpressions, Forget, Move, Moves, Open, Reassign, Renew
+from analysis.files.effects import ReplaceAttribute, Store, Wrap
+from analysis.files.grips import PLAIN_ATTRIBUTES
 from analysis.files.opening import opens_for_writing
-from analysis.files.paths import ANY, DEEP, ENTERED, INPUT, ITEM, KEY, VALUE, WRAPPED, Former, is_exact, is_vague
-from analysis.files.sharing import Move
+from analysis.files.paths import ANY, DEEP, ENTERED, INPUT, ITEM, KEY, VALUE, is_exact
 from analysis.flow import FlowBuilder
 from analysis.source import attributes, called_name, defaults, is_super, names_in, parameters
 
@@ -21,54 +22,32 @@ class FileFlow(FlowBuilder):
     def __init__(self, source, namespace):
         self.namespace, self.scope = namespace, namespace.scope
         super().__init__(source, {}, set(namespace.names))
-        self.effects = {}
+        self.effects = {}  # By step.
         self.sources = {}  # The path of the value that each target is given.
         self.keepers = {}  # A value that outlasts its line is kept at the statement that uses it.
-        self.file_stores = set()  # Each step that was seen to store a file, with its container's path.
-        self.sharers = {}
-        self.reassigned = set()
         self.written = set()  # The roots that are assigned or stored into.
         self.class_variables = {}  # In a class's body, the path of each attribute that it assigns.
         self.catchers.append([])
         self.cleanups = [0]  # The catchers that an exception can't skip.
         self.visit_all(self.scope.body)
 
-    def follow(self, start):
-        """Sets `reassigned` to the names that can be assigned again while they hold an open file."""
-
-        def run(step, state):
-            if step not in self.effects:
-                return state
-            effect, arguments = self.effects[step]
-            after = effect(state, *arguments)
-            if after is not state:
-                self.note_change(after)
-            return after
-
-        self.reassigned = set()
-        while True:
-            routes.follow(self.steps, start, run, grips.merge)
-            if self.file_stores == self.sharers.keys():
-                return
-            self.sharers |= sharing.find(self, self.file_stores - self.sharers.keys())
-
-    def do(self, effect, *arguments):
-        self.effects[self.add_step()] = effect, arguments
+    def do(self, effect):
+        self.effects[self.add_step()] = effect
 
     def visit(self, node):
         if isinstance(node, ast.stmt):
-            self.do(grips.drop_expressions)
+            self.do(DropExpressions())
             if can_fail(node):
                 self.catch_here()
         if isinstance(getattr(node, "ctx", None), (ast.Store, ast.Del)):
             self.bind(node, self.sources.get(node))
         else:
             if self.makes_new_object(node):
-                self.do(sharing.renew, node)
+                self.do(Renew(node))
             super().visit(node)
         if node in self.keepers:
-            self.do(grips.forget, (self.keepers[node],))
-            self.do(grips.copy, (self.keepers[node],), (node,))
+            self.do(Forget((self.keepers[node],)))
+            self.do(Copy((self.keepers[node],), (node,)))
 
     def makes_new_object(self, node):
         return isinstance(node, (ast.List, ast.Set, ast.Dict, ast.ListComp, ast.SetComp, ast.DictComp))
@@ -100,39 +79,19 @@ class FileFlow(FlowBuilder):
 
     def reassign(self, variable, source):
         self.written.add(variable[0])
-        self.do(self.note_if_holding, variable[0])
-        self.do(grips.forget, variable)
+        self.do(Reassign(variable[0]))
+        self.do(Forget(variable))
         if source:
-            self.do(grips.copy, variable, source)
-
-    def note_if_holding(self, state, name):
-        if state.get(name):
-            self.reassigned.add(name)
-        return state
-
-    def note_change(self, state):
-        # A value can be given a file after its variable has moved on, and be all that's left to hold it.
-        for root, held in state.items():
-            if isinstance(root, Former) and not all(map(is_held_anyway, held)):
-                self.reassigned.add(root.name)
+            self.do(Copy(variable, source))
 
     def store(self, container, keys, source):
         if isinstance(container, ast.Attribute) and container.attr == "__dict__":
             container, keys = container.value, [ANY]
         place = self.place(container)
         self.written.add(place[0])
-        self.do(self.give_to_sharers, len(self.steps), (container,), place, keys, source)
-        self.do(sharing.link, Move((container, *keys), source, is_store=True))
-        self.do(grips.copy, (*place, *keys), source)
-
-    def give_to_sharers(self, state, step, container, place, keys, source):
-        """Gives a file to whatever has the container, other than at its own place."""
-        if not any(grips.inside(state, source)):
-            return state
-        self.file_stores.add((step, container))
-        paths = self.sharers.get((step, container), set()) - {container, place}
-        blurring = {(*place[:size], key) for size in range(1, len(place) + 1) for key in (DEEP, WRAPPED)}
-        return give(state, paths - blurring, keys, source)
+        self.do(Store(len(self.steps), (container,), place, keys, source))
+        self.do(Moves([Move((container, *keys), source, is_store=True)]))
+        self.do(Copy((*place, *keys), source))
 
     def assign(self, node, name, pin=None):
         self.reassign(self.class_variables.get(name, (name,)), self.sources.get(node))
@@ -145,16 +104,16 @@ class FileFlow(FlowBuilder):
                 for key, part in zip(positions(parts), parts):
                     self.bind(part, source and (*source, key))
             case ast.Starred():
-                self.do(grips.copy, (target, ITEM), source)
+                self.do(Copy((target, ITEM), source))
                 self.bind(target.value, (target,))
             case _:
                 self.generic_visit(target)
                 self.may_raise()
                 place = self.place(target)
                 if isinstance(target, ast.Attribute):
-                    self.do(grips.doubt, lambda path: target.attr in path[1:])
+                    self.do(ReplaceAttribute(target.attr))
                 if is_exact(place):
-                    self.do(grips.forget, place)
+                    self.do(Forget(place))
                 if source:
                     self.store(target.value, place[-1:], source)
                 if isinstance(target, ast.Subscript):  # A dict holds its keys too.
@@ -189,8 +148,8 @@ class FileFlow(FlowBuilder):
         if closed := self.closed_by_loop(node):
             collection, keys = closed
             for key in keys:
-                self.do(grips.close, (*self.place(collection), key))
-        self.do(grips.forget, (node,))
+                self.do(Close((*self.place(collection), key)))
+        self.do(Forget((node,)))
         finished, self.ends = self.ends, [head]
         self.bind(node.target, (node, ITEM))
         self.finish_loop(node, head, finished)
@@ -231,32 +190,32 @@ class FileFlow(FlowBuilder):
 
     # Values
 
-    def move(self, target, part, effect=grips.copy):
-        self.do(effect, target, (part,))
-        self.do(grips.forget, (part,))
+    def move(self, target, part, effect=Copy):
+        self.do(effect(target, (part,)))
+        self.do(Forget((part,)))
 
     def visit_Name(self, node):
-        self.do(grips.forget, (node,))
-        self.do(grips.copy, (node,), self.variable(node.id))
+        self.do(Forget((node,)))
+        self.do(Copy((node,), self.variable(node.id)))
 
     def visit_Attribute(self, node):
         self.visit(node.value)
         if self.is_stored(node):
-            self.do(grips.copy, (node,), (node.value, node.attr))
+            self.do(Copy((node,), (node.value, node.attr)))
         else:  # It may be a method, which holds its whole object.
-            self.do(grips.wrap, (node,), (node.value,))
-            self.do(sharing.link, Move((node,), (node.value, node.attr)))
+            self.do(Wrap((node,), (node.value,)))
+            self.do(Moves([Move((node,), (node.value, node.attr))]))
 
     def is_stored(self, attribute):
-        return attribute.attr in self.source.assigned_attributes or attribute.attr in grips.PLAIN_ATTRIBUTES
+        return attribute.attr in self.source.assigned_attributes or attribute.attr in PLAIN_ATTRIBUTES
 
     def visit_Subscript(self, node):
         self.generic_visit(node)
-        self.do(grips.copy, (node, ITEM) if isinstance(node.slice, ast.Slice) else (node,), (node.value, ITEM))
+        self.do(Copy((node, ITEM) if isinstance(node.slice, ast.Slice) else (node,), (node.value, ITEM)))
 
     def visit_Starred(self, node):
         self.visit(node.value)
-        self.do(grips.copy, (node,), (node.value, ITEM))
+        self.do(Copy((node,), (node.value, ITEM)))
 
     def visit_Await(self, node):
         self.visit(node.value)
@@ -276,16 +235,16 @@ class FileFlow(FlowBuilder):
                 self.move((node, KEY), key)
                 self.move((node, ITEM), value)
             else:
-                self.do(grips.copy, (node, KEY), (value, KEY))
-                self.do(grips.copy, (node, ITEM), (value, ITEM))
+                self.do(Copy((node, KEY), (value, KEY)))
+                self.do(Copy((node, ITEM), (value, ITEM)))
 
     def visit_BinOp(self, node):
         for part in node.left, node.right:
             self.visit(part)
             if isinstance(node.op, (ast.Add, ast.Mult, ast.Sub, ast.BitAnd, ast.BitOr, ast.BitXor)):
                 for key in item_keys(node.op):
-                    self.do(grips.copy, (node, key), (part, key))
-            self.do(grips.forget, (part,))
+                    self.do(Copy((node, key), (part, key)))
+            self.do(Forget((part,)))
 
     def visit_IfExp(self, node):
         super().visit_IfExp(node)
@@ -294,7 +253,7 @@ class FileFlow(FlowBuilder):
 
     def visit_BoolOp(self, node):
         super().visit_BoolOp(node)
-        self.take_operand(node, node, grips.copy)
+        self.take_operand(node, node, Copy)
 
     def take_operand(self, node, part, effect):
         if not isinstance(part, ast.BoolOp):
@@ -302,7 +261,7 @@ class FileFlow(FlowBuilder):
             return
         for operand in part.values:  # A file is true, so `f and x` is never f itself.
             is_passed_over = isinstance(part.op, ast.And) and operand is not part.values[-1]
-            self.take_operand(node, operand, grips.wrap if is_passed_over else effect)
+            self.take_operand(node, operand, Wrap if is_passed_over else effect)
 
     def visit_ListComp(self, node):
         results = {KEY: node.key, ITEM: node.value} if isinstance(node, ast.DictComp) else {ITEM: node.elt}
@@ -315,7 +274,7 @@ class FileFlow(FlowBuilder):
 
     def visit_GeneratorExp(self, node):
         self.visit_ListComp(node)
-        self.move((node, INPUT), node.generators[0].iter, grips.wrap)
+        self.move((node, INPUT), node.generators[0].iter, Wrap)
         self.enclose((node, INPUT), names_in(node))
 
     def visit_Lambda(self, node):
@@ -325,8 +284,8 @@ class FileFlow(FlowBuilder):
     def keep_defaults(self, function):
         for name, default in defaults(function).items():
             self.visit(default)
-            self.do(sharing.link, Move(((self.scope, default),), (default,)))  # It's kept as if in a variable.
-            self.move((function, name), default, grips.wrap)
+            self.do(Moves([Move(((self.scope, default),), (default,))]))  # It's kept as if in a variable.
+            self.move((function, name), default, Wrap)
 
     def visit_FunctionDef(self, node):
         self.visit_all(node.decorator_list)
@@ -341,10 +300,10 @@ class FileFlow(FlowBuilder):
     def visit_ClassDef(self, node):
         self.visit_all([*node.decorator_list, *node.bases, *node.keywords])
         for base in node.bases:
-            self.move((node,), base, grips.wrap)
+            self.move((node,), base, Wrap)
         outer, self.class_variables = self.class_variables, {name: (node, name) for name in attributes(node)}
         for name, path in self.class_variables.items():  # Until the body assigns a name, it reads the one outside.
-            self.do(grips.copy, path, (name,))
+            self.do(Copy(path, (name,)))
         self.visit_all(node.body)
         self.class_variables = outer
         self.define(node)
@@ -352,33 +311,33 @@ class FileFlow(FlowBuilder):
     def define(self, node):
         self.sources[node] = (node,)
         self.assign(node, node.name)
-        self.do(grips.forget, (node,))
+        self.do(Forget((node,)))
 
     def enclose(self, target, names):
         for name in sorted(names):
-            self.do(grips.wrap, target, self.variable(name))
+            self.do(Wrap(target, self.variable(name)))
 
     def visit_Call(self, node):
         if place := self.behind_super(node):
             self.visit_all(node.args)
-            self.do(grips.forget, (node,))
-            self.do(grips.copy, (node,), place)
+            self.do(Forget((node,)))
+            self.do(Copy((node,), place))
             return
         subject = node.func.value if isinstance(node.func, ast.Attribute) else node.func
         arguments = [*node.args, *(keyword.value for keyword in node.keywords)]
         self.visit_all([subject, *arguments])
         self.call(node, subject, arguments)
         for part in subject, *arguments:
-            self.do(grips.forget, (part,))
+            self.do(Forget((part,)))
         self.may_raise()
 
     def call(self, node, subject, arguments):
         """The subject is what a method is called on, or else the function."""
         name, is_method = called_name(node), subject is not node.func
         if opens_for_writing(self.source, node):
-            self.do(grips.add, [grips.grip_at((node,), True)])
+            self.do(Open((node,)))
         if is_method and name == "close":
-            self.do(grips.close, (subject,))
+            self.do(Close((subject,)))
         if is_method and name in library.STORE:
             for part in arguments:
                 self.store(subject, [KEY if name in library.STORE_KEY and part is arguments[0] else ITEM], (part,))
@@ -386,37 +345,37 @@ class FileFlow(FlowBuilder):
                     self.store(subject, [key], (part, key))
         match name, [subject, *arguments]:
             case "setattr" | "__setattr__", [*_, owner, _, value]:
-                self.do(grips.doubt, lambda path: len(path) > 1)  # Any attribute may be the one that's replaced.
+                self.do(ReplaceAttribute(None))
                 self.store(owner, [ANY], (value,))
 
         if name in library.PICK:
             whole = subject if name in library.GET_ITEM or not node.args else node.args[0]
             picked = [(whole, ANY if name == "getattr" else ITEM)]
             picked += [(part,) for part in node.args[library.PICK[name] :] if len(node.args) > 1]
-            self.do(sharing.link, *(Move((node,), path) for path in picked))
+            self.do(Moves([Move((node,), path) for path in picked]))
 
         if name == "vars":  # What's put in its result is put in the object.
-            self.do(sharing.link, *(Move((node,), (part,)) for part in node.args))
+            self.do(Moves([Move((node,), (part,)) for part in node.args]))
 
         items = items_given_by(node)
         for keys, path in items:
-            self.do(grips.copy, (node, ITEM, *keys), path)
+            self.do(Copy((node, ITEM, *keys), path))
         for part in [subject, *arguments] if name not in library.RETURN_DATA else []:
             if items:
-                self.do(grips.wrap, (node, INPUT), self.wrappable(node, part))
+                self.do(Wrap((node, INPUT), self.wrappable(node, part)))
             elif name in library.PASS_ON_CLOSE and part in node.args[:1]:
-                self.do(grips.copy, (node,), (part,))
+                self.do(Copy((node,), (part,)))
             elif name in library.GET_ITEM and is_method and part is subject:
-                self.do(grips.copy, (node,), (part, ITEM))
+                self.do(Copy((node,), (part, ITEM)))
             elif name in library.COLLECT_ITEMS:
-                self.do(grips.copy, (node, ITEM), (part, ITEM))
+                self.do(Copy((node, ITEM), (part, ITEM)))
             elif name in library.ITERATE:
-                self.do(grips.wrap, (node, INPUT), (part,))
-                self.do(grips.wrap, (node, ITEM), (part, ITEM))
+                self.do(Wrap((node, INPUT), (part,)))
+                self.do(Wrap((node, ITEM), (part, ITEM)))
             else:
-                self.do(grips.wrap, (node,), self.wrappable(node, part))
+                self.do(Wrap((node,), self.wrappable(node, part)))
                 if part is not node.func and self.may_hold_parts(node):
-                    self.do(sharing.link, Move((node, DEEP), (part, DEEP)))
+                    self.do(Moves([Move((node, DEEP), (part, DEEP))]))
 
     def may_hold_parts(self, call):
         """Whether any part of what it's given may be found in its result, as for another module's class."""
@@ -437,7 +396,7 @@ class FileFlow(FlowBuilder):
         if guard:
             file, outcome = guard
             self.ends = outcomes[outcome]
-            self.do(grips.close, (file,))
+            self.do(Close((file,)))
             outcomes[outcome] = self.ends
         return outcomes
 
@@ -447,7 +406,7 @@ class FileFlow(FlowBuilder):
 
     def may_raise(self):
         ends = self.ends
-        self.do(grips.drop_expressions)
+        self.do(DropExpressions())
         self.catch_here()
         self.ends = ends
 
@@ -466,8 +425,8 @@ class FileFlow(FlowBuilder):
 
         def run():
             entered = self.sources[item.optional_vars] = (ast.expr(),)
-            self.do(grips.copy, entered, (item,))
-            self.do(grips.copy, entered, (item, ENTERED))
+            self.do(Copy(entered, (item,)))
+            self.do(Copy(entered, (item, ENTERED)))
             self.visit_all([item.optional_vars])
             self.visit_With(node, first + 1)
 
@@ -482,24 +441,9 @@ class FileFlow(FlowBuilder):
     visit_AsyncWith = visit_With
 
     def exit(self, item):
-        self.do(grips.close, (item,))
-        self.do(grips.forget, (item,))
+        self.do(Close((item,)))
+        self.do(Forget((item,)))
         self.may_raise()
-
-
-def give(state, paths, keys, source):
-    """The object at each path may get the source at these keys. Closing it there only counts for that path."""
-    new = set()
-    for grip, rest, is_direct in grips.inside(state, source):
-        for path in paths:
-            holder, is_itself = (path[:-1], False) if is_vague(path) else ((*path, *keys, *rest), is_direct)
-            new.add(grips.grip_at(holder, is_itself, grip.aliases))
-    return grips.add(state, new)
-
-
-def is_held_anyway(grip):
-    """Whether the script is sure to hold the file. A loop's or a match's root may linger after it has ended."""
-    return any(isinstance(alias[0], (str, ast.expr, ast.withitem)) for alias in grip.aliases)
 
 
 def can_fail(statement):

@@ -8,7 +8,7 @@ here return a new state, and leave the one that they're given as it was.
 import ast
 from typing import NamedTuple
 
-from analysis.files.paths import INEXACT, LONGEST_PATH, is_exact, is_within, may_find_file
+from analysis.files.paths import INEXACT, LONGEST_PATH, is_exact, is_vague, is_within, may_find_file
 
 PLAIN_ATTRIBUTES = {"closed", "encoding", "mode", "name"}  # These parts of a file don't keep it open.
 
@@ -114,6 +114,20 @@ def wrap(state, target, source):
     return add(state, [grip_at(target, False, grip.aliases) for grip, _, _ in inside(state, source)])
 
 
+def give(state, paths, keys, source):
+    """The object at each path may get the source at these keys. Closing it there only counts for that path."""
+    new = set()
+    for grip, rest, is_direct in inside(state, source):
+        for path in paths:
+            holder, is_itself = (path[:-1], False) if is_vague(path) else ((*path, *keys, *rest), is_direct)
+            new.add(grip_at(holder, is_itself, grip.aliases))
+    return add(state, new)
+
+
+def open_at(state, path):
+    return add(state, [grip_at(path, True)])
+
+
 def close(state, path):
     if path[0] not in state:
         return state
@@ -142,3 +156,7 @@ def drop_expressions(state):
 def doubt(state, may_have_changed):
     """Some paths may have been assigned under another name, so they're no longer sure to be others' files."""
     return with_aliases(state, may_have_changed, lambda grip, found: grip.aliases - (found - {grip.holder}))
+
+
+def doubt_attribute(state, name):
+    return doubt(state, lambda path: len(path) > 1 if name is None else name in path[1:])

@@ -5,22 +5,22 @@ stores a file in an object, the functions that it calls are also asked where the
 """
 
 import ast
-import functools
 import heapq
 import itertools
 from collections import Counter, OrderedDict, defaultdict
 
 from analysis.call_graph import passed
-from analysis.files import grips, sharing
-from analysis.files.caller import Caller
+from analysis.files import sharing
+from analysis.files.effects import Copy, FailCall, Forget, HandOver, Move, Moves, Raise, ReadShared, Return, RunCall
+from analysis.files.effects import Wrap, Yield
 from analysis.files.file_flow import FileFlow
+from analysis.files.follower import Follower
 from analysis.files.namespace import Namespace
 from analysis.files.opening import has_opening
 from analysis.files.own_calls import Call, Callee
 from analysis.files.paths import ANY, ENTERED, ITEM, RESULT, WRAPPED, is_variable
 from analysis.files.shared_files import SharedFiles
-from analysis.files.sharing import Move
-from analysis.files.summaries import Summarizer, Summary
+from analysis.files.summaries import Summary
 from analysis.source import FUNCTIONS, attributes, called_name, defaults, is_super, names_in
 
 MANAGERS = {"contextmanager", "asynccontextmanager"}
@@ -36,7 +36,7 @@ def reassigned_while_open(source, graph):
     if has_opening(source, source.nodes):
         search = Search(source, graph())
         search.run()
-        found.update((scope, flow.reassigned) for scope, flow in search.flows.items())
+        found.update((scope, follower.reassigned) for scope, follower in search.followers.items())
     return found
 
 
@@ -44,7 +44,7 @@ class Search:
     def __init__(self, source, graph):
         self.source = source
         self.graph = graph
-        self.flows = {}
+        self.flows, self.followers = {}, {}
         self.summaries = defaultdict(Summary)
         self.links = {}  # Each function's moves, as `sharing.links_left` gives them.
         self.shared_files = SharedFiles(graph, self.revisit)
@@ -73,11 +73,13 @@ class Search:
         while self.order:
             scope = self.scopes[heapq.heappop(self.order)]
             self.pending.remove(scope)
-            self.flow(scope).update()
+            if scope not in self.followers:
+                self.followers[scope] = Follower(self, self.flow(scope))
+            self.followers[scope].follow()
 
     def flow(self, scope):
         if scope not in self.flows:
-            self.flows[scope] = LinkedFlow(self, scope)
+            self.flows[scope] = LinkedFlow(self.source, self.graph, scope)
         return self.flows[scope]
 
     def links_of(self, function):
@@ -95,7 +97,7 @@ class Search:
         pending, levels = OrderedDict.fromkeys(reversed(order)), Counter()
         while pending:
             scope, _ = pending.popitem(last=False)
-            links = self.links[scope] + sharing.links_left(self.flow(scope))
+            links = self.links[scope] + sharing.links_left(self.flow(scope), self)
             for most_keys, most_links in LINK_LIMITS[levels[scope] :]:
                 links = sharing.shortened(links, most_keys)
                 if len(links) <= most_links or not most_keys:
@@ -106,38 +108,39 @@ class Search:
                 pending.update(dict.fromkeys(callers[scope]))
         return self.links[function]
 
+    def moves_at(self, call, is_result):
+        for callee in call.callees:
+            for link in self.links_of(callee.function):
+                if (link.target[0] == RESULT) == is_result:
+                    targets, sources = (call.paths_here(callee, path) for path in link[:2])
+                    for target, source in itertools.product(targets, sources):
+                        yield Move(target, source, is_store=not is_result and len(target) > 1)
+
 
 class LinkedFlow(FileFlow):
-    def __init__(self, search, scope):
-        self.search, self.graph = search, search.graph
+    def __init__(self, source, graph, scope):
+        self.graph = graph
         nodes = self.graph.nodes[scope]
         self.closures = [node for node in nodes if isinstance(node, FUNCTIONS)]
         self.runs_at_once = isinstance(scope, ast.FunctionDef) and not scope.decorator_list  # Unless it yields.
-        self.is_manager = is_manager(search.source, scope)
+        self.is_manager = is_manager(source, scope)
         self.returns = []  # The steps from which a `return` leaves the innermost block with a cleanup.
         self.callees = defaultdict(list)  # The steps at which each of these functions may leave objects somewhere.
         self.call_parts = defaultdict(list)  # The same steps, by the call's node and by each argument's.
-        self.namespace, self.scope = Namespace(self.graph, scope), scope
-        self.summarizer = Summarizer(search, self)
-        self.caller = Caller(search, self.namespace, self)
-        super().__init__(search.source, self.namespace)
+        super().__init__(source, Namespace(graph, scope))
         self.visit(ast.Return(None))
         self.join(self.returns)
-        self.do(self.summarizer.note_return)
+        self.do(Return())
         self.raising_step = len(self.steps)
         if scope is not self.graph.top:
             self.join(self.catchers.pop())
-            self.do(self.summarizer.note_raise)
-
-    def update(self):
-        self.follow(self.summarizer.begin())
-        self.summarizer.finish()
+            self.do(Raise())
 
     # Results
 
     def visit_Return(self, node):
         if not self.is_manager:
-            self.do(grips.forget, (RESULT,))
+            self.do(Forget((RESULT,)))
         if node.value:
             for function in self.closures:  # It may have been defined before its file was opened.
                 self.enclose((function.name,), names_in(function) - self.graph.local_names[function])
@@ -173,8 +176,8 @@ class LinkedFlow(FileFlow):
             self.may_raise()
             return
         ends = self.ends
-        self.do(grips.copy, (RESULT, ITEM), (node.value,) if isinstance(node, ast.Yield) else (node.value, ITEM))
-        self.do(self.summarizer.note_yield)
+        self.do(Copy((RESULT, ITEM), (node.value,) if isinstance(node, ast.Yield) else (node.value, ITEM)))
+        self.do(Yield())
         self.ends = ends
 
     visit_YieldFrom = visit_Yield
@@ -185,9 +188,9 @@ class LinkedFlow(FileFlow):
         super().visit_Attribute(node)
         is_method = node.attr in self.graph.methods and node.attr not in self.graph.properties
         if is_method and self.is_stored(node) and not self.graph.classes(self.scope, node.value):
-            self.do(grips.wrap, (node,), (node.value,))  # Another class's attribute may only share its name.
+            self.do(Wrap((node,), (node.value,)))  # Another class's attribute may only share its name.
         if keepers := self.graph.keepers.get(node.attr):
-            self.do(sharing.link, *(Move((node,), (self.root_of(variable), node.attr)) for variable in keepers))
+            self.do(Moves([Move((node,), (self.root_of(variable), node.attr)) for variable in keepers]))
         if getters := self.graph.properties.get(node.attr):
             self.link_calls(node, [Callee(getter, list(passed(getter, node.value, [], []))) for getter in getters])
 
@@ -206,7 +209,7 @@ class LinkedFlow(FileFlow):
         if not targets or is_made_elsewhere or is_unsure:  # Another module's code may run.
             super().call(node, subject, arguments)
         elif classes:  # An object reaches its class's attributes.
-            self.do(grips.wrap, (node,), (subject,))
+            self.do(Wrap((node,), (subject,)))
         if targets:
             self.call_own(node, targets, node.args, node.keywords, subject if subject is node.func else None)
         if finishers := self.graph.finishers(self.scope, node):
@@ -236,7 +239,7 @@ class LinkedFlow(FileFlow):
         """Returns keyword arguments that stand for the defaults which the called value keeps."""
         keywords = [ast.keyword(name, ast.expr()) for name in defaults(function)] if subject else []
         for keyword in keywords:
-            self.do(grips.wrap, (keyword.value,), (subject, keyword.arg))
+            self.do(Wrap((keyword.value,), (subject, keyword.arg)))
         return keywords
 
     def wrappable(self, call, part):
@@ -266,29 +269,21 @@ class LinkedFlow(FileFlow):
         if not callees:
             return
         call = self.link_calls(node, callees)
-        self.do(sharing.link, *(Move((node, WRAPPED), (argument,)) for argument in call.places if argument is not node))
+        self.do(Moves([Move((node, WRAPPED), (argument,)) for argument in call.places if argument is not node]))
         step = self.add_step()
         self.written.update(place[0] for place in call.places.values())
         if call.is_caught or self.scope is not self.graph.top:
-            self.do(self.caller.run_failing, call, step)
+            self.do(FailCall(call, step))
             self.may_raise()
             self.ends = [step]
-        self.do(self.caller.run, call, step)
+        self.do(RunCall(call, step))
 
     def link_calls(self, node, callees):
-        def moves(is_result):
-            for callee in callees:
-                for link in self.search.links_of(callee.function):
-                    if (link.target[0] == RESULT) == is_result:
-                        targets, sources = (call.paths_here(callee, path) for path in link[:2])
-                        for target, source in itertools.product(targets, sources):
-                            yield Move(target, source, is_store=not is_result and len(target) > 1)
-
         places = {argument: self.place(argument) for callee in callees for _, argument, _ in callee.bound}
         call = Call(self.namespace, node, callees, places, is_caught=len(self.catchers) > 1)
         steps = len(self.steps), len(self.steps) + 1
-        self.do(sharing.link_later, lambda: moves(is_result=False))
-        self.do(sharing.link_later, lambda: moves(is_result=True))
+        self.do(HandOver(call, is_result=False))
+        self.do(HandOver(call, is_result=True))
         for callee in callees:
             self.callees[callee.function] += steps
         for part in {node, *places}:
@@ -304,14 +299,10 @@ class LinkedFlow(FileFlow):
 
     # Shared variables
 
-    def note_change(self, state):
-        super().note_change(state)
-        self.search.shared_files.note(self, state)
-
     def visit_Name(self, node):
         super().visit_Name(node)
         if node.id in self.namespace.shared and node.id in self.variables:
-            self.do(functools.partial(self.search.shared_files.read, self.namespace), node)
+            self.do(ReadShared(node))
 
 
 def is_manager(source, scope):

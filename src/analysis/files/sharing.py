@@ -1,4 +1,4 @@
-"""Finds what else gets a file that's put in a list or an object, as `b` does in `b = a; a.append(f)`."""
+"""Follows objects through a scope, to find what shares them."""
 
 import ast
 import functools
@@ -8,8 +8,9 @@ from collections import Counter, defaultdict
 from typing import NamedTuple
 
 from analysis import routes
-from analysis.files import grips, ties
-from analysis.files.paths import DEEP, RESULT, WRAPPED, Entry, Former, Made, Reached, is_vague
+from analysis.files import ties
+from analysis.files.effects import Copy, DropExpressions, Forget, HandOver, Move, Moves, Renew, Wrap
+from analysis.files.paths import DEEP, RESULT, WRAPPED, Entry, Former, Made, is_vague
 
 # The values of these are made elsewhere, or can't be given a file.
 NOT_MAKERS = (ast.Name, ast.Attribute, ast.Constant, ast.JoinedStr, ast.withitem, ast.For, ast.AsyncFor, ast.Match)
@@ -17,7 +18,6 @@ NOT_MAKERS = (ast.Name, ast.Attribute, ast.Constant, ast.JoinedStr, ast.withitem
 # Past these, what's known of a root becomes vague, which saves time.
 MOST_PATHS = 32  # This counts its parts that matter.
 MOST_POSITIONS = 8  # This counts where it has one container.
-MOST_REACHED_KEYS = 2
 
 
 class Earlier(NamedTuple):
@@ -26,54 +26,7 @@ class Earlier(NamedTuple):
     maker: ast.expr
 
 
-class Move(NamedTuple):
-    """The target may become the source's value. A store changes an object that others may hold too."""
-
-    target: tuple
-    source: tuple
-    is_store: bool = False
-
-
-def renew(state, maker):
-    """An effect that moves no file, but says that an expression is about to make a new object."""
-    return state
-
-
-def link(state, *moves):
-    """An effect that moves no file, but makes some moves at once."""
-    return state
-
-
-def link_later(state, find_moves):
-    """The same, for moves that aren't known until other scopes have been followed."""
-    return state
-
-
-def find(flow, stores):
-    """Takes pairs of a step and the path that it stores a file into. Maps each to the paths that may have that."""
-    containers = defaultdict(list)
-    stores = sorted(stores, key=lambda store: (store[0], str(store[1][1:])))
-    for step, container in stores:
-        containers[step].append(container)
-    tracker, found = Tracker(flow, with_wrappers=True), {store: set() for store in stores}
-
-    def watch(step, state, _):
-        for container in containers.get(step, ()):
-            found[step, container].update(map(holder_at, tracker.sharers(state, container)))
-
-    tracker.follow([container for _, container in stores], watch)
-    return found
-
-
-def holder_at(path):
-    root, keys = path[0], ties.cut(path[1:], MOST_REACHED_KEYS)
-    if not isinstance(root, Entry):
-        return path
-    reached = Reached(root.variable, keys[:-1] if WRAPPED in keys else keys)
-    return (reached, WRAPPED) if is_vague(keys) else (reached,)
-
-
-def links_left(flow):
+def links_left(flow, search):
     """Returns a move for each object that a function may leave in its result, an argument or an outer variable.
 
     Their paths start at RESULT, at a variable as the call began, or at something Made. To save time, what
@@ -85,7 +38,7 @@ def links_left(flow):
             return root.variable
         return root if root == RESULT else root not in flow.namespace.parameters and flow.namespace.outer_variable(root)
 
-    tracker, left = Tracker(flow, with_wrappers=False), {}
+    tracker, left = Tracker(flow, search, with_wrappers=False), {}
 
     def watch(step, state, moved):
         for root, new in moved.items():
@@ -126,21 +79,22 @@ def unique(items):
 class Tracker:
     """Follows objects through one scope. To save time, it leaves out those that can't matter."""
 
-    def __init__(self, flow, with_wrappers):
-        self.flow, self.with_wrappers = flow, with_wrappers
+    def __init__(self, flow, search, with_wrappers):
+        self.flow, self.search, self.with_wrappers = flow, search, with_wrappers
         self.bits = {}  # Each maker's.
         self.origins = Counter()  # The roots whose objects are followed, and by how many paths they matter.
         self.moves, self.later = {}, {}  # Both are by step.
         self.into, self.out_of = defaultdict(list), defaultdict(list)
-        for step, (effect, arguments) in flow.effects.items():
-            if effect is grips.copy:
-                self.add_moves(step, [Move(*arguments)])
-            elif effect is grips.wrap:
-                self.add_moves(step, [Move((*arguments[0], WRAPPED), arguments[1])])
-            elif effect is link:
-                self.add_moves(step, arguments)
-            elif effect is link_later:
-                [self.later[step]] = arguments
+        for step, effect in flow.effects.items():
+            match effect:
+                case Copy(target, source):
+                    self.add_moves(step, [Move(target, source)])
+                case Wrap(target, source):
+                    self.add_moves(step, [Move((*target, WRAPPED), source)])
+                case Moves(moves):
+                    self.add_moves(step, moves)
+                case HandOver():
+                    self.later[step] = effect
 
     def add_moves(self, step, moves):
         self.moves[step] = [move for move in moves if self.with_wrappers or WRAPPED not in move.target]
@@ -151,7 +105,7 @@ class Tracker:
     def find_later_moves(self, steps):
         for step in steps:
             if step in self.later:
-                self.add_moves(step, unique(self.later.pop(step)()))
+                self.add_moves(step, unique(self.search.moves_at(*self.later.pop(step))))
 
     def find_origins(self, paths):
         """Finds the roots whose values the paths may lead to or into, and the same for what those are stored in."""
@@ -219,14 +173,14 @@ class Tracker:
 
     def run(self, step, state):
         match self.flow.effects.get(step):
-            case effect, [maker] if effect is renew and maker in self.bits:
+            case Renew(maker) if maker in self.bits:
                 latest, earlier = self.bit(maker), self.bit(Earlier(maker))
                 aged = {root: ties.renamed(known, latest, earlier) for root, known in state.holders(latest)}
                 return state.replace(aged)
-            case grips.forget, [[root, *keys]] if known := state.get(root):
+            case Forget([root, *keys]) if known := state.get(root):
                 rest = state.replace({root: ties.without(known, tuple(keys))})
                 return rest.add({Former(root): known}) if isinstance(root, str) and not keys else rest
-            case grips.drop_expressions, _:
+            case DropExpressions():
                 return State(state.lasting, {})
         return state
 
