@@ -15,7 +15,7 @@ class Follower:
     def __init__(self, search, flow):
         self.flow, self.shared_files = flow, search.shared_files
         self.reassigned = set()  # The names that can be assigned again while they hold an open file.
-        self.sharers = Sharers(flow, search)
+        self.sharers = Sharers(flow, search.handovers)
         self.summarizer = Summarizer(search, flow)
         caller = Caller(search, flow.namespace, self.sharers)
 

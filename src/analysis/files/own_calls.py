@@ -1,11 +1,12 @@
 """Describes a scope's calls of the script's own functions."""
 
 import ast
+from collections import defaultdict
 from dataclasses import dataclass
 from typing import NamedTuple
 
 from analysis.files.namespace import Namespace
-from analysis.files.paths import DEEP, RESULT, Made
+from analysis.files.paths import DEEP, RESULT, Made, is_variable
 from analysis.source import defaults
 
 
@@ -36,3 +37,25 @@ class Call:
         default = defaults(function).get(parameter)
         has_object = default and not isinstance(default, ast.Constant)
         return found + [((self.namespace.graph.parents[function], default), *keys)] if has_object else found
+
+
+class HandOverSteps:
+    """An index of a flow's HandOver steps, so that a Tracker only works out the moves of those that matter."""
+
+    def __init__(self, namespace):
+        self.graph, self.scope = namespace.graph, namespace.scope
+        self.by_callee = defaultdict(list)
+        self.by_part = defaultdict(list)  # By the call's node, and by each argument's.
+
+    def add(self, call, steps):
+        for callee in call.callees:
+            self.by_callee[callee.function] += steps
+        for part in {call.node, *call.places}:
+            self.by_part[part] += steps
+
+    def touching(self, root):
+        """Those whose moves may start or end at a root."""
+        if not isinstance(root, str) and not is_variable(root):
+            return self.by_part.get(root, ())
+        users = self.graph.indirect_users(self.graph.variable(self.scope, root) if isinstance(root, str) else root)
+        return sorted(step for function in self.by_callee.keys() & users for step in self.by_callee[function])

@@ -6,28 +6,24 @@ stores a file in an object, the functions that it calls are also asked where the
 
 import ast
 import heapq
-import itertools
-from collections import Counter, OrderedDict, defaultdict
+from collections import defaultdict
 
 from analysis.call_graph import passed
-from analysis.files import sharing
 from analysis.files.effects import Copy, FailCall, Forget, HandOver, Move, Moves, Raise, ReadShared, Return, RunCall
 from analysis.files.effects import Wrap, Yield
 from analysis.files.file_flow import FileFlow
 from analysis.files.follower import Follower
+from analysis.files.handovers import Handovers
 from analysis.files.namespace import Namespace
 from analysis.files.opening import has_opening
-from analysis.files.own_calls import Call, Callee
-from analysis.files.paths import ANY, ENTERED, ITEM, RESULT, WRAPPED, is_variable
+from analysis.files.own_calls import Call, Callee, HandOverSteps
+from analysis.files.paths import ANY, ENTERED, ITEM, RESULT, WRAPPED
 from analysis.files.shared_files import SharedFiles
 from analysis.files.summaries import Summary
 from analysis.source import FUNCTIONS, attributes, called_name, defaults, is_super, names_in
 
 MANAGERS = {"contextmanager", "asynccontextmanager"}
 CATCHING = (ast.Try, ast.TryStar, ast.With, ast.AsyncWith)
-
-# Past these, what's known of a function becomes vaguer, so that recursion soon adds no more.
-LINK_LIMITS = [(4, 16), (2, 24), (1, 64), (0, 0)]  # Each has the keys that a path may keep, and the most links.
 
 
 def reassigned_while_open(source, graph):
@@ -46,7 +42,7 @@ class Search:
         self.graph = graph
         self.flows, self.followers = {}, {}
         self.summaries = defaultdict(Summary)
-        self.links = {}  # Each function's moves, as `sharing.links_left` gives them.
+        self.handovers = Handovers(self.flow)
         self.shared_files = SharedFiles(graph, self.revisit)
 
         # Small scopes go first, so that a long top level isn't followed again for each of its helpers.
@@ -82,40 +78,6 @@ class Search:
             self.flows[scope] = LinkedFlow(self.source, self.graph, scope)
         return self.flows[scope]
 
-    def links_of(self, function):
-        """Finds those of all that it calls too, until recursion adds no more."""
-        if function in self.links:
-            return self.links[function]
-        self.links[function], order, callers = [], [function], defaultdict(list)
-        for caller in order:
-            for callee in self.flow(caller).callees:
-                callers[callee].append(caller)
-                if callee not in self.links:
-                    self.links[callee] = []
-                    order.append(callee)
-
-        pending, levels = OrderedDict.fromkeys(reversed(order)), Counter()
-        while pending:
-            scope, _ = pending.popitem(last=False)
-            links = self.links[scope] + sharing.links_left(self.flow(scope), self)
-            for most_keys, most_links in LINK_LIMITS[levels[scope] :]:
-                links = sharing.shortened(links, most_keys)
-                if len(links) <= most_links or not most_keys:
-                    break
-                levels[scope] += 1
-            if links != self.links[scope]:
-                self.links[scope] = links
-                pending.update(dict.fromkeys(callers[scope]))
-        return self.links[function]
-
-    def moves_at(self, call, is_result):
-        for callee in call.callees:
-            for link in self.links_of(callee.function):
-                if (link.target[0] == RESULT) == is_result:
-                    targets, sources = (call.paths_here(callee, path) for path in link[:2])
-                    for target, source in itertools.product(targets, sources):
-                        yield Move(target, source, is_store=not is_result and len(target) > 1)
-
 
 class LinkedFlow(FileFlow):
     def __init__(self, source, graph, scope):
@@ -125,9 +87,9 @@ class LinkedFlow(FileFlow):
         self.runs_at_once = isinstance(scope, ast.FunctionDef) and not scope.decorator_list  # Unless it yields.
         self.is_manager = is_manager(source, scope)
         self.returns = []  # The steps from which a `return` leaves the innermost block with a cleanup.
-        self.callees = defaultdict(list)  # The steps at which each of these functions may leave objects somewhere.
-        self.call_parts = defaultdict(list)  # The same steps, by the call's node and by each argument's.
-        super().__init__(source, Namespace(graph, scope))
+        namespace = Namespace(graph, scope)
+        self.hand_over_steps = HandOverSteps(namespace)
+        super().__init__(source, namespace)
         self.visit(ast.Return(None))
         self.join(self.returns)
         self.do(Return())
@@ -192,7 +154,7 @@ class LinkedFlow(FileFlow):
         if keepers := self.graph.keepers.get(node.attr):
             self.do(Moves([Move((node,), (self.root_of(variable), node.attr)) for variable in keepers]))
         if getters := self.graph.properties.get(node.attr):
-            self.link_calls(node, [Callee(getter, list(passed(getter, node.value, [], []))) for getter in getters])
+            self.hand_over(node, [Callee(getter, list(passed(getter, node.value, [], []))) for getter in getters])
 
     def root_of(self, variable):
         owner, name = variable
@@ -268,7 +230,7 @@ class LinkedFlow(FileFlow):
         ]
         if not callees:
             return
-        call = self.link_calls(node, callees)
+        call = self.hand_over(node, callees)
         self.do(Moves([Move((node, WRAPPED), (argument,)) for argument in call.places if argument is not node]))
         step = self.add_step()
         self.written.update(place[0] for place in call.places.values())
@@ -278,24 +240,14 @@ class LinkedFlow(FileFlow):
             self.ends = [step]
         self.do(RunCall(call, step))
 
-    def link_calls(self, node, callees):
+    def hand_over(self, node, callees):
         places = {argument: self.place(argument) for callee in callees for _, argument, _ in callee.bound}
         call = Call(self.namespace, node, callees, places, is_caught=len(self.catchers) > 1)
         steps = len(self.steps), len(self.steps) + 1
         self.do(HandOver(call, is_result=False))
         self.do(HandOver(call, is_result=True))
-        for callee in callees:
-            self.callees[callee.function] += steps
-        for part in {node, *places}:
-            self.call_parts[part] += steps
+        self.hand_over_steps.add(call, steps)
         return call
-
-    def steps_linking(self, root):
-        """Those of `link_calls` whose moves may start or end at a root."""
-        if not isinstance(root, str) and not is_variable(root):
-            return self.call_parts.get(root, ())
-        users = self.graph.indirect_users(self.graph.variable(self.scope, root) if isinstance(root, str) else root)
-        return sorted(step for function in self.callees.keys() & users for step in self.callees[function])
 
     # Shared variables
 

@@ -4,7 +4,7 @@ from collections import defaultdict
 
 from analysis.files import grips, ties
 from analysis.files.paths import DEEP, WRAPPED, Entry, Reached, is_vague
-from analysis.files.sharing import Tracker
+from analysis.files.tracker import Tracker
 
 # Past this many keys, the objects inside one that came from outside aren't told apart, which saves time.
 MOST_REACHED_KEYS = 2
@@ -13,8 +13,8 @@ MOST_REACHED_KEYS = 2
 class Sharers:
     """A *store* is a pair, of a step and the path of the container that it puts a file in."""
 
-    def __init__(self, flow, search):
-        self.flow, self.search = flow, search
+    def __init__(self, flow, handovers):
+        self.flow, self.handovers = flow, handovers
         self.found = {}  # For each store, the paths that may have its container.
         self.missing = set()  # The stores that have been seen, but aren't among those yet.
 
@@ -37,7 +37,7 @@ class Sharers:
         for step, container in stores:
             containers[step].append(container)
             self.found[step, container] = set()
-        tracker = Tracker(self.flow, self.search, with_wrappers=True)
+        tracker = Tracker(self.flow, self.handovers, with_wrappers=True)
 
         def watch(step, state, _):
             for container in containers.get(step, ()):

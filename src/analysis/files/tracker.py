@@ -1,4 +1,4 @@
-"""Follows objects through a scope, to find what shares them."""
+"""Carries ties along every route through one scope, to tell which of its roots have the same objects."""
 
 import ast
 import functools
@@ -10,7 +10,7 @@ from typing import NamedTuple
 from analysis import routes
 from analysis.files import ties
 from analysis.files.effects import Copy, DropExpressions, Forget, HandOver, Move, Moves, Renew, Wrap
-from analysis.files.paths import DEEP, RESULT, WRAPPED, Entry, Former, Made, is_vague
+from analysis.files.paths import DEEP, WRAPPED, Entry, Former, Made, is_vague
 
 # The values of these are made elsewhere, or can't be given a file.
 NOT_MAKERS = (ast.Name, ast.Attribute, ast.Constant, ast.JoinedStr, ast.withitem, ast.For, ast.AsyncFor, ast.Match)
@@ -26,64 +26,20 @@ class Earlier(NamedTuple):
     maker: ast.expr
 
 
-def links_left(flow, search):
-    """Returns a move for each object that a function may leave in its result, an argument or an outer variable.
-
-    Their paths start at RESULT, at a variable as the call began, or at something Made. To save time, what
-    only wraps an object is left out, and the caller takes the result to wrap each argument.
-    """
-
-    def name_outside(root):
-        if isinstance(root, Entry):
-            return root.variable
-        return root if root == RESULT else root not in flow.namespace.parameters and flow.namespace.outer_variable(root)
-
-    tracker, left = Tracker(flow, search, with_wrappers=False), {}
-
-    def watch(step, state, moved):
-        for root, new in moved.items():
-            if name := name_outside(root):
-                left[name] = ties.union(left.get(name), new)
-
-    tracker.find_later_moves(list(tracker.later))
-    all_moves = itertools.chain(*tracker.moves.values())
-    leaving = [move for move in all_moves if move.is_store or name_outside(move.target[0])]
-    tracker.follow([(move.source[0], *ties.joined(move.source[1:], (DEEP,))) for move in leaving], watch)
-
-    moves, made = [], defaultdict(list)
-    for name, known in left.items():
-        for (where, keys), makers in known.items():
-            for maker in tracker.makers_in(makers):
-                if isinstance(maker, Entry):
-                    moves.append(Move((name, *where), (maker.variable, *keys)))
-                else:
-                    made[maker].append(((name, *where), keys))
-    for found in made.values():
-        [first, *others] = {place for place, _ in found}
-        if others:
-            moves += [Move(place, (Made(None, None), *ties.cut(keys, 0))) for place, keys in found]
-        elif len(first) == 1 and first[0] != RESULT:  # At any other place, it's known as a part of what holds it.
-            moves.append(Move(first, (Made(None, first[0]),)))
-    return moves
-
-
-def shortened(moves, most_keys):
-    return unique(Move(*((path[0], *ties.cut(path[1:], most_keys)) for path in move[:2])) for move in moves)
-
-
 def unique(items):
     """A set's order would differ between runs, and so might the point at which ties become vague."""
     return list(dict.fromkeys(items))
 
 
 class Tracker:
-    """Follows objects through one scope. To save time, it leaves out those that can't matter."""
+    """To save time, it leaves out the objects that can't matter to the paths that it's asked about."""
 
-    def __init__(self, flow, search, with_wrappers):
-        self.flow, self.search, self.with_wrappers = flow, search, with_wrappers
+    def __init__(self, flow, handovers, with_wrappers):
+        self.flow, self.handovers, self.with_wrappers = flow, handovers, with_wrappers
         self.bits = {}  # Each maker's.
         self.origins = Counter()  # The roots whose objects are followed, and by how many paths they matter.
-        self.moves, self.later = {}, {}  # Both are by step.
+        self.moves = {}  # By step.
+        self.later = {}  # By step, each HandOver whose moves haven't been needed yet.
         self.into, self.out_of = defaultdict(list), defaultdict(list)
         for step, effect in flow.effects.items():
             match effect:
@@ -105,7 +61,11 @@ class Tracker:
     def find_later_moves(self, steps):
         for step in steps:
             if step in self.later:
-                self.add_moves(step, unique(self.search.moves_at(*self.later.pop(step))))
+                self.add_moves(step, self.handovers.moves_at(*self.later.pop(step)))
+
+    def all_moves(self):
+        self.find_later_moves(list(self.later))
+        return itertools.chain(*self.moves.values())
 
     def find_origins(self, paths):
         """Finds the roots whose values the paths may lead to or into, and the same for what those are stored in."""
@@ -122,7 +82,7 @@ class Tracker:
             for holder in reached:
                 if holder not in holders:
                     holders.add(holder)
-                    self.find_later_moves(self.flow.steps_linking(holder) if self.later else ())
+                    self.find_later_moves(self.flow.hand_over_steps.touching(holder) if self.later else ())
                     reached += [move.target[0] for move in self.out_of[holder]]
                     pending += [move.target[:-1] for move in self.out_of[holder] if move.is_store]
 
@@ -211,10 +171,10 @@ class State(NamedTuple):
     """Each root's ties. Those of expressions change at most steps, so they're kept apart from the many others."""
 
     lasting: dict
-    passing: dict
+    passing: dict  # The expressions'.
 
     def get(self, root):
-        return self[isinstance(root, ast.expr)].get(root, {})
+        return (self.passing if isinstance(root, ast.expr) else self.lasting).get(root, {})
 
     def holders(self, makers):
         """Each root that's tied to one of the makers, with its ties."""
@@ -222,15 +182,10 @@ class State(NamedTuple):
         return {root: known for root, known in roots for others in known.values() if makers & others}.items()
 
     def replace(self, changed):
-        halves = list(self)
+        lasting, passing = {}, {}
         for root, known in changed.items():
-            at = isinstance(root, ast.expr)
-            if halves[at] is self[at]:
-                halves[at] = self[at].copy()
-            halves[at][root] = known
-            if not known:
-                del halves[at][root]
-        return State(*halves) if changed else self
+            (passing if isinstance(root, ast.expr) else lasting)[root] = known
+        return State(updated(self.lasting, lasting), updated(self.passing, passing)) if changed else self
 
     def add(self, new):
         """It returns the state itself if nothing is new."""
@@ -238,8 +193,17 @@ class State(NamedTuple):
         return self.replace({root: both for root, both in unions if both is not self.get(root)})
 
     def merge(self, other):
-        new = {}
-        for mine, theirs in zip(self, other):
-            if mine is not theirs:
-                new |= {root: known for root, known in theirs.items() if mine.get(root) is not known}
-        return self.add(new)
+        return self.add(differences(self.lasting, other.lasting) | differences(self.passing, other.passing))
+
+
+def updated(roots, changed):
+    """Leaves out a root that's left with no ties."""
+    roots = roots | changed if changed else roots
+    for root, known in changed.items():
+        if not known:
+            del roots[root]
+    return roots
+
+
+def differences(roots, others):
+    return {} if roots is others else {root: known for root, known in others.items() if roots.get(root) is not known}
