@@ -4,16 +4,14 @@ Reassigning the last variable that holds an open file is what flushes it, and a 
 """
 
 import ast
-import functools
 
-from analysis import library
-from analysis.files.effects import Close, Copy, DropExpressions, Forget, Move, Moves, Open, Reassign, Renew
+from analysis.files.closing import closed_by_loop, file_guard
+from analysis.files.effects import Close, Copy, DropExpressions, Forget, Move, Moves, Reassign, Renew
 from analysis.files.effects import ReplaceAttribute, Store, Wrap
 from analysis.files.grips import PLAIN_ATTRIBUTES
-from analysis.files.opening import opens_for_writing
-from analysis.files.paths import ANY, DEEP, ENTERED, INPUT, ITEM, KEY, VALUE, is_exact
+from analysis.files.paths import ANY, ENTERED, INPUT, ITEM, KEY, is_exact, keys_of
 from analysis.flow import FlowBuilder
-from analysis.source import attributes, called_name, defaults, is_super, names_in, parameters
+from analysis.source import attributes, defaults, is_super, names_in, parameters
 
 
 class FileFlow(FlowBuilder):
@@ -101,7 +99,7 @@ class FileFlow(FlowBuilder):
             case ast.Name():
                 self.reassign(self.variable(target.id), source)
             case ast.Tuple(elts=parts) | ast.List(elts=parts):
-                for key, part in zip(positions(parts), parts):
+                for key, part in zip(keys_of(parts), parts):
                     self.bind(part, source and (*source, key))
             case ast.Starred():
                 self.do(Copy((target, ITEM), source))
@@ -145,7 +143,7 @@ class FileFlow(FlowBuilder):
         self.visit(node.iter)
         head = self.add_step()
         self.may_raise()
-        if closed := self.closed_by_loop(node):
+        if closed := closed_by_loop(self.source, node):
             collection, keys = closed
             for key in keys:
                 self.do(Close((*self.place(collection), key)))
@@ -155,31 +153,6 @@ class FileFlow(FlowBuilder):
         self.finish_loop(node, head, finished)
 
     visit_AsyncFor = visit_For
-
-    def closed_by_loop(self, loop):
-        """If all that a loop does is close each item of a variable, returns that and the keys of those items."""
-        match loop.body:
-            case [ast.Expr(value=ast.Call(func=ast.Attribute(value=ast.Name(id=name), attr="close")))]:
-                return self.all_given_to(name, loop.target, loop.iter)
-        return None
-
-    def all_given_to(self, name, target, items):
-        parts = [] if ITEM in positions(getattr(target, "elts", [])) else getattr(target, "elts", [])
-        match items, parts or target:
-            case ast.Name(), ast.Name(id=given) if given == name:
-                return items, [ITEM, KEY, VALUE]
-            case (ast.Call(func=ast.Attribute(value=ast.Name(), attr="values")), ast.Name(id=given)) | (
-                ast.Call(func=ast.Attribute(value=ast.Name(), attr="items")), [_, ast.Name(id=given)]
-            ) if given == name:
-                return items.func.value, [ITEM, VALUE]
-            case ast.Call(func=ast.Name(id=function), args=[first, *_]), _ if function not in self.source.bound_names:
-                if function in ("list", "reversed", "sorted", "tuple"):
-                    return self.all_given_to(name, target, first)
-                if function == "enumerate" and parts:
-                    return self.all_given_to(name, parts[-1], first)
-                if function == "zip" and is_strict(items) and ITEM not in positions(items.args):
-                    return next(filter(None, map(functools.partial(self.all_given_to, name), parts, items.args)), None)
-        return None
 
     def visit_Match(self, node):
         self.keepers[node.subject] = node
@@ -222,7 +195,7 @@ class FileFlow(FlowBuilder):
         self.move((node,), node.value)
 
     def visit_Tuple(self, node):
-        for key, part in zip(positions(node.elts), node.elts):
+        for key, part in zip(keys_of(node.elts), node.elts):
             self.visit(part)
             self.move((node, key if isinstance(node, ast.Tuple) else ITEM), part)
 
@@ -331,61 +304,6 @@ class FileFlow(FlowBuilder):
             self.do(Forget((part,)))
         self.may_raise()
 
-    def call(self, node, subject, arguments):
-        """The subject is what a method is called on, or else the function."""
-        name, is_method = called_name(node), subject is not node.func
-        if opens_for_writing(self.source, node):
-            self.do(Open((node,)))
-        if is_method and name == "close":
-            self.do(Close((subject,)))
-        if is_method and name in library.STORE:
-            for part in arguments:
-                self.store(subject, [KEY if name in library.STORE_KEY and part is arguments[0] else ITEM], (part,))
-                for key in [ITEM, KEY] if name in library.STORE_ITEMS else []:
-                    self.store(subject, [key], (part, key))
-        match name, [subject, *arguments]:
-            case "setattr" | "__setattr__", [*_, owner, _, value]:
-                self.do(ReplaceAttribute(None))
-                self.store(owner, [ANY], (value,))
-
-        if name in library.PICK:
-            whole = subject if name in library.GET_ITEM or not node.args else node.args[0]
-            picked = [(whole, ANY if name == "getattr" else ITEM)]
-            picked += [(part,) for part in node.args[library.PICK[name] :] if len(node.args) > 1]
-            self.do(Moves([Move((node,), path) for path in picked]))
-
-        if name == "vars":  # What's put in its result is put in the object.
-            self.do(Moves([Move((node,), (part,)) for part in node.args]))
-
-        items = items_given_by(node)
-        for keys, path in items:
-            self.do(Copy((node, ITEM, *keys), path))
-        for part in [subject, *arguments] if name not in library.RETURN_DATA else []:
-            if items:
-                self.do(Wrap((node, INPUT), self.wrappable(node, part)))
-            elif name in library.PASS_ON_CLOSE and part in node.args[:1]:
-                self.do(Copy((node,), (part,)))
-            elif name in library.GET_ITEM and is_method and part is subject:
-                self.do(Copy((node,), (part, ITEM)))
-            elif name in library.COLLECT_ITEMS:
-                self.do(Copy((node, ITEM), (part, ITEM)))
-            elif name in library.ITERATE:
-                self.do(Wrap((node, INPUT), (part,)))
-                self.do(Wrap((node, ITEM), (part, ITEM)))
-            else:
-                self.do(Wrap((node,), self.wrappable(node, part)))
-                if part is not node.func and self.may_hold_parts(node):
-                    self.do(Moves([Move((node, DEEP), (part, DEEP))]))
-
-    def may_hold_parts(self, call):
-        """Whether any part of what it's given may be found in its result, as for another module's class."""
-        name = called_name(call) or ""
-        return name in library.REGROUP or name[:1].isupper()
-
-    def wrappable(self, call, part):
-        """The path of as much of a subject or an argument as the call's result may wrap."""
-        return (part,)
-
     # Conditions and exceptions
 
     def test(self, node):
@@ -454,44 +372,6 @@ def can_fail(statement):
     return not isinstance(statement, (ast.Try, ast.TryStar, ast.If, ast.Pass, ast.Break, ast.Continue))
 
 
-def file_guard(condition):
-    """For a test such as `if f:`, returns f, and which outcome shows that it isn't an open file: 0 for true."""
-    match condition:
-        case ast.Attribute(attr="closed"):
-            return condition.value, 0
-        case ast.Name() | ast.Attribute():
-            return condition, 1
-        case ast.Compare(ops=[ast.Is() | ast.IsNot() as operator], comparators=[ast.Constant(value=None)]):
-            return condition.left, int(isinstance(operator, ast.IsNot))
-    return None
-
-
-def items_given_by(call):
-    """For a call that's made to be looped over, pairs the keys of each part of an item with what that part may be."""
-    arguments = call.args or [keyword.value for keyword in call.keywords if keyword.arg == "iterable"]
-    match called_name(call), call.func, arguments:
-        case "enumerate", _, [first, *_]:
-            return [((1,), (first, ITEM))]
-        case "zip", _, _:
-            return [((key,), (part, ITEM)) for key, part in zip(positions(arguments), arguments)]
-        case "reversed", _, [only]:
-            return [((), (only, ITEM))]
-        case "values", ast.Attribute(value=subject), []:
-            return [((), (subject, VALUE))]
-        case "items", ast.Attribute(value=subject), []:
-            return [((0,), (subject, KEY)), ((1,), (subject, VALUE))]
-    return []
-
-
-def is_strict(call):
-    """Any other `zip` may stop before the end of a list."""
-    return any(each.arg == "strict" and getattr(each.value, "value", None) is True for each in call.keywords)
-
-
 def item_keys(operator):
     """The keys of the items that an operator may take from a collection."""
     return [ITEM, KEY] if isinstance(operator, ast.BitOr) else [ITEM]
-
-
-def positions(parts):
-    return [ITEM] * len(parts) if any(isinstance(part, ast.Starred) for part in parts) else range(len(parts))

@@ -26,6 +26,11 @@ WRAPPED = "~"  # The value keeps the object alive, but no keys lead to it.
 LONGEST_PATH = 4
 
 
+def keys_of(parts):
+    """The key of each part of a tuple. After a `*`, there's no telling which is where."""
+    return [ITEM] * len(parts) if any(isinstance(part, ast.Starred) for part in parts) else range(len(parts))
+
+
 def is_exact(path):
     return len(path) <= LONGEST_PATH and INEXACT.isdisjoint(path)
 

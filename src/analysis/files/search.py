@@ -14,6 +14,7 @@ from analysis.files.effects import Wrap, Yield
 from analysis.files.file_flow import FileFlow
 from analysis.files.follower import Follower
 from analysis.files.handovers import Handovers
+from analysis.files.library_calls import LibraryCall
 from analysis.files.namespace import Namespace
 from analysis.files.opening import has_opening
 from analysis.files.own_calls import Call, Callee, HandOverSteps
@@ -169,7 +170,7 @@ class LinkedFlow(FileFlow):
         is_made_elsewhere = any(each.bases or not self.graph.methods_of([each], "__init__") for each in classes)
         is_unsure = subject is not node.func or subject in self.graph.unsure_reads
         if not targets or is_made_elsewhere or is_unsure:  # Another module's code may run.
-            super().call(node, subject, arguments)
+            LibraryCall(self, node, subject, arguments).add_steps()
         elif classes:  # An object reaches its class's attributes.
             self.do(Wrap((node,), (subject,)))
         if targets:
@@ -183,10 +184,6 @@ class LinkedFlow(FileFlow):
         parts = [subject, *arguments] if is_super(subject) else arguments
         for part in [] if is_own else parts[1:]:
             self.store(parts[0], [ANY], (part,))
-
-    def may_hold_parts(self, call):
-        is_class = self.graph.classes(self.scope, call.func) or super().may_hold_parts(call)
-        return is_class and not any(self.graph.targets(self.scope, call))
 
     def makes_new_object(self, node):
         if isinstance(node, ast.Call) and (classes := self.graph.classes(self.scope, node.func)):
@@ -203,13 +200,6 @@ class LinkedFlow(FileFlow):
         for keyword in keywords:
             self.do(Wrap((keyword.value,), (subject, keyword.arg)))
         return keywords
-
-    def wrappable(self, call, part):
-        # The script's own method says for itself which of its object's attributes it returns.
-        match call.func:
-            case ast.Attribute(value=subject, attr=name) if subject is part and name in self.graph.methods:
-                return part, name
-        return (part,)
 
     def may_swallow_exceptions(self, manager):
         """The script's own function can only do so by a `try` or a `with` of its own."""
