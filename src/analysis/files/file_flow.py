@@ -1,36 +1,55 @@
-"""Follows written files along every route through one scope.
-
-Reassigning the last variable that holds an open file is what flushes it, and a split would put that off.
-"""
+"""Turns one scope's code into steps, and says what each does to the values that it handles."""
 
 import ast
 
+from analysis.files import own_calls
 from analysis.files.closing import closed_by_loop, file_guard
-from analysis.files.effects import Close, Copy, DropExpressions, Forget, Move, Moves, Reassign, Renew
-from analysis.files.effects import ReplaceAttribute, Store, Wrap
+from analysis.files.effects import Close, Copy, DropExpressions, Forget, Move, Moves, Raise, ReadShared, Reassign
+from analysis.files.effects import Renew, ReplaceAttribute, Return, Store, Wrap, Yield
 from analysis.files.grips import PLAIN_ATTRIBUTES
-from analysis.files.paths import ANY, ENTERED, INPUT, ITEM, KEY, is_exact, keys_of
+from analysis.files.library_calls import LibraryCall, keep_in_base_class
+from analysis.files.namespace import Namespace
+from analysis.files.paths import ANY, ENTERED, INPUT, ITEM, KEY, RESULT, is_exact, keys_of
 from analysis.flow import FlowBuilder
-from analysis.source import attributes, defaults, is_super, names_in, parameters
+from analysis.source import FUNCTIONS, attributes, called_name, defaults, is_super, names_in, parameters
+
+MANAGERS = {"contextmanager", "asynccontextmanager"}
+CATCHING = (ast.Try, ast.TryStar, ast.With, ast.AsyncWith)
 
 
 class FileFlow(FlowBuilder):
-    """A flow whose steps change a state of grips. Each expression leaves its value at the path `(node,)`."""
+    """A flow whose steps have effects. Each expression leaves its value at the path `(node,)`."""
 
-    def __init__(self, source, namespace):
-        self.namespace, self.scope = namespace, namespace.scope
-        super().__init__(source, {}, set(namespace.names))
+    def __init__(self, source, graph, scope):
+        self.graph, self.scope, self.namespace = graph, scope, Namespace(graph, scope)
+        super().__init__(source, {}, set(self.namespace.names))
         self.effects = {}  # By step.
-        self.sources = {}  # The path of the value that each target is given.
-        self.keepers = {}  # A value that outlasts its line is kept at the statement that uses it.
+        self.hand_over_steps = own_calls.HandOverSteps(self.namespace)
         self.written = set()  # The roots that are assigned or stored into.
+        self.runs_at_once = isinstance(scope, ast.FunctionDef) and not scope.decorator_list  # Unless it yields.
+        self.is_manager = is_manager(source, scope)
+
+        # These are only needed while the steps are added.
+        self.sources = {}  # The path of the value that each target is given.
+        self.kept_at = {}  # A value that outlasts its line is kept at the statement that uses it.
         self.class_variables = {}  # In a class's body, the path of each attribute that it assigns.
-        self.catchers.append([])
+        self.closures = [node for node in graph.nodes[scope] if isinstance(node, FUNCTIONS)]
+        self.returns = []  # The steps from which a `return` leaves the innermost block with a cleanup.
         self.cleanups = [0]  # The catchers that an exception can't skip.
-        self.visit_all(self.scope.body)
+
+        self.catchers.append([])
+        self.visit_all([*scope.body, ast.Return(None)])  # To run off the end is to return.
+        self.join(self.returns)
+        self.do(Return())
+        self.raising_step = len(self.steps)  # The steps from here on only run after an exception.
+        if scope is not graph.top:
+            self.join(self.catchers.pop())
+            self.do(Raise())
 
     def do(self, effect):
-        self.effects[self.add_step()] = effect
+        step = self.add_step()
+        self.effects[step] = effect
+        return step
 
     def visit(self, node):
         if isinstance(node, ast.stmt):
@@ -43,11 +62,13 @@ class FileFlow(FlowBuilder):
             if self.makes_new_object(node):
                 self.do(Renew(node))
             super().visit(node)
-        if node in self.keepers:
-            self.do(Forget((self.keepers[node],)))
-            self.do(Copy((self.keepers[node],), (node,)))
+        if node in self.kept_at:
+            self.do(Forget((self.kept_at[node],)))
+            self.do(Copy((self.kept_at[node],), (node,)))
 
     def makes_new_object(self, node):
+        if isinstance(node, ast.Call) and (classes := self.graph.classes(self.scope, node.func)):
+            return not self.graph.methods_of(classes, "__new__")  # That may hand back an old one.
         return isinstance(node, (ast.List, ast.Set, ast.Dict, ast.ListComp, ast.SetComp, ast.DictComp))
 
     # Assignments
@@ -139,7 +160,7 @@ class FileFlow(FlowBuilder):
         self.move((node,), node.value)
 
     def visit_For(self, node):
-        self.keepers[node.iter] = node
+        self.kept_at[node.iter] = node
         self.visit(node.iter)
         head = self.add_step()
         self.may_raise()
@@ -155,7 +176,7 @@ class FileFlow(FlowBuilder):
     visit_AsyncFor = visit_For
 
     def visit_Match(self, node):
-        self.keepers[node.subject] = node
+        self.kept_at[node.subject] = node
         for case in node.cases:
             self.sources.update(dict.fromkeys(ast.walk(case.pattern), (node, ITEM)))
             self.sources[case.pattern] = (node,)
@@ -170,17 +191,34 @@ class FileFlow(FlowBuilder):
     def visit_Name(self, node):
         self.do(Forget((node,)))
         self.do(Copy((node,), self.variable(node.id)))
+        if node.id in self.namespace.shared and node.id in self.variables:
+            self.do(ReadShared(node))
 
     def visit_Attribute(self, node):
         self.visit(node.value)
         if self.is_stored(node):
             self.do(Copy((node,), (node.value, node.attr)))
+            is_method = node.attr in self.graph.methods and node.attr not in self.graph.properties
+            if is_method and not self.graph.classes(self.scope, node.value):
+                self.do(Wrap((node,), (node.value,)))  # Another class's attribute may only share its name.
         else:  # It may be a method, which holds its whole object.
             self.do(Wrap((node,), (node.value,)))
             self.do(Moves([Move((node,), (node.value, node.attr))]))
+        if classes := self.graph.keepers.get(node.attr):
+            self.do(Moves([Move((node,), (self.root_of(variable), node.attr)) for variable in classes]))
+        if getters := self.graph.properties.get(node.attr):
+            own_calls.read_property(self, node, getters)
 
     def is_stored(self, attribute):
-        return attribute.attr in self.source.assigned_attributes or attribute.attr in PLAIN_ATTRIBUTES
+        name = attribute.attr
+        if name in self.source.assigned_attributes or name in PLAIN_ATTRIBUTES:
+            return True
+        return any(name in attributes(each) for each in self.graph.classes(self.scope, attribute.value))
+
+    def root_of(self, variable):
+        owner, name = variable
+        is_hidden = owner is self.scope and name not in self.variables  # A comprehension's target has its name.
+        return variable if is_hidden else self.namespace.root_of(variable)
 
     def visit_Subscript(self, node):
         self.generic_visit(node)
@@ -290,6 +328,8 @@ class FileFlow(FlowBuilder):
         for name in sorted(names):
             self.do(Wrap(target, self.variable(name)))
 
+    # Calls and results
+
     def visit_Call(self, node):
         if place := self.behind_super(node):
             self.visit_all(node.args)
@@ -303,6 +343,51 @@ class FileFlow(FlowBuilder):
         for part in subject, *arguments:
             self.do(Forget((part,)))
         self.may_raise()
+
+    def call(self, node, subject, arguments):
+        """A call may run the script's own code, another module's, or both."""
+        targets = list(self.graph.targets(self.scope, node))
+        classes = self.graph.classes(self.scope, node.func)
+        if called_name(node) == "__init__":
+            keep_in_base_class(self, subject, arguments, targets)
+        is_made_elsewhere = any(each.bases or not self.graph.methods_of([each], "__init__") for each in classes)
+        is_unsure = subject is not node.func or subject in self.graph.unsure_reads
+        if not targets or is_made_elsewhere or is_unsure:
+            LibraryCall(self, node, subject, arguments).add_steps()
+        elif classes:  # An object reaches its class's attributes.
+            self.do(Wrap((node,), (subject,)))
+        if targets:
+            called = subject if subject is node.func else None
+            own_calls.add_steps(self, node, targets, node.args, node.keywords, called)
+        if finishers := self.graph.finishers(self.scope, node):
+            own_calls.add_steps(self, node, finishers)
+
+    def visit_Return(self, node):
+        if not self.is_manager:
+            self.do(Forget((RESULT,)))
+        if node.value:
+            for function in self.closures:  # It may have been defined before its file was opened.
+                self.enclose((function.name,), names_in(function) - self.graph.local_names[function])
+            self.visit(node.value)
+            self.move((RESULT,), node.value)
+        self.returns += self.ends
+        self.may_raise()  # Like an exception, it leaves by way of each cleanup.
+        self.ends = []
+
+    def visit_Yield(self, node):
+        self.runs_at_once = False
+        self.generic_visit(node)
+        if self.is_manager:  # A `with` gets this value, and then runs the rest, which may close it.
+            self.move((RESULT, ENTERED), node.value)
+            self.returns += self.ends  # If the `with` is cut short, only the cleanups run.
+            self.may_raise()
+            return
+        ends = self.ends
+        self.do(Copy((RESULT, ITEM), (node.value,) if isinstance(node, ast.Yield) else (node.value, ITEM)))
+        self.do(Yield())
+        self.ends = ends
+
+    visit_YieldFrom = visit_Yield
 
     # Conditions and exceptions
 
@@ -329,12 +414,23 @@ class FileFlow(FlowBuilder):
         self.ends = ends
 
     def run_with_cleanup(self, run, clean_up):
+        """Returns get a copy of the cleanup to themselves too, which shows what's closed if nothing is raised."""
+        outer, inner = self.returns, []
+
         def run_inside():
             self.cleanups.append(len(self.catchers) - 1)
+            self.returns = inner
             run()
+            self.returns = outer
             self.cleanups.pop()
 
         super().run_with_cleanup(run_inside, clean_up)
+        if inner:
+            finished = self.ends
+            self.join(inner)
+            clean_up()
+            self.returns += self.ends
+            self.ends = finished
 
     def visit_With(self, node, first=0):
         if first == len(node.items):
@@ -349,7 +445,7 @@ class FileFlow(FlowBuilder):
             self.visit_With(node, first + 1)
 
         item = node.items[first]
-        self.keepers[item.context_expr] = item
+        self.kept_at[item.context_expr] = item
         self.visit(item.context_expr)
         self.catchers.append([])
         self.run_with_cleanup(run, lambda: self.exit(item))
@@ -358,7 +454,16 @@ class FileFlow(FlowBuilder):
 
     visit_AsyncWith = visit_With
 
+    def may_swallow_exceptions(self, manager):
+        """The script's own function can only do so by a `try` or a `with` of its own."""
+        is_sure = isinstance(manager, ast.Call) and manager.func not in self.graph.unsure_reads
+        own = self.graph.defined(self.scope, manager.func) if is_sure else []
+        if own and all(is_manager(self.source, each) and len(each.decorator_list) == 1 for each in own):
+            return any(isinstance(node, CATCHING) for each in own for node in self.graph.nodes[each])
+        return super().may_swallow_exceptions(manager)
+
     def exit(self, item):
+        own_calls.add_steps(self, ast.expr(), self.graph.targets(self.scope, item))
         self.do(Close((item,)))
         self.do(Forget((item,)))
         self.may_raise()
@@ -375,3 +480,8 @@ def can_fail(statement):
 def item_keys(operator):
     """The keys of the items that an operator may take from a collection."""
     return [ITEM, KEY] if isinstance(operator, ast.BitOr) else [ITEM]
+
+
+def is_manager(source, scope):
+    marks = scope.decorator_list if isinstance(scope, FUNCTIONS) else ()
+    return any(source.is_call_of(ast.Call(mark), MANAGERS) for mark in marks)

@@ -6,7 +6,7 @@ from analysis import library
 from analysis.files.effects import Close, Copy, Move, Moves, Open, ReplaceAttribute, Wrap
 from analysis.files.opening import opens_for_writing
 from analysis.files.paths import ANY, DEEP, INPUT, ITEM, KEY, VALUE, keys_of
-from analysis.source import called_name
+from analysis.source import called_name, is_super
 
 
 class LibraryCall:
@@ -88,6 +88,14 @@ class LibraryCall:
         graph, scope, name = self.flow.graph, self.flow.scope, self.name or ""
         is_like_a_class = name in library.REGROUP or name[:1].isupper() or graph.classes(scope, self.node.func)
         return is_like_a_class and not any(graph.targets(scope, self.node))
+
+
+def keep_in_base_class(flow, subject, arguments, targets):
+    """Another module's base class may keep whatever its `__init__` is given."""
+    is_own = targets if is_super(subject) else flow.graph.classes(flow.scope, subject)
+    parts = [subject, *arguments] if is_super(subject) else arguments
+    for part in [] if is_own else parts[1:]:
+        flow.store(parts[0], [ANY], (part,))
 
 
 def items_given_by(call):

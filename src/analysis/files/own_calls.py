@@ -1,12 +1,14 @@
-"""Describes a scope's calls of the script's own functions."""
+"""Adds the steps for a call of the script's own functions."""
 
 import ast
 from collections import defaultdict
 from dataclasses import dataclass
 from typing import NamedTuple
 
+from analysis.call_graph import passed
+from analysis.files.effects import FailCall, HandOver, Move, Moves, RunCall, Wrap
 from analysis.files.namespace import Namespace
-from analysis.files.paths import DEEP, RESULT, Made, is_variable
+from analysis.files.paths import DEEP, RESULT, WRAPPED, Made, is_variable
 from analysis.source import defaults
 
 
@@ -37,6 +39,47 @@ class Call:
         default = defaults(function).get(parameter)
         has_object = default and not isinstance(default, ast.Constant)
         return found + [((self.namespace.graph.parents[function], default), *keys)] if has_object else found
+
+
+def add_steps(flow, node, targets, arguments=(), keywords=(), called=None):
+    """`targets` are as CallGraph gives them. `called` is the node of the function, unless that's a method."""
+    callees = []
+    for function, receiver in targets:
+        named = [*keywords, *(pass_defaults(flow, called, function) if called else ())]
+        callees.append(Callee(function, list(passed(function, receiver, arguments, named))))
+    if not callees:
+        return
+
+    call = hand_over(flow, node, callees)
+    flow.do(Moves([Move((node, WRAPPED), (argument,)) for argument in call.places if argument is not node]))
+    step = flow.add_step()
+    flow.written.update(place[0] for place in call.places.values())
+    if call.is_caught or flow.scope is not flow.graph.top:
+        flow.do(FailCall(call, step))
+        flow.may_raise()
+        flow.ends = [step]
+    flow.do(RunCall(call, step))
+
+
+def read_property(flow, node, getters):
+    """Objects are followed through a property, but files aren't."""
+    hand_over(flow, node, [Callee(getter, list(passed(getter, node.value, [], []))) for getter in getters])
+
+
+def pass_defaults(flow, called, function):
+    """Returns keyword arguments that stand for the defaults which the called value keeps."""
+    keywords = [ast.keyword(name, ast.expr()) for name in defaults(function)]
+    for keyword in keywords:
+        flow.do(Wrap((keyword.value,), (called, keyword.arg)))
+    return keywords
+
+
+def hand_over(flow, node, callees):
+    places = {argument: flow.place(argument) for callee in callees for _, argument, _ in callee.bound}
+    call = Call(flow.namespace, node, callees, places, is_caught=len(flow.catchers) > 1)
+    steps = [flow.do(HandOver(call, is_result=False)), flow.do(HandOver(call, is_result=True))]
+    flow.hand_over_steps.add(call, steps)
+    return call
 
 
 class HandOverSteps:
