@@ -1,8 +1,4 @@
-"""Follows written files between scopes: through calls of the script's own functions, and shared variables.
-
-Only scopes that a file reaches are followed, and each is followed again whenever it has more to go on. If one
-stores a file in an object, the functions that it calls are also asked where they leave objects.
-"""
+"""Follows each scope that a file reaches, and follows it again whenever it has more to go on."""
 
 import heapq
 from collections import defaultdict
