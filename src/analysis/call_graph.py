@@ -6,7 +6,7 @@ import itertools
 from collections import defaultdict
 
 from analysis import reaching
-from analysis.source import FUNCTIONS, bound_name, called_name, defaults, is_super, own_nodes, parameters
+from analysis.source import FUNCTIONS, bound_name, defaults, is_super, last_name, own_nodes, parameters
 
 
 class CallGraph:
@@ -77,6 +77,8 @@ class CallGraph:
                     lambdas[node.target] = node.value
                 case ast.Name() if node in lambdas:
                     self.function_sites.add(node)
+
+                    # From here on, a lambda that has a name is treated as the def that would do the same.
                     node = ast.FunctionDef(node.id, lambdas[node].args, [ast.Return(lambdas[node].body)], [])
                     self.local_names[node] = {parameter.arg for parameter in parameters(node.args)}
                     self.owners[node] = owner
@@ -164,8 +166,11 @@ class CallGraph:
         """Whether it's a name, or a dotted one, that only an import or Python itself gives a value."""
         if isinstance(node, ast.Attribute):
             return self.is_from_elsewhere(scope, node.value)
-        is_global = isinstance(node, ast.Name) and self.variable(scope, node.id)[0] is self.top
-        return is_global and node.id not in self.assigned and not self.defined(scope, node)
+        return isinstance(node, ast.Name) and self.is_given_elsewhere(self.variable(scope, node.id))
+
+    def is_given_elsewhere(self, variable):
+        owner, name = variable
+        return owner is self.top and name not in self.assigned and not self.definitions.get(variable)
 
     def methods_called(self, scope, subject, name):
         if name == "__init__" and self.is_from_elsewhere(scope, subject):
@@ -255,7 +260,7 @@ def assigned_names(nodes):
 
 
 def decorators(function):
-    return {called_name(ast.Call(mark)) for mark in function.decorator_list}
+    return set(map(last_name, function.decorator_list))
 
 
 def passed(function, receiver, arguments, keywords):

@@ -99,9 +99,12 @@ class Source:
                 return {f"{outer}.{name}" for outer in self.meanings(node.value) or [""]}
         return set()
 
+    def is_one_of(self, node, names):
+        """Whether an expression stands for something whose own name is one of these, whatever it was imported as."""
+        return any(each.rpartition(".")[2] in names for each in self.meanings(node))
+
     def is_call_of(self, node, names):
-        """Whether it calls something whose own name is one of these, whatever it was imported as."""
-        return isinstance(node, ast.Call) and any(each.rpartition(".")[2] in names for each in self.meanings(node.func))
+        return isinstance(node, ast.Call) and self.is_one_of(node.func, names)
 
     def locate_in_fstring(self, node):
         names = fstrings.names_in(node)
@@ -208,11 +211,16 @@ def bound_name(node):
     return None
 
 
-def called_name(call):
-    match call.func:
+def last_name(node):
+    """The `c` of `a.b.c`, or of `c`."""
+    match node:
         case ast.Name(id=name) | ast.Attribute(attr=name):
             return name
     return None
+
+
+def called_name(call):
+    return last_name(call.func)
 
 
 def is_super(node):

@@ -4,7 +4,7 @@ import ast
 from collections import defaultdict
 
 from analysis.files import grips
-from analysis.files.paths import RESULT, Argument, Reached
+from analysis.files.paths import RESULT, Argument, Reached, Temporary
 
 
 class Caller:
@@ -107,8 +107,8 @@ class Arrivals:
 
     def __init__(self, call):
         self.call = call
-        self.for_places = defaultdict(ast.expr, {(call.node,): call.node})
-        self.for_containers = defaultdict(ast.expr)  # By container, its place, and if `for_places` has them too.
+        self.for_places = defaultdict(Temporary, {(call.node,): call.node})
+        self.for_containers = defaultdict(Temporary)  # By container, its place, and if `for_places` has them too.
 
     def roots_for(self, callee, inner, left):
         """Maps the roots of a callee's grips to those where they wait, and whether each is surely the same value.

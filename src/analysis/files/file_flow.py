@@ -9,7 +9,7 @@ from analysis.files.effects import Renew, ReplaceAttribute, Return, Store, Wrap,
 from analysis.files.grips import PLAIN_ATTRIBUTES
 from analysis.files.library_calls import LibraryCall, keep_in_base_class
 from analysis.files.namespace import Namespace
-from analysis.files.paths import ANY, ENTERED, INPUT, ITEM, KEY, RESULT, is_exact, keys_of
+from analysis.files.paths import ANY, ENTERED, INPUT, ITEM, KEY, RESULT, Temporary, is_exact, keys_of
 from analysis.flow import FlowBuilder
 from analysis.source import FUNCTIONS, attributes, called_name, defaults, is_super, names_in, parameters
 
@@ -74,7 +74,7 @@ class FileFlow(FlowBuilder):
     # Assignments
 
     def variable(self, name):
-        if name not in self.variables:  # A comprehension's target is another variable.
+        if name not in self.variables:  # A comprehension's target is another variable, so no name is its root.
             return ("." + name,)
         return self.class_variables.get(name, (name,))
 
@@ -438,7 +438,7 @@ class FileFlow(FlowBuilder):
             return
 
         def run():
-            entered = self.sources[item.optional_vars] = (ast.expr(),)
+            entered = self.sources[item.optional_vars] = (Temporary(),)
             self.do(Copy(entered, (item,)))
             self.do(Copy(entered, (item, ENTERED)))
             self.visit_all([item.optional_vars])
@@ -463,7 +463,7 @@ class FileFlow(FlowBuilder):
         return super().may_swallow_exceptions(manager)
 
     def exit(self, item):
-        own_calls.add_steps(self, ast.expr(), self.graph.targets(self.scope, item))
+        own_calls.add_steps(self, Temporary(), self.graph.targets(self.scope, item))
         self.do(Close((item,)))
         self.do(Forget((item,)))
         self.may_raise()
@@ -484,4 +484,4 @@ def item_keys(operator):
 
 def is_manager(source, scope):
     marks = scope.decorator_list if isinstance(scope, FUNCTIONS) else ()
-    return any(source.is_call_of(ast.Call(mark), MANAGERS) for mark in marks)
+    return any(source.is_one_of(mark, MANAGERS) for mark in marks)

@@ -1,7 +1,5 @@
 """Says what the names in one scope stand for, and which of them other scopes use too."""
 
-import ast
-
 from analysis.call_graph import assigned_names
 from analysis.files.paths import is_variable
 from analysis.source import FUNCTIONS, bound_name, names_in, parameters
@@ -35,6 +33,6 @@ class Namespace:
         if root in self.parameters:
             return self.scope, root
         if self.is_outer_name(root):
-            is_imported = self.graph.is_from_elsewhere(self.scope, ast.Name(root))
+            is_imported = self.graph.is_given_elsewhere(self.shared[root])
             return None if is_imported and root not in self.graph.changed_names else self.shared[root]
         return root if is_variable(root) and root[0] is not self.scope else None

@@ -8,7 +8,7 @@ from typing import NamedTuple
 from analysis.call_graph import passed
 from analysis.files.effects import FailCall, HandOver, Move, Moves, RunCall, Wrap
 from analysis.files.namespace import Namespace
-from analysis.files.paths import DEEP, RESULT, WRAPPED, Made, is_variable
+from analysis.files.paths import DEEP, RESULT, WRAPPED, Made, Temporary, is_variable
 from analysis.source import defaults
 
 
@@ -68,7 +68,7 @@ def read_property(flow, node, getters):
 
 def pass_defaults(flow, called, function):
     """Returns keyword arguments that stand for the defaults which the called value keeps."""
-    keywords = [ast.keyword(name, ast.expr()) for name in defaults(function)]
+    keywords = [ast.keyword(name, Temporary()) for name in defaults(function)]
     for keyword in keywords:
         flow.do(Wrap((keyword.value,), (called, keyword.arg)))
     return keywords

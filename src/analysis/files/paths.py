@@ -60,6 +60,10 @@ def may_find_object(kept, asked):
 RESULT = "return"  # A function's result, since no variable can be called this.
 
 
+class Temporary(ast.expr):
+    """A new root, for a value that the script has no expression for. As an ast.expr, it ends with its statement."""
+
+
 class Former(NamedTuple):
     """A root for the values that a variable had before, which a split would keep under other names."""
 
