@@ -83,7 +83,7 @@ pub spec fn is_link(flow: Flow, names: [Text], writer: Size, reader: Size) -> Bo
 }
 
 // Whether the sites all have this name, and no link joins one of them to any other site.
-pub spec fn is_whole(flow: Flow, names: [Text], name: Str, sites: [Size]) -> Bool {
+pub spec fn is_self_contained(flow: Flow, names: [Text], name: Str, sites: [Size]) -> Bool {
   every site in sites { site < names.size and names[site] == name }
     and every writer: Size, reader: Size {
       if is_link(flow, names, writer, reader) { sites.has(writer) == sites.has(reader) }

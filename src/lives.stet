@@ -1,20 +1,20 @@
 // Links each read with the assignments that can reach it, and gathers the links into lives.
 import graph { UnionFind }
-import ./flow { Flow, Route, is_link, is_whole, leads_to, seen }
+import ./flow { Flow, Route, is_link, is_self_contained, leads_to, seen }
 
 part proofs/lives
 
-// The sites of one life, in ascending order.
-pub type Life = List<Size>
+// The sites of one life, in ascending order. reuse.Life adds what the list says about them.
+pub type LinkedSites = List<Size>
 
 // Puts every site in one life, given the name at each site. The lives are in order of their first
 // sites. A site that has no step is alone in its own.
-pub fn find(flow: Flow, names: [Text]) -> List<Life> {
+pub fn find(flow: Flow, names: [Text]) -> List<LinkedSites> {
   require names.size == flow.site_count
 
   // A read is in the same life as every assignment that can reach it, and a life has one name.
   claim every life in result {
-    life.size > 0 and life[0] < names.size and is_whole(flow, names, names[life[0]], life)
+    life.size > 0 and life[0] < names.size and is_self_contained(flow, names, names[life[0]], life)
   }
 
   claim every site in 0..names.size {
@@ -27,7 +27,7 @@ pub fn find(flow: Flow, names: [Text]) -> List<Life> {
 }
 
 // The positions of each root.
-fn gather(roots: [Size]) -> List<Life> {
+fn gather(roots: [Size]) -> List<LinkedSites> {
   claim every life in result {
     life.size > 0
       and every site in life { site < roots.size }
@@ -38,7 +38,7 @@ fn gather(roots: [Size]) -> List<Life> {
     any life in result { life.has(site) }
   }
 
-  var lives = Map<Size, Life>()
+  var lives = Map<Size, LinkedSites>()
   for site, root in roots {
     invariant every known, life in lives {
       life.size > 0 and every member in life { member < site and roots[member] == known }

@@ -1,6 +1,6 @@
 import ./sample_flows { Sketch, links, sample, straight }
 
-fn lives_of(words: Str) -> List<Life> {
+fn lives_of(words: Str) -> List<LinkedSites> {
   given = straight(words)
   find(given.flow, given.names)
 }

@@ -135,8 +135,9 @@ fn ideas(scope: Scope, candidate: Candidate) -> List<Idea> {
 
 fn name_from(clue: Clue) -> Text? {
   match clue.kind {
-    :definition | :comment_beside | :comment_above | :prompt => phrases.names_in(clue.text).first()
-    :label => phrases.names_in(clue.text).last()
+    :definition | :comment_beside | :comment_above | :prompt =>
+      phrases.suggested_by(clue.text).first()
+    :label => phrases.suggested_by(clue.text).last()
     :parameter | :counter => if clue.text.char_count() > 1 { clue.text } else { none }
   }
 }

@@ -1,5 +1,5 @@
 // Gathers all that a script's list may rename.
-import ./flow { is_whole }
+import ./flow { is_self_contained }
 import ./python { Scope, Script }
 import ./reuse { Variable }
 import ./wholes { Whole }
@@ -33,7 +33,7 @@ pub spec fn Candidate.is_of(self, script: Script) -> Bool {
 
 // Whether no link leaves the sites, and nothing keeps any of them from being renamed.
 pub spec fn are_free(scope: Scope, name: Str, sites: [Size]) -> Bool {
-  is_whole(scope.flow, scope.old_names(), name, sites)
+  is_self_contained(scope.flow, scope.old_names(), name, sites)
     and (not scope.holds.has(name)
       or (scope.may_rename_whole(name) and wholes.are_all(scope, name, sites)))
     and every site in sites { scope.sites[site].place is :movable(_) }

@@ -24,7 +24,7 @@ const units: Set<Text> = word_set("""
 fn word_set(text: Str) -> Set<Text> { Set.of(text.words().map(word => copy word)) }
 
 // The names that a text's clauses suggest, in order. What's in brackets is left out.
-pub fn names_in(text: Str) -> List<Text> { clauses(text).filter_map(words => name_from(words)) }
+pub fn suggested_by(text: Str) -> List<Text> { clauses(text).filter_map(words => name_from(words)) }
 
 fn clauses(text: Str) -> List<List<Text>> {
   var plain = "", depth = 0

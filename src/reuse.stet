@@ -1,5 +1,5 @@
 // Picks out the variables that have several lives.
-import ./flow { is_whole }
+import ./flow { is_self_contained }
 import ./lives
 import ./python { Hold, Pin, Scope, Site }
 
@@ -9,7 +9,7 @@ pub data Life { sites: List<Size>, assignments: List<Size>, reads: List<Size>, p
 pub data Variable { name: Text, hold: Hold?, lives: List<Life> }
 
 pub spec fn Life.is_of(self, scope: Scope, name: Str) -> Bool {
-  is_whole(scope.flow, scope.old_names(), name, @sites)
+  is_self_contained(scope.flow, scope.old_names(), name, @sites)
     and (@pin is not none or every site in @sites { scope.sites[site].place is :movable(_) })
 }
 
@@ -70,7 +70,7 @@ pub fn Accesses.of(scope: Scope) -> Accesses {
 pub fn Life.of(scope: Scope, accesses: Accesses, group: [Size]) -> Life {
   claim every site: Size { result.sites.has(site) == group.has(site) }
   claim every name: Text {
-    if is_whole(scope.flow, scope.old_names(), name, group) { result.is_of(scope, name) }
+    if is_self_contained(scope.flow, scope.old_names(), name, group) { result.is_of(scope, name) }
   }
 
   sites = group.sorted_by(site => (scope.sites[site].line, scope.sites[site].column))

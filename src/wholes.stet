@@ -1,5 +1,5 @@
 // Gathers all the places of each variable, so that it can be renamed as a whole.
-import ./flow { is_whole }
+import ./flow { is_self_contained }
 import ./lives
 import ./python { Hold, Scope }
 import ./reuse { Accesses, Life }
@@ -56,7 +56,7 @@ fn gather(scope: Scope, left_out: Set<Text>) -> Map<Text, Gathered> {
   claim every name, gathered in result {
     scope.wholes.has(name)
       and not left_out.has(name)
-      and is_whole(scope.flow, scope.old_names(), name, gathered.sites)
+      and is_self_contained(scope.flow, scope.old_names(), name, gathered.sites)
       and are_all(scope, name, gathered.sites)
   }
 
@@ -66,7 +66,7 @@ fn gather(scope: Scope, left_out: Set<Text>) -> Map<Text, Gathered> {
     invariant every name, gathered in by_name {
       scope.wholes.has(name)
         and not left_out.has(name)
-        and is_whole(scope.flow, scope.old_names(), name, gathered.sites)
+        and is_self_contained(scope.flow, scope.old_names(), name, gathered.sites)
     }
 
     invariant every done in 0..number {
@@ -79,7 +79,7 @@ fn gather(scope: Scope, left_out: Set<Text>) -> Map<Text, Gathered> {
     }
 
     first = scope.sites[group[0]]
-    prove is_whole(scope.flow, scope.old_names(), first.name, group)
+    prove is_self_contained(scope.flow, scope.old_names(), first.name, group)
     if not scope.wholes.has(first.name) or left_out.has(first.name) { continue }
     if group.size == 1 and not first.is_written() { continue }
 
@@ -94,7 +94,7 @@ fn gather(scope: Scope, left_out: Set<Text>) -> Map<Text, Gathered> {
 fn Whole.of(at: Size, scope: Scope, accesses: Accesses, name: Str, gathered: Gathered) -> Whole {
   claim result.scope == at and result.name == name
   claim if scope.wholes.has(name)
-      and is_whole(scope.flow, scope.old_names(), name, gathered.sites)
+      and is_self_contained(scope.flow, scope.old_names(), name, gathered.sites)
       and are_all(scope, name, gathered.sites) {
     result.is_of(scope)
   }

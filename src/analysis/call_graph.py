@@ -43,12 +43,12 @@ class CallGraph:
         self.outside_attributes = set()  # These are assigned on something other than `self`.
         self.changed_names = set()  # The names that those are assigned on.
         self.attribute_readers = defaultdict(set)
-        self.keepers = defaultdict(dict)  # For each attribute, the variables of the classes that keep an object in it.
+        self.classes_with = defaultdict(dict)  # By attribute, the variables of the classes that keep an object in it.
         self.users, self.callers, self.callees = defaultdict(set), defaultdict(set), defaultdict(set)
         for scope, nodes in self.nodes.items():
             for node in nodes:
                 for each, name in self.kept_by_classes(scope, node):
-                    self.keepers[name][self.variable(self.class_scopes[each], each.name)] = None
+                    self.classes_with[name][self.variable(self.class_scopes[each], each.name)] = None
                 match node:
                     case ast.Name():
                         self.users[self.variable(scope, node.id)].add(scope)
@@ -210,7 +210,7 @@ class CallGraph:
     def unnamed_users(self):
         """The scopes that reach a class's variable through one of its objects, or have a default as their variable."""
         found = defaultdict(set)
-        for name, variables in self.keepers.items():
+        for name, variables in self.classes_with.items():
             for variable in variables:
                 found[variable] |= self.attribute_readers[name]
         for function in self.nodes.keys() - {self.top}:

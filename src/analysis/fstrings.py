@@ -14,7 +14,7 @@ def locate_names(node, written, normalize):
     It swaps each word that could be one of the names for a marker that says where it was, and parses
     the result. The markers that come back as names are the real ones.
     """
-    names = names_in(node)
+    names = name_nodes(node)
     wanted = {name.id for name in names}
     spans = {}
 
@@ -34,13 +34,13 @@ def locate_names(node, written, normalize):
     printed = {marker[0] for text in texts for marker in MARKER.finditer(text)}
     return {
         name: (*spans[twin.id], twin.id in printed)
-        for name, twin in zip(names, names_in(marked), strict=True)
+        for name, twin in zip(names, name_nodes(marked), strict=True)
         if twin.id in spans
     }
 
 
-def names_in(node):
-    """The names in a fixed order, which the literal text around them doesn't affect."""
+def name_nodes(node):
+    """The Name nodes in a fixed order, which the literal text around them doesn't affect."""
     if isinstance(node, ast.Name):
         return [node]
-    return [name for child in ast.iter_child_nodes(node) for name in names_in(child)]
+    return [name for child in ast.iter_child_nodes(node) for name in name_nodes(child)]

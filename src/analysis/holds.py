@@ -109,7 +109,7 @@ def mentions_annotations(node):
 def quoted_names(source, nodes, strings, variables):
     calls = [node for node in nodes if source.is_call_of(node, STRING_RUNNERS)]
     declared = with_given([call for call in calls if source.is_call_of(call, {"var"})], strings)
-    names = ranges.names_in({text for node in declared for text in strings_in(node)}, variables)
+    names = ranges.expand({text for node in declared for text in strings_in(node)}, variables)
     return set(filter(str.isidentifier, names)).union(*map(words_in_strings, with_given(calls, strings)))
 
 

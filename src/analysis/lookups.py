@@ -20,9 +20,9 @@ class Lookups:
         for name in self.reused:
             self.sort_reads(name, local_names)
 
-        self.keepers = defaultdict(set)  # What's assigned straight to each variable, going by its name alone.
+        self.assigned = defaultdict(set)  # The builtins that are assigned straight to each name, in any scope.
         for name, value in named_values(source.nodes):
-            self.keepers[name] |= self.builtins_at(value, self.possible)
+            self.assigned[name] |= self.builtins_at(value, self.possible)
 
         called = {node.func for node in source.nodes if isinstance(node, ast.Call)}
         self.uses = {node: names for node in source.nodes if (names := self.used_by(node, node in called))}
@@ -30,7 +30,7 @@ class Lookups:
     def used_by(self, node, is_called):
         match node:
             case ast.Call(func=ast.Name(id="map"), args=[function, *given]) | ast.Call(func=function, args=given):
-                names = self.builtins_at(function, self.possible) | self.keepers[getattr(function, "id", None)]
+                names = self.builtins_at(function, self.possible) | self.assigned[getattr(function, "id", None)]
                 if not all(isinstance(argument, ast.Starred) for argument in given):
                     names -= IF_GIVEN_NOTHING
 

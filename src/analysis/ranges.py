@@ -25,7 +25,7 @@ class Numerals:
         return bool(re.fullmatch("0|[1-9][0-9]*", text)) and number(text) in self.numbers
 
 
-def names_in(texts, variables):
+def expand(texts, variables):
     """The names that the texts' ranges stand for."""
     names = set()
     text = " ".join(OPEN_END.sub(":" + "9" * MOST_DIGITS, text) for text in texts)

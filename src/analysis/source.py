@@ -107,7 +107,7 @@ class Source:
         return isinstance(node, ast.Call) and self.is_one_of(node.func, names)
 
     def locate_in_fstring(self, node):
-        names = fstrings.names_in(node)
+        names = fstrings.name_nodes(node)
         if not names or names[0] in self.fstring_mentions:
             return
 

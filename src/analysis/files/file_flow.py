@@ -204,7 +204,7 @@ class FileFlow(FlowBuilder):
         else:  # It may be a method, which holds its whole object.
             self.do(Wrap((node,), (node.value,)))
             self.do(Moves([Move((node,), (node.value, node.attr))]))
-        if classes := self.graph.keepers.get(node.attr):
+        if classes := self.graph.classes_with.get(node.attr):
             self.do(Moves([Move((node,), (self.root_of(variable), node.attr)) for variable in classes]))
         if getters := self.graph.properties.get(node.attr):
             own_calls.read_property(self, node, getters)
