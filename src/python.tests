@@ -1239,3 +1239,33 @@ test "whole variables are found in a script that nests as deeply as Python allow
   sum = " + V".repeat(2900)
   expect nested_pin("lambda: V{sum}\nV = 0{sum}", "max") == :builtin
 }
+
+test "of several reasons to hold a variable, the first of these is given" {
+  ranked = [
+    ("g().f_locals", Hold.looked_up),
+    ("lambda: x", Hold.captured),
+    ("locals()", Hold.looked_up),
+    ("x = open(a, 'w'); x = 0", Hold.open_file),
+    ("__all__ = ['x']", Hold.exported),
+    ("a.query('@x')", Hold.quoted),
+    ("y: x", Hold.annotated),
+    ("x: int = 0; __annotations__", Hold.recorded),
+  ]
+  first = each(0..ranked.size)
+  expect hold_on_x(ranked[first..].map(reason => reason.0).join("\n")) == ranked[first].1
+}
+
+test "a special name ranks below an annotation and super(), and above __annotations__" {
+  (script, hold) = each(
+    ("def f(_): super(); y: _", Hold.annotated),
+    ("def f(_): super()", Hold.receiver),
+    ("_: int = 0; __annotations__", Hold.special),
+  )
+  expect Python.analyze(script, false).scopes.last()?.holds.get("_") == hold
+}
+
+test "a whole variable gets its own scope's reason, then nested code's, and then a class's" {
+  nested = "class A: x = 0\ndef g(): x; locals()"
+  expect whole_hold("x = 0; y: x\n{nested}") == :annotated
+  expect whole_hold("x = 0\n{nested}") == :looked_up
+}
