@@ -60,7 +60,7 @@ pub fn Site.nested_scopes(self) -> [Size] {
 }
 
 // Why a variable can't be split. All but `captured`, `open_file` and `released` also keep it from
-// being renamed as a whole.
+// being renamed as a whole. analysis/holds.py says which is given if there are several.
 pub table Hold | reason: Str {
   captured     | "a nested function or class uses it"
   looked_up    | "the script looks variables up by name, as eval, locals() and globals() do"

@@ -1,10 +1,21 @@
-"""Finds variables whose names, or whose reassignments, matter in ways that a flow doesn't show."""
+"""Decides which variables are held, since their names or their reassignments matter in ways that a flow doesn't show.
+
+Every Hold is decided here, apart from `released`. That needs the lives, so reuse.stet gives it, and only to a
+variable that has no other.
+"""
 
 import ast
+import functools
 import re
+from collections import defaultdict
 
 from analysis import ranges
+from analysis.call_graph import CallGraph
+from analysis.files.search import reassigned_while_open
+from analysis.lookups import Lookups
 from analysis.source import FUNCTIONS, names_in, normalize, own_nodes, parameters
+from analysis.strings import Strings
+from analysis.tables import captured_globals, captured_locals
 from stet import Hold
 
 # These libraries' calls use variables that a string mentions. pandas reads x in `query("a > @x")`, and
@@ -12,25 +23,97 @@ from stet import Hold
 STRING_RUNNERS = {"eval", "evaluate", "query", "repeat", "run", "timeit", "Timer", "var"}
 
 
-def find(source, scope, variables, reassigned_while_open, strings, lookups):
-    """Maps each name that has to be left as it is in this scope to the reason."""
-    nodes = own_nodes(scope)
-    is_top_level = scope is source.tree
-    in_reach = source.nodes if is_top_level else nodes  # A string anywhere may be evaluated at the top level.
-    is_exposed = any(lookups[node] != {"globals"} for node in nodes if node in lookups) or (
-        is_top_level and any(reads_globals(source, node, lookups) for node in source.nodes)
-    )
-    found = {
-        Hold.recorded: recorded_names(source) if is_top_level else (),
-        Hold.special: set(filter(is_special, variables)),
-        Hold.receiver: read_by_super(scope, nodes),
-        Hold.annotated: annotated_names(in_reach) | declared_names(nodes),
-        Hold.quoted: quoted_names(source, in_reach, strings, variables),
-        Hold.exported: exported_names(nodes) if is_top_level and "__all__" in source.text else (),
-        Hold.open_file: reassigned_while_open & variables,
-        Hold.looked_up: variables if is_exposed else (),
-    }
-    return {name: hold for hold, names in found.items() for name in names}
+class Holds:
+    def __init__(self, source, local_names):
+        self.source, self.local_names = source, local_names
+        self.lookups = Lookups(source, local_names).uses
+        self.reads_frames = reads_frames(source)
+        self.left_open = reassigned_while_open(source, lambda: self.graph)
+
+    # Most scripts need neither of these, so each is built when it's first called for.
+
+    @functools.cached_property
+    def graph(self):
+        return CallGraph(self.source, self.local_names)
+
+    @functools.cached_property
+    def strings(self):
+        return Strings(self.graph)
+
+    def against_splitting(self, scope, table, variables):
+        """Maps each name that can't be split in a scope to the reason."""
+        captured = captured_globals(table) if scope is self.source.tree else captured_locals(table)
+        return self.best_reasons(scope, variables, captured, self.left_open[scope] & variables)
+
+    def against_renaming(self, blocks, variables):
+        """Maps the block of each scope to the reasons why its variables can't be renamed even as a whole.
+
+        A variable gets the reason of its own scope, or else of the first function that mentions it or encloses a
+        mention, or else that a class assigns its name. `blocks` has each block before those inside it.
+        """
+        held, owners = defaultdict(dict), owners_by_scope(variables)
+        for block in filter(owners.__contains__, blocks.values()):
+            found = self.best_reasons(block.node, set(owners[block]))
+            for name in found.keys() & owners[block].keys():
+                for owner in owners[block][name]:
+                    held[owner].setdefault(name, found[name])
+
+        # A class reads the top level's variable until it has assigned its own, so one place may mean either.
+        for block in blocks.values():
+            for name in block.assigned if isinstance(block.node, ast.ClassDef) else ():
+                held[blocks[self.source.tree]].setdefault(name, Hold.in_a_class)
+        return held
+
+    def best_reasons(self, scope, variables, captured=(), left_open=()):
+        """Maps each name that's held in a scope to the reason that the list gives, which is the first one here."""
+        source, nodes = self.source, own_nodes(scope)
+        is_top_level = scope is source.tree
+        in_reach = source.nodes if is_top_level else nodes  # A string anywhere may be evaluated at the top level.
+        ranked = [
+            (Hold.looked_up, variables if self.reads_frames else ()),
+            (Hold.captured, captured),
+            (Hold.looked_up, variables if self.is_exposed(nodes, is_top_level) else ()),
+            (Hold.open_file, left_open),
+            (Hold.exported, exported_names(nodes) if is_top_level and "__all__" in source.text else ()),
+            (Hold.quoted, self.quoted_names(in_reach, variables)),
+            (Hold.annotated, annotated_names(in_reach) | declared_names(nodes)),
+            (Hold.receiver, read_by_super(scope, nodes)),
+            (Hold.special, filter(is_special, variables)),
+            (Hold.recorded, recorded_names(source) if is_top_level else ()),
+        ]
+        found = {}
+        for hold, names in ranked:
+            for name in names:
+                found.setdefault(name, hold)
+        return found
+
+    def is_exposed(self, nodes, is_top_level):
+        """Whether a scope looks its variables up by name. Any code can do that to the top level's."""
+        if any(self.lookups[node] != {"globals"} for node in nodes if node in self.lookups):
+            return True
+        return is_top_level and any(reads_globals(self.source, node, self.lookups) for node in self.source.nodes)
+
+    def quoted_names(self, nodes, variables):
+        calls = [node for node in nodes if self.source.is_call_of(node, STRING_RUNNERS)]
+        declared = self.with_given([call for call in calls if self.source.is_call_of(call, {"var"})])
+        names = ranges.expand({text for node in declared for text in strings_in(node)}, variables)
+        return set(filter(str.isidentifier, names)).union(*map(words_in_strings, self.with_given(calls)))
+
+    def with_given(self, calls):
+        """The calls, and the strings that may reach them."""
+        arguments = [argument for call in calls for argument in [*call.args, *call.keywords]]
+        return calls + (self.strings.reaching(arguments) if arguments else [])
+
+
+def owners_by_scope(variables):
+    """For the block of each def and the top level: whose variable each name is that it has or uses."""
+    owners = defaultdict(dict)
+    for owner, uses_by_name in variables.items():
+        for name, uses in uses_by_name.items():
+            nested = {block for use in uses for block in use.block.nested_in(owner)}
+            for block in [owner, *(block for block in nested if isinstance(block.node, FUNCTIONS))]:
+                owners[block].setdefault(name, []).append(owner)
+    return owners
 
 
 def reads_frames(source):
@@ -104,19 +187,6 @@ def mentions_annotations(node):
         case ast.Name(id=text) | ast.Attribute(attr=text) | ast.alias(name=text) | ast.Constant(value=str(text)):
             return "__annotations__" in text
     return False
-
-
-def quoted_names(source, nodes, strings, variables):
-    calls = [node for node in nodes if source.is_call_of(node, STRING_RUNNERS)]
-    declared = with_given([call for call in calls if source.is_call_of(call, {"var"})], strings)
-    names = ranges.expand({text for node in declared for text in strings_in(node)}, variables)
-    return set(filter(str.isidentifier, names)).union(*map(words_in_strings, with_given(calls, strings)))
-
-
-def with_given(calls, strings):
-    """The calls, and the strings that may reach them."""
-    arguments = [argument for call in calls for argument in [*call.args, *call.keywords]]
-    return calls + (strings().reaching(arguments) if arguments else [])
 
 
 def exported_names(nodes):

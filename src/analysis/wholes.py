@@ -3,20 +3,19 @@
 import ast
 from collections import defaultdict
 
-from analysis import fallbacks, holds
-from analysis.source import FUNCTIONS
+from analysis import fallbacks
 from analysis.uses import Finder
-from stet import Flow, Hold, Nesting, Pin, Place, Scope, Site
+from stet import Flow, Nesting, Pin, Place, Scope, Site
 
 # A variable that includes one of these is never offered.
 LEFT_OUT = {Pin.parameter, Pin.imported, Pin.defined}
 
 
-def add_to(scopes, source, clues, strings, lookups, builtins):
+def add_to(scopes, source, clues, holds, builtins):
     """Takes the scope of each def and the top level by its node. Returns those, and then any others that are needed."""
     finder = Finder(source)
     variables = find_variables(finder, scopes)
-    held = find_holds(finder, variables, source, strings, lookups)
+    held = holds.against_renaming(finder.blocks, variables)
     numbers = {node: number for number, node in enumerate(scopes)}
 
     def number_of(block):
@@ -58,35 +57,6 @@ def find_variables(finder, scopes):
         if owner.node in scopes and any(use.is_assigned for use in uses) and not LEFT_OUT & {use.pin for use in uses}:
             variables[owner][name] = uses
     return variables
-
-
-def find_holds(finder, variables, source, strings, lookups):
-    """Maps the block of each scope to the reasons why its variables can't be renamed even as a whole."""
-    owners = defaultdict(dict)  # For each def and the top level: whose variable each name is that it has or uses.
-    for owner, uses_by_name in variables.items():
-        for name, uses in uses_by_name.items():
-            nested = {block for use in uses for block in use.block.nested_in(owner)}
-            for block in [owner, *(block for block in nested if isinstance(block.node, FUNCTIONS))]:
-                owners[block].setdefault(name, []).append(owner)
-
-    held = defaultdict(dict)
-    for block in finder.blocks.values():  # This is a fixed order, so the same reason is given each time.
-        if block in owners:
-            found = holds.find(source, block.node, set(owners[block]), set(), strings, lookups)
-            for name in found.keys() & owners[block].keys():
-                for owner in owners[block][name]:
-                    held[owner].setdefault(name, found[name])
-
-    # A class reads the top level's variable until it has assigned its own, so one place may mean either.
-    top = finder.blocks[source.tree]
-    for block in finder.blocks.values():
-        if isinstance(block.node, ast.ClassDef):
-            for name in block.assigned:
-                held[top].setdefault(name, Hold.in_a_class)
-
-    if holds.reads_frames(source):
-        held.update((owner, dict.fromkeys(names, Hold.looked_up)) for owner, names in variables.items())
-    return held
 
 
 def title_of(node):
