@@ -5,6 +5,8 @@
 import cli
 import io
 import system
+import ./list_detection
+import ./list_writer
 import ./name_list
 import ./python { Python, Script }
 import ./rewrite
@@ -81,7 +83,7 @@ fn analyze(file: cli.File, source: [u8], with_wholes: Bool) -> Script {
 
 fn suggest(script: cli.File, with_wholes: Bool) -> List<u8> {
   source = io.read(script.path())
-  name_list.write(source, analyze(script, source, with_wholes)).into_bytes()
+  list_writer.write(source, analyze(script, source, with_wholes)).into_bytes()
 }
 
 fn apply(script: cli.File, list: cli.File) -> List<u8> {
@@ -111,7 +113,7 @@ fn apply(script: cli.File, list: cli.File) -> List<u8> {
 
   source = io.read(script.path())
   listed = io.read(list.path())
-  analyzed = analyze(script, source, listed.split('\n').any(line => name_list.is_for_a_whole(line)))
+  analyzed = analyze(script, source, name_list.names_a_whole(listed))
   {
     choices = name_list.parse(listed, source)
     spellings = python.spell_all(choices.map((_, choice) => copy choice.name), analyzed.encoding)
@@ -127,7 +129,7 @@ fn check_replaceable(out: Path, script: Path, list: Path) {
   if io.is_same_file(out, list) { fail Protected { message: "--out is the list" } }
 
   // Reading anything but a plain file might wait forever.
-  if io.stat(out)?.kind == :file and name_list.is_a_list(io.read(out)) {
+  if io.stat(out)?.kind == :file and list_detection.is_a_list(io.read(out)) {
     fail Protected { message: "--out is a list of names" }
   }
 }

@@ -1155,16 +1155,16 @@ test "a list is known whatever its remarks say, and however it's saved" (
   encoding = each(Encoding.all)
   line_ending = each("\n", "\r\n", "\r")
   list = saved("{comments}{entries}\n{comments}", encoding, line_ending, is_marked)
-  expect name_list.is_a_list(list)
-  expect name_list.is_a_list(concat([list, [0xd8]]))  // It may end in half a character.
+  expect list_detection.is_a_list(list)
+  expect list_detection.is_a_list(concat([list, [0xd8]]))  // It may end in half a character.
 
   script = "{comments}# {entries.replace("\n", "\n# ")}\n'''\n{entries}\n'''\n{beam}"
-  expect not name_list.is_a_list(saved(script, encoding, line_ending, is_marked))
+  expect not list_detection.is_a_list(saved(script, encoding, line_ending, is_marked))
 }
 
 test "a list is known in UTF-32, and in UTF-16 that has lost its mark" {
   list = beam_list("span", "load")
-  expect name_list.is_a_list(saved(list, each(:utf16_little, :utf16_big), "\r\n", true)[2..])
+  expect list_detection.is_a_list(saved(list, each(:utf16_little, :utf16_big), "\r\n", true)[2..])
 
   var little = List<u8>(), big = List<u8>()
   for character in "\u{feff}{list}".chars {
@@ -1172,13 +1172,13 @@ test "a list is known in UTF-32, and in UTF-16 that has lost its mark" {
     big.put_be32(u32(Int(character)))
   }
 
-  expect name_list.is_a_list(little) and name_list.is_a_list(big)
+  expect list_detection.is_a_list(little) and list_detection.is_a_list(big)
 }
 
 test "a list that apply accepts is known, even with a CR in a remark" {
   list = "# note\r{each("", "'''", `"""`)}\n{beam_list("span", "load")}"
   expect name_list.parse(list, beam).size == 2
-  expect name_list.is_a_list(list)
+  expect list_detection.is_a_list(list)
 }
 
 test "a result that only resembles a list, or quotes one, is replaced" with scenarios {

@@ -1,5 +1,6 @@
 // Picks out the variables that have several lives.
 import ./flow { is_self_contained }
+import ./list_form
 import ./lives
 import ./python { Hold, Pin, Scope, Site }
 
@@ -105,5 +106,5 @@ fn is_implied(site: Site) -> Bool { site.pin() is some(:builtin | :starred) }
 // What the list calls a life, such as x@12:5, which is where it first appears.
 pub fn Life.id(self, scope: Scope) -> Text {
   first = scope.sites[@sites[0]]
-  "{first.name}@{first.line}:{first.column}"
+  list_form.life_id(first.name, first.line, first.column)
 }

@@ -1,4 +1,5 @@
 // Writes a script with the names that the owner chose.
+import ./list_form
 import ./name_list { Choice, Mistake }
 import ./naming { Proposal }
 import ./offers { Candidate }
@@ -252,7 +253,7 @@ fn check_ids(candidates: [Candidate], choices: Choices) {
   ids = Set.of(candidates.map(candidate => copy candidate.id))
   unused = choices.entry_list().filter(entry => not ids.has(entry.key))
   if unused.min_by(entry => entry.value.line) is some(first) {
-    kind = if name_list.is_for_a_whole(first.key) { "whole variable" } else { "life" }
+    kind = if list_form.is_for_a_whole(first.key) { "whole variable" } else { "life" }
     fail Mistake {
       line: first.value.line,
       message: "{first.key} isn't a {kind} that can be renamed",

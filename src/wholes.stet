@@ -1,5 +1,6 @@
 // Gathers all the places of each variable, so that it can be renamed as a whole.
 import ./flow { is_self_contained }
+import ./list_form
 import ./lives
 import ./python { Hold, Scope }
 import ./reuse { Accesses, Life }
@@ -17,7 +18,7 @@ pub data Whole {
 }
 
 // What the list calls it, such as `all x@12:5`.
-pub fn Whole.id(self) -> Text { "all {@name}@{@line}:{@column}" }
+pub fn Whole.id(self) -> Text { list_form.whole_id(@name, @line, @column) }
 
 pub fn Whole.reason_to_keep_name(self) -> Str? { @hold?.reason else @places.pin?.reason }
 
