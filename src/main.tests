@@ -15,6 +15,11 @@ fn suggested() -> Text {
   result.stdout.lines()[4..].join("\n")
 }
 
+// The entry of a variable that has two lives, and can't be split.
+fn stays_whole(name: Str, reason: Str, scope: Str = "the top level") -> Text {
+  "## {name} has 2 lives in {scope}\n# It stays whole, because {reason}."
+}
+
 test "the list shows each life, and why any has to keep its name" with scenarios {
   script = """
     x_1 = k = 0
@@ -198,16 +203,11 @@ test "a variable stays whole if it's set to None only to free its value" with sc
   })
 }
 
-fn held_for_a_none(name: Str) -> Text {
-  """
-    ## {name} has 2 lives in the top level
-    # It stays whole, because it's set to None, which may be meant to free or close its value.
-    """
-}
+const is_freed = "it's set to None, which may be meant to free or close its value"
 
 test "variables that are set to None together stay whole" with scenarios {
   with_script("ds = create()\nband = ds.band()\nband.write()\nband, ds = None, None", () => {
-    expect suggested() == "{held_for_a_none("ds")}\n\n{held_for_a_none("band")}"
+    expect suggested() == "{stays_whole("ds", is_freed)}\n\n{stays_whole("band", is_freed)}"
   })
 }
 
@@ -229,7 +229,7 @@ test "a None that may overwrite a value, and is never used, keeps its variable w
     "x = connect()\ntry: x.send()\nfinally: {release}",
     "for name in names:\n {release}\n x = connect()\n x.send()",
   )
-  with_script(script, () => { expect suggested() == held_for_a_none("x") })
+  with_script(script, () => { expect suggested() == stays_whole("x", is_freed) })
 }
 
 test "a None that comes first, or goes to another variable, frees nothing" with scenarios {
@@ -238,12 +238,7 @@ test "a None that comes first, or goes to another variable, frees nothing" with 
   })
 }
 
-fn held_for_a_file(name: Str) -> Text {
-  """
-    ## {name} has 2 lives in the top level
-    # It stays whole, because it may hold a file that's only closed by being reassigned.
-    """
-}
+const holds_a_file = "it may hold a file that's only closed by being reassigned"
 
 test "a written file isn't closed by closing the variable's next file" with scenarios {
   script = """
@@ -254,7 +249,7 @@ test "a written file isn't closed by closing the variable's next file" with scen
     f.close()
     """
   with_script(script, () => {
-    expect suggested() == held_for_a_file("f")
+    expect suggested() == stays_whole("f", holds_a_file)
     expect apply_entries("f@1:1 = written") == CommandResult {
       exit_code: 1,
       stderr: "splitvars: names:2: f@1:1 isn't a life that can be renamed\n",
@@ -279,7 +274,9 @@ test "a variable stays whole if a route misses its file's close" with scenarios 
         print(f.read())
     f.close()
     """
-  with_script(each(in_a_branch, after_a_loop), () => { expect suggested() == held_for_a_file("f") })
+  with_script(each(in_a_branch, after_a_loop), () => {
+    expect suggested() == stays_whole("f", holds_a_file)
+  })
 }
 
 test "a variable that wraps an open file stays whole too" with scenarios {
@@ -294,7 +291,7 @@ test "a variable that wraps an open file stays whole too" with scenarios {
     f.close()
     """
   with_script(script, () => {
-    expect suggested() == "{held_for_a_file("f")}\n\n{held_for_a_file("w")}"
+    expect suggested() == "{stays_whole("f", holds_a_file)}\n\n{stays_whole("w", holds_a_file)}"
   })
 }
 
@@ -331,7 +328,7 @@ test "a file from the script's own function is like any other" with scenarios {
     print(f.read())
     """
   with_script(script, () => {
-    expect suggested() == held_for_a_file("f")
+    expect suggested() == stays_whole("f", holds_a_file)
 
     write_file("s.py", script.replace("f = open", "f.close()\nf = open"))
     expect apply_entries("f@3:1 = written\nf@6:1 = loads").stdout == """
@@ -419,7 +416,7 @@ test "a function that only sometimes closes a file keeps its variable whole" wit
     f = 50
     print(open("a.txt").read(), f)
     """
-  with_script(script, () => { expect suggested() == held_for_a_file("f") })
+  with_script(script, () => { expect suggested() == stays_whole("f", holds_a_file) })
 }
 
 const saving_x = """
@@ -441,7 +438,7 @@ fn managed(body: Str) -> Text {
 
 test "the script's own `with` only closes a file if its function does" with scenarios {
   with_script(managed(`yield open(name, "w")`), () => {
-    expect suggested() == held_for_a_file("x")
+    expect suggested() == stays_whole("x", holds_a_file)
 
     write_file("s.py", managed("with open(name, \"w\") as g:\n        yield g"))
     expect apply_entries("x@6:29 = sheet\nx@8:1 = load").stdout.ends_with("""
@@ -464,7 +461,7 @@ test "a numbered loop stores a file in its list's object" with scenarios {
     {saving_x}
     """
   with_script(script, () => {
-    expect suggested() == "{held_for_a_file("x")}\n\n{held_for_a_file("c")}"
+    expect suggested() == "{stays_whole("x", holds_a_file)}\n\n{stays_whole("c", holds_a_file)}"
   })
 }
 
@@ -481,8 +478,8 @@ test "a function stores a file in its parameter, and then reuses the name" with 
     {saving_x}
     """
   with_script(script, () => {
-    in_start = held_for_a_file("b").replace("the top level", "start()")
-    expect suggested() == "{held_for_a_file("x")}\n\n{in_start}"
+    in_start = stays_whole("b", holds_a_file, "start()")
+    expect suggested() == "{stays_whole("x", holds_a_file)}\n\n{in_start}"
   })
 }
 
@@ -497,7 +494,7 @@ test "a function stores a file in an object that it reaches some other way" with
       + "x = Report()",
   )
   with_script("class Beam: pass\n{script}\nx.log.write('99999')\n{saving_x}", () => {
-    expect suggested() == held_for_a_file("x")
+    expect suggested() == stays_whole("x", holds_a_file)
   })
 }
 
@@ -1305,9 +1302,9 @@ test "a variable may stay whole for one reason, and keep its name for another" w
       ## a has 2 lives in the top level
       # It stays whole, because a nested function or class uses it.
 
-      {held_for_a_file("b")}
+      {stays_whole("b", holds_a_file)}
 
-      {held_for_a_none("c")}
+      {stays_whole("c", is_freed)}
       """
     expect whole_entries() == """
       {keeps_name("a", quoted)}
@@ -1341,7 +1338,7 @@ test "a loop over a zip only closes a list of files if it's strict" with scenari
     """
   with_script(script, () => {
     expect suggested() == """
-      {held_for_a_file("x")}
+      {stays_whole("x", holds_a_file)}
 
       ## y has 2 lives in the top level
 
