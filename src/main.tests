@@ -2,20 +2,21 @@
 import server/scenarios {
   CommandResult, check_all_or_nothing, check_concurrent, read_file, run_command, write_file,
 }
+import ./tests/written_files/common { holds_a_file, saving_x }
 
 pub fn with_script(script: Str, scene: fn()) {
   scenarios.run(main, autostart: false, files: [("s.py", script)], scene)
 }
 
 // The list for s.py, from its first variable on.
-fn suggested() -> Text {
+pub fn suggested() -> Text {
   result = run_command("suggest s.py")
   expect result.exit_code == 0 and result.stderr == ""
   result.stdout.lines()[4..].join("\n")
 }
 
 // The entry of a variable that has two lives, and can't be split.
-fn stays_whole(name: Str, reason: Str, scope: Str = "the top level") -> Text {
+pub fn stays_whole(name: Str, reason: Str, scope: Str = "the top level") -> Text {
   "## {name} has 2 lives in {scope}\n# It stays whole, because {reason}."
 }
 
@@ -104,7 +105,7 @@ test "a script that's missing or isn't Python 3 is reported" with scenarios {
 }
 
 // Applies a list that has these entries, from its second line on.
-fn apply_entries(entries: Str) -> CommandResult {
+pub fn apply_entries(entries: Str) -> CommandResult {
   write_file("names", "{run_command("suggest s.py").stdout.lines()[2]}\n{entries}")
   run_command("apply s.py names")
 }
@@ -237,47 +238,6 @@ test "a None that comes first, or goes to another variable, frees nothing" with 
   })
 }
 
-const holds_a_file = "it may hold a file that's only closed by being reassigned"
-
-test "a written file isn't closed by closing the variable's next file" with scenarios {
-  script = """
-    f = open("loads.txt", "w")
-    f.write("12 30")
-    f = open("loads.txt")
-    print(sum(map(int, f.read().split())))
-    f.close()
-    """
-  with_script(script, () => {
-    expect suggested() == stays_whole("f", holds_a_file)
-    expect apply_entries("f@1:1 = written") == CommandResult {
-      exit_code: 1,
-      stderr: "splitvars: names:2: f@1:1 isn't a life that can be renamed\n",
-    }
-  })
-}
-
-test "a variable stays whole if a route misses its file's close" with scenarios {
-  in_a_branch = """
-    f = open("loads.txt", "w")
-    if f.write("12 30") == 0:
-        f.close()
-        raise SystemExit
-    f = open("loads.txt")
-    print(f.read())
-    """
-  after_a_loop = """
-    for n in ["a.txt", "b.txt"]:
-        f = open(n, "w")
-        f.write(n)
-        f = open(n)
-        print(f.read())
-    f.close()
-    """
-  with_script(each(in_a_branch, after_a_loop), () => {
-    expect suggested() == stays_whole("f", holds_a_file)
-  })
-}
-
 test "a variable that wraps an open file stays whole too" with scenarios {
   script = """
     import csv
@@ -291,161 +251,6 @@ test "a variable that wraps an open file stays whole too" with scenarios {
     """
   with_script(script, () => {
     expect suggested() == "{stays_whole("f", holds_a_file)}\n\n{stays_whole("w", holds_a_file)}"
-  })
-}
-
-test "a variable whose file is closed on every route is split" with scenarios {
-  script = """
-    f = open("loads.txt", "w")
-    if f.write("12 30"):
-        f.close()
-    else:
-        f.close()
-    f = open("loads.txt")
-    print(f.read())
-    """
-  with_script(script, () => {
-    expect apply_entries("f@1:1 = written\nf@6:1 = loads").stdout == """
-      written = open("loads.txt", "w")
-      if written.write("12 30"):
-          written.close()
-      else:
-          written.close()
-      loads = open("loads.txt")
-      print(loads.read())
-      """
-  })
-}
-
-test "a file from the script's own function is like any other" with scenarios {
-  script = """
-    def report(name):
-        return open(name, "w")
-    f = report("loads.txt")
-    f.write("12 30")
-    f = open("loads.txt")
-    print(f.read())
-    """
-  with_script(script, () => {
-    expect suggested() == stays_whole("f", holds_a_file)
-
-    write_file("s.py", script.replace("f = open", "f.close()\nf = open"))
-    expect apply_entries("f@3:1 = written\nf@6:1 = loads").stdout == """
-      def report(name):
-          return open(name, "w")
-      written = report("loads.txt")
-      written.write("12 30")
-      written.close()
-      loads = open("loads.txt")
-      print(loads.read())
-      """
-  })
-}
-
-test "a variable is split though it's opened in more places than it's closed" with scenarios {
-  entered = """
-    ONE = open("a.txt", "w")
-    with ONE:
-        ONE.write("12")
-    TWO = 50  # frequency
-    print(TWO)
-    """
-  by_a_function = """
-    def done(g):
-        g.close()
-    ONE = open("a.txt", "w")
-    ONE.write("12")
-    done(ONE)
-    TWO = 50
-    print(TWO)
-    """
-  last = """
-    TWO = 50
-    print(TWO)
-    ONE = open("a.txt", "w")
-    ONE.write("12")
-    """
-  (script, out, frequency) = each((entered, 1, 4), (by_a_function, 3, 6), (last, 3, 1))
-  with_script(script.replace("ONE", "f").replace("TWO", "f"), () => {
-    expect apply_entries("f@{out}:1 = out\nf@{frequency}:1 = frequency").stdout
-      == script.replace("ONE", "out").replace("TWO", "frequency")
-  })
-}
-
-test "a file that's opened in each branch is split, and so is its wrapper" with scenarios {
-  script = """
-    import csv, sys
-    if len(sys.argv) > 1:
-        f = open("a.csv", "w")
-    else:
-        f = open("b.csv", "w")
-    w = csv.writer(f)
-    w.writerow([12])
-    f.close()
-    f = 50
-    w = 2.5
-    print(f, w)
-    """
-  with_script(script, () => {
-    expect apply_entries("f@3:5 = out\nf@9:1 = frequency\nw@6:1 = table\nw@10:1 = width").stdout
-      == """
-        import csv, sys
-        if len(sys.argv) > 1:
-            out = open("a.csv", "w")
-        else:
-            out = open("b.csv", "w")
-        table = csv.writer(out)
-        table.writerow([12])
-        out.close()
-        frequency = 50
-        width = 2.5
-        print(frequency, width)
-        """
-  })
-}
-
-test "a function that only sometimes closes a file keeps its variable whole" with scenarios {
-  script = """
-    def done(g, last):
-        if last:
-            g.close()
-    f = open("a.txt", "w")
-    f.write("12")
-    done(f, False)
-    f = 50
-    print(open("a.txt").read(), f)
-    """
-  with_script(script, () => { expect suggested() == stays_whole("f", holds_a_file) })
-}
-
-const saving_x = """
-  x = 12000
-  with open("loads.txt", "w") as f: f.write(str(x))
-  """
-
-fn managed(body: Str) -> Text {
-  """
-    from contextlib import contextmanager
-    @contextmanager
-    def report(name):
-        {body}
-    with report("loads.txt") as x:
-        x.write("99999")
-    {saving_x}
-    """
-}
-
-test "the script's own `with` only closes a file if its function does" with scenarios {
-  with_script(managed(`yield open(name, "w")`), () => {
-    expect suggested() == stays_whole("x", holds_a_file)
-
-    write_file("s.py", managed("with open(name, \"w\") as g:\n        yield g"))
-    expect apply_entries("x@6:29 = sheet\nx@8:1 = load").stdout.ends_with("""
-      with report("loads.txt") as sheet:
-          sheet.write("99999")
-      load = 12000
-      with open("loads.txt", "w") as f: f.write(str(load))
-      """)
   })
 }
 
@@ -1068,34 +873,6 @@ test "a variable may stay whole for one reason, and keep its name for another" w
       # 7 | c = None
       # Never read.
       all c@6:1 = c
-      """
-  })
-}
-
-test "a loop over a zip only closes a list of files if it's strict" with scenarios {
-  script = """
-    x = [open("a.txt", "w"), open("b.txt", "w")]
-    for n, f in zip("a", x):
-        f.close()
-    x = 1
-    y = [open("c.txt", "w")]
-    for m, g in zip("c", y, strict=True):
-        g.close()
-    y = 2  # width
-    """
-  with_script(script, () => {
-    expect suggested() == """
-      {stays_whole("x", holds_a_file)}
-
-      ## y has 2 lives in the top level
-
-      # 5 | y = [open("c.txt", "w")]
-      # Read on line 6.
-      y@5:1 = y_1
-
-      # 8 | y = 2  # width
-      # Never read.
-      y@8:1 = width  # from a comment
       """
   })
 }

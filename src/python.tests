@@ -1,5 +1,6 @@
 import ./lives
 import ./splice { Edit }
+import ./tests/written_files/common { helpers, is_left_open }
 
 // The script with a number after each name that has several lives, unless it has to be kept.
 fn numbered_bytes(source: [u8]) -> List<u8> {
@@ -23,7 +24,7 @@ fn numbered_bytes(source: [u8]) -> List<u8> {
 
 // Takes a script with its lives numbered, and expects the same numbers to be found without them.
 // These scripts use no other digits but 0.
-fn expect_lives(expected: Str) {
+pub fn expect_lives(expected: Str) {
   source = expected.bytes.filter(byte => byte is not '1'..='9')
   expect numbered_bytes(source).utf8_lossy() == expected
 }
@@ -269,7 +270,7 @@ test "the names in use are those that a new name would hide" {
 }
 
 // Why x stays whole at the top level, if it does, when the script goes on like this.
-fn hold_on_x(rest: Str) -> Hold? {
+pub fn hold_on_x(rest: Str) -> Hold? {
   Python.analyze("x = 0\n{rest}", false).scopes[0].holds.get("x")
 }
 
@@ -288,16 +289,16 @@ test "a lookup by name is noticed when it's imported from its module" {
 }
 
 // Ways to import something from a module, and to name it afterwards.
-table Import | text: Str {
-  plain      | "import MODULE\nBEFOREMODULE.NAME"
-  module_as  | "import MODULE as m\nBEFOREm.NAME"
-  name       | "from MODULE import NAME\nBEFORENAME"
-  name_as    | "from MODULE import NAME as n\nBEFOREn"
-  star       | "from MODULE import *\nBEFORENAME"
+pub table Import | text: Str {
+  plain          | "import MODULE\nBEFOREMODULE.NAME"
+  module_as      | "import MODULE as m\nBEFOREm.NAME"
+  name           | "from MODULE import NAME\nBEFORENAME"
+  name_as        | "from MODULE import NAME as n\nBEFOREn"
+  star           | "from MODULE import *\nBEFORENAME"
 }
 
 // Imports a name such as sys.modules, and ends with its use, which comes after `before`.
-fn Import.of(self, dotted: Str, before: Str = "") -> Text {
+pub fn Import.of(self, dotted: Str, before: Str = "") -> Text {
   (module, some(name)) = dotted.cut('.') else panic("the name has a module")
   @text.replace("MODULE", module).replace("NAME", name).replace("BEFORE", before)
 }
@@ -545,79 +546,6 @@ test "a prompt, a column's name or another argument doesn't travel with a value"
   expect hold_on_x("{lines}\nrepeat(n, 2)") is none
 }
 
-test "a file that's only closed by being reassigned stays whole" {
-  opening = each(
-    "x = open(a, 'w')",
-    "x = p.open(mode='ab')",
-    "x = writer(open(a, m))",
-    "f = open(a, 'w'); g = f; x = writer(g)",
-    "x = open(a, 'w'); x.close(); x = open(a, 'w')",
-  )
-  expect is_left_open(opening)
-  expect hold_on_x(opening) is none  // Nothing is assigned over the file.
-  expect hold_on_x("for a in r: {opening}") == :open_file
-  expect hold_on_x(each("x = open(a)", "x = open(a, 'w'); x.close()", "with open(a, 'w') as x: 0"))
-    is none
-}
-
-// Whether x may hold an open file after these lines.
-fn is_left_open(lines: Str) -> Bool { hold_on_x("{lines}\nx = 0") == :open_file }
-
-test "it doesn't matter how many places open a file that's closed" {
-  branches = "elif c: f = open(a, 'w')\n".repeat(each(0, 1, 100))
-  closing = each("f.close()", "with f: 0", "finish(f)")
-  opening = "{helpers}\nif c: f = open(a, 'w')\n{branches}else: f = report()"
-  made = each("x = f", "x = writer(f)", "x = [f]")
-  expect not is_left_open("{opening}\n{made}\n{closing}")
-  expect is_left_open("{opening}\n{made}\nif c:\n {closing}")
-}
-
-test "a file is written if its mode says so, or can't be known" {
-  expect is_left_open("x = open(a, {each("'a'", "'xb'", "'r+'", "'+w'", "mode=m")})")
-  expect is_left_open(each("x = p.open('w')", "x = gzip.open(a, 'wt')"))
-  expect not is_left_open(each("x = open(a)", "x = open(a, 'rb')", "x = Image.open(a)"))
-}
-
-test "a file may be written if its mode comes with other arguments" {
-  expect is_left_open(each("x = open(a, **options)", "x = open(*arguments)"))
-}
-
-test "a file is written unless its mode says not, whichever module's open() is used and however" {
-  module = each("builtins", "io", "codecs", "gzip", "bz2", "lzma", "tarfile", "wave")
-  opening = each(Import.all).of("{module}.open", "x = ")
-  written = each("a, 'w'", "a, 'w:gz'", "a, m", "a, m + 'b'", "a, mode=m", "*a", "a, *b", "a, **b")
-  expect is_left_open("{opening}({written})")
-}
-
-test "a file that's only read isn't written, whatever else is passed" {
-  opening = each(Import.all).of("gzip.open", "x = ")
-  expect not is_left_open("{opening}({each("a", "a, 'r:gz'", "a, 'r', *b", "a, mode='r', **b")})")
-  expect not is_left_open("x = {each("os.open(a, flags)", "Image.open(*a)", "p.open('r', size)")}")
-  expect is_left_open("x = p.open({each("mode=m", "'a' if c else 'r'", "m if c else 'w'")})")
-}
-
-test "a close only counts for the file that it's sure to close" {
-  expect is_left_open(
-    each(
-      "x = f = open(a, 'w'); f = open(b, 'w'); f.close()",
-      "x = open(a, 'w'); f = x if c else g; f.close()",
-      "x = open(a, 'w'); f = ZipFile(x); f.close()",
-      "f = open(a, 'w'); g = open(b, 'w'); x = [f, g]; f.close()",
-      "for a in r: x = open(a, 'w')\nx.close()",
-      "try: x = open(a, 'w'); x.write(b); x.close()\nexcept E: pass",
-    )
-  )
-  expect not is_left_open(
-    each(
-      "x = open(a, 'w'); f = x; f.close()",
-      "x = TextIOWrapper(open(a, 'wb')); x.close()",
-      "f = open(a, 'w'); g = open(b, 'w'); x = [f, g]; f.close(); g.close()",
-      "try: x = open(a, 'w'); x.write(b)\nfinally:\n if x is not None: x.close()",
-      "try:\n with open(a, 'w') as f: x = writer(f); h()\nexcept E: pass",
-    )
-  )
-}
-
 test "what's made from an open file holds it, unless it's only data" {
   wrapper = each("x = f.write", "x = []; x.append(f)", "x.out = f", "x = lambda g=f: g")
   expect is_left_open("f = open(a, 'w'); {wrapper}")
@@ -659,18 +587,6 @@ test "any loop over a collection's items counts as a plain one does" {
   expect holders_after(way, "A()", "c.log = open(a, 'w'); c.log.close()") == ""
   expect holders_after(way, "open(a, 'w')", "c.write(b)") == "x y c"
   expect holders_after(way, "open(a, 'w')", "c.close()") == "y"
-}
-
-test "a loop doesn't close the items that it may never get to" {
-  expect is_left_open(
-    each(
-      "x = [open(a, 'w'), open(b, 'w')]\nfor k, c in zip(r, x): c.close()",
-      "x = [open(a, 'w')]\nfor c, k in zip(r, x, strict=True): c.close()",
-      "x = \{open(a, 'w'): open(b, 'w')}\nfor c in x.values(): c.close()",
-      "x = \{open(a, 'w'): open(b, 'w')}\nfor c, k in x.items(): c.close()",
-      "x = [open(a, 'w')]\nsorted = first\nfor c in sorted(x): c.close()",
-    )
-  )
 }
 
 test "a method holds its object's file, even if another class has an attribute of its name" {
@@ -717,138 +633,6 @@ test "a variable stays whole if its old value would keep a later file open" {
 test "a file is still held when it's nested deeply, or among many" {
   expect is_left_open("g = open(a, 'w')\nwhile c: g = (g, g, g, g, g, g, g)\nx = g[0][1][2][3]")
   expect is_left_open("f = open(a, 'w'); x = ({"f, ".repeat(50)}open(b, 'w')); f.close()")
-}
-
-const helpers = """
-  def report(): return relay()
-  def relay(): return report() if c else open(a, 'w')
-  def source(): return open(a)
-  def saved():
-   with open(a, 'w') as out: return run(stdout=out)
-  def pair(): return report(), 0
-  def same(value): return value
-  def count(out): return 0
-  def finish(out): out.close()
-  def maybe(out):
-   if c: out.close()
-  def later(out):
-   yield
-   out.close()
-  def rows():
-   with report() as out: yield 0
-  class Log:
-   def __init__(self): self.out = report(); self.size = 0
-   def end(self): self.out.close()
-  class Journal(Log): pass
-  """
-
-test "the script's own function opens a file only if it may return an open one" {
-  expect is_left_open("{helpers}\nx = {each("report()", "same(report())", "rows()", "Journal()")}")
-}
-
-test "what else the script's own functions return is plain" {
-  lines = each(
-    "x = source()",
-    "x = saved()",
-    "f, x = pair()",
-    "f = same(report()); x = same(0)",
-    "x = count(report())",
-    "for x in rows(): 0",
-    "x = Log().size",
-  )
-  expect not is_left_open("{helpers}\n{lines}")
-}
-
-test "the script's own function closes a file only if it's sure to" {
-  expect not is_left_open("{helpers}\n{each("x = report(); finish(x)", "x = Log(); x.end()")}")
-  expect not is_left_open("{helpers}\nwhile c: x = Log(); x.end()")
-  expect is_left_open("{helpers}\nx = Other(); x.out = report(); x.end()")
-  expect is_left_open("{helpers}\nx = report(); {each("maybe", "later", "unknown")}(x)")
-}
-
-test "a function's close counts after its return, for a shared variable, and in a function's result" {
-  expect not is_left_open(
-    each(
-      "def h(out):\n with out: return out.write(b)\nx = open(a, 'w'); h(x)",
-      "def h(): f.close()\nf = open(a, 'w'); x = writer(f); h()",
-      "{helpers}\ndef h(): out = report(); finish(out); return out\nx = h()",
-    )
-  )
-}
-
-test "a context manager closes what it yields only if it does so on every route" {
-  (body, closes) = each(
-    ("yield f", false),
-    ("yield f\n f.close()", false),
-    ("try: yield f\n except: f.close(); raise", false),
-    ("try: yield f\n finally:\n  if c: f.close()", false),
-    ("try: yield f\n finally: return", false),
-    ("with open(b, 'w') as g: yield f", false),
-    ("with f:\n  yield open(b, 'w')", false),
-    ("with f: yield f", true),
-    ("with closing(f): yield f", true),
-    ("try: yield f\n finally: f.close()", true),
-    ("try: yield f\n finally: f.write(b); f.close()", true),
-  )
-  mark = each(Import.all).of("contextlib.contextmanager", "@")
-  use = each(
-    "with own(open(a, 'w')) as x: 0",
-    "k = own(open(a, 'w'))\nwith k as x: 0",
-    "def h(): return own(open(a, 'w'))\nwith h() as x: 0",
-    "@contextmanager\ndef h():\n with own(open(a, 'w')) as g: yield g\nwith h() as x: 0",
-  )
-  expect is_left_open("{mark}\ndef own(f):\n {body}\n{use}") == not closes
-}
-
-test "a context manager's cleanup may fail before its close, if that's caught" {
-  own = "@contextmanager\ndef own(f):\n try: yield f\n finally:"
-  use = "try:\n with own(open(a, 'w')) as x: 0\nexcept E: pass"
-  expect is_left_open("{own} f.write(b); f.close()\n{use}")
-  expect not is_left_open("{own} f.close()\n{use}")
-}
-
-test "a function only closes the shared variable that it names, as it was at the call" {
-  expect is_left_open(
-    each(
-      "def h():\n global f\n f = g; f.close()\nx = f = open(a, 'w'); h()",
-      "def h():\n yield\n f.close()\nx = f = open(a, 'w'); h()",
-      "def h(): f.close()\ndef g(): f = open(a, 'w'); h(); return f\nf = open(b, 'w'); x = g()",
-      "class A:\n def h(self): f.close()\nx = f = open(a, 'w'); other.h()",
-    )
-  )
-}
-
-test "a function that closes its file may have been replaced by one that doesn't" {
-  expect is_left_open(
-    "try: from m import done\nexcept E:\n def done(g): g.close()\nx = open(a, 'w'); done(x)"
-  )
-}
-
-test "a call is only sure to run a def if nothing else can have its name by then" {
-  other = each(
-    "h = k",
-    "k, h = r",
-    "from m import h",
-    "from m import k as h",
-    "class h: 0",
-    "for h in r: 0",
-    "with k as h: 0",
-    "match k:\n case [h]: 0",
-  )
-  own = each("def h(out): out.close()", "h = lambda out: out.close()")
-  use = each("x = open(a, 'w'); h(x)", "x = h(open(a, 'w'))")
-  expect is_left_open("{own}\n{other}\n{use}")
-  expect is_left_open("{own}\ndef g():\n global h\n {other.replace("\n", "\n ")}\ng(); {use}")
-  expect is_left_open("{own}\ndef g(): {use}; return x\n{other}\nx = g()")
-  expect not is_left_open(each("{other}\n{own}\n{use}", "{own}\n{use}\n{other}"))
-}
-
-test "a function may be replaced by a caller or a loop, but not by another scope's name" {
-  use = "x = open(a, 'w'); h(x)"
-  expect_lives("def g(h):\n if c:\n  def h(out): out.close()\n {use}; x = 0")
-  expect is_left_open("def h(out): out.close()\nfor k in r: {use}; h = k")
-  namesake = each("def g(h): h = 0", "class A: h = 0", "class A:\n def h(self): 0")
-  expect not is_left_open("def h(out): out.close()\n{namesake}\n{use}")
 }
 
 test "a file is followed into parameters, shared variables and closures" {
