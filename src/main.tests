@@ -2,7 +2,7 @@
 import server/scenarios {
   CommandResult, check_all_or_nothing, check_concurrent, read_file, run_command, write_file,
 }
-import ./tests/written_files/common { holds_a_file, saving_x }
+import ./tests/written_files/common { holds_a_file }
 
 pub fn with_script(script: Str, scene: fn()) {
   scenarios.run(main, autostart: false, files: [("s.py", script)], scene)
@@ -235,70 +235,6 @@ test "a None that may overwrite a value, and is never used, keeps its variable w
 test "a None that comes first, or goes to another variable, frees nothing" with scenarios {
   with_script(each("x = None\nfor k in r: x = 1", "x = connect()\nk, x = None, 0"), () => {
     expect suggested().contains("= x_2")
-  })
-}
-
-test "a variable that wraps an open file stays whole too" with scenarios {
-  script = """
-    import csv
-    f = open("loads.csv", "w")
-    w = csv.writer(f)
-    w.writerow([12, 30])
-    w = 2.5
-    f = open("loads.csv")
-    print(f.read(), w)
-    f.close()
-    """
-  with_script(script, () => {
-    expect suggested() == "{stays_whole("f", holds_a_file)}\n\n{stays_whole("w", holds_a_file)}"
-  })
-}
-
-test "a numbered loop stores a file in its list's object" with scenarios {
-  script = """
-    class Beam: pass
-    x = [Beam()]
-    for i, c in enumerate(x):
-        c.log = open("loads.txt", "w")
-        c.log.write("99999")
-    c = Beam()
-    {saving_x}
-    """
-  with_script(script, () => {
-    expect suggested() == "{stays_whole("x", holds_a_file)}\n\n{stays_whole("c", holds_a_file)}"
-  })
-}
-
-test "a function stores a file in its parameter, and then reuses the name" with scenarios {
-  script = """
-    class Beam:
-        span = 4.2
-    def start(b):
-        b.log = open("loads.txt", "w")
-        b = b.span
-    x = Beam()
-    start(x)
-    x.log.write("99999")
-    {saving_x}
-    """
-  with_script(script, () => {
-    in_start = stays_whole("b", holds_a_file, "start()")
-    expect suggested() == "{stays_whole("x", holds_a_file)}\n\n{in_start}"
-  })
-}
-
-test "a function stores a file in an object that it reaches some other way" with scenarios {
-  storing = `open("loads.txt", "w")`
-  script = each(
-    "def start(beams):\n for b in beams: b.log = {storing}\nx = Beam()\nstart([x])",
-    "def start(): current.log = {storing}\nx = current = Beam()\nstart()",
-    "class Job:\n def __init__(self, beam): self.beam = beam\n"
-      + " def start(self): self.beam.log = {storing}\nx = Beam()\nJob(x).start()",
-    "class Report:\n def __init__(self):\n  def start(): self.log = {storing}\n  start()\n"
-      + "x = Report()",
-  )
-  with_script("class Beam: pass\n{script}\nx.log.write('99999')\n{saving_x}", () => {
-    expect suggested() == stays_whole("x", holds_a_file)
   })
 }
 

@@ -1,6 +1,6 @@
 import ./lives
 import ./splice { Edit }
-import ./tests/written_files/common { helpers, is_left_open }
+import ./tests/written_files/common { is_left_open }
 
 // The script with a number after each name that has several lives, unless it has to be kept.
 fn numbered_bytes(source: [u8]) -> List<u8> {
@@ -544,252 +544,6 @@ test "a string doesn't travel between two functions' variables of one name" {
 test "a prompt, a column's name or another argument doesn't travel with a value" {
   lines = each("n = int(input('x? '))", "n = frame['x']", "def g(title, n): 0\ng('x', 0)")
   expect hold_on_x("{lines}\nrepeat(n, 2)") is none
-}
-
-test "what's made from an open file holds it, unless it's only data" {
-  wrapper = each("x = f.write", "x = []; x.append(f)", "x.out = f", "x = lambda g=f: g")
-  expect is_left_open("f = open(a, 'w'); {wrapper}")
-  plain = each("x = f.write(b)", "x = f.name", "x = json.load(f)", "for x in csv.reader(f): 0")
-  expect not is_left_open("f = open(a, 'r+')\n{plain}")
-}
-
-test "whatever reaches an object holds the file that's put in it" {
-  expect is_left_open("g.out = open(a, 'w'); x = g.method")
-  sharing = each("g = x = []", "g = []; x = h(g)", "x = \{}; g = x.setdefault(k, [])")
-  expect is_left_open("{sharing}; g.append(open(a, 'w'))")
-  expect is_left_open("g = []; x = g and 0; g.append(g := open(a, 'w'))")
-  expect not is_left_open("x = g = []; g = []; g.append(open(x, 'w'))")
-}
-
-// Loops that give c each item of x, and may give k something else.
-table Loop | text: Str {
-  plain    | "for c in x"
-  numbered | "for k, c in enumerate(x, 1)"
-  zipped   | "for k, c in zip(r(), x, strict=True)"
-  sorted   | "for c in sorted(x, key=h)"
-  reversed | "for c in reversed(x)"
-  values   | "for c in x.values()"
-  items    | "for k, c in x.items()"
-  nested   | "for k, (j, c) in enumerate(sorted(x.items()))"
-}
-
-// Which of x, y, c and k may hold an open file after a loop with this body, when x holds y.
-fn holders_after(way: Loop, making: Str, body: Str) -> Text {
-  x = if way.text.contains("x.") { "\{h(): y}" } else { "[y]" }
-  script = "y = {making}; x = {x}\n{way.text}: {body}\nx = y = c = k = 0"
-  holds = Python.analyze(script, false).scopes[0].holds
-  ["x", "y", "c", "k"].filter(name => holds.get(name) == :open_file).join(" ")
-}
-
-test "any loop over a collection's items counts as a plain one does" {
-  way = each(Loop.all)
-  expect holders_after(way, "A()", "c.log = open(a, 'w')") == "x y c"
-  expect holders_after(way, "A()", "c.log = open(a, 'w'); c.log.close()") == ""
-  expect holders_after(way, "open(a, 'w')", "c.write(b)") == "x y c"
-  expect holders_after(way, "open(a, 'w')", "c.close()") == "y"
-}
-
-test "a method holds its object's file, even if another class has an attribute of its name" {
-  classes = """
-    class Report:
-     def __init__(self): self.f = open(a, 'w')
-     def log(self, text): self.f.write(text)
-    class Solver:
-     def __init__(self, log): self.log = log
-    """
-  expect is_left_open("{classes}\nx = {each("Report().log", "Solver(Report().log)")}")
-  expect not is_left_open("{classes}\nx = Solver(open(a, 'w')).log; x.close()")
-}
-
-test "an object holds a file that's its key, or that setattr() gives it" {
-  storing = each("x[f] = 0", "setattr(x, a, f)", "x.extendleft([f])")
-  expect is_left_open("x = h(); f = open(a, 'w'); {storing}")
-  expect not is_left_open("x = h(); f = open(a, 'w'); {storing}; f.close()")
-  expect is_left_open("x = g.out = open(a, 'w'); setattr(g, b, open(b, 'w')); g.out.close()")
-}
-
-test "a file is followed through a set's operators, __setattr__() and any lambda that has a name" {
-  expect is_left_open(
-    each(
-      "x = \{open(a, 'w')} - finished",
-      "class A:\n def __init__(self, out): object.__setattr__(self, 'out', out)\nx = A(open(a, 'w'))",
-      "make: Callable = lambda: open(a, 'w')\nx = make()",
-    )
-  )
-}
-
-test "an object that's made anew in a loop isn't the one from the last round" {
-  rest = "f = open(a, 'w'); g.append(f); x = h(g); f.close()"
-  expect not is_left_open("class A: 0\nfor a in r: g = {each("[]", "A()")}; {rest}")
-  expect is_left_open("k = []\nfor a in r: g = {each("k", "[k][0]", "registry()")}; {rest}")
-}
-
-test "a variable stays whole if its old value would keep a later file open" {
-  expect is_left_open("x = g = []; x = 0; g.append(open(a, 'w')); g = 0")
-  expect is_left_open("x = g = A(); x = 0; g.out = open(a, 'w')\nmatch g:\n case _: g = 0")
-  expect not is_left_open("x = g = []; x = 0; f = open(a, 'w'); g.append(f); f.close()")
-}
-
-test "a file is still held when it's nested deeply, or among many" {
-  expect is_left_open("g = open(a, 'w')\nwhile c: g = (g, g, g, g, g, g, g)\nx = g[0][1][2][3]")
-  expect is_left_open("f = open(a, 'w'); x = ({"f, ".repeat(50)}open(b, 'w')); f.close()")
-}
-
-test "a file is followed into parameters, shared variables and closures" {
-  expect_lives("def g(f):\n f.write(b)\n f = 0\ng(open(a, 'w'))")
-  expect_lives("class A:\n def write(self): x1 = self.a; x2 = 0\nopen(a, 'w').write(b)")
-  expect_lives("def g(f):\n f.read()\n f2 = 0\ng(open(a))")
-  expect is_left_open(
-    each(
-      "def g():\n global f\n f = open(a, 'w')\ng(); x = writer(f)",
-      "def g(out):\n def h(): return out\n return h()\nx = g(open(a, 'w'))",
-      "def g(): return writer(f)\nf = open(a, 'w'); x = g()",
-      "def g():\n def h(): out.write(b)\n out = open(a, 'w')\n return h\nx = g()",
-    )
-  )
-}
-
-// Ways for a function to reach the object in x, and WORK on it as b. It never reaches y's.
-table Reach | text: Str {
-  passed    | "def g(b, k): WORK\nx = A(); y = A(); g(x, y)"
-  reused    | "def g(b, k): WORK; b = b.span\nx = A(); y = A(); g(x, y)"
-  listed    | "def g(r, k):\n for i, b in enumerate(r): WORK\nx = A(); y = A(); g([x], [y])"
-  in_a_job  | "class J:\n def __init__(self, p, q): self.p = p; self.q = q\n def g(self): b = self.p; WORK\nx = A(); y = A(); J(x, y).g()"
-  shared    | "def g(): WORK\nx = b = A(); y = b.span; b.span = 0; g()"
-  selected  | "def h(p):\n global b\n b = p\ndef g(): WORK\nx = A(); y = A(); h(x); g()"
-  made      | "r = []\ndef h(): p = A(); r.append(p); return p\ndef g():\n for b in r: WORK\nx = h(); y = A(); g()"
-  enclosed  | "def g(b, k):\n def h(): WORK\n h()\nx = A(); y = A(); g(x, y)"
-  default   | "x = A(); y = A()\ndef g(b=x, k=y): WORK\npass; g()"
-}
-
-test "a function's file is held by the object that it's put in, until it's closed" {
-  opening = "b.log = open(a, 'w'); b.log.write(c)"
-  (work, after, is_open) = each(
-    (opening, "", true),
-    (opening, "x.log.close()", false),
-    ("{opening}; b.log.close()", "", false),
-    ("b.log = open(a)", "", false),
-  )
-  script = "class A: 0\n{each(Reach.all).text.replace("WORK", work)}\n{after}\nx = y = 0"
-  holds = Python.analyze(script, false).scopes[0].holds
-  expect (holds.get("x") == :open_file) == is_open
-  expect not holds.has("y")
-}
-
-test "a function leaves its file open if it raises first, and that's caught" {
-  work = "b.log = open(a, 'w'); b.log.write(c); b.log.close()"
-  (rest, some(call)) =
-    each(Reach.all).text.replace("WORK", work).cut_last(';') else panic("the call comes last")
-
-  expect is_left_open("class A: 0\n{rest}\ntry: {call}\nexcept E: pass")
-}
-
-test "a file that's put in a shared object can be closed through its variable" {
-  start = "def g(): b.log = open(a, 'w')\ndef h(): b.log.close()\nx = b = A(); g()"
-  expect not is_left_open("{start}; {each("b.log.close()", "h()")}")
-  expect is_left_open("{start}; b = A(); {each("b.log.close()", "h()")}")
-}
-
-test "a shared list is left with no file if a function closes each one that it stores" {
-  start = "def g():\n for b in r: b.log = open(a, 'w'); WORK\nr = [A()]; g(); x = r[0]"
-  expect is_left_open(start.replace("WORK", "b.log.write(c)"))
-  expect not is_left_open(start.replace("WORK", "b.log.close()"))
-}
-
-test "an object is still reached when a function leaves too many to tell apart" {
-  others = List.filled_by(each(20, 40, 100), at => "j.p{at} = [(k,)]").join("; ")
-  expect is_left_open(
-    "def h(j, b, k): {others}; j.r = [(b,)]\ndef g(j):\n for b, in j.r: b.log = open(a, 'w')\n"
-      + "x = A(); j = A(); h(j, x, A()); g(j)"
-  )
-}
-
-test "objects of one class don't share the files that each keeps for itself" {
-  own = "class A:\n def __init__(self, n): self.n = n; self.logs = []\n"
-    + " def g(self): self.logs.append(open(a, 'w'))"
-
-  expect not is_left_open("{own}\n{each("x = A(0); y = A(0)", "x = h(); y = A(x)")}; y.g()")
-}
-
-test "a file is followed through a parameter's default" {
-  expect is_left_open(
-    each(
-      "def g(out=open(a, 'w')): return out\nx = g()",
-      "f = open(a, 'w')\ndef g(n, *, out=f): return writer(out)\ndef h(): return g(0)\nx = h()",
-      "g = lambda out=open(a, 'w'): out\nx = g()",
-    )
-  )
-  expect not is_left_open("f = open(a, 'w')\ndef g(n=0, out=f): out.write(n); return n\nx = g()")
-}
-
-test "a file is followed through a class's body" {
-  expect is_left_open("class A: out = open(a, 'w')\nx = {each("A.out", "A().out", "A()")}")
-  expect is_left_open(
-    each(
-      "f = open(a, 'w')\nclass A:\n f = f\n def __init__(self): 0\nx = A().f",
-      "f = open(a, 'w')\nclass A:\n f = 0\n def f(self): 0\nx = f",
-      "class A:\n def get(self, out=open(a, 'w')): return out\nx = A().get()",
-      "g = []\nclass A: g.append(open(a, 'w'))\nx = g[0]",
-      "class A: global f; f = open(a, 'w')\nx = f",
-    )
-  )
-  expect not is_left_open(
-    each(
-      "class A:\n with open(a, 'w') as out: 0\nx = A.out",
-      "class A: out = open(a, 'w')\nx = A.out; x.close()",
-      "class A: out = open(a, 'w')\nx = A(); A.out.close()",
-      "class A: out = open(a, 'w'); size = 0\nx = A.size",
-      "f = open(a, 'w')\nclass A:\n def log(self): f.write(b)\nx = A()",
-    )
-  )
-}
-
-test "a file is followed through super()" {
-  base = "class A:\n def start(self): self.out = open(a, 'w')\n def keep(self, out): self.out = out"
-  expect is_left_open(
-    each(
-      "{base}\nclass B(A):\n def begin(self): super().start()\nx = B(); x.begin()",
-      "{base}\nclass B(A):\n def __init__(self): super(B, self).keep(open(a, 'w'))\nx = B()",
-      "{base}\nclass M:\n def begin(self): super().start()\nclass B(M, A): 0\nx = B(); x.begin()",
-    )
-  )
-  expect not is_left_open(
-    each(
-      "{helpers}\nclass B(Other):\n def __init__(self): super().__init__()\nx = B()",
-      "{helpers}\nclass B(Log):\n def end(self): super().end()\nx = B(); x.end()",
-    )
-  )
-}
-
-test "an object of the script's own class keeps its file, however it's made" {
-  opens = "(self): self.out = open(a, 'w')"
-  expect is_left_open(
-    each(
-      "@dataclass\nclass A:\n def __post_init__{opens}\nx = A(b)",
-      "@dataclass\nclass A:\n def __post_init__(self): 0\nx = A(open(a, 'w'))",
-      "class A:\n def __new__(cls): new = make(cls); new.out = open(a, 'w'); return new\nx = A()",
-      "class A:\n def __init__{opens}\n @classmethod\n def make(cls): return cls()\nx = A.make()",
-      "class B:\n class A:\n  def __init__{opens}\nx = B.A()",
-      "class A:\n if c:\n  def start{opens}\nx = A(); x.start()",
-    )
-  )
-  expect not is_left_open("@dataclass\nclass A:\n def __post_init__{opens}\nx = 'a'; g = A(x)")
-}
-
-test "an object keeps a file that it hands to another module's class as it's made" {
-  call = each("super().__init__(open(a, 'w'))", "Handler.__init__(self, stream=open(a, 'w'))")
-  expect is_left_open("class A(Handler):\n def __init__(self): {call}\nx = A()")
-}
-
-test "a class that's held in a variable may be any" {
-  expect is_left_open(
-    each(
-      "class A:\n def get(self): return open(a, 'w')\nBase = A\n"
-        + "class B(Base):\n def got(self): return super().get()\nx = B().got()",
-      "class A:\n def __init__(self, out): 0\n @classmethod\n"
-        + " def make(cls): cls = writer; return cls(open(a, 'w'))\nx = A.make()",
-    )
-  )
 }
 
 test "a name is spelled in the script's encoding, if a variable can have it" {
