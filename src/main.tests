@@ -238,55 +238,6 @@ test "a None that comes first, or goes to another variable, frees nothing" with 
   })
 }
 
-test "a script that keeps vars or dir in a variable isn't split" with scenarios {
-  with_script("v = {each("vars", "dir")}\nx = 1\nprint('x' in v())\nx = 2\nprint(x)", () => {
-    expect suggested() == """
-      ## x has 2 lives in the top level
-      # It stays whole, because the script looks variables up by name, as eval, locals() and globals() do.
-      """
-  })
-}
-
-test "a variable stays whole if a range for sympy's var() stands for it" with scenarios {
-  script = """
-    from sympy import var
-    b = 300
-    x3 = 1
-    x4 = 20
-    print(b + x3 + x4)
-    b = 450
-    x3 = 2
-    x4 = 25
-    var("a:c x1:4")
-    print(a * b * x3 * x4)
-    """
-  with_script(script, () => {
-    expect suggested() == """
-      ## b has 2 lives in the top level
-      # It stays whole, because it's mentioned in a string that a library may evaluate.
-
-      ## x3 has 2 lives in the top level
-      # It stays whole, because it's mentioned in a string that a library may evaluate.
-
-      ## x4 has 2 lives in the top level
-
-      # 4 | x4 = 20
-      # Read on line 5.
-      x4@4:1 = x4_1
-
-      # 8 | x4 = 25
-      # Read on line 10.
-      x4@8:1 = x4_2
-      """
-  })
-}
-
-test "a variable stays whole if a string spells it with the micro sign" with scenarios {
-  with_script("\u{b5} = 0.3\nprint(\u{b5})\n\u{b5} = 0.5\nrun('print(\u{b5} * 2)')", () => {
-    expect suggested().ends_with("it's mentioned in a string that a library may evaluate.")
-  })
-}
-
 test "a life that may read what was put in builtins keeps its name" with scenarios {
   script = """
     import builtins
@@ -340,7 +291,7 @@ test "a named tuple's class keeps its name, so that it can be pickled" with scen
 }
 
 // What --all adds to the list for s.py.
-fn whole_entries() -> Text {
+pub fn whole_entries() -> Text {
   result = run_command("suggest s.py --all")
   expect result.exit_code == 0 and result.stderr == ""
   added = result.stdout.strip_prefix(run_command("suggest s.py").stdout)
@@ -390,7 +341,7 @@ test "--all adds nothing if there's nothing to add, and is only for suggest" wit
   })
 }
 
-fn keeps_name(name: Str, reason: Str) -> Text {
+pub fn keeps_name(name: Str, reason: Str) -> Text {
   "## All of {name} in the top level\n# It keeps its name, because {reason}."
 }
 
@@ -411,18 +362,6 @@ test "a whole variable that keeps its name has only a reason" with scenarios {
 
       {keeps_name("n", "a class body assigns that name")}
       """
-  })
-}
-
-test "an annotated variable keeps its name if the script uses __annotations__" with scenarios {
-  reason = "it's annotated, and the script mentions __annotations__"
-  with_script("x: int = 1\nprint(__annotations__)\n", () => {
-    refused = apply_entries("all x@1:1 = span")
-    expect refused.exit_code == 1 and refused.stdout == "" and refused.stderr.contains("renamed")
-    expect whole_entries() == keeps_name("x", reason)
-
-    write_file("s.py", "x: int = 1\nprint(__annotations__)\nx = 2\n")
-    expect suggested() == "## x has 2 lives in the top level\n# It stays whole, because {reason}."
   })
 }
 
@@ -809,26 +748,6 @@ test "a variable may stay whole for one reason, and keep its name for another" w
       # 7 | c = None
       # Never read.
       all c@6:1 = c
-      """
-  })
-}
-
-test "a variable stays whole if a function adds a string that names it to the queries"
-    with scenarios {
-  script = """
-    def add(tests):
-        tests.append("load > @x")
-    x = 1
-    print(x)
-    x = 2
-    wanted = []
-    add(wanted)
-    print(frame.query(wanted[0]))
-    """
-  with_script(script, () => {
-    expect suggested() == """
-      ## x has 2 lives in the top level
-      # It stays whole, because it's mentioned in a string that a library may evaluate.
       """
   })
 }

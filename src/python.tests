@@ -274,20 +274,6 @@ pub fn hold_on_x(rest: Str) -> Hold? {
   Python.analyze("x = 0\n{rest}", false).scopes[0].holds.get("x")
 }
 
-test "variables that are looked up by name stay whole" {
-  expect hold_on_x(each("'%(x)s' % locals()", "vars()", "eval(a)", "run = exec", "import __main__"))
-    == :looked_up
-  expect hold_on_x(each("def f(): globals()", "def f(): eval(a)", "sys.modules[__name__]"))
-    == :looked_up
-  expect_lives("x1 = x2 = 0\ndef f():\n x = 0; x = 0; locals()")
-  expect_lives("def f():\n x = 0; x = 0; g()\ndef g(): sys._getframe().f_back.f_locals")
-  expect_lives("eval2, v = eig(a); f(eval2, dir(a), vars(a)); eval3 = 0")
-}
-
-test "a lookup by name is noticed when it's imported from its module" {
-  expect hold_on_x("from sys import modules\ngetattr(modules[__name__], a)") == :looked_up
-}
-
 // Ways to import something from a module, and to name it afterwards.
 pub table Import | text: Str {
   plain          | "import MODULE\nBEFOREMODULE.NAME"
@@ -301,249 +287,6 @@ pub table Import | text: Str {
 pub fn Import.of(self, dotted: Str, before: Str = "") -> Text {
   (module, some(name)) = dotted.cut('.') else panic("the name has a module")
   @text.replace("MODULE", module).replace("NAME", name).replace("BEFORE", before)
-}
-
-test "a lookup by name is noticed however it's imported" {
-  way = each(Import.all)
-  (dotted, rest) = each(
-    ("sys.modules", "[__name__]"),
-    ("builtins.globals", "()"),
-    ("builtins.locals", "()"),
-    ("builtins.vars", "()"),
-    ("builtins.exec", "(a)"),
-    ("builtins.__import__", "(__name__)"),
-    ("importlib.import_module", "('__main__')"),
-    ("inspect.getargvalues", "(a)"),
-  )
-  expect hold_on_x("{way.of(dotted)}{rest}") == :looked_up
-  expect hold_on_x("{way.of("builtins.eval", "eval, v = eig(a)\nmap(")}, a)") == :looked_up
-  expect hold_on_x("{way.of("cProfile.run")}('f(x)')") == :quoted
-  expect hold_on_x("{way.of("importlib.import_module")}('math'); {way.of("beam.modules")}") is none
-}
-
-test "any use of vars or dir looks variables up, unless it's a call with an argument" {
-  name = each("vars", "dir")
-  way = each(Import.all)
-  (start, end) = each(("v = ", ""), ("f(", ")"), ("[", "][0]()"), ("", "(*a)"), ("map(", ", a)"))
-  expect hold_on_x("{way.of("builtins.{name}", start)}{end}") == :looked_up
-  expect hold_on_x("{start}{name}{end}") == :looked_up
-  expect hold_on_x("{start}__builtins__.{name}{end}") == :looked_up
-  expect hold_on_x("{way.of("builtins.{name}")}(a); {start}a.{name}{end}; f({name}=0)") is none
-}
-
-// Ways for a script to have a variable of its own called NAME, and to USE it.
-table Namesake  | text: Str {
-  assigned      | "NAME = a; USE"
-  looped        | "for NAME in r: USE"
-  imported      | "from m import NAME\nUSE"
-  defined       | "def NAME(): 0\nUSE"
-  caught        | "try: f()\nexcept E as NAME: f(NAME)"
-  in_a_branch   | "if c: NAME = a\nf(NAME)"
-  shared        | "def g():\n global NAME\n NAME = a\ng(); f(NAME)"
-  captured      | "def g(): x = 0; f(NAME)\nNAME = a"
-  parameter     | "def g(NAME): x = 0; USE"
-  enclosed      | "def g():\n NAME = a\n def h(): x = 0; USE"
-  in_a_lambda   | "g = lambda NAME: USE"
-  comprehension | "[USE for NAME in r]"
-  attribute     | "class A: NAME = a; f(NAME)"
-}
-
-fn Namesake.of(self, name: Str, use: Str) -> Text {
-  @text.replace("USE", use).replace("NAME", name)
-}
-
-test "a script's own variable called vars or dir holds nothing back" {
-  own = each(Namesake.all).of(each("vars", "dir"), each("f(NAME)", "NAME()"))
-  script = "{each("", "from builtins import *\n")}x = 0\n{own}"
-  expect Python.analyze(script, false).scopes.all(scope => not scope.holds.has("x"))
-}
-
-test "a builtin is still noticed where the script's variable of that name isn't in the way" {
-  name = each("vars", "dir", "locals", "eval")
-  own = each(Namesake.all).of(name, "f(NAME)")
-  expect hold_on_x("v = {name}; v()\n{own}") == :looked_up
-  expect hold_on_x("if c: {name} = a\n{each("{name}()", "v = {name}; v()")}") == :looked_up
-  expect hold_on_x(each("{name} = a; del {name}; f({name})", "def g({name}={name}): 0"))
-    == :looked_up
-  expect_lives("def g({name}): 0\ndef h(): x = x = 0; f({name})")
-}
-
-test "a kept builtin looks variables up in the function that calls it" {
-  name = each("vars", "dir", "locals", "eval")
-  keeping = each("v = {name}\ndef g():", "v: T = {name}\ndef g():", "def g(v={name}):")
-  expect_lives("{keeping} x = x = 0; v()\ndef h(): x1 = x2 = 0; f()")
-}
-
-test "the parameter that super() reads stays whole" {
-  expect_lives("class A(B):\n def f(self, k):\n  self = copy(self); k2 = 0\n  super().scale(k2)")
-  expect_lives("class A(B):\n def f(cls, /):\n  g = super; cls = C; g().make()")
-  expect_lives("class A(B):\n def f(self):\n  self2 = copy(self); B.scale(self2)")
-}
-
-test "variables that strings and annotations name stay whole" {
-  expect hold_on_x("frame.query('a > @x')") == :quoted
-  expect hold_on_x("__all__ = ['x']") == :exported
-  expect hold_on_x(each("x: int", "y: x = 0", "def f(a: 'x'): 0", "def f() -> list[x]: 0"))
-    == :annotated
-  expect hold_on_x("print('x')") is none
-  expect_lives("_ = __x__ = 0; _ = __x__ = 0")
-}
-
-test "an annotation inside a function can name a top-level variable" {
-  expect hold_on_x("def f():\n def g(a: 'x'): 0\n return get_type_hints(g)") == :annotated
-}
-
-test "a variable stays whole wherever an annotation names it" {
-  annotated =
-    each("def g(a: T): 0", "def g(*a: list[T]): 0", "async def g() -> T: 0", "class B: a: T")
-  around = each("", "def f():\n ", "class A:\n def f():\n  ", "def f():\n def h():\n  ")
-  script =
-    "from __future__ import annotations\nx = 0\n{around}{annotated.replace("T", each("x", "'x'"))}"
-  expect Python.analyze(script, false).scopes[0].holds.has("x")
-}
-
-test "a string that's passed by way of a variable names variables too" {
-  expect_lives("def f(x):\n x = x * k\n wanted = 'load > @x'\n return frame.query(wanted)")
-}
-
-test "a variable that sympy's var() assigns stays whole" {
-  expect_lives("x = 0; f(x); x = 0; var('x y'); f(x)")
-}
-
-// The parts of a name for var(), and what sympy's manual says that each stands for.
-table Piece | text: Str | meanings: Str {
-  letter    | "x"       | "x"
-  suffix    | "_y"      | "_y"
-  from_zero | "(:3)"    | "0 1 2"
-  numbers   | "(8:12)"  | "8 9 10 11"
-  from_a    | "(:c)"    | "a b c"
-  letters   | "(y:B)"   | "y z A B"
-}
-
-// Which of some names are held at the top level, once each is assigned and var() is given this.
-fn held_by_var(argument: Str, names: [Text]) -> List<Text> {
-  holds = Python.analyze("{names.join(" = ")} = 0\nvar({argument})", false).scopes[0].holds
-  names.filter(name => holds.get(name) == :quoted)
-}
-
-test "each name that a range stands for is mentioned, and no other" {
-  pieces = [each(Piece.all), each(Piece.all), each(Piece.all)]
-  var meant: List<Text> = ["v"]
-  for piece in pieces {
-    meant = meant.flat_map(start => piece.meanings.words().map(end => "{start}{end}"))
-  }
-
-  written = "v{pieces.map(piece => copy piece.text).join("")}"
-  near = meant.flat_map(
-    name => ["3", "7", "12", "08", "d", "C"].map(end => "{name[..name.size - 1]}{end}")
-  )
-  others = near.filter(name => not meant.has(name) and not written.starts_with(name))
-  expect held_by_var("'p, {written} q'", meant + others) == meant
-}
-
-test "a range needs no brackets, and may be of any size" {
-  (argument, inside, outside) = each(
-    ("'a:c'", "a b c", "d ab"),
-    ("':c'", "a b c", "d"),
-    ("'x1:4'", "x1 x2 x3", "x0 x4 x01"),
-    ("'x:4'", "x0 x3", "x4"),
-    ("'x:2(1:3)'", "x01 x02 x11 x12", "x00 x03 x21 x0"),
-    ("'x(:c):2'", "xa0 xc1", "xd0 xa2"),
-    ("'x10:12,y:1\\nz:1'", "x10 x11 y0 z0", "x12 x1 y1"),
-    ("['p', 'x:2']", "x0 x1", "x2"),
-    ("'x4:1 c:a'", "x4 c a", "x1 x2 b"),
-    ("'x:1000000000000'", "x0 x999999999999", "x1000000000000"),
-    ("'x:9999(:9999)(:9999)y'", "x000y x999899989998y", "x999999999999y x000"),
-    ("f'x1:\{n}'", "x1 x2 x1000000", "x0"),
-    ("'x:%d y:' % n + str(n)", "x0 x70 y0 y70", "z0"),
-  )
-  names = "{inside} {outside}".words().map(name => copy name)
-  expect held_by_var(argument, names).join(" ") == inside
-}
-
-test "only var() reads a range, and then its names are in use" {
-  expect hold_on_x("w = 'w:z'\nvar(w)") == :quoted
-  expect hold_on_x("w = 'w:z'\n{each("run", "frame.query", "print")}(w)") is none
-  scopes = Python.analyze("def f(): var('x_1:3')", false).scopes
-  expect scopes.all(scope => scope.used_names.has("x_2") and not scope.used_names.has("x_3"))
-}
-
-test "a string mentions a variable however Python lets it be spelled" {
-  (written, name) = each(
-    ("\u{b5}", "\u{3bc}"),
-    ("ｘ", "x"),
-    ("ﬁ", "fi"),
-    ("e\u{301}", "é"),
-    ("a·b", "a·b"),
-    ("℘", "℘"),
-    ("x\u{304}", "x\u{304}"),
-  )
-  use = each("run('f(NAME*2)')", "y: 'list[NAME]' = 0", "var('NAME')").replace("NAME", written)
-  expect Python.analyze("{written} = 0\n{use}", false).scopes[0].holds.has(name)
-}
-
-// Ways for a string to get from OLD to NEW.
-table Relay   | text: Str {
-  assigned    | "NEW = OLD"
-  annotated   | "NEW: str = OLD"
-  unpacked    | "k, *NEW = 0, OLD; NEW = NEW[0]"
-  extended    | "NEW = ''; NEW += OLD"
-  in_passing  | "print(NEW := OLD or 'a')"
-  formatted   | "NEW = f'(\{OLD})' if c else '(%s)' % OLD"
-  tidied      | "NEW = dedent(OLD).strip()"
-  looped      | "for NEW in [each for each in (OLD,)]: pass"
-  appended    | "NEW = []; NEW.append(OLD); NEW = ' & '.join(NEW)"
-  as_item     | "NEW_s = \{}; NEW_s[0] = OLD; NEW = NEW_s[0]"
-  as_key      | "NEW_s = \{}; NEW_s[OLD] = 0; [NEW] = NEW_s"
-  attribute   | "one.NEW_part = OLD; NEW = same.NEW_part"
-  in_class    | "class B: NEW_part = OLD\nNEW = B.NEW_part"
-  by_method   | "class B:\n def NEW_f(self): return OLD\nNEW = one.NEW_f()"
-  enclosed    | "def NEW_f():\n n = OLD\n def g(): return n\n return g\nNEW = NEW_f()()"
-  entered     | "with nullcontext(OLD) as NEW: pass"
-  matched     | "match [OLD]:\n case [NEW]: pass"
-  returned    | "def NEW_f(): return OLD\nNEW = NEW_f()"
-  yielded     | "def NEW_f(): yield OLD\nNEW = next(NEW_f())"
-  passed      | "def NEW_f(k, NEW_p): global NEW; NEW = NEW_p\nNEW_f(0, OLD)"
-  by_default  | "def NEW_f(NEW_p=OLD): global NEW; NEW = NEW_p\nNEW_f()"
-  to_method   | "class A:\n def NEW_f(self, NEW_p): global NEW; NEW = NEW_p\nA().NEW_f(OLD)"
-  to_class    | "class NEW_c:\n def __init__(self, NEW_p): global NEW; NEW = NEW_p\nNEW_c(OLD)"
-  to_lambda   | "NEW_f = lambda NEW_p: NEW.append(NEW_p)\nNEW = []; NEW_f(OLD); [NEW] = NEW"
-  by_alias    | "NEW = []; NEW_s = NEW; NEW_s.append(OLD)"
-  as_twin     | "NEW = NEW_s = []; NEW_s += [OLD]"
-  filled      | "def NEW_f(NEW_p): NEW_p.append(OLD)\nNEW = []; NEW_f(NEW)"
-  in_a_loop   | "NEW = [\{}]\nfor i, NEW_s in enumerate(NEW): NEW_s['q'] = OLD"
-  grouped     | "NEW = \{}; NEW.setdefault(0, []).append(OLD)"
-  handed_out  | "def NEW_f(): return NEW\nNEW = []; NEW_f().append(OLD)"
-  mapped      | "def NEW_f(NEW_p): global NEW; NEW = NEW_p\nlist(map(NEW_f, [OLD]))"
-  called_back | "def NEW_f(NEW_p): global NEW; NEW = NEW_p\ndef NEW_g(go): go(OLD)\nNEW_g(NEW_f)"
-}
-
-fn Relay.between(self, from: Str, to: Str) -> Text { @text.replace("OLD", from).replace("NEW", to) }
-
-test "a variable stays whole if a string that names it reaches a query, however it travels" {
-  relays =
-    "{each(Relay.all).between("first", "second")}\n{each(Relay.all).between("second", "last")}"
-  expect hold_on_x("first = 'a > @x'\n{relays}\nframe.query(last)") == :quoted
-  expect hold_on_x("first = 'a > @y'; other = 'x'\n{relays}\nframe.query(last)") is none
-}
-
-test "a string is followed into a list that a function fills" {
-  script = "def add(names): names.append('x')\nnames = ['a']\nadd(names)\nvar(names)"
-  expect hold_on_x(script) == :quoted
-}
-
-test "a string doesn't travel to the other items of its list" {
-  beside = each("log = [n]", "log = []; log.append(n)", "log = \{}; log[0] = n", "log = h(n)")
-  expect hold_on_x("n = g()\n{beside}\nlog.append('x')\nrun(n)") is none
-}
-
-test "a string doesn't travel between two functions' variables of one name" {
-  expect hold_on_x("def f(): n = 'x'\ndef g(n): repeat(n, 2)") is none
-}
-
-test "a prompt, a column's name or another argument doesn't travel with a value" {
-  lines = each("n = int(input('x? '))", "n = frame['x']", "def g(title, n): 0\ng('x', 0)")
-  expect hold_on_x("{lines}\nrepeat(n, 2)") is none
 }
 
 test "a name is spelled in the script's encoding, if a variable can have it" {
@@ -657,7 +400,7 @@ test "a nested site has the scopes around it, and the names that they use" {
 }
 
 // Why the last scope that has a whole variable of this name can't rename it, if it can't.
-fn whole_hold(script: Str, name: Str = "x") -> Hold? {
+pub fn whole_hold(script: Str, name: Str = "x") -> Hold? {
   scopes = Python.analyze(script, true).scopes
   scope = scopes.last_where(scope => scope.wholes.has(name)) else panic("no scope has that whole")
   scope.whole_holds.get(name)
@@ -684,32 +427,6 @@ test "the other holds keep a whole variable's name, even where it's captured or 
   expect whole_hold("x = 0; __all__ = ['x']; lambda: x") == :exported
   expect whole_hold("def f():\n global x\n x = 0\ndef g(): globals()") == :looked_up
   expect whole_hold("class A:\n def f(self): __x = 0; lambda: __x", "__x") == :special
-}
-
-test "any mention of __annotations__ holds each annotated top-level variable, and no other" {
-  annotating = each(
-    "x: int = 0",
-    "if c:\n for k in r: x: int = 0",
-    "try: 0\nfinally: x: int = 0",
-    "match c:\n case _: x: int = 0",
-  )
-  others = "v = w = y = 0; y.z: int = 0\nclass A: v: int = 0\ndef f():\n w: int = 0\n{annotating}"
-  mention = each(
-    "print(__annotations__)",
-    "def g(): return __annotations__",
-    "f'\{__annotations__}'",
-    "getmodule(f).__annotations__",
-    "getattr(m, '__annotations__')",
-    "from s import __annotations__ as kinds",
-  )
-  scopes = Python.analyze("{others}\n{mention}", true).scopes
-  expect scopes[0].holds.has("x") and scopes[0].whole_holds.has("x")
-  expect ["w", "y"].all(
-    name => not scopes[0].holds.has(name) and not scopes[0].whole_holds.has(name)
-  )
-  expect scopes[0].whole_holds.get("v") == :in_a_class
-  expect not scopes[1].holds.has("w") and not scopes[1].whole_holds.has("w")
-  expect whole_hold("{others}\n# __annotations__\nprint(annotations)") is none
 }
 
 test "a hold counts in nested code that uses the variable, or encloses a use" {
