@@ -345,38 +345,6 @@ pub fn keeps_name(name: Str, reason: Str) -> Text {
   "## All of {name} in the top level\n# It keeps its name, because {reason}."
 }
 
-test "a whole variable that keeps its name has only a reason" with scenarios {
-  script = """
-    t = 800  # torque
-    n = 3  # bolts
-    class Joint:
-        n = n + 1
-    def show():
-        print(f"\{t=}", Joint.n)
-    show()
-    """
-  with_script(script, () => {
-    expect suggested() == "# No variable in this script can be split."
-    expect whole_entries() == """
-      {keeps_name("t", "an f-string prints its name")}
-
-      {keeps_name("n", "a class body assigns that name")}
-      """
-  })
-}
-
-test "a whole variable keeps its name if any of its lives has to" with scenarios {
-  (script, name, reason) = each(
-    ("x = 1; f'\{x=}'; x = 2; lambda: x", "x", "an f-string prints its name"),
-    ("x = 1; f'\{x=}'; x = 2; f'\{x=}'", "x", "an f-string prints its name"),
-    ("from m import *\nif a: x = 1\ng(x)", "x", "it may come from an `import *`"),
-    ("g(id)\ndef f():\n global id\n id = 1", "id", "it may be Python's builtin of that name"),
-    ("try: g()\nexcept E as id: 0", "id", "it may be Python's builtin of that name"),
-    ("for _ in r: 0", "_", "names like it have a special meaning"),
-  )
-  with_script(script, () => { expect whole_entries() == keeps_name(name, reason) })
-}
-
 test "an all line renames every place that means the variable, and no other" with scenarios {
   script = """
     def sag(p):
@@ -568,28 +536,6 @@ test "a whole variable takes its next best name if a nested life has its best" w
       # 3 | b = 0.1  # breadth
       # Read on line 5.
       all b@3:5 = breadth  # from a comment
-      """
-  })
-}
-
-test "a variable that a function may read from `import *` keeps its name" with scenarios {
-  script = """
-    from math import *
-    b = 0.1  # breadth
-    def show():
-        print(b, e)
-    show()
-    e = 0.02  # eccentricity
-    show()
-    """
-  with_script(script, () => {
-    expect whole_entries() == """
-      ## All of b in the top level
-      # 2 | b = 0.1  # breadth
-      # Read on line 4.
-      all b@2:1 = breadth  # from a comment
-
-      {keeps_name("e", "it may come from an `import *`")}
       """
   })
 }

@@ -188,15 +188,15 @@ test "a life keeps its name if an f-string prints it, or hides where it is" {
 }
 
 // Ways for something nested to get at the x outside it.
-table Capture    | text: Str {
-  function       | "def g(): return x"
-  deep           | "def g(): return lambda: [x for k in r]"
-  lambda         | "g = lambda: x"
-  generator      | "g = (x for k in r)"
-  generator_sets | "g = (x := k for k in r)"
-  comprehension  | "g = [lambda: x for k in r]"
-  class_body     | "class A: z = x"
-  past_a_class   | "class A: x = 0; g = lambda self: x"
+pub table Capture | text: Str {
+  function        | "def g(): return x"
+  deep            | "def g(): return lambda: [x for k in r]"
+  lambda          | "g = lambda: x"
+  generator       | "g = (x for k in r)"
+  generator_sets  | "g = (x := k for k in r)"
+  comprehension   | "g = [lambda: x for k in r]"
+  class_body      | "class A: z = x"
+  past_a_class    | "class A: x = 0; g = lambda self: x"
 }
 
 test "a variable that's captured stays whole" {
@@ -308,191 +308,11 @@ test "a script may nest as deeply as Python allows, and no deeper" {
   expect Python.analyze("{"-".repeat(100_000)}x", false) fails NotPython { .. }
 }
 
-// Takes a script with X for each place that means the x of the last scope that has a whole one, and
-// expects just those places to be found when they're all spelled x.
-fn expect_whole(expected: Str) {
-  source = expected.replace("X", "x")
-  scope = Python.analyze(source, true).scopes.last_where(scope => scope.wholes.has("x"))
-    else panic("no scope has a whole x")
-
-  var edits = List<Edit>()
-  for site in scope.sites {
-    if site.name == "x" and site.place is :movable(span) {
-      edits.push(Edit { start: span.start, end: span.end, spelling: copy "X".bytes })
-    }
-  }
-
-  expect splice.apply(source, edits.sorted_by(change => change.start)).utf8_lossy() == expected
-}
-
-// The same, for code that follows an assignment at the top level, and then one in a function.
-fn expect_nested(code: Str) {
-  expect_whole("X = 0\n{code.replace("SHARED", "global")}")
-  expect_whole(
-    "x = 0\ndef f():\n X = 0\n {code.replace("SHARED", "nonlocal").replace("\n", "\n ")}"
-  )
-}
-
-test "a whole variable is found in nested code" {
-  expect_nested(
-    each(
-      "@d(X)\nasync def g(p=X): return X, lambda: [X for k in X if X]",
-      "(X for k in X for j in X if (X := j))",
-      "class A(X, k=X):\n z = X\n def m(self): f'x \{X!r:>\{X}}'",
-      "def g():\n SHARED X, \\\n  X; X += 0; del X",
-      "def g():\n try: 0\n finally:\n  SHARED X\n  h = lambda: X",
-      "def g():\n SHARED X\n try: 'é'; [X := k for k in r]\n except E as X: lambda: X",
-      "def g():\n SHARED X\n match a:\n  case [X] | \{**X}: 0",
-      "class A:\n SHARED X\n X = 0",
-      "def g():\n def h(p: X) -> X: k: X",
-    )
-  )
-}
-
-test "what's only spelled like a whole variable is left out" {
-  expect_nested(
-    each(
-      "def g(x=X): return x, lambda: x",
-      "def g(): import x; x",
-      "def g(): x: int; x",
-      "lambda *x: x; lambda: (x := 0, x); lambda: ([x := k for k in r], x)",
-      "lambda: [lambda: x for x in X]; (x for k in X for x in k); \{x: x for x in X}",
-      "def g(): h(a.x, 'x', x=X)  # x",
-      "class A:\n x = x\n y = [X for k in x]\n def m(self): X",
-    )
-  )
-}
-
-test "`global` passes over a function's variable, except from a class to its methods" {
-  expect_whole("X = 0\ndef f(x):\n def g():\n  global X\n  return lambda: X")
-  expect_whole("def f():\n X = 0\n class A:\n  global x\n  y = x\n  def m(self): X")
-  expect_whole("X = 0\ndef f(x):\n class A: x: int; y = X")
-  expect_whole("global X\nX = 0")
-  expect_whole("def f():\n global µ·x, X\n X = 0\ndef g(): X")
-}
-
-test "a variable that includes a parameter, an import, a def or a class is no whole" {
-  use = each(
-    "import x.y",
-    "from m import y as x",
-    "def x(): 0",
-    "class x: 0",
-    "x = namedtuple('x')",
-  )
-  script = each(
-    "x = 0\n{use}",
-    "x = 0\ndef f():\n global x\n {use}",
-    "def f(x): x = 0",
-    "f(x); lambda: (x := 0); [x for x in r]\nclass A: x = 0",
-  )
-  expect Python.analyze(script, true).scopes.all(scope => not scope.wholes.has("x"))
-}
-
-test "a nested site has the scopes around it, and the names that they use" {
-  source = "x = 0\ndef f(a):\n class A: b = lambda c: [(x for d in r) for e in r]\n lambda z: z"
-  scopes = Python.analyze(source, true).scopes
-  nesting = scopes[0].sites.last()?.nesting else panic("the last site is nested")
-  expect nesting.is_read and not nesting.is_assigned
-  expect nesting.scopes.map(at => copy scopes[at].title)
-    == ["the generator expression on line 3", "the lambda on line 3", "class A", "f()"]
-  expect nesting.scopes[..3].map(at => scopes[at].used_names.keys().sorted().join(" "))
-    == ["d x", "c e r", "b"]
-}
-
 // Why the last scope that has a whole variable of this name can't rename it, if it can't.
 pub fn whole_hold(script: Str, name: Str = "x") -> Hold? {
   scopes = Python.analyze(script, true).scopes
   scope = scopes.last_where(scope => scope.wholes.has(name)) else panic("no scope has that whole")
   scope.whole_holds.get(name)
-}
-
-fn at_top_or_in_a_function(code: Str) -> Text {
-  each("x = 0\n{code}", "def f():\n x = 0\n {code.replace("\n", "\n ")}")
-}
-
-test "being captured or holding a file doesn't keep a whole variable's name" {
-  code = each(Capture.function.text, Capture.class_body.text, "x = open(a, 'w'); x = 0")
-  expect whole_hold(at_top_or_in_a_function(code)) is none
-}
-
-test "the other holds keep a whole variable's name, even where it's captured or holds a file" {
-  (code, hold) = each(
-    ("locals()", Hold.looked_up),
-    ("def h(): g().f_locals", Hold.looked_up),
-    ("a.query('@x')", Hold.quoted),
-    ("y: x", Hold.annotated),
-    ("x: int", Hold.annotated),
-  )
-  expect whole_hold(at_top_or_in_a_function("x = open(a, 'w'); x = 0; lambda: x\n{code}")) == hold
-  expect whole_hold("x = 0; __all__ = ['x']; lambda: x") == :exported
-  expect whole_hold("def f():\n global x\n x = 0\ndef g(): globals()") == :looked_up
-  expect whole_hold("class A:\n def f(self): __x = 0; lambda: __x", "__x") == :special
-}
-
-test "a hold counts in nested code that uses the variable, or encloses a use" {
-  (code, hold) =
-    each(("locals()", Hold.looked_up), ("a.query('@x')", Hold.quoted), ("y: 'x'", Hold.annotated))
-  use = each("x", "lambda: x", "def h(): x")
-  expect whole_hold(at_top_or_in_a_function("def g():\n {code}\n {use}")) == hold
-  expect whole_hold("def f():\n x = 0; lambda: x\n def g(): {code}") is none
-}
-
-test "a top-level variable keeps its name if a class body assigns it" {
-  body = each("x = x", "def x(): 0", "import x", "for x in r: 0", "del x")
-  class = each("class A:\n {body}", "def g(x):\n class A:\n  {body}")
-  expect whole_hold("x = 0\n{class}") == :in_a_class
-  expect whole_hold("def f():\n x = 0\n class A:\n  {body}") is none
-  expect whole_hold("x = 0\nclass A:\n y = [x for x in x]\n def m(self): self.x = 0") is none
-}
-
-// The pin on the nested sites of the top level's variable, where V stands for its name.
-fn nested_pin(script: Str, name: Str) -> Pin? {
-  sites = Python.analyze(script.replace("V", name), true).scopes[0].sites
-  sites
-    .filter(site => site.name == name and site.nesting is not none)
-    .filter_map(site => site.pin())
-    .first()
-}
-
-test "a nested read counts as made anywhere from its definition onward" {
-  (start, name, pin) = each(
-    ("", "max", Pin.builtin),
-    ("import builtins", "x", Pin.builtin),
-    ("from m import *", "x", Pin.starred),
-  )
-  reader = each("def g(): V", "lambda: V", "(V for k in r)", "class A: m = lambda self: V")
-  expect nested_pin("{start}\n{reader}\nV = 0", name) == pin
-  expect nested_pin("{start}\nif a: V = 0\n{reader}", name) == pin
-  expect nested_pin("{start}\ndef h():\n global V\n V = 0\nh()\n{reader}", name) == pin
-  expect nested_pin("{start}\nV = 0\n{reader}\nV = 0", name) is none
-  expect nested_pin("{start}\ndef h():\n global V\n V = 0", name) is none
-}
-
-test "a nested read may find what comes after its definition" {
-  later = each(
-    "V = 0; g(lambda: V)\nfrom m import *\nV = 0",
-    "while a:\n from m import *\n V = 0; g(lambda: V)",
-    "V = 0\ntry: g(lambda: V); raise E\nexcept E: from m import *",
-  )
-  expect nested_pin(later, "x") == :starred
-  expect nested_pin("import builtins\nV = 0; g(lambda: V); del V", "x") == :builtin
-  expect nested_pin("V = 0; g(lambda: V); del V", "x") is none
-}
-
-test "a nested deletion may uncover a builtin" {
-  script = "V = 0\ndef g():\n global V\n {each("del V", "try: 0\n except E as V: 0")}"
-  expect nested_pin(script, "max") == :builtin
-  expect nested_pin("import builtins\n{script}", "x") == :builtin
-  expect nested_pin("from m import *\n{script}", "x") is none
-}
-
-test "a nested site is pinned if an f-string prints it" {
-  expect nested_pin("V = 0; lambda: f'\{V=}'", "x") == :printed
-}
-
-test "whole variables are found in a script that nests as deeply as Python allows" {
-  sum = " + V".repeat(2900)
-  expect nested_pin("lambda: V{sum}\nV = 0{sum}", "max") == :builtin
 }
 
 test "of several reasons to hold a variable, the first of these is given" {
