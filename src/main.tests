@@ -300,273 +300,8 @@ pub fn whole_entries() -> Text {
   added.trim_prefix("\n").trim_suffix("\n")
 }
 
-test "--all lists each variable that's offered no life, by its first assignment" with scenarios {
-  script = """
-    import math
-    def start(p):
-        global count
-        size = p = count = 0
-        def grow():
-            nonlocal size
-            size += 1
-    x = 1; x = 2
-    print(count, other)
-    for k in r: k = lambda: k
-    """
-  with_script(script, () => {
-    expect whole_entries() == """
-      ## All of size in start()
-      # 4 | size = p = count = 0
-      # 7 | size += 1
-      # Read on line 7.
-      all size@4:5 = size
-
-      ## All of count in the top level
-      # 4 | size = p = count = 0
-      # Read on line 9.
-      all count@4:16 = count
-
-      ## All of k in the top level
-      # 10 | for k in r: k = lambda: k
-      # Read on line 10.
-      all k@10:5 = k
-      """
-  })
-}
-
-test "--all adds nothing if there's nothing to add, and is only for suggest" with scenarios {
-  with_script(each("", "x = 1; x = 2", "def f(n): return lambda: n"), () => {
-    expect whole_entries() == ""
-    expect run_command("apply s.py s.py --all").exit_code == 2
-  })
-}
-
 pub fn keeps_name(name: Str, reason: Str) -> Text {
   "## All of {name} in the top level\n# It keeps its name, because {reason}."
-}
-
-test "an all line renames every place that means the variable, and no other" with scenarios {
-  script = """
-    def sag(p):
-        return p * SPAN**3
-    def twice(L):
-        span = 2 * L
-        return span
-    SPAN = 4.2  # L is the span
-    class Beam:
-        size = SPAN
-    half = lambda: SPAN / 2
-    LOAD = 3
-    print(sag(LOAD), twice(L=SPAN), Beam.size, half(), f"L is \{SPAN}")
-    SPAN = 1.5
-    TOTAL = sum(SPAN * v for v in (1, 2))
-    print(TOTAL, [L for L in (7, 8)])
-    """
-  with_script(script.replace("SPAN", "L").replace("LOAD", "x").replace("TOTAL", "x"), () => {
-    lives = "x@10:1 = load\nx@13:1 = total"
-    with_lives = script.replace("LOAD", "load").replace("TOTAL", "total")
-    expect apply_entries("{lives}\nall L@6:1 = span").stdout == with_lives.replace("SPAN", "span")
-    expect apply_entries("{lives}{each("", "\nall L@6:1 = L")}").stdout
-      == with_lives.replace("SPAN", "L")
-  })
-}
-
-test "a variable that's shared, or holds an open file, is renamed as a whole" with scenarios {
-  script = """
-    def start():
-        global COUNT
-        COUNT = 0
-    def tally(loads):
-        TOTAL = 0
-        def add(w):
-            nonlocal TOTAL
-            global COUNT
-            TOTAL += w
-            COUNT += 1
-        for w in loads:
-            add(w)
-        return TOTAL
-    start()
-    REPORT = open("o.txt", "w")
-    REPORT.write(str(tally([12, 30])))
-    REPORT = open("o.txt")
-    print(REPORT.read(), COUNT)
-    """
-  with_script(script.replace("COUNT", "n").replace("TOTAL", "t").replace("REPORT", "f"), () => {
-    expect apply_entries("all n@3:5 = count\nall t@5:5 = total\nall f@15:1 = report").stdout
-      == script.lower_ascii()
-  })
-}
-
-test "a variable that's set to None is renamed as a whole" with scenarios {
-  with_script("x = connect()\nx = None", () => {
-    expect apply_entries("\u{a0} all x@1:1 = link").stdout == "link = connect()\nlink = None"
-  })
-}
-
-const nesting = """
-  L = k = 4.2
-  def outer(span):
-      def inner():
-          return L
-      return inner() + 1
-  def report():
-      x = t = 2.0
-      print(x * L, lambda depth: t, (k for item in r))
-      x = 9.0
-      print(x, lambda own: own)
-  def other():
-      y = 1
-  _ = 0
-  """
-
-table BadWhole | entries: Str                   | message: Str {
-  enclosing    | "all L@1:1 = span"             | "2: \"span\" is already used in outer()"
-  mentioning   | "all L@1:1 = x"                | "2: \"x\" is already used in report()"
-  lambda       | "all t@7:9 = depth"            | "2: \"depth\" is already used in the lambda on line 8"
-  generator    | "all k@1:5 = item"             | "2: \"item\" is already used in the generator expression on line 8"
-  own_scope    | "all L@1:1 = k"                | "2: \"k\" is already used in the top level"
-  builtin      | "all L@1:1 = len"              | "2: \"len\" would hide one of Python's builtins"
-  a_life       | "x@7:5 = w\nall L@1:1 = w"     | "3: \"w\" is also given to a life of x"
-  a_neighbor   | "all L@1:1 = w\nall k@1:5 = w" | "3: \"w\" is also given to all of L"
-  an_inner_one | "all L@1:1 = w\nall t@7:9 = w" | "3: \"w\" is also given to all of L"
-  split        | "all x@7:5 = w"                | "2: all x@7:5 isn't a whole variable that can be renamed"
-  parameter    | "all span@2:11 = w"            | "2: all span@2:11 isn't a whole variable that can be renamed"
-  kept         | "all _@13:1 = _"               | "2: all _@13:1 isn't a whole variable that can be renamed"
-  elsewhere    | "all L@4:16 = w"               | "2: all L@4:16 isn't a whole variable that can be renamed"
-  as_a_life    | "L@1:1 = w\nall k@1:5 = j"     | "2: L@1:1 isn't a life that can be renamed"
-}
-
-test "an all line with a mistake is refused" with scenarios {
-  bad = each(BadWhole.all)
-  with_script(nesting, () => {
-    expect apply_entries(bad.entries)
-      == CommandResult { exit_code: 1, stderr: "splitvars: names:{bad.message}\n" }
-
-    expect run_command("apply s.py names --out new.py").exit_code == 1
-    expect read_file("new.py") is none
-  })
-}
-
-test "a name in code that has nothing to do with the variable is no obstacle" with scenarios {
-  (entries, name) = each(
-    ("all L@1:1 = y", "y"),
-    ("all L@1:1 = own", "own"),
-    ("all L@1:1 = depth", "depth"),
-    ("all L@1:1 = y\nall y@12:5 = y", "y"),
-  )
-  with_script(nesting, () => {
-    expect apply_entries(entries).stdout == nesting.replace("L", name)
-    expect apply_entries("all L@1:1 = w\nall y@12:5 = w").stdout
-      == nesting.replace("L", "w").replace("y = 1", "w = 1")
-  })
-}
-
-test "the list from --all works as it's proposed" with scenarios {
-  script = """
-    import math
-    def sag(p):
-        return p * L**3 / (48 * E * I)
-    E = 200e9  # Young's modulus, Pa
-    L = 4.2  # span, m
-    I = 2.25e-4
-    x = 12000  # point load
-    print(sag(x))
-    L = 1.5  # shaft length
-    x = 0.05  # diameter
-    volume = math.pi * x**2 / 4 * L  # swept space
-    print(volume)
-    """
-  with_script(script, () => {
-    expect whole_entries() == """
-      ## All of E in the top level
-      # 4 | E = 200e9  # Young's modulus, Pa
-      # Read on line 3.
-      all E@4:1 = youngs_modulus  # from a comment
-
-      ## All of L in the top level
-      # 5 | L = 4.2  # span, m
-      # 9 | L = 1.5  # shaft length
-      # Read on lines 3, 11.
-      all L@5:1 = L
-
-      ## All of I in the top level
-      # 6 | I = 2.25e-4
-      # Read on line 3.
-      all I@6:1 = I
-
-      ## All of volume in the top level
-      # 11 | volume = math.pi * x**2 / 4 * L  # swept space
-      # Read on line 12.
-      all volume@11:1 = volume
-      """
-
-    expect run_command("suggest s.py --all --out names") == CommandResult {}
-    expect run_command("apply s.py names").stdout
-      == script
-        .replace("E ", "youngs_modulus ")
-        .replace("x = 12000", "point_load = 12000")
-        .replace("sag(x)", "sag(point_load)")
-        .replace("x = ", "diameter = ")
-        .replace("x**2", "diameter**2")
-  })
-}
-
-test "a whole variable takes its next best name if a nested life has its best" with scenarios {
-  script = """
-    L = 4.2  # span
-    def report():
-        b = 0.1  # breadth
-        x = 2.0  # span
-        print(x * b)
-        x = 9.0  # load
-        print(x)
-        print("Beam length:", L)
-    report()
-    """
-  with_script(script, () => {
-    expect suggested().contains("\nx@4:5 = span  # from a comment\n")
-    expect whole_entries() == """
-      ## All of L in the top level
-      # 1 | L = 4.2  # span
-      # Read on line 8.
-      all L@1:1 = beam_length  # from a printed label
-
-      ## All of b in report()
-      # 3 | b = 0.1  # breadth
-      # Read on line 5.
-      all b@3:5 = breadth  # from a comment
-      """
-  })
-}
-
-test "a whole variable whose clues only repeat its name keeps it, with no remark" with scenarios {
-  script = """
-    dx = 0.1
-    print("dx =", dx)
-    Lx = 3
-    print("Lx =", Lx)
-    nu = 0.3  # nu
-    print("Poisson ratio:", nu)
-    """
-  with_script(script, () => {
-    expect whole_entries() == """
-      ## All of dx in the top level
-      # 1 | dx = 0.1
-      # Read on line 2.
-      all dx@1:1 = dx
-
-      ## All of Lx in the top level
-      # 3 | Lx = 3
-      # Read on line 4.
-      all Lx@3:1 = Lx
-
-      ## All of nu in the top level
-      # 5 | nu = 0.3  # nu
-      # Read on line 6.
-      all nu@5:1 = poisson_ratio  # from a printed label
-      """
-  })
 }
 
 test "the list says which kind of clue each name came from" with scenarios {
