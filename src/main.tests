@@ -2,7 +2,6 @@
 import server/scenarios {
   CommandResult, check_all_or_nothing, check_concurrent, read_file, run_command, write_file,
 }
-import ./tests/written_files/common { holds_a_file }
 
 pub fn with_script(script: Str, scene: fn()) {
   scenarios.run(main, autostart: false, files: [("s.py", script)], scene)
@@ -153,12 +152,6 @@ test "a list with a mistake is refused" with scenarios {
   })
 }
 
-test "a captured variable can't be renamed by adding it to the list" with scenarios {
-  with_script("x = 1\nx = 2\nf = lambda: x", () => {
-    expect apply_entries("x@1:1 = a").stderr.contains("x@1:1 isn't a life that can be renamed")
-  })
-}
-
 test "a list is only for the script that it was made from" with scenarios {
   with_script(reused, () => {
     list = run_command("suggest s.py").stdout
@@ -187,106 +180,6 @@ test "of two runs that write one file, only one succeeds" with scenarios {
   with_script(reused, () => {
     write_file("names", run_command("suggest s.py").stdout)
     check_concurrent("apply s.py names --out new", "suggest s.py --out new")
-  })
-}
-
-test "a variable stays whole if it's set to None only to free its value" with scenarios {
-  with_script("x = connect()\nx.send()\nx = None\ny = None\ny = 1\ny = None\ng(y)", () => {
-    expect suggested().starts_with("""
-      ## x has 2 lives in the top level
-      # It stays whole, because it's set to None, which may be meant to free or close its value.
-
-      ## y has 3 lives in the top level
-
-      # 4 | y = None
-      """)
-  })
-}
-
-const is_freed = "it's set to None, which may be meant to free or close its value"
-
-test "variables that are set to None together stay whole" with scenarios {
-  with_script("ds = create()\nband = ds.band()\nband.write()\nband, ds = None, None", () => {
-    expect suggested() == "{stays_whole("ds", is_freed)}\n\n{stays_whole("band", is_freed)}"
-  })
-}
-
-test "a None that may overwrite a value, and is never used, keeps its variable whole"
-    with scenarios {
-  release = each(
-    "x = None",
-    "k = x = None",
-    "x: object = None",
-    "(x := None)",
-    "k, x = 0, None",
-    "[k, (x, j)] = 0, [None, 0]",
-    "k, x = [None] * 2",
-    "x = None; del x",
-  )
-  script = each(
-    "x = connect()\n{release}",
-    "x = connect()\nif a: {release}",
-    "x = connect()\ntry: x.send()\nfinally: {release}",
-    "for name in names:\n {release}\n x = connect()\n x.send()",
-  )
-  with_script(script, () => { expect suggested() == stays_whole("x", is_freed) })
-}
-
-test "a None that comes first, or goes to another variable, frees nothing" with scenarios {
-  with_script(each("x = None\nfor k in r: x = 1", "x = connect()\nk, x = None, 0"), () => {
-    expect suggested().contains("= x_2")
-  })
-}
-
-test "a life that may read what was put in builtins keeps its name" with scenarios {
-  script = """
-    import builtins
-    builtins.x = 5
-    print(x)
-    x = 1
-    print(x)
-    x = 2  # width
-    print(x)
-    """
-  with_script(script, () => {
-    expect suggested() == """
-      ## x has 3 lives in the top level
-
-      # Read on line 3.
-      # This life stays x, because it may be Python's builtin of that name.
-
-      # 4 | x = 1
-      # Read on line 5.
-      x@4:1 = x_1
-
-      # 6 | x = 2  # width
-      # Read on line 7.
-      x@6:1 = width  # from a comment
-      """
-  })
-}
-
-test "a named tuple's class keeps its name, so that it can be pickled" with scenarios {
-  script = """
-    import pickle
-    from collections import namedtuple
-    P = namedtuple("P", "x y")
-    print(pickle.loads(pickle.dumps(P(1, 2))))
-    P = 12000  # point load
-    print(P)
-    """
-  with_script(script, () => {
-    expect suggested() == """
-      ## P has 2 lives in the top level
-
-      # 3 | P = namedtuple("P", "x y")
-      # Read on line 4.
-      # This life stays P, because it's a def or a class.
-
-      # 5 | P = 12000  # point load
-      # Read on line 6.
-      P@5:1 = point_load  # from a comment
-      """
   })
 }
 
@@ -390,46 +283,6 @@ test "a list has its instructions, its script's fingerprint, and a name for each
     """
   with_script(script, () => {
     expect run_command("suggest s.py") == CommandResult { stdout: list }
-  })
-}
-
-test "a variable may stay whole for one reason, and keep its name for another" with scenarios {
-  script = """
-    a = 1
-    a = 2
-    show = lambda: a
-    b = open("b.txt", "w")
-    b = 3
-    c = 4
-    c = None
-    print(frame.query("load > @a + @b"), show())
-    """
-  quoted = "it's mentioned in a string that a library may evaluate"
-  with_script(script, () => {
-    expect suggested() == """
-      ## a has 2 lives in the top level
-      # It stays whole, because a nested function or class uses it.
-
-      {stays_whole("b", holds_a_file)}
-
-      {stays_whole("c", is_freed)}
-      """
-    expect whole_entries() == """
-      {keeps_name("a", quoted)}
-
-      ## All of show in the top level
-      # 3 | show = lambda: a
-      # Read on line 8.
-      all show@3:1 = show
-
-      {keeps_name("b", quoted)}
-
-      ## All of c in the top level
-      # 6 | c = 4
-      # 7 | c = None
-      # Never read.
-      all c@6:1 = c
-      """
   })
 }
 

@@ -1,7 +1,8 @@
 // Why a variable may have to keep its name even as a whole.
 import server/scenarios
 import /src/main { keeps_name, suggested, whole_entries, with_script }
-import /src/python { Capture, Hold, Pin, Python, whole_hold }
+import /src/python { Hold, Pin, Python, whole_hold }
+import /src/tests/captures { Capture }
 
 test "a whole variable that keeps its name has only a reason" with scenarios {
   script = """
