@@ -1,3 +1,5 @@
+// How Python reads a script's text and spells a name. The rest of its report is tested in tests/,
+// by topic, with these helpers.
 import ./lives
 import ./splice { Edit }
 import ./tests/written_files/common { is_left_open }
@@ -27,6 +29,33 @@ fn numbered_bytes(source: [u8]) -> List<u8> {
 pub fn expect_lives(expected: Str) {
   source = expected.bytes.filter(byte => byte is not '1'..='9')
   expect numbered_bytes(source).utf8_lossy() == expected
+}
+
+// Why x stays whole at the top level, if it does, when the script goes on like this.
+pub fn hold_on_x(rest: Str) -> Hold? {
+  Python.analyze("x = 0\n{rest}", false).scopes[0].holds.get("x")
+}
+
+// Ways to import something from a module, and to name it afterwards.
+pub table Import | text: Str {
+  plain          | "import MODULE\nBEFOREMODULE.NAME"
+  module_as      | "import MODULE as m\nBEFOREm.NAME"
+  name           | "from MODULE import NAME\nBEFORENAME"
+  name_as        | "from MODULE import NAME as n\nBEFOREn"
+  star           | "from MODULE import *\nBEFORENAME"
+}
+
+// Imports a name such as sys.modules, and ends with its use, which comes after `before`.
+pub fn Import.of(self, dotted: Str, before: Str = "") -> Text {
+  (module, some(name)) = dotted.cut('.') else panic("the name has a module")
+  @text.replace("MODULE", module).replace("NAME", name).replace("BEFORE", before)
+}
+
+// Why the last scope that has a whole variable of this name can't rename it, if it can't.
+pub fn whole_hold(script: Str, name: Str = "x") -> Hold? {
+  scopes = Python.analyze(script, true).scopes
+  scope = scopes.last_where(scope => scope.wholes.has(name)) else panic("no scope has that whole")
+  scope.whole_holds.get(name)
 }
 
 test "names are found whatever the encoding and line endings" {
@@ -64,26 +93,6 @@ test "the names in use are those that a new name would hide" {
   expect not scopes[1].used_names.has("e")
 }
 
-// Why x stays whole at the top level, if it does, when the script goes on like this.
-pub fn hold_on_x(rest: Str) -> Hold? {
-  Python.analyze("x = 0\n{rest}", false).scopes[0].holds.get("x")
-}
-
-// Ways to import something from a module, and to name it afterwards.
-pub table Import | text: Str {
-  plain          | "import MODULE\nBEFOREMODULE.NAME"
-  module_as      | "import MODULE as m\nBEFOREm.NAME"
-  name           | "from MODULE import NAME\nBEFORENAME"
-  name_as        | "from MODULE import NAME as n\nBEFOREn"
-  star           | "from MODULE import *\nBEFORENAME"
-}
-
-// Imports a name such as sys.modules, and ends with its use, which comes after `before`.
-pub fn Import.of(self, dotted: Str, before: Str = "") -> Text {
-  (module, some(name)) = dotted.cut('.') else panic("the name has a module")
-  @text.replace("MODULE", module).replace("NAME", name).replace("BEFORE", before)
-}
-
 test "a name is spelled in the script's encoding, if a variable can have it" {
   expect Python.spell("höhe", "utf-8") == "höhe".bytes
   expect Python.spell("höhe", "latin-1") == concat(["h", [0xf6], "he"])
@@ -101,11 +110,4 @@ test "a script may nest as deeply as Python allows, and no deeper" {
   expect not is_left_open("f = open(a, 'w'); x = f{" + f".repeat(2900)}")
   expect Python.analyze("x{"+x".repeat(200_000)}", false) fails NotPython { .. }
   expect Python.analyze("{"-".repeat(100_000)}x", false) fails NotPython { .. }
-}
-
-// Why the last scope that has a whole variable of this name can't rename it, if it can't.
-pub fn whole_hold(script: Str, name: Str = "x") -> Hold? {
-  scopes = Python.analyze(script, true).scopes
-  scope = scopes.last_where(scope => scope.wholes.has(name)) else panic("no scope has that whole")
-  scope.whole_holds.get(name)
 }
