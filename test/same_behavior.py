@@ -10,18 +10,15 @@ Takes the number of scripts, and the first seed.
 
 import ast
 import builtins
-import itertools
 import keyword
-import os
 import random
 import re
-import subprocess
 import sys
-import types
 import warnings
-from collections import Counter
-from pathlib import Path
-from typing import NamedTuple
+
+from program import apply, apply_without_refused, entries_in, suggest
+from random_scripts import Recorder, TemplateWriter, check_seeds, extended, query, surroundings
+from text_checks import check_text
 
 VARIABLES = ["a", "b", "max"]
 # Each of these is a good name until the script uses it. Some are what a clash would be numbered as.
@@ -114,20 +111,15 @@ COMPOUNDS = [
 ]
 
 
-class Writer:
-    def __init__(self, seed):
-        self.random = random.Random(seed)
+class Writer(TemplateWriter):
+    def words(self):
+        return {"V": VARIABLES, "NAME": NAMES, "WORD": WORDS}
 
-    def fill(self, template, depth):
-        def part(found):
-            if choices := {"V": VARIABLES, "NAME": NAMES, "WORD": WORDS}.get(found[0]):
-                return self.random.choice(choices)
-            if found[0] == "EXPR":
-                return self.fill(self.random.choice(EXPRESSIONS if depth > 0 else EXPRESSIONS[:5]), depth - 1)
-            lines = "\n".join(self.statement(depth - 1) for _ in range(self.random.randint(1, 3)))
-            return ("\n" + lines).replace("\n", "\n " if found[0] == "BLOCK" else "\n  ")
+    def expressions(self, depth):
+        return EXPRESSIONS if depth > 0 else EXPRESSIONS[:5]
 
-        return re.sub("V|NAME|WORD|EXPR|BLOCK|DEEPER", part, template)
+    def block_size(self):
+        return self.random.randint(1, 3)
 
     def statement(self, depth):
         roll = self.random.random()
@@ -143,12 +135,7 @@ class Writer:
             statement = self.statement(3)
             if extras and self.random.random() < 0.3:
                 statement += "\n" + self.fill(self.random.choice(extras), 0)
-            longer = text + ("\n" + statement).replace("\n", "\n" + indent)
-            try:
-                compile(longer, "script", "exec")
-                text = longer
-            except SyntaxError:
-                pass
+            text = extended(text, ("\n" + statement).replace("\n", "\n" + indent))
         return text
 
     def script(self):
@@ -163,28 +150,18 @@ class Risk(Exception):
 
 
 def record_of(code, seed):
-    chance, numbers, record, later = random.Random(seed), itertools.count(1), [], []
+    run = Recorder(seed)
+    coin, see = run.coin, run.see
 
     def new():
-        return names.get("Number", int)(next(numbers))  # super() only takes an object of the script's class.
-
-    def coin():
-        return chance.random() < 0.5
-
-    def see(value):
-        record.append(repr(value))
-        return value
+        return names.get("Number", int)(next(run.numbers))  # super() only takes an object of the script's class.
 
     def some():
-        return [new() for _ in range(chance.randrange(4))]
+        return [new() for _ in range(run.chance.randrange(4))]
 
     def risk():
         if coin():
             raise Risk() if coin() else ExceptionGroup("two", [Risk(), KeyError()])
-
-    def query(text):  # As in pandas, this reads one of its caller's variables.
-        caller = sys._getframe(1)
-        return (caller.f_globals | caller.f_locals).get(text[1:])
 
     class Manager:
         def __enter__(self):
@@ -193,82 +170,16 @@ def record_of(code, seed):
         def __exit__(self, *_):
             return coin()
 
-    def attempt(action):
-        try:
-            action()
-        except Exception as error:
-            record.append(type(error).__name__)  # Its message may quote a variable's name.
-
-    names = dict(new=new, coin=coin, see=see, some=some, risk=risk, Manager=Manager, Risk=Risk, later=later)
-    library = sys.modules["library"] = types.ModuleType("library")
-    vars(library).update({name: new() for name in VARIABLES + NAMES if coin()})
+    names = dict(new=new, coin=coin, see=see, some=some, risk=risk, Manager=Manager, Risk=Risk, later=run.later)
     names.update(query=query, input=lambda _: new(), print=lambda *values, **named: see((values, named)))
-    names.update({name: new() for name in NAMES if coin()})  # So reading one needn't end the run.
-    attempt(lambda: exec(code, names))
-    for number in range(7):
-        attempt(lambda: names[f"f{number}"](new()))
-    for action in later:
-        attempt(action)
-    for name in "a", "b":
-        vars(builtins).pop(name, None)
-    return record
-
-
-class Entry(NamedTuple):
-    scope: str
-    variable: str
-    line: int
-    column: int
-    name: str
-
-    def __str__(self):
-        return f"{self.variable}@{self.line}:{self.column} = {self.name}"
-
-
-def run(*arguments):
-    return subprocess.run([os.environ["PROGRAM"], *arguments], capture_output=True, encoding="utf-8")
-
-
-def entries_in(listed):
-    for line in listed.splitlines():
-        if heading := re.fullmatch(r"## .* lives in (.*)", line):
-            scope = heading[1]
-        elif entry := re.match(r"(\w+)@(\d+):(\d+) = (\w+)", line):
-            yield Entry(scope, entry[1], int(entry[2]), int(entry[3]), entry[4])
-
-
-def apply(listed):
-    Path("names").write_text(listed, "utf-8")
-    return run("apply", "script.py", "names")
-
-
-def words_in(text):
-    """Maps the line and column of each word, even in a string or a comment, to that word."""
-    lines = enumerate(text.splitlines(), 1)
-    return {(number, word.start() + 1): word[0] for number, line in lines for word in re.finditer(r"\w+", line)}
-
-
-def all_but_variables(text):
-    """The text's layout, its comments, and its tree with no variable's name."""
-    tree = ast.parse(text)
-    for node in ast.walk(tree):
-        if isinstance(node, ast.Name):
-            node.id = ""
-        elif isinstance(node, (ast.ExceptHandler, ast.MatchAs, ast.MatchStar)) and node.name:
-            node.name = ""
-        elif isinstance(node, (ast.Global, ast.Nonlocal)):
-            node.names = []
-    return re.split(r"\w+", text), re.findall("#.*", text), ast.dump(tree)
-
-
-def check_text(before, after, entries):
-    assert all_but_variables(after) == all_but_variables(before), "more than names changed"
-    old_words = words_in(before)
-    new_words = dict(zip(old_words, words_in(after).values(), strict=True))
-    for entry in entries:
-        assert new_words[entry.line, entry.column] == entry.name, f"{entry} wasn't written"
-    changes = {(old, new) for old, new in zip(old_words.values(), new_words.values()) if old != new}
-    assert changes <= {(entry.variable, entry.name) for entry in entries}, "a name isn't from the list"
+    with surroundings({name: new() for name in VARIABLES + NAMES if coin()}):
+        names.update({name: new() for name in NAMES if coin()})  # So reading one needn't end the run.
+        run.attempt(lambda: exec(code, names))
+        for number in range(7):
+            run.attempt(lambda: names[f"f{number}"](new()))
+        for action in run.later:
+            run.attempt(action)
+    return run.record
 
 
 def check_proposed(script, listed, entries):
@@ -307,15 +218,12 @@ def may_be_refused(entry, entries, script):
 
 def check_edited(script, listed, entries, tally):
     """Drops each entry that's refused, and returns the script that the rest make."""
-    heading = re.search("(?m)^script = .*", listed)[0]
-    while (result := apply("\n".join([heading, *map(str, entries)]))).returncode != 0:
-        refusal = re.fullmatch(r'splitvars: names:(\d+): "(\w+)" .*\n', result.stderr)
-        assert refusal and result.returncode == 1 and not result.stdout, result.stderr
-        entry = entries.pop(int(refusal[1]) - 2)
-        assert entry.name == refusal[2] and may_be_refused(entry, entries, script), f"{entry} was refused"
-        tally["refusals"] += 1
-    check_text(script, result.stdout, entries)
-    return result.stdout
+    renamed, refused = apply_without_refused(listed, entries)
+    for entry, others in refused:
+        assert may_be_refused(entry, others, script), f"{entry} was refused"
+    tally["refusals"] += len(refused)
+    check_text(script, renamed, entries)
+    return renamed
 
 
 def check_runs(before, *afters):
@@ -328,12 +236,10 @@ def check_runs(before, *afters):
 
 def check(seed, tally):
     script = Writer(seed).script()
-    Path("script.py").write_text(script, "utf-8")
-    result = run("suggest", "script.py")
-    assert result.returncode == 0, result.stderr
-    entries = list(entries_in(result.stdout))
-    as_proposed = check_proposed(script, result.stdout, entries)
-    as_edited = check_edited(script, result.stdout, edited(entries, random.Random(seed)), tally)
+    listed = suggest(script)
+    entries = list(entries_in(listed))
+    as_proposed = check_proposed(script, listed, entries)
+    as_edited = check_edited(script, listed, edited(entries, random.Random(seed)), tally)
     check_runs(script, as_proposed, as_edited)
     tally["lives"] += len(entries)
     tally["names that could clash"] += sum(entry.name in NAMES for entry in entries)
@@ -341,16 +247,7 @@ def check(seed, tally):
 
 def main(count=60, first_seed=0):
     warnings.simplefilter("ignore")
-    tally = Counter()
-    for seed in range(first_seed, first_seed + count):
-        try:
-            check(seed, tally)
-        except Exception as error:
-            error.add_note(f"The seed was {seed}.")
-            raise
-    for kind, least in {"lives": 5, "names that could clash": 5, "refusals": 1}.items():
-        assert tally[kind] > least * count, f"only {tally[kind]} {kind} were tried"
+    check_seeds(check, count, first_seed, least={"lives": 5, "names that could clash": 5, "refusals": 1})
 
 
-if __name__ == "__main__":
-    main(*map(int, sys.argv[1:]))
+main(*map(int, sys.argv[1:]))

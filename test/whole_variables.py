@@ -7,7 +7,6 @@ Each script is renamed by the list that's proposed, by part of that, and by one 
 Takes the number of scripts, and the first seed.
 """
 
-import builtins
 import dis
 import inspect
 import itertools
@@ -15,11 +14,11 @@ import random
 import re
 import sys
 import types
-from collections import Counter
-from pathlib import Path
 from typing import NamedTuple
 
-from same_behavior import apply, check_text, run
+from program import apply, apply_entries, apply_without_refused, entries_in, suggest
+from random_scripts import Recorder, TemplateWriter, check_seeds, extended, query, surroundings
+from text_checks import check_text
 
 VARIABLES = ["a", "b", "c", "σ", "id"]
 NAMES = ["load", "span", "depth", "span_1", "span_2"]
@@ -65,22 +64,20 @@ COMPOUNDS = [
 ]
 
 
-class Writer:
+class Writer(TemplateWriter):
     def __init__(self, seed):
-        self.random = random.Random(seed)
+        super().__init__(seed)
         self.numbers = itertools.count()
 
-    def fill(self, template, depth):
+    def words(self):
         fixed = {"SAME": [self.random.choice(VARIABLES)], "UNIQUE": [f"f{next(self.numbers)}"]}
+        return {"V": VARIABLES, "NAME": NAMES, "ANY": VARIABLES + NAMES, **fixed}
 
-        def part(found):
-            if choices := {"V": VARIABLES, "NAME": NAMES, "ANY": VARIABLES + NAMES, **fixed}.get(found[0]):
-                return self.random.choice(choices)
-            if found[0] == "EXPR":
-                return self.fill(self.random.choice(EXPRESSIONS if depth >= 0 else EXPRESSIONS[:5]), depth - 1)
-            return "".join("\n" + self.statement(depth - 1) for _ in range(3)).replace("\n", "\n ")
+    def expressions(self, depth):
+        return EXPRESSIONS if depth >= 0 else EXPRESSIONS[:5]
 
-        return re.sub("V|NAME|ANY|SAME|UNIQUE|EXPR|BLOCK", part, template)
+    def block_size(self):
+        return 3
 
     def statement(self, depth):
         roll = self.random.random()
@@ -91,47 +88,23 @@ class Writer:
         """Leaves out any statement that Python refuses."""
         text = ""
         for _ in range(14):
-            longer = text + self.statement(3) + "\n"
-            try:
-                compile(longer, "script", "exec")
-                text = longer
-            except SyntaxError:
-                pass
+            text = extended(text, self.statement(3) + "\n")
         return text
 
 
 def record_of(script, seed):
-    chance, numbers, record, later = random.Random(seed), itertools.count(1), [], []
-
-    def see(value):
-        record.append(repr(value))
-        return value
-
-    def attempt(action):
-        try:
-            action()
-        except Exception as error:
-            record.append(type(error).__name__)  # Its message may quote a variable's name.
+    run = Recorder(seed)
 
     def keep(function):
-        later.append(function)
-        attempt(function)
+        run.later.append(function)
+        run.attempt(function)
 
-    def query(text):  # As in pandas, this reads one of its caller's variables.
-        caller = sys._getframe(1)
-        return (caller.f_globals | caller.f_locals).get(text[1:])
-
-    library = sys.modules["library"] = types.ModuleType("library")
-    vars(library).update({name: next(numbers) for name in VARIABLES + NAMES if name == "a" or chance.random() < 0.5})
-    names = dict(new=numbers.__next__, coin=lambda: chance.random() < 0.5, see=see, keep=keep, query=query)
-    saved = dict(vars(builtins))
-    attempt(lambda: exec(script, names | {"print": lambda *values: see(values)}))
-    for function in later[:]:
-        attempt(function)
-    for name in VARIABLES:
-        vars(builtins).pop(name, None)
-    vars(builtins).update(saved)
-    return record
+    names = dict(new=run.numbers.__next__, coin=run.coin, see=run.see, keep=keep, query=query)
+    with surroundings({name: next(run.numbers) for name in VARIABLES + NAMES if name == "a" or run.coin()}):
+        run.attempt(lambda: exec(script, names | {"print": lambda *values: run.see(values)}))
+        for function in run.later[:]:
+            run.attempt(function)
+    return run.record
 
 
 class Use(NamedTuple):
@@ -142,6 +115,9 @@ class Use(NamedTuple):
     path: tuple
     is_assigned: bool
     is_in_a_class: bool
+
+    def is_of(self, entry):
+        return (self.owner, self.name) == (entry.scope, entry.variable)
 
 
 def uses_in(script):
@@ -172,29 +148,6 @@ def uses_in(script):
     return list(visit(compile(script, "script", "exec"), []))
 
 
-class Entry(NamedTuple):
-    scope: str
-    is_whole: bool
-    variable: str
-    line: int
-    column: int
-    name: str
-
-    def __str__(self):
-        return f"{'all ' * self.is_whole}{self.variable}@{self.line}:{self.column} = {self.name}"
-
-    def is_for(self, use):
-        return (self.scope, self.variable) == (use.owner, use.name)
-
-
-def entries_in(listed):
-    for line in listed.splitlines():
-        if heading := re.fullmatch(r"## .* in (.*)", line):
-            scope = heading[1]
-        elif entry := re.match(r"(all )?(\w+)@(\d+):(\d+) = (\w+)", line):
-            yield Entry(scope, bool(entry[1]), entry[2], int(entry[3]), int(entry[4]), entry[5])
-
-
 def check_listed(script, listed, entries):
     """Each variable that's only ever assigned is offered its lives, or else has one entry as a whole."""
     split = {(entry.scope, entry.variable) for entry in entries if not entry.is_whole}
@@ -208,12 +161,12 @@ def check_listed(script, listed, entries):
 
 def has_obstacle(entry, entries, uses):
     """Whether its name is used or given in any code from its variable's own scope in to one of its places."""
-    reach = {number for use in uses if entry.is_for(use) for number in use.path}
+    reach = {number for use in uses if use.is_of(entry) for number in use.path}
     rivals = [other for other in entries if other.name == entry.name]
     return entry.name != entry.variable and any(
-        use.name == entry.name or any(other.is_for(use) for other in rivals)
+        use.name == entry.name or any(use.is_of(other) for other in rivals)
         for use in uses
-        if reach.intersection(use.path) and not entry.is_for(use)
+        if reach.intersection(use.path) and not use.is_of(entry)
     )
 
 
@@ -223,15 +176,11 @@ def check_renamed(before, after, entries):
     for entry in entries:
         assert not has_obstacle(entry, entries, uses), f"{entry} wasn't refused"
     for old, new in zip(uses, uses_in(after), strict=True):
-        own = [entry for entry in entries if entry.is_for(old)]
+        own = [entry for entry in entries if old.is_of(entry)]
         allowed = {entry.name for entry in own} | (set() if any(entry.is_whole for entry in own) else {old.name})
         assert new.name in allowed and new[1:] == old[1:], f"{old} became {new}"
     for seed in range(8):
         assert record_of(after, seed) == record_of(before, seed), f"run {seed} reads other values in\n{after}"
-
-
-def apply_entries(listed, entries):
-    return apply("\n".join([re.search("(?m)^script = .*", listed)[0], *map(str, entries)]))
 
 
 def check_edited(script, listed, entries, chance, tally):
@@ -243,22 +192,18 @@ def check_edited(script, listed, entries, chance, tally):
     # As for a life, a class's names and those in a query count as used all around them.
     uses = uses_in(script)
     excused = {use.name for use in uses if use.is_in_a_class} | set(re.findall(r"@(\w+)", script))
-    while (result := apply_entries(listed, entries)).returncode != 0:
-        refusal = re.fullmatch(r'splitvars: names:(\d+): "(\w+)" .*\n', result.stderr)
-        assert refusal and result.returncode == 1 and not result.stdout, result.stderr
-        entry = entries.pop(int(refusal[1]) - 2)
-        assert entry.name in excused or has_obstacle(entry, entries, uses), f"{entry} was refused: {result.stderr}"
-        tally["refusals"] += 1
-    check_renamed(script, result.stdout, entries)
+    renamed, refused = apply_without_refused(listed, entries)
+    for entry, others in refused:
+        assert entry.name in excused or has_obstacle(entry, others, uses), f"{entry} was refused"
+    tally["refusals"] += len(refused)
+    check_renamed(script, renamed, entries)
 
 
 def check(seed, tally):
     script, chance = Writer(seed).script(), random.Random(seed)
-    Path("script.py").write_text(script, "utf-8")
-    result = run("suggest", "script.py", "--all")
-    assert result.returncode == 0, result.stderr
-    listed, entries = result.stdout, list(entries_in(result.stdout))
-    assert listed.startswith(run("suggest", "script.py").stdout), "--all changed the start of the list"
+    listed = suggest(script, "--all")
+    entries = list(entries_in(listed))
+    assert listed.startswith(suggest(script)), "--all changed the start of the list"
     check_listed(script, listed, entries)
 
     some = chance.sample(entries, len(entries) // 2)
@@ -271,15 +216,7 @@ def check(seed, tally):
 
 
 def main(count=40, first_seed=0):
-    tally = Counter()
-    for seed in range(first_seed, first_seed + count):
-        try:
-            check(seed, tally)
-        except Exception as error:
-            error.add_note(f"The seed was {seed}.")
-            raise
-    for kind, least in {"whole variables": 5, "proposed names": 3, "refusals": 1}.items():
-        assert tally[kind] > least * count, f"only {tally[kind]} {kind} were tried"
+    check_seeds(check, count, first_seed, least={"whole variables": 5, "proposed names": 3, "refusals": 1})
 
 
 main(*map(int, sys.argv[1:]))
