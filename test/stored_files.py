@@ -14,7 +14,8 @@ import re
 import sys
 from pathlib import Path
 
-from same_closing import HELPERS, check_careless, record_of
+from file_checks import check_careless, record_of
+from file_scripts import HELPERS
 
 # Each row has ways to put THING in a BOX, and then ways to get it out. The REST of the case goes on from there.
 # Any other word in capitals is a new name, and one that starts with BY is a bystander's.

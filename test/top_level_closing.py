@@ -9,7 +9,8 @@ import re
 import sys
 import textwrap
 
-from same_closing import CAREFUL, CARELESS, check_careful, check_careless, functions
+from file_checks import check_careful, check_careless
+from file_scripts import CAREFUL, CARELESS, functions
 
 # Any function can reach a top-level variable, or have a variable of its own with the same name.
 SHARING = [
