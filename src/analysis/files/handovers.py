@@ -11,7 +11,7 @@ from collections import Counter, OrderedDict, defaultdict
 from analysis.files import ties
 from analysis.files.effects import Move
 from analysis.files.paths import DEEP, RESULT, Entry, Made
-from analysis.files.tracker import Tracker, unique
+from analysis.files.tracker import Tracker
 
 # Each has the keys that a path may keep, and the most handovers that a function may then have. One that has
 # more goes on to the next, so that recursion soon adds no more.
@@ -32,7 +32,7 @@ class Handovers:
                     targets, sources = (call.paths_here(callee, path) for path in handover[:2])
                     for target, source in itertools.product(targets, sources):
                         moves.append(Move(target, source, is_store=not is_result and len(target) > 1))
-        return unique(moves)
+        return ties.unique(moves)
 
     def of(self, function):
         if function not in self.known:
@@ -41,18 +41,18 @@ class Handovers:
 
     def find(self, function):
         """Finds those of all that it calls too. Each starts with none, and is followed until recursion adds no more."""
-        self.known[function], order, callers = [], [function], defaultdict(list)
+        self.known[function], order, callers = (), [function], defaultdict(list)
         for caller in order:
             for callee in self.flow_of(caller).hand_over_steps.by_callee:
                 callers[callee].append(caller)
                 if callee not in self.known:
-                    self.known[callee] = []
+                    self.known[callee] = ()
                     order.append(callee)
 
         pending, levels = OrderedDict.fromkeys(reversed(order)), Counter()
         while pending:
             scope, _ = pending.popitem(last=False)
-            found = self.known[scope] + self.made_by(self.flow_of(scope))
+            found = [*self.known[scope], *self.made_by(self.flow_of(scope))]
             for most_keys, most_handovers in LIMITS[levels[scope] :]:
                 found = shortened(found, most_keys)
                 if len(found) <= most_handovers or not most_keys:
@@ -69,7 +69,7 @@ class Handovers:
         def watch(step, state, moved):
             for root, new in moved.items():
                 if name := name_outside(flow.namespace, root):
-                    left[name] = ties.union(left.get(name), new)
+                    left[name] = ties.union(left.get(name, ties.NONE), new)
 
         leaving = [
             (move.source[0], *ties.joined(move.source[1:], (DEEP,)))
@@ -107,4 +107,4 @@ def as_moves(left, tracker):
 
 
 def shortened(moves, most_keys):
-    return unique(Move(*((path[0], *ties.cut(path[1:], most_keys)) for path in move[:2])) for move in moves)
+    return ties.unique(Move(*((path[0], *ties.cut(path[1:], most_keys)) for path in move[:2])) for move in moves)

@@ -41,16 +41,17 @@ class Sharers:
 
         def watch(step, state, _):
             for container in containers.get(step, ()):
-                self.found[step, container].update(map(holder_at, tracker.sharers(state, container)))
+                for root, positions in tracker.sharers(state, container):
+                    self.found[step, container].update(holder_at(root, keys) for keys in positions)
 
         tracker.follow([container for _, container in stores], watch)
         return True
 
 
-def holder_at(path):
+def holder_at(root, keys):
     """A path into an object from outside gets a root of its own, for the caller to make sense of."""
-    root, keys = path[0], ties.cut(path[1:], MOST_REACHED_KEYS)
     if not isinstance(root, Entry):
-        return path
+        return (root, *keys)
+    keys = ties.cut(keys, MOST_REACHED_KEYS)
     reached = Reached(root.variable, keys[:-1] if WRAPPED in keys else keys)
     return (reached, WRAPPED) if is_vague(keys) else (reached,)

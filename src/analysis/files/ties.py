@@ -7,6 +7,7 @@ quadratic time. The functions here leave their arguments as they were.
 """
 
 import functools
+import operator
 
 from analysis.files.paths import DEEP, LONGEST_PATH, WRAPPED, is_vague, is_within, may_find_object
 
@@ -15,11 +16,34 @@ ITSELF = (), ()
 # Past these, a value's pairs become as vague as can be, so that following a loop soon comes to an end.
 MOST_PAIRS = 64
 MOST_VAGUE_PAIRS = 12
+MOST_POSITIONS = 8  # Past this many for one container, the keys that lead to it are vague.
+
+# Where classes call each other, the same few ties meet again and again, at many roots and many steps.
+remembered = functools.lru_cache(maxsize=1 << 14)
+
+
+class Ties(dict):
+    """These are never changed, and are compared by identity, so that they're quick to look up in a cache."""
+
+    __hash__, __eq__ = object.__hash__, object.__eq__
+
+    @functools.cached_property
+    def makers(self):
+        return functools.reduce(operator.or_, self.values(), 0)
+
+
+@remembered
+def made_of(*entries):
+    """Equal ties are usually one object, but nothing relies on that except for speed."""
+    return Ties(entries)
+
+
+NONE = made_of()
 
 
 def to(maker):
     """The ties of what a maker makes."""
-    return {ITSELF: maker}
+    return made_of((ITSELF, maker))
 
 
 @functools.cache
@@ -37,6 +61,7 @@ def cut(keys, most):
     return keys if len(keys) <= most else (*keys[:most], WRAPPED if WRAPPED in keys else DEEP)
 
 
+@functools.cache
 def blurred(where):
     """The vaguest pair, which stands for any object of its makers that's at such keys."""
     return joined((DEEP,), where) if where else (), (DEEP,)
@@ -46,9 +71,14 @@ def gathered(entries):
     ties = {}
     for pair, makers in entries:
         ties[pair] = ties.get(pair, 0) | makers
-    return ties
+    return made_of(*ties.items())
 
 
+def only(ties, is_kept):
+    return made_of(*((pair, makers) for pair, makers in ties.items() if is_kept(pair)))
+
+
+@remembered
 def union(ties, other):
     """It returns `ties` itself if the other adds nothing."""
     if not ties or ties is other:
@@ -58,7 +88,7 @@ def union(ties, other):
         known = ties.get(pair, 0)
         if (new := makers & ~known) and adds(ties, pair, new):
             changed[pair] = known | makers
-    return simplest(ties | changed) if changed else ties
+    return simplest(made_of(*(ties | changed).items())) if changed else ties
 
 
 def simplest(ties):
@@ -67,7 +97,7 @@ def simplest(ties):
     vague = {pair for pair in ties if is_vague(pair[0] + pair[1])}
     if len(vague) > MOST_VAGUE_PAIRS:
         ties = gathered((blurred(pair[0]) if pair in vague else pair, makers) for pair, makers in ties.items())
-        ties = {pair: makers for pair, makers in ties.items() if pair == blurred(pair[0]) or adds(ties, pair, makers)}
+        ties = only(ties, lambda pair: pair == blurred(pair[0]) or adds(ties, pair, ties[pair]))
     if len(ties) > MOST_PAIRS:
         return gathered((pair if pair == ITSELF else blurred(pair[0]), makers) for pair, makers in ties.items())
     return ties
@@ -78,6 +108,7 @@ def adds(ties, pair, makers):
     return makers & ~ties.get(blurred(pair[0]), 0)
 
 
+@remembered
 def under(keys, ties):
     """The ties of a value that has this one at these keys."""
     return gathered(((joined(keys, where), own), makers) for (where, own), makers in ties.items()) if keys else ties
@@ -85,13 +116,14 @@ def under(keys, ties):
 
 def without(ties, keys):
     """The ties of a value whose part at these keys has been replaced."""
-    return {pair: makers for pair, makers in ties.items() if not is_within(pair[0], keys)}
+    return only(ties, lambda pair: not is_within(pair[0], keys))
 
 
 def renamed(ties, old, new):
-    return {pair: makers & ~old | new if makers & old else makers for pair, makers in ties.items()}
+    return gathered((pair, makers & ~old | new if makers & old else makers) for pair, makers in ties.items())
 
 
+@remembered
 def part(ties, keys):
     """The ties of what a value has at these keys."""
     for key in keys:
@@ -124,14 +156,25 @@ def way(outer, inner):
     return (DEEP,) if outer[len(inner)] == DEEP else None
 
 
+@remembered
 def objects(ties):
-    """Pairs the keys and the makers of the objects that the value itself may be."""
-    return [(own, makers) for (where, own), makers in ties.items() if not where]
+    """The ties to the objects that the value itself may be."""
+    return only(ties, lambda pair: not pair[0])
 
 
+@remembered
 def positions(ties, wanted):
-    """Yields the keys at which a value may have one of the wanted objects."""
-    for (where, own), makers in ties.items():
-        for keys, others in wanted:
-            if makers & others and (rest := way(own, keys)) is not None:
-                yield joined(where, rest)
+    """The keys at which a value may have one of the wanted objects."""
+    found = unique(
+        joined(where, rest)
+        for (where, own), makers in ties.items()
+        if makers & wanted.makers
+        for (_, keys), others in wanted.items()
+        if makers & others and (rest := way(own, keys)) is not None
+    )
+    return unique(keys and joined((DEEP,), keys) for keys in found) if len(found) > MOST_POSITIONS else found
+
+
+def unique(items):
+    """A set's order would differ between runs, and so might the point at which ties become vague."""
+    return tuple(dict.fromkeys(items))

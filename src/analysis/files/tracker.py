@@ -3,7 +3,6 @@
 import ast
 import functools
 import itertools
-import operator
 from collections import Counter, defaultdict
 from typing import NamedTuple
 
@@ -15,20 +14,14 @@ from analysis.files.paths import DEEP, WRAPPED, Entry, Former, Made, is_vague
 # The values of these are made elsewhere, or can't be given a file.
 NOT_MAKERS = (ast.Name, ast.Attribute, ast.Constant, ast.JoinedStr, ast.withitem, ast.For, ast.AsyncFor, ast.Match)
 
-# Past these, what's known of a root becomes vague, which saves time.
-MOST_PATHS = 32  # This counts its parts that matter.
-MOST_POSITIONS = 8  # This counts where it has one container.
+# Past this many of a root's parts that matter, all of them are taken to, which saves time.
+MOST_PATHS = 32
 
 
 class Earlier(NamedTuple):
     """The maker of the objects that an expression made before its latest."""
 
     maker: ast.expr
-
-
-def unique(items):
-    """A set's order would differ between runs, and so might the point at which ties become vague."""
-    return list(dict.fromkeys(items))
 
 
 class Tracker:
@@ -123,13 +116,9 @@ class Tracker:
         return found and ties.part(found, path[1:])
 
     def sharers(self, state, container):
-        """Yields each path that may lead to the same object as this one."""
+        """Pairs each root that may have the object at a path with all the keys that may lead to it from there."""
         wanted = ties.objects(self.ties_at(state, container))
-        for root, known in state.holders(functools.reduce(operator.or_, (makers for _, makers in wanted), 0)):
-            found = unique(ties.positions(known, wanted))
-            if len(found) > MOST_POSITIONS:
-                found = unique(keys and ties.joined((DEEP,), keys) for keys in found)
-            yield from ((root, *keys) for keys in found)
+        return [(root, ties.positions(known, wanted)) for root, known in state.holders(wanted.makers)]
 
     def run(self, step, state):
         match self.flow.effects.get(step):
@@ -149,7 +138,7 @@ class Tracker:
         new, stored, ties_at = {}, {}, functools.cache(functools.partial(self.ties_at, state))
 
         def add(found, name, keys, more):
-            found[name] = ties.union(found.get(name), ties.under(keys, more))
+            found[name] = ties.union(found.get(name, ties.NONE), ties.under(keys, more))
 
         for move in self.moves[step]:
             if moved := ties_at(move.source):
@@ -158,12 +147,15 @@ class Tracker:
                     add(stored, move.target[:-1], move.target[-1:], moved)
                 if move.is_store and move.target[-1] == DEEP:  # Any part of the container may have it too.
                     add(stored, move.target, (DEEP,), moved)
-        for container, more in stored.items():
-            for path in self.sharers(state, container):
-                if not is_vague(path) or (isinstance(path[0], Entry) and WRAPPED not in path):
-                    add(new, path[0], path[1:], more)
-                elif self.with_wrappers:  # Letting all of these lead to it would soon tie everything together.
-                    add(new, path[0], (*path[1:-1], WRAPPED), more)
+
+        # One step's containers are mostly the same objects, and adding the same ties again would change nothing.
+        shared = [(sharer, more) for container, more in stored.items() for sharer in self.sharers(state, container)]
+        given = ties.unique((root, keys, more) for (root, positions), more in ties.unique(shared) for keys in positions)
+        for root, keys, more in given:
+            if not is_vague(keys) or (isinstance(root, Entry) and WRAPPED not in keys):
+                add(new, root, keys, more)
+            elif self.with_wrappers:  # Letting all of these lead to it would soon tie everything together.
+                add(new, root, (*keys[:-1], WRAPPED), more)
         return new
 
 
@@ -174,12 +166,12 @@ class State(NamedTuple):
     passing: dict  # The expressions'.
 
     def get(self, root):
-        return (self.passing if isinstance(root, ast.expr) else self.lasting).get(root, {})
+        return (self.passing if isinstance(root, ast.expr) else self.lasting).get(root, ties.NONE)
 
     def holders(self, makers):
         """Each root that's tied to one of the makers, with its ties."""
         roots = itertools.chain(self.lasting.items(), self.passing.items()) if makers else ()
-        return {root: known for root, known in roots for others in known.values() if makers & others}.items()
+        return [(root, known) for root, known in roots if makers & known.makers]
 
     def replace(self, changed):
         lasting, passing = {}, {}
