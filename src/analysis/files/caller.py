@@ -134,14 +134,19 @@ class Arrivals:
 
     def deliver(self, state, sharers, step):
         waiting = self.waiting_roots()
-        for (container, place, is_in_parameter), root in self.for_containers.items():
-            state = sharers.store(state, step, container, place, [], (root,))
-            state = state if is_in_parameter else grips.give(state, [place], [], (root,))
+        state = self.fill_containers(state, sharers, step)
         for place, root in self.for_places.items():
             if root in waiting and root in state:
                 state = grips.copy({place[0]: set()} | state, place, (root,))
-        for root in waiting:
-            state = grips.forget(state, (root,))
+        return grips.forget_roots(state, waiting)
+
+    def fill_containers(self, state, sharers, step):
+        served = defaultdict(set)  # The paths that have each lot of files, since containers' sharers overlap.
+        for (container, place, is_in_parameter), root in self.for_containers.items():
+            if files := frozenset((grip.holder[1:], grip.aliases, grip.is_direct) for grip in state.get(root, ())):
+                for paths in sharers.of(step, container, place), set() if is_in_parameter else {place}:
+                    state = grips.give(state, paths - served[files], [], (root,))
+                    served[files] |= paths
         return state
 
 

@@ -147,10 +147,17 @@ def forget(state, path):
     return with_aliases(state, lambda alias: is_within(alias, path), lambda grip, found: grip.aliases - found)
 
 
+def forget_roots(state, roots):
+    """The same for several roots, in one pass."""
+    gone = state.keys() & roots
+    if not gone:
+        return state
+    state = {root: grips for root, grips in state.items() if root not in gone}
+    return with_aliases(state, lambda alias: alias[0] in gone, lambda grip, found: grip.aliases - found)
+
+
 def drop_expressions(state):
-    for root in [root for root in state if isinstance(root, ast.expr)]:
-        state = forget(state, (root,))
-    return state
+    return forget_roots(state, [root for root in state if isinstance(root, ast.expr)])
 
 
 def doubt(state, may_have_changed):

@@ -19,14 +19,17 @@ class Sharers:
         self.missing = set()  # The stores that have been seen, but aren't among those yet.
 
     def store(self, state, step, container, place, keys, source):
-        """Gives a file to whatever is known to have the container, other than at its own place."""
         if not any(grips.inside(state, source)):
             return state
+        return grips.give(state, self.of(step, container, place), keys, source)
+
+    def of(self, step, container, place):
+        """The paths that are known to have a store's container, other than at its own place."""
         if (step, container) not in self.found:
             self.missing.add((step, container))
-            return state
+            return set()
         blurring = {(*place[:size], key) for size in range(1, len(place) + 1) for key in (DEEP, WRAPPED)}
-        return grips.give(state, self.found[step, container] - {container, place} - blurring, keys, source)
+        return self.found[step, container] - {container, place} - blurring
 
     def find_missing(self):
         """Follows the containers of the new stores, and returns whether there were any."""
