@@ -22,17 +22,16 @@ class Handovers:
     def __init__(self, flow_of):
         self.flow_of = flow_of
         self.known = {}  # By function.
+        self.at_calls = {}  # For each HandOver, its callees' handovers when it was last asked about, and its moves.
 
     def moves_at(self, call, is_result):
-        """The moves of a HandOver, which are its callees' handovers in the caller's terms."""
-        moves = []
-        for callee in call.callees:
-            for handover in self.of(callee.function):
-                if (handover.target[0] == RESULT) == is_result:
-                    targets, sources = (call.paths_here(callee, path) for path in handover[:2])
-                    for target, source in itertools.product(targets, sources):
-                        moves.append(Move(target, source, is_store=not is_result and len(target) > 1))
-        return ties.unique(moves)
+        """The moves of a HandOver. Each Tracker of its scope asks for them, and they only change in recursion."""
+        of_callees = [self.of(callee.function) for callee in call.callees]
+        made_from, moves = self.at_calls.get((call, is_result), (None, None))
+        if made_from != of_callees:
+            moves = ties.unique(in_callers_terms(call, is_result, of_callees))
+            self.at_calls[call, is_result] = of_callees, moves
+        return moves
 
     def of(self, function):
         if function not in self.known:
@@ -78,6 +77,15 @@ class Handovers:
         ]
         tracker.follow(leaving, watch)
         return as_moves(left, tracker)
+
+
+def in_callers_terms(call, is_result, of_callees):
+    for callee, handovers in zip(call.callees, of_callees):
+        for handover in handovers:
+            if (handover.target[0] == RESULT) == is_result:
+                targets, sources = (call.paths_here(callee, path) for path in handover[:2])
+                for target, source in itertools.product(targets, sources):
+                    yield Move(target, source, is_store=not is_result and len(target) > 1)
 
 
 def name_outside(namespace, root):

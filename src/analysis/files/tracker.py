@@ -1,7 +1,6 @@
 """Carries ties along every route through one scope, to tell which of its roots have the same objects."""
 
 import ast
-import functools
 import itertools
 from collections import Counter, defaultdict
 from typing import NamedTuple
@@ -135,18 +134,22 @@ class Tracker:
 
     def moved(self, state, step):
         """The ties that a step's moves add to each root."""
-        new, stored, ties_at = {}, {}, functools.cache(functools.partial(self.ties_at, state))
+        new, stored, at_sources = {}, {}, {}
 
         def add(found, name, keys, more):
             found[name] = ties.union(found.get(name, ties.NONE), ties.under(keys, more))
 
         for move in self.moves[step]:
-            if moved := ties_at(move.source):
+            if move.source not in at_sources:
+                at_sources[move.source] = self.ties_at(state, move.source)
+            if moved := at_sources[move.source]:
                 add(new, move.target[0], move.target[1:], moved)
                 if move.is_store:
                     add(stored, move.target[:-1], move.target[-1:], moved)
                 if move.is_store and move.target[-1] == DEEP:  # Any part of the container may have it too.
                     add(stored, move.target, (DEEP,), moved)
+        if not stored:
+            return new
 
         # One step's containers are mostly the same objects, and adding the same ties again would change nothing.
         shared = [(sharer, more) for container, more in stored.items() for sharer in self.sharers(state, container)]
