@@ -34,9 +34,9 @@ def from_comments(source):
         beside = [source.comments[line] for line in sorted({first_line, last_line}) if line in source.comments]
         above = comments_above(source, first_line)
         for name in names:
-            definition = re.compile(rf"\b{name.id}\s*(?:[=:]|\s(?:-+|is|holds|becomes)\s)\s*(\w[^,;]*)")
-            for found in filter(None, map(definition.search, beside + above)):
-                if not CODE.search(found[0]):
+            definition = rf"\b{name.id}\s*(?:[=:]|\s(?:-+|is|holds|becomes)\s)\s*(\w[^,;]*)"
+            for comment in beside + above:  # Compiling a pattern for each name is slow, so most are passed over.
+                if name.id in comment and (found := re.search(definition, comment)) and not CODE.search(found[0]):
                     yield name, ClueKind.definition, found[1]
 
         for kind, comments in [(ClueKind.comment_beside, beside), (ClueKind.comment_above, above)]:

@@ -19,17 +19,18 @@ MOST_VAGUE_PAIRS = 12
 MOST_POSITIONS = 8  # Past this many for one container, the keys that lead to it are vague.
 
 # Where classes call each other, the same few ties meet again and again, at many roots and many steps.
-remembered = functools.lru_cache(maxsize=1 << 14)
+remembered = functools.lru_cache(maxsize=1 << 12)
 
 
 class Ties(dict):
     """These are never changed, and are compared by identity, so that they're quick to look up in a cache."""
 
+    __slots__ = ["makers"]  # Those of all the pairs.
     __hash__, __eq__ = object.__hash__, object.__eq__
 
-    @functools.cached_property
-    def makers(self):
-        return functools.reduce(operator.or_, self.values(), 0)
+    def __init__(self, entries):
+        super().__init__(entries)
+        self.makers = functools.reduce(operator.or_, self.values()) if self else 0
 
 
 @remembered
