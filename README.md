@@ -1,9 +1,9 @@
 # splitvars
 
-In an old Python script, `x` may mean a length, then a load, then a loop counter. splitvars finds each of those separate *lives*, and proposes a name for it from nearby comments, printed labels and the parameters that it's passed to. You edit the list, and it writes the renamed script. It never runs your script.
+In an old Python script, `x` may mean a length, then a load, then a loop counter. splitvars finds each of those separate *lives*, and proposes a name for it from nearby comments, printed labels and the parameters that it's passed to. You edit the list of names, and it writes the renamed script. It never runs your script.
 
-## Using it
-Build it with `stet build`, which needs Python 3.11 and a C compiler. That writes tmp/main, which needs the folder tmp/main.foreign beside it. Given this beam.py:
+## Splitting a script
+Build the program with `stet build`, which needs Python 3.11 and a C compiler. That writes tmp/main, which needs the folder tmp/main.foreign beside it. Then save this as beam.py:
 
 ```python
 x = 4.2  # span length (m)
@@ -14,7 +14,13 @@ for x in range(3):
     print(x * s)
 ```
 
-`tmp/main suggest beam.py --out beam.names` writes a list, with an entry like this for each life:
+Ask for the list of names:
+
+```sh
+tmp/main suggest beam.py --out beam.names
+```
+
+beam.names now has an entry like this one for each of the three lives of `x`:
 
 ```text
 # 3 | x = 12000
@@ -22,7 +28,13 @@ for x in range(3):
 x@3:1 = point_load  # from a printed label
 ```
 
-Change any name after an `=`, or delete a line to leave that life as it is. Then `tmp/main apply beam.py beam.names --out new_beam.py` writes:
+You can change any name after an `=`, or delete a line to leave that life as it is. Then apply the list:
+
+```sh
+tmp/main apply beam.py beam.names --out new_beam.py
+```
+
+If you've kept the proposed names, new_beam.py is this:
 
 ```python
 span_length = 4.2  # span length (m)
@@ -33,7 +45,14 @@ for index in range(3):
     print(index * s)
 ```
 
-`s` has only one life, so it isn't in that list. `tmp/main suggest beam.py --all` writes the same list, and then an entry for each variable that's offered no life:
+Some variables can't safely be split, such as one that a nested function uses. The list says why a variable stays whole, or why a life keeps its name, and NOTES.md has the rules. Before you rely on a result, read [Limits](#limits), which says what the program can't see.
+
+## Renaming a whole variable
+The list only has variables with several lives, so `s` isn't in it. Add `--all` to get the same list, and then an entry for each variable that's offered no life:
+
+```sh
+tmp/main suggest beam.py --all
+```
 
 ```text
 ## All of s in the top level
@@ -42,9 +61,10 @@ for index in range(3):
 all s@2:1 = half_span  # from a comment
 ```
 
-`apply` needs no option for it. An `all` line renames every place that means that variable, even in nested functions, classes, f-strings and `global` statements. So it works for a variable that can't be split because it's captured, holds an open file or is set to None. A name is only proposed if the variable has one life, one or two characters and a clue that doesn't just repeat its name, and otherwise the line has its own name, for you to change. Parameters, imports, functions and classes aren't offered.
+When you apply an `all` line, it renames every place that means that variable, even in nested functions, classes, f-strings and `global` statements. So it works for a variable that can't be split because it's captured, holds an open file or is set to None. A name is only proposed if the variable has one life, one or two characters and a clue that doesn't just repeat its name. Otherwise the line has the variable's own name, for you to change. Parameters, imports, functions and classes aren't offered.
 
-Without `--out`, either command prints its result, and with it, the file has to be new. To go round again after editing the list, add `--replace`:
+## Saving the result
+Without `--out`, either command prints its result. With it, the file has to be new. To go round again after editing the list, add `--replace`:
 
 ```sh
 tmp/main apply beam.py beam.names --out new_beam.py --replace
@@ -52,38 +72,12 @@ tmp/main apply beam.py beam.names --out new_beam.py --replace
 
 That creates new_beam.py or replaces all of it, even what you've touched up by hand. If the run fails or is interrupted, the file is never left half written. It refuses to replace the script, the list or any other list of names, even one that your editor saved as UTF-16 or with other line endings.
 
-The exit code is 1 for a mistake in the script or the list, and 2 for a wrong option or a file that can't be read or written. A script of 25,000 lines takes a few seconds, or up to a minute if thousands of its functions use one open file. One that stores written files in objects takes longer, and a few thousand lines can take over a minute if their classes all call each other.
-
-The list says why a variable stays whole, or why it or a life keeps its name, and NOTES.md has the rules. Two things are for you to check:
-- **Other code that uses this script's variables,** as by `from beam import x`, isn't seen. Nor is a library that looks them up by name, as doctest or a statsmodels formula does, apart from the calls that NOTES.md lists, such as `query`. A query that's typed in or read from a file isn't seen either, nor is a `vars` or a `locals` that one scope passes to another to call. A class from `P = namedtuple("P", ...)` keeps its name so that it can be pickled, but pickle's other lookups by name aren't seen, as for `P = Enum("P", ...)` or `NamedTuple("P", ...)`.
-- **A value lives longer** once nothing overwrites it. That costs memory, and delays any cleanup that it does when it's freed. A database connection, for one, keeps its lock. The written files below are noticed and left alone, and so is an `x = None` if nothing reads that None.
-
-## Written files
-If a script doesn't close a file, reassigning its variable is what saves the data. So a variable stays whole if, on any route, it can be assigned again while it may hold a written file that's still open, or something that wraps one.
-
-**These files are noticed:**
-- `open(name, mode)`, with a mode such as `"w"`, `"ab"`, `"x"` or `"r+"`, or one that can't be told, as in `open(name, how)` or `open(name, **options)`. The same goes for the `open` of io, codecs, gzip, bz2, lzma, tarfile and wave.
-- Anything else that's called `open` and has such a mode spelled out or passed by name, as in `path.open("w")` or `path.open(mode=how)`.
-- Either of those when your script's own function may return it, and you call that function by its name. The same goes for its own methods, even through `super()`, and for an object of its own class that keeps the file.
-
-They're followed through other variables, parameters and their defaults, tuples, lists, dicts, the attributes of objects and classes, and into the result of a call that's given one, such as `csv.writer(f)`.
-
-A file that's stored in an object is held by each variable that has the object. That goes for one that your own function stores, if you call the function by its name, whether it gets to the object through an argument, a shared variable, a default or another of your functions. A loop over `enumerate`, `zip`, `sorted`, `reversed`, `.values()` or `.items()` counts as a plain one does.
-
-**These aren't, and the list doesn't warn of them, so close them yourself before you split:**
-- Whatever other modules open, even your own modules: `ZipFile(name, "w")`, `NamedTemporaryFile()`, `os.fdopen(fd, "w")`, `ExcelWriter(name)` or a database.
-- An `open` whose mode isn't as above, such as `path.open(how)`, which looks just like `Image.open(name)`.
-- A file from a function that isn't called by its name, as in `make = open`, `map(report, names)`, a lambda that has no name, a property, a `default_factory`, `__enter__` or `__call__`.
-- A file that another module's object takes later, as in `handler.setStream(f)`. The methods of lists, sets and dicts, such as `append`, are followed.
-- A file that's put in a list or an object that another module's function handed back, as in `lib.pick(a, b).append(f)`. It isn't known that `a` or `b` now holds it. The same goes for your own `__iter__` or `__getitem__`, and for an object that another module stores, as `heapq.heappush` does. Python's own ways to pick an item, such as `get`, `next` and `max`, are followed.
-- A file that a function left open when it raised an exception, if you keep that exception in a variable.
-
-**To have a variable split,** close its files first on every route: by `f.close()`, by `with`, or by your own function that always does one of those. A `with` on your own `@contextmanager` only counts if that function closes the file by its own `with` or `finally`. Any branch counts as a route, and so does an exception that's caught. One is allowed for between an `open` and its `with f:` if both are in a `try`, and between the two files of `with f, g:`, so there write `with open(...) as f`. If it isn't sure that a close reaches the file, as with an `ExitStack`, the variable stays whole. It doesn't matter how many places open the files, and one that nothing is assigned over needn't be closed.
+The exit code is 1 for a mistake in the script or the list, and 2 for a wrong option or a file that can't be read, written or replaced.
 
 ## What's proved
-splitvars first has Python make a *report* on your script: the order in which its reads and assignments can run, which variables are captured, which names are in use, and where each name is in the text. The rules below are proved for any report and any list, with two gaps that are only tested:
-- That the report is true of your script. REVIEWS.md has scripts for which it isn't.
-- Writing and reading the list, and matching each of its lines to the right life or variable.
+splitvars first has Python make a *report* on your script. The report has the order in which the reads and assignments can run, which variables are captured, which names are in use, and where each name is in the text. The rules below are proved for any report and any list. That leaves two gaps:
+- It's only tested that the report is true of your script, and [Limits](#limits) describes scripts for which it isn't.
+- It's only tested that the list is written and read correctly, and that each of its lines is matched to the right life or variable.
 
 A *scope* is a function, or the script's top level.
 
@@ -109,12 +103,60 @@ The proofs are about runs that finish. They don't rule out running out of memory
 The places that Python gives have to be inside the file, not overlap, and hold only the bytes of names. Otherwise `apply` stops, and writes nothing.
 
 ## What's only tested
-- All that Python does: working out the order of reads and assignments, finding the captures, the names in use and each name's place in the text, and saying which names are allowed. Random scripts, whose comments and labels suggest names that clash, are split by the proposed list and by an edited one. They have to read the same values as before.
-- Finding the places that mean a whole variable, and why one has to keep its name. Random scripts with deep nesting are renamed by the list from `--all`, by part of it and by an edited one. Python's bytecode has to give each name to the same variable as before, and they have to read the same values.
-- That `--all` starts with the plain list and leaves no variable out, and that the rest still applies if you delete every `all` line, when Python isn't asked about whole variables.
-- Noticing written files, and a variable that's set to None. Random functions, random scripts that work at the top level, and random ways for a function to reach an object, have to have the same files open before and after a split. Those that close their files have to be split.
-- That unrelated lives are kept apart, and that none is left out of the list. The lives are compared with a slow model on random reports.
-- That a name which you chose is only refused for a good reason.
-- Noticing the reads that aren't written as a name, as by `eval`, `vars`, `super()`, `__annotations__`, a query's string, a range for `var` or pickle, and those that may find a builtin.
-- That `--replace` does replace the file, and knows another list when it sees one. A simulated kill, power cut or disk failure at each step has to leave the earlier result or the new one, whole.
-- Which names are suggested, writing and reading the list, and refusing one whose script has changed.
+- **All that Python does is only tested.** It works out the order of reads and assignments, finds the captures, the names in use and each name's place in the text, and says which names are allowed. Random scripts, whose comments and labels suggest names that clash, are split by the proposed list and by an edited one. They have to read the same values as before.
+- **Python finds the places that mean a whole variable,** and why one has to keep its name. Random scripts with deep nesting are renamed by the list from `--all`, by part of it and by an edited one. Python's bytecode has to give each name to the same variable as before, and they have to read the same values.
+- **`--all` starts with the plain list, and leaves no variable out.** The rest still applies if you delete every `all` line, though Python then isn't asked about whole variables.
+- **Written files are noticed,** and so is a variable that's set to None. Random functions, random scripts that work at the top level, and random ways for a function to reach an object have to have the same files open before and after a split. Those that close their files have to be split.
+- **Unrelated lives are kept apart,** and none is left out of the list. The lives are compared with a slow model on random reports.
+- **A name that you chose is only refused for a good reason.**
+- **Reads that aren't written as a name are noticed,** as by `eval`, `vars`, `super()`, `__annotations__`, a query's string, a range for `var` or pickle. So are reads that may find a builtin.
+- **`--replace` does replace the file,** and knows another list when it sees one. A simulated kill, power cut or disk failure at each step has to leave the earlier result or the new one, whole.
+- **The names are suggested from the right clues,** and a list is refused if its script has changed.
+
+## Limits
+The list doesn't warn you of what it can't see, so check for these yourself.
+
+### Variables that are looked up by name
+- Other code that uses this script's variables, as by `from beam import x`, isn't seen.
+- A library that looks variables up by name, as doctest or a statsmodels formula does, isn't seen, apart from the calls that NOTES.md lists, such as `query`.
+- A string isn't seen if it reaches `run` or `timeit` through `functools.partial`, or through `t = timeit.timeit`. Nor is a query that's typed in or read from a file.
+- A `vars` or a `locals` isn't seen if one scope passes it to another to call.
+- A class from `P = namedtuple("P", ...)` keeps its name so that it can be pickled, but pickle's other lookups by name aren't seen, as for `P = Enum("P", ...)` or `NamedTuple("P", ...)`.
+
+### Values that live longer
+After a split, a value lives longer, since nothing overwrites it. That costs memory, and delays any cleanup that it does when it's freed. A database connection, for one, keeps its lock. A variable does stay whole if it has an `x = None` whose None nothing reads, or if it holds one of the written files below.
+
+### Written files
+If a script doesn't close a file, reassigning its variable is what saves the data. So a variable stays whole if, on any route, it can be assigned again while it may hold a written file that's still open, or something that wraps one.
+
+**These files are noticed:**
+- `open(name, mode)` counts if it has a mode such as `"w"`, `"ab"`, `"x"` or `"r+"`, or one that can't be told, as in `open(name, how)` or `open(name, **options)`. The same goes for the `open` of io, codecs, gzip, bz2, lzma, tarfile and wave.
+- Anything else that's called `open` counts if it has such a mode spelled out or passed by name, as in `path.open("w")` or `path.open(mode=how)`.
+- Either of those counts when your script's own function may return it, and you call that function by its name. The same goes for its own methods, even through `super()`, and for an object of its own class that keeps the file.
+
+They're followed through other variables, parameters and their defaults, tuples, lists, dicts, the attributes of objects and classes, and into the result of a call that's given one, such as `csv.writer(f)`.
+
+A file that's stored in an object is held by each variable that has the object. That goes for one that your own function stores, if you call the function by its name, whether it gets to the object through an argument, a shared variable, a default or another of your functions. A loop over `enumerate`, `zip`, `sorted`, `reversed`, `.values()` or `.items()` counts as a plain one does.
+
+**These files aren't noticed, so close them yourself before you split:**
+- Another module opens the file, even one of your own, as for `ZipFile(name, "w")`, `NamedTemporaryFile()`, `os.fdopen(fd, "w")`, `ExcelWriter(name)` or a database.
+- The `open` has a mode that isn't as above, such as `path.open(how)`, which looks just like `Image.open(name)`.
+- The file comes from a function that isn't called by its name, as in `make = open`, `map(report, names)`, a lambda that has no name, a property, a `default_factory`, `__enter__` or `__call__`.
+- Another module's object takes the file later, as in `handler.setStream(f)`. The methods of lists, sets and dicts, such as `append`, are followed.
+- The file is put in a list or an object that another module's function handed back, as in `lib.pick(a, b).append(f)`. It isn't known that `a` or `b` now holds it. The same goes for your own `__iter__` or `__getitem__`, and for an object that another module stores, as `heapq.heappush` does. Python's own ways to pick an item, such as `get`, `next` and `max`, are followed.
+- A function left the file open when it raised an exception, and you keep that exception in a variable.
+
+**To have a variable split,** close its files first on every route: by `f.close()`, by `with`, or by your own function that always does one of those. A `with` on your own `@contextmanager` only counts if that function closes the file by its own `with` or `finally`. Any branch counts as a route, and so does an exception that's caught. One is allowed for between an `open` and its `with f:` if both are in a `try`, and between the two files of `with f, g:`, so there write `with open(...) as f`. If it isn't sure that a close reaches the file, as with an `ExitStack`, the variable stays whole. It doesn't matter how many places open the files, and one that nothing is assigned over needn't be closed.
+
+### Scripts that are refused
+A script has to compile in the Python that the program was built with, so one in Python 2 is refused. A script is also refused, though Python runs it, if its coding line has a Latin-1 letter, or if a comment has a byte that its encoding doesn't allow.
+
+### Speed
+A script of 25,000 lines usually takes a few seconds, or up to a minute if thousands of its functions use one open file. Some scripts take much longer:
+- A script that stores a written file in an object is slow if its classes all call each other. With one such file added, Python's own configparser.py takes about 15 s, and its _pydecimal.py about 20 s. With none, configparser.py takes under a second.
+- A script with 5,000 functions that pass one helper's result to `run` took over 3 minutes.
+- A script with 2,000 classes that have a method of one name took 37 s with one written file, or 24 s with none if the method is `run`.
+- A script with 5,000 variables like `v1 = job["k1"]`, where `job` holds a written file, takes about 30 s.
+
+## Where the code is
+src/main.stet is the command. Python makes its report in src/analysis/, where `files/__init__.py` explains how written files are followed. The tests are in src/tests/ by topic, or beside the module that they test, and the scripts in test/ try the built program. `stet prove` checks the proofs, and `stet test --scripts` runs all the tests.
